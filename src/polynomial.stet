@@ -1,0 +1,54 @@
+// Polynomials in a1, a2, a3 and so on, whose coefficients are whole numbers of any size.
+
+import big { Nat }
+import ./cycle_type { CycleType, cycle_count }
+import ./numbers { divide_exactly, nat }
+
+// No coefficient is 0, so equal polynomials have equal maps.
+pub type Polynomial { pub readonly terms: Map<CycleType, Nat> }
+
+pub fn Polynomial.zero() -> Polynomial { Polynomial { terms: Map() } }
+
+pub fn Polynomial.single(cycle_type: CycleType, coefficient: Nat) -> Polynomial {
+  var single = Polynomial.zero()
+  single.add_term(cycle_type, coefficient)
+  single
+}
+
+pub fn Polynomial.add_term(edit self, cycle_type: CycleType, coefficient: Nat) {
+  if coefficient.is_zero() { return }
+  edit total = @terms.get_or_insert(cycle_type, Nat.zero())
+  total = total.add(coefficient)
+}
+
+// Returns the value when every variable is x.
+pub fn Polynomial.evaluate(self, x: Nat) -> Nat {
+  var total = Nat.zero()
+  for cycle_type, coefficient in @terms {
+    total = total.add(coefficient.mul(x.pow(cycle_count(cycle_type))))
+  }
+
+  total
+}
+
+// Returns the largest number that divides `number` and every coefficient.
+pub fn Polynomial.common_factor(self, number: Nat) -> Nat {
+  one = nat(1)
+  var factor = number
+  for _, coefficient in @terms {
+    if factor == one { break }
+    factor = factor.gcd(coefficient)
+  }
+
+  factor
+}
+
+// The divisor has to divide every coefficient.
+pub fn Polynomial.divided_by(self, divisor: Nat) -> Polynomial {
+  var quotient = Polynomial.zero()
+  for cycle_type, coefficient in @terms {
+    quotient.add_term(cycle_type, divide_exactly(coefficient, divisor))
+  }
+
+  quotient
+}
