@@ -6,6 +6,7 @@
 pub module
 
 import big { Nat }
+import ./src/cycle_type { cycle_count }
 import ./src/numbers { divide_exactly, nat }
 import ./src/polynomial { Polynomial }
 import ./src/shapes
@@ -24,6 +25,13 @@ pub CycleIndex is Equal
 
 pub type Colors = Int where it >= 0
 
+// The count is larger than an Int's 2^63 - 1.
+pub data CountOverflow {}
+
+CountOverflow is Shown {
+  fn text(self) -> Text { "the count is too large for an Int" }
+}
+
 // Positions in a fixed order, with no symmetry.
 pub fn row(size: Size) -> CycleIndex { average(shapes.identity(size), size) }
 
@@ -33,9 +41,28 @@ pub fn ring(size: Size) -> CycleIndex {
 }
 
 // Returns the number of distinct arrangements in which each position has one of this many colors.
-// They needn't all be used. The time and memory grow with the number of digits in the answer.
+// They needn't all be used. It fails only if the answer itself is too large.
+pub fn CycleIndex.count(self, colors: Colors) -> Int fails CountOverflow {
+  if @plainly_overflows(colors) { fail CountOverflow {} }
+  to_int(@big_count(colors))
+}
+
+// The same as `count`, for an answer of any size. Its time and memory grow with the answer's
+// digits.
 pub fn CycleIndex.big_count(self, colors: Colors) -> Nat {
   divide_exactly(@numerator.evaluate(nat(colors)), @denominator)
+}
+
+// A term with c cycles adds at least 2^c / denominator to the count. Spotting that here saves
+// working out a number that might not fit in memory, only to refuse it.
+fn CycleIndex.plainly_overflows(self, colors: Colors) -> Bool {
+  too_many_cycles = @denominator.bit_length() + 63
+  colors >= 2
+    and @numerator.terms.any((cycle_type, _) => cycle_count(cycle_type) >= too_many_cycles)
+}
+
+fn to_int(count: Nat) -> Int fails CountOverflow {
+  count.to_integer().to_int() else fail CountOverflow {}
 }
 
 // Turns a tally of symmetries into their cycle index, by dividing by how many there are.

@@ -17,3 +17,22 @@ test "a ring has one rotation for each position" {
   size = each(1, 97, 360, 1_000_000_007, 963_761_198_400, 1 << 56)
   expect ring(size).denominator == nat(size)
 }
+
+test "a count is given up to the largest Int, and refused from there on" {
+  expect row(1).count(Int.max_value()) == Int.max_value()
+  expect row(62).count(2) == 1 << 62
+  expect row(63).count(2) fails CountOverflow {}
+  expect row(2).count(3_037_000_499) == 9_223_372_030_926_249_001
+  expect row(2).count(3_037_000_500) fails CountOverflow {}
+}
+
+test "a count that fits is given, though the sum behind it doesn't fit" {
+  expect ring(69).count(2) == 8_555_011_744_329_310_568
+  expect ring(70).count(2) fails CountOverflow {}
+}
+
+test "a count too large for memory is refused without being worked out" {
+  expect ring(1 << 56).count(2) fails CountOverflow {}
+  expect ring(1 << 56).count(1) == 1
+  expect ring(1 << 56).count(0) == 0
+}
