@@ -40,6 +40,15 @@ pub fn ring(size: Size) -> CycleIndex {
   if size == 0 { row(0) } else { average(shapes.rotations(size), size) }
 }
 
+// Positions in a circle that can be rotated and turned over, like the beads of a bracelet.
+pub fn flippable_ring(size: Size) -> CycleIndex {
+  if size == 0 { row(0) } else { average(shapes.rotations_and_reflections(size), size) }
+}
+
+// Positions whose order doesn't matter at all, like the members of a team. The polynomial has a
+// term for each partition of the size, which is 627 terms for 20 and about a million for 60.
+pub fn unordered(size: Size) -> CycleIndex { average(shapes.reorderings(size), size) }
+
 // Returns the number of distinct arrangements in which each position has one of this many colors.
 // They needn't all be used. It fails only if the answer itself is too large.
 pub fn CycleIndex.count(self, colors: Colors) -> Int fails CountOverflow {

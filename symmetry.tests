@@ -8,6 +8,24 @@ test "rings give the known numbers of necklaces" {
   for size, known in necklaces { expect ring(size).big_count(2) == nat(known) }
 }
 
+test "flippable rings give the known numbers of bracelets" {
+  bracelets = [1, 2, 3, 4, 6, 8, 13, 18, 30, 46, 78, 126, 224, 380, 687, 1224, 2250]
+  for size, known in bracelets { expect flippable_ring(size).count(2) == known }
+}
+
+test "an unordered group is colored by choosing how many get each color" {
+  size = each(0..=16)
+  expect unordered(size).count(2) == size + 1
+  expect unordered(size).count(3) == (size + 1) * (size + 2) / 2
+}
+
+test "shapes with the same symmetries are equal" {
+  expect flippable_ring(1) == row(1) and unordered(0) == row(0)
+  expect flippable_ring(2) == ring(2) and ring(2) == unordered(2)
+  expect flippable_ring(3) == unordered(3)
+  expect flippable_ring(4) != unordered(4)
+}
+
 test "with no colors, only an empty structure can be colored" {
   expect ring(3).big_count(0) == nat(0)
   expect ring(0).big_count(0) == nat(1)

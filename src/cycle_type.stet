@@ -13,6 +13,29 @@ pub fn uniform(length: Positive, count: Size) -> CycleType {
   if count == 0 { [] } else { [Cycles { length, count }] }
 }
 
+// Returns the cycles of both together, which is the product of the two monomials.
+pub fn combine(left: [Cycles], right: [Cycles]) -> CycleType {
+  var both = CycleType(), i: Size = 0, j: Size = 0
+  both.reserve(left.size + right.size)
+  while i < left.size and j < right.size {
+    if left[i].length < right[j].length {
+      both.push(left[i])
+      i += 1
+    } else if right[j].length < left[i].length {
+      both.push(right[j])
+      j += 1
+    } else {
+      both.push(Cycles { length: left[i].length, count: left[i].count + right[j].count })
+      i += 1
+      j += 1
+    }
+  }
+
+  both.extend(left[i..])
+  both.extend(right[j..])
+  both
+}
+
 pub fn cycle_count(cycle_type: [Cycles]) -> Size { cycle_type.sum(cycles => cycles.count) }
 
 pub fn position_count(cycle_type: [Cycles]) -> Size {

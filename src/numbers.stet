@@ -18,3 +18,15 @@ pub fn divide_exactly(number: Nat, divisor: Nat) -> Nat {
   if not division.remainder.is_zero() { panic("an exact division left a remainder") }
   division.quotient
 }
+
+// Returns top * (top - 1) * ..., with `count` factors. Splitting them in halves keeps the two sides
+// of each multiplication about the same size, which is much faster for a long product.
+pub fn falling_factorial(top: Size, count: Size) -> Nat {
+  require count <= top
+  decreases count
+
+  if count == 0 { return nat(1) }
+  if count == 1 { return nat(top) }
+  half = count / 2
+  falling_factorial(top, half).mul(falling_factorial(top - half, count - half))
+}
