@@ -6,10 +6,13 @@
 pub module
 
 import big { Nat }
-import ./src/cycle_type { cycle_count }
+import ./src/cycle_type as cycle_types { cycle_count }
 import ./src/numbers { divide_exactly, nat }
 import ./src/polynomial { Polynomial }
 import ./src/shapes
+
+// A Size that is at least 1.
+pub type Positive = cycle_types.Positive
 
 // A structure's symmetries, summarized as a polynomial with fractions for coefficients. It's kept
 // in lowest terms, so two are `==` exactly when they're the same polynomial.
@@ -22,6 +25,21 @@ pub type CycleIndex {
 }
 
 pub CycleIndex is Equal
+
+// Writes the polynomial, as in "(a1^4 + a2^2 + 2 a4) / 4", where a2 stands for a cycle of two.
+CycleIndex is Shown {
+  fn text(self) -> Text {
+    sum = @terms().map(term => term_text(term)).join(" + ")
+    if @denominator == nat(1) { sum } else { "({sum}) / {@denominator}" }
+  }
+}
+
+// `count` cycles of `length` positions each.
+pub type Cycles = cycle_types.Cycles
+
+// One way to cycle the positions, shortest cycles first. Its coefficient in the cycle index is
+// `weight` divided by the index's `denominator`.
+pub data Term { cycles: List<Cycles>, weight: Nat }
 
 pub type Colors = Int where it >= 0
 
@@ -60,6 +78,25 @@ pub fn CycleIndex.count(self, colors: Colors) -> Int fails CountOverflow {
 // digits.
 pub fn CycleIndex.big_count(self, colors: Colors) -> Nat {
   divide_exactly(@numerator.evaluate(nat(colors)), @denominator)
+}
+
+// Returns the polynomial's terms, starting with those that have the most short cycles.
+pub fn CycleIndex.terms(self) -> List<Term> {
+  var terms = @numerator.terms.map((cycles, weight) => Term { cycles, weight })
+  terms.sort_with((a, b) => cycle_types.comes_before(a.cycles, b.cycles))
+  terms
+}
+
+fn term_text(term: Term) -> Text {
+  var factors = List<Text>()
+  if term.weight != nat(1) or term.cycles.is_empty() { factors.push("{term.weight}") }
+  for cycles in term.cycles {
+    factors.push(
+      if cycles.count == 1 { "a{cycles.length}" } else { "a{cycles.length}^{cycles.count}" }
+    )
+  }
+
+  factors.join(" ")
 }
 
 // A term with c cycles adds at least 2^c / denominator to the count. Spotting that here saves

@@ -54,3 +54,21 @@ test "a count too large for memory is refused without being worked out" {
   expect ring(1 << 56).count(1) == 1
   expect ring(1 << 56).count(0) == 0
 }
+
+test "cycle indexes print as they do in textbooks" {
+  expect "{row(0)}" == "1"
+  expect "{row(3)}" == "a1^3"
+  expect "{ring(6)}" == "(a1^6 + a2^3 + 2 a3^2 + 2 a6) / 6"
+  expect "{flippable_ring(5)}" == "(a1^5 + 5 a1 a2^2 + 4 a5) / 10"
+  expect "{flippable_ring(4)}" == "(a1^4 + 2 a1^2 a2 + 3 a2^2 + 2 a4) / 8"
+  expect "{unordered(4)}" == "(a1^4 + 6 a1^2 a2 + 8 a1 a3 + 3 a2^2 + 6 a4) / 24"
+}
+
+test "the terms can be read as data" {
+  expect ring(3).terms() == [
+    Term { cycles: [Cycles { length: 1, count: 3 }], weight: nat(1) },
+    Term { cycles: [Cycles { length: 3, count: 1 }], weight: nat(2) },
+  ]
+
+  expect unordered(20).terms().size == 627
+}

@@ -41,3 +41,14 @@ pub fn cycle_count(cycle_type: [Cycles]) -> Size { cycle_type.sum(cycles => cycl
 pub fn position_count(cycle_type: [Cycles]) -> Size {
   cycle_type.sum(cycles => cycles.length * cycles.count)
 }
+
+// The usual order of monomials: higher powers of a1 first, then of a2, and so on.
+pub fn comes_before(left: [Cycles], right: [Cycles]) -> Bool {
+  for at, ours in left {
+    theirs = right.get(at) else return true
+    if ours.length != theirs.length { return ours.length < theirs.length }
+    if ours.count != theirs.count { return ours.count > theirs.count }
+  }
+
+  false
+}
