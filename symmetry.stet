@@ -8,6 +8,7 @@ pub module
 import big { Nat }
 import ./src/cycle_type as cycle_types { cycle_count }
 import ./src/numbers { divide_exactly, nat }
+import ./src/permutations
 import ./src/polynomial { Polynomial }
 import ./src/shapes
 
@@ -50,6 +51,26 @@ CountOverflow is Shown {
   fn text(self) -> Text { "the count is too large for an Int" }
 }
 
+// Why a list of symmetries was refused. A number is an index in that list.
+pub type InvalidSymmetries =
+  | empty
+  | different_size(Size)
+  | not_a_permutation(Size)
+  | not_closed(Missing)
+
+pub type Missing = permutations.Missing
+
+InvalidSymmetries is Shown {
+  fn text(self) -> Text {
+    match self {
+      :empty => "there are no symmetries, not even the one that moves nothing"
+      :different_size(at) => "symmetry {at} doesn't have as many positions as symmetry 0"
+      :not_a_permutation(at) => "symmetry {at} doesn't list each position exactly once"
+      :not_closed(missing) => "symmetry {missing.first} followed by symmetry {missing.second} gives {missing.symmetry}, which is missing"
+    }
+  }
+}
+
 // Positions in a fixed order, with no symmetry.
 pub fn row(size: Size) -> CycleIndex { average(shapes.identity(size), size) }
 
@@ -66,6 +87,26 @@ pub fn flippable_ring(size: Size) -> CycleIndex {
 // Positions whose order doesn't matter at all, like the members of a team. The polynomial has a
 // term for each partition of the size, which is 627 terms for 20 and about a million for 60.
 pub fn unordered(size: Size) -> CycleIndex { average(shapes.reorderings(size), size) }
+
+// A structure with exactly these symmetries. Each lists where the positions 0, 1, 2 and so on move
+// to. Their order doesn't matter, and one that's repeated counts once.
+pub fn from_symmetries(symmetries: [List<Int>]) -> CycleIndex fails InvalidSymmetries {
+  size = symmetries.first()?.size else fail :empty
+  for at, symmetry in symmetries {
+    if symmetry.size != size { fail :different_size(at) }
+    if not permutations.is_permutation_of_positions(symmetry) { fail :not_a_permutation(at) }
+  }
+
+  // Pólya's method only holds for a group. For any other set it gives a wrong count, or a fraction.
+  if permutations.find_missing(symmetries) is some(missing) { fail :not_closed(missing) }
+
+  var tally = Polynomial.zero()
+  for symmetry in Set.of(symmetries) {
+    tally.add_term(permutations.cycle_type_of(symmetry), nat(1))
+  }
+
+  average(tally, size)
+}
 
 // Returns the number of distinct arrangements in which each position has one of this many colors.
 // They needn't all be used. It fails only if the answer itself is too large.
