@@ -1,4 +1,6 @@
+import random
 import symmetry { Missing, from_symmetries }
+import ./model
 
 test "the symmetries of a rectangle's corners are accepted" {
   corners = from_symmetries([[0, 1, 2, 3], [1, 0, 3, 2], [3, 2, 1, 0], [2, 3, 0, 1]])
@@ -35,4 +37,42 @@ test "lists that aren't symmetries of one structure are refused" {
   expect from_symmetries([[0, 1], [1, 1]]) fails :not_a_permutation(1)
   expect from_symmetries([[1, 2]]) fails :not_a_permutation(0)
   expect from_symmetries([[0, -1]]) fails :not_a_permutation(0)
+}
+
+// Expects what trying every pair would say.
+fn expect_right_verdict(symmetries: [List<Int>]) {
+  _ = from_symmetries(symmetries) catch :not_closed(missing) {
+    expect missing.symmetry
+      == model.followed_by(symmetries[missing.first], symmetries[missing.second])
+    expect not symmetries.has(missing.symmetry)
+    return
+  }
+
+  expect model.is_closed(symmetries)
+}
+
+test "every set of symmetries of three positions gets the right verdict" {
+  all = model.unordered(3).symmetries
+  for is_chosen in model.sequences(all.size, 2)[1..] {
+    chosen =
+      all.filter(symmetry => is_chosen[all.find(symmetry) else panic("it's from this list")] == 1)
+    expect_right_verdict(chosen)
+    expect_right_verdict(chosen.reversed())
+  }
+}
+
+// Random sets are nearly always far from closed, so this starts from a group.
+test "a group that's shuffled and slightly changed gets the right verdict" (
+  picks: [u8; 3],
+  seed: u64,
+) {
+  all = model.unordered(5).symmetries
+  chosen = picks.map(pick => all[Int(pick) % all.size])
+  var group = model.generated_by(5, chosen[..2]).symmetries, rng = random.new(seed)
+  rng.shuffle(edit group)
+
+  expect_right_verdict(group)
+  expect_right_verdict(group + [chosen[2]])
+  expect_right_verdict(group + group.map(symmetry => model.followed_by(symmetry, chosen[2])))
+  if group.size > 1 { expect_right_verdict(group[1..]) }
 }

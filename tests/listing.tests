@@ -1,0 +1,50 @@
+// Compares the package's counts with those from listing every coloring.
+
+import symmetry { CycleIndex }
+import ./model { Layout }
+
+type Shape = row | ring | flippable_ring | unordered
+
+fn index_of_shape(shape: Shape, size: Size) -> CycleIndex {
+  match shape {
+    :row => symmetry.row(size)
+    :ring => symmetry.ring(size)
+    :flippable_ring => symmetry.flippable_ring(size)
+    :unordered => symmetry.unordered(size)
+  }
+}
+
+fn layout_of_shape(shape: Shape, size: Size) -> Layout {
+  match shape {
+    :row => model.row(size)
+    :ring => model.ring(size)
+    :flippable_ring => model.flippable_ring(size)
+    :unordered => model.unordered(size)
+  }
+}
+
+fn expect_same_counts(index: CycleIndex, layout: Layout) {
+  expect index.positions == layout.size
+  for colors in 0..=3 {
+    expect index.count(colors) == layout.distinct_colorings(colors).size
+  }
+}
+
+test "each shape counts what listing finds" {
+  shape = each(Shape.all)
+  size = each(0..=6)
+  expect_same_counts(index_of_shape(shape, size), layout_of_shape(shape, size))
+}
+
+test "a ring's formula agrees with its symmetries written out" {
+  shape = each(Shape.ring, Shape.flippable_ring)
+  size = each(0..=36)
+  expect index_of_shape(shape, size)
+    == symmetry.from_symmetries(layout_of_shape(shape, size).symmetries)
+}
+
+test "supplied symmetries count what listing finds" (picks: [u8; 2]) {
+  all = model.unordered(5).symmetries
+  layout = model.generated_by(5, picks.map(pick => all[Int(pick) % all.size]))
+  expect_same_counts(symmetry.from_symmetries(layout.symmetries), layout)
+}

@@ -1,0 +1,66 @@
+// The slow, obvious way to count: list every symmetry and every coloring. It shares no code with
+// the package, and knows nothing of cycles.
+
+// A structure, with every one of its symmetries written out.
+pub data Layout { size: Int, symmetries: List<List<Int>> }
+
+pub fn row(size: Int) -> Layout { Layout { size, symmetries: [List.filled_by(size, i => i)] } }
+
+pub fn ring(size: Int) -> Layout {
+  if size == 0 { return row(0) }
+  Layout {
+    size,
+    symmetries: List.filled_by(size, turn => List.filled_by(size, i => (i + turn) % size)),
+  }
+}
+
+pub fn flippable_ring(size: Int) -> Layout {
+  turns = ring(size).symmetries
+  Layout { size, symmetries: turns + turns.map(turn => turn.reversed()) }
+}
+
+pub fn unordered(size: Int) -> Layout {
+  Layout { size, symmetries: sequences(size, size).filter(moves => Set.of(moves).size == size) }
+}
+
+// Returns one coloring from each set of colorings that the symmetries turn into each other.
+pub fn Layout.distinct_colorings(self, colors: Int) -> List<List<Int>> {
+  var distinct = List<List<Int>>(), crossed_out = Set<List<Int>>()
+  for coloring in sequences(@size, colors) {
+    if crossed_out.has(coloring) { continue }
+    distinct.push(coloring)
+    for moves in @symmetries { crossed_out.add(moves.map(position => coloring[position])) }
+  }
+
+  distinct
+}
+
+// Returns every list of this size whose items are from 0 up to, but not including, `choices`.
+pub fn sequences(size: Int, choices: Int) -> List<List<Int>> {
+  var all: List<List<Int>> = [[]]
+  for _ in 0..size {
+    all = all.flat_map(start => List.filled_by(choices, last => start + [last]))
+  }
+
+  all
+}
+
+pub fn followed_by(first: [Int], second: [Int]) -> List<Int> {
+  List.filled_by(first.size, i => second[first[i]])
+}
+
+pub fn is_closed(symmetries: [List<Int>]) -> Bool {
+  all = Set.of(symmetries)
+  symmetries.all(first => symmetries.all(second => all.has(followed_by(first, second))))
+}
+
+// Returns every symmetry that can be made by applying the generators any number of times.
+pub fn generated_by(size: Int, generators: [List<Int>]) -> Layout {
+  var found = Set.of(row(size).symmetries), at = 0
+  while at < found.size {
+    for generator in generators { found.add(followed_by(found.key_at(at), generator)) }
+    at += 1
+  }
+
+  Layout { size, symmetries: found.keys() }
+}
