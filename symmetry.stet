@@ -21,7 +21,7 @@ pub type CycleIndex {
   numerator: Polynomial,
   pub readonly denominator: Nat,
 
-  // How many positions the structure has.
+  // How many positions the structure has. For a sum, it's the number in the largest alternative.
   pub readonly positions: Size,
 }
 
@@ -49,6 +49,13 @@ pub data CountOverflow {}
 
 CountOverflow is Shown {
   fn text(self) -> Text { "the count is too large for an Int" }
+}
+
+// The structure would have more positions than a Size's 2^56.
+pub data TooManyPositions {}
+
+TooManyPositions is Shown {
+  fn text(self) -> Text { "the structure would have more than 2^56 positions" }
 }
 
 // Why a list of symmetries was refused. A number is an index in that list.
@@ -106,6 +113,22 @@ pub fn from_symmetries(symmetries: [List<Int>]) -> CycleIndex fails InvalidSymme
   }
 
   average(tally, size)
+}
+
+// Adds two cycle indexes. An arrangement is one of this structure or else one of the other. The two
+// are always told apart, even if they have the same shape.
+pub fn CycleIndex.plus(self, other: CycleIndex) -> CycleIndex {
+  var numerator = Polynomial.zero()
+  numerator.add_scaled(@numerator, other.denominator)
+  numerator.add_scaled(other.numerator, @denominator)
+  in_lowest_terms(numerator, @denominator.mul(other.denominator), max(@positions, other.positions))
+}
+
+// Multiplies two cycle indexes, which places the structures side by side. Each keeps its own
+// symmetries, and they can't trade places. For two that can, use `unordered(2).of(…)`.
+pub fn CycleIndex.beside(self, other: CycleIndex) -> CycleIndex fails TooManyPositions {
+  positions = Size.of(@positions + other.positions) else fail TooManyPositions {}
+  in_lowest_terms(@numerator.times(other.numerator), @denominator.mul(other.denominator), positions)
 }
 
 // Returns the number of distinct arrangements in which each position has one of this many colors.

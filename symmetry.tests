@@ -72,3 +72,22 @@ test "the terms can be read as data" {
 
   expect unordered(20).terms().size == 627
 }
+
+test "a sum holds both structures, in lowest terms" {
+  expect "{ring(2).plus(ring(2))}" == "a1^2 + a2"
+  either = ring(3).plus(row(1))
+  expect "{either}" == "(a1^3 + 3 a1 + 2 a3) / 3"
+  expect either.positions == 3 and either.count(2) == 4 + 2
+}
+
+test "structures side by side keep their own symmetries" {
+  both = ring(3).beside(unordered(2))
+  expect "{both}" == "(a1^5 + a1^3 a2 + 2 a1^2 a3 + 2 a2 a3) / 6"
+  expect both.positions == 5 and both.count(2) == 4 * 3
+  expect row(2).beside(row(3)) == row(5)
+}
+
+test "too many positions side by side are reported" {
+  expect row(1 << 55).beside(row(1 << 55)) == row(1 << 56)
+  expect row(1 << 56).beside(row(1)) fails TooManyPositions {}
+}

@@ -1,7 +1,7 @@
 // Polynomials in a1, a2, a3 and so on, whose coefficients are whole numbers of any size.
 
 import big { Nat }
-import ./cycle_type { CycleType, cycle_count }
+import ./cycle_type { CycleType, combine, cycle_count }
 import ./numbers { divide_exactly, nat }
 
 // No coefficient is 0, so equal polynomials have equal maps.
@@ -19,6 +19,24 @@ pub fn Polynomial.add_term(edit self, cycle_type: CycleType, coefficient: Nat) {
   if coefficient.is_zero() { return }
   edit total = @terms.get_or_insert(cycle_type, Nat.zero())
   total = total.add(coefficient)
+}
+
+// Adds `other` times `factor`.
+pub fn Polynomial.add_scaled(edit self, other: Polynomial, factor: Nat) {
+  for cycle_type, coefficient in other.terms { @add_term(cycle_type, coefficient.mul(factor)) }
+}
+
+pub fn Polynomial.times(self, other: Polynomial) -> Polynomial {
+  var product = Polynomial.zero()
+  for cycle_type, coefficient in @terms { product.add_times_term(other, cycle_type, coefficient) }
+  product
+}
+
+// Adds `other` times one term.
+fn Polynomial.add_times_term(edit self, other: Polynomial, monomial: CycleType, factor: Nat) {
+  for cycle_type, coefficient in other.terms {
+    @add_term(combine(cycle_type, monomial), coefficient.mul(factor))
+  }
 }
 
 // Returns the value when every variable is x.

@@ -48,3 +48,24 @@ test "supplied symmetries count what listing finds" (picks: [u8; 2]) {
   layout = model.generated_by(5, picks.map(pick => all[Int(pick) % all.size]))
   expect_same_counts(symmetry.from_symmetries(layout.symmetries), layout)
 }
+
+type SmallSize = Size where it <= 4
+data Part { shape: Shape, size: SmallSize }
+
+fn Part.index(self) -> CycleIndex { index_of_shape(@shape, @size) }
+
+fn Part.layout(self) -> Layout { layout_of_shape(@shape, @size) }
+
+test "shapes side by side count what listing finds" (left: Part, right: Part) {
+  index = left.index().beside(right.index())
+  layout = model.beside(left.layout(), right.layout())
+  expect_same_counts(index, layout)
+  expect index == symmetry.from_symmetries(layout.symmetries)
+}
+
+test "a sum counts the colorings of both shapes" (left: Part, right: Part) {
+  for colors in 0..=3 {
+    listed = left.layout().distinct_colorings(colors) + right.layout().distinct_colorings(colors)
+    expect left.index().plus(right.index()).count(colors) == listed.size
+  }
+}

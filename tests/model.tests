@@ -23,6 +23,16 @@ pub fn unordered(size: Int) -> Layout {
   Layout { size, symmetries: sequences(size, size).filter(moves => Set.of(moves).size == size) }
 }
 
+// Each side is moved by any of its own symmetries.
+pub fn beside(left: Layout, right: Layout) -> Layout {
+  var symmetries = List<List<Int>>()
+  for ours in left.symmetries {
+    for theirs in right.symmetries { symmetries.push(ours + theirs.map(i => left.size + i)) }
+  }
+
+  Layout { size: left.size + right.size, symmetries }
+}
+
 // Returns one coloring from each set of colorings that the symmetries turn into each other.
 pub fn Layout.distinct_colorings(self, colors: Int) -> List<List<Int>> {
   var distinct = List<List<Int>>(), crossed_out = Set<List<Int>>()
