@@ -7,6 +7,7 @@ pub module
 
 import big { Nat }
 import ./src/cycle_type as cycle_types { cycle_count }
+import ./src/nesting
 import ./src/numbers { divide_exactly, nat }
 import ./src/permutations
 import ./src/polynomial { Polynomial }
@@ -129,6 +130,16 @@ pub fn CycleIndex.plus(self, other: CycleIndex) -> CycleIndex {
 pub fn CycleIndex.beside(self, other: CycleIndex) -> CycleIndex fails TooManyPositions {
   positions = Size.of(@positions + other.positions) else fail TooManyPositions {}
   in_lowest_terms(@numerator.times(other.numerator), @denominator.mul(other.denominator), positions)
+}
+
+// Nests two cycle indexes, which puts a copy of `inner` at each of this structure's positions. So
+// `unordered(3).of(unordered(4))` is three teams of four. Each copy is rearranged independently,
+// and an outer symmetry moves it as a whole: flipping a ring of rows doesn't reverse the rows.
+pub fn CycleIndex.of(self, inner: CycleIndex) -> CycleIndex fails TooManyPositions {
+  product = @positions.checked_mul(inner.positions) else fail TooManyPositions {}
+  positions = Size.of(product) else fail TooManyPositions {}
+  nested = nesting.nest(@numerator, inner.numerator, inner.denominator)
+  in_lowest_terms(nested.numerator, nested.denominator.mul(@denominator), positions)
 }
 
 // Returns the number of distinct arrangements in which each position has one of this many colors.

@@ -91,3 +91,26 @@ test "too many positions side by side are reported" {
   expect row(1 << 55).beside(row(1 << 55)) == row(1 << 56)
   expect row(1 << 56).beside(row(1)) fails TooManyPositions {}
 }
+
+test "two pairs that can trade places have the symmetries of a square" {
+  expect unordered(2).of(unordered(2)) == flippable_ring(4)
+}
+
+test "it matters which structure is inside" {
+  expect unordered(3).of(row(2)).count(2) == 20
+  expect row(2).of(unordered(3)).count(2) == 16
+}
+
+test "a sum is chosen afresh at each position that holds it" {
+  either = row(1).plus(ring(2))
+  expect row(2).of(either) == either.beside(either)
+  expect "{unordered(2).of(row(0).plus(row(1)))}" == "(a1^2 + 2 a1 + a2 + 2) / 2"
+}
+
+test "huge structures can be nested, until there are too many positions" {
+  expect row(1 << 28).of(row(1 << 28)) == row(1 << 56)
+  expect "{ring(2).of(row(1 << 55))}" == "(a1^{1 << 56} + a2^{1 << 55}) / 2"
+  expect ring(1 << 56).of(row(0)) == row(0)
+  expect row(1 << 28).of(row((1 << 28) + 1)) fails TooManyPositions {}
+  expect row(1 << 56).of(row(1 << 56)) fails TooManyPositions {}
+}

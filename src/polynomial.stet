@@ -1,7 +1,7 @@
 // Polynomials in a1, a2, a3 and so on, whose coefficients are whole numbers of any size.
 
 import big { Nat }
-import ./cycle_type { CycleType, combine, cycle_count }
+import ./cycle_type { CycleType, Cycles, Positive, combine, cycle_count }
 import ./numbers { divide_exactly, nat }
 
 // No coefficient is 0, so equal polynomials have equal maps.
@@ -21,6 +21,10 @@ pub fn Polynomial.add_term(edit self, cycle_type: CycleType, coefficient: Nat) {
   total = total.add(coefficient)
 }
 
+pub fn Polynomial.add(edit self, other: Polynomial) {
+  for cycle_type, coefficient in other.terms { @add_term(cycle_type, coefficient) }
+}
+
 // Adds `other` times `factor`.
 pub fn Polynomial.add_scaled(edit self, other: Polynomial, factor: Nat) {
   for cycle_type, coefficient in other.terms { @add_term(cycle_type, coefficient.mul(factor)) }
@@ -37,6 +41,30 @@ fn Polynomial.add_times_term(edit self, other: Polynomial, monomial: CycleType, 
   for cycle_type, coefficient in other.terms {
     @add_term(combine(cycle_type, monomial), coefficient.mul(factor))
   }
+}
+
+pub fn Polynomial.times_power(take self, base: Polynomial, exponent: Positive) -> Polynomial {
+  // The power of one term is one term, and its exponent may be far too large to count up to.
+  if base.terms.size == 1 {
+    raised = base.terms.key_at(0).map(cycles => Cycles { ..cycles, count: cycles.count * exponent })
+    return @times(Polynomial.single(raised, base.terms.value_at(0).pow(exponent)))
+  }
+
+  // With several variables, squaring multiplies more pairs of terms than this does.
+  var product = self
+  for _ in 0..exponent { product = product.times(base) }
+  product
+}
+
+// Returns this polynomial with every cycle `factor` times as long.
+pub fn Polynomial.stretched(self, factor: Positive) -> Polynomial {
+  var stretched = Polynomial.zero()
+  for cycle_type, coefficient in @terms {
+    longer = cycle_type.map(cycles => Cycles { ..cycles, length: cycles.length * factor })
+    stretched.add_term(longer, coefficient)
+  }
+
+  stretched
 }
 
 // Returns the value when every variable is x.

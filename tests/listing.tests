@@ -69,3 +69,18 @@ test "a sum counts the colorings of both shapes" (left: Part, right: Part) {
     expect left.index().plus(right.index()).count(colors) == listed.size
   }
 }
+
+test "nested shapes count what listing finds" {
+  (outer_size, inner_size) = each((0, 2), (2, 0), (1, 4), (4, 1), (2, 2), (2, 3), (3, 2))
+  outer = Part { shape: each(Shape.all), size: outer_size }
+  inner = Part { shape: each(Shape.all), size: inner_size }
+  expect_same_counts(outer.index().of(inner.index()), model.nested(outer.layout(), inner.layout()))
+}
+
+test "nested shapes agree with their symmetries written out" {
+  (outer_size, inner_size) = each((2, 4), (4, 2), (3, 3))
+  outer = Part { shape: each(Shape.all), size: outer_size }
+  inner = Part { shape: each(Shape.all), size: inner_size }
+  layout = model.nested(outer.layout(), inner.layout())
+  expect outer.index().of(inner.index()) == symmetry.from_symmetries(layout.symmetries)
+}

@@ -33,6 +33,23 @@ pub fn beside(left: Layout, right: Layout) -> Layout {
   Layout { size: left.size + right.size, symmetries }
 }
 
+// The copies are moved by an outer symmetry, and each is rearranged by any inner one.
+pub fn nested(outer: Layout, inner: Layout) -> Layout {
+  var symmetries = List<List<Int>>()
+  for moves in outer.symmetries {
+    for picks in sequences(outer.size, inner.symmetries.size) {
+      var symmetry = List<Int>()
+      for at, pick in picks {
+        for position in inner.symmetries[pick] { symmetry.push(moves[at] * inner.size + position) }
+      }
+
+      symmetries.push(symmetry)
+    }
+  }
+
+  Layout { size: outer.size * inner.size, symmetries }
+}
+
 // Returns one coloring from each set of colorings that the symmetries turn into each other.
 pub fn Layout.distinct_colorings(self, colors: Int) -> List<List<Int>> {
   var distinct = List<List<Int>>(), crossed_out = Set<List<Int>>()
