@@ -6,6 +6,7 @@
 pub module
 
 import big { Nat }
+import ./src/amounts as given_amounts { total_of, unchanged_colorings }
 import ./src/cycle_type as cycle_types { cycle_count }
 import ./src/nesting
 import ./src/numbers { divide_exactly, nat }
@@ -155,6 +156,19 @@ pub fn CycleIndex.big_count(self, colors: Colors) -> Nat {
   divide_exactly(@numerator.evaluate(nat(colors)), @denominator)
 }
 
+// Returns the number of distinct arrangements in which color i is used exactly `amounts[i]` times.
+// That's 0 if the amounts don't add up to the number of positions. It fails only if the answer
+// itself is too large.
+pub fn CycleIndex.count_with(self, amounts: [Size]) -> Int fails CountOverflow {
+  if @plainly_overflows_with(amounts) { fail CountOverflow {} }
+  to_int(@big_count_with(amounts))
+}
+
+// The same as `count_with`, for an answer of any size.
+pub fn CycleIndex.big_count_with(self, amounts: [Size]) -> Nat {
+  divide_exactly(unchanged_colorings(@numerator, amounts), @denominator)
+}
+
 // Returns the polynomial's terms, starting with those that have the most short cycles.
 pub fn CycleIndex.terms(self) -> List<Term> {
   var terms = @numerator.terms.map((cycles, weight) => Term { cycles, weight })
@@ -180,6 +194,15 @@ fn CycleIndex.plainly_overflows(self, colors: Colors) -> Bool {
   too_many_cycles = @denominator.bit_length() + 63
   colors >= 2
     and @numerator.terms.any((cycle_type, _) => cycle_count(cycle_type) >= too_many_cycles)
+}
+
+// The same for given amounts. If m positions don't have the commonest color, then the symmetry that
+// moves nothing leaves at least 2^m colorings unchanged.
+fn CycleIndex.plainly_overflows_with(self, amounts: [Size]) -> Bool {
+  total = total_of(amounts) else return false
+  commonest = amounts.max() else return false
+  total - commonest >= @denominator.bit_length() + 63
+    and @numerator.terms.has(cycle_types.uniform(1, total))
 }
 
 fn to_int(count: Nat) -> Int fails CountOverflow {

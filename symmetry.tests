@@ -114,3 +114,37 @@ test "huge structures can be nested, until there are too many positions" {
   expect row(1 << 28).of(row((1 << 28) + 1)) fails TooManyPositions {}
   expect row(1 << 56).of(row(1 << 56)) fails TooManyPositions {}
 }
+
+test "arrangements are counted for a required amount of each color" {
+  expect flippable_ring(6).count_with([2, 2, 2]) == 11
+  expect ring(6).count_with([3, 0, 3]) == 4
+  expect row(11).count_with([1, 4, 4, 2]) == 34_650
+  expect unordered(9).count_with([2, 3, 4]) == 1
+  expect unordered(3).of(unordered(4)).count_with(List.filled(12, 1)) == 5775
+}
+
+test "amounts that don't fill the positions have no arrangements" {
+  expect ring(6).count_with([2, 3]) == 0 and ring(6).count_with([4, 3]) == 0
+  expect ring(6).count_with([]) == 0 and ring(0).count_with([]) == 1
+  expect ring(6).count_with([1 << 55, 1 << 55]) == 0
+  expect ring(6).count_with(List.filled(256, 1 << 56) + [6]) == 0
+}
+
+test "amounts pick out the alternatives of their size from a sum" {
+  either = ring(4).plus(row(4)).plus(row(2))
+  expect either.count_with([2, 2]) == 2 + 6 and either.count_with([1, 1]) == 2
+}
+
+test "a count for given amounts is refused only if it doesn't fit" {
+  expect row(66).count_with([33, 33]) == 7_219_428_434_016_265_740
+  expect row(67).count_with([33, 34]) fails CountOverflow {}
+  expect "{row(67).big_count_with([33, 34])}" == "14226520737620288370"
+  expect ring(21).count_with(List.filled(21, 1)) == 2_432_902_008_176_640_000
+  expect ring(22).count_with(List.filled(22, 1)) fails CountOverflow {}
+  expect row(40).of(ring(2)).count_with([40, 40]) == 934_837_217_271_732_457
+}
+
+test "a huge structure is counted or refused at once" {
+  expect flippable_ring(1 << 56).count_with([(1 << 56) - 2, 2]) == 1 << 55
+  expect flippable_ring(1 << 56).count_with([1 << 55, 1 << 55]) fails CountOverflow {}
+}

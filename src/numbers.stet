@@ -30,3 +30,27 @@ pub fn falling_factorial(top: Size, count: Size) -> Nat {
   half = count / 2
   falling_factorial(top, half).mul(falling_factorial(top - half, count - half))
 }
+
+// Remembers the binomial coefficients that have been asked for, by (total, chosen).
+pub data Binomials { known: Map<(Size, Size), Nat> = Map() }
+
+// Returns the number of ways to choose `chosen` things out of `total`.
+pub fn Binomials.choose(edit self, total: Size, chosen: Size) -> Nat {
+  require chosen <= total
+
+  fewer = min(chosen, total - chosen)
+  if fewer == 0 { return nat(1) }
+  if @known.get((total, fewer)) is some(ways) { return ways }
+
+  // They're often wanted in runs, and a step from a neighbor is far cheaper than starting afresh.
+  ways = if @known.get((total, fewer - 1)) is some(below) {
+    divide_exactly(below.mul(nat(total - fewer + 1)), nat(fewer))
+  } else if @known.get((total, fewer + 1)) is some(above) {
+    divide_exactly(above.mul(nat(fewer + 1)), nat(total - fewer))
+  } else {
+    divide_exactly(falling_factorial(total, fewer), falling_factorial(fewer, fewer))
+  }
+
+  @known[(total, fewer)] = ways
+  ways
+}

@@ -1,5 +1,6 @@
 // Laws that have to hold for any structure, tried on some that are too large to list.
 
+import big { Nat }
 import symmetry { CycleIndex }
 
 type SmallSize = Size where it <= 4
@@ -57,4 +58,43 @@ test "the order of building a structure doesn't change its cycle index" (
   expect a.plus(b).of(c) == a.of(c).plus(b.of(c))
   expect a.beside(b).of(c) == a.of(c).beside(b.of(c))
   expect a.of(b).of(symmetry.ring(2)) == a.of(b.of(symmetry.ring(2)))
+}
+
+// Returns every way to divide the positions among the colors.
+fn divisions(positions: Size, colors: Int) -> List<List<Size>> {
+  if colors == 0 {
+    return if positions == 0 { [[]] } else { [] }
+  }
+
+  var all = List<List<Size>>()
+  for last in 0..=positions {
+    for others in divisions(positions - last, colors - 1) { all.push(others + [last]) }
+  }
+
+  all
+}
+
+fn expect_divisions_add_up(index: CycleIndex, colors: Int) {
+  var total = Nat.zero()
+  for positions in 0..=index.positions {  // A sum may have alternatives of any smaller size.
+    for amounts in divisions(positions, colors) { total = total.add(index.big_count_with(amounts)) }
+  }
+
+  expect total == index.big_count(colors)
+}
+
+test "the counts for all divisions add up to the unrestricted count" (
+  structure: Structure,
+  colors: FewColors,
+) {
+  expect_divisions_add_up(structure.index(), colors)
+}
+
+test "they add up for nested structures" (outer: Shape, inner: Structure) {
+  expect_divisions_add_up(outer.index().of(inner.index()), 2)
+}
+
+test "they add up for counts that are too large for an Int" {
+  expect_divisions_add_up(symmetry.flippable_ring(48), 3)
+  expect_divisions_add_up(symmetry.ring(60).beside(symmetry.flippable_ring(24)), 2)
 }

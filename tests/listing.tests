@@ -26,7 +26,11 @@ fn layout_of_shape(shape: Shape, size: Size) -> Layout {
 fn expect_same_counts(index: CycleIndex, layout: Layout) {
   expect index.positions == layout.size
   for colors in 0..=3 {
-    expect index.count(colors) == layout.distinct_colorings(colors).size
+    listed = layout.distinct_colorings(colors)
+    expect index.count(colors) == listed.size
+
+    by_amounts = listed.group_by(coloring => model.amounts_in(coloring, colors))
+    for amounts, colorings in by_amounts { expect index.count_with(amounts) == colorings.size }
   }
 }
 

@@ -62,6 +62,10 @@ pub fn Layout.distinct_colorings(self, colors: Int) -> List<List<Int>> {
   distinct
 }
 
+pub fn amounts_in(coloring: [Int], colors: Int) -> List<Size> {
+  List.filled_by(colors, color => coloring.count(used => used == color))
+}
+
 // Returns every list of this size whose items are from 0 up to, but not including, `choices`.
 pub fn sequences(size: Int, choices: Int) -> List<List<Int>> {
   var all: List<List<Int>> = [[]]
