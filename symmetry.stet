@@ -159,13 +159,17 @@ pub fn CycleIndex.big_count(self, colors: Colors) -> Nat {
 // Returns the number of distinct arrangements in which color i is used exactly `amounts[i]` times.
 // That's 0 if the amounts don't add up to the number of positions. It fails only if the answer
 // itself is too large.
-pub fn CycleIndex.count_with(self, amounts: [Size]) -> Int fails CountOverflow {
+pub fn CycleIndex.count_with(self, amounts: [Int]) -> Int fails CountOverflow {
+  require amounts.all(amount => amount >= 0)
+
   if @plainly_overflows_with(amounts) { fail CountOverflow {} }
   to_int(@big_count_with(amounts))
 }
 
 // The same as `count_with`, for an answer of any size.
-pub fn CycleIndex.big_count_with(self, amounts: [Size]) -> Nat {
+pub fn CycleIndex.big_count_with(self, amounts: [Int]) -> Nat {
+  require amounts.all(amount => amount >= 0)
+
   divide_exactly(unchanged_colorings(@numerator, amounts), @denominator)
 }
 
@@ -198,7 +202,7 @@ fn CycleIndex.plainly_overflows(self, colors: Colors) -> Bool {
 
 // The same for given amounts. If m positions don't have the commonest color, then the symmetry that
 // moves nothing leaves at least 2^m colorings unchanged.
-fn CycleIndex.plainly_overflows_with(self, amounts: [Size]) -> Bool {
+fn CycleIndex.plainly_overflows_with(self, amounts: [Int]) -> Bool {
   total = total_of(amounts) else return false
   commonest = amounts.max() else return false
   total - commonest >= @denominator.bit_length() + 63

@@ -128,6 +128,7 @@ test "amounts that don't fill the positions have no arrangements" {
   expect ring(6).count_with([]) == 0 and ring(0).count_with([]) == 1
   expect ring(6).count_with([1 << 55, 1 << 55]) == 0
   expect ring(6).count_with(List.filled(256, 1 << 56) + [6]) == 0
+  expect ring(6).count_with([4, Int.max_value(), Int.max_value(), 4]) == 0
 }
 
 test "amounts pick out the alternatives of their size from a sum" {

@@ -11,7 +11,7 @@ import ./polynomial { Polynomial }
 
 // Returns the sum, over the terms, of the coefficient times the number of colorings with these
 // amounts that a symmetry of that cycle type leaves unchanged.
-pub fn unchanged_colorings(polynomial: Polynomial, amounts: [Size]) -> Nat {
+pub fn unchanged_colorings(polynomial: Polynomial, amounts: [Int]) -> Nat {
   total = total_of(amounts) else return Nat.zero()
   var uncolored = Polynomial.zero(), binomials = Binomials {}
   for cycle_type, coefficient in polynomial.terms {
@@ -32,9 +32,9 @@ pub fn unchanged_colorings(polynomial: Polynomial, amounts: [Size]) -> Nat {
 }
 
 // Returns none if the total is more than any structure has positions.
-pub fn total_of(amounts: [Size]) -> Size? {
+pub fn total_of(amounts: [Int]) -> Size? {
   var total: Size = 0
-  for amount in amounts { total = try Size.of(total + amount) }
+  for amount in amounts { total = try Size.of(try total.checked_add(amount)) }
   total
 }
 

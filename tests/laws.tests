@@ -61,12 +61,12 @@ test "the order of building a structure doesn't change its cycle index" (
 }
 
 // Returns every way to divide the positions among the colors.
-fn divisions(positions: Size, colors: Int) -> List<List<Size>> {
+fn divisions(positions: Size, colors: Int) -> List<List<Int>> {
   if colors == 0 {
     return if positions == 0 { [[]] } else { [] }
   }
 
-  var all = List<List<Size>>()
+  var all = List<List<Int>>()
   for last in 0..=positions {
     for others in divisions(positions - last, colors - 1) { all.push(others + [last]) }
   }

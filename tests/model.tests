@@ -62,7 +62,7 @@ pub fn Layout.distinct_colorings(self, colors: Int) -> List<List<Int>> {
   distinct
 }
 
-pub fn amounts_in(coloring: [Int], colors: Int) -> List<Size> {
+pub fn amounts_in(coloring: [Int], colors: Int) -> List<Int> {
   List.filled_by(colors, color => coloring.count(used => used == color))
 }
 
