@@ -1,0 +1,40 @@
+// Counts structures that are too large for the other tests. The answers were worked out separately,
+// from closed formulas.
+import big { Nat }
+import symmetry { flippable_ring, from_symmetries, ring, unordered }
+
+data WrongCount { structure: Text, got: Text }
+
+fn check(structure: Str, got: Str, expected: Str) {
+  if got != expected { fail WrongCount { structure, got } }
+}
+
+fn every_permutation(size: Size) -> List<List<Int>> {
+  var all: List<List<Int>> = [[]]
+  for added in 0..size {
+    all = all.flat_map(
+      shorter => List.filled_by(added + 1, at => shorter[..at] + [added] + shorter[at..])
+    )
+  }
+
+  all
+}
+
+fn main() {
+  bracelets = flippable_ring(100_000).big_count_with([50_000, 50_000])
+  division = bracelets.div_rem(Nat.from_u64(1_000_000_007)) else panic("the divisor isn't 0")
+  check("100,000 beads", "{division.remainder}", "642829503")
+
+  check("the ring whose size is the largest prime", "{ring((1 << 56) - 5).count(1)}", "1")
+
+  crowd = unordered(45)
+  check("a group of 45", "{crowd.count(3)} {crowd.count_with([15, 15, 15])}", "1081 1")
+
+  league = unordered(7).of(unordered(7))
+  check("7 teams of 7", "{league.count(3)} {league.count_with([24, 25])}", "26978328 169")
+
+  named = unordered(6).of(unordered(6)).big_count_with(List.filled(36, 1))
+  check("36 people in 6 teams", "{named}", "3708580189773818399040")
+
+  check("40,320 symmetries", "{from_symmetries(every_permutation(8))}", "{unordered(8)}")
+}
