@@ -100,6 +100,13 @@ pub fn unordered(size: Size) -> CycleIndex { average(shapes.reorderings(size), s
 // A structure with exactly these symmetries. Each lists where the positions 0, 1, 2 and so on move
 // to. Their order doesn't matter, and one that's repeated counts once.
 pub fn from_symmetries(symmetries: [List<Int>]) -> CycleIndex fails InvalidSymmetries {
+  spec are_permutations = symmetries.size > 0
+    and every symmetry in symmetries { permutations.permutes(symmetry, symmetries[0].size) }
+
+  claim succeeds == (are_permutations and permutations.is_closed(symmetries))
+  claim (fails :not_closed(_)) == (are_permutations and not permutations.is_closed(symmetries))
+  claim if fails :not_closed(missing) { permutations.is_missing_from(symmetries, missing) }
+
   size = symmetries.first()?.size else fail :empty
   for at, symmetry in symmetries {
     if symmetry.size != size { fail :different_size(at) }

@@ -60,6 +60,7 @@ fn color_cycles(
   fewest = max(amount - position_count(shorter), 0).ceil_div(longest.length)
   most = min(longest.count, amount / longest.length)
   for taken in fewest..=most {
+    // allow(deep-input): There's a level for each distinct length in one cycle type.
     color_cycles(
       amount - taken * longest.length,
       shorter,

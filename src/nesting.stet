@@ -46,6 +46,7 @@ fn substitute(terms: [Term], inner: Polynomial) -> Polynomial {
     counts = rests_by_count.keys().sorted()
     var sum = Polynomial.zero()
     for at, count in reverse counts {
+      // allow(may-not-terminate): Each level takes one cycle length off every term.
       sum.add(substitute(rests_by_count[count], inner))
       sum = sum.times_power(stretched, count - if at == 0 { 0 } else { counts[at - 1] })
     }
