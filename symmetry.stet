@@ -5,11 +5,11 @@
 
 pub module
 
-import big { Nat }
+import big { Nat, power }
 import ./src/amounts as given_amounts { total_of, unchanged_colorings }
 import ./src/cycle_type as cycle_types { cycle_count }
 import ./src/nesting
-import ./src/numbers { divide_exactly, nat }
+import ./src/numbers { divide_exactly, nat, power_is_large }
 import ./src/permutations
 import ./src/polynomial { Polynomial }
 import ./src/shapes
@@ -153,6 +153,9 @@ pub fn CycleIndex.of(self, inner: CycleIndex) -> CycleIndex fails TooManyPositio
 // Returns the number of distinct arrangements in which each position has one of this many colors.
 // They needn't all be used. It fails only if the answer itself is too large.
 pub fn CycleIndex.count(self, colors: Colors) -> Int fails CountOverflow {
+  claim fails == (@numerator_at(colors) >= (1 << 63) * @denominator.value())
+  claim if succeeds { @evaluates_to(colors, result) }
+
   if @plainly_overflows(colors) { fail CountOverflow {} }
   to_int(@big_count(colors))
 }
@@ -160,6 +163,8 @@ pub fn CycleIndex.count(self, colors: Colors) -> Int fails CountOverflow {
 // The same as `count`, for an answer of any size. Its time and memory grow with the answer's
 // digits.
 pub fn CycleIndex.big_count(self, colors: Colors) -> Nat {
+  claim @evaluates_to(colors, result.value())
+
   divide_exactly(@numerator.evaluate(nat(colors)), @denominator)
 }
 
@@ -168,6 +173,7 @@ pub fn CycleIndex.big_count(self, colors: Colors) -> Nat {
 // itself is too large.
 pub fn CycleIndex.count_with(self, amounts: [Int]) -> Int fails CountOverflow {
   require amounts.all(amount => amount >= 0)
+  claim if succeeds { result == @big_count_with(amounts).value() }
 
   if @plainly_overflows_with(amounts) { fail CountOverflow {} }
   to_int(@big_count_with(amounts))
@@ -202,7 +208,18 @@ fn term_text(term: Term) -> Text {
 // A term with c cycles adds at least 2^c / denominator to the count. Spotting that here saves
 // working out a number that might not fit in memory, only to refuse it.
 fn CycleIndex.plainly_overflows(self, colors: Colors) -> Bool {
+  claim if result { @numerator_at(colors) >= (1 << 63) * @denominator.value() }
+
   too_many_cycles = @denominator.bit_length() + 63
+  prove every cycle_type, _ in @numerator.terms {
+    if colors >= 2 and cycle_type.sum(cycles => cycles.count) >= too_many_cycles {
+      @numerator_at(colors) >= (1 << 63) * @denominator.value()
+    }
+  } by {
+    @numerator.is_at_least_its_term(cycle_type, colors)
+    power_is_large(colors, cycle_type.sum(cycles => cycles.count), too_many_cycles - 63)
+  }
+
   colors >= 2
     and @numerator.terms.any((cycle_type, _) => cycle_count(cycle_type) >= too_many_cycles)
 }
@@ -236,3 +253,12 @@ fn in_lowest_terms(take numerator: Polynomial, denominator: Nat, positions: Size
     positions,
   }
 }
+
+// The claims are written in terms of these definitions, which are never compiled.
+
+// Putting the number of colors for every variable gives exactly this count.
+pub spec fn CycleIndex.evaluates_to(self, colors: Int, count: Int) -> Bool {
+  @denominator.value() > 0 and count * @denominator.value() == @numerator_at(colors)
+}
+
+pub spec fn CycleIndex.numerator_at(self, colors: Int) -> Int { @numerator.value_at(colors) }

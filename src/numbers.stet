@@ -1,6 +1,6 @@
 // The arithmetic that cycle indexes need and big.Nat doesn't have.
 
-import big { Nat }
+import big { Nat, power }
 
 pub fn nat(number: Int) -> Nat {
   require number >= 0
@@ -53,4 +53,19 @@ pub fn Binomials.choose(edit self, total: Size, chosen: Size) -> Nat {
 
   @known[(total, fewer)] = ways
   ways
+}
+
+pub proof fn power_is_large(base: Int, exponent: Int, bits: Int) {
+  require base >= 2, bits >= 0, exponent >= bits + 63
+  claim power(base, exponent) >= (1 << 63) * power(2, bits)
+
+  power_grows_with_base(base, exponent)
+  big.power_of_two_is_monotonic(bits + 63, exponent)
+  big.exponents_add(2, bits, 63)
+  big.power_of_two_is_shift(63)
+}
+
+proof fn power_grows_with_base(base: Int, exponent: Int) {
+  require base >= 2
+  claim power(base, exponent) >= power(2, exponent)
 }

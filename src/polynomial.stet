@@ -1,11 +1,12 @@
 // Polynomials in a1, a2, a3 and so on, whose coefficients are whole numbers of any size.
 
-import big { Nat }
+import big { Nat, power }
 import ./cycle_type { CycleType, Cycles, Positive, combine, cycle_count }
 import ./numbers { divide_exactly, nat }
 
 // No coefficient is 0, so equal polynomials have equal maps.
 pub type Polynomial { pub readonly terms: Map<CycleType, Nat> }
+  claim every _, coefficient in @terms { coefficient.value() > 0 }
 
 pub fn Polynomial.zero() -> Polynomial { Polynomial { terms: Map() } }
 
@@ -69,6 +70,8 @@ pub fn Polynomial.stretched(self, factor: Positive) -> Polynomial {
 
 // Returns the value when every variable is x.
 pub fn Polynomial.evaluate(self, x: Nat) -> Nat {
+  claim result.value() == @value_at(x.value())
+
   var total = Nat.zero()
   for cycle_type, coefficient in @terms {
     total = total.add(coefficient.mul(x.pow(cycle_count(cycle_type))))
@@ -97,4 +100,18 @@ pub fn Polynomial.divided_by(self, divisor: Nat) -> Polynomial {
   }
 
   quotient
+}
+
+// The value when every variable is x. It's for claims, and is never compiled.
+pub spec fn Polynomial.value_at(self, x: Int) -> Int {
+  @terms.entry_list().sum(term => term.value.value() * monomial_at(term.key, x))
+}
+
+pub spec fn monomial_at(cycle_type: [Cycles], x: Int) -> Int {
+  power(x, cycle_type.sum(cycles => cycles.count))
+}
+
+pub proof fn Polynomial.is_at_least_its_term(self, cycle_type: CycleType, x: Int) {
+  require @terms.has(cycle_type), x >= 0
+  claim @value_at(x) >= monomial_at(cycle_type, x)
 }
