@@ -5,9 +5,11 @@
 
 pub module
 
+part proofs/fractions
+
 import big { Nat, power }
 import ./src/amounts as given_amounts { total_of, unchanged_colorings }
-import ./src/cycle_type as cycle_types { cycle_count }
+import ./src/cycle_type as cycle_types { cycle_count, cycles_in }
 import ./src/nesting
 import ./src/numbers { divide_exactly, nat, power_is_large }
 import ./src/permutations
@@ -127,23 +129,50 @@ pub fn from_symmetries(symmetries: [List<Int>]) -> CycleIndex fails InvalidSymme
 // Adds two cycle indexes. An arrangement is one of this structure or else one of the other. The two
 // are always told apart, even if they have the same shape.
 pub fn CycleIndex.plus(self, other: CycleIndex) -> CycleIndex {
+  claim every colors: Colors { is_sum_at(colors, self, other, result) }
+
   var numerator = Polynomial.zero()
   numerator.add_scaled(@numerator, other.denominator)
   numerator.add_scaled(other.numerator, @denominator)
-  in_lowest_terms(numerator, @denominator.mul(other.denominator), max(@positions, other.positions))
+  positions = max(@positions, other.positions)
+  denominator = @denominator.mul(other.denominator)
+  spec unreduced = numerator
+  sum = in_lowest_terms(numerator, denominator, positions)
+  prove every colors: Colors { is_sum_at(colors, self, other, sum) } by {
+    spec crosswise = @numerator_at(colors) * other.denominator.value()
+      + other.numerator_at(colors) * @denominator.value()
+    prove unreduced.value_at(colors) == crosswise
+    prove sum.equals_fraction(colors, unreduced.value_at(colors), denominator.value())
+    counts_add(colors, self, other, sum)
+  }
+
+  sum
 }
 
 // Multiplies two cycle indexes, which places the structures side by side. Each keeps its own
 // symmetries, and they can't trade places. For two that can, use `unordered(2).of(…)`.
 pub fn CycleIndex.beside(self, other: CycleIndex) -> CycleIndex fails TooManyPositions {
+  claim fails == (@positions + other.positions > 1 << 56)
+  claim if succeeds {
+    every colors: Colors { is_product_at(colors, self, other, result) }
+  }
+
   positions = Size.of(@positions + other.positions) else fail TooManyPositions {}
-  in_lowest_terms(@numerator.times(other.numerator), @denominator.mul(other.denominator), positions)
+  numerator = @numerator.times(other.numerator)
+  product = in_lowest_terms(numerator, @denominator.mul(other.denominator), positions)
+  prove every colors: Colors { is_product_at(colors, self, other, product) } by {
+    counts_multiply(colors, self, other, product)
+  }
+
+  product
 }
 
 // Nests two cycle indexes, which puts a copy of `inner` at each of this structure's positions. So
 // `unordered(3).of(unordered(4))` is three teams of four. Each copy is rearranged independently,
 // and an outer symmetry moves it as a whole: flipping a ring of rows doesn't reverse the rows.
 pub fn CycleIndex.of(self, inner: CycleIndex) -> CycleIndex fails TooManyPositions {
+  claim fails == (@positions * inner.positions > 1 << 56)
+
   product = @positions.checked_mul(inner.positions) else fail TooManyPositions {}
   positions = Size.of(product) else fail TooManyPositions {}
   nested = nesting.nest(@numerator, inner.numerator, inner.denominator)
@@ -212,12 +241,12 @@ fn CycleIndex.plainly_overflows(self, colors: Colors) -> Bool {
 
   too_many_cycles = @denominator.bit_length() + 63
   prove every cycle_type, _ in @numerator.terms {
-    if colors >= 2 and cycle_type.sum(cycles => cycles.count) >= too_many_cycles {
+    if colors >= 2 and cycles_in(cycle_type) >= too_many_cycles {
       @numerator_at(colors) >= (1 << 63) * @denominator.value()
     }
   } by {
     @numerator.is_at_least_its_term(cycle_type, colors)
-    power_is_large(colors, cycle_type.sum(cycles => cycles.count), too_many_cycles - 63)
+    power_is_large(colors, cycles_in(cycle_type), too_many_cycles - 63)
   }
 
   colors >= 2
@@ -244,6 +273,12 @@ fn average(take tally: Polynomial, positions: Size) -> CycleIndex {
 }
 
 fn in_lowest_terms(take numerator: Polynomial, denominator: Nat, positions: Size) -> CycleIndex {
+  claim if denominator.value() > 0 { result.denominator.value() > 0 }
+  claim every x: Int {
+    result.numerator_at(x) * denominator.value()
+      == (old numerator).value_at(x) * result.denominator.value()
+  }
+
   factor = numerator.common_factor(denominator)
   if factor == nat(1) { return CycleIndex { numerator, denominator, positions } }
 
@@ -262,3 +297,24 @@ pub spec fn CycleIndex.evaluates_to(self, colors: Int, count: Int) -> Bool {
 }
 
 pub spec fn CycleIndex.numerator_at(self, colors: Int) -> Int { @numerator.value_at(colors) }
+
+// Whatever counts `a` and `b` give for this many colors, `sum` gives their sum.
+pub spec fn is_sum_at(colors: Int, a: CycleIndex, b: CycleIndex, sum: CycleIndex) -> Bool {
+  every m: Nat {
+    every n: Nat {
+      if a.evaluates_to(colors, m.value()) and b.evaluates_to(colors, n.value()) {
+        sum.evaluates_to(colors, m.value() + n.value())
+      }
+    }
+  }
+}
+
+pub spec fn is_product_at(colors: Int, a: CycleIndex, b: CycleIndex, product: CycleIndex) -> Bool {
+  every m: Nat {
+    every n: Nat {
+      if a.evaluates_to(colors, m.value()) and b.evaluates_to(colors, n.value()) {
+        product.evaluates_to(colors, m.value() * n.value())
+      }
+    }
+  }
+}

@@ -15,9 +15,13 @@ pub fn uniform(length: Positive, count: Size) -> CycleType {
 
 // Returns the cycles of both together, which is the product of the two monomials.
 pub fn combine(left: [Cycles], right: [Cycles]) -> CycleType {
+  claim cycles_in(result) == cycles_in(left) + cycles_in(right)
+
   var both = CycleType(), i: Size = 0, j: Size = 0
   both.reserve(left.size + right.size)
   while i < left.size and j < right.size {
+    invariant cycles_in(both) == cycles_in(left[..i]) + cycles_in(right[..j])
+
     if left[i].length < right[j].length {
       both.push(left[i])
       i += 1
@@ -52,3 +56,6 @@ pub fn comes_before(left: [Cycles], right: [Cycles]) -> Bool {
 
   false
 }
+
+// The same as `cycle_count`, with no limit, for claims.
+pub spec fn cycles_in(cycle_type: [Cycles]) -> Int { cycle_type.sum(cycles => cycles.count) }

@@ -1,7 +1,7 @@
 // Polynomials in a1, a2, a3 and so on, whose coefficients are whole numbers of any size.
 
 import big { Nat, power }
-import ./cycle_type { CycleType, Cycles, Positive, combine, cycle_count }
+import ./cycle_type { CycleType, Cycles, Positive, combine, cycle_count, cycles_in }
 import ./numbers { divide_exactly, nat }
 
 // No coefficient is 0, so equal polynomials have equal maps.
@@ -17,9 +17,22 @@ pub fn Polynomial.single(cycle_type: CycleType, coefficient: Nat) -> Polynomial 
 }
 
 pub fn Polynomial.add_term(edit self, cycle_type: CycleType, coefficient: Nat) {
+  claim every x: Int {
+    @value_at(x) == (old self).value_at(x) + term_at(cycle_type, coefficient, x)
+  }
+
   if coefficient.is_zero() { return }
+  spec before = @terms.entry_list()
   edit total = @terms.get_or_insert(cycle_type, Nat.zero())
   total = total.add(coefficient)
+
+  spec after = @terms[cycle_type]
+  prove identical(@terms.entry_list(), map_with_entry(before, cycle_type, after))
+  prove every x: Int {
+    @value_at(x) == sum_at(before, x) + term_at(cycle_type, coefficient, x)
+  } by {
+    map_sum_with(before, cycle_type, after, term => term_at(term.key, term.value, x))
+  }
 }
 
 pub fn Polynomial.add(edit self, other: Polynomial) {
@@ -28,19 +41,59 @@ pub fn Polynomial.add(edit self, other: Polynomial) {
 
 // Adds `other` times `factor`.
 pub fn Polynomial.add_scaled(edit self, other: Polynomial, factor: Nat) {
-  for cycle_type, coefficient in other.terms { @add_term(cycle_type, coefficient.mul(factor)) }
+  claim every x: Int {
+    @value_at(x) == (old self).value_at(x) + factor.value() * other.value_at(x)
+  }
+
+  for cycle_type, coefficient in other.terms {
+    invariant every x: Int {
+      @value_at(x)
+        == (old self).value_at(x)
+          + factor.value() * (other.value_at(x) - sum_at(_rest.entry_list(), x))
+    }
+
+    @add_term(cycle_type, coefficient.mul(factor))
+  }
 }
 
 pub fn Polynomial.times(self, other: Polynomial) -> Polynomial {
+  claim every x: Int { result.value_at(x) == @value_at(x) * other.value_at(x) }
+
   var product = Polynomial.zero()
-  for cycle_type, coefficient in @terms { product.add_times_term(other, cycle_type, coefficient) }
+  for cycle_type, coefficient in @terms {
+    invariant every x: Int {
+      product.value_at(x) == (@value_at(x) - sum_at(_rest.entry_list(), x)) * other.value_at(x)
+    }
+
+    product.add_times_term(other, cycle_type, coefficient)
+  }
+
   product
 }
 
 // Adds `other` times one term.
 fn Polynomial.add_times_term(edit self, other: Polynomial, monomial: CycleType, factor: Nat) {
+  claim every x: Int {
+    @value_at(x) == (old self).value_at(x) + term_at(monomial, factor, x) * other.value_at(x)
+  }
+
   for cycle_type, coefficient in other.terms {
-    @add_term(combine(cycle_type, monomial), coefficient.mul(factor))
+    invariant every x: Int {
+      @value_at(x)
+        == (old self).value_at(x)
+          + term_at(monomial, factor, x) * (other.value_at(x) - sum_at(_rest.entry_list(), x))
+    }
+
+    combined = combine(cycle_type, monomial)
+    product = coefficient.mul(factor)
+    prove every x: Int {
+      term_at(combined, product, x)
+        == term_at(monomial, factor, x) * term_at(cycle_type, coefficient, x)
+    } by {
+      big.exponents_add(x, cycles_in(cycle_type), cycles_in(monomial))
+    }
+
+    @add_term(combined, product)
   }
 }
 
@@ -94,24 +147,37 @@ pub fn Polynomial.common_factor(self, number: Nat) -> Nat {
 
 // The divisor has to divide every coefficient.
 pub fn Polynomial.divided_by(self, divisor: Nat) -> Polynomial {
+  claim every x: Int { result.value_at(x) * divisor.value() == @value_at(x) }
+
   var quotient = Polynomial.zero()
   for cycle_type, coefficient in @terms {
-    quotient.add_term(cycle_type, divide_exactly(coefficient, divisor))
+    invariant every x: Int {
+      quotient.value_at(x) * divisor.value() == @value_at(x) - sum_at(_rest.entry_list(), x)
+    }
+
+    divided = divide_exactly(coefficient, divisor)
+    prove every x: Int {
+      term_at(cycle_type, divided, x) * divisor.value() == term_at(cycle_type, coefficient, x)
+    }
+
+    quotient.add_term(cycle_type, divided)
   }
 
   quotient
 }
 
 // The value when every variable is x. It's for claims, and is never compiled.
-pub spec fn Polynomial.value_at(self, x: Int) -> Int {
-  @terms.entry_list().sum(term => term.value.value() * monomial_at(term.key, x))
+pub spec fn Polynomial.value_at(self, x: Int) -> Int { sum_at(@terms.entry_list(), x) }
+
+pub spec fn sum_at(terms: [MapEntry<CycleType, Nat>], x: Int) -> Int {
+  terms.sum(term => term_at(term.key, term.value, x))
 }
 
-pub spec fn monomial_at(cycle_type: [Cycles], x: Int) -> Int {
-  power(x, cycle_type.sum(cycles => cycles.count))
+pub spec fn term_at(cycle_type: [Cycles], coefficient: Nat, x: Int) -> Int {
+  coefficient.value() * power(x, cycles_in(cycle_type))
 }
 
 pub proof fn Polynomial.is_at_least_its_term(self, cycle_type: CycleType, x: Int) {
   require @terms.has(cycle_type), x >= 0
-  claim @value_at(x) >= monomial_at(cycle_type, x)
+  claim @value_at(x) >= power(x, cycles_in(cycle_type))
 }

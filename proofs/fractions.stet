@@ -1,0 +1,60 @@
+// Lemmas that lead from the arithmetic of fractions to the arithmetic of counts.
+
+part of symmetry
+
+// The index's value for this many colors is the given fraction.
+spec fn CycleIndex.equals_fraction(self, colors: Int, numerator: Int, denominator: Int) -> Bool {
+  (if denominator > 0 { @denominator.value() > 0 })
+    and @numerator_at(colors) * denominator == numerator * @denominator.value()
+}
+
+proof fn whole_fraction(
+  index: CycleIndex,
+  colors: Int,
+  numerator: Int,
+  denominator: Int,
+  count: Int,
+) {
+  require index.equals_fraction(colors, numerator, denominator)
+  require denominator > 0, numerator == count * denominator
+  claim index.evaluates_to(colors, count)
+}
+
+proof fn counts_add(colors: Int, a: CycleIndex, b: CycleIndex, sum: CycleIndex) {
+  spec numerator =
+    a.numerator_at(colors) * b.denominator.value() + b.numerator_at(colors) * a.denominator.value()
+  spec denominator = a.denominator.value() * b.denominator.value()
+
+  require sum.equals_fraction(colors, numerator, denominator)
+
+  claim is_sum_at(colors, a, b, sum)
+
+  prove every m: Nat {
+    every n: Nat {
+      if a.evaluates_to(colors, m.value()) and b.evaluates_to(colors, n.value()) {
+        sum.evaluates_to(colors, m.value() + n.value())
+      }
+    }
+  } by {
+    whole_fraction(sum, colors, numerator, denominator, m.value() + n.value())
+  }
+}
+
+proof fn counts_multiply(colors: Int, a: CycleIndex, b: CycleIndex, product: CycleIndex) {
+  spec numerator = a.numerator_at(colors) * b.numerator_at(colors)
+  spec denominator = a.denominator.value() * b.denominator.value()
+
+  require product.equals_fraction(colors, numerator, denominator)
+
+  claim is_product_at(colors, a, b, product)
+
+  prove every m: Nat {
+    every n: Nat {
+      if a.evaluates_to(colors, m.value()) and b.evaluates_to(colors, n.value()) {
+        product.evaluates_to(colors, m.value() * n.value())
+      }
+    }
+  } by {
+    whole_fraction(product, colors, numerator, denominator, m.value() * n.value())
+  }
+}
