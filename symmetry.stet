@@ -142,7 +142,6 @@ pub fn CycleIndex.plus(self, other: CycleIndex) -> CycleIndex {
     spec crosswise = @numerator_at(colors) * other.denominator.value()
       + other.numerator_at(colors) * @denominator.value()
     prove unreduced.value_at(colors) == crosswise
-    prove sum.equals_fraction(colors, unreduced.value_at(colors), denominator.value())
     counts_add(colors, self, other, sum)
   }
 
@@ -245,7 +244,6 @@ fn CycleIndex.plainly_overflows(self, colors: Colors) -> Bool {
       @numerator_at(colors) >= (1 << 63) * @denominator.value()
     }
   } by {
-    @numerator.is_at_least_its_term(cycle_type, colors)
     power_is_large(colors, cycles_in(cycle_type), too_many_cycles - 63)
   }
 

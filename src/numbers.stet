@@ -61,8 +61,6 @@ pub proof fn power_is_large(base: Int, exponent: Int, bits: Int) {
 
   power_grows_with_base(base, exponent)
   big.power_of_two_is_monotonic(bits + 63, exponent)
-  big.exponents_add(2, bits, 63)
-  big.power_of_two_is_shift(63)
 }
 
 proof fn power_grows_with_base(base: Int, exponent: Int) {

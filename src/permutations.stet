@@ -6,9 +6,7 @@ pub fn is_permutation_of_positions(moves: [Int]) -> Bool {
   claim result == permutes(moves, moves.size)
 
   var is_taken = List.filled(moves.size, false)
-  for at, target in moves {
-    invariant every position in 0..moves.size { is_taken[position] == moves[..at].has(position) }
-
+  for target in moves {
     if not 0 <= target < moves.size or is_taken[target] { return false }
     is_taken[target] = true
   }
@@ -163,9 +161,7 @@ proof fn composition_is_cleared(supplied: [List<Int>], a: [Int], b: [Int]) {
   require supplied.size > 0, is_cleared(supplied, a), is_cleared(supplied, b)
   claim is_cleared(supplied, followed_by(a, b))
 
-  prove a.size == supplied[0].size and b.size == supplied[0].size
   prove every first in supplied { supplied.has(followed_by(first, followed_by(a, b))) } by {
     composition_is_associative(first, a, b)
-    prove supplied.has(followed_by(first, a))
   }
 }

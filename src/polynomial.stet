@@ -176,8 +176,3 @@ pub spec fn sum_at(terms: [MapEntry<CycleType, Nat>], x: Int) -> Int {
 pub spec fn term_at(cycle_type: [Cycles], coefficient: Nat, x: Int) -> Int {
   coefficient.value() * power(x, cycles_in(cycle_type))
 }
-
-pub proof fn Polynomial.is_at_least_its_term(self, cycle_type: CycleType, x: Int) {
-  require @terms.has(cycle_type), x >= 0
-  claim @value_at(x) >= power(x, cycles_in(cycle_type))
-}
