@@ -27,7 +27,7 @@ pub type CycleIndex {
 
   // How many positions the structure has. For a sum, it's the number in the largest alternative.
   pub readonly positions: Size,
-}
+} where not denominator.is_zero()
 
 pub CycleIndex is Equal
 
@@ -185,7 +185,11 @@ pub fn CycleIndex.count(self, colors: Colors) -> Int fails CountOverflow {
   claim if succeeds { @evaluates_to(colors, result) }
 
   if @plainly_overflows(colors) { fail CountOverflow {} }
-  to_int(@big_count(colors))
+  count = @big_count(colors)
+
+  // Without this step, the proof takes a long search.
+  proof scaling_keeps_order(count.value(), 1 << 63, @denominator.value())
+  to_int(count)
 }
 
 // The same as `count`, for an answer of any size. Its time and memory grow with the answer's

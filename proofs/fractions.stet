@@ -58,3 +58,8 @@ proof fn counts_multiply(colors: Int, a: CycleIndex, b: CycleIndex, product: Cyc
     whole_fraction(product, colors, numerator, denominator, m.value() * n.value())
   }
 }
+
+proof fn scaling_keeps_order(a: Int, b: Int, factor: Int) {
+  require factor > 0
+  claim (a >= b) == (a * factor >= b * factor)
+}
