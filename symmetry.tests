@@ -149,3 +149,14 @@ test "a huge structure is counted or refused at once" {
   expect flippable_ring(1 << 56).count_with([(1 << 56) - 2, 2]) == 1 << 55
   expect flippable_ring(1 << 56).count_with([1 << 55, 1 << 55]) fails CountOverflow {}
 }
+
+test "each refusal says what's wrong" {
+  expect "{CountOverflow {}}" == "the count is too large for an Int"
+  expect "{TooManyPositions {}}" == "the structure would have more than 2^56 positions"
+  expect "{InvalidSymmetries.empty}"
+    == "there are no symmetries, not even the one that moves nothing"
+  expect "{InvalidSymmetries.different_size(2)}"
+    == "symmetry 2 doesn't have as many positions as symmetry 0"
+  expect "{InvalidSymmetries.not_a_permutation(2)}"
+    == "symmetry 2 doesn't list each position exactly once"
+}

@@ -98,3 +98,22 @@ test "they add up for counts that are too large for an Int" {
   expect_divisions_add_up(symmetry.flippable_ring(48), 3)
   expect_divisions_add_up(symmetry.ring(60).beside(symmetry.flippable_ring(24)), 2)
 }
+
+// Some counts are refused from an estimate, so this goes well past the point where that starts.
+test "a count for given amounts is refused exactly when it's too large" {
+  index = each(
+    symmetry.row(200),
+    symmetry.flippable_ring(200),
+    symmetry.ring(100).of(symmetry.ring(2)),
+    symmetry.unordered(10).of(symmetry.row(20)),
+    symmetry.row(50).of(symmetry.ring(4)),
+  )
+  for red in 0..=100 by 5 {
+    amounts = [red, 200 - red]
+    if index.big_count_with(amounts).to_integer().to_int() is some(count) {
+      expect index.count_with(amounts) == count
+    } else {
+      expect index.count_with(amounts) fails symmetry.CountOverflow {}
+    }
+  }
+}
