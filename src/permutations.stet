@@ -72,39 +72,28 @@ pub fn find_missing(permutations: [List<Int>]) -> Missing? {
 
     generators.push(candidate)
     cleared.push(candidate)
-    clear_compositions(edit cleared, edit uncleared, generators, proof_only(permutations))
+
+    // Clear whatever can be reached from a cleared permutation by applying the generators.
+    var at: Size = 0
+    while at < cleared.size {
+      invariant all_cleared(permutations, cleared)
+        and only_cleared_are_gone(permutations, uncleared)
+      decreases uncleared.size + cleared.size - at
+
+      for generator in generators {
+        invariant all_cleared(permutations, cleared)
+          and only_cleared_are_gone(permutations, uncleared)
+
+        proof composition_is_cleared(permutations, cleared[at], generator)
+        composition = compose(cleared[at], generator)
+        if uncleared.swap_remove(composition) { cleared.push(composition) }
+      }
+
+      at += 1
+    }
   }
 
   none
-}
-
-// Clears whatever can be reached from a cleared permutation by applying the generators.
-fn clear_compositions(
-  edit cleared: List<List<Int>>,
-  edit uncleared: Set<List<Int>>,
-  generators: [List<Int>],
-  supplied: ProofOnly<[List<Int>]>,
-) {
-  proved require supplied.size > 0
-  proved require all_cleared(supplied, cleared) and all_cleared(supplied, generators)
-  proved require only_cleared_are_gone(supplied, uncleared)
-  claim all_cleared(supplied, cleared) and only_cleared_are_gone(supplied, uncleared)
-
-  var at: Size = 0
-  while at < cleared.size {
-    invariant all_cleared(supplied, cleared) and only_cleared_are_gone(supplied, uncleared)
-    decreases uncleared.size + cleared.size - at
-
-    for generator in generators {
-      invariant all_cleared(supplied, cleared) and only_cleared_are_gone(supplied, uncleared)
-
-      proof composition_is_cleared(supplied, cleared[at], generator)
-      composition = compose(cleared[at], generator)
-      if uncleared.swap_remove(composition) { cleared.push(composition) }
-    }
-
-    at += 1
-  }
 }
 
 // The claims are written in terms of these definitions, which are never compiled.
