@@ -20,3 +20,12 @@
    counts as if each inner arrangement were a color of the outer structure.
 5. Symmetries that aren't closed under composition are refused, and I'm shown one that's really
    missing. Symmetries that are closed are accepted.
+
+## Other rules
+- A shape with no positions has one arrangement, even with no colors.
+- A supplied symmetry that's repeated counts once, and their order doesn't matter.
+- The symmetry that moves nothing has to be supplied like any other. It isn't added for you.
+- A sum tells its two sides apart even if they're the same shape, so `a.plus(a)` has twice the count.
+- A sum's `positions` is that of its largest alternative. Given amounts count only the alternatives
+  that have as many positions as the amounts add up to.
+- Colors are never interchangeable: swapping red and blue makes a different arrangement.
