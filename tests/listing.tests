@@ -1,90 +1,168 @@
 // Compares the package's counts with those from listing every coloring.
 
+import random { Rng }
 import symmetry { CycleIndex }
 import ./model { Layout }
 
 type Shape = row | ring | flippable_ring | unordered
 
-fn index_of_shape(shape: Shape, size: Size) -> CycleIndex {
-  match shape {
-    :row => symmetry.row(size)
-    :ring => symmetry.ring(size)
-    :flippable_ring => symmetry.flippable_ring(size)
-    :unordered => symmetry.unordered(size)
+// One structure, built both by the package and by the model, which has a layout for each
+// alternative of a sum.
+data Structure { index: CycleIndex, layouts: List<Layout> }
+
+fn Shape.sized(self, size: Size) -> Structure {
+  match self {
+    :row => Structure { index: symmetry.row(size), layouts: [model.row(size)] }
+    :ring => Structure { index: symmetry.ring(size), layouts: [model.ring(size)] }
+    :flippable_ring => Structure {
+      index: symmetry.flippable_ring(size),
+      layouts: [model.flippable_ring(size)],
+    }
+    :unordered => Structure { index: symmetry.unordered(size), layouts: [model.unordered(size)] }
   }
 }
 
-fn layout_of_shape(shape: Shape, size: Size) -> Layout {
-  match shape {
-    :row => model.row(size)
-    :ring => model.ring(size)
-    :flippable_ring => model.flippable_ring(size)
-    :unordered => model.unordered(size)
-  }
+fn supplied(size: Size, generators: [List<Int>]) -> Structure {
+  layout = model.generated_by(size, generators)
+  Structure { index: symmetry.from_symmetries(layout.symmetries), layouts: [layout] }
 }
 
-fn expect_same_counts(index: CycleIndex, layout: Layout) {
-  expect index.positions == layout.size
-  for colors in 0..=3 {
-    listed = layout.distinct_colorings(colors)
+fn Structure.plus(self, other: Structure) -> Structure {
+  Structure { index: @index.plus(other.index), layouts: @layouts + other.layouts }
+}
+
+fn Structure.beside(self, other: Structure) -> Structure {
+  layouts = @layouts.flat_map(left => other.layouts.map(right => model.beside(left, right)))
+  Structure { index: @index.beside(other.index), layouts }
+}
+
+fn Structure.of(self, inner: Structure) -> Structure {
+  layouts = @layouts.flat_map(outer => model.nested(outer, inner.layouts))
+  Structure { index: @index.of(inner.index), layouts }
+}
+
+// Asks for every list of amounts up to the number of positions, even those that nothing has.
+fn expect_same_counts(structure: Structure, most_colors: Int = 3) {
+  index = structure.index
+  expect structure.layouts.map(layout => layout.size).max() == index.positions
+  for colors in 0..=most_colors {
+    listed = structure.layouts.flat_map(layout => layout.distinct_colorings(colors))
     expect index.count(colors) == listed.size
 
     by_amounts = listed.group_by(coloring => model.amounts_in(coloring, colors))
-    for amounts, colorings in by_amounts { expect index.count_with(amounts) == colorings.size }
+    for amounts in model.sequences(colors, index.positions + 1) {
+      expect index.count_with(amounts) == (by_amounts.get(amounts)?.size else 0)
+    }
   }
 }
 
-test "each shape counts what listing finds" {
-  shape = each(Shape.all)
-  size = each(0..=6)
-  expect_same_counts(index_of_shape(shape, size), layout_of_shape(shape, size))
+fn expect_same_polynomial(structure: Structure) {
+  var written_out = symmetry.from_symmetries(structure.layouts[0].symmetries)
+  for layout in structure.layouts[1..] {
+    written_out = written_out.plus(symmetry.from_symmetries(layout.symmetries))
+  }
+
+  expect structure.index == written_out
 }
 
+fn expect_same(structure: Structure, most_colors: Int = 3) {
+  expect_same_counts(structure, most_colors)
+  expect_same_polynomial(structure)
+}
+
+test "each shape counts what listing finds" { expect_same(each(Shape.all).sized(each(0..=6))) }
+
 test "a ring's formula agrees with its symmetries written out" {
-  shape = each(Shape.ring, Shape.flippable_ring)
-  size = each(0..=36)
-  expect index_of_shape(shape, size)
-    == symmetry.from_symmetries(layout_of_shape(shape, size).symmetries)
+  expect_same_polynomial(each(Shape.ring, Shape.flippable_ring).sized(each(0..=36)))
 }
 
 test "supplied symmetries count what listing finds" (picks: [u8; 2]) {
   all = model.unordered(5).symmetries
-  layout = model.generated_by(5, picks.map(pick => all[Int(pick) % all.size]))
-  expect_same_counts(symmetry.from_symmetries(layout.symmetries), layout)
+  expect_same_counts(supplied(5, picks.map(pick => all[Int(pick) % all.size])))
 }
 
 type SmallSize = Size where it <= 4
 data Part { shape: Shape, size: SmallSize }
 
-fn Part.index(self) -> CycleIndex { index_of_shape(@shape, @size) }
-
-fn Part.layout(self) -> Layout { layout_of_shape(@shape, @size) }
+fn Part.built(self) -> Structure { @shape.sized(@size) }
 
 test "shapes side by side count what listing finds" (left: Part, right: Part) {
-  index = left.index().beside(right.index())
-  layout = model.beside(left.layout(), right.layout())
-  expect_same_counts(index, layout)
-  expect index == symmetry.from_symmetries(layout.symmetries)
+  expect_same(left.built().beside(right.built()))
 }
 
 test "a sum counts the colorings of both shapes" (left: Part, right: Part) {
-  for colors in 0..=3 {
-    listed = left.layout().distinct_colorings(colors) + right.layout().distinct_colorings(colors)
-    expect left.index().plus(right.index()).count(colors) == listed.size
-  }
+  expect_same_counts(left.built().plus(right.built()), 4)
 }
 
 test "nested shapes count what listing finds" {
   (outer_size, inner_size) = each((0, 2), (2, 0), (1, 4), (4, 1), (2, 2), (2, 3), (3, 2))
-  outer = Part { shape: each(Shape.all), size: outer_size }
-  inner = Part { shape: each(Shape.all), size: inner_size }
-  expect_same_counts(outer.index().of(inner.index()), model.nested(outer.layout(), inner.layout()))
+  expect_same(each(Shape.all).sized(outer_size).of(each(Shape.all).sized(inner_size)))
 }
 
 test "nested shapes agree with their symmetries written out" {
   (outer_size, inner_size) = each((2, 4), (4, 2), (3, 3))
-  outer = Part { shape: each(Shape.all), size: outer_size }
-  inner = Part { shape: each(Shape.all), size: inner_size }
-  layout = model.nested(outer.layout(), inner.layout())
-  expect outer.index().of(inner.index()) == symmetry.from_symmetries(layout.symmetries)
+  expect_same_polynomial(each(Shape.all).sized(outer_size).of(each(Shape.all).sized(inner_size)))
+}
+
+test "a sum inside a shape, or around one, counts what listing finds" {
+  shape = each(Shape.all).sized(3)
+  either = each(Shape.row, Shape.ring).sized(each(0..=2)).plus(Shape.ring.sized(2))
+  expect_same(shape.of(either))
+  expect_same(either.of(shape))
+}
+
+test "supplied symmetries inside a shape, or around one, count what listing finds" {
+  rectangle = supplied(4, [[1, 0, 3, 2], [3, 2, 1, 0]])
+  tetrahedron = supplied(4, [[1, 2, 0, 3], [1, 0, 3, 2]])
+  hinge = supplied(3, [[2, 1, 0]])
+  given = each(rectangle, tetrahedron, hinge)
+  pair = each(Shape.row, Shape.ring).sized(2)
+  expect_same(pair.of(given))
+  expect_same(given.of(pair))
+}
+
+test "shapes nested three deep count what listing finds" {
+  (outer_size, middle_size, inner_size) = each((2, 2, 2), (3, 2, 2), (2, 3, 2), (2, 2, 3))
+  outer = each(Shape.row, Shape.ring).sized(outer_size)
+  middle = each(Shape.row, Shape.flippable_ring).sized(middle_size)
+  inner = each(Shape.row, Shape.ring).sized(inner_size)
+  expect_same(outer.of(middle.of(inner)), 2)
+  expect outer.index.of(middle.index).of(inner.index)
+    == outer.index.of(middle.index.of(inner.index))
+}
+
+// Returns a structure whose largest alternative has this many positions.
+fn random_structure(edit rng: Rng, size: Size, depth: Size) -> Structure {
+  decreases depth
+
+  if depth == 0 { return random_leaf(edit rng, size) }
+  part = rng.below(size + 1)
+  match rng.below(4) {
+    0 => random_structure(edit rng, part, depth - 1)
+      .plus(random_structure(edit rng, size, depth - 1))
+    1 => random_structure(edit rng, part, depth - 1)
+      .beside(random_structure(edit rng, size - part, depth - 1))
+    else => {
+      factors = List.filled_by(size, i => i + 1).filter(factor => size % factor == 0)
+      copies = rng.choice(factors) else 2
+      random_structure(edit rng, copies, depth - 1)
+        .of(random_structure(edit rng, size / copies, depth - 1))
+    }
+  }
+}
+
+fn random_leaf(edit rng: Rng, size: Size) -> Structure {
+  if Shape.all.get(rng.below(Shape.all.size + 2)) is some(shape) { return shape.sized(size) }
+
+  var generator = List.filled_by(size, i => i)
+  rng.shuffle(edit generator)
+  supplied(size, [generator])
+}
+
+test "any mix of sums, products, nesting and supplied symmetries counts what listing finds" (
+  seed: u64,
+) {
+  var rng = random.new(seed)
+  size = rng.below(7)
+  expect_same(random_structure(edit rng, size, 2))
 }

@@ -33,21 +33,31 @@ pub fn beside(left: Layout, right: Layout) -> Layout {
   Layout { size: left.size + right.size, symmetries }
 }
 
-// The copies are moved by an outer symmetry, and each is rearranged by any inner one.
-pub fn nested(outer: Layout, inner: Layout) -> Layout {
-  var symmetries = List<List<Int>>()
-  for moves in outer.symmetries {
-    for picks in sequences(outer.size, inner.symmetries.size) {
-      var symmetry = List<Int>()
-      for at, pick in picks {
-        for position in inner.symmetries[pick] { symmetry.push(moves[at] * inner.size + position) }
-      }
+// Each outer position holds a copy of one of the inner alternatives. Returns a layout for each
+// distinct way to choose them.
+pub fn nested(outer: Layout, alternatives: [Layout]) -> List<Layout> {
+  outer.distinct_colorings(alternatives.size).map(choice => {
+    keeping_choice = outer.symmetries.filter(moves => moves.map(at => choice[at]) == choice)
+    holding(keeping_choice, choice.map(chosen => alternatives[chosen]))
+  })
+}
 
-      symmetries.push(symmetry)
+// The copies are moved by an outer symmetry, and each is rearranged by any of its own.
+fn holding(outer_symmetries: [List<Int>], copies: [Layout]) -> Layout {
+  var symmetries = Set<List<Int>>()
+  for moves in outer_symmetries {
+    var partial: List<List<Int>> = [[]]
+    for at, inner in copies {
+      start = copies[..moves[at]].sum(earlier => earlier.size)
+      partial = partial.flat_map(
+        so_far => inner.symmetries.map(within => so_far + within.map(position => start + position))
+      )
     }
+
+    symmetries.extend(partial)
   }
 
-  Layout { size: outer.size * inner.size, symmetries }
+  Layout { size: copies.sum(inner => inner.size), symmetries: symmetries.keys() }
 }
 
 // Returns one coloring from each set of colorings that the symmetries turn into each other.
