@@ -56,8 +56,9 @@ is a mistake in the caller, and panics.
 
 ## How large
 Time and memory follow the number of terms in the polynomial and the digits in the answer, and the
-package limits neither. So limit sizes that come from outside. Rows and rings have few terms, and
-unordered groups have many. On one core:
+package limits neither. So limit sizes that come from outside. A row or a ring by itself has few
+terms, and an unordered group has many. Nesting can make very many out of few, even with only rows
+and rings. On one core:
 
 | Structure | Time |
 |-|-|
@@ -65,10 +66,13 @@ unordered groups have many. On one core:
 | `unordered(60)`, about a million terms | 0.6 s, or 6 s with three amounts |
 | 8 teams of 8, about half a million terms | 1 s, or 4 s with four amounts |
 | 362,880 supplied symmetries | 1 s |
+| `ring(100).of(flippable_ring(6))`, 595,762 terms | 8 s |
+| `ring(360).of(flippable_ring(6))` | Too large: it was stopped after a minute |
 | 10 teams of 10 | Too large: it was stopped after 3 minutes and 10 GB |
 
-If you need no particular amounts, `outer.count(inner.count(colors))` gives the same answer as
-nesting, and takes no time for 10 teams of 10.
+That time is spent in `of`, even if the count then overflows. If you
+need no particular amounts, `outer.big_count(inner.count(colors))` gives the same answer as nesting,
+and takes no time for either of the last two.
 
 ## What's proved, and what's tested
 These are proved for every call that returns:

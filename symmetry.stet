@@ -169,6 +169,7 @@ pub fn CycleIndex.beside(self, other: CycleIndex) -> CycleIndex fails TooManyPos
 // Nests two cycle indexes, which puts a copy of `inner` at each of this structure's positions. So
 // `unordered(3).of(unordered(4))` is three teams of four. Each copy is rearranged independently,
 // and an outer symmetry moves it as a whole: flipping a ring of rows doesn't reverse the rows.
+// The result can have far more terms than either: 595,762 for `ring(100).of(flippable_ring(6))`.
 pub fn CycleIndex.of(self, inner: CycleIndex) -> CycleIndex fails TooManyPositions {
   claim fails == (@positions * inner.positions > 1 << 56)
 

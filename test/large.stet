@@ -33,6 +33,13 @@ fn main() {
   league = unordered(7).of(unordered(7))
   check("7 teams of 7", "{league.count(3)} {league.count_with([24, 25])}", "26978328 169")
 
+  necklace = ring(60).of(flippable_ring(6))
+  check(
+    "a ring of 60 bracelets",
+    "{necklace.big_count(2)}",
+    "114406286212411489636602220057401170742211908649205950000224084037",
+  )
+
   named = unordered(6).of(unordered(6)).big_count_with(List.filled(36, 1))
   check("36 people in 6 teams", "{named}", "3708580189773818399040")
 
