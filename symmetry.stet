@@ -83,21 +83,33 @@ InvalidSymmetries is Shown {
 }
 
 // Positions in a fixed order, with no symmetry.
-pub fn row(size: Size) -> CycleIndex { average(shapes.identity(size), size) }
+pub fn row(size: Size) -> CycleIndex {
+  claim result.positions == size
+
+  average(shapes.identity(size), size)
+}
 
 // Positions in a circle that can be rotated, but not turned over, like seats at a round table.
 pub fn ring(size: Size) -> CycleIndex {
+  claim result.positions == size
+
   if size == 0 { row(0) } else { average(shapes.rotations(size), size) }
 }
 
 // Positions in a circle that can be rotated and turned over, like the beads of a bracelet.
 pub fn flippable_ring(size: Size) -> CycleIndex {
+  claim result.positions == size
+
   if size == 0 { row(0) } else { average(shapes.rotations_and_reflections(size), size) }
 }
 
 // Positions whose order doesn't matter at all, like the members of a team. The polynomial has a
 // term for each partition of the size, which is 627 terms for 20 and about a million for 60.
-pub fn unordered(size: Size) -> CycleIndex { average(shapes.reorderings(size), size) }
+pub fn unordered(size: Size) -> CycleIndex {
+  claim result.positions == size
+
+  average(shapes.reorderings(size), size)
+}
 
 // A structure with exactly these symmetries. Each lists where the positions 0, 1, 2 and so on move
 // to. Their order doesn't matter, and one that's repeated counts once.
@@ -108,6 +120,18 @@ pub fn from_symmetries(symmetries: [List<Int>]) -> CycleIndex fails InvalidSymme
   claim succeeds == (are_permutations and permutations.is_closed(symmetries))
   claim (fails :not_closed(_)) == (are_permutations and not permutations.is_closed(symmetries))
   claim if fails :not_closed(missing) { permutations.is_missing_from(symmetries, missing) }
+  claim (fails :empty) == symmetries.is_empty()
+  claim if fails :different_size(at) {
+    at < symmetries.size and symmetries[at].size != symmetries[0].size
+  }
+
+  claim if fails :not_a_permutation(at) {
+    at < symmetries.size and not permutations.permutes(symmetries[at], symmetries[at].size)
+  }
+
+  claim if succeeds {
+    every symmetry in symmetries { result.positions == symmetry.size }
+  }
 
   size = symmetries.first()?.size else fail :empty
   for at, symmetry in symmetries {
@@ -129,6 +153,7 @@ pub fn from_symmetries(symmetries: [List<Int>]) -> CycleIndex fails InvalidSymme
 // Adds two cycle indexes. An arrangement is one of this structure or else one of the other. The two
 // are always told apart, even if they have the same shape.
 pub fn CycleIndex.plus(self, other: CycleIndex) -> CycleIndex {
+  claim result.positions == max(@positions, other.positions)
   claim every colors: Colors { is_sum_at(colors, self, other, result) }
 
   var numerator = Polynomial.zero()
@@ -152,6 +177,7 @@ pub fn CycleIndex.plus(self, other: CycleIndex) -> CycleIndex {
 // symmetries, and they can't trade places. For two that can, use `unordered(2).of(…)`.
 pub fn CycleIndex.beside(self, other: CycleIndex) -> CycleIndex fails TooManyPositions {
   claim fails == (@positions + other.positions > 1 << 56)
+  claim if succeeds { result.positions == @positions + other.positions }
   claim if succeeds {
     every colors: Colors { is_product_at(colors, self, other, result) }
   }
@@ -172,6 +198,7 @@ pub fn CycleIndex.beside(self, other: CycleIndex) -> CycleIndex fails TooManyPos
 // The result can have far more terms than either: 595,762 for `ring(100).of(flippable_ring(6))`.
 pub fn CycleIndex.of(self, inner: CycleIndex) -> CycleIndex fails TooManyPositions {
   claim fails == (@positions * inner.positions > 1 << 56)
+  claim if succeeds { result.positions == @positions * inner.positions }
 
   product = @positions.checked_mul(inner.positions) else fail TooManyPositions {}
   positions = Size.of(product) else fail TooManyPositions {}
@@ -276,6 +303,7 @@ fn average(take tally: Polynomial, positions: Size) -> CycleIndex {
 }
 
 fn in_lowest_terms(take numerator: Polynomial, denominator: Nat, positions: Size) -> CycleIndex {
+  claim result.positions == positions
   claim if denominator.value() > 0 { result.denominator.value() > 0 }
   claim every x: Int {
     result.numerator_at(x) * denominator.value()
