@@ -199,11 +199,21 @@ pub fn CycleIndex.beside(self, other: CycleIndex) -> CycleIndex fails TooManyPos
 pub fn CycleIndex.of(self, inner: CycleIndex) -> CycleIndex fails TooManyPositions {
   claim fails == (@positions * inner.positions > 1 << 56)
   claim if succeeds { result.positions == @positions * inner.positions }
+  claim if succeeds {
+    every colors: Colors { is_nesting_at(colors, self, inner, result) }
+  }
 
   product = @positions.checked_mul(inner.positions) else fail TooManyPositions {}
   positions = Size.of(product) else fail TooManyPositions {}
   nested = nesting.nest(@numerator, inner.numerator, inner.denominator)
-  in_lowest_terms(nested.numerator, nested.denominator.mul(@denominator), positions)
+  spec unreduced = nested.numerator
+  spec scale = nested.denominator.value()
+  index = in_lowest_terms(nested.numerator, nested.denominator.mul(@denominator), positions)
+  prove every colors: Colors { is_nesting_at(colors, self, inner, index) } by {
+    counts_nest(colors, self, inner, index, unreduced.value_at(colors), scale)
+  }
+
+  index
 }
 
 // Returns the number of distinct arrangements in which each position has one of this many colors.
@@ -345,6 +355,23 @@ pub spec fn is_product_at(colors: Int, a: CycleIndex, b: CycleIndex, product: Cy
     every n: Nat {
       if a.evaluates_to(colors, m.value()) and b.evaluates_to(colors, n.value()) {
         product.evaluates_to(colors, m.value() * n.value())
+      }
+    }
+  }
+}
+
+// If `inner` has m arrangements in this many colors, `nested` has as many as `outer` has in m
+// colors.
+pub spec fn is_nesting_at(
+  colors: Int,
+  outer: CycleIndex,
+  inner: CycleIndex,
+  nested: CycleIndex,
+) -> Bool {
+  every m: Nat {
+    every n: Nat {
+      if inner.evaluates_to(colors, m.value()) and outer.evaluates_to(m.value(), n.value()) {
+        nested.evaluates_to(colors, n.value())
       }
     }
   }

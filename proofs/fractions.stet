@@ -59,6 +59,35 @@ proof fn counts_multiply(colors: Int, a: CycleIndex, b: CycleIndex, product: Cyc
   }
 }
 
+proof fn counts_nest(
+  colors: Int,
+  outer: CycleIndex,
+  inner: CycleIndex,
+  nested: CycleIndex,
+  numerator: Int,
+  scale: Int,
+) {
+  spec denominator = scale * outer.denominator.value()
+
+  require nested.equals_fraction(colors, numerator, denominator)
+  require if inner.denominator.value() > 0 { scale > 0 }
+  require every m: Nat {
+    if inner.evaluates_to(colors, m.value()) { numerator == outer.numerator_at(m.value()) * scale }
+  }
+
+  claim is_nesting_at(colors, outer, inner, nested)
+
+  prove every m: Nat {
+    every n: Nat {
+      if inner.evaluates_to(colors, m.value()) and outer.evaluates_to(m.value(), n.value()) {
+        nested.evaluates_to(colors, n.value())
+      }
+    }
+  } by {
+    whole_fraction(nested, colors, numerator, denominator, n.value())
+  }
+}
+
 proof fn scaling_keeps_order(a: Int, b: Int, factor: Int) {
   require factor > 0
   claim (a >= b) == (a * factor >= b * factor)

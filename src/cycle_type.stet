@@ -40,6 +40,20 @@ pub fn combine(left: [Cycles], right: [Cycles]) -> CycleType {
   both
 }
 
+// Returns `times` copies of these cycles, which is a power of the monomial.
+pub fn repeat(cycle_type: [Cycles], times: Positive) -> CycleType {
+  claim cycles_in(result) == cycles_in(cycle_type) * times
+
+  cycle_type.map(cycles => Cycles { ..cycles, count: cycles.count * times })
+}
+
+// Returns these cycles, each made `factor` times as long.
+pub fn stretch(cycle_type: [Cycles], factor: Positive) -> CycleType {
+  claim cycles_in(result) == cycles_in(cycle_type)
+
+  cycle_type.map(cycles => Cycles { ..cycles, length: cycles.length * factor })
+}
+
 pub fn cycle_count(cycle_type: [Cycles]) -> Size { cycle_type.sum(cycles => cycles.count) }
 
 pub fn position_count(cycle_type: [Cycles]) -> Size {

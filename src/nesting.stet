@@ -4,55 +4,155 @@
 // inner cycle only closes after n times as many steps. So each outer variable a(n) is replaced by
 // the inner polynomial with every cycle stretched n times.
 
-import big { Nat }
-import ./cycle_type { CycleType, Cycles, Positive, cycle_count }
-import ./polynomial { Polynomial }
+part proofs/horner
+
+import big { Nat, power }
+import ./cycle_type { CycleType, Cycles, Positive, cycle_count, cycles_in }
+import ./polynomial { Polynomial, sum_at, term_at }
 
 pub data Fraction { numerator: Polynomial, denominator: Nat }
 
 // An outer term, or what's left of it once its shortest cycles have been factored out.
 data Term { cycles: [Cycles], coefficient: Nat }
 
+// Terms that had cycles of one length factored out, by how many of those cycles they had.
+type Rests = Map<Size, List<Term>>
+
 // Substitutes `inner / inner_denominator` into `outer`.
 pub fn nest(outer: Polynomial, inner: Polynomial, inner_denominator: Nat) -> Fraction {
+  claim if inner_denominator.value() > 0 { result.denominator.value() > 0 }
+  claim every x: Int {
+    every y: Nat {
+      if inner.value_at(x) == y.value() * inner_denominator.value() {
+        result.numerator.value_at(x) == outer.value_at(y.value()) * result.denominator.value()
+      }
+    }
+  }
+
   // Each cycle brings one factor of the denominator, so terms with fewer cycles are scaled up.
   var most_cycles: Size = 0
   for cycle_type, _ in outer.terms { most_cycles = max(most_cycles, cycle_count(cycle_type)) }
 
   var terms = List<Term>()
   for cycles, coefficient in outer.terms {
+    invariant terms.size + _rest.size() == outer.terms.size
+    invariant are_scaled(terms, outer.terms.entry_list(), inner_denominator.value(), most_cycles)
+
     scale = inner_denominator.pow(most_cycles - cycle_count(cycles))
     terms.push(Term { cycles, coefficient: coefficient.mul(scale) })
   }
 
-  Fraction { numerator: substitute(terms, inner), denominator: inner_denominator.pow(most_cycles) }
+  denominator = inner_denominator.pow(most_cycles)
+  prove every y: Nat {
+    total_at(terms, y.value() * inner_denominator.value())
+      == outer.value_at(y.value()) * denominator.value()
+  } by {
+    scaling_clears_denominator(
+      terms,
+      outer.terms.entry_list(),
+      y.value(),
+      inner_denominator.value(),
+      most_cycles,
+    )
+  }
+
+  Fraction { numerator: substitute(terms, inner), denominator }
 }
 
 // This is Horner's rule in each variable in turn. Like terms merge early, and each multiplication
 // has the small inner polynomial on one side, so it's much faster than expanding each term alone.
 fn substitute(terms: [Term], inner: Polynomial) -> Polynomial {
-  var total = Polynomial.zero(), rests = Map<Positive, Map<Size, List<Term>>>()
-  for term in terms {
+  claim every x: Int { result.value_at(x) == total_at(terms, inner.value_at(x)) }
+
+  var total = Polynomial.zero(), rests = Map<Positive, Rests>()
+  for at, term in terms {
+    invariant every x: Int {
+      total.value_at(x) + all_rests_at(rests.entry_list(), inner.value_at(x))
+        == total_at(terms[..at], inner.value_at(x))
+    }
+
     if term.cycles.first() is some(shortest) {
       rest = Term { cycles: term.cycles[1..], coefficient: term.coefficient }
+      spec before = rests
       rests.get_or_insert(shortest.length, Map()).get_or_insert(shortest.count, []).push(rest)
+      prove every x: Int {
+        all_rests_at(rests.entry_list(), inner.value_at(x))
+          == all_rests_at(before.entry_list(), inner.value_at(x))
+            + term_at(term.cycles, term.coefficient, inner.value_at(x))
+      } by {
+        rest_is_filed(before, rests, term, inner.value_at(x))
+      }
     } else {
       total.add_term([], term.coefficient)
     }
   }
 
   for length, rests_by_count in rests {
-    stretched = inner.stretched(length)
-    counts = rests_by_count.keys().sorted()
-    var sum = Polynomial.zero()
-    for at, count in reverse counts {
-      // allow(may-not-terminate): Each level takes one cycle length off every term.
-      sum.add(substitute(rests_by_count[count], inner))
-      sum = sum.times_power(stretched, count - if at == 0 { 0 } else { counts[at - 1] })
+    invariant every x: Int {
+      total.value_at(x) + all_rests_at(_rest.entry_list(), inner.value_at(x))
+        == total_at(terms, inner.value_at(x))
     }
 
-    total.add(sum)
+    // allow(may-not-terminate): Each level takes one cycle length off every term.
+    total.add(substitute_powers(length, rests_by_count, inner))
   }
 
   total
+}
+
+// Multiplies the rests by the powers of the variable for this length that were factored out of
+// them.
+fn substitute_powers(length: Positive, rests: Rests, inner: Polynomial) -> Polynomial {
+  claim every x: Int { result.value_at(x) == rests_at(rests, inner.value_at(x)) }
+
+  stretched = inner.stretched(length)
+  counts = rests.keys().sorted()
+  var sum = Polynomial.zero()
+  for at, count in reverse counts {
+    invariant every x: Int {
+      sum.value_at(x) * power(inner.value_at(x), if at == 0 { 0 } else { counts[at - 1] })
+        == some_rests_at(rests, counts[at..], inner.value_at(x))
+    }
+
+    lower = if at == 0 { 0 } else { counts[at - 1] }
+    spec higher = sum
+    sum.add(substitute(rests[count], inner))
+    sum = sum.times_power(stretched, count - lower)
+    prove every x: Int {
+      sum.value_at(x) * power(inner.value_at(x), lower)
+        == some_rests_at(rests, counts[at..], inner.value_at(x))
+    } by {
+      horner_step(
+        rests,
+        counts[at..],
+        inner.value_at(x),
+        higher.value_at(x),
+        sum.value_at(x),
+        lower,
+      )
+    }
+  }
+
+  prove every x: Int {
+    some_rests_at(rests, counts, inner.value_at(x)) == rests_at(rests, inner.value_at(x))
+  } by {
+    every_count_is_visited(rests, counts, inner.value_at(x))
+  }
+
+  sum
+}
+
+// The claims are written in terms of these definitions, which are never compiled. Each is a value
+// when every outer variable is y.
+
+spec fn total_at(terms: [Term], y: Int) -> Int {
+  terms.sum(term => term_at(term.cycles, term.coefficient, y))
+}
+
+spec fn rests_at(rests: Rests, y: Int) -> Int {
+  rests.entry_list().sum(entry => power(y, entry.key) * total_at(entry.value, y))
+}
+
+spec fn all_rests_at(all: [MapEntry<Positive, Rests>], y: Int) -> Int {
+  all.sum(entry => rests_at(entry.value, y))
 }

@@ -67,3 +67,15 @@ proof fn power_grows_with_base(base: Int, exponent: Int) {
   require base >= 2
   claim power(base, exponent) >= power(2, exponent)
 }
+
+pub proof fn power_of_term(coefficient: Int, x: Int, degree: Int, exponent: Int) {
+  require degree >= 0, exponent >= 0
+  claim power(coefficient * power(x, degree), exponent)
+    == power(coefficient, exponent) * power(x, degree * exponent)
+  decreases exponent
+
+  if exponent > 0 {
+    power_of_term(coefficient, x, degree, exponent - 1)
+    big.exponents_add(x, degree * (exponent - 1), degree)
+  }
+}

@@ -1,8 +1,10 @@
 // Polynomials in a1, a2, a3 and so on, whose coefficients are whole numbers of any size.
 
 import big { Nat, power }
-import ./cycle_type { CycleType, Cycles, Positive, combine, cycle_count, cycles_in }
-import ./numbers { divide_exactly, nat }
+import ./cycle_type {
+  CycleType, Cycles, Positive, combine, cycle_count, cycles_in, repeat, stretch,
+}
+import ./numbers { divide_exactly, nat, power_of_term }
 
 // No coefficient is 0, so equal polynomials have equal maps.
 pub type Polynomial { pub readonly terms: Map<CycleType, Nat> }
@@ -11,6 +13,8 @@ pub type Polynomial { pub readonly terms: Map<CycleType, Nat> }
 pub fn Polynomial.zero() -> Polynomial { Polynomial { terms: Map() } }
 
 pub fn Polynomial.single(cycle_type: CycleType, coefficient: Nat) -> Polynomial {
+  claim every x: Int { result.value_at(x) == term_at(cycle_type, coefficient, x) }
+
   var single = Polynomial.zero()
   single.add_term(cycle_type, coefficient)
   single
@@ -36,7 +40,15 @@ pub fn Polynomial.add_term(edit self, cycle_type: CycleType, coefficient: Nat) {
 }
 
 pub fn Polynomial.add(edit self, other: Polynomial) {
-  for cycle_type, coefficient in other.terms { @add_term(cycle_type, coefficient) }
+  claim every x: Int { @value_at(x) == (old self).value_at(x) + other.value_at(x) }
+
+  for cycle_type, coefficient in other.terms {
+    invariant every x: Int {
+      @value_at(x) == (old self).value_at(x) + other.value_at(x) - sum_at(_rest.entry_list(), x)
+    }
+
+    @add_term(cycle_type, coefficient)
+  }
 }
 
 // Adds `other` times `factor`.
@@ -98,24 +110,60 @@ fn Polynomial.add_times_term(edit self, other: Polynomial, monomial: CycleType, 
 }
 
 pub fn Polynomial.times_power(take self, base: Polynomial, exponent: Positive) -> Polynomial {
+  claim every x: Int {
+    result.value_at(x) == (old self).value_at(x) * power(base.value_at(x), exponent)
+  }
+
   // The power of one term is one term, and its exponent may be far too large to count up to.
   if base.terms.size == 1 {
-    raised = base.terms.key_at(0).map(cycles => Cycles { ..cycles, count: cycles.count * exponent })
-    return @times(Polynomial.single(raised, base.terms.value_at(0).pow(exponent)))
+    raised = term_power(base.terms.key_at(0), base.terms.value_at(0), exponent)
+    prove every x: Int {
+      base.value_at(x) == term_at(base.terms.key_at(0), base.terms.value_at(0), x)
+    }
+
+    return @times(raised)
   }
 
   // With several variables, squaring multiplies more pairs of terms than this does.
   var product = self
-  for _ in 0..exponent { product = product.times(base) }
+  for done in 0..exponent {
+    invariant every x: Int {
+      product.value_at(x) == (old self).value_at(x) * power(base.value_at(x), done)
+    }
+
+    product = product.times(base)
+  }
+
   product
+}
+
+fn term_power(cycle_type: CycleType, coefficient: Nat, exponent: Positive) -> Polynomial {
+  claim every x: Int {
+    result.value_at(x) == power(term_at(cycle_type, coefficient, x), exponent)
+  }
+
+  raised = repeat(cycle_type, exponent)
+  prove every x: Int {
+    power(term_at(cycle_type, coefficient, x), exponent)
+      == power(coefficient.value(), exponent) * power(x, cycles_in(raised))
+  } by {
+    power_of_term(coefficient.value(), x, cycles_in(cycle_type), exponent)
+  }
+
+  Polynomial.single(raised, coefficient.pow(exponent))
 }
 
 // Returns this polynomial with every cycle `factor` times as long.
 pub fn Polynomial.stretched(self, factor: Positive) -> Polynomial {
+  claim every x: Int { result.value_at(x) == @value_at(x) }
+
   var stretched = Polynomial.zero()
   for cycle_type, coefficient in @terms {
-    longer = cycle_type.map(cycles => Cycles { ..cycles, length: cycles.length * factor })
-    stretched.add_term(longer, coefficient)
+    invariant every x: Int {
+      stretched.value_at(x) == @value_at(x) - sum_at(_rest.entry_list(), x)
+    }
+
+    stretched.add_term(stretch(cycle_type, factor), coefficient)
   }
 
   stretched
