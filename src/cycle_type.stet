@@ -10,17 +10,21 @@ pub type CycleType = List<Cycles>
 
 // Returns the cycle type that has `count` cycles of one length, and no others.
 pub fn uniform(length: Positive, count: Size) -> CycleType {
+  claim positions_in(result) == length * count
+
   if count == 0 { [] } else { [Cycles { length, count }] }
 }
 
 // Returns the cycles of both together, which is the product of the two monomials.
 pub fn combine(left: [Cycles], right: [Cycles]) -> CycleType {
   claim cycles_in(result) == cycles_in(left) + cycles_in(right)
+  claim positions_in(result) == positions_in(left) + positions_in(right)
 
   var both = CycleType(), i: Size = 0, j: Size = 0
   both.reserve(left.size + right.size)
   while i < left.size and j < right.size {
     invariant cycles_in(both) == cycles_in(left[..i]) + cycles_in(right[..j])
+    invariant positions_in(both) == positions_in(left[..i]) + positions_in(right[..j])
 
     if left[i].length < right[j].length {
       both.push(left[i])
@@ -43,6 +47,7 @@ pub fn combine(left: [Cycles], right: [Cycles]) -> CycleType {
 // Returns `times` copies of these cycles, which is a power of the monomial.
 pub fn repeat(cycle_type: [Cycles], times: Positive) -> CycleType {
   claim cycles_in(result) == cycles_in(cycle_type) * times
+  claim positions_in(result) == positions_in(cycle_type) * times
 
   cycle_type.map(cycles => Cycles { ..cycles, count: cycles.count * times })
 }
@@ -50,6 +55,7 @@ pub fn repeat(cycle_type: [Cycles], times: Positive) -> CycleType {
 // Returns these cycles, each made `factor` times as long.
 pub fn stretch(cycle_type: [Cycles], factor: Positive) -> CycleType {
   claim cycles_in(result) == cycles_in(cycle_type)
+  claim positions_in(result) == positions_in(cycle_type) * factor
 
   cycle_type.map(cycles => Cycles { ..cycles, length: cycles.length * factor })
 }
@@ -73,3 +79,8 @@ pub fn comes_before(left: [Cycles], right: [Cycles]) -> Bool {
 
 // The same as `cycle_count`, with no limit, for claims.
 pub spec fn cycles_in(cycle_type: [Cycles]) -> Int { cycle_type.sum(cycles => cycles.count) }
+
+// The same as `position_count`, with no limit.
+pub spec fn positions_in(cycle_type: [Cycles]) -> Int {
+  cycle_type.sum(cycles => cycles.length * cycles.count)
+}

@@ -1,6 +1,6 @@
 // Symmetries that are given as lists. The item at index i is the position that i moves to.
 
-import ./cycle_type { CycleType, Cycles }
+import ./cycle_type { CycleType, Cycles, positions_in }
 
 pub fn is_permutation_of_positions(moves: [Int]) -> Bool {
   claim result == permutes(moves, moves.size)
@@ -23,10 +23,20 @@ fn compose(first: [Int], second: [Int]) -> List<Int> {
 
 // The list has to be a permutation.
 pub fn cycle_type_of(moves: [Int]) -> CycleType {
+  claim positions_in(result) == moves.size
+
   var counts = Map<Int, Int>(), is_seen = List.filled(moves.size, false)
   for start in 0..moves.size {
+    invariant is_seen.size == moves.size and every earlier in 0..start { is_seen[earlier] }
+    invariant counts.entry_list().sum(entry => entry.key * entry.value)
+      == is_seen.count(seen => seen)
+
     var position = start, length = 0
     while not is_seen[position] {
+      invariant is_seen.size == moves.size and every earlier in 0..start { is_seen[earlier] }
+      invariant position == start or is_seen[start]
+      invariant counts.entry_list().sum(entry => entry.key * entry.value) + length
+        == is_seen.count(seen => seen)
       decreases is_seen.count(seen => not seen)
 
       is_seen[position] = true

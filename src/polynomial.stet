@@ -2,7 +2,7 @@
 
 import big { Nat, power }
 import ./cycle_type {
-  CycleType, Cycles, Positive, combine, cycle_count, cycles_in, repeat, stretch,
+  CycleType, Cycles, Positive, combine, cycle_count, cycles_in, positions_in, repeat, stretch,
 }
 import ./numbers { divide_exactly, nat, power_of_term }
 
@@ -14,6 +14,7 @@ pub fn Polynomial.zero() -> Polynomial { Polynomial { terms: Map() } }
 
 pub fn Polynomial.single(cycle_type: CycleType, coefficient: Nat) -> Polynomial {
   claim every x: Int { result.value_at(x) == term_at(cycle_type, coefficient, x) }
+  claim result.spans(exactly(positions_in(cycle_type)))
 
   var single = Polynomial.zero()
   single.add_term(cycle_type, coefficient)
@@ -23,6 +24,10 @@ pub fn Polynomial.single(cycle_type: CycleType, coefficient: Nat) -> Polynomial 
 pub fn Polynomial.add_term(edit self, cycle_type: CycleType, coefficient: Nat) {
   claim every x: Int {
     @value_at(x) == (old self).value_at(x) + term_at(cycle_type, coefficient, x)
+  }
+
+  claim every span: Span {
+    if (old self).spans(span) and span.has(positions_in(cycle_type)) { @spans(span) }
   }
 
   if coefficient.is_zero() { return }
@@ -223,4 +228,15 @@ pub spec fn sum_at(terms: [MapEntry<CycleType, Nat>], x: Int) -> Int {
 
 pub spec fn term_at(cycle_type: [Cycles], coefficient: Nat, x: Int) -> Int {
   coefficient.value() * power(x, cycles_in(cycle_type))
+}
+
+// A range for the number of positions that a term has. Only a sum's terms differ in that.
+pub spec data Span { fewest: Int, most: Int }
+
+pub spec fn exactly(positions: Int) -> Span { Span { fewest: positions, most: positions } }
+
+pub spec fn Span.has(self, positions: Int) -> Bool { @fewest <= positions <= @most }
+
+pub spec fn Polynomial.spans(self, span: Span) -> Bool {
+  every cycle_type, _ in @terms { span.has(positions_in(cycle_type)) }
 }

@@ -2,16 +2,24 @@
 // coefficient says how many of the symmetries have that type.
 
 import big { Nat }
-import ./cycle_type { CycleType, Positive, combine, uniform }
+import ./cycle_type { CycleType, Positive, combine, positions_in, uniform }
 import ./numbers { divide_exactly, falling_factorial, nat }
-import ./polynomial { Polynomial }
+import ./polynomial { Polynomial, exactly }
 
-pub fn identity(size: Size) -> Polynomial { Polynomial.single(uniform(1, size), nat(1)) }
+pub fn identity(size: Size) -> Polynomial {
+  claim result.spans(exactly(size))
+
+  Polynomial.single(uniform(1, size), nat(1))
+}
 
 // A rotation's cycles all have one length, which divides the size.
 pub fn rotations(size: Positive) -> Polynomial {
+  claim result.spans(exactly(size))
+
   var tally = Polynomial.zero()
   for divisor in divisors(size) {
+    invariant tally.spans(exactly(size))
+
     tally.add_term(uniform(divisor.value, size / divisor.value), nat(divisor.totient))
   }
 
@@ -21,6 +29,8 @@ pub fn rotations(size: Positive) -> Polynomial {
 // A ring has as many reflections as positions. Each swaps pairs of positions, and fixes those that
 // are on its axis.
 pub fn rotations_and_reflections(size: Positive) -> Polynomial {
+  claim result.spans(exactly(size))
+
   var tally = rotations(size)
   half = size / 2
   if size % 2 == 1 {
@@ -36,18 +46,30 @@ pub fn rotations_and_reflections(size: Positive) -> Polynomial {
 // Cycles that have been chosen so far, and the number of ways to lay them out on the positions.
 data Partial { cycle_type: CycleType, free: Size, ways: Nat }
 
+spec fn all_fill(pending: [Partial], size: Int) -> Bool {
+  every partial in pending { positions_in(partial.cycle_type) + partial.free == size }
+}
+
 // There's a term for each way to write the size as a sum of cycle lengths. They're chosen longest
 // first, and the positions that are still free at the end stay where they are.
 pub fn reorderings(size: Size) -> Polynomial {
+  claim result.spans(exactly(size))
+
   var tally = Polynomial.zero()
   var pending: List<Partial> = [Partial { cycle_type: [], free: size, ways: nat(1) }]
   while pending.pop() is some(partial) {
+    invariant tally.spans(exactly(size)) and all_fill(pending, size)
+
     tally.add_term(combine(uniform(1, partial.free), partial.cycle_type), partial.ways)
 
     longest = if partial.cycle_type.first() is some(shortest) { shortest.length - 1 } else { size }
     for length in 2..=min(longest, partial.free) {
+      invariant all_fill(pending, size)
+
       var ways = partial.ways, free = partial.free
       for count in 1..=partial.free / length {
+        invariant all_fill(pending, size) and free == partial.free - length * (count - 1)
+
         // A cycle may start at any of its positions, and equally long cycles come in any order.
         ways = divide_exactly(ways.mul(falling_factorial(free, length)), nat(length * count))
         free -= length
@@ -65,13 +87,30 @@ data Divisor { value: Positive, totient: Positive }
 
 // Builds the divisors from the prime factors, which gives their totients too.
 fn divisors(number: Positive) -> List<Divisor> {
+  claim all_divide(result, number)
+
   var found: List<Divisor> = [Divisor { value: 1, totient: 1 }]
-  for prime, exponent in prime_factors(number) {
+  factors = prime_factors(number)
+  for at, factor in factors {
+    invariant all_divide(found, product_of(factors[..at]))
+
+    spec before = product_of(factors[..at])
+    spec after = product_of(factors[..at + 1])
+    prove after == before * factor.prime.power(factor.exponent)
+    prove every divisor in found { after % divisor.value == 0 } by {
+      multiple_still_divides(divisor.value, before, factor, 0)
+    }
+
     for divisor in copy found {
-      for power in 0..exponent {
-        lower = prime.pow(power)
-        value = divisor.value * lower * prime
-        found.push(Divisor { value, totient: divisor.totient * lower * (prime - 1) })
+      invariant all_divide(found, after)
+
+      for power in 0..factor.exponent {
+        invariant all_divide(found, after)
+
+        lower = factor.prime.pow(power)
+        value = divisor.value * lower * factor.prime
+        proof multiple_still_divides(divisor.value, before, factor, power + 1)
+        found.push(Divisor { value, totient: divisor.totient * lower * (factor.prime - 1) })
       }
     }
   }
@@ -79,20 +118,50 @@ fn divisors(number: Positive) -> List<Divisor> {
   found
 }
 
-// Returns each prime that divides the number, with its exponent.
-fn prime_factors(number: Positive) -> Map<Int, Int> {
-  var exponents = Map<Int, Int>(), rest: Int = number, candidate = 2
-  while candidate <= rest / candidate {
-    decreases (rest, rest - candidate)
+data Factor { prime: Positive, exponent: Size }
 
-    if rest % candidate == 0 {
-      exponents.increment(candidate)
+// Returns each prime that divides the number, with its exponent.
+fn prime_factors(number: Positive) -> List<Factor> {
+  claim product_of(result) == number
+
+  var factors = List<Factor>(), rest: Positive = number, candidate = 2
+  while candidate <= rest / candidate {
+    invariant product_of(factors) * rest == number
+
+    var exponent: Size = 0
+    while rest % candidate == 0 {
+      invariant product_of(factors) * candidate.power(exponent) * rest == number
+      decreases rest
+
+      exponent += 1
       rest /= candidate
-    } else {
-      candidate += 1
     }
+
+    if exponent > 0 { factors.push(Factor { prime: candidate, exponent }) }
+    candidate += 1
   }
 
-  if rest > 1 { exponents.increment(rest) }
-  exponents
+  if rest > 1 { factors.push(Factor { prime: rest, exponent: 1 }) }
+  factors
+}
+
+spec fn product_of(factors: [Factor]) -> Int {
+  claim result >= 1
+
+  last = factors.last() else return 1
+  product_of(factors[..factors.size - 1]) * last.prime.power(last.exponent)
+}
+
+spec fn all_divide(found: [Divisor], number: Int) -> Bool {
+  every divisor in found { number % divisor.value == 0 }
+}
+
+proof fn multiple_still_divides(divisor: Int, number: Int, factor: Factor, power: Int) {
+  require divisor >= 1, number >= 1, number % divisor == 0, 0 <= power <= factor.exponent
+  claim (number * factor.prime.power(factor.exponent)) % (divisor * factor.prime.power(power)) == 0
+
+  power_of_sum(factor.prime, power, factor.exponent - power)
+  quotient = number / divisor * factor.prime.power(factor.exponent - power)
+  prove number * factor.prime.power(factor.exponent)
+    == quotient * (divisor * factor.prime.power(power))
 }
