@@ -13,7 +13,7 @@ import ./src/cycle_type as cycle_types { cycle_count, cycles_in }
 import ./src/nesting
 import ./src/numbers { divide_exactly, nat, power_is_large }
 import ./src/permutations
-import ./src/polynomial { Polynomial }
+import ./src/polynomial { Polynomial, Span, exactly }
 import ./src/shapes
 
 // A Size that is at least 1.
@@ -28,6 +28,7 @@ pub type CycleIndex {
   // How many positions the structure has. For a sum, it's the number in the largest alternative.
   pub readonly positions: Size,
 } where not denominator.is_zero()
+  claim @numerator.spans(Span { fewest: 0, most: @positions })
 
 pub CycleIndex is Equal
 
@@ -84,21 +85,21 @@ InvalidSymmetries is Shown {
 
 // Positions in a fixed order, with no symmetry.
 pub fn row(size: Size) -> CycleIndex {
-  claim result.positions == size
+  claim result.positions == size and result.is_one_size()
 
   average(shapes.identity(size), size)
 }
 
 // Positions in a circle that can be rotated, but not turned over, like seats at a round table.
 pub fn ring(size: Size) -> CycleIndex {
-  claim result.positions == size
+  claim result.positions == size and result.is_one_size()
 
   if size == 0 { row(0) } else { average(shapes.rotations(size), size) }
 }
 
 // Positions in a circle that can be rotated and turned over, like the beads of a bracelet.
 pub fn flippable_ring(size: Size) -> CycleIndex {
-  claim result.positions == size
+  claim result.positions == size and result.is_one_size()
 
   if size == 0 { row(0) } else { average(shapes.rotations_and_reflections(size), size) }
 }
@@ -106,7 +107,7 @@ pub fn flippable_ring(size: Size) -> CycleIndex {
 // Positions whose order doesn't matter at all, like the members of a team. The polynomial has a
 // term for each partition of the size, which is 627 terms for 20 and about a million for 60.
 pub fn unordered(size: Size) -> CycleIndex {
-  claim result.positions == size
+  claim result.positions == size and result.is_one_size()
 
   average(shapes.reorderings(size), size)
 }
@@ -133,6 +134,8 @@ pub fn from_symmetries(symmetries: [List<Int>]) -> CycleIndex fails InvalidSymme
     every symmetry in symmetries { result.positions == symmetry.size }
   }
 
+  claim if succeeds { result.is_one_size() }
+
   size = symmetries.first()?.size else fail :empty
   for at, symmetry in symmetries {
     if symmetry.size != size { fail :different_size(at) }
@@ -144,6 +147,8 @@ pub fn from_symmetries(symmetries: [List<Int>]) -> CycleIndex fails InvalidSymme
 
   var tally = Polynomial.zero()
   for symmetry in Set.of(symmetries) {
+    invariant tally.spans(exactly(size))
+
     tally.add_term(permutations.cycle_type_of(symmetry), nat(1))
   }
 
@@ -154,6 +159,10 @@ pub fn from_symmetries(symmetries: [List<Int>]) -> CycleIndex fails InvalidSymme
 // are always told apart, even if they have the same shape.
 pub fn CycleIndex.plus(self, other: CycleIndex) -> CycleIndex {
   claim result.positions == max(@positions, other.positions)
+  claim if @is_one_size() and other.is_one_size() and @positions == other.positions {
+    result.is_one_size()
+  }
+
   claim every colors: Colors { is_sum_at(colors, self, other, result) }
 
   var numerator = Polynomial.zero()
@@ -178,12 +187,14 @@ pub fn CycleIndex.plus(self, other: CycleIndex) -> CycleIndex {
 pub fn CycleIndex.beside(self, other: CycleIndex) -> CycleIndex fails TooManyPositions {
   claim fails == (@positions + other.positions > 1 << 56)
   claim if succeeds { result.positions == @positions + other.positions }
+  claim if succeeds and @is_one_size() and other.is_one_size() { result.is_one_size() }
   claim if succeeds {
     every colors: Colors { is_product_at(colors, self, other, result) }
   }
 
   positions = Size.of(@positions + other.positions) else fail TooManyPositions {}
   numerator = @numerator.times(other.numerator)
+  prove numerator.spans(@span().plus(other.span()))
   product = in_lowest_terms(numerator, @denominator.mul(other.denominator), positions)
   prove every colors: Colors { is_product_at(colors, self, other, product) } by {
     counts_multiply(colors, self, other, product)
@@ -199,6 +210,7 @@ pub fn CycleIndex.beside(self, other: CycleIndex) -> CycleIndex fails TooManyPos
 pub fn CycleIndex.of(self, inner: CycleIndex) -> CycleIndex fails TooManyPositions {
   claim fails == (@positions * inner.positions > 1 << 56)
   claim if succeeds { result.positions == @positions * inner.positions }
+  claim if succeeds and @is_one_size() and inner.is_one_size() { result.is_one_size() }
   claim if succeeds {
     every colors: Colors { is_nesting_at(colors, self, inner, result) }
   }
@@ -206,6 +218,7 @@ pub fn CycleIndex.of(self, inner: CycleIndex) -> CycleIndex fails TooManyPositio
   product = @positions.checked_mul(inner.positions) else fail TooManyPositions {}
   positions = Size.of(product) else fail TooManyPositions {}
   nested = nesting.nest(@numerator, inner.numerator, inner.denominator)
+  prove nested.numerator.spans(@span().times(inner.span()))
   spec unreduced = nested.numerator
   spec scale = nested.denominator.value()
   index = in_lowest_terms(nested.numerator, nested.denominator.mul(@denominator), positions)
@@ -308,12 +321,17 @@ fn to_int(count: Nat) -> Int fails CountOverflow {
 
 // Turns a tally of symmetries into their cycle index, by dividing by how many there are.
 fn average(take tally: Polynomial, positions: Size) -> CycleIndex {
+  proved require tally.spans(exactly(positions))
+  claim result.positions == positions and result.is_one_size()
+
   symmetry_count = tally.evaluate(nat(1))
   in_lowest_terms(tally, symmetry_count, positions)
 }
 
 fn in_lowest_terms(take numerator: Polynomial, denominator: Nat, positions: Size) -> CycleIndex {
+  proved require numerator.spans(Span { fewest: 0, most: positions })
   claim result.positions == positions
+  claim if (old numerator).spans(exactly(positions)) { result.is_one_size() }
   claim if denominator.value() > 0 { result.denominator.value() > 0 }
   claim every x: Int {
     result.numerator_at(x) * denominator.value()
@@ -331,6 +349,20 @@ fn in_lowest_terms(take numerator: Polynomial, denominator: Nat, positions: Size
 }
 
 // The claims are written in terms of these definitions, which are never compiled.
+
+// Every term has all of the positions. Only a sum of different sizes has terms with fewer.
+pub spec fn CycleIndex.is_one_size(self) -> Bool { @numerator.spans(exactly(@positions)) }
+
+// The fewest positions that an arrangement might have.
+pub spec fn CycleIndex.fewest_positions(self) -> Int {
+  if @is_one_size() { @positions } else { 0 }
+}
+
+spec fn CycleIndex.span(self) -> Span {
+  claim @numerator.spans(result)
+
+  Span { fewest: @fewest_positions(), most: @positions }
+}
 
 // Putting the number of colors for every variable gives exactly this count.
 pub spec fn CycleIndex.evaluates_to(self, colors: Int, count: Int) -> Bool {

@@ -7,8 +7,8 @@
 part proofs/horner
 
 import big { Nat, power }
-import ./cycle_type { CycleType, Cycles, Positive, cycle_count, cycles_in }
-import ./polynomial { Polynomial, sum_at, term_at }
+import ./cycle_type { CycleType, Cycles, Positive, cycle_count, cycles_in, positions_in }
+import ./polynomial { Polynomial, Span, exactly, sum_at, term_at }
 
 pub data Fraction { numerator: Polynomial, denominator: Nat }
 
@@ -25,6 +25,14 @@ pub fn nest(outer: Polynomial, inner: Polynomial, inner_denominator: Nat) -> Fra
     every y: Nat {
       if inner.value_at(x) == y.value() * inner_denominator.value() {
         result.numerator.value_at(x) == outer.value_at(y.value()) * result.denominator.value()
+      }
+    }
+  }
+
+  claim every copies: Span {
+    every each_copy: Span {
+      if outer.spans(copies) and is_span_of(inner, each_copy) {
+        result.numerator.spans(copies.times(each_copy))
       }
     }
   }
@@ -63,12 +71,33 @@ pub fn nest(outer: Polynomial, inner: Polynomial, inner_denominator: Nat) -> Fra
 // has the small inner polynomial on one side, so it's much faster than expanding each term alone.
 fn substitute(terms: [Term], inner: Polynomial) -> Polynomial {
   claim every x: Int { result.value_at(x) == total_at(terms, inner.value_at(x)) }
+  claim every copies: Span {
+    every each_copy: Span {
+      if all_span(terms, copies) and is_span_of(inner, each_copy) {
+        result.spans(copies.times(each_copy))
+      }
+    }
+  }
 
   var total = Polynomial.zero(), rests = Map<Positive, Rests>()
   for at, term in terms {
     invariant every x: Int {
       total.value_at(x) + all_rests_at(rests.entry_list(), inner.value_at(x))
         == total_at(terms[..at], inner.value_at(x))
+    }
+
+    invariant every copies: Span {
+      every each_copy: Span {
+        if all_span(terms, copies) and is_span_of(inner, each_copy) {
+          total.spans(copies.times(each_copy))
+        }
+      }
+    }
+
+    invariant every copies: Span {
+      if all_span(terms, copies) {
+        every length, group in rests { rests_span(length, group, copies) }
+      }
     }
 
     if term.cycles.first() is some(shortest) {
@@ -93,6 +122,14 @@ fn substitute(terms: [Term], inner: Polynomial) -> Polynomial {
         == total_at(terms, inner.value_at(x))
     }
 
+    invariant every copies: Span {
+      every each_copy: Span {
+        if all_span(terms, copies) and is_span_of(inner, each_copy) {
+          total.spans(copies.times(each_copy))
+        }
+      }
+    }
+
     // allow(may-not-terminate): Each level takes one cycle length off every term.
     total.add(substitute_powers(length, rests_by_count, inner))
   }
@@ -104,6 +141,13 @@ fn substitute(terms: [Term], inner: Polynomial) -> Polynomial {
 // them.
 fn substitute_powers(length: Positive, rests: Rests, inner: Polynomial) -> Polynomial {
   claim every x: Int { result.value_at(x) == rests_at(rests, inner.value_at(x)) }
+  claim every copies: Span {
+    every each_copy: Span {
+      if rests_span(length, rests, copies) and is_span_of(inner, each_copy) {
+        result.spans(copies.times(each_copy))
+      }
+    }
+  }
 
   stretched = inner.stretched(length)
   counts = rests.keys().sorted()
@@ -114,10 +158,32 @@ fn substitute_powers(length: Positive, rests: Rests, inner: Polynomial) -> Polyn
         == some_rests_at(rests, counts[at..], inner.value_at(x))
     }
 
+    invariant every copies: Span {
+      every each_copy: Span {
+        if rests_span(length, rests, copies) and is_span_of(inner, each_copy) {
+          sum.spans(
+            without(copies, length, if at == 0 { 0 } else { counts[at - 1] }).times(each_copy)
+          )
+        }
+      }
+    }
+
     lower = if at == 0 { 0 } else { counts[at - 1] }
     spec higher = sum
     sum.add(substitute(rests[count], inner))
+    spec added = sum
     sum = sum.times_power(stretched, count - lower)
+    prove every copies: Span {
+      every each_copy: Span {
+        if rests_span(length, rests, copies) and is_span_of(inner, each_copy) {
+          sum.spans(without(copies, length, lower).times(each_copy))
+        }
+      }
+    } by {
+      prove added.spans(without(copies, length, count).times(each_copy))
+      spans_move_down(copies, each_copy, length, count, lower)
+    }
+
     prove every x: Int {
       sum.value_at(x) * power(inner.value_at(x), lower)
         == some_rests_at(rests, counts[at..], inner.value_at(x))
@@ -155,4 +221,19 @@ spec fn rests_at(rests: Rests, y: Int) -> Int {
 
 spec fn all_rests_at(all: [MapEntry<Positive, Rests>], y: Int) -> Int {
   all.sum(entry => rests_at(entry.value, y))
+}
+
+pub spec fn is_span_of(inner: Polynomial, span: Span) -> Bool {
+  0 <= span.fewest <= span.most and inner.spans(span)
+}
+
+spec fn all_span(terms: [Term], span: Span) -> Bool {
+  every term in terms { span.has(positions_in(term.cycles)) }
+}
+
+// What's left of the span once some cycles have been factored out.
+spec fn without(span: Span, length: Int, count: Int) -> Span { span.plus(exactly(-length * count)) }
+
+spec fn rests_span(length: Int, rests: Rests, span: Span) -> Bool {
+  every count, terms in rests { all_span(terms, without(span, length, count)) }
 }

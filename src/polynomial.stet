@@ -46,10 +46,17 @@ pub fn Polynomial.add_term(edit self, cycle_type: CycleType, coefficient: Nat) {
 
 pub fn Polynomial.add(edit self, other: Polynomial) {
   claim every x: Int { @value_at(x) == (old self).value_at(x) + other.value_at(x) }
+  claim every span: Span {
+    if (old self).spans(span) and other.spans(span) { @spans(span) }
+  }
 
   for cycle_type, coefficient in other.terms {
     invariant every x: Int {
       @value_at(x) == (old self).value_at(x) + other.value_at(x) - sum_at(_rest.entry_list(), x)
+    }
+
+    invariant every span: Span {
+      if (old self).spans(span) and other.spans(span) { @spans(span) }
     }
 
     @add_term(cycle_type, coefficient)
@@ -62,11 +69,19 @@ pub fn Polynomial.add_scaled(edit self, other: Polynomial, factor: Nat) {
     @value_at(x) == (old self).value_at(x) + factor.value() * other.value_at(x)
   }
 
+  claim every span: Span {
+    if (old self).spans(span) and other.spans(span) { @spans(span) }
+  }
+
   for cycle_type, coefficient in other.terms {
     invariant every x: Int {
       @value_at(x)
         == (old self).value_at(x)
           + factor.value() * (other.value_at(x) - sum_at(_rest.entry_list(), x))
+    }
+
+    invariant every span: Span {
+      if (old self).spans(span) and other.spans(span) { @spans(span) }
     }
 
     @add_term(cycle_type, coefficient.mul(factor))
@@ -75,11 +90,22 @@ pub fn Polynomial.add_scaled(edit self, other: Polynomial, factor: Nat) {
 
 pub fn Polynomial.times(self, other: Polynomial) -> Polynomial {
   claim every x: Int { result.value_at(x) == @value_at(x) * other.value_at(x) }
+  claim every ours: Span {
+    every theirs: Span {
+      if @spans(ours) and other.spans(theirs) { result.spans(ours.plus(theirs)) }
+    }
+  }
 
   var product = Polynomial.zero()
   for cycle_type, coefficient in @terms {
     invariant every x: Int {
       product.value_at(x) == (@value_at(x) - sum_at(_rest.entry_list(), x)) * other.value_at(x)
+    }
+
+    invariant every ours: Span {
+      every theirs: Span {
+        if @spans(ours) and other.spans(theirs) { product.spans(ours.plus(theirs)) }
+      }
     }
 
     product.add_times_term(other, cycle_type, coefficient)
@@ -94,11 +120,31 @@ fn Polynomial.add_times_term(edit self, other: Polynomial, monomial: CycleType, 
     @value_at(x) == (old self).value_at(x) + term_at(monomial, factor, x) * other.value_at(x)
   }
 
+  claim every ours: Span {
+    every theirs: Span {
+      if (old self).spans(ours.plus(theirs))
+          and ours.has(positions_in(monomial))
+          and other.spans(theirs) {
+        @spans(ours.plus(theirs))
+      }
+    }
+  }
+
   for cycle_type, coefficient in other.terms {
     invariant every x: Int {
       @value_at(x)
         == (old self).value_at(x)
           + term_at(monomial, factor, x) * (other.value_at(x) - sum_at(_rest.entry_list(), x))
+    }
+
+    invariant every ours: Span {
+      every theirs: Span {
+        if (old self).spans(ours.plus(theirs))
+            and ours.has(positions_in(monomial))
+            and other.spans(theirs) {
+          @spans(ours.plus(theirs))
+        }
+      }
     }
 
     combined = combine(cycle_type, monomial)
@@ -119,6 +165,14 @@ pub fn Polynomial.times_power(take self, base: Polynomial, exponent: Positive) -
     result.value_at(x) == (old self).value_at(x) * power(base.value_at(x), exponent)
   }
 
+  claim every ours: Span {
+    every theirs: Span {
+      if (old self).spans(ours) and base.spans(theirs) {
+        result.spans(ours.plus(theirs.times(exactly(exponent))))
+      }
+    }
+  }
+
   // The power of one term is one term, and its exponent may be far too large to count up to.
   if base.terms.size == 1 {
     raised = term_power(base.terms.key_at(0), base.terms.value_at(0), exponent)
@@ -136,6 +190,14 @@ pub fn Polynomial.times_power(take self, base: Polynomial, exponent: Positive) -
       product.value_at(x) == (old self).value_at(x) * power(base.value_at(x), done)
     }
 
+    invariant every ours: Span {
+      every theirs: Span {
+        if (old self).spans(ours) and base.spans(theirs) {
+          product.spans(ours.plus(theirs.times(exactly(done))))
+        }
+      }
+    }
+
     product = product.times(base)
   }
 
@@ -145,6 +207,10 @@ pub fn Polynomial.times_power(take self, base: Polynomial, exponent: Positive) -
 fn term_power(cycle_type: CycleType, coefficient: Nat, exponent: Positive) -> Polynomial {
   claim every x: Int {
     result.value_at(x) == power(term_at(cycle_type, coefficient, x), exponent)
+  }
+
+  claim every span: Span {
+    if span.has(positions_in(cycle_type)) { result.spans(span.times(exactly(exponent))) }
   }
 
   raised = repeat(cycle_type, exponent)
@@ -161,11 +227,18 @@ fn term_power(cycle_type: CycleType, coefficient: Nat, exponent: Positive) -> Po
 // Returns this polynomial with every cycle `factor` times as long.
 pub fn Polynomial.stretched(self, factor: Positive) -> Polynomial {
   claim every x: Int { result.value_at(x) == @value_at(x) }
+  claim every span: Span {
+    if @spans(span) { result.spans(span.times(exactly(factor))) }
+  }
 
   var stretched = Polynomial.zero()
   for cycle_type, coefficient in @terms {
     invariant every x: Int {
       stretched.value_at(x) == @value_at(x) - sum_at(_rest.entry_list(), x)
+    }
+
+    invariant every span: Span {
+      if @spans(span) { stretched.spans(span.times(exactly(factor))) }
     }
 
     stretched.add_term(stretch(cycle_type, factor), coefficient)
@@ -201,11 +274,18 @@ pub fn Polynomial.common_factor(self, number: Nat) -> Nat {
 // The divisor has to divide every coefficient.
 pub fn Polynomial.divided_by(self, divisor: Nat) -> Polynomial {
   claim every x: Int { result.value_at(x) * divisor.value() == @value_at(x) }
+  claim every span: Span {
+    if @spans(span) { result.spans(span) }
+  }
 
   var quotient = Polynomial.zero()
   for cycle_type, coefficient in @terms {
     invariant every x: Int {
       quotient.value_at(x) * divisor.value() == @value_at(x) - sum_at(_rest.entry_list(), x)
+    }
+
+    invariant every span: Span {
+      if @spans(span) { quotient.spans(span) }
     }
 
     divided = divide_exactly(coefficient, divisor)
@@ -236,6 +316,14 @@ pub spec data Span { fewest: Int, most: Int }
 pub spec fn exactly(positions: Int) -> Span { Span { fewest: positions, most: positions } }
 
 pub spec fn Span.has(self, positions: Int) -> Bool { @fewest <= positions <= @most }
+
+pub spec fn Span.plus(self, other: Span) -> Span {
+  Span { fewest: @fewest + other.fewest, most: @most + other.most }
+}
+
+pub spec fn Span.times(self, other: Span) -> Span {
+  Span { fewest: @fewest * other.fewest, most: @most * other.most }
+}
 
 pub spec fn Polynomial.spans(self, span: Span) -> Bool {
   every cycle_type, _ in @terms { span.has(positions_in(cycle_type)) }
