@@ -13,7 +13,7 @@ import ./polynomial { Polynomial }
 // amounts that a symmetry of that cycle type leaves unchanged.
 pub fn unchanged_colorings(polynomial: Polynomial, amounts: [Int]) -> Nat {
   total = total_of(amounts) else return Nat.zero()
-  var uncolored = Polynomial.zero(), binomials = Binomials {}
+  var uncolored = Polynomial.zero(), binomials = Binomials()
   for cycle_type, coefficient in polynomial.terms {
     if position_count(cycle_type) == total { uncolored.add_term(cycle_type, coefficient) }
   }

@@ -23,36 +23,107 @@ pub fn divide_exactly(number: Nat, divisor: Nat) -> Nat {
 // of each multiplication about the same size, which is much faster for a long product.
 pub fn falling_factorial(top: Size, count: Size) -> Nat {
   require count <= top
+  claim result.value() == falling(top, count)
   decreases count
 
   if count == 0 { return nat(1) }
   if count == 1 { return nat(top) }
   half = count / 2
+  proof falling_splits(top, half, count)
   falling_factorial(top, half).mul(falling_factorial(top - half, count - half))
 }
 
 // Remembers the binomial coefficients that have been asked for, by (total, chosen).
-pub data Binomials { known: Map<(Size, Size), Nat> = Map() }
+pub type Binomials { known: Map<(Size, Size), Nat> }
+  claim every key, ways in @known { ways.value() == binomial(key.0, key.1) }
+
+pub fn Binomials.new() -> Binomials { Binomials { known: Map() } }
 
 // Returns the number of ways to choose `chosen` things out of `total`.
 pub fn Binomials.choose(edit self, total: Size, chosen: Size) -> Nat {
   require chosen <= total
+  claim result.value() == binomial(total, chosen)
 
   fewer = min(chosen, total - chosen)
+  proof binomial_is_symmetric(total, chosen)
   if fewer == 0 { return nat(1) }
   if @known.get((total, fewer)) is some(ways) { return ways }
 
   // They're often wanted in runs, and a step from a neighbor is far cheaper than starting afresh.
   ways = if @known.get((total, fewer - 1)) is some(below) {
+    proof binomial_step(total, fewer)
+    prove below.value() * (total - fewer + 1) == binomial(total, fewer) * fewer
     divide_exactly(below.mul(nat(total - fewer + 1)), nat(fewer))
   } else if @known.get((total, fewer + 1)) is some(above) {
+    proof binomial_step(total, fewer + 1)
+    prove above.value() * (fewer + 1) == binomial(total, fewer) * (total - fewer)
     divide_exactly(above.mul(nat(fewer + 1)), nat(total - fewer))
   } else {
+    proof binomial_from_factorials(total, fewer)
     divide_exactly(falling_factorial(total, fewer), falling_factorial(fewer, fewer))
   }
 
+  prove ways.value() == binomial(total, fewer)
   @known[(total, fewer)] = ways
   ways
+}
+
+// Pascal's triangle: the last thing is either chosen or it isn't.
+pub spec fn binomial(total: Int, chosen: Int) -> Int {
+  opaque
+
+  claim if not 0 <= chosen <= total { result == 0 }
+  decreases total
+
+  if not 0 <= chosen <= total { return 0 }
+  if chosen == 0 { return 1 }
+  binomial(total - 1, chosen - 1) + binomial(total - 1, chosen)
+}
+
+pub spec fn falling(top: Int, count: Int) -> Int {
+  decreases count
+
+  if count <= 0 { 1 } else { top * falling(top - 1, count - 1) }
+}
+
+proof fn falling_splits(top: Int, first: Int, count: Int) {
+  require 0 <= first <= count
+  claim falling(top, count) == falling(top, first) * falling(top - first, count - first)
+  decreases first
+
+  if first > 0 { falling_splits(top - 1, first - 1, count - 1) }
+}
+
+proof fn binomial_is_symmetric(total: Int, chosen: Int) {
+  claim binomial(total, chosen) == binomial(total, total - chosen)
+  decreases total
+
+  if total > 0 {
+    binomial_is_symmetric(total - 1, chosen - 1)
+    binomial_is_symmetric(total - 1, chosen)
+  }
+}
+
+proof fn binomial_step(total: Int, chosen: Int) {
+  claim binomial(total, chosen) * chosen == binomial(total, chosen - 1) * (total - chosen + 1)
+  decreases total
+
+  if total > 0 {
+    binomial_step(total - 1, chosen - 1)
+    binomial_step(total - 1, chosen)
+  }
+}
+
+proof fn binomial_from_factorials(total: Int, chosen: Int) {
+  require 0 <= chosen <= total
+  claim binomial(total, chosen) * falling(chosen, chosen) == falling(total, chosen)
+  decreases chosen
+
+  if chosen > 0 {
+    binomial_from_factorials(total, chosen - 1)
+    binomial_step(total, chosen)
+    falling_splits(total, chosen - 1, chosen)
+  }
 }
 
 pub proof fn power_is_large(base: Int, exponent: Int, bits: Int) {
