@@ -256,7 +256,7 @@ pub fn CycleIndex.big_count(self, colors: Colors) -> Nat {
 // itself is too large.
 pub fn CycleIndex.count_with(self, amounts: [Int]) -> Int fails CountOverflow {
   require amounts.all(amount => amount >= 0)
-  claim if succeeds { result == @big_count_with(amounts).value() }
+  claim if succeeds { @evaluates_with(amounts, result) }
 
   if @plainly_overflows_with(amounts) { fail CountOverflow {} }
   to_int(@big_count_with(amounts))
@@ -265,6 +265,7 @@ pub fn CycleIndex.count_with(self, amounts: [Int]) -> Int fails CountOverflow {
 // The same as `count_with`, for an answer of any size.
 pub fn CycleIndex.big_count_with(self, amounts: [Int]) -> Nat {
   require amounts.all(amount => amount >= 0)
+  claim @evaluates_with(amounts, result.value())
 
   divide_exactly(unchanged_colorings(@numerator, amounts), @denominator)
 }
@@ -370,6 +371,15 @@ pub spec fn CycleIndex.evaluates_to(self, colors: Int, count: Int) -> Bool {
 }
 
 pub spec fn CycleIndex.numerator_at(self, colors: Int) -> Int { @numerator.value_at(colors) }
+
+// The colorings with these amounts that a symmetry leaves unchanged average exactly this count.
+pub spec fn CycleIndex.evaluates_with(self, amounts: [Int], count: Int) -> Bool {
+  @denominator.value() > 0 and count * @denominator.value() == @numerator_with(amounts)
+}
+
+pub spec fn CycleIndex.numerator_with(self, amounts: [Int]) -> Int {
+  @numerator.with_amounts(amounts)
+}
 
 // Whatever counts `a` and `b` give for this many colors, `sum` gives their sum.
 pub spec fn is_sum_at(colors: Int, a: CycleIndex, b: CycleIndex, sum: CycleIndex) -> Bool {

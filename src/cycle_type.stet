@@ -11,6 +11,7 @@ pub type CycleType = List<Cycles>
 // Returns the cycle type that has `count` cycles of one length, and no others.
 pub fn uniform(length: Positive, count: Size) -> CycleType {
   claim positions_in(result) == length * count
+  claim lengths_in(result) == copies_of(length, count)
 
   if count == 0 { [] } else { [Cycles { length, count }] }
 }
@@ -19,12 +20,16 @@ pub fn uniform(length: Positive, count: Size) -> CycleType {
 pub fn combine(left: [Cycles], right: [Cycles]) -> CycleType {
   claim cycles_in(result) == cycles_in(left) + cycles_in(right)
   claim positions_in(result) == positions_in(left) + positions_in(right)
+  claim is_permutation(lengths_in(result), lengths_in(left) + lengths_in(right))
 
   var both = CycleType(), i: Size = 0, j: Size = 0
   both.reserve(left.size + right.size)
   while i < left.size and j < right.size {
     invariant cycles_in(both) == cycles_in(left[..i]) + cycles_in(right[..j])
     invariant positions_in(both) == positions_in(left[..i]) + positions_in(right[..j])
+    invariant every length: Positive {
+      cycles_of(both, length) == cycles_of(left[..i], length) + cycles_of(right[..j], length)
+    }
 
     if left[i].length < right[j].length {
       both.push(left[i])
@@ -41,6 +46,7 @@ pub fn combine(left: [Cycles], right: [Cycles]) -> CycleType {
 
   both.extend(left[i..])
   both.extend(right[j..])
+  proof same_counts_same_lengths(both, left, right)
   both
 }
 
@@ -83,4 +89,57 @@ pub spec fn cycles_in(cycle_type: [Cycles]) -> Int { cycle_type.sum(cycles => cy
 // The same as `position_count`, with no limit.
 pub spec fn positions_in(cycle_type: [Cycles]) -> Int {
   cycle_type.sum(cycles => cycles.length * cycles.count)
+}
+
+// The length of each cycle, so a1^2 a3 gives [1, 1, 3].
+pub spec fn lengths_in(cycle_type: [Cycles]) -> [Int] {
+  claim every length in result { 1 <= length <= 1 << 56 }
+  claim result.size == cycles_in(cycle_type) and result.sum() == positions_in(cycle_type)
+
+  last = cycle_type.last() else return []
+  lengths_in(cycle_type[..cycle_type.size - 1]) + copies_of(last.length, last.count)
+}
+
+pub spec fn copies_of(item: Int, count: Int) -> [Int] {
+  claim result.size == max(count, 0) and result.sum() == item * result.size
+  claim every i in 0..result.size { result[i] == item }
+  decreases count
+
+  if count <= 0 { [] } else { copies_of(item, count - 1) + [item] }
+}
+
+spec fn cycles_of(cycle_type: [Cycles], length: Int) -> Int {
+  cycle_type.sum(cycles => if cycles.length == length { cycles.count } else { 0 })
+}
+
+proof fn copies_are_counted(item: Int, count: Int, other: Int) {
+  require count >= 0
+  claim copies_of(item, count).count_of(other) == if item == other { count } else { 0 }
+}
+
+proof fn lengths_are_counted(cycle_type: [Cycles], length: Int) {
+  claim lengths_in(cycle_type).count_of(length) == cycles_of(cycle_type, length)
+  decreases cycle_type.size
+
+  if cycle_type.last() is some(last) {
+    lengths_are_counted(cycle_type[..cycle_type.size - 1], length)
+    copies_are_counted(last.length, last.count, length)
+  }
+}
+
+proof fn same_counts_same_lengths(both: [Cycles], left: [Cycles], right: [Cycles]) {
+  require every length: Positive {
+    cycles_of(both, length) == cycles_of(left, length) + cycles_of(right, length)
+  }
+
+  claim is_permutation(lengths_in(both), lengths_in(left) + lengths_in(right))
+
+  joined = lengths_in(left) + lengths_in(right)
+  prove every length in lengths_in(both) + joined {
+    lengths_in(both).count_of(length) == joined.count_of(length)
+  } by {
+    lengths_are_counted(both, length)
+    lengths_are_counted(left, length)
+    lengths_are_counted(right, length)
+  }
 }

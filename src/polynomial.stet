@@ -1,8 +1,10 @@
 // Polynomials in a1, a2, a3 and so on, whose coefficients are whole numbers of any size.
 
 import big { Nat, power }
+import ./colorings { colorings }
 import ./cycle_type {
-  CycleType, Cycles, Positive, combine, cycle_count, cycles_in, positions_in, repeat, stretch,
+  CycleType, Cycles, Positive, combine, cycle_count, cycles_in, lengths_in, positions_in, repeat,
+  stretch,
 }
 import ./numbers { divide_exactly, nat, power_of_term }
 
@@ -30,6 +32,11 @@ pub fn Polynomial.add_term(edit self, cycle_type: CycleType, coefficient: Nat) {
     if (old self).spans(span) and span.has(positions_in(cycle_type)) { @spans(span) }
   }
 
+  claim every amounts: List<Int> {
+    @with_amounts(amounts)
+      == (old self).with_amounts(amounts) + term_with(cycle_type, coefficient, amounts)
+  }
+
   if coefficient.is_zero() { return }
   spec before = @terms.entry_list()
   edit total = @terms.get_or_insert(cycle_type, Nat.zero())
@@ -41,6 +48,13 @@ pub fn Polynomial.add_term(edit self, cycle_type: CycleType, coefficient: Nat) {
     @value_at(x) == sum_at(before, x) + term_at(cycle_type, coefficient, x)
   } by {
     map_sum_with(before, cycle_type, after, term => term_at(term.key, term.value, x))
+  }
+
+  prove every amounts: List<Int> {
+    @with_amounts(amounts)
+      == sum_with_amounts(before, amounts) + term_with(cycle_type, coefficient, amounts)
+  } by {
+    map_sum_with(before, cycle_type, after, term => term_with(term.key, term.value, amounts))
   }
 }
 
@@ -308,6 +322,20 @@ pub spec fn sum_at(terms: [MapEntry<CycleType, Nat>], x: Int) -> Int {
 
 pub spec fn term_at(cycle_type: [Cycles], coefficient: Nat, x: Int) -> Int {
   coefficient.value() * power(x, cycles_in(cycle_type))
+}
+
+// The sum, over the terms, of the coefficient times the colorings of its cycles that have these
+// amounts. It's the coefficient of x^amounts[0] y^amounts[1] … when each a(n) is x^n + y^n + ….
+pub spec fn Polynomial.with_amounts(self, amounts: [Int]) -> Int {
+  sum_with_amounts(@terms.entry_list(), amounts)
+}
+
+pub spec fn sum_with_amounts(terms: [MapEntry<CycleType, Nat>], amounts: [Int]) -> Int {
+  terms.sum(term => term_with(term.key, term.value, amounts))
+}
+
+pub spec fn term_with(cycle_type: [Cycles], coefficient: Nat, amounts: [Int]) -> Int {
+  coefficient.value() * colorings(lengths_in(cycle_type), amounts)
 }
 
 // A range for the number of positions that a term has. Only a sum's terms differ in that.

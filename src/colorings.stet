@@ -1,0 +1,275 @@
+// Says what it means to count the colorings that a symmetry leaves unchanged, for given amounts.
+// It's all for claims, and none of it is compiled.
+
+// The number of ways to give each cycle one color, so that color i ends up on `amounts[i]`
+// positions. It tries every color on the last cycle, and then colors the others.
+pub spec fn colorings(lengths: [Int], amounts: [Int]) -> Int {
+  opaque
+
+  claim result >= 0
+  decreases lengths.size
+
+  last = lengths.last() else return Int(is_used_up(amounts))
+  others = lengths[..lengths.size - 1]
+  range_list(0, amounts.size).sum(color => colorings(others, spend(amounts, color, last)))
+}
+
+pub spec fn is_used_up(amounts: [Int]) -> Bool {
+  every amount in amounts { amount == 0 }
+}
+
+// The amounts that are left once a color has been given to a cycle of this length.
+pub spec fn spend(amounts: [Int], color: Int, length: Int) -> [Int] {
+  claim result.size == amounts.size
+
+  if 0 <= color < amounts.size {
+    amounts.with_item_at(color, amounts[color] - length)
+  } else {
+    amounts
+  }
+}
+
+pub spec fn are_positive(numbers: [Int]) -> Bool {
+  every number in numbers { number >= 1 }
+}
+
+// The colorings of some cycles and one more, which is colored first.
+pub spec fn colorings_from(length: Int, others: [Int], amounts: [Int]) -> Int {
+  range_list(0, amounts.size).sum(color => colorings(others, spend(amounts, color, length)))
+}
+
+pub proof fn last_cycle_goes_first(lengths: [Int], amounts: [Int]) {
+  require lengths.size > 0
+  claim colorings(lengths, amounts)
+    == colorings_from(lengths[lengths.size - 1], lengths[..lengths.size - 1], amounts)
+}
+
+proof fn two_cycles_can_swap(first: Int, second: Int, others: [Int], amounts: [Int]) {
+  claim colorings_from(first, others + [second], amounts)
+    == colorings_from(second, others + [first], amounts)
+
+  colors = range_list(0, amounts.size)
+  prove every i in colors {
+    colorings(others + [second], spend(amounts, i, first))
+      == colors.sum(j => colorings(others, spend(spend(amounts, i, first), j, second)))
+  } by {
+    last_cycle_goes_first(others + [second], spend(amounts, i, first))
+  }
+
+  prove every j in colors {
+    colorings(others + [first], spend(amounts, j, second))
+      == colors.sum(i => colorings(others, spend(spend(amounts, i, first), j, second)))
+  } by {
+    last_cycle_goes_first(others + [first], spend(amounts, j, second))
+    prove every i in colors {
+      spend(spend(amounts, i, first), j, second) == spend(spend(amounts, j, second), i, first)
+    }
+
+    sum_same(
+      colors,
+      i => colorings(others, spend(spend(amounts, i, first), j, second)),
+      i => colorings(others, spend(spend(amounts, j, second), i, first)),
+    )
+  }
+
+  sum_by_rows_or_columns(
+    colors,
+    colors,
+    (i, j) => colorings(others, spend(spend(amounts, i, first), j, second)),
+    i => colorings(others + [second], spend(amounts, i, first)),
+    j => colorings(others + [first], spend(amounts, j, second)),
+  )
+}
+
+proof fn any_cycle_can_go_first(lengths: [Int], at: Int, amounts: [Int]) {
+  require 0 <= at < lengths.size
+  claim colorings(lengths, amounts) == colorings_from(lengths[at], lengths.without(at), amounts)
+  decreases lengths.size
+
+  last_cycle_goes_first(lengths, amounts)
+  last = lengths[lengths.size - 1]
+  earlier = lengths[..lengths.size - 1]
+  if at < earlier.size {
+    others = earlier.without(at)
+    prove every color in range_list(0, amounts.size) {
+      colorings(earlier, spend(amounts, color, last))
+        == colorings(others + [lengths[at]], spend(amounts, color, last))
+    } by {
+      any_cycle_can_go_first(earlier, at, spend(amounts, color, last))
+      last_cycle_goes_first(others + [lengths[at]], spend(amounts, color, last))
+    }
+
+    prove colorings_from(last, earlier, amounts)
+      == colorings_from(last, others + [lengths[at]], amounts)
+    two_cycles_can_swap(last, lengths[at], others, amounts)
+    prove lengths.without(at) == others + [last]
+  } else {
+    prove lengths.without(at) == earlier
+  }
+}
+
+pub proof fn order_of_cycles_is_ignored(ours: [Int], theirs: [Int], amounts: [Int]) {
+  require is_permutation(ours, theirs)
+  claim colorings(ours, amounts) == colorings(theirs, amounts)
+  decreases ours.size
+
+  permutation_size(ours, theirs)
+  if ours.last() is some(last) {
+    prove theirs.has(last)
+    at = theirs.find(last) else return
+    earlier = ours[..ours.size - 1]
+    prove is_permutation(earlier, theirs.without(at))
+    prove every color in range_list(0, amounts.size) {
+      colorings(earlier, spend(amounts, color, last))
+        == colorings(theirs.without(at), spend(amounts, color, last))
+    } by {
+      order_of_cycles_is_ignored(earlier, theirs.without(at), spend(amounts, color, last))
+    }
+
+    last_cycle_goes_first(ours, amounts)
+    any_cycle_can_go_first(theirs, at, amounts)
+  }
+}
+
+// The colorings once a cycle has been given the first color that has this amount.
+spec fn colorings_by_amount(others: [Int], length: Int, amounts: [Int], amount: Int) -> Int {
+  if amounts.find(amount) is some(color) {
+    colorings(others, spend(amounts, color, length))
+  } else {
+    0
+  }
+}
+
+proof fn sum_by_index(amounts: [Int], by_index: fn(Int) -> Int, by_item: fn(Int) -> Int) {
+  require every i in 0..amounts.size { by_index(i) == by_item(amounts[i]) }
+  claim range_list(0, amounts.size).sum(by_index) == amounts.sum(by_item)
+  decreases amounts.size
+
+  if amounts.size > 0 { sum_by_index(amounts[..amounts.size - 1], by_index, by_item) }
+}
+
+pub proof fn order_of_colors_is_ignored(lengths: [Int], ours: [Int], theirs: [Int]) {
+  require is_permutation(ours, theirs)
+  claim colorings(lengths, ours) == colorings(lengths, theirs)
+  decreases (lengths.size, 1)
+
+  if lengths.last() is some(last) {
+    others = lengths[..lengths.size - 1]
+    last_cycle_goes_first(lengths, ours)
+    last_cycle_goes_first(lengths, theirs)
+    equal_amounts_color_alike(others, last, ours, ours)
+    equal_amounts_color_alike(others, last, ours, theirs)
+    permutation_sum(ours, theirs, amount => colorings_by_amount(others, last, ours, amount))
+  } else {
+    prove is_used_up(ours) == is_used_up(theirs)
+  }
+}
+
+proof fn equal_amounts_color_alike(others: [Int], length: Int, ours: [Int], theirs: [Int]) {
+  require is_permutation(ours, theirs)
+  claim colorings_from(length, others, theirs)
+    == theirs.sum(amount => colorings_by_amount(others, length, ours, amount))
+  decreases (others.size + 1, 0)
+
+  prove every color in 0..theirs.size {
+    colorings(others, spend(theirs, color, length))
+      == colorings_by_amount(others, length, ours, theirs[color])
+  } by {
+    prove ours.has(theirs[color])
+    if ours.find(theirs[color]) is some(alike) {
+      order_of_colors_is_ignored(others, spend(ours, alike, length), spend(theirs, color, length))
+    }
+  }
+
+  sum_by_index(
+    theirs,
+    color => colorings(others, spend(theirs, color, length)),
+    amount => colorings_by_amount(others, length, ours, amount),
+  )
+}
+
+// There's no coloring if an amount is negative, or the amounts don't fill the cycles.
+pub proof fn impossible_amounts(lengths: [Int], amounts: [Int]) {
+  require are_positive(lengths)
+  require amounts.sum() != lengths.sum() or any amount in amounts { amount < 0 }
+  claim colorings(lengths, amounts) == 0
+  decreases lengths.size
+
+  if lengths.last() is some(last) {
+    others = lengths[..lengths.size - 1]
+    prove every color in range_list(0, amounts.size) {
+      colorings(others, spend(amounts, color, last)) == 0
+    } by {
+      impossible_amounts(others, spend(amounts, color, last))
+    }
+
+    last_cycle_goes_first(lengths, amounts)
+  }
+}
+
+// A cycle is given either the last color or one of the others.
+pub proof fn last_color_or_another(length: Int, others: [Int], amounts: [Int], amount: Int) {
+  claim colorings_from(length, others, amounts + [amount])
+    == colorings(others, amounts + [amount - length]) + range_list(0, amounts.size)
+      .sum(color => colorings(others, spend(amounts, color, length) + [amount]))
+
+  prove every color in range_list(0, amounts.size) {
+    spend(amounts + [amount], color, length) == spend(amounts, color, length) + [amount]
+  }
+
+  prove spend(amounts + [amount], amounts.size, length) == amounts + [amount - length]
+  prove range_list(0, amounts.size + 1) == range_list(0, amounts.size) + [amounts.size]
+
+  sum_same(
+    range_list(0, amounts.size),
+    color => colorings(others, spend(amounts + [amount], color, length)),
+    color => colorings(others, spend(amounts, color, length) + [amount]),
+  )
+}
+
+proof fn unused_color_is_ignored(lengths: [Int], amounts: [Int]) {
+  require are_positive(lengths)
+  claim colorings(lengths, amounts + [0]) == colorings(lengths, amounts)
+  decreases lengths.size
+
+  if lengths.last() is some(last) {
+    others = lengths[..lengths.size - 1]
+    last_cycle_goes_first(lengths, amounts)
+    last_cycle_goes_first(lengths, amounts + [0])
+    last_color_or_another(last, others, amounts, 0)
+    prove (amounts + [0 - last])[amounts.size] < 0
+    impossible_amounts(others, amounts + [0 - last])
+    prove every color in range_list(0, amounts.size) {
+      colorings(others, spend(amounts, color, last) + [0])
+        == colorings(others, spend(amounts, color, last))
+    } by {
+      unused_color_is_ignored(others, spend(amounts, color, last))
+    }
+  }
+}
+
+pub proof fn unused_colors_are_ignored(lengths: [Int], amounts: [Int], unused: [Int]) {
+  require are_positive(lengths), is_used_up(unused)
+  claim colorings(lengths, amounts + unused) == colorings(lengths, amounts)
+  decreases unused.size
+
+  if unused.size > 0 {
+    fewer = unused[..unused.size - 1]
+    unused_colors_are_ignored(lengths, amounts, fewer)
+    unused_color_is_ignored(lengths, amounts + fewer)
+    prove amounts + unused == amounts + fewer + [0]
+  }
+}
+
+pub proof fn one_color_has_one_coloring(lengths: [Int], amount: Int) {
+  require lengths.sum() == amount
+  claim colorings(lengths, [amount]) == 1
+  decreases lengths.size
+
+  if lengths.last() is some(last) {
+    one_color_has_one_coloring(lengths[..lengths.size - 1], amount - last)
+    last_cycle_goes_first(lengths, [amount])
+    prove spend([amount], 0, last) == [amount - last]
+    prove range_list(0, 1) == [0]
+  }
+}
