@@ -256,10 +256,15 @@ pub fn CycleIndex.big_count(self, colors: Colors) -> Nat {
 // itself is too large.
 pub fn CycleIndex.count_with(self, amounts: [Int]) -> Int fails CountOverflow {
   require amounts.all(amount => amount >= 0)
+  claim fails == (@numerator_with(amounts) >= (1 << 63) * @denominator.value())
   claim if succeeds { @evaluates_with(amounts, result) }
 
   if @plainly_overflows_with(amounts) { fail CountOverflow {} }
-  to_int(@big_count_with(amounts))
+  count = @big_count_with(amounts)
+
+  // Without this step, the proof takes a long search.
+  proof scaling_keeps_order(count.value(), 1 << 63, @denominator.value())
+  to_int(count)
 }
 
 // The same as `count_with`, for an answer of any size.
@@ -310,10 +315,18 @@ fn CycleIndex.plainly_overflows(self, colors: Colors) -> Bool {
 // The same for given amounts. If m positions don't have the commonest color, then the symmetry that
 // moves nothing leaves at least 2^m colorings unchanged.
 fn CycleIndex.plainly_overflows_with(self, amounts: [Int]) -> Bool {
+  proved require every amount in amounts { amount >= 0 }
+  claim if result { @numerator_with(amounts) >= (1 << 63) * @denominator.value() }
+
   total = total_of(amounts) else return false
   commonest = amounts.max() else return false
-  total - commonest >= @denominator.bit_length() + 63
-    and @numerator.terms.has(cycle_types.uniform(1, total))
+  bits = @denominator.bit_length()
+  identity = cycle_types.uniform(1, total)
+  if total - commonest < bits + 63 or not @numerator.terms.has(identity) { return false }
+
+  proof given_amounts.identity_has_many_colorings(@numerator, identity, amounts, commonest)
+  proof power_is_large(2, total - commonest, bits)
+  true
 }
 
 fn to_int(count: Nat) -> Int fails CountOverflow {

@@ -1,6 +1,8 @@
 // Says what it means to count the colorings that a symmetry leaves unchanged, for given amounts.
 // It's all for claims, and none of it is compiled.
 
+import big { power }
+
 // The number of ways to give each cycle one color, so that color i ends up on `amounts[i]`
 // positions. It tries every color on the last cycle, and then colors the others.
 pub spec fn colorings(lengths: [Int], amounts: [Int]) -> Int {
@@ -272,4 +274,55 @@ pub proof fn one_color_has_one_coloring(lengths: [Int], amount: Int) {
     prove spend([amount], 0, last) == [amount - last]
     prove range_list(0, 1) == [0]
   }
+}
+
+// When nothing moves, two colors are left to choose from until at most `commonest` positions
+// remain.
+pub proof fn fixed_positions_have_many_colorings(lengths: [Int], amounts: [Int], commonest: Int) {
+  require every length in lengths { length == 1 }
+  require every amount in amounts { 0 <= amount <= commonest }
+  require amounts.sum() == lengths.size, commonest >= 0
+  claim colorings(lengths, amounts) >= power(2, lengths.size - commonest)
+  decreases lengths.size
+
+  if lengths.size == 0 {
+    prove is_used_up(amounts)
+    return
+  }
+
+  others = lengths[..lengths.size - 1]
+  colors = range_list(0, amounts.size)
+  at_least = power(2, others.size - commonest)
+  prove every color in colors {
+    colorings(others, spend(amounts, color, 1)) >= if amounts[color] > 0 { at_least } else { 0 }
+  } by {
+    if amounts[color] > 0 {
+      fixed_positions_have_many_colorings(others, spend(amounts, color, 1), commonest)
+    }
+  }
+
+  last_cycle_goes_first(lengths, amounts)
+  each_color_left_adds(amounts, color => colorings(others, spend(amounts, color, 1)), at_least)
+  colors_left = amounts.count(amount => amount > 0)
+  few_colors_fill_little(amounts, commonest)
+  prove colorings(lengths, amounts) >= colors_left * at_least
+  prove colors_left >= if lengths.size > commonest { 2 } else { 1 }
+}
+
+proof fn each_color_left_adds(amounts: [Int], ways: fn(Int) -> Int, at_least: Int) {
+  require every color in 0..amounts.size {
+    ways(color) >= if amounts[color] > 0 { at_least } else { 0 }
+  }
+
+  claim range_list(0, amounts.size).sum(ways) >= amounts.count(amount => amount > 0) * at_least
+  decreases amounts.size
+
+  if amounts.size > 0 {
+    each_color_left_adds(amounts[..amounts.size - 1], ways, at_least)
+  }
+}
+
+proof fn few_colors_fill_little(amounts: [Int], commonest: Int) {
+  require every amount in amounts { 0 <= amount <= commonest }
+  claim amounts.sum() <= amounts.count(amount => amount > 0) * commonest
 }
