@@ -10,6 +10,7 @@ part proofs/fractions
 import big { Nat, power }
 import ./src/amounts as given_amounts { total_of, unchanged_colorings }
 import ./src/cycle_type as cycle_types { cycle_count, cycles_in }
+import ./src/divisions { divisions_cover_polynomial, lists_each_division }
 import ./src/nesting
 import ./src/numbers { divide_exactly, nat, power_is_large }
 import ./src/permutations
@@ -271,8 +272,29 @@ pub fn CycleIndex.count_with(self, amounts: [Int]) -> Int fails CountOverflow {
 pub fn CycleIndex.big_count_with(self, amounts: [Int]) -> Nat {
   require amounts.all(amount => amount >= 0)
   claim @evaluates_with(amounts, result.value())
+  claim if not @fewest_positions() <= amounts.sum() <= @positions { result.value() == 0 }
+
+  prove if not @span().has(amounts.sum()) { @numerator_with(amounts) == 0 } by {
+    given_amounts.other_sizes_count_nothing(@numerator, @span(), amounts)
+  }
 
   divide_exactly(unchanged_colorings(@numerator, amounts), @denominator)
+}
+
+// The counts for all the ways of dividing the positions among the colors add up to the unrestricted
+// count.
+pub proof fn divisions_add_up(
+  index: CycleIndex,
+  colors: Colors,
+  divisions: [List<Int>],
+  counts: [Int],
+) {
+  require index.is_divided_by(divisions, colors), counts.size == divisions.size
+  require every at, amounts in divisions { index.evaluates_with(amounts, counts[at]) }
+  claim index.evaluates_to(colors, counts.sum())
+
+  divisions_cover_polynomial(index.numerator, divisions, colors, index.span())
+  whole_counts_add(index, divisions, counts)
 }
 
 // Returns the polynomial's terms, starting with those that have the most short cycles.
@@ -370,6 +392,12 @@ pub spec fn CycleIndex.is_one_size(self) -> Bool { @numerator.spans(exactly(@pos
 // The fewest positions that an arrangement might have.
 pub spec fn CycleIndex.fewest_positions(self) -> Int {
   if @is_one_size() { @positions } else { 0 }
+}
+
+// The list has each way to divide the positions among the colors, exactly once. For a sum of
+// different sizes, it also has the ways to divide each smaller number of positions.
+pub spec fn CycleIndex.is_divided_by(self, divisions: [List<Int>], colors: Int) -> Bool {
+  lists_each_division(divisions, colors, @span())
 }
 
 spec fn CycleIndex.span(self) -> Span {

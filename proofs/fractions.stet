@@ -88,6 +88,18 @@ proof fn counts_nest(
   }
 }
 
+proof fn whole_counts_add(index: CycleIndex, divisions: [List<Int>], counts: [Int]) {
+  require counts.size == divisions.size
+  require every at, amounts in divisions { index.evaluates_with(amounts, counts[at]) }
+  claim counts.sum() * index.denominator.value()
+    == divisions.sum(amounts => index.numerator.with_amounts(amounts))
+  decreases counts.size
+
+  if counts.size > 0 {
+    whole_counts_add(index, divisions[..counts.size - 1], counts[..counts.size - 1])
+  }
+}
+
 proof fn scaling_keeps_order(a: Int, b: Int, factor: Int) {
   require factor > 0
   claim (a >= b) == (a * factor >= b * factor)
