@@ -148,8 +148,6 @@ pub fn from_symmetries(symmetries: [List<Int>]) -> CycleIndex fails InvalidSymme
 
   var tally = Polynomial.zero()
   for symmetry in Set.of(symmetries) {
-    invariant tally.spans(exactly(size))
-
     tally.add_term(permutations.cycle_type_of(symmetry), nat(1))
   }
 

@@ -17,7 +17,7 @@ import ./cycle_type {
   uniform,
 }
 import ./numbers { Binomials, binomial, nat }
-import ./polynomial { Polynomial, Span, exactly, sum_with_amounts, term_with }
+import ./polynomial { Polynomial, Span, exactly, sum_with_amounts }
 
 // Returns the sum, over the terms, of the coefficient times the number of colorings with these
 // amounts that a symmetry of that cycle type leaves unchanged.
@@ -152,7 +152,6 @@ fn color_cycles(
   }
 
   for taken in fewest..most + 1 {
-    invariant if (old uncolored).spans(left) { uncolored.spans(left) }
     invariant every later: List<Int> {
       uncolored.with_amounts(later)
         == (old uncolored).with_amounts(later)
@@ -198,12 +197,6 @@ pub proof fn identity_has_many_colorings(
   claim polynomial.with_amounts(amounts) >= power(2, amounts.sum() - commonest)
 
   fixed_positions_have_many_colorings(lengths_in(identity), amounts, commonest)
-  prove every cycle_type, coefficient in polynomial.terms {
-    term_with(cycle_type, coefficient, amounts) >= 0
-  }
-
-  prove term_with(identity, polynomial.terms[identity], amounts)
-    >= colorings(lengths_in(identity), amounts)
 }
 
 // The number of ways for one color to claim `amount` positions from the undecided cycles, and for

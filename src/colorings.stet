@@ -51,27 +51,14 @@ proof fn two_cycles_can_swap(first: Int, second: Int, others: [Int], amounts: [I
     == colorings_from(second, others + [first], amounts)
 
   colors = range_list(0, amounts.size)
-  prove every i in colors {
-    colorings(others + [second], spend(amounts, i, first))
-      == colors.sum(j => colorings(others, spend(spend(amounts, i, first), j, second)))
-  } by {
-    last_cycle_goes_first(others + [second], spend(amounts, i, first))
-  }
 
   prove every j in colors {
     colorings(others + [first], spend(amounts, j, second))
       == colors.sum(i => colorings(others, spend(spend(amounts, i, first), j, second)))
   } by {
-    last_cycle_goes_first(others + [first], spend(amounts, j, second))
     prove every i in colors {
       spend(spend(amounts, i, first), j, second) == spend(spend(amounts, j, second), i, first)
     }
-
-    sum_same(
-      colors,
-      i => colorings(others, spend(spend(amounts, i, first), j, second)),
-      i => colorings(others, spend(spend(amounts, j, second), i, first)),
-    )
   }
 
   sum_by_rows_or_columns(
@@ -88,7 +75,6 @@ proof fn any_cycle_can_go_first(lengths: [Int], at: Int, amounts: [Int]) {
   claim colorings(lengths, amounts) == colorings_from(lengths[at], lengths.without(at), amounts)
   decreases lengths.size
 
-  last_cycle_goes_first(lengths, amounts)
   last = lengths[lengths.size - 1]
   earlier = lengths[..lengths.size - 1]
   if at < earlier.size {
@@ -98,15 +84,9 @@ proof fn any_cycle_can_go_first(lengths: [Int], at: Int, amounts: [Int]) {
         == colorings(others + [lengths[at]], spend(amounts, color, last))
     } by {
       any_cycle_can_go_first(earlier, at, spend(amounts, color, last))
-      last_cycle_goes_first(others + [lengths[at]], spend(amounts, color, last))
     }
 
-    prove colorings_from(last, earlier, amounts)
-      == colorings_from(last, others + [lengths[at]], amounts)
     two_cycles_can_swap(last, lengths[at], others, amounts)
-    prove lengths.without(at) == others + [last]
-  } else {
-    prove lengths.without(at) == earlier
   }
 }
 
@@ -115,12 +95,9 @@ pub proof fn order_of_cycles_is_ignored(ours: [Int], theirs: [Int], amounts: [In
   claim colorings(ours, amounts) == colorings(theirs, amounts)
   decreases ours.size
 
-  permutation_size(ours, theirs)
   if ours.last() is some(last) {
-    prove theirs.has(last)
     at = theirs.find(last) else return
     earlier = ours[..ours.size - 1]
-    prove is_permutation(earlier, theirs.without(at))
     prove every color in range_list(0, amounts.size) {
       colorings(earlier, spend(amounts, color, last))
         == colorings(theirs.without(at), spend(amounts, color, last))
@@ -128,7 +105,6 @@ pub proof fn order_of_cycles_is_ignored(ours: [Int], theirs: [Int], amounts: [In
       order_of_cycles_is_ignored(earlier, theirs.without(at), spend(amounts, color, last))
     }
 
-    last_cycle_goes_first(ours, amounts)
     any_cycle_can_go_first(theirs, at, amounts)
   }
 }
@@ -142,14 +118,6 @@ spec fn colorings_by_amount(others: [Int], length: Int, amounts: [Int], amount: 
   }
 }
 
-proof fn sum_by_index(amounts: [Int], by_index: fn(Int) -> Int, by_item: fn(Int) -> Int) {
-  require every i in 0..amounts.size { by_index(i) == by_item(amounts[i]) }
-  claim range_list(0, amounts.size).sum(by_index) == amounts.sum(by_item)
-  decreases amounts.size
-
-  if amounts.size > 0 { sum_by_index(amounts[..amounts.size - 1], by_index, by_item) }
-}
-
 pub proof fn order_of_colors_is_ignored(lengths: [Int], ours: [Int], theirs: [Int]) {
   require is_permutation(ours, theirs)
   claim colorings(lengths, ours) == colorings(lengths, theirs)
@@ -157,13 +125,8 @@ pub proof fn order_of_colors_is_ignored(lengths: [Int], ours: [Int], theirs: [In
 
   if lengths.last() is some(last) {
     others = lengths[..lengths.size - 1]
-    last_cycle_goes_first(lengths, ours)
-    last_cycle_goes_first(lengths, theirs)
     equal_amounts_color_alike(others, last, ours, ours)
     equal_amounts_color_alike(others, last, ours, theirs)
-    permutation_sum(ours, theirs, amount => colorings_by_amount(others, last, ours, amount))
-  } else {
-    prove is_used_up(ours) == is_used_up(theirs)
   }
 }
 
@@ -177,17 +140,10 @@ proof fn equal_amounts_color_alike(others: [Int], length: Int, ours: [Int], thei
     colorings(others, spend(theirs, color, length))
       == colorings_by_amount(others, length, ours, theirs[color])
   } by {
-    prove ours.has(theirs[color])
     if ours.find(theirs[color]) is some(alike) {
       order_of_colors_is_ignored(others, spend(ours, alike, length), spend(theirs, color, length))
     }
   }
-
-  sum_by_index(
-    theirs,
-    color => colorings(others, spend(theirs, color, length)),
-    amount => colorings_by_amount(others, length, ours, amount),
-  )
 }
 
 // There's no coloring if an amount is negative, or the amounts don't fill the cycles.
@@ -204,8 +160,6 @@ pub proof fn impossible_amounts(lengths: [Int], amounts: [Int]) {
     } by {
       impossible_amounts(others, spend(amounts, color, last))
     }
-
-    last_cycle_goes_first(lengths, amounts)
   }
 }
 
@@ -218,15 +172,6 @@ pub proof fn last_color_or_another(length: Int, others: [Int], amounts: [Int], a
   prove every color in range_list(0, amounts.size) {
     spend(amounts + [amount], color, length) == spend(amounts, color, length) + [amount]
   }
-
-  prove spend(amounts + [amount], amounts.size, length) == amounts + [amount - length]
-  prove range_list(0, amounts.size + 1) == range_list(0, amounts.size) + [amounts.size]
-
-  sum_same(
-    range_list(0, amounts.size),
-    color => colorings(others, spend(amounts + [amount], color, length)),
-    color => colorings(others, spend(amounts, color, length) + [amount]),
-  )
 }
 
 proof fn unused_color_is_ignored(lengths: [Int], amounts: [Int]) {
@@ -236,10 +181,7 @@ proof fn unused_color_is_ignored(lengths: [Int], amounts: [Int]) {
 
   if lengths.last() is some(last) {
     others = lengths[..lengths.size - 1]
-    last_cycle_goes_first(lengths, amounts)
-    last_cycle_goes_first(lengths, amounts + [0])
     last_color_or_another(last, others, amounts, 0)
-    prove (amounts + [0 - last])[amounts.size] < 0
     impossible_amounts(others, amounts + [0 - last])
     prove every color in range_list(0, amounts.size) {
       colorings(others, spend(amounts, color, last) + [0])
@@ -259,7 +201,6 @@ pub proof fn unused_colors_are_ignored(lengths: [Int], amounts: [Int], unused: [
     fewer = unused[..unused.size - 1]
     unused_colors_are_ignored(lengths, amounts, fewer)
     unused_color_is_ignored(lengths, amounts + fewer)
-    prove amounts + unused == amounts + fewer + [0]
   }
 }
 
@@ -270,9 +211,6 @@ pub proof fn one_color_has_one_coloring(lengths: [Int], amount: Int) {
 
   if lengths.last() is some(last) {
     one_color_has_one_coloring(lengths[..lengths.size - 1], amount - last)
-    last_cycle_goes_first(lengths, [amount])
-    prove spend([amount], 0, last) == [amount - last]
-    prove range_list(0, 1) == [0]
   }
 }
 
@@ -285,10 +223,7 @@ pub proof fn fixed_positions_have_many_colorings(lengths: [Int], amounts: [Int],
   claim colorings(lengths, amounts) >= power(2, lengths.size - commonest)
   decreases lengths.size
 
-  if lengths.size == 0 {
-    prove is_used_up(amounts)
-    return
-  }
+  if lengths.size == 0 { return }
 
   others = lengths[..lengths.size - 1]
   colors = range_list(0, amounts.size)
@@ -305,7 +240,6 @@ pub proof fn fixed_positions_have_many_colorings(lengths: [Int], amounts: [Int],
   each_color_left_adds(amounts, color => colorings(others, spend(amounts, color, 1)), at_least)
   colors_left = amounts.count(amount => amount > 0)
   few_colors_fill_little(amounts, commonest)
-  prove colorings(lengths, amounts) >= colors_left * at_least
   prove colors_left >= if lengths.size > commonest { 2 } else { 1 }
 }
 

@@ -25,7 +25,6 @@ pub fn combine(left: [Cycles], right: [Cycles]) -> CycleType {
   var both = CycleType(), i: Size = 0, j: Size = 0
   both.reserve(left.size + right.size)
   while i < left.size and j < right.size {
-    invariant cycles_in(both) == cycles_in(left[..i]) + cycles_in(right[..j])
     invariant positions_in(both) == positions_in(left[..i]) + positions_in(right[..j])
     invariant every length: Positive {
       cycles_of(both, length) == cycles_of(left[..i], length) + cycles_of(right[..j], length)
@@ -112,18 +111,12 @@ spec fn cycles_of(cycle_type: [Cycles], length: Int) -> Int {
   cycle_type.sum(cycles => if cycles.length == length { cycles.count } else { 0 })
 }
 
-proof fn copies_are_counted(item: Int, count: Int, other: Int) {
-  require count >= 0
-  claim copies_of(item, count).count_of(other) == if item == other { count } else { 0 }
-}
-
 proof fn lengths_are_counted(cycle_type: [Cycles], length: Int) {
   claim lengths_in(cycle_type).count_of(length) == cycles_of(cycle_type, length)
   decreases cycle_type.size
 
   if cycle_type.last() is some(last) {
     lengths_are_counted(cycle_type[..cycle_type.size - 1], length)
-    copies_are_counted(last.length, last.count, length)
   }
 }
 
@@ -138,7 +131,6 @@ proof fn same_counts_same_lengths(both: [Cycles], left: [Cycles], right: [Cycles
   prove every length in lengths_in(both) + joined {
     lengths_in(both).count_of(length) == joined.count_of(length)
   } by {
-    lengths_are_counted(both, length)
     lengths_are_counted(left, length)
     lengths_are_counted(right, length)
   }

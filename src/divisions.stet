@@ -2,7 +2,7 @@
 // It's all for claims, and none of it is compiled.
 
 import big { power }
-import ./colorings { are_positive, colorings, is_used_up, last_cycle_goes_first, spend }
+import ./colorings { are_positive, colorings, is_used_up, spend }
 import ./cycle_type { copies_of, lengths_in }
 import ./polynomial { Polynomial, Span, exactly, term_at, term_with }
 
@@ -69,11 +69,6 @@ proof fn divisions_cover_cycles(lengths: [Int], divisions: [List<Int>], colors: 
   nothing = copies_of(0, colors)
   divisions_cover_the_rest(lengths, nothing, divisions, span)
   prove every amounts in divisions { minus(amounts, nothing) == amounts }
-  sum_same(
-    divisions,
-    amounts => colorings(lengths, amounts),
-    amounts => colorings(lengths, minus(amounts, nothing)),
-  )
 }
 
 spec fn minus(amounts: [Int], used: [Int]) -> [Int] {
@@ -97,14 +92,7 @@ proof fn divisions_cover_the_rest(lengths: [Int], used: [Int], divisions: [List<
 
   if lengths.size == 0 {
     division = Division { amounts: used }
-    prove is_division(division.amounts, used.size, span)
     prove divisions.count(amounts => amounts == division.amounts) == 1
-    prove every amounts in divisions {
-      colorings(lengths, minus(amounts, used)) == Int(amounts == division.amounts)
-    } by {
-      prove is_used_up(minus(amounts, used)) == (amounts == used)
-    }
-
     return
   }
 
@@ -126,13 +114,6 @@ proof fn divisions_cover_the_rest(lengths: [Int], used: [Int], divisions: [List<
       amounts => colorings(others, spend(minus(amounts, used), color, last)),
       amounts => colorings(others, minus(amounts, more_used)),
     )
-  }
-
-  prove every amounts in divisions {
-    colorings(lengths, minus(amounts, used))
-      == colors.sum(color => colorings(others, spend(minus(amounts, used), color, last)))
-  } by {
-    last_cycle_goes_first(lengths, minus(amounts, used))
   }
 
   sum_by_rows_or_columns(

@@ -51,6 +51,7 @@ pub fn Binomials.choose(edit self, total: Size, chosen: Size) -> Nat {
 
   // They're often wanted in runs, and a step from a neighbor is far cheaper than starting afresh.
   ways = if @known.get((total, fewer - 1)) is some(below) {
+    // Neighbors in a row of the triangle differ by this ratio.
     proof binomial_step(total, fewer)
     prove below.value() * (total - fewer + 1) == binomial(total, fewer) * fewer
     divide_exactly(below.mul(nat(total - fewer + 1)), nat(fewer))
@@ -63,7 +64,6 @@ pub fn Binomials.choose(edit self, total: Size, chosen: Size) -> Nat {
     divide_exactly(falling_factorial(total, fewer), falling_factorial(fewer, fewer))
   }
 
-  prove ways.value() == binomial(total, fewer)
   @known[(total, fewer)] = ways
   ways
 }
@@ -122,7 +122,6 @@ proof fn binomial_from_factorials(total: Int, chosen: Int) {
   if chosen > 0 {
     binomial_from_factorials(total, chosen - 1)
     binomial_step(total, chosen)
-    falling_splits(total, chosen - 1, chosen)
   }
 }
 

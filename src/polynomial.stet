@@ -69,10 +69,6 @@ pub fn Polynomial.add(edit self, other: Polynomial) {
       @value_at(x) == (old self).value_at(x) + other.value_at(x) - sum_at(_rest.entry_list(), x)
     }
 
-    invariant every span: Span {
-      if (old self).spans(span) and other.spans(span) { @spans(span) }
-    }
-
     @add_term(cycle_type, coefficient)
   }
 }
@@ -94,10 +90,6 @@ pub fn Polynomial.add_scaled(edit self, other: Polynomial, factor: Nat) {
           + factor.value() * (other.value_at(x) - sum_at(_rest.entry_list(), x))
     }
 
-    invariant every span: Span {
-      if (old self).spans(span) and other.spans(span) { @spans(span) }
-    }
-
     @add_term(cycle_type, coefficient.mul(factor))
   }
 }
@@ -114,12 +106,6 @@ pub fn Polynomial.times(self, other: Polynomial) -> Polynomial {
   for cycle_type, coefficient in @terms {
     invariant every x: Int {
       product.value_at(x) == (@value_at(x) - sum_at(_rest.entry_list(), x)) * other.value_at(x)
-    }
-
-    invariant every ours: Span {
-      every theirs: Span {
-        if @spans(ours) and other.spans(theirs) { product.spans(ours.plus(theirs)) }
-      }
     }
 
     product.add_times_term(other, cycle_type, coefficient)
@@ -151,16 +137,6 @@ fn Polynomial.add_times_term(edit self, other: Polynomial, monomial: CycleType, 
           + term_at(monomial, factor, x) * (other.value_at(x) - sum_at(_rest.entry_list(), x))
     }
 
-    invariant every ours: Span {
-      every theirs: Span {
-        if (old self).spans(ours.plus(theirs))
-            and ours.has(positions_in(monomial))
-            and other.spans(theirs) {
-          @spans(ours.plus(theirs))
-        }
-      }
-    }
-
     combined = combine(cycle_type, monomial)
     product = coefficient.mul(factor)
     prove every x: Int {
@@ -189,12 +165,7 @@ pub fn Polynomial.times_power(take self, base: Polynomial, exponent: Positive) -
 
   // The power of one term is one term, and its exponent may be far too large to count up to.
   if base.terms.size == 1 {
-    raised = term_power(base.terms.key_at(0), base.terms.value_at(0), exponent)
-    prove every x: Int {
-      base.value_at(x) == term_at(base.terms.key_at(0), base.terms.value_at(0), x)
-    }
-
-    return @times(raised)
+    return @times(term_power(base.terms.key_at(0), base.terms.value_at(0), exponent))
   }
 
   // With several variables, squaring multiplies more pairs of terms than this does.
@@ -202,14 +173,6 @@ pub fn Polynomial.times_power(take self, base: Polynomial, exponent: Positive) -
   for done in 0..exponent {
     invariant every x: Int {
       product.value_at(x) == (old self).value_at(x) * power(base.value_at(x), done)
-    }
-
-    invariant every ours: Span {
-      every theirs: Span {
-        if (old self).spans(ours) and base.spans(theirs) {
-          product.spans(ours.plus(theirs.times(exactly(done))))
-        }
-      }
     }
 
     product = product.times(base)
@@ -249,10 +212,6 @@ pub fn Polynomial.stretched(self, factor: Positive) -> Polynomial {
   for cycle_type, coefficient in @terms {
     invariant every x: Int {
       stretched.value_at(x) == @value_at(x) - sum_at(_rest.entry_list(), x)
-    }
-
-    invariant every span: Span {
-      if @spans(span) { stretched.spans(span.times(exactly(factor))) }
     }
 
     stretched.add_term(stretch(cycle_type, factor), coefficient)
@@ -296,10 +255,6 @@ pub fn Polynomial.divided_by(self, divisor: Nat) -> Polynomial {
   for cycle_type, coefficient in @terms {
     invariant every x: Int {
       quotient.value_at(x) * divisor.value() == @value_at(x) - sum_at(_rest.entry_list(), x)
-    }
-
-    invariant every span: Span {
-      if @spans(span) { quotient.spans(span) }
     }
 
     divided = divide_exactly(coefficient, divisor)

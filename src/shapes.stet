@@ -18,8 +18,6 @@ pub fn rotations(size: Positive) -> Polynomial {
 
   var tally = Polynomial.zero()
   for divisor in divisors(size) {
-    invariant tally.spans(exactly(size))
-
     tally.add_term(uniform(divisor.value, size / divisor.value), nat(divisor.totient))
   }
 
@@ -96,7 +94,8 @@ fn divisors(number: Positive) -> List<Divisor> {
 
     spec before = product_of(factors[..at])
     spec after = product_of(factors[..at + 1])
-    prove after == before * factor.prime.power(factor.exponent)
+
+    // The divisors that were found already divide the larger product too.
     prove every divisor in found { after % divisor.value == 0 } by {
       multiple_still_divides(divisor.value, before, factor, 0)
     }
@@ -105,8 +104,6 @@ fn divisors(number: Positive) -> List<Divisor> {
       invariant all_divide(found, after)
 
       for power in 0..factor.exponent {
-        invariant all_divide(found, after)
-
         lower = factor.prime.pow(power)
         value = divisor.value * lower * factor.prime
         proof multiple_still_divides(divisor.value, before, factor, power + 1)
@@ -161,7 +158,4 @@ proof fn multiple_still_divides(divisor: Int, number: Int, factor: Factor, power
   claim (number * factor.prime.power(factor.exponent)) % (divisor * factor.prime.power(power)) == 0
 
   power_of_sum(factor.prime, power, factor.exponent - power)
-  quotient = number / divisor * factor.prime.power(factor.exponent - power)
-  prove number * factor.prime.power(factor.exponent)
-    == quotient * (divisor * factor.prime.power(power))
 }

@@ -43,9 +43,6 @@ proof fn nothing_to_claim(undecided: [Int], passed: [Int], later: [Int]) {
     others = undecided[..undecided.size - 1]
     amount_out_of_reach(0 - last, others, passed, later)
     nothing_to_claim(others, [last] + passed, later)
-    prove others + ([last] + passed) == undecided + passed
-  } else {
-    prove undecided + passed == passed
   }
 }
 
@@ -77,7 +74,6 @@ proof fn last_color_takes_a_turn(lengths: [Int], later: [Int], amount: Int) {
 
   if lengths.last() is some(last) {
     others = lengths[..lengths.size - 1]
-    last_cycle_goes_first(lengths, later + [amount])
     last_color_or_another(last, others, later, amount)
     last_color_takes_a_turn(others, later, amount - last)
     prove every color in range_list(0, later.size) {
@@ -152,15 +148,6 @@ proof fn taking_follows_pascal(
   if limit > 0 {
     taken = limit - 1
     taking_follows_pascal(taken, length, count, amount, shorter, passed, later)
-    prove binomial(count, taken) == binomial(count - 1, taken - 1) + binomial(count - 1, taken)
-    prove if taken < count {
-      copies_of(length, count - 1 - taken) + ([length] + passed)
-        == copies_of(length, count - taken) + passed
-    }
-
-    prove taking(taken, length, count, amount, shorter, passed, later)
-      == taking(taken - 1, length, count - 1, amount - length, shorter, passed, later)
-        + taking(taken, length, count - 1, amount, shorter, [length] + passed, later)
   }
 }
 
@@ -181,12 +168,6 @@ proof fn equal_cycles_are_chosen(
     equal_cycles_are_chosen(length, count - 1, amount - length, shorter, passed, later)
     equal_cycles_are_chosen(length, count - 1, amount, shorter, [length] + passed, later)
     taking_follows_pascal(count + 1, length, count, amount, shorter, passed, later)
-    all = shorter + copies_of(length, count)
-    prove all[..all.size - 1] == shorter + copies_of(length, count - 1)
-      and all[all.size - 1] == length
-    prove taking(count, length, count - 1, amount, shorter, [length] + passed, later) == 0
-  } else {
-    prove shorter + copies_of(length, 0) == shorter and copies_of(length, 0) + passed == passed
   }
 }
 
@@ -295,7 +276,6 @@ proof fn range_is_complete(
     later,
   )
   equal_cycles_are_chosen(longest.length, longest.count, amount, shorter, lengths_in(passed), later)
-  prove lengths_in(undecided) == shorter + copies_of(longest.length, longest.count)
 }
 
 proof fn one_more_is_taken(
@@ -339,8 +319,6 @@ proof fn turns_can_be_sorted(terms: [MapEntry<CycleType, Nat>], amounts: [Int], 
   claim turns.sum() == amounts.sum()
 
   unused = amounts.filter(amount => amount <= 0)
-  permutation_partition(amounts, amount => amount > 0, amount => amount <= 0)
-  prove is_permutation(turns + unused, amounts)
   prove every term in terms {
     colorings(lengths_in(term.key), turns) == colorings(lengths_in(term.key), amounts)
   } by {
@@ -358,7 +336,6 @@ proof fn last_color_takes_the_rest(uncolored: Polynomial, amounts: [Int]) {
   } by {
     if amounts.size == 1 {
       one_color_has_one_coloring(lengths_in(term.key), amounts[0])
-      prove amounts == [amounts[0]]
     } else {
       prove lengths_in(term.key).size == 0
     }
