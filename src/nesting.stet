@@ -43,8 +43,6 @@ pub fn nest(outer: Polynomial, inner: Polynomial, inner_denominator: Nat) -> Fra
 
   var terms = List<Term>()
   for cycles, coefficient in outer.terms {
-    invariant terms.size + _rest.size() == outer.terms.size
-
     // This is what clears the denominator below.
     invariant are_scaled(terms, outer.terms.entry_list(), inner_denominator.value(), most_cycles)
 

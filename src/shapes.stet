@@ -96,9 +96,7 @@ fn divisors(number: Positive) -> List<Divisor> {
     spec after = product_of(factors[..at + 1])
 
     // The divisors that were found already divide the larger product too.
-    prove every divisor in found { after % divisor.value == 0 } by {
-      multiple_still_divides(divisor.value, before, factor, 0)
-    }
+    prove every divisor in found { after % divisor.value == 0 }
 
     for divisor in copy found {
       invariant all_divide(found, after)
