@@ -60,6 +60,22 @@ test "the order of building a structure doesn't change its cycle index" (
   expect a.of(b).of(symmetry.ring(2)) == a.of(b.of(symmetry.ring(2)))
 }
 
+type RingSize = Size where 1 <= it <= 20_000
+
+// The shapes' coefficients aren't proved, and these rings are too large to list.
+test "a ring's terms agree with going through its rotations one by one" (size: RingSize) {
+  var turns_by_cycle_count = Map<Int, Int>()
+  for turn in 0..size { turns_by_cycle_count.increment(turn.gcd(size)) }
+
+  ring = symmetry.ring(size)
+  expect "{ring.denominator}" == "{size}" and ring.terms().size == turns_by_cycle_count.size
+  for term in ring.terms() {
+    count = term.cycles[0].count
+    expect term.cycles == [symmetry.Cycles { length: size / count, count }]
+    expect "{term.weight}" == "{turns_by_cycle_count[count]}"
+  }
+}
+
 // Returns every way to divide the positions among the colors.
 fn divisions(positions: Size, colors: Int) -> List<List<Int>> {
   if colors == 0 {
