@@ -78,17 +78,31 @@ and takes no time for either of the last two.
 These are proved for every call that returns:
 - Supplied symmetries are accepted exactly when there's at least one, they're permutations of one
   size, and they're closed under composition. If they aren't closed, the one that's named is the
-  composition of two that were supplied, and wasn't supplied itself.
-- `count` and `big_count` give the polynomial's value for that number of colors. `count` fails
-  exactly when that doesn't fit in an Int. A count from `count_with` equals `big_count_with`'s.
-- For any number of colors, `plus` adds the unrestricted counts and `beside` multiplies them.
-- `beside` and `of` fail exactly when the sum or the product of the two `positions` is over 2^56.
+  composition of two that were supplied, and wasn't supplied itself. One that's blamed for its size,
+  or for not being a permutation, really has that fault.
+- `count` and `big_count` give the polynomial's value for that number of colors.
+- `count_with` and `big_count_with` give the sum, over the polynomial's terms, of the coefficient
+  times the number of ways to give each of the term's cycles one color and use exactly those amounts.
+- `count` and `count_with` fail exactly when the answer doesn't fit in an Int, even where they refuse
+  it from an estimate.
+- The counts for all the ways of dividing the positions among the colors add up to the unrestricted
+  count, and amounts with any other total count 0. If a structure holds a sum of different sizes,
+  that takes in the ways of dividing each smaller number of positions too.
+- For any number of colors, `plus` adds the unrestricted counts and `beside` multiplies them. `of`
+  gives the outer structure's count, with each inner arrangement as one of its colors.
+- A shape has the `positions` that you asked for, and supplied symmetries have as many as each one
+  lists. `plus` gives the larger of the two, `beside` their sum and `of` their product. Those two fail
+  exactly when that's over 2^56.
 
 That a count is a whole number is checked on every call: a remainder would panic, and never round.
 
-These are only tested:
-- That each shape, each nesting and each set of supplied symmetries has the right polynomial, and
-  that the counts for given amounts are right. They're compared with listing every symmetry and
-  coloring of small structures, and with known values for large ones.
-- That the counts for all the ways of dividing the positions add up to the unrestricted count.
-- That `count_with` fails only when its answer doesn't fit.
+The proofs about counts start from a structure's polynomial, and don't show that it's the right one.
+So these are only tested:
+- That a count is what listing the arrangements would find. Small structures are compared with
+  listing every symmetry and coloring, for every list of amounts. They include sums and supplied
+  symmetries on either side of `of`, and nesting three deep. Large ones are compared with known values.
+- That each shape and each set of supplied symmetries has the right polynomial, and that `plus`,
+  `beside` and `of` give the right one. Their unrestricted counts are proved, as above, but not that
+  each cycle has the right length, which the counts for given amounts depend on.
+- `==`, `terms()` and printing, and that a polynomial is in lowest terms.
+- That a call with valid arguments returns, and doesn't panic, if there's enough time and memory.
