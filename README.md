@@ -70,9 +70,9 @@ and rings. On one core:
 | `ring(360).of(flippable_ring(6))` | Too large: it was stopped after a minute |
 | 10 teams of 10 | Too large: it was stopped after 3 minutes and 10 GB |
 
-That time is spent in `of`, even if the count then overflows. If you
-need no particular amounts, `outer.big_count(inner.count(colors))` gives the same answer as nesting,
-and takes no time for either of the last two.
+A nested structure's time is spent in `of`, even if its count then overflows. If you need no
+particular amounts, `outer.big_count(inner.count(colors))` gives the same answer as nesting, and
+takes no time for either of the last two.
 
 ## What's proved, and what's tested
 These are proved for every call that returns:
@@ -82,17 +82,18 @@ These are proved for every call that returns:
   or for not being a permutation, really has that fault.
 - `count` and `big_count` give the polynomial's value for that number of colors.
 - `count_with` and `big_count_with` give the sum, over the polynomial's terms, of the coefficient
-  times the number of ways to give each of the term's cycles one color and use exactly those amounts.
-- `count` and `count_with` fail exactly when the answer doesn't fit in an Int, even where they refuse
-  it from an estimate.
+  times the number of ways to give each of the term's cycles one color and use exactly those
+  amounts.
+- `count` and `count_with` fail exactly when the answer doesn't fit in an Int, even where they
+  refuse it from an estimate.
 - The counts for all the ways of dividing the positions among the colors add up to the unrestricted
   count, and amounts with any other total count 0. If a structure holds a sum of different sizes,
   that takes in the ways of dividing each smaller number of positions too.
 - For any number of colors, `plus` adds the unrestricted counts and `beside` multiplies them. `of`
   gives the outer structure's count, with each inner arrangement as one of its colors.
 - A shape has the `positions` that you asked for, and supplied symmetries have as many as each one
-  lists. `plus` gives the larger of the two, `beside` their sum and `of` their product. Those two fail
-  exactly when that's over 2^56.
+  lists. `plus` gives the larger of the two, `beside` their sum and `of` their product. Those two
+  fail exactly when that's over 2^56.
 
 That a count is a whole number is checked on every call: a remainder would panic, and never round.
 
@@ -100,7 +101,8 @@ The proofs about counts start from a structure's polynomial, and don't show that
 So these are only tested:
 - That a count is what listing the arrangements would find. Small structures are compared with
   listing every symmetry and coloring, for every list of amounts. They include sums and supplied
-  symmetries on either side of `of`, and nesting three deep. Large ones are compared with known values.
+  symmetries on either side of `of`, and nesting three deep. Large ones are compared with known
+  values.
 - That each shape and each set of supplied symmetries has the right polynomial, and that `plus`,
   `beside` and `of` give the right one. Their unrestricted counts are proved, as above, but not that
   each cycle has the right length, which the counts for given amounts depend on.
