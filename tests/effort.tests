@@ -2,6 +2,7 @@
 // that grows much faster than the polynomial and the answer do.
 
 import big { Nat }
+import random { Rng }
 import symmetry { CycleIndex }
 import ./model
 
@@ -30,4 +31,49 @@ test "two amounts are counted when a symmetry has cycles of many lengths" {
   train = gears(divisors_of(360))
   expect train.terms().size == 24
   expect fingerprint(train.big_count_with([585, 585])) == "134539620"
+}
+
+// The count for two amounts is a coefficient of the polynomial when each a(n) is 1 + x^n. This
+// multiplies that out one cycle at a time, so its work is the terms times the cycles times the
+// amount.
+fn multiplied_out(index: CycleIndex, amount: Size) -> Nat {
+  var total = Nat.zero()
+  for term in index.terms() {
+    var product = List.filled(amount + 1, Nat.zero())
+    product[0] = term.weight
+    for cycles in term.cycles {
+      for _ in 0..cycles.count {
+        for at in reverse cycles.length..amount + 1 {
+          product[at] = product[at].add(product[at - cycles.length])
+        }
+      }
+    }
+
+    total = total.add(product[amount])
+  }
+
+  total
+}
+
+// A term can get many cycles of many lengths from gears, from nesting, or from both side by side.
+fn random_machine(edit rng: Rng) -> CycleIndex {
+  var tooth_counts = List<Int>()
+  for teeth in divisors_of(60) { tooth_counts.grow_by(rng.below(40 / teeth + 2), teeth) }
+
+  train = gears(tooth_counts)
+  match rng.below(3) {
+    0 => train
+    1 => symmetry.ring(2).of(train)
+    else => train.beside(symmetry.flippable_ring(rng.below(30)))
+  }
+}
+
+test "two amounts take no longer than multiplying out each term, and give the same count" (
+  seed: u64,
+) {
+  var rng = random.new(seed)
+  machine = random_machine(edit rng)
+  red = rng.below(machine.positions + 1)
+  expect machine.big_count_with([red, machine.positions - red]).mul(machine.denominator)
+    == multiplied_out(machine, red)
 }
