@@ -2,7 +2,8 @@
 //
 // A symmetry leaves a coloring unchanged when each of its cycles is all one color. So the colors
 // take turns to claim whole cycles, and a polynomial tracks the cycles that are still uncolored.
-// Terms that leave the same cycles merge, so the work for the later colors is shared.
+// Terms that leave the same cycles merge, so the work for the later colors is shared. The last two
+// colors go together, since nothing depends on which cycles they leave each other.
 
 part proofs/turns
 
@@ -18,6 +19,7 @@ import ./cycle_type {
 }
 import ./numbers { Binomials, binomial, nat }
 import ./polynomial { Polynomial, Span, exactly, sum_with_amounts }
+import ./two_colors
 
 // Returns the sum, over the terms, of the coefficient times the number of colorings with these
 // amounts that a symmetry of that cycle type leaves unchanged.
@@ -44,10 +46,17 @@ pub fn unchanged_colorings(polynomial: Polynomial, amounts: [Int]) -> Nat {
     }
   }
 
-  // The last color has no choice but to take what's left, so the largest is saved for last.
+  // A small amount leaves few choices of cycles to keep track of, so the largest are saved for
+  // last.
   turns = amounts.filter(amount => amount > 0).sorted()
   proof turns_can_be_sorted(uncolored.terms.entry_list(), amounts, turns)
-  for at in 0..max(turns.size - 1, 0) {
+  if turns.size <= 1 {
+    proof one_color_takes_everything(uncolored, turns)
+    return uncolored.evaluate(nat(1))
+  }
+
+  last_pair = turns.size - 2
+  for at in 0..last_pair {
     invariant uncolored.spans(exactly(turns[at..].sum()))
     invariant uncolored.with_amounts(turns[at..]) == polynomial.with_amounts(amounts)
 
@@ -59,8 +68,8 @@ pub fn unchanged_colorings(polynomial: Polynomial, amounts: [Int]) -> Nat {
     prove uncolored.spans(exactly(positions - turns[at]))
   }
 
-  proof last_color_takes_the_rest(uncolored, turns[max(turns.size - 1, 0)..])
-  uncolored.evaluate(nat(1))
+  prove turns[last_pair..] == [turns[last_pair], turns[last_pair + 1]]
+  two_colors.split(uncolored, turns[last_pair], turns[last_pair + 1], edit binomials)
 }
 
 // Gives one color its positions in each term, and returns the cycles that are left.

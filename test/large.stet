@@ -40,6 +40,12 @@ fn main() {
     "114406286212411489636602220057401170742211908649205950000224084037",
   )
 
+  check(
+    "a ring of 60 bracelets, half in each color",
+    "{necklace.big_count_with([180, 180])}",
+    "3752025872544929630847314371148225954589585711610330753967041727",
+  )
+
   named = unordered(6).of(unordered(6)).big_count_with(List.filled(36, 1))
   check("36 people in 6 teams", "{named}", "3708580189773818399040")
 

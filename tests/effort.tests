@@ -74,6 +74,7 @@ test "two amounts take no longer than multiplying out each term, and give the sa
   var rng = random.new(seed)
   machine = random_machine(edit rng)
   red = rng.below(machine.positions + 1)
-  expect machine.big_count_with([red, machine.positions - red]).mul(machine.denominator)
-    == multiplied_out(machine, red)
+  blue = machine.positions - red
+  expect machine.big_count_with([red, blue]).mul(machine.denominator)
+    == multiplied_out(machine, min(red, blue))
 }

@@ -327,7 +327,7 @@ proof fn turns_can_be_sorted(terms: [MapEntry<CycleType, Nat>], amounts: [Int], 
   }
 }
 
-proof fn last_color_takes_the_rest(uncolored: Polynomial, amounts: [Int]) {
+proof fn one_color_takes_everything(uncolored: Polynomial, amounts: [Int]) {
   require amounts.size <= 1, uncolored.spans(exactly(amounts.sum()))
   claim uncolored.with_amounts(amounts) == uncolored.value_at(1)
 
