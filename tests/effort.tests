@@ -78,3 +78,8 @@ test "two amounts take no longer than multiplying out each term, and give the sa
   expect machine.big_count_with([red, blue]).mul(machine.denominator)
     == multiplied_out(machine, min(red, blue))
 }
+
+test "a nested structure's count for three amounts is refused without being worked out" {
+  necklace = symmetry.ring(16).of(symmetry.flippable_ring(12))
+  expect necklace.count_with([64, 64, 64]) fails symmetry.CountOverflow {}
+}
