@@ -14,7 +14,7 @@ import ./src/divisions { divisions_cover_polynomial, lists_each_division }
 import ./src/nesting
 import ./src/numbers { divide_exactly, nat, power_is_large }
 import ./src/permutations
-import ./src/polynomial { Polynomial, Span, exactly }
+import ./src/polynomial { Polynomial, Span, exactly, term_with }
 import ./src/shapes
 
 // A Size that is at least 1.
@@ -258,6 +258,11 @@ pub fn CycleIndex.count_with(self, amounts: [Int]) -> Int fails CountOverflow {
   claim fails == (@numerator_with(amounts) >= (1 << 63) * @denominator.value())
   claim if succeeds { @evaluates_with(amounts, result) }
 
+  // Nobody waits for a count when the symmetries are too few to bring it within an Int.
+  claim if @unmoved_with(amounts) >= (1 << 63) * @denominator.value() {
+    CycleIndex.big_count_with never called
+  }
+
   if @plainly_overflows_with(amounts) { fail CountOverflow {} }
   count = @big_count_with(amounts)
 
@@ -418,6 +423,15 @@ pub spec fn CycleIndex.evaluates_with(self, amounts: [Int], count: Int) -> Bool 
 
 pub spec fn CycleIndex.numerator_with(self, amounts: [Int]) -> Int {
   @numerator.with_amounts(amounts)
+}
+
+// The part of that which comes from moving nothing. Over the denominator, it's the number of
+// colorings divided by the number of symmetries.
+pub spec fn CycleIndex.unmoved_with(self, amounts: [Int]) -> Int {
+  total = Size.of(amounts.sum()) else return 0
+  identity = cycle_types.uniform(1, total)
+  weight = @numerator.terms.get(identity) else return 0
+  term_with(identity, weight, amounts)
 }
 
 // Whatever counts `a` and `b` give for this many colors, `sum` gives their sum.
