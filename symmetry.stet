@@ -9,7 +9,8 @@ part proofs/fractions
 
 import big { Nat, power }
 import ./src/amounts as given_amounts { total_of, unchanged_colorings }
-import ./src/cycle_type as cycle_types { cycle_count, cycles_in }
+import ./src/colorings { fixed_positions_have_many_colorings }
+import ./src/cycle_type as cycle_types { cycle_count, cycles_in, lengths_in }
 import ./src/divisions { divisions_cover_polynomial, lists_each_division }
 import ./src/nesting
 import ./src/numbers { divide_exactly, nat, power_is_large }
@@ -337,21 +338,29 @@ fn CycleIndex.plainly_overflows(self, colors: Colors) -> Bool {
     and @numerator.terms.any((cycle_type, _) => cycle_count(cycle_type) >= too_many_cycles)
 }
 
-// The same for given amounts. If m positions don't have the commonest color, then the symmetry that
-// moves nothing leaves at least 2^m colorings unchanged.
+// The same for given amounts, from the term for the symmetry that moves nothing. That one term is
+// quick to work out, where all of them may take minutes.
 fn CycleIndex.plainly_overflows_with(self, amounts: [Int]) -> Bool {
   proved require every amount in amounts { amount >= 0 }
-  claim if result { @numerator_with(amounts) >= (1 << 63) * @denominator.value() }
+  claim result == (@unmoved_with(amounts) >= (1 << 63) * @denominator.value())
+  claim @numerator_with(amounts) >= @unmoved_with(amounts)
 
   total = total_of(amounts) else return false
-  commonest = amounts.max() else return false
-  bits = @denominator.bit_length()
   identity = cycle_types.uniform(1, total)
-  if total - commonest < bits + 63 or not @numerator.terms.has(identity) { return false }
+  weight = @numerator.terms.get(identity) else return false
 
-  proof given_amounts.identity_has_many_colorings(@numerator, identity, amounts, commonest)
-  proof power_is_large(2, total - commonest, bits)
-  true
+  // If m positions don't have the commonest color, there are at least 2^m colorings, which might
+  // not fit in memory.
+  commonest = amounts.max() else 0
+  bits = @denominator.bit_length()
+  if total - commonest >= bits + 63 {
+    proof fixed_positions_have_many_colorings(lengths_in(identity), amounts, commonest)
+    proof power_is_large(2, total - commonest, bits)
+    return true
+  }
+
+  unmoved = unchanged_colorings(Polynomial.single(identity, weight), amounts)
+  unmoved.compare(@denominator.mul(Nat.from_u64(1 << 63))) >= 0
 }
 
 fn to_int(count: Nat) -> Int fails CountOverflow {

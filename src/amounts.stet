@@ -9,9 +9,9 @@ part proofs/turns
 
 import big { Nat, power }
 import ./colorings {
-  are_positive, colorings, fixed_positions_have_many_colorings, impossible_amounts,
-  last_color_or_another, last_cycle_goes_first, one_color_has_one_coloring,
-  order_of_colors_is_ignored, order_of_cycles_is_ignored, spend, unused_colors_are_ignored,
+  are_positive, colorings, impossible_amounts, last_color_or_another, last_cycle_goes_first,
+  one_color_has_one_coloring, order_of_colors_is_ignored, order_of_cycles_is_ignored, spend,
+  unused_colors_are_ignored,
 }
 import ./cycle_type {
   CycleType, Cycles, combine, copies_of, cycles_in, lengths_in, position_count, positions_in,
@@ -191,21 +191,6 @@ fn color_cycles(
       edit binomials,
     )
   }
-}
-
-// The symmetry that moves nothing leaves at least 2^m colorings unchanged, if m positions don't
-// have the commonest color.
-pub proof fn identity_has_many_colorings(
-  polynomial: Polynomial,
-  identity: CycleType,
-  amounts: [Int],
-  commonest: Int,
-) {
-  require polynomial.terms.has(identity), lengths_in(identity) == copies_of(1, amounts.sum())
-  require commonest >= 0, every amount in amounts { 0 <= amount <= commonest }
-  claim polynomial.with_amounts(amounts) >= power(2, amounts.sum() - commonest)
-
-  fixed_positions_have_many_colorings(lengths_in(identity), amounts, commonest)
 }
 
 // The number of ways for one color to claim `amount` positions from the undecided cycles, and for
