@@ -83,3 +83,8 @@ test "a nested structure's count for three amounts is refused without being work
   necklace = symmetry.ring(16).of(symmetry.flippable_ring(12))
   expect necklace.count_with([64, 64, 64]) fails symmetry.CountOverflow {}
 }
+
+test "a long row of pairs is built without multiplying in one pair at a time" {
+  pairs = symmetry.row(12_000).of(symmetry.unordered(2))
+  expect pairs.big_count(2) == Nat.from_u64(3).pow(12_000)
+}
