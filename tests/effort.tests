@@ -88,3 +88,18 @@ test "a long row of pairs is built without multiplying in one pair at a time" {
   pairs = symmetry.row(12_000).of(symmetry.unordered(2))
   expect pairs.big_count(2) == Nat.from_u64(3).pow(12_000)
 }
+
+// These have the outer shapes' powers alone, mixed with other cycles, and next to other powers.
+test "many copies are nested quickly, whatever holds them" {
+  (copies, inner) = each(
+    (8000, symmetry.ring(2)),
+    (8000, symmetry.row(0).plus(symmetry.row(1))),
+    (300, symmetry.unordered(3)),
+  )
+  outer = each(
+    symmetry.ring(copies),
+    symmetry.flippable_ring(copies + 1),
+    symmetry.row(copies).beside(symmetry.ring(2)),
+  )
+  expect outer.of(inner).big_count(2) == outer.big_count(inner.count(2))
+}

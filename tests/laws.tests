@@ -60,6 +60,18 @@ test "the order of building a structure doesn't change its cycle index" (
   expect a.of(b).of(symmetry.ring(2)) == a.of(b.of(symmetry.ring(2)))
 }
 
+type FewCopies = Size where it <= 6
+
+// The counts don't depend on the cycles' lengths, so this compares the whole polynomial.
+test "a row of copies is the same as placing them side by side, one at a time" (
+  inner: Structure,
+  copies: FewCopies,
+) {
+  var placed = symmetry.row(0)
+  for _ in 0..copies { placed = placed.beside(inner.index()) }
+  expect symmetry.row(copies).of(inner.index()) == placed
+}
+
 type RingSize = Size where 1 <= it <= 20_000
 
 // The shapes' coefficients aren't proved, and these rings are too large to list.
