@@ -1,12 +1,14 @@
 // Polynomials in a1, a2, a3 and so on, whose coefficients are whole numbers of any size.
 
+part proofs/expansion
+
 import big { Nat, power }
 import ./colorings { colorings }
 import ./cycle_type {
   CycleType, Cycles, Positive, combine, cycle_count, cycles_in, lengths_in, positions_in, repeat,
   stretch,
 }
-import ./numbers { divide_exactly, nat, power_of_term }
+import ./numbers { Binomials, binomial, divide_exactly, nat, power_of_term }
 
 // No coefficient is 0, so equal polynomials have equal maps.
 pub type Polynomial { pub readonly terms: Map<CycleType, Nat> }
@@ -168,7 +170,10 @@ pub fn Polynomial.times_power(take self, base: Polynomial, exponent: Positive) -
     return @times(term_power(base.terms.key_at(0), base.terms.value_at(0), exponent))
   }
 
-  // With several variables, squaring multiplies more pairs of terms than this does.
+  if @terms.size < exponent { return @times(base.raised(exponent)) }
+
+  // With many terms and few factors, this multiplies fewer pairs of terms than raising the base
+  // does.
   var product = self
   for done in 0..exponent {
     invariant every x: Int {
@@ -179,6 +184,75 @@ pub fn Polynomial.times_power(take self, base: Polynomial, exponent: Positive) -
   }
 
   product
+}
+
+// Raises a polynomial of several terms to a power, by the binomial theorem. The term that's set
+// apart has the longest cycle. Usually no other has one as long, so each product is a new term of
+// the result, and the work is in proportion to the result's size.
+fn Polynomial.raised(self, exponent: Positive) -> Polynomial {
+  claim every x: Int { result.value_at(x) == power(@value_at(x), exponent) }
+  claim every span: Span {
+    if @spans(span) { result.spans(span.times(exactly(exponent))) }
+  }
+
+  apart = @terms.keys().max_by(cycle_type => cycle_type.last()?.length else 0) else return self
+  coefficient = @terms[apart]
+  others = @without(apart)
+
+  var sum = Polynomial.zero(), others_power = Polynomial.single([], nat(1)), binomials = Binomials()
+  for taken in 0..exponent {
+    invariant every x: Int {
+      others_power.value_at(x) == power(others.value_at(x), taken)
+        and sum.value_at(x)
+          == expansion(taken, exponent, term_at(apart, coefficient, x), others.value_at(x))
+    }
+
+    invariant every span: Span {
+      if @spans(span) {
+        others_power.spans(span.times(exactly(taken))) and sum.spans(span.times(exactly(exponent)))
+      }
+    }
+
+    left = exponent - taken
+    monomial = repeat(apart, left)
+    factor = coefficient.pow(left).mul(binomials.choose(exponent, taken))
+    prove every x: Int {
+      term_at(monomial, factor, x)
+        == binomial(exponent, taken) * power(term_at(apart, coefficient, x), left)
+    } by {
+      power_of_term(coefficient.value(), x, cycles_in(apart), left)
+    }
+
+    prove every span: Span {
+      span.times(exactly(left)).plus(span.times(exactly(taken))) == span.times(exactly(exponent))
+        and if @spans(span) { span.times(exactly(left)).has(positions_in(monomial)) }
+    }
+
+    sum.add_times_term(others_power, monomial, factor)
+    others_power = others_power.times(others)
+  }
+
+  sum.add(others_power)
+  prove every x: Int { sum.value_at(x) == power(@value_at(x), exponent) } by {
+    binomial_theorem(exponent, term_at(apart, coefficient, x), others.value_at(x))
+  }
+
+  sum
+}
+
+fn Polynomial.without(self, cycle_type: CycleType) -> Polynomial {
+  proved require @terms.has(cycle_type)
+  claim every x: Int {
+    result.value_at(x) == @value_at(x) - term_at(cycle_type, @terms[cycle_type], x)
+  }
+
+  claim every span: Span {
+    if @spans(span) { result.spans(span) }
+  }
+
+  var terms = copy @terms
+  _ = terms.swap_remove(cycle_type)
+  Polynomial { terms }
 }
 
 fn term_power(cycle_type: CycleType, coefficient: Nat, exponent: Positive) -> Polynomial {
