@@ -7,8 +7,7 @@ part proofs/splits
 
 import big { Nat }
 import ./colorings {
-  are_positive, colorings, impossible_amounts, last_cycle_goes_first, order_of_cycles_is_ignored,
-  spend,
+  are_positive, colorings, impossible_amounts, order_of_cycles_is_ignored, spend,
 }
 import ./cycle_type { Cycles, copies_of, lengths_in, positions_in }
 import ./numbers { Binomials, binomial }
@@ -57,7 +56,8 @@ fn tally(
     for at, term in terms {
       invariant total.value() == total_splits(terms[..at], 0)
 
-      proof no_cycles_split_once(term.cycles)
+      // With no cycles left there's one way to split them. The search is long without this step.
+      prove lengths_in(term.cycles).size == 0 and splits(lengths_in(term.cycles), 0) == 1
       total = total.add(term.coefficient)
     }
 

@@ -26,8 +26,6 @@ proof fn expansion_follows_pascal(limit: Int, exponent: Int, a: Int, b: Int) {
     if taken < exponent {
       prove power(a, exponent - taken) == a * power(a, exponent - 1 - taken)
     }
-
-    if taken > 0 { prove power(b, taken) == b * power(b, taken - 1) }
   }
 }
 

@@ -2,20 +2,11 @@
 
 part of two_colors
 
-proof fn no_cycles_split_once(cycles: [Cycles]) {
-  require positions_in(cycles) == 0
-  claim splits(lengths_in(cycles), 0) == 1
-
-  prove lengths_in(cycles).size == 0
-}
-
 proof fn cycle_gets_either_color(others: [Int], length: Int, amount: Int) {
   claim splits(others + [length], amount)
     == splits(others, amount - length) + splits(others, amount)
 
   rest = others.sum() + length - amount
-  last_cycle_goes_first(others + [length], [amount, rest])
-  prove (others + [length])[..others.size] == others
   prove spend([amount, rest], 0, length) == [amount - length, rest]
   prove spend([amount, rest], 1, length) == [amount, rest - length]
   prove range_list(0, 2) == [0, 1]
@@ -89,11 +80,7 @@ proof fn equal_cycles_are_chosen(
   if count == 0 {
     if not 0 <= amount <= positions { amount_out_of_reach(rests, positions, amount) }
     prove longer.ways_for(amount) == total_splits(rests, amount)
-    prove every rest in rests {
-      lengths_in(rest.cycles) + copies_of(length, 0) == lengths_in(rest.cycles)
-    }
 
-    prove extended(rests, length, 0, amount) == total_splits(rests, amount)
     return
   }
 
@@ -141,18 +128,13 @@ proof fn first_cycles_come_first(cycles: [Cycles]) {
   claim lengths_in(cycles) == copies_of(cycles[0].length, cycles[0].count) + lengths_in(cycles[1..])
   decreases cycles.size
 
-  if cycles.size > 1 {
-    first_cycles_come_first(cycles[..cycles.size - 1])
-    prove cycles[..cycles.size - 1][1..] == cycles[1..][..cycles.size - 2]
-  }
+  if cycles.size > 1 { first_cycles_come_first(cycles[..cycles.size - 1]) }
 }
 
 proof fn shortest_is_factored_out(group: [Term], shortest: Cycles, rests: [Term], positions: Int) {
   require are_rests(group, shortest, rests), all_have(group, positions), group.size > 0
   claim all_have(rests, positions - shortest.length * shortest.count)
   claim shortest.length * shortest.count <= positions
-
-  prove positions_in(rests[0].cycles) >= 0
 }
 
 proof fn group_is_extended(group: [Term], shortest: Cycles, rests: [Term], amount: Int) {
