@@ -9,13 +9,16 @@
   Each way of counting also has a form that returns a number of any size.
 - **Are amounts that don't add up to the positions a mistake?** Here they give a count of 0, which
   is true, and which suits a sum of structures of different sizes.
+- **May a sum have alternatives of different sizes?** Here it may. Then dividing just its
+  `positions` among the colors misses the smaller ones: `ring(4).plus(row(2))` has 10 arrangements
+  in two colors, and the divisions of 4 add up to 6. The alternative is to refuse such a sum.
 
 ## Rules that must always hold
 1. A count is what I'd get by listing every arrangement and crossing out those that a symmetry
    turns into one I already have.
 2. A count is never rounded or wrapped. If it's too large I'm told so, and if it fits I get it.
 3. The counts for all the ways of dividing the positions among the colors add up to the
-   unrestricted count.
+   unrestricted count. For a sum, that takes in the size of each alternative.
 4. Adding structures adds their counts, and placing them side by side multiplies them. Nesting
    counts as if each inner arrangement were a color of the outer structure.
 5. Symmetries that aren't closed under composition are refused, and I'm shown one that's really

@@ -252,8 +252,8 @@ pub fn CycleIndex.big_count(self, colors: Colors) -> Nat {
 }
 
 // Returns the number of distinct arrangements in which color i is used exactly `amounts[i]` times.
-// That's 0 if the amounts don't add up to the number of positions. It fails only if the answer
-// itself is too large.
+// That's 0 if the amounts don't add up to the number of positions. In a sum, it counts the
+// alternatives of the size that they add up to. It fails only if the answer itself is too large.
 pub fn CycleIndex.count_with(self, amounts: [Int]) -> Int fails CountOverflow {
   require amounts.all(amount => amount >= 0)
   claim fails == (@numerator_with(amounts) >= (1 << 63) * @denominator.value())
