@@ -55,24 +55,35 @@ demo/main.stet is a longer example, which `stet run demo/main.stet` builds and r
 is a mistake in the caller, and panics.
 
 ## How large
-Time and memory follow the number of terms in the polynomial and the digits in the answer, and the
-package limits neither. So limit sizes that come from outside. A row or a ring by itself has few
-terms, and an unordered group has many. Nesting can make very many out of few, even with only rows
-and rings. On one core:
+The package limits neither time nor memory, so limit sizes that come from outside. Both grow with
+the number of terms in the polynomial and the digits in the answer. A row or a ring by itself has
+few terms, and an unordered group has many. Nesting can make very many out of few, even with only
+rows and rings.
 
-| Structure | Time |
-|-|-|
-| `flippable_ring(1_000_000)`, half in each of two colors | 0.5 s |
-| `unordered(60)`, about a million terms | 0.6 s, or 6 s with three amounts |
-| 8 teams of 8, about half a million terms | 1 s, or 4 s with four amounts |
-| 362,880 supplied symmetries | 1 s |
-| `ring(100).of(flippable_ring(6))`, 595,762 terms | 8 s |
-| `ring(360).of(flippable_ring(6))` | Too large: it was stopped after a minute |
-| 10 teams of 10 | Too large: it was stopped after 3 minutes and 10 GB |
+Given amounts cost more. For two, the work for each term also grows with the number of positions.
+For three or more, it grows with the ways to choose some of the term's cycles, so a large nested
+structure can take minutes, and so can a few symmetries whose cycles have many different lengths.
+On one core:
 
-A nested structure's time is spent in `of`, even if its count then overflows. If you need no
-particular amounts, `outer.big_count(inner.count(colors))` gives the same answer as nesting, and
-takes no time for either of the last two.
+| Structure | To build it | To count it for equal amounts |
+|-|-|-|
+| `flippable_ring(1_000_000)` | No time | 0.5 s for two or three |
+| `unordered(60)`, about a million terms | 0.6 s | 2 s for two, and 6 s for three |
+| 8 teams of 8, about half a million terms | 1 s | 4 s for four |
+| 362,880 supplied symmetries | 1 s | |
+| `ring(10_000).of(unordered(2))`, 24,216 terms | 0.1 s | |
+| `ring(40).of(flippable_ring(6))` | No time | 7 s for three |
+| `ring(60).of(flippable_ring(6))`, 137,108 terms | 0.2 s | Stopped after a minute, for three |
+| `ring(100).of(flippable_ring(6))`, 595,762 terms | 1 s | 25 s for two |
+| `ring(360).of(flippable_ring(6))` | 75 s and 13 GB | |
+| 10 teams of 10 | Too large: it was stopped after 3 minutes and 10 GB | |
+
+`count_with` refuses at once if the colorings divided by the symmetries are already too many for an
+Int, as they are for those rings of bracelets. Otherwise it takes as long as `big_count_with`, even
+if it then overflows.
+
+If you need no particular amounts, `outer.big_count(inner.count(colors))` gives the same answer as
+nesting, and takes no time for either of the last two.
 
 ## What's proved, and what's tested
 These are proved for every call that returns:
@@ -108,3 +119,4 @@ So these are only tested:
   each cycle has the right length, which the counts for given amounts depend on.
 - `==`, `terms()` and printing, and that a polynomial is in lowest terms.
 - That a call with valid arguments returns, and doesn't panic, if there's enough time and memory.
+- How long anything takes.
