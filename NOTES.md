@@ -1,18 +1,5 @@
 # Notes
 
-## Open questions about the spec
-- **Can a row be reversed?** The spec has flippable rings but no flippable rows, so here a row has
-  no symmetry at all. A reversible one can be built from supplied symmetries.
-- **What does it mean to add?** The spec names only "side by side" (multiply) and "inside" (nest).
-  A sum is taken in its usual sense: an arrangement of one structure or of the other.
-- **What overflows?** A count is an Int, and is refused only if the count itself is over 2^63 - 1.
-  Each way of counting also has a form that returns a number of any size.
-- **Are amounts that don't add up to the positions a mistake?** Here they give a count of 0, which
-  is true, and which suits a sum of structures of different sizes.
-- **May a sum have alternatives of different sizes?** Here it may. Then dividing just its
-  `positions` among the colors misses the smaller ones: `ring(4).plus(row(2))` has 10 arrangements
-  in two colors, and the divisions of 4 add up to 6. The alternative is to refuse such a sum.
-
 ## Rules that must always hold
 1. A count is what I'd get by listing every arrangement and crossing out those that a symmetry
    turns into one I already have.
@@ -23,8 +10,14 @@
    counts as if each inner arrangement were a color of the outer structure.
 5. Symmetries that aren't closed under composition are refused, and I'm shown one that's really
    missing. Symmetries that are closed are accepted.
+6. A count is the one that the structure's written-out polynomial gives, however the structure was
+   described and however large it is.
 
 ## Other rules
+- A row has no symmetry, so it can't be reversed. A reversible one is built from supplied symmetries.
+- A sum is one structure or the other, and its alternatives may have different sizes.
+- Overflow means that the count itself is over 2^63 - 1, whatever it takes to work it out.
+- Amounts that fill no alternative count 0, and aren't a mistake.
 - A shape with no positions has one arrangement, even with no colors.
 - A supplied symmetry that's repeated counts once, and their order doesn't matter.
 - The symmetry that moves nothing has to be supplied like any other. It isn't added for you.
@@ -32,3 +25,7 @@
 - A sum's `positions` is that of its largest alternative. Given amounts count only the alternatives
   that have as many positions as the amounts add up to.
 - Colors are never interchangeable: swapping red and blue makes a different arrangement.
+- Only printing, `terms()`, `==`, the denominator and four or more amounts may need the whole
+  polynomial. Building a structure never does, and I never choose how it's counted.
+- For any number of colors, or two or three amounts, a structure like 20 teams of 11 or a ring of 60
+  bracelets is built and counted within 10 seconds and 1 GB.
