@@ -48,7 +48,7 @@ demo/main.stet is a longer example, which `stet run demo/main.stet` builds and r
 | `count(colors)` | The arrangements in that many colors, which needn't all be used. |
 | `count_with(amounts)` | The arrangements that use color `i` exactly `amounts[i]` times. It's 0 if the amounts don't add up to the positions. In a sum, it counts the alternatives of the size that they add up to. |
 | `big_count`, `big_count_with` | The same, as a `big.Nat` of any size. |
-| `positions`, `terms()`, `denominator` | The structure's size and its polynomial. You can also print a cycle index, or compare two with `==`. |
+| `positions`, `terms()`, `denominator()` | The structure's size and its polynomial. You can also print a cycle index, or compare two with `==`. |
 
 `count` and `count_with` fail with `CountOverflow` if the answer doesn't fit in an Int. `beside` and
 `of` fail with `TooManyPositions` past 2^56 positions. A negative size, number of colors or amount

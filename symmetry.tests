@@ -33,7 +33,7 @@ test "with no colors, only an empty structure can be colored" {
 
 test "a ring has one rotation for each position" {
   size = each(1, 97, 360, 1_000_000_007, 963_761_198_400, 1 << 56)
-  expect ring(size).denominator == nat(size)
+  expect ring(size).denominator() == nat(size)
 }
 
 test "a count is given up to the largest Int, and refused from there on" {

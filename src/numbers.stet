@@ -2,6 +2,8 @@
 
 import big { Nat, power }
 
+pub type Colors = Int where it >= 0
+
 pub fn nat(number: Int) -> Nat {
   require number >= 0
   claim result.value() == number

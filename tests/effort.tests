@@ -75,7 +75,7 @@ test "two amounts take no longer than multiplying out each term, and give the sa
   machine = random_machine(edit rng)
   red = rng.below(machine.positions + 1)
   blue = machine.positions - red
-  expect machine.big_count_with([red, blue]).mul(machine.denominator)
+  expect machine.big_count_with([red, blue]).mul(machine.denominator())
     == multiplied_out(machine, min(red, blue))
 }
 

@@ -80,7 +80,7 @@ test "a ring's terms agree with going through its rotations one by one" (size: R
   for turn in 0..size { turns_by_cycle_count.increment(turn.gcd(size)) }
 
   ring = symmetry.ring(size)
-  expect "{ring.denominator}" == "{size}" and ring.terms().size == turns_by_cycle_count.size
+  expect "{ring.denominator()}" == "{size}" and ring.terms().size == turns_by_cycle_count.size
   for term in ring.terms() {
     count = term.cycles[0].count
     expect term.cycles == [symmetry.Cycles { length: size / count, count }]

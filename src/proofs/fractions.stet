@@ -1,15 +1,15 @@
 // Lemmas that lead from the arithmetic of fractions to the arithmetic of counts.
 
-part of symmetry
+part of written_out
 
 // The index's value for this many colors is the given fraction.
-spec fn CycleIndex.equals_fraction(self, colors: Int, numerator: Int, denominator: Int) -> Bool {
+spec fn WrittenOut.equals_fraction(self, colors: Int, numerator: Int, denominator: Int) -> Bool {
   (if denominator > 0 { @denominator.value() > 0 })
     and @numerator_at(colors) * denominator == numerator * @denominator.value()
 }
 
 proof fn whole_fraction(
-  index: CycleIndex,
+  index: WrittenOut,
   colors: Int,
   numerator: Int,
   denominator: Int,
@@ -20,7 +20,7 @@ proof fn whole_fraction(
   claim index.evaluates_to(colors, count)
 }
 
-proof fn counts_add(colors: Int, a: CycleIndex, b: CycleIndex, sum: CycleIndex) {
+proof fn counts_add(colors: Int, a: WrittenOut, b: WrittenOut, sum: WrittenOut) {
   spec numerator =
     a.numerator_at(colors) * b.denominator.value() + b.numerator_at(colors) * a.denominator.value()
   spec denominator = a.denominator.value() * b.denominator.value()
@@ -40,7 +40,7 @@ proof fn counts_add(colors: Int, a: CycleIndex, b: CycleIndex, sum: CycleIndex) 
   }
 }
 
-proof fn counts_multiply(colors: Int, a: CycleIndex, b: CycleIndex, product: CycleIndex) {
+proof fn counts_multiply(colors: Int, a: WrittenOut, b: WrittenOut, product: WrittenOut) {
   spec numerator = a.numerator_at(colors) * b.numerator_at(colors)
   spec denominator = a.denominator.value() * b.denominator.value()
 
@@ -61,9 +61,9 @@ proof fn counts_multiply(colors: Int, a: CycleIndex, b: CycleIndex, product: Cyc
 
 proof fn counts_nest(
   colors: Int,
-  outer: CycleIndex,
-  inner: CycleIndex,
-  nested: CycleIndex,
+  outer: WrittenOut,
+  inner: WrittenOut,
+  nested: WrittenOut,
   numerator: Int,
   scale: Int,
 ) {
@@ -88,7 +88,7 @@ proof fn counts_nest(
   }
 }
 
-proof fn whole_counts_add(index: CycleIndex, divisions: [List<Int>], counts: [Int]) {
+proof fn whole_counts_add(index: WrittenOut, divisions: [List<Int>], counts: [Int]) {
   require counts.size == divisions.size
   require every at, amounts in divisions { index.evaluates_with(amounts, counts[at]) }
   claim counts.sum() * index.denominator.value()
