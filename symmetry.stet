@@ -103,6 +103,7 @@ pub fn flippable_ring(size: Size) -> CycleIndex {
 // Positions whose order doesn't matter at all, like the members of a team. The polynomial has a
 // term for each partition of the size, which is 627 terms for 20 and about a million for 60.
 pub fn unordered(size: Size) -> CycleIndex {
+  claim Polynomial.add_term never called
   claim result.positions == size and result.is_one_size()
 
   average(shapes.reorderings(size), size)
@@ -152,6 +153,7 @@ pub fn from_symmetries(symmetries: [List<Int>]) -> CycleIndex fails InvalidSymme
 // Adds two cycle indexes. An arrangement is one of this structure or else one of the other. The two
 // are always told apart, even if they have the same shape.
 pub fn CycleIndex.plus(self, other: CycleIndex) -> CycleIndex {
+  claim Polynomial.add_term never called
   claim result.positions == max(@positions, other.positions)
   claim if @is_one_size() and other.is_one_size() and @positions == other.positions {
     result.is_one_size()
@@ -165,6 +167,7 @@ pub fn CycleIndex.plus(self, other: CycleIndex) -> CycleIndex {
 // Multiplies two cycle indexes, which places the structures side by side. Each keeps its own
 // symmetries, and they can't trade places. For two that can, use `unordered(2).of(…)`.
 pub fn CycleIndex.beside(self, other: CycleIndex) -> CycleIndex fails TooManyPositions {
+  claim Polynomial.add_term never called
   claim fails == (@positions + other.positions > 1 << 56)
   claim if succeeds { result.positions == @positions + other.positions }
   claim if succeeds and @is_one_size() and other.is_one_size() { result.is_one_size() }
@@ -183,6 +186,7 @@ pub fn CycleIndex.beside(self, other: CycleIndex) -> CycleIndex fails TooManyPos
 // and an outer symmetry moves it as a whole: flipping a ring of rows doesn't reverse the rows.
 // The result can have far more terms than either: 595,762 for `ring(100).of(flippable_ring(6))`.
 pub fn CycleIndex.of(self, inner: CycleIndex) -> CycleIndex fails TooManyPositions {
+  claim Polynomial.add_term never called
   claim fails == (@positions * inner.positions > 1 << 56)
   claim if succeeds { result.positions == @positions * inner.positions }
   claim if succeeds and @is_one_size() and inner.is_one_size() { result.is_one_size() }
@@ -199,6 +203,7 @@ pub fn CycleIndex.of(self, inner: CycleIndex) -> CycleIndex fails TooManyPositio
 // Returns the number of distinct arrangements in which each position has one of this many colors.
 // They needn't all be used. It fails only if the answer itself is too large.
 pub fn CycleIndex.count(self, colors: Colors) -> Int fails CountOverflow {
+  claim Polynomial.add_term never called
   claim fails == (@written.numerator_at(colors) >= (1 << 63) * @written.denominator.value())
   claim if succeeds { @written.evaluates_to(colors, result) }
 
@@ -208,6 +213,7 @@ pub fn CycleIndex.count(self, colors: Colors) -> Int fails CountOverflow {
 // The same as `count`, for an answer of any size. Its time and memory grow with the answer's
 // digits.
 pub fn CycleIndex.big_count(self, colors: Colors) -> Nat {
+  claim Polynomial.add_term never called
   claim @written.evaluates_to(colors, result.value())
 
   @written.big_count(colors)
