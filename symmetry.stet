@@ -11,28 +11,36 @@ import ./src/numbers { nat }
 import ./src/permutations
 import ./src/polynomial { Polynomial, exactly }
 import ./src/shapes
-import ./src/written_out { WrittenOut, is_nesting_at, is_product_at, is_sum_at }
+import ./src/structure as structures { Structure }
+import ./src/unrestricted
+import ./src/writing
+import ./src/written_out { WrittenOut }
 
 // A Size that is at least 1.
 pub type Positive = cycle_types.Positive
 
-// A structure's symmetries, summarized as a polynomial with fractions for coefficients. It's kept
-// in lowest terms, so two are `==` exactly when they're the same polynomial.
+// A structure's symmetries, summarized as a polynomial with fractions for coefficients. It's held
+// in the parts that it was described with, and is only multiplied out when a question needs that.
 pub type CycleIndex {
-  written: WrittenOut,
+  structure: Structure,
 
   // How many positions the structure has. For a sum, it's the number in the largest alternative.
   pub readonly positions: Size,
 }
-  claim @positions == @written.positions
 
-pub CycleIndex is Equal
+// Two are `==` exactly when they're the same polynomial, so this writes both out.
+pub CycleIndex is Equal {
+  fn equals(self, other: Self) -> Bool {
+    @positions == other.positions and @written_out() == other.written_out()
+  }
+}
 
 // Writes the polynomial, as in "(a1^4 + a2^2 + 2 a4) / 4", where a2 stands for a cycle of two.
 CycleIndex is Shown {
   fn text(self) -> Text {
-    sum = @terms().map(term => term_text(term)).join(" + ")
-    if @denominator() == nat(1) { sum } else { "({sum}) / {@denominator()}" }
+    written = @written_out()
+    sum = terms_of(written).map(term => term_text(term)).join(" + ")
+    if written.denominator == nat(1) { sum } else { "({sum}) / {written.denominator}" }
   }
 }
 
@@ -43,7 +51,7 @@ pub type Cycles = cycle_types.Cycles
 // `weight` divided by the index's `denominator()`.
 pub data Term { cycles: List<Cycles>, weight: Nat }
 
-pub type Colors = numbers.Colors
+pub type Colors = Int where it >= 0
 
 // The count is larger than an Int's 2^63 - 1.
 pub data CountOverflow {}
@@ -83,21 +91,21 @@ InvalidSymmetries is Shown {
 pub fn row(size: Size) -> CycleIndex {
   claim result.positions == size and result.is_one_size()
 
-  average(shapes.identity(size), size)
+  listed(shapes.identity(size), size)
 }
 
 // Positions in a circle that can be rotated, but not turned over, like seats at a round table.
 pub fn ring(size: Size) -> CycleIndex {
   claim result.positions == size and result.is_one_size()
 
-  if size == 0 { row(0) } else { average(shapes.rotations(size), size) }
+  if size == 0 { row(0) } else { listed(shapes.rotations(size), size) }
 }
 
 // Positions in a circle that can be rotated and turned over, like the beads of a bracelet.
 pub fn flippable_ring(size: Size) -> CycleIndex {
   claim result.positions == size and result.is_one_size()
 
-  if size == 0 { row(0) } else { average(shapes.rotations_and_reflections(size), size) }
+  if size == 0 { row(0) } else { listed(shapes.rotations_and_reflections(size), size) }
 }
 
 // Positions whose order doesn't matter at all, like the members of a team. The polynomial has a
@@ -106,7 +114,7 @@ pub fn unordered(size: Size) -> CycleIndex {
   claim Polynomial.add_term never called
   claim result.positions == size and result.is_one_size()
 
-  average(shapes.reorderings(size), size)
+  index_of(structures.unordered(size))
 }
 
 // A structure with exactly these symmetries. Each lists where the positions 0, 1, 2 and so on move
@@ -147,76 +155,76 @@ pub fn from_symmetries(symmetries: [List<Int>]) -> CycleIndex fails InvalidSymme
     tally.add_term(permutations.cycle_type_of(symmetry), nat(1))
   }
 
-  average(tally, size)
+  listed(tally, size)
 }
 
 // Adds two cycle indexes. An arrangement is one of this structure or else one of the other. The two
 // are always told apart, even if they have the same shape.
-pub fn CycleIndex.plus(self, other: CycleIndex) -> CycleIndex {
+pub fn CycleIndex.plus(take self, take other: CycleIndex) -> CycleIndex {
   claim Polynomial.add_term never called
   claim result.positions == max(@positions, other.positions)
   claim if @is_one_size() and other.is_one_size() and @positions == other.positions {
     result.is_one_size()
   }
 
-  claim every colors: Colors { is_sum_at(colors, @written, other.written, result.written) }
+  claim every colors: Colors {
+    result.count_in(colors) == @count_in(colors) + other.count_in(colors)
+  }
 
-  index_of(@written.plus(other.written))
+  index_of(@structure.plus(other.structure))
 }
 
 // Multiplies two cycle indexes, which places the structures side by side. Each keeps its own
 // symmetries, and they can't trade places. For two that can, use `unordered(2).of(…)`.
-pub fn CycleIndex.beside(self, other: CycleIndex) -> CycleIndex fails TooManyPositions {
+pub fn CycleIndex.beside(take self, take other: CycleIndex) -> CycleIndex fails TooManyPositions {
   claim Polynomial.add_term never called
   claim fails == (@positions + other.positions > 1 << 56)
   claim if succeeds { result.positions == @positions + other.positions }
   claim if succeeds and @is_one_size() and other.is_one_size() { result.is_one_size() }
   claim if succeeds {
     every colors: Colors {
-      is_product_at(colors, @written, other.written, result.written)
+      result.count_in(colors) == @count_in(colors) * other.count_in(colors)
     }
   }
 
   if @positions + other.positions > 1 << 56 { fail TooManyPositions {} }
-  index_of(@written.beside(other.written))
+  index_of(@structure.beside(other.structure))
 }
 
 // Nests two cycle indexes, which puts a copy of `inner` at each of this structure's positions. So
 // `unordered(3).of(unordered(4))` is three teams of four. Each copy is rearranged independently,
 // and an outer symmetry moves it as a whole: flipping a ring of rows doesn't reverse the rows.
-// The result can have far more terms than either: 595,762 for `ring(100).of(flippable_ring(6))`.
-pub fn CycleIndex.of(self, inner: CycleIndex) -> CycleIndex fails TooManyPositions {
+pub fn CycleIndex.of(take self, take inner: CycleIndex) -> CycleIndex fails TooManyPositions {
   claim Polynomial.add_term never called
   claim fails == (@positions * inner.positions > 1 << 56)
   claim if succeeds { result.positions == @positions * inner.positions }
   claim if succeeds and @is_one_size() and inner.is_one_size() { result.is_one_size() }
   claim if succeeds {
-    every colors: Colors {
-      is_nesting_at(colors, @written, inner.written, result.written)
-    }
+    every colors: Colors { result.count_in(colors) == @count_in(inner.count_in(colors)) }
   }
 
   if i128(@positions) * inner.positions > 1 << 56 { fail TooManyPositions {} }
-  index_of(@written.of(inner.written))
+  index_of(@structure.of(inner.structure))
 }
 
 // Returns the number of distinct arrangements in which each position has one of this many colors.
 // They needn't all be used. It fails only if the answer itself is too large.
 pub fn CycleIndex.count(self, colors: Colors) -> Int fails CountOverflow {
   claim Polynomial.add_term never called
-  claim fails == (@written.numerator_at(colors) >= (1 << 63) * @written.denominator.value())
-  claim if succeeds { @written.evaluates_to(colors, result) }
+  claim fails == (@count_in(colors) >= 1 << 63)
+  claim if succeeds { result == @count_in(colors) and @is_whole_in(colors) }
 
-  @written.count(colors) else fail CountOverflow {}
+  if unrestricted.overflows(@structure, nat(colors)) { fail CountOverflow {} }
+  to_int(@big_count(colors))
 }
 
 // The same as `count`, for an answer of any size. Its time and memory grow with the answer's
 // digits.
 pub fn CycleIndex.big_count(self, colors: Colors) -> Nat {
   claim Polynomial.add_term never called
-  claim @written.evaluates_to(colors, result.value())
+  claim result.value() == @count_in(colors) and @is_whole_in(colors)
 
-  @written.big_count(colors)
+  unrestricted.count(@structure, @structure.root, nat(colors))
 }
 
 // Returns the number of distinct arrangements in which color i is used exactly `amounts[i]` times.
@@ -224,27 +232,34 @@ pub fn CycleIndex.big_count(self, colors: Colors) -> Nat {
 // alternatives of the size that they add up to. It fails only if the answer itself is too large.
 pub fn CycleIndex.count_with(self, amounts: [Int]) -> Int fails CountOverflow {
   require amounts.all(amount => amount >= 0)
-  claim fails == (@written.numerator_with(amounts) >= (1 << 63) * @written.denominator.value())
-  claim if succeeds { @written.evaluates_with(amounts, result) }
+  claim fails
+    == (@written_out().numerator_with(amounts) >= (1 << 63) * @written_out().denominator.value())
+  claim if succeeds { @written_out().evaluates_with(amounts, result) }
 
-  @written.count_with(amounts) else fail CountOverflow {}
+  @written_out().count_with(amounts) else fail CountOverflow {}
 }
 
 // The same as `count_with`, for an answer of any size.
 pub fn CycleIndex.big_count_with(self, amounts: [Int]) -> Nat {
   require amounts.all(amount => amount >= 0)
-  claim @written.evaluates_with(amounts, result.value())
-  claim if not @written.fewest_positions() <= amounts.sum() <= @positions { result.value() == 0 }
+  claim @written_out().evaluates_with(amounts, result.value())
+  claim if not @written_out().fewest_positions() <= amounts.sum() <= @positions {
+    result.value() == 0
+  }
 
-  @written.big_count_with(amounts)
+  @written_out().big_count_with(amounts)
 }
 
 // Returns the number that each term's weight is divided by.
-pub fn CycleIndex.denominator(self) -> Nat { @written.denominator }
+pub fn CycleIndex.denominator(self) -> Nat { @written_out().denominator }
 
 // Returns the polynomial's terms, starting with those that have the most short cycles.
-pub fn CycleIndex.terms(self) -> List<Term> {
-  var terms = @written.numerator.terms.map((cycles, weight) => Term { cycles, weight })
+pub fn CycleIndex.terms(self) -> List<Term> { terms_of(@written_out()) }
+
+fn CycleIndex.written_out(self) -> WrittenOut { writing.write_out(@structure, @structure.root) }
+
+fn terms_of(written: WrittenOut) -> List<Term> {
+  var terms = written.numerator.terms.map((cycles, weight) => Term { cycles, weight })
   terms.sort_with((a, b) => cycle_types.comes_before(a.cycles, b.cycles))
   terms
 }
@@ -261,16 +276,30 @@ fn term_text(term: Term) -> Text {
   factors.join(" ")
 }
 
-fn index_of(take written: WrittenOut) -> CycleIndex {
-  CycleIndex { positions: written.positions, written }
+fn to_int(count: Nat) -> Int fails CountOverflow {
+  count.to_integer().to_int() else fail CountOverflow {}
 }
 
-fn average(take tally: Polynomial, positions: Size) -> CycleIndex {
+fn index_of(take structure: Structure) -> CycleIndex {
+  CycleIndex { positions: structure.positions(), structure }
+}
+
+fn listed(tally: Polynomial, positions: Size) -> CycleIndex {
   proved require tally.spans(exactly(positions))
   claim result.positions == positions and result.is_one_size()
 
-  index_of(written_out.average(tally, positions))
+  index_of(structures.listed(tally.terms.entry_list(), positions))
 }
 
-// Every term has all of the positions. Only a sum of different sizes has terms with fewer.
-pub spec fn CycleIndex.is_one_size(self) -> Bool { @written.is_one_size() }
+// The claims are written in terms of these definitions, which are never compiled.
+
+// Every alternative has all of the positions. Only a sum of different sizes has some with fewer.
+pub spec fn CycleIndex.is_one_size(self) -> Bool { @structure.tree().is_one_size() }
+
+// The arrangements in this many colors, worked out part by part.
+pub spec fn CycleIndex.count_in(self, colors: Int) -> Int { @structure.tree().count_in(colors) }
+
+// No division on the way to that count leaves a remainder.
+pub spec fn CycleIndex.is_whole_in(self, colors: Int) -> Bool {
+  @structure.tree().is_whole_in(colors)
+}

@@ -2,8 +2,6 @@
 
 import big { Nat, power }
 
-pub type Colors = Int where it >= 0
-
 pub fn nat(number: Int) -> Nat {
   require number >= 0
   claim result.value() == number
@@ -33,6 +31,27 @@ pub fn falling_factorial(top: Size, count: Size) -> Nat {
   half = count / 2
   proof falling_splits(top, half, count)
   falling_factorial(top, half).mul(falling_factorial(top - half, count - half))
+}
+
+// Returns (base + 1) * (base + 2) * ..., with `count` factors, split in halves in the same way.
+fn product_above(base: Nat, count: Size) -> Nat {
+  decreases count
+
+  if count == 0 { return nat(1) }
+  if count == 1 { return base.add(nat(1)) }
+  half = count / 2
+  product_above(base, half).mul(product_above(base.add(nat(half)), count - half))
+}
+
+// Returns the number of ways to choose how many of `size` things get each color. That's the ways to
+// put the things in a row with a divider between one color and the next.
+pub fn multisets(size: Size, colors: Nat) -> Nat {
+  dividers = colors.checked_sub(nat(1)) else return nat(Int(size == 0))
+  if dividers.to_integer().to_int() is some(few) and few < size {
+    divide_exactly(product_above(nat(size), few), falling_factorial(few, few))
+  } else {
+    divide_exactly(product_above(dividers, size), falling_factorial(size, size))
+  }
 }
 
 // Remembers the binomial coefficients that have been asked for, by (total, chosen).
@@ -80,6 +99,10 @@ pub spec fn binomial(total: Int, chosen: Int) -> Int {
   if not 0 <= chosen <= total { return 0 }
   if chosen == 0 { return 1 }
   binomial(total - 1, chosen - 1) + binomial(total - 1, chosen)
+}
+
+pub spec fn multiset_count(size: Int, colors: Int) -> Int {
+  if size == 0 { 1 } else { binomial(size + colors - 1, size) }
 }
 
 pub spec fn falling(top: Int, count: Int) -> Int {

@@ -14,6 +14,9 @@ import ./numbers { Binomials, binomial, divide_exactly, nat, power_of_term }
 pub type Polynomial { pub readonly terms: Map<CycleType, Nat> }
   claim every _, coefficient in @terms { coefficient.value() > 0 }
 
+// A polynomial's terms in a list, which unlike a Map can be part of a key.
+pub type Terms = List<MapEntry<CycleType, Nat>>
+
 pub fn Polynomial.zero() -> Polynomial { Polynomial { terms: Map() } }
 
 pub fn Polynomial.single(cycle_type: CycleType, coefficient: Nat) -> Polynomial {
@@ -23,6 +26,12 @@ pub fn Polynomial.single(cycle_type: CycleType, coefficient: Nat) -> Polynomial 
   var single = Polynomial.zero()
   single.add_term(cycle_type, coefficient)
   single
+}
+
+pub fn Polynomial.of(terms: Terms) -> Polynomial {
+  var sum = Polynomial.zero()
+  for term in terms { sum.add_term(term.key, term.value) }
+  sum
 }
 
 pub fn Polynomial.add_term(edit self, cycle_type: CycleType, coefficient: Nat) {
@@ -301,6 +310,18 @@ pub fn Polynomial.evaluate(self, x: Nat) -> Nat {
   var total = Nat.zero()
   for cycle_type, coefficient in @terms {
     total = total.add(coefficient.mul(x.pow(cycle_count(cycle_type))))
+  }
+
+  total
+}
+
+// The same, for terms in a list.
+pub fn evaluate(terms: Terms, x: Nat) -> Nat {
+  claim result.value() == sum_at(terms, x.value())
+
+  var total = Nat.zero()
+  for term in terms {
+    total = total.add(term.value.mul(x.pow(cycle_count(term.key))))
   }
 
   total

@@ -5,10 +5,10 @@ part proofs/fractions
 import big { Nat, power }
 import ./amounts as given_amounts { total_of, unchanged_colorings }
 import ./colorings { fixed_positions_have_many_colorings }
-import ./cycle_type as cycle_types { cycle_count, cycles_in, lengths_in }
+import ./cycle_type as cycle_types { lengths_in }
 import ./divisions { divisions_cover_polynomial, lists_each_division }
 import ./nesting
-import ./numbers { Colors, divide_exactly, nat, power_is_large }
+import ./numbers { divide_exactly, nat, power_is_large }
 import ./polynomial { Polynomial, Span, exactly, term_with }
 
 // It's kept in lowest terms, so two are `==` exactly when they're the same polynomial.
@@ -25,7 +25,7 @@ pub fn WrittenOut.plus(self, other: WrittenOut) -> WrittenOut {
     result.is_one_size()
   }
 
-  claim every colors: Colors { is_sum_at(colors, self, other, result) }
+  claim every colors: Int { is_sum_at(colors, self, other, result) }
 
   var numerator = Polynomial.zero()
   numerator.add_scaled(@numerator, other.denominator)
@@ -34,7 +34,7 @@ pub fn WrittenOut.plus(self, other: WrittenOut) -> WrittenOut {
   denominator = @denominator.mul(other.denominator)
   spec unreduced = numerator
   sum = in_lowest_terms(numerator, denominator, positions)
-  prove every colors: Colors { is_sum_at(colors, self, other, sum) } by {
+  prove every colors: Int { is_sum_at(colors, self, other, sum) } by {
     spec crosswise = @numerator_at(colors) * other.denominator.value()
       + other.numerator_at(colors) * @denominator.value()
     prove unreduced.value_at(colors) == crosswise
@@ -47,13 +47,13 @@ pub fn WrittenOut.plus(self, other: WrittenOut) -> WrittenOut {
 pub fn WrittenOut.beside(self, other: WrittenOut) -> WrittenOut {
   claim result.positions == @positions + other.positions
   claim if @is_one_size() and other.is_one_size() { result.is_one_size() }
-  claim every colors: Colors { is_product_at(colors, self, other, result) }
+  claim every colors: Int { is_product_at(colors, self, other, result) }
 
   positions: Size = @positions + other.positions
   numerator = @numerator.times(other.numerator)
   prove numerator.spans(@span().plus(other.span()))
   product = in_lowest_terms(numerator, @denominator.mul(other.denominator), positions)
-  prove every colors: Colors { is_product_at(colors, self, other, product) } by {
+  prove every colors: Int { is_product_at(colors, self, other, product) } by {
     counts_multiply(colors, self, other, product)
   }
 
@@ -63,7 +63,7 @@ pub fn WrittenOut.beside(self, other: WrittenOut) -> WrittenOut {
 pub fn WrittenOut.of(self, inner: WrittenOut) -> WrittenOut {
   claim result.positions == @positions * inner.positions
   claim if @is_one_size() and inner.is_one_size() { result.is_one_size() }
-  claim every colors: Colors { is_nesting_at(colors, self, inner, result) }
+  claim every colors: Int { is_nesting_at(colors, self, inner, result) }
 
   positions: Size = @positions * inner.positions
   nested = nesting.nest(@numerator, inner.numerator, inner.denominator)
@@ -71,30 +71,11 @@ pub fn WrittenOut.of(self, inner: WrittenOut) -> WrittenOut {
   spec unreduced = nested.numerator
   spec scale = nested.denominator.value()
   index = in_lowest_terms(nested.numerator, nested.denominator.mul(@denominator), positions)
-  prove every colors: Colors { is_nesting_at(colors, self, inner, index) } by {
+  prove every colors: Int { is_nesting_at(colors, self, inner, index) } by {
     counts_nest(colors, self, inner, index, unreduced.value_at(colors), scale)
   }
 
   index
-}
-
-// Returns none if the count is too large for an Int.
-pub fn WrittenOut.count(self, colors: Colors) -> Int? {
-  claim (result is none) == (@numerator_at(colors) >= (1 << 63) * @denominator.value())
-  claim if result is some(count) { @evaluates_to(colors, count) }
-
-  if @plainly_overflows(colors) { return none }
-  count = @big_count(colors)
-
-  // Without this step, the proof takes a long search.
-  proof scaling_keeps_order(count.value(), 1 << 63, @denominator.value())
-  count.to_integer().to_int()
-}
-
-pub fn WrittenOut.big_count(self, colors: Colors) -> Nat {
-  claim @evaluates_to(colors, result.value())
-
-  divide_exactly(@numerator.evaluate(nat(colors)), @denominator)
 }
 
 // Returns none if the count is too large for an Int.
@@ -132,11 +113,11 @@ pub fn WrittenOut.big_count_with(self, amounts: [Int]) -> Nat {
 // count.
 pub proof fn divisions_add_up(
   index: WrittenOut,
-  colors: Colors,
+  colors: Int,
   divisions: [List<Int>],
   counts: [Int],
 ) {
-  require index.is_divided_by(divisions, colors), counts.size == divisions.size
+  require colors >= 0, index.is_divided_by(divisions, colors), counts.size == divisions.size
   require every at, amounts in divisions { index.evaluates_with(amounts, counts[at]) }
   claim index.evaluates_to(colors, counts.sum())
 
@@ -144,26 +125,8 @@ pub proof fn divisions_add_up(
   whole_counts_add(index, divisions, counts)
 }
 
-// A term with c cycles adds at least 2^c / denominator to the count. Spotting that here saves
-// working out a number that might not fit in memory, only to refuse it.
-fn WrittenOut.plainly_overflows(self, colors: Colors) -> Bool {
-  claim if result { @numerator_at(colors) >= (1 << 63) * @denominator.value() }
-
-  too_many_cycles = @denominator.bit_length() + 63
-  prove every cycle_type, _ in @numerator.terms {
-    if colors >= 2 and cycles_in(cycle_type) >= too_many_cycles {
-      @numerator_at(colors) >= (1 << 63) * @denominator.value()
-    }
-  } by {
-    power_is_large(colors, cycles_in(cycle_type), too_many_cycles - 63)
-  }
-
-  colors >= 2
-    and @numerator.terms.any((cycle_type, _) => cycle_count(cycle_type) >= too_many_cycles)
-}
-
-// The same for given amounts, from the term for the symmetry that moves nothing. That one term is
-// quick to work out, where all of them may take minutes.
+// Spots a count that's too large from the term for the symmetry that moves nothing. That one term
+// is quick to work out, where all of them may take minutes.
 fn WrittenOut.plainly_overflows_with(self, amounts: [Int]) -> Bool {
   proved require every amount in amounts { amount >= 0 }
   claim result == (@unmoved_with(amounts) >= (1 << 63) * @denominator.value())

@@ -84,9 +84,21 @@ test "a nested structure's count for three amounts is refused without being work
   expect necklace.count_with([64, 64, 64]) fails symmetry.CountOverflow {}
 }
 
-test "a long row of pairs is built without multiplying in one pair at a time" {
+// The sum of the terms when every variable is the number of colors. It writes the polynomial out.
+fn value_written_out(index: CycleIndex, colors: u64) -> Nat {
+  var total = Nat.zero()
+  for term in index.terms() {
+    cycle_count = term.cycles.sum(cycles => cycles.count)
+    total = total.add(term.weight.mul(Nat.from_u64(colors).pow(cycle_count)))
+  }
+
+  total
+}
+
+test "a long row of pairs is written out without multiplying in one pair at a time" {
   pairs = symmetry.row(12_000).of(symmetry.unordered(2))
   expect pairs.big_count(2) == Nat.from_u64(3).pow(12_000)
+  expect value_written_out(pairs, 2) == Nat.from_u64(2 * 3).pow(12_000)
 }
 
 // These have the outer shapes' powers alone, mixed with other cycles, and next to other powers.
@@ -101,5 +113,7 @@ test "many copies are nested quickly, whatever holds them" {
     symmetry.flippable_ring(copies + 1),
     symmetry.row(copies).beside(symmetry.ring(2)),
   )
-  expect outer.of(inner).big_count(2) == outer.big_count(inner.count(2))
+  nested = outer.of(inner)
+  expect nested.big_count(2) == outer.big_count(inner.count(2))
+  expect value_written_out(nested, 2) == nested.big_count(2).mul(nested.denominator())
 }

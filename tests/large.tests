@@ -45,3 +45,37 @@ test "a long ring of bracelets is counted, or refused" {
 }
 
 test "thousands of rings are added one at a time" { expect rings_up_to(2000).count(1) == 2000 }
+
+test "a huge group is counted or refused at once" {
+  expect unordered(1 << 56).count(2) == (1 << 56) + 1
+  expect unordered(1 << 56).count(3) fails CountOverflow {}
+  expect unordered(1 << 56).count(Int.max_value()) fails CountOverflow {}
+  expect unordered(1).count(Int.max_value()) == Int.max_value()
+  expect unordered(33).count(34) == 7_219_428_434_016_265_740
+  expect teams(1 << 28, 1 << 28).count(2) fails CountOverflow {}
+  expect teams(1 << 28, 1 << 28).count(1) == 1 and teams(1 << 28, 1 << 28).count(0) == 0
+}
+
+test "a count that fits is given, though a part's count doesn't" {
+  expect row(0).of(ring(1 << 56)).count(2) == 1
+  expect row(100).of(row(0).plus(row(0))).beside(row(1)).count(0) == 0
+}
+
+test "a chain of any length is counted" {
+  var sum = row(1), product = row(1), holder = ring(4), held = ring(4)
+  for _ in 0..50_000 {
+    sum = sum.plus(row(1))
+    product = row(1).beside(product)
+    holder = holder.of(ring(1))
+    held = ring(1).of(held)
+  }
+
+  expect sum.count(3) == 150_003 and product.big_count(2) == Nat.from_u64(2).pow(50_001)
+  expect holder.count(2) == 6 and held.count(2) == 6
+}
+
+test "a part that's used many times is worked out once" {
+  var earlier = teams(10, 10), later = teams(10, 10)
+  for _ in 0..60 { (earlier, later) = (later, earlier.plus(later)) }
+  expect later.count(2) == 184_756 * 4_052_739_537_881  // The 62nd Fibonacci number
+}
