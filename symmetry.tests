@@ -160,3 +160,10 @@ test "each refusal says what's wrong" {
   expect "{InvalidSymmetries.not_a_permutation(2)}"
     == "symmetry 2 doesn't list each position exactly once"
 }
+
+test "many amounts, and very long rings, are counted from the polynomial" {
+  named = unordered(6).of(unordered(6)).big_count_with(List.filled(36, 1))
+  expect "{named}" == "3708580189773818399040"
+  expect flippable_ring(1_000_000).count_with([4, 999_996]) == 20_833_270_833_500_000
+  expect "{unordered(2).of(unordered(2))}" == "(a1^4 + 2 a1^2 a2 + 3 a2^2 + 2 a4) / 8"
+}

@@ -79,3 +79,28 @@ test "a part that's used many times is worked out once" {
   for _ in 0..60 { (earlier, later) = (later, earlier.plus(later)) }
   expect later.count(2) == 184_756 * 4_052_739_537_881  // The 62nd Fibonacci number
 }
+
+test "teams of teams are counted for two or three amounts" {
+  league = teams(10, 10)
+  expect league.count_with([50, 50]) == 5448 and league.count_with([50, 49]) == 0
+  expect league.count_with([50, 30, 20]) == 322_054_344
+  expect teams(20, 11).count_with([110, 110]) == 1_371_535
+  expect unordered(100).count_with([50, 30, 20]) == 1
+  expect unordered(4).of(teams(5, 5)).count_with([50, 50]) == 7_053_869
+  expect teams(4, 5).of(unordered(5)).count_with([50, 50]) == 7_053_869
+}
+
+test "amounts pick out the alternatives of their size from a large sum" {
+  either = teams(10, 10).beside(ring(4)).plus(unordered(100))
+  expect either.count_with([52, 52]) == 32_528 and either.count_with([50, 50]) == 1
+  expect rings_up_to(2000).count_with([3, 3]) == 4
+}
+
+test "three amounts are counted, or refused, on a large nested structure" {
+  shelves = row(30).of(unordered(5))
+  expect shelves.count_with([50, 50, 50]) fails CountOverflow {}
+  expect "{shelves.big_count_with([50, 50, 50])}" == "12646424223611552727657168133555709748"
+
+  necklace = ring(60).of(flippable_ring(6))
+  expect outline(necklace.big_count_with([120, 120, 120])) == "114 196932072916 724316180"
+}
