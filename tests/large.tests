@@ -1,7 +1,9 @@
 // Structures whose polynomials are too large to write out.
 
 import big { Nat }
+import random
 import symmetry { CountOverflow, CycleIndex, flippable_ring, ring, row, unordered }
+import ./substitution { random_description, remainder }
 
 fn teams(count: Size, size: Size) -> CycleIndex { unordered(count).of(unordered(size)) }
 
@@ -103,4 +105,27 @@ test "three amounts are counted, or refused, on a large nested structure" {
 
   necklace = ring(60).of(flippable_ring(6))
   expect outline(necklace.big_count_with([120, 120, 120])) == "114 196932072916 724316180"
+}
+
+test "any mix of up to 100 positions is counted for two or three amounts, as the model counts it" (
+  seed: u64,
+) {
+  var rng = random.new(seed)
+  description = random_description(edit rng, 100 - rng.below(40), 8)
+  index = description.built()
+
+  // The model is too slow for three amounts that are all large.
+  total = max(index.positions - rng.below(2) * rng.below(20), 0)
+  green = min(rng.below(4), total)
+  red = rng.below(total - green + 1)
+  var amounts = [red, green, total - red - green]
+  rng.shuffle(edit amounts)
+
+  count = index.big_count_with(amounts)
+  expect remainder(count) == description.remainder_with(amounts)
+  if count.to_integer().to_int() is some(fitting) {
+    expect index.count_with(amounts) == fitting
+  } else {
+    expect index.count_with(amounts) fails CountOverflow {}
+  }
 }
