@@ -10,6 +10,7 @@ import ./src/cycle_type as cycle_types
 import ./src/numbers { nat }
 import ./src/permutations
 import ./src/polynomial { Polynomial, exactly }
+import ./src/restricted
 import ./src/shapes
 import ./src/structure as structures { Structure }
 import ./src/unrestricted
@@ -236,7 +237,7 @@ pub fn CycleIndex.count_with(self, amounts: [Int]) -> Int fails CountOverflow {
     == (@written_out().numerator_with(amounts) >= (1 << 63) * @written_out().denominator.value())
   claim if succeeds { @written_out().evaluates_with(amounts, result) }
 
-  @written_out().count_with(amounts) else fail CountOverflow {}
+  to_int(restricted.count(@structure, amounts, must_fit: true) else fail CountOverflow {})
 }
 
 // The same as `count_with`, for an answer of any size.
@@ -247,7 +248,7 @@ pub fn CycleIndex.big_count_with(self, amounts: [Int]) -> Nat {
     result.value() == 0
   }
 
-  @written_out().big_count_with(amounts)
+  restricted.count(@structure, amounts, must_fit: false) else panic("a big count has no limit")
 }
 
 // Returns the number that each term's weight is divided by.

@@ -1,3 +1,8 @@
+import random
+import ./src/by_parts
+import ./src/cells { cell }
+import ./tests/substitution { random_description }
+
 test "a row has a coloring for every choice at every position" {
   expect row(5).big_count(3) == nat(243)
   expect "{row(100).big_count(2)}" == "1267650600228229401496703205376"
@@ -166,4 +171,19 @@ test "many amounts, and very long rings, are counted from the polynomial" {
   expect "{named}" == "3708580189773818399040"
   expect flippable_ring(1_000_000).count_with([4, 999_996]) == 20_833_270_833_500_000
   expect "{unordered(2).of(unordered(2))}" == "(a1^4 + 2 a1^2 a2 + 3 a2^2 + 2 a4) / 8"
+}
+
+// A caller can't choose how a count is worked out, so this asks each way directly.
+test "counting part by part gives what the written-out polynomial does" (seed: u64) {
+  var rng = random.new(seed)
+  index = random_description(edit rng, rng.below(25), 6).built()
+  written = index.written_out()
+  for _ in 0..10 {
+    total = index.positions - rng.below(2) * rng.below(index.positions + 1)
+    red = rng.below(total + 1)
+    green = rng.below(total - red + 1)
+    blue = total - red - green
+    expect by_parts.count(index.structure, index.structure.root, cell(red, green, blue).sorted())
+      == written.big_count_with([red, green, blue])
+  }
 }

@@ -110,17 +110,24 @@ pub data Visit { at: Size, finished: List<Size> }
 // Returns the parts that `root` needs, and then `root`, each after its inputs. The outer part of a
 // nest isn't one, since its positions hold something else, so it needs visits of its own.
 pub fn Structure.visits(self, root: Size) -> List<Visit> {
+  visits_through(root, at => match @part(at).step {
+    :listed(_) | :unordered => []
+    :sum(left, right) | :product(left, right) => [left, right]
+    :nest(_, inner) => [inner]
+  })
+}
+
+// The same, but it only looks inside sums.
+pub fn Structure.visits_to_alternatives(self) -> List<Visit> {
+  visits_through(@root, at => if @part(at).step is :sum(left, right) { [left, right] } else { [] })
+}
+
+fn visits_through(root: Size, inputs_of: fn(Size) -> List<Size>) -> List<Visit> {
   var visits = List<Visit>(), seen = Set<Size>(), pending = Heap<Size>()
   pending.push(root, is_later)
   while pending.pop(is_later) is some(at) {
-    inputs: List<Size> = match @part(at).step {
-      :listed(_) | :unordered => []
-      :sum(left, right) | :product(left, right) => [left, right]
-      :nest(_, inner) => [inner]
-    }
-
     var finished = List<Size>()
-    for input in inputs {
+    for input in inputs_of(at) {
       if seen.add(input) {
         finished.push(input)
         pending.push(input, is_later)

@@ -78,25 +78,6 @@ pub fn WrittenOut.of(self, inner: WrittenOut) -> WrittenOut {
   index
 }
 
-// Returns none if the count is too large for an Int.
-pub fn WrittenOut.count_with(self, amounts: [Int]) -> Int? {
-  proved require every amount in amounts { amount >= 0 }
-  claim (result is none) == (@numerator_with(amounts) >= (1 << 63) * @denominator.value())
-  claim if result is some(count) { @evaluates_with(amounts, count) }
-
-  // Nobody waits for a count when the symmetries are too few to bring it within an Int.
-  claim if @unmoved_with(amounts) >= (1 << 63) * @denominator.value() {
-    WrittenOut.big_count_with never called
-  }
-
-  if @plainly_overflows_with(amounts) { return none }
-  count = @big_count_with(amounts)
-
-  // Without this step, the proof takes a long search.
-  proof scaling_keeps_order(count.value(), 1 << 63, @denominator.value())
-  count.to_integer().to_int()
-}
-
 pub fn WrittenOut.big_count_with(self, amounts: [Int]) -> Nat {
   proved require every amount in amounts { amount >= 0 }
   claim @evaluates_with(amounts, result.value())
@@ -127,7 +108,7 @@ pub proof fn divisions_add_up(
 
 // Spots a count that's too large from the term for the symmetry that moves nothing. That one term
 // is quick to work out, where all of them may take minutes.
-fn WrittenOut.plainly_overflows_with(self, amounts: [Int]) -> Bool {
+pub fn WrittenOut.plainly_overflows_with(self, amounts: [Int]) -> Bool {
   proved require every amount in amounts { amount >= 0 }
   claim result == (@unmoved_with(amounts) >= (1 << 63) * @denominator.value())
   claim @numerator_with(amounts) >= @unmoved_with(amounts)

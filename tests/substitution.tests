@@ -30,11 +30,20 @@ pub fn random_description(edit rng: Rng, size: Size, largest: Size) -> Descripti
 
   part = rng.below(size + 1)
   match rng.below(5) {
-    0 => :plus(random_description(edit rng, part, largest), random_description(edit rng, size, largest))
-    1 => :beside(random_description(edit rng, part, largest), random_description(edit rng, size - part, largest))
+    0 => :plus(
+      random_description(edit rng, part, largest),
+      random_description(edit rng, size, largest),
+    )
+    1 => :beside(
+      random_description(edit rng, part, largest),
+      random_description(edit rng, size - part, largest),
+    )
     else => {
       copies = 2 + rng.below(largest - 1)
-      :of(random_description(edit rng, min(copies, size), largest), random_description(edit rng, size / copies, largest))
+      :of(
+        random_description(edit rng, min(copies, size), largest),
+        random_description(edit rng, size / copies, largest),
+      )
     }
   }
 }
@@ -70,8 +79,10 @@ type Table = Map<[Int; 3], Int>
 fn Description.substitute(self, position: Table, amounts: [Int; 3]) -> Table {
   match self {
     :shape(index) => substitute_in_terms(index, position, amounts)
-    :plus(left, right) => sum(left.substitute(position, amounts), right.substitute(position, amounts))
-    :beside(left, right) => product(left.substitute(position, amounts), right.substitute(position, amounts), 1, amounts)
+    :plus(left, right) =>
+      sum(left.substitute(position, amounts), right.substitute(position, amounts))
+    :beside(left, right) =>
+      product(left.substitute(position, amounts), right.substitute(position, amounts), 1, amounts)
     :of(outer, inner) => outer.substitute(inner.substitute(position, amounts), amounts)
   }
 }
@@ -82,7 +93,9 @@ fn substitute_in_terms(index: CycleIndex, position: Table, amounts: [Int; 3]) ->
   for term in index.terms() {
     var unchanged = Map.of_pairs([([0, 0, 0], remainder(term.weight) * share % prime)])
     for cycles in term.cycles {
-      for _ in 0..cycles.count { unchanged = product(unchanged, position, cycles.length, amounts) }
+      for _ in 0..cycles.count {
+        unchanged = product(unchanged, position, cycles.length, amounts)
+      }
     }
 
     total = sum(total, unchanged)

@@ -1,0 +1,64 @@
+// Counts a structure's arrangements for up to three amounts, part by part.
+//
+// It's the same as counting in colors, but with a series in place of each number. A position is
+// x + y + z, and the inner structure's series is what each position of an outer one holds.
+
+import big { Nat }
+import ./cells { Bounds, Cell, cell }
+import ./copies
+import ./cycle_type { Cycles }
+import ./numbers { nat }
+import ./polynomial { Terms, evaluate }
+import ./series { Series }
+import ./structure { Structure }
+
+// The amounts have to be sorted, and can't add up to more than the part's positions.
+pub fn count(structure: Structure, root: Size, amounts: Cell) -> Nat {
+  bounds = Bounds { amounts, slack: structure.part(root).most - amounts.size() }
+  substitute(structure, root, Series.position(), bounds).at(amounts)
+}
+
+// Returns the series for a part, each of whose positions holds an arrangement from `held`.
+fn substitute(structure: Structure, root: Size, held: Series, bounds: Bounds) -> Series {
+  var found = Map<Size, Series>()
+  for visit in structure.visits(root) {
+    part = structure.part(visit.at)
+    found[visit.at] = match part.step {
+      :listed(terms) => average(terms, part.most, held, bounds)
+      :unordered => copies.in_a_group(held, part.most, bounds)
+      :sum(left, right) => found[left].plus(found[right], bounds)
+      :product(left, right) => found[left].times(found[right], bounds)
+      :nest(outer, inner) => substitute(structure, outer, found[inner], bounds)
+    }
+
+    for at in visit.finished { found.swap_remove(at) }
+  }
+
+  found.swap_remove(root) else panic("the root is the last part to be visited")
+}
+
+// The arrangements that a symmetry leaves unchanged, averaged over the symmetries.
+fn average(terms: Terms, size: Size, held: Series, bounds: Bounds) -> Series {
+  var total = Series.zero(size * held.most)
+  for term in terms {
+    var unchanged = Series.constant(term.value)
+
+    // Short cycles have the most cells, and the last product has the fewest to work out.
+    for cycles in reverse term.key {
+      unchanged = unchanged.times(unchanged_by(cycles, held, bounds), bounds)
+    }
+
+    total = total.plus(unchanged, bounds)
+  }
+
+  total.divided_by(evaluate(terms, nat(1)))
+}
+
+// The positions in each cycle all have to hold the same arrangement.
+fn unchanged_by(cycles: Cycles, held: Series, bounds: Bounds) -> Series {
+  amounts = bounds.amounts
+  share =
+    cell(amounts.red / cycles.length, amounts.green / cycles.length, amounts.blue / cycles.length)
+  copies.in_a_row(held, cycles.count, Bounds { ..bounds, amounts: share })
+    .stretched(cycles.length, bounds)
+}
