@@ -1,4 +1,5 @@
 import random
+import ./src/budget { Budget }
 import ./src/by_parts
 import ./src/cells { cell }
 import ./tests/substitution { random_description }
@@ -178,12 +179,17 @@ test "counting part by part gives what the written-out polynomial does" (seed: u
   var rng = random.new(seed)
   index = random_description(edit rng, rng.below(25), 6).built()
   written = index.written_out()
+  var budget = Budget.unlimited()
   for _ in 0..10 {
     total = index.positions - rng.below(2) * rng.below(index.positions + 1)
     red = rng.below(total + 1)
     green = rng.below(total - red + 1)
     blue = total - red - green
-    expect by_parts.count(index.structure, index.structure.root, cell(red, green, blue).sorted())
-      == written.big_count_with([red, green, blue])
+    expect by_parts.count(
+      index.structure,
+      index.structure.root,
+      cell(red, green, blue).sorted(),
+      edit budget,
+    ) == written.big_count_with([red, green, blue])
   }
 }

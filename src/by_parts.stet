@@ -4,6 +4,7 @@
 // x + y + z, and the inner structure's series is what each position of an outer one holds.
 
 import big { Nat }
+import ./budget { Budget }
 import ./cells { Bounds, Cell, cell }
 import ./copies
 import ./cycle_type { Cycles }
@@ -13,22 +14,28 @@ import ./series { Series }
 import ./structure { Structure }
 
 // The amounts have to be sorted, and can't add up to more than the part's positions.
-pub fn count(structure: Structure, root: Size, amounts: Cell) -> Nat {
+pub fn count(structure: Structure, root: Size, amounts: Cell, edit budget: Budget) -> Nat {
   bounds = Bounds { amounts, slack: structure.part(root).most - amounts.size() }
-  substitute(structure, root, Series.position(), bounds).at(amounts)
+  substitute(structure, root, Series.position(), bounds, edit budget).at(amounts)
 }
 
 // Returns the series for a part, each of whose positions holds an arrangement from `held`.
-fn substitute(structure: Structure, root: Size, held: Series, bounds: Bounds) -> Series {
+fn substitute(
+  structure: Structure,
+  root: Size,
+  held: Series,
+  bounds: Bounds,
+  edit budget: Budget,
+) -> Series {
   var found = Map<Size, Series>()
   for visit in structure.visits(root) {
     part = structure.part(visit.at)
     found[visit.at] = match part.step {
-      :listed(terms) => average(terms, part.most, held, bounds)
-      :unordered => copies.in_a_group(held, part.most, bounds)
+      :listed(terms) => average(terms, part.most, held, bounds, edit budget)
+      :unordered => copies.in_a_group(held, part.most, bounds, edit budget)
       :sum(left, right) => found[left].plus(found[right], bounds)
-      :product(left, right) => found[left].times(found[right], bounds)
-      :nest(outer, inner) => substitute(structure, outer, found[inner], bounds)
+      :product(left, right) => found[left].times(found[right], bounds, edit budget)
+      :nest(outer, inner) => substitute(structure, outer, found[inner], bounds, edit budget)
     }
 
     for at in visit.finished { found.swap_remove(at) }
@@ -38,14 +45,15 @@ fn substitute(structure: Structure, root: Size, held: Series, bounds: Bounds) ->
 }
 
 // The arrangements that a symmetry leaves unchanged, averaged over the symmetries.
-fn average(terms: Terms, size: Size, held: Series, bounds: Bounds) -> Series {
+fn average(terms: Terms, size: Size, held: Series, bounds: Bounds, edit budget: Budget) -> Series {
   var total = Series.zero(size * held.most)
   for term in terms {
     var unchanged = Series.constant(term.value)
 
     // Short cycles have the most cells, and the last product has the fewest to work out.
     for cycles in reverse term.key {
-      unchanged = unchanged.times(unchanged_by(cycles, held, bounds), bounds)
+      unchanged =
+        unchanged.times(unchanged_by(cycles, held, bounds, edit budget), bounds, edit budget)
     }
 
     total = total.plus(unchanged, bounds)
@@ -55,10 +63,10 @@ fn average(terms: Terms, size: Size, held: Series, bounds: Bounds) -> Series {
 }
 
 // The positions in each cycle all have to hold the same arrangement.
-fn unchanged_by(cycles: Cycles, held: Series, bounds: Bounds) -> Series {
+fn unchanged_by(cycles: Cycles, held: Series, bounds: Bounds, edit budget: Budget) -> Series {
   amounts = bounds.amounts
   share =
     cell(amounts.red / cycles.length, amounts.green / cycles.length, amounts.blue / cycles.length)
-  copies.in_a_row(held, cycles.count, Bounds { ..bounds, amounts: share })
+  copies.in_a_row(held, cycles.count, Bounds { ..bounds, amounts: share }, edit budget)
     .stretched(cycles.length, bounds)
 }

@@ -1,5 +1,7 @@
 // Amounts of three colors, and which of them matter to a question.
 
+import ./budget { Budget }
+
 // An amount for each of three colors, which is the monomial x^red y^green z^blue.
 pub data Cell { red: Size, green: Size, blue: Size }
 
@@ -44,10 +46,16 @@ pub fn Bounds.admit(self, cell: Cell, most: Size) -> Bool {
   cell.is_within(@amounts) and cell.size() >= most - @slack
 }
 
-// Returns the sorted cells of one size that are within `limit`, by rising red and then green.
-pub fn sorted_cells(size: Size, limit: Cell) -> List<Cell> {
+// Returns the sorted cells of one size that are within `limit`, by rising red and then green. It
+// first pays for filling them in, which takes `work` for each, since there may be too many to list.
+pub fn sorted_cells(size: Size, limit: Cell, work: Int, edit budget: Budget) -> List<Cell> {
+  fewest_red = max(size - limit.green - limit.blue, 0)
+  most_red = min(limit.red, size / 3)
+  greens = min(limit.green, size / 2) - max(size - limit.red - limit.blue, 0) + 1
+  budget.spend(F64(max(most_red - fewest_red + 1, 0)) * F64(max(greens, 0)) * F64(work + 10) / 2.0)
+
   var cells = List<Cell>()
-  for red in max(size - limit.green - limit.blue, 0)..min(limit.red, size / 3) + 1 {
+  for red in fewest_red..most_red + 1 {
     for green in max(red, size - red - limit.blue)..min(limit.green, (size - red) / 2) + 1 {
       cells.push(Cell { red, green, blue: size - red - green })
     }

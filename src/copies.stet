@@ -1,25 +1,26 @@
 // The series for many copies of one structure, in a row or in an unordered group.
 
 import big { Nat }
+import ./budget { Budget }
 import ./cells { Bounds, Cell, cell, sorted_cells }
 import ./cycle_type { Positive }
 import ./numbers { divide_exactly, nat }
 import ./series { Factor, Monomial, Series, sum_of_products }
 
 // Raises the series to a power.
-pub fn in_a_row(base: Series, count: Positive, bounds: Bounds) -> Series {
+pub fn in_a_row(base: Series, count: Positive, bounds: Bounds, edit budget: Budget) -> Series {
   // The recurrence takes as long as a few products do, however many copies there are.
-  if count > 3 { return by_recurrence(base, count, bounds) }
+  if count > 3 { return by_recurrence(base, count, bounds, edit budget) }
 
   var product = copy base
-  for _ in 1..count { product = product.times(base, bounds) }
+  for _ in 1..count { product = product.times(base, bounds, edit budget) }
   product
 }
 
 // This is J. C. P. Miller's method. If g is f to the power n, then f g' = n f' g, and that gives
 // each count of g from those of lower rank. It starts where each copy is as small as can be, and
 // all blue.
-fn by_recurrence(base: Series, count: Positive, bounds: Bounds) -> Series {
+fn by_recurrence(base: Series, count: Positive, bounds: Bounds, edit budget: Budget) -> Series {
   var power = Series.zero(base.most * count)
   fewest = base.sizes().keys().min() else return power
   if fewest * count > bounds.amounts.size() { return power }
@@ -31,9 +32,10 @@ fn by_recurrence(base: Series, count: Positive, bounds: Bounds) -> Series {
     ways: monomial.ways.mul(nat(rank(monomial.cell))),
   })
 
+  products = 2 * monomials.size
   for size in fewest * count..min(power.most, bounds.amounts.size()) + 1 {
     // The way from all blue leads through cells that have too much blue.
-    for next in sorted_cells(size, Cell { ..bounds.amounts, blue: size }) {
+    for next in sorted_cells(size, Cell { ..bounds.amounts, blue: size }, products, edit budget) {
       distance = rank(next) - fewest * count
       if distance == 0 {
         power.put(next, leading.pow(count))
@@ -47,6 +49,7 @@ fn by_recurrence(base: Series, count: Positive, bounds: Bounds) -> Series {
       power.add_product_at(whole, derivative, edit ranked)
       share = ranked.mul(nat(count + 1)).checked_sub(plain.mul(nat(rank(whole))))
         else panic("a count is below 0")
+      budget.spend_on_digits(products, share)
       power.put(next, divide_exactly(share, leading.mul(nat(distance))))
     }
   }
@@ -58,11 +61,14 @@ fn by_recurrence(base: Series, count: Positive, bounds: Bounds) -> Series {
 fn rank(cell: Cell) -> Int { cell.size() + cell.red + cell.green }
 
 // The series for copies whose order doesn't matter.
-pub fn in_a_group(base: Series, count: Size, bounds: Bounds) -> Series {
+pub fn in_a_group(base: Series, count: Size, bounds: Bounds, edit budget: Budget) -> Series {
   // Single positions can be given any amounts in just one way.
   if base == Series.position() {
     var group = Series.zero(count)
-    for amounts in sorted_cells(count, bounds.amounts) { group.put(amounts, nat(1)) }
+    for amounts in sorted_cells(count, bounds.amounts, 0, edit budget) {
+      group.put(amounts, nat(1))
+    }
+
     return group
   }
 
@@ -71,7 +77,7 @@ pub fn in_a_group(base: Series, count: Size, bounds: Bounds) -> Series {
   var cycles = List<Factor>(), groups: List<Series> = [Series.constant(nat(1))]
   for size in 1..count + 1 {
     cycles.push(base.stretched(size, bounds).factor())
-    groups.push(sum_of_products(cycles, groups, bounds).divided_by(nat(size)))
+    groups.push(sum_of_products(cycles, groups, bounds, edit budget).divided_by(nat(size)))
   }
 
   groups[count]

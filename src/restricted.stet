@@ -2,11 +2,13 @@
 
 import big { Nat }
 import ./amounts as given_amounts { total_of }
+import ./budget { Budget }
 import ./by_parts
 import ./cells { Cell, cell }
 
+import ./estimates
 import ./structure { Structure }
-import ./writing { write_out }
+import ./writing { write_out, write_out_within }
 
 // If `must_fit` is true, this may return none for a count that's plainly too large for an Int.
 pub fn count(structure: Structure, amounts: [Int], must_fit: Bool) -> Nat? {
@@ -30,14 +32,35 @@ pub fn count(structure: Structure, amounts: [Int], must_fit: Bool) -> Nat? {
   counts[structure.root]
 }
 
+// Either way may be hopeless where the other takes no time: 10 teams of 10 have too many terms, and
+// a ring of a million has too many cells. So they take turns, each with a few times the budget that
+// the other has just been found to need.
 fn count_alternative(structure: Structure, root: Size, amounts: [Int], must_fit: Bool) -> Nat? {
-  if structure.part(root).step is not :listed(_) and as_cell(amounts) is some(three) {
-    return by_parts.count(structure, root, three)
+  three = as_cell(amounts) else {
+    written = write_out(structure, root)
+    if must_fit and written.plainly_overflows_with(amounts) { return none }
+    return written.big_count_with(amounts)
   }
 
-  written = write_out(structure, root)
-  if must_fit and written.plainly_overflows_with(amounts) { return none }
-  written.big_count_with(amounts)
+  var limit = 100_000.0
+  loop {
+    {
+      var budget = Budget(limit)
+      written = write_out_within(structure, root, edit budget)
+      if must_fit and written.plainly_overflows_with(amounts) { return none }
+      budget.spend(estimates.to_count(written.numerator, three))
+      return written.big_count_with(amounts)
+    } catch over {
+      limit = 3.0 * over.needed
+    }
+
+    {
+      var budget = Budget(limit)
+      return by_parts.count(structure, root, three, edit budget)
+    } catch over {
+      limit = 3.0 * over.needed
+    }
+  }
 }
 
 // Returns none if more than three colors are used.

@@ -4,6 +4,7 @@
 // cells that its bounds admit, and says nothing of the others.
 
 import big { Nat }
+import ./budget { Budget }
 import ./cells { Bounds, Cell, cell, sorted_cells }
 import ./cycle_type { Positive }
 import ./numbers { divide_exactly, nat }
@@ -79,11 +80,11 @@ pub fn Series.stretched(self, copies: Positive, bounds: Bounds) -> Series {
   stretched
 }
 
-pub fn Series.times(self, other: Series, bounds: Bounds) -> Series {
+pub fn Series.times(self, other: Series, bounds: Bounds, edit budget: Budget) -> Series {
   if @ways.size < other.ways.size {
-    sum_of_products([@factor()], [other], bounds)
+    sum_of_products([@factor()], [other], bounds, edit budget)
   } else {
-    sum_of_products([other.factor()], [self], bounds)
+    sum_of_products([other.factor()], [self], bounds, edit budget)
   }
 }
 
@@ -96,7 +97,12 @@ pub fn Series.factor(self) -> Factor {
 
 // Multiplies the first factor by the last series, the second by the one before it, and so on, and
 // adds those up.
-pub fn sum_of_products(factors: [Factor], others: [Series], bounds: Bounds) -> Series {
+pub fn sum_of_products(
+  factors: [Factor],
+  others: [Series],
+  bounds: Bounds,
+  edit budget: Budget,
+) -> Series {
   require factors.size == others.size
 
   var most: Size = 0, sizes = Set<Int>()
@@ -109,14 +115,16 @@ pub fn sum_of_products(factors: [Factor], others: [Series], bounds: Bounds) -> S
   }
 
   var sum = Series.zero(most)
+  products = factors.sum(factor => factor.monomials.size)
   for size in sizes {
     if size < most - bounds.slack { continue }
-    for cell in sorted_cells(size, bounds.amounts) {
+    for cell in sorted_cells(size, bounds.amounts, products, edit budget) {
       var total = Nat.zero()
       for at, factor in factors {
         others[others.size - 1 - at].add_product_at(cell, factor.monomials, edit total)
       }
 
+      budget.spend_on_digits(products, total)
       sum.put(cell, total)
     }
   }

@@ -117,3 +117,19 @@ test "many copies are nested quickly, whatever holds them" {
   expect nested.big_count(2) == outer.big_count(inner.count(2))
   expect value_written_out(nested, 2) == nested.big_count(2).mul(nested.denominator())
 }
+
+// Each has few terms, and far too many ways to share the colors between its parts.
+test "a long structure with a small polynomial is still counted from that" {
+  n = 20_000
+  (index, same_shape) = each(
+    (symmetry.row(n).beside(symmetry.row(2 * n)), symmetry.row(3 * n)),
+    (symmetry.row(n).of(symmetry.row(3)), symmetry.row(3 * n)),
+    (symmetry.ring(3 * n).of(symmetry.row(1).beside(symmetry.row(0))), symmetry.ring(3 * n)),
+  )
+  expect index.big_count_with([n, n, n]) == same_shape.big_count_with([n, n, n])
+}
+
+test "a count that plainly overflows is refused from the polynomial, if that's quicker" {
+  pairs = symmetry.ring(10_000).of(symmetry.unordered(2))
+  expect pairs.count_with([7000, 7000, 6000]) fails symmetry.CountOverflow {}
+}
