@@ -1,10 +1,10 @@
 // The series for many copies of one structure, in a row or in an unordered group.
 
-import big { Nat }
 import ./budget { Budget }
 import ./cells { Bounds, Cell, cell, sorted_cells }
 import ./cycle_type { Positive }
 import ./numbers { divide_exactly, nat }
+import ./running_total { RunningTotal }
 import ./series { Factor, Monomial, Series, sum_of_products }
 
 // Raises the series to a power.
@@ -44,10 +44,10 @@ fn by_recurrence(base: Series, count: Positive, bounds: Bounds, edit budget: Bud
 
       // These leave out the leading monomial's share, since `next` isn't in the series yet.
       whole = Cell { ..next, blue: next.blue + fewest }
-      var plain = Nat.zero(), ranked = Nat.zero()
+      var plain = RunningTotal(), ranked = RunningTotal()
       power.add_product_at(whole, monomials, edit plain)
       power.add_product_at(whole, derivative, edit ranked)
-      share = ranked.mul(nat(count + 1)).checked_sub(plain.mul(nat(rank(whole))))
+      share = ranked.total().mul(nat(count + 1)).checked_sub(plain.total().mul(nat(rank(whole))))
         else panic("a count is below 0")
       budget.spend_on_digits(products, share)
       power.put(next, divide_exactly(share, leading.mul(nat(distance))))

@@ -8,6 +8,7 @@ import ./budget { Budget }
 import ./cells { Bounds, Cell, cell, sorted_cells }
 import ./cycle_type { Positive }
 import ./numbers { divide_exactly, nat }
+import ./running_total { RunningTotal }
 
 // `most` is the number of positions in the largest arrangement, even if that one isn't kept.
 pub type Series { pub readonly ways: Map<Cell, Nat>, pub readonly most: Size }
@@ -119,11 +120,12 @@ pub fn sum_of_products(
   for size in sizes {
     if size < most - bounds.slack { continue }
     for cell in sorted_cells(size, bounds.amounts, products, edit budget) {
-      var total = Nat.zero()
+      var running = RunningTotal()
       for at, factor in factors {
-        others[others.size - 1 - at].add_product_at(cell, factor.monomials, edit total)
+        others[others.size - 1 - at].add_product_at(cell, factor.monomials, edit running)
       }
 
+      total = running.total()
       budget.spend_on_digits(products, total)
       sum.put(cell, total)
     }
@@ -133,11 +135,11 @@ pub fn sum_of_products(
 }
 
 // Adds the count that this series times the monomials has for one cell.
-pub fn Series.add_product_at(self, cell: Cell, monomials: [Monomial], edit total: Nat) {
+pub fn Series.add_product_at(self, cell: Cell, monomials: [Monomial], edit running: RunningTotal) {
   for monomial in monomials {
     if monomial.cell.is_within(cell)
         and @ways.get(cell.minus(monomial.cell).sorted()) is some(ways) {
-      total = total.add(monomial.ways.mul(ways))
+      running.add_product(monomial.ways, ways)
     }
   }
 }
