@@ -21,5 +21,6 @@ pub fn Budget.spend(edit self, work: F64) fails OverBudget {
 
 // Pays the extra that some products took for having as many digits as their `total`.
 pub fn Budget.spend_on_digits(edit self, products: Int, total: Nat) fails OverBudget {
-  @spend(F64(products) * F64(total.limbs.size) / 4.0)
+  limbs = F64(total.limbs.size)
+  @spend(F64(products) * limbs * (limbs + 16.0) / 64.0)
 }

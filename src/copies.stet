@@ -22,7 +22,7 @@ pub fn in_a_row(base: Series, count: Positive, bounds: Bounds, edit budget: Budg
 // all blue.
 fn by_recurrence(base: Series, count: Positive, bounds: Bounds, edit budget: Budget) -> Series {
   var power = Series.zero(base.most * count)
-  fewest = base.sizes().keys().min() else return power
+  fewest = base.sizes.keys().min() else return power
   if fewest * count > bounds.amounts.size() { return power }
 
   leading = base.at(cell(0, 0, fewest))

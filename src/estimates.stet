@@ -7,7 +7,7 @@ import ./polynomial { Polynomial }
 // A term takes far less time to make than this, but it also takes memory, and has to be counted.
 const making_a_term = 200.0
 
-const choosing_some_cycles = 4.0
+const choosing_some_cycles = 8.0
 
 pub fn to_add(left: Polynomial, right: Polynomial) -> F64 {
   making_a_term * F64(left.terms.size + right.terms.size)
@@ -40,14 +40,18 @@ pub fn to_list_reorderings(size: Size) -> F64 {
   making_a_term * (2.565 * F64(size).sqrt()).exp() / F64(7 * size + 1)
 }
 
-// Red chooses its cycles, and then what it leaves is split between green and blue.
+// Red chooses its cycles, and then what it leaves is split between green and blue. Green has few
+// choices, or else a tally of its amounts is cheaper, and is shared between what red left.
 pub fn to_count(polynomial: Polynomial, amounts: Cell) -> F64 {
   var total = 0.0
   for cycle_type, _ in polynomial.terms {
     if position_count(cycle_type) != amounts.size() { continue }
-    by_amount =
-      F64(amounts.green + 1) * F64(cycle_type.sum(cycles => choices_among(cycles, amounts.green)))
-    total += choices(cycle_type, amounts.red) * min(choices(cycle_type, amounts.green), by_amount)
+    left_by_red = choices(cycle_type, amounts.red)
+    steps = F64(cycle_type.sum(cycles => choices_among(cycles, amounts.green)))
+    total += min(
+      left_by_red * choices(cycle_type, amounts.green),
+      (left_by_red + steps) * F64(amounts.green + 1),
+    )
   }
 
   choosing_some_cycles * total

@@ -11,11 +11,15 @@ import ./numbers { divide_exactly, nat }
 import ./running_total { RunningTotal }
 
 // `most` is the number of positions in the largest arrangement, even if that one isn't kept.
-pub type Series { pub readonly ways: Map<Cell, Nat>, pub readonly most: Size }
+pub type Series {
+  pub readonly ways: Map<Cell, Nat>,
+  pub readonly sizes: Set<Int>,  // The numbers of positions that the cells have
+  pub readonly most: Size,
+}
 
 pub data Monomial { cell: Cell, ways: Nat }
 
-pub fn Series.zero(most: Size) -> Series { Series { ways: Map(), most } }
+pub fn Series.zero(most: Size) -> Series { Series { ways: Map(), sizes: Set(), most } }
 
 pub fn Series.constant(ways: Nat) -> Series {
   var constant = Series.zero(0)
@@ -34,7 +38,9 @@ pub fn Series.at(self, cell: Cell) -> Nat { @ways.get(cell.sorted()) else Nat.ze
 
 // The cell has to be sorted, and new.
 pub fn Series.put(edit self, cell: Cell, take ways: Nat) {
-  if not ways.is_zero() { @ways[cell] = ways }
+  if ways.is_zero() { return }
+  @ways[cell] = ways
+  @sizes.add(cell.size())
 }
 
 // Returns a monomial for each order of each cell.
@@ -45,13 +51,6 @@ pub fn Series.monomials(self) -> List<Monomial> {
   }
 
   monomials
-}
-
-// Returns the numbers of positions that the cells have.
-pub fn Series.sizes(self) -> Set<Int> {
-  var sizes = Set<Int>()
-  for cell, _ in @ways { sizes.add(cell.size()) }
-  sizes
 }
 
 pub fn Series.plus(self, other: Series, bounds: Bounds) -> Series {
@@ -93,7 +92,7 @@ pub fn Series.times(self, other: Series, bounds: Bounds, edit budget: Budget) ->
 pub data Factor { monomials: List<Monomial>, sizes: Set<Int>, most: Size }
 
 pub fn Series.factor(self) -> Factor {
-  Factor { monomials: @monomials(), sizes: @sizes(), most: @most }
+  Factor { monomials: @monomials(), sizes: @sizes, most: @most }
 }
 
 // Multiplies the first factor by the last series, the second by the one before it, and so on, and
@@ -110,7 +109,7 @@ pub fn sum_of_products(
   for at, factor in factors {
     other = others[others.size - 1 - at]
     most = max(most, factor.most + other.most)
-    for theirs in other.sizes() {
+    for theirs in other.sizes {
       for ours in factor.sizes { sizes.add(ours + theirs) }
     }
   }
@@ -119,13 +118,17 @@ pub fn sum_of_products(
   products = factors.sum(factor => factor.monomials.size)
   for size in sizes {
     if size < most - bounds.slack { continue }
-    for cell in sorted_cells(size, bounds.amounts, products, edit budget) {
-      var running = RunningTotal()
-      for at, factor in factors {
-        others[others.size - 1 - at].add_product_at(cell, factor.monomials, edit running)
-      }
+    cells = sorted_cells(size, bounds.amounts, products, edit budget)
+    var totals = List.filled(cells.size, RunningTotal())
 
-      total = running.total()
+    // Going through one series at a time keeps it in the processor's cache.
+    for at, factor in factors {
+      other = others[others.size - 1 - at]
+      for i, cell in cells { other.add_product_at(cell, factor.monomials, edit totals[i]) }
+    }
+
+    for i, cell in cells {
+      total = totals[i].total()
       budget.spend_on_digits(products, total)
       sum.put(cell, total)
     }

@@ -107,11 +107,11 @@ test "three amounts are counted, or refused, on a large nested structure" {
   expect outline(necklace.big_count_with([120, 120, 120])) == "114 196932072916 724316180"
 }
 
-test "any mix of up to 100 positions is counted for two or three amounts, as the model counts it" (
+test "any mix of up to 160 positions is counted for two or three amounts, as the model counts it" (
   seed: u64,
 ) {
   var rng = random.new(seed)
-  description = random_description(edit rng, 100 - rng.below(40), 8)
+  description = random_description(edit rng, 160 - rng.below(100), 8)
   index = description.built()
 
   // The model is too slow for three amounts that are all large.
