@@ -7,6 +7,8 @@ pub module
 
 import big { Nat }
 import ./src/cycle_type as cycle_types
+import ./src/divisions { lists_each_division }
+import ./src/listing { Listing }
 import ./src/numbers { nat }
 import ./src/permutations
 import ./src/polynomial { Polynomial, exactly }
@@ -28,6 +30,7 @@ pub type CycleIndex {
   // How many positions the structure has. For a sum, it's the number in the largest alternative.
   pub readonly positions: Size,
 }
+  claim @positions == @structure.tree().positions()
 
 // Two are `==` exactly when they're the same polynomial, so this writes both out.
 pub CycleIndex is Equal {
@@ -213,7 +216,9 @@ pub fn CycleIndex.of(take self, take inner: CycleIndex) -> CycleIndex fails TooM
 pub fn CycleIndex.count(self, colors: Colors) -> Int fails CountOverflow {
   claim Polynomial.add_term never called
   claim fails == (@count_in(colors) >= 1 << 63)
-  claim if succeeds { result == @count_in(colors) and @is_whole_in(colors) }
+  claim if succeeds {
+    result == @count_in(colors) and @evaluates_to(colors, result)
+  }
 
   if unrestricted.overflows(@structure, nat(colors)) { fail CountOverflow {} }
   to_int(@big_count(colors))
@@ -223,7 +228,11 @@ pub fn CycleIndex.count(self, colors: Colors) -> Int fails CountOverflow {
 // digits.
 pub fn CycleIndex.big_count(self, colors: Colors) -> Nat {
   claim Polynomial.add_term never called
-  claim result.value() == @count_in(colors) and @is_whole_in(colors)
+  claim result.value() == @count_in(colors) and @evaluates_to(colors, result.value())
+
+  proof if @polynomial() is some(whole) and @structure.tree().is_whole_in(colors) {
+    writing.written_has_its_count(@structure.tree(), whole, colors)
+  }
 
   unrestricted.count(@structure, @structure.root, nat(colors))
 }
@@ -233,9 +242,8 @@ pub fn CycleIndex.big_count(self, colors: Colors) -> Nat {
 // alternatives of the size that they add up to. It fails only if the answer itself is too large.
 pub fn CycleIndex.count_with(self, amounts: [Int]) -> Int fails CountOverflow {
   require amounts.all(amount => amount >= 0)
-  claim fails
-    == (@written_out().numerator_with(amounts) >= (1 << 63) * @written_out().denominator.value())
-  claim if succeeds { @written_out().evaluates_with(amounts, result) }
+  claim @is_rightly_refused(amounts, fails)
+  claim if succeeds { @evaluates_with(amounts, result) }
 
   to_int(restricted.count(@structure, amounts, must_fit: true) else fail CountOverflow {})
 }
@@ -243,12 +251,27 @@ pub fn CycleIndex.count_with(self, amounts: [Int]) -> Int fails CountOverflow {
 // The same as `count_with`, for an answer of any size.
 pub fn CycleIndex.big_count_with(self, amounts: [Int]) -> Nat {
   require amounts.all(amount => amount >= 0)
-  claim @written_out().evaluates_with(amounts, result.value())
-  claim if not @written_out().fewest_positions() <= amounts.sum() <= @positions {
-    result.value() == 0
-  }
+  claim @evaluates_with(amounts, result.value())
+  claim if not @fewest_positions() <= amounts.sum() <= @positions { result.value() == 0 }
 
   restricted.count(@structure, amounts, must_fit: false) else panic("a big count has no limit")
+}
+
+// The counts for all the ways of dividing the positions among the colors add up to the unrestricted
+// count.
+pub proof fn divisions_add_up(
+  index: CycleIndex,
+  colors: Colors,
+  divisions: [List<Int>],
+  counts: [Int],
+) {
+  require index.is_divided_by(divisions, colors), counts.size == divisions.size
+  require every at, amounts in divisions { index.evaluates_with(amounts, counts[at]) }
+  claim index.evaluates_to(colors, counts.sum())
+
+  whole = index.polynomial() else return
+  writing.written_has_its_sizes(index.structure.tree(), whole)
+  written_out.divisions_add_up(whole, colors, divisions, counts, index.structure.tree().span())
 }
 
 // Returns the number that each term's weight is divided by.
@@ -257,7 +280,11 @@ pub fn CycleIndex.denominator(self) -> Nat { @written_out().denominator }
 // Returns the polynomial's terms, starting with those that have the most short cycles.
 pub fn CycleIndex.terms(self) -> List<Term> { terms_of(@written_out()) }
 
-fn CycleIndex.written_out(self) -> WrittenOut { writing.write_out(@structure, @structure.root) }
+fn CycleIndex.written_out(self) -> WrittenOut {
+  claim identical(@polynomial(), some(result))
+
+  writing.write_out(@structure, @structure.root)
+}
 
 fn terms_of(written: WrittenOut) -> List<Term> {
   var terms = written.numerator.terms.map((cycles, weight) => Term { cycles, weight })
@@ -289,18 +316,40 @@ fn listed(tally: Polynomial, positions: Size) -> CycleIndex {
   proved require tally.spans(exactly(positions))
   claim result.positions == positions and result.is_one_size()
 
-  index_of(structures.listed(tally.terms.entry_list(), positions))
+  index_of(structures.listed(Listing(tally, positions)))
 }
 
 // The claims are written in terms of these definitions, which are never compiled.
 
 // Every alternative has all of the positions. Only a sum of different sizes has some with fewer.
-pub spec fn CycleIndex.is_one_size(self) -> Bool { @structure.tree().is_one_size() }
+pub spec fn CycleIndex.is_one_size(self) -> Bool { @fewest_positions() == @positions }
 
 // The arrangements in this many colors, worked out part by part.
 pub spec fn CycleIndex.count_in(self, colors: Int) -> Int { @structure.tree().count_in(colors) }
 
-// No division on the way to that count leaves a remainder.
-pub spec fn CycleIndex.is_whole_in(self, colors: Int) -> Bool {
-  @structure.tree().is_whole_in(colors)
+// The positions in the smallest alternative.
+pub spec fn CycleIndex.fewest_positions(self) -> Int { @structure.tree().fewest() }
+
+// The list has each way to divide the positions among the colors, exactly once. For a sum of
+// different sizes, it has the ways to divide each number of positions from the fewest on.
+pub spec fn CycleIndex.is_divided_by(self, divisions: [List<Int>], colors: Int) -> Bool {
+  lists_each_division(divisions, colors, @structure.tree().span())
+}
+
+// The polynomial that printing would show, whether or not anyone waits for it.
+spec fn CycleIndex.polynomial(self) -> WrittenOut? { writing.written(@structure.tree()) }
+
+// Putting the number of colors for each of its variables gives exactly this count.
+pub spec fn CycleIndex.evaluates_to(self, colors: Int, count: Int) -> Bool {
+  if @polynomial() is some(whole) { whole.evaluates_to(colors, count) }
+}
+
+// The colorings with these amounts that its symmetries leave unchanged average exactly this count.
+pub spec fn CycleIndex.evaluates_with(self, amounts: [Int], count: Int) -> Bool {
+  if @polynomial() is some(whole) { whole.evaluates_with(amounts, count) }
+}
+
+// That average is too large for an Int exactly if `is_refused` is true.
+pub spec fn CycleIndex.is_rightly_refused(self, amounts: [Int], is_refused: Bool) -> Bool {
+  if @polynomial() is some(whole) { is_refused == whole.overflows_with(amounts) }
 }

@@ -8,8 +8,7 @@ import ./budget { Budget }
 import ./cells { Bounds, Cell, cell }
 import ./copies
 import ./cycle_type { Cycles }
-import ./numbers { nat }
-import ./polynomial { Terms, evaluate }
+import ./listing { Listing }
 import ./series { Series }
 import ./structure { Structure }
 
@@ -31,10 +30,11 @@ fn substitute(
   for visit in structure.visits(root) {
     part = structure.part(visit.at)
     found[visit.at] = match part.step {
-      :listed(terms) => average(terms, part.most, held, bounds, edit budget)
-      :unordered => copies.in_a_group(held, part.most, bounds, edit budget)
+      :listed(listing) => average(listing, held, bounds, edit budget)
+      :unordered(size) => copies.in_a_group(held, size, bounds, edit budget)
       :sum(left, right) => found[left].plus(found[right], bounds)
       :product(left, right) => found[left].times(found[right], bounds, edit budget)
+      // allow(may-not-terminate): The outer part comes earlier in the list.
       :nest(outer, inner) => substitute(structure, outer, found[inner], bounds, edit budget)
     }
 
@@ -45,9 +45,9 @@ fn substitute(
 }
 
 // The arrangements that a symmetry leaves unchanged, averaged over the symmetries.
-fn average(terms: Terms, size: Size, held: Series, bounds: Bounds, edit budget: Budget) -> Series {
-  var total = Series.zero(size * held.most)
-  for term in terms {
+fn average(listing: Listing, held: Series, bounds: Bounds, edit budget: Budget) -> Series {
+  var total = Series.zero(listing.size * held.most)
+  for term in listing.terms {
     var unchanged = Series.constant(term.value)
 
     // Short cycles have the most cells, and the last product has the fewest to work out.
@@ -59,7 +59,7 @@ fn average(terms: Terms, size: Size, held: Series, bounds: Bounds, edit budget: 
     total = total.plus(unchanged, bounds)
   }
 
-  total.divided_by(evaluate(terms, nat(1)))
+  total.divided_by(listing.symmetry_count())
 }
 
 // The positions in each cycle all have to hold the same arrangement.

@@ -13,7 +13,7 @@ pub fn in_a_row(base: Series, count: Positive, bounds: Bounds, edit budget: Budg
   if count > 3 { return by_recurrence(base, count, bounds, edit budget) }
 
   var product = copy base
-  for _ in 1..count { product = product.times(base, bounds, edit budget) }
+  for _ in 1..count { product = base.times(product, bounds, edit budget) }
   product
 }
 

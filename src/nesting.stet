@@ -8,7 +8,11 @@ part proofs/horner
 
 import big { Nat, power }
 import ./cycle_type { CycleType, Cycles, Positive, cycle_count, cycles_in, positions_in }
-import ./polynomial { Polynomial, Span, exactly, sum_at, term_at }
+import ./points {
+  Point, any_power_clears, cleared_on, first_cycles_factor_out, have_few_cycles, term_on,
+  variable_around,
+}
+import ./polynomial { Polynomial, Span, exactly }
 
 pub data Fraction { numerator: Polynomial, denominator: Nat }
 
@@ -21,10 +25,12 @@ type Rests = Map<Size, List<Term>>
 // Substitutes `inner / inner_denominator` into `outer`.
 pub fn nest(outer: Polynomial, inner: Polynomial, inner_denominator: Nat) -> Fraction {
   claim if inner_denominator.value() > 0 { result.denominator.value() > 0 }
-  claim every x: Int {
-    every y: Nat {
-      if inner.value_at(x) == y.value() * inner_denominator.value() {
-        result.numerator.value_at(x) == outer.value_at(y.value()) * result.denominator.value()
+  claim every x: Point {
+    every most: Size {
+      if have_few_cycles(outer.terms.entry_list(), most) and inner_denominator.value() > 0 {
+        result.numerator.value_on(x) * power(inner_denominator.value(), most)
+          == cleared_on(outer.terms.entry_list(), around(inner, x), inner_denominator.value(), most)
+            * result.denominator.value()
       }
     }
   }
@@ -51,17 +57,23 @@ pub fn nest(outer: Polynomial, inner: Polynomial, inner_denominator: Nat) -> Fra
   }
 
   denominator = inner_denominator.pow(most_cycles)
-  prove every y: Nat {
-    total_at(terms, y.value() * inner_denominator.value())
-      == outer.value_at(y.value()) * denominator.value()
+  prove every y: Point {
+    every most: Size {
+      if have_few_cycles(outer.terms.entry_list(), most) {
+        total_on(terms, y) * power(inner_denominator.value(), most)
+          == cleared_on(outer.terms.entry_list(), y, inner_denominator.value(), most)
+            * denominator.value()
+      }
+    }
   } by {
     scaling_clears_denominator(
       terms,
       outer.terms.entry_list(),
-      y.value(),
+      y,
       inner_denominator.value(),
       most_cycles,
     )
+    any_power_clears(outer.terms.entry_list(), y, inner_denominator.value(), most_cycles, most)
   }
 
   Fraction { numerator: substitute(terms, inner), denominator }
@@ -70,7 +82,7 @@ pub fn nest(outer: Polynomial, inner: Polynomial, inner_denominator: Nat) -> Fra
 // This is Horner's rule in each variable in turn. Like terms merge early, and each multiplication
 // has the small inner polynomial on one side, so it's much faster than expanding each term alone.
 fn substitute(terms: [Term], inner: Polynomial) -> Polynomial {
-  claim every x: Int { result.value_at(x) == total_at(terms, inner.value_at(x)) }
+  claim every x: Point { result.value_on(x) == total_on(terms, around(inner, x)) }
   claim every copies: Span {
     every each_copy: Span {
       if all_span(terms, copies) and is_span_of(inner, each_copy) {
@@ -81,9 +93,9 @@ fn substitute(terms: [Term], inner: Polynomial) -> Polynomial {
 
   var total = Polynomial.zero(), rests = Map<Positive, Rests>()
   for at, term in terms {
-    invariant every x: Int {
-      total.value_at(x) + all_rests_at(rests.entry_list(), inner.value_at(x))
-        == total_at(terms[..at], inner.value_at(x))
+    invariant every x: Point {
+      total.value_on(x) + all_rests_on(rests.entry_list(), around(inner, x))
+        == total_on(terms[..at], around(inner, x))
     }
 
     invariant every copies: Span {
@@ -104,12 +116,12 @@ fn substitute(terms: [Term], inner: Polynomial) -> Polynomial {
       rest = Term { cycles: term.cycles[1..], coefficient: term.coefficient }
       spec before = rests
       rests.get_or_insert(shortest.length, Map()).get_or_insert(shortest.count, []).push(rest)
-      prove every x: Int {
-        all_rests_at(rests.entry_list(), inner.value_at(x))
-          == all_rests_at(before.entry_list(), inner.value_at(x))
-            + term_at(term.cycles, term.coefficient, inner.value_at(x))
+      prove every x: Point {
+        all_rests_on(rests.entry_list(), around(inner, x))
+          == all_rests_on(before.entry_list(), around(inner, x))
+            + term_on(term.cycles, term.coefficient, around(inner, x))
       } by {
-        rest_is_filed(before, rests, term, inner.value_at(x))
+        rest_is_filed(before, rests, term, around(inner, x))
       }
     } else {
       total.add_term([], term.coefficient)
@@ -117,9 +129,9 @@ fn substitute(terms: [Term], inner: Polynomial) -> Polynomial {
   }
 
   for length, rests_by_count in rests {
-    invariant every x: Int {
-      total.value_at(x) + all_rests_at(_rest.entry_list(), inner.value_at(x))
-        == total_at(terms, inner.value_at(x))
+    invariant every x: Point {
+      total.value_on(x) + all_rests_on(_rest.entry_list(), around(inner, x))
+        == total_on(terms, around(inner, x))
     }
 
     invariant every copies: Span {
@@ -140,7 +152,10 @@ fn substitute(terms: [Term], inner: Polynomial) -> Polynomial {
 // Multiplies the rests by the powers of the variable for this length that were factored out of
 // them.
 fn substitute_powers(length: Positive, rests: Rests, inner: Polynomial) -> Polynomial {
-  claim every x: Int { result.value_at(x) == rests_at(rests, inner.value_at(x)) }
+  claim every x: Point {
+    result.value_on(x) == rests_on(length, rests, around(inner, x))
+  }
+
   claim every copies: Span {
     every each_copy: Span {
       if rests_span(length, rests, copies) and is_span_of(inner, each_copy) {
@@ -150,12 +165,17 @@ fn substitute_powers(length: Positive, rests: Rests, inner: Polynomial) -> Polyn
   }
 
   stretched = inner.stretched(length)
+  prove every x: Point { stretched.value_on(x) == around(inner, x).variable(length) } by {
+    variable_around(x, inner.terms.entry_list(), length)
+  }
+
   counts = rests.keys().sorted()
   var sum = Polynomial.zero()
   for at, count in reverse counts {
-    invariant every x: Int {
-      sum.value_at(x) * power(inner.value_at(x), if at == 0 { 0 } else { counts[at - 1] })
-        == some_rests_at(rests, counts[at..], inner.value_at(x))
+    invariant every x: Point {
+      sum.value_on(x)
+          * power(around(inner, x).variable(length), if at == 0 { 0 } else { counts[at - 1] })
+        == some_rests_on(length, rests, counts[at..], around(inner, x))
     }
 
     invariant every copies: Span {
@@ -184,43 +204,51 @@ fn substitute_powers(length: Positive, rests: Rests, inner: Polynomial) -> Polyn
       spans_move_down(copies, each_copy, length, count, lower)
     }
 
-    prove every x: Int {
-      sum.value_at(x) * power(inner.value_at(x), lower)
-        == some_rests_at(rests, counts[at..], inner.value_at(x))
+    prove every x: Point {
+      sum.value_on(x) * power(around(inner, x).variable(length), lower)
+        == some_rests_on(length, rests, counts[at..], around(inner, x))
     } by {
       horner_step(
+        length,
         rests,
         counts[at..],
-        inner.value_at(x),
-        higher.value_at(x),
-        sum.value_at(x),
+        around(inner, x),
+        higher.value_on(x),
+        sum.value_on(x),
         lower,
       )
     }
   }
 
-  prove every x: Int {
-    some_rests_at(rests, counts, inner.value_at(x)) == rests_at(rests, inner.value_at(x))
+  prove every x: Point {
+    some_rests_on(length, rests, counts, around(inner, x))
+      == rests_on(length, rests, around(inner, x))
   } by {
-    every_count_is_visited(rests, counts, inner.value_at(x))
+    every_count_is_visited(length, rests, counts, around(inner, x))
   }
 
   sum
 }
 
 // The claims are written in terms of these definitions, which are never compiled. Each is a value
-// when every outer variable is y.
+// when the outer variables are y's.
 
-spec fn total_at(terms: [Term], y: Int) -> Int {
-  terms.sum(term => term_at(term.cycles, term.coefficient, y))
+pub spec fn around(inner: Polynomial, x: Point) -> Point { x.around(inner.terms.entry_list()) }
+
+spec fn total_on(terms: [Term], y: Point) -> Int {
+  terms.sum(term => term_on(term.cycles, term.coefficient, y))
 }
 
-spec fn rests_at(rests: Rests, y: Int) -> Int {
-  rests.entry_list().sum(entry => power(y, entry.key) * total_at(entry.value, y))
+spec fn filed_on(length: Int, entry: MapEntry<Size, List<Term>>, y: Point) -> Int {
+  power(y.variable(length), entry.key) * total_on(entry.value, y)
 }
 
-spec fn all_rests_at(all: [MapEntry<Positive, Rests>], y: Int) -> Int {
-  all.sum(entry => rests_at(entry.value, y))
+spec fn rests_on(length: Int, rests: Rests, y: Point) -> Int {
+  rests.entry_list().sum(entry => filed_on(length, entry, y))
+}
+
+spec fn all_rests_on(all: [MapEntry<Positive, Rests>], y: Point) -> Int {
+  all.sum(entry => rests_on(entry.key, entry.value, y))
 }
 
 pub spec fn is_span_of(inner: Polynomial, span: Span) -> Bool {

@@ -35,21 +35,28 @@ pub fn falling_factorial(top: Size, count: Size) -> Nat {
 
 // Returns (base + 1) * (base + 2) * ..., with `count` factors, split in halves in the same way.
 fn product_above(base: Nat, count: Size) -> Nat {
+  claim result.value() == falling(base.value() + count, count)
   decreases count
 
   if count == 0 { return nat(1) }
   if count == 1 { return base.add(nat(1)) }
   half = count / 2
+  proof falling_splits(base.value() + count, count - half, count)
   product_above(base, half).mul(product_above(base.add(nat(half)), count - half))
 }
 
 // Returns the number of ways to choose how many of `size` things get each color. That's the ways to
 // put the things in a row with a divider between one color and the next.
 pub fn multisets(size: Size, colors: Nat) -> Nat {
+  claim result.value() == multiset_count(size, colors.value())
+
   dividers = colors.checked_sub(nat(1)) else return nat(Int(size == 0))
+  proof binomial_is_symmetric(size + dividers.value(), size)
   if dividers.to_integer().to_int() is some(few) and few < size {
+    proof binomial_from_factorials(size + few, few)
     divide_exactly(product_above(nat(size), few), falling_factorial(few, few))
   } else {
+    proof binomial_from_factorials(size + dividers.value(), size)
     divide_exactly(product_above(dividers, size), falling_factorial(size, size))
   }
 }
@@ -93,6 +100,7 @@ pub fn Binomials.choose(edit self, total: Size, chosen: Size) -> Nat {
 pub spec fn binomial(total: Int, chosen: Int) -> Int {
   opaque
 
+  claim result >= 0
   claim if not 0 <= chosen <= total { result == 0 }
   decreases total
 
@@ -111,12 +119,20 @@ pub spec fn falling(top: Int, count: Int) -> Int {
   if count <= 0 { 1 } else { top * falling(top - 1, count - 1) }
 }
 
-proof fn falling_splits(top: Int, first: Int, count: Int) {
+pub proof fn falling_splits(top: Int, first: Int, count: Int) {
   require 0 <= first <= count
   claim falling(top, count) == falling(top, first) * falling(top - first, count - first)
   decreases first
 
   if first > 0 { falling_splits(top - 1, first - 1, count - 1) }
+}
+
+pub proof fn falling_runs_out(top: Int, count: Int) {
+  require top >= 0
+  claim if count > top { falling(top, count) == 0 } else { falling(top, count) > 0 }
+  decreases count
+
+  if count > 0 and top > 0 { falling_runs_out(top - 1, count - 1) }
 }
 
 proof fn binomial_is_symmetric(total: Int, chosen: Int) {
@@ -139,7 +155,7 @@ proof fn binomial_step(total: Int, chosen: Int) {
   }
 }
 
-proof fn binomial_from_factorials(total: Int, chosen: Int) {
+pub proof fn binomial_from_factorials(total: Int, chosen: Int) {
   require 0 <= chosen <= total
   claim binomial(total, chosen) * falling(chosen, chosen) == falling(total, chosen)
   decreases chosen
@@ -148,6 +164,33 @@ proof fn binomial_from_factorials(total: Int, chosen: Int) {
     binomial_from_factorials(total, chosen - 1)
     binomial_step(total, chosen)
   }
+}
+
+pub proof fn multisets_from_factorials(size: Int, colors: Int) {
+  require size >= 0, colors >= 0
+  claim falling(size, size) > 0
+  claim multiset_count(size, colors) * falling(size, size) == falling(colors + size - 1, size)
+
+  falling_runs_out(size, size)
+  if size > 0 and colors == 0 { falling_runs_out(size - 1, size) }
+  if colors > 0 { binomial_from_factorials(colors + size - 1, size) }
+}
+
+pub proof fn choosing_one(total: Int) {
+  require total >= 0
+  claim binomial(total, 1) == total
+
+  binomial_step(total, 1)
+}
+
+pub proof fn binomial_is_large(chosen: Int, left: Int, bits: Int) {
+  require 0 <= bits <= chosen, bits <= left
+  claim binomial(chosen + left, chosen) >= power(2, bits)
+  decreases chosen + left
+
+  unfold binomial(chosen + left, chosen)
+  if chosen > 0 { binomial_is_large(chosen - 1, left, max(bits - 1, 0)) }
+  if bits > 0 { binomial_is_large(chosen, left - 1, bits - 1) }
 }
 
 pub proof fn power_is_large(base: Int, exponent: Int, bits: Int) {

@@ -8,19 +8,20 @@ import ./cycle_type {
   CycleType, Cycles, Positive, combine, cycle_count, cycles_in, lengths_in, positions_in, repeat,
   stretch,
 }
-import ./numbers { Binomials, binomial, divide_exactly, nat, power_of_term }
+import ./numbers { Binomials, binomial, divide_exactly, nat }
+import ./points {
+  Point, monomial_on, monomials_multiply, power_of_both, repeating_raises,
+  stretching_moves_the_point, sum_on, term_on, uniform_monomial,
+}
 
 // No coefficient is 0, so equal polynomials have equal maps.
 pub type Polynomial { pub readonly terms: Map<CycleType, Nat> }
   claim every _, coefficient in @terms { coefficient.value() > 0 }
 
-// A polynomial's terms in a list, which unlike a Map can be part of a key.
-pub type Terms = List<MapEntry<CycleType, Nat>>
-
 pub fn Polynomial.zero() -> Polynomial { Polynomial { terms: Map() } }
 
 pub fn Polynomial.single(cycle_type: CycleType, coefficient: Nat) -> Polynomial {
-  claim every x: Int { result.value_at(x) == term_at(cycle_type, coefficient, x) }
+  claim every x: Point { result.value_on(x) == term_on(cycle_type, coefficient, x) }
   claim result.spans(exactly(positions_in(cycle_type)))
 
   var single = Polynomial.zero()
@@ -28,15 +29,9 @@ pub fn Polynomial.single(cycle_type: CycleType, coefficient: Nat) -> Polynomial 
   single
 }
 
-pub fn Polynomial.of(terms: Terms) -> Polynomial {
-  var sum = Polynomial.zero()
-  for term in terms { sum.add_term(term.key, term.value) }
-  sum
-}
-
 pub fn Polynomial.add_term(edit self, cycle_type: CycleType, coefficient: Nat) {
-  claim every x: Int {
-    @value_at(x) == (old self).value_at(x) + term_at(cycle_type, coefficient, x)
+  claim every x: Point {
+    @value_on(x) == (old self).value_on(x) + term_on(cycle_type, coefficient, x)
   }
 
   claim every span: Span {
@@ -55,10 +50,10 @@ pub fn Polynomial.add_term(edit self, cycle_type: CycleType, coefficient: Nat) {
 
   spec after = @terms[cycle_type]
   prove identical(@terms.entry_list(), map_with_entry(before, cycle_type, after))
-  prove every x: Int {
-    @value_at(x) == sum_at(before, x) + term_at(cycle_type, coefficient, x)
+  prove every x: Point {
+    @value_on(x) == sum_on(before, x) + term_on(cycle_type, coefficient, x)
   } by {
-    map_sum_with(before, cycle_type, after, term => term_at(term.key, term.value, x))
+    map_sum_with(before, cycle_type, after, term => term_on(term.key, term.value, x))
   }
 
   prove every amounts: List<Int> {
@@ -70,14 +65,14 @@ pub fn Polynomial.add_term(edit self, cycle_type: CycleType, coefficient: Nat) {
 }
 
 pub fn Polynomial.add(edit self, other: Polynomial) {
-  claim every x: Int { @value_at(x) == (old self).value_at(x) + other.value_at(x) }
+  claim every x: Point { @value_on(x) == (old self).value_on(x) + other.value_on(x) }
   claim every span: Span {
     if (old self).spans(span) and other.spans(span) { @spans(span) }
   }
 
   for cycle_type, coefficient in other.terms {
-    invariant every x: Int {
-      @value_at(x) == (old self).value_at(x) + other.value_at(x) - sum_at(_rest.entry_list(), x)
+    invariant every x: Point {
+      @value_on(x) == (old self).value_on(x) + other.value_on(x) - sum_on(_rest.entry_list(), x)
     }
 
     @add_term(cycle_type, coefficient)
@@ -86,8 +81,13 @@ pub fn Polynomial.add(edit self, other: Polynomial) {
 
 // Adds `other` times `factor`.
 pub fn Polynomial.add_scaled(edit self, other: Polynomial, factor: Nat) {
-  claim every x: Int {
-    @value_at(x) == (old self).value_at(x) + factor.value() * other.value_at(x)
+  claim every x: Point {
+    @value_on(x) == (old self).value_on(x) + factor.value() * other.value_on(x)
+  }
+
+  claim every amounts: List<Int> {
+    @with_amounts(amounts)
+      == (old self).with_amounts(amounts) + factor.value() * other.with_amounts(amounts)
   }
 
   claim every span: Span {
@@ -95,10 +95,17 @@ pub fn Polynomial.add_scaled(edit self, other: Polynomial, factor: Nat) {
   }
 
   for cycle_type, coefficient in other.terms {
-    invariant every x: Int {
-      @value_at(x)
-        == (old self).value_at(x)
-          + factor.value() * (other.value_at(x) - sum_at(_rest.entry_list(), x))
+    invariant every x: Point {
+      @value_on(x)
+        == (old self).value_on(x)
+          + factor.value() * (other.value_on(x) - sum_on(_rest.entry_list(), x))
+    }
+
+    invariant every amounts: List<Int> {
+      @with_amounts(amounts)
+        == (old self).with_amounts(amounts) + factor.value() * (
+          other.with_amounts(amounts) - sum_with_amounts(_rest.entry_list(), amounts)
+        )
     }
 
     @add_term(cycle_type, coefficient.mul(factor))
@@ -106,7 +113,7 @@ pub fn Polynomial.add_scaled(edit self, other: Polynomial, factor: Nat) {
 }
 
 pub fn Polynomial.times(self, other: Polynomial) -> Polynomial {
-  claim every x: Int { result.value_at(x) == @value_at(x) * other.value_at(x) }
+  claim every x: Point { result.value_on(x) == @value_on(x) * other.value_on(x) }
   claim every ours: Span {
     every theirs: Span {
       if @spans(ours) and other.spans(theirs) { result.spans(ours.plus(theirs)) }
@@ -115,8 +122,8 @@ pub fn Polynomial.times(self, other: Polynomial) -> Polynomial {
 
   var product = Polynomial.zero()
   for cycle_type, coefficient in @terms {
-    invariant every x: Int {
-      product.value_at(x) == (@value_at(x) - sum_at(_rest.entry_list(), x)) * other.value_at(x)
+    invariant every x: Point {
+      product.value_on(x) == (@value_on(x) - sum_on(_rest.entry_list(), x)) * other.value_on(x)
     }
 
     product.add_times_term(other, cycle_type, coefficient)
@@ -127,8 +134,8 @@ pub fn Polynomial.times(self, other: Polynomial) -> Polynomial {
 
 // Adds `other` times one term.
 fn Polynomial.add_times_term(edit self, other: Polynomial, monomial: CycleType, factor: Nat) {
-  claim every x: Int {
-    @value_at(x) == (old self).value_at(x) + term_at(monomial, factor, x) * other.value_at(x)
+  claim every x: Point {
+    @value_on(x) == (old self).value_on(x) + term_on(monomial, factor, x) * other.value_on(x)
   }
 
   claim every ours: Span {
@@ -142,19 +149,19 @@ fn Polynomial.add_times_term(edit self, other: Polynomial, monomial: CycleType, 
   }
 
   for cycle_type, coefficient in other.terms {
-    invariant every x: Int {
-      @value_at(x)
-        == (old self).value_at(x)
-          + term_at(monomial, factor, x) * (other.value_at(x) - sum_at(_rest.entry_list(), x))
+    invariant every x: Point {
+      @value_on(x)
+        == (old self).value_on(x)
+          + term_on(monomial, factor, x) * (other.value_on(x) - sum_on(_rest.entry_list(), x))
     }
 
     combined = combine(cycle_type, monomial)
     product = coefficient.mul(factor)
-    prove every x: Int {
-      term_at(combined, product, x)
-        == term_at(monomial, factor, x) * term_at(cycle_type, coefficient, x)
+    prove every x: Point {
+      term_on(combined, product, x)
+        == term_on(monomial, factor, x) * term_on(cycle_type, coefficient, x)
     } by {
-      big.exponents_add(x, cycles_in(cycle_type), cycles_in(monomial))
+      monomials_multiply(combined, cycle_type, monomial, x)
     }
 
     @add_term(combined, product)
@@ -162,8 +169,8 @@ fn Polynomial.add_times_term(edit self, other: Polynomial, monomial: CycleType, 
 }
 
 pub fn Polynomial.times_power(take self, base: Polynomial, exponent: Positive) -> Polynomial {
-  claim every x: Int {
-    result.value_at(x) == (old self).value_at(x) * power(base.value_at(x), exponent)
+  claim every x: Point {
+    result.value_on(x) == (old self).value_on(x) * power(base.value_on(x), exponent)
   }
 
   claim every ours: Span {
@@ -185,8 +192,8 @@ pub fn Polynomial.times_power(take self, base: Polynomial, exponent: Positive) -
   // does.
   var product = self
   for done in 0..exponent {
-    invariant every x: Int {
-      product.value_at(x) == (old self).value_at(x) * power(base.value_at(x), done)
+    invariant every x: Point {
+      product.value_on(x) == (old self).value_on(x) * power(base.value_on(x), done)
     }
 
     product = product.times(base)
@@ -199,7 +206,7 @@ pub fn Polynomial.times_power(take self, base: Polynomial, exponent: Positive) -
 // apart has the longest cycle. Usually no other has one as long, so each product is a new term of
 // the result, and the work is in proportion to the result's size.
 fn Polynomial.raised(self, exponent: Positive) -> Polynomial {
-  claim every x: Int { result.value_at(x) == power(@value_at(x), exponent) }
+  claim every x: Point { result.value_on(x) == power(@value_on(x), exponent) }
   claim every span: Span {
     if @spans(span) { result.spans(span.times(exactly(exponent))) }
   }
@@ -210,10 +217,10 @@ fn Polynomial.raised(self, exponent: Positive) -> Polynomial {
 
   var sum = Polynomial.zero(), others_power = Polynomial.single([], nat(1)), binomials = Binomials()
   for taken in 0..exponent {
-    invariant every x: Int {
-      others_power.value_at(x) == power(others.value_at(x), taken)
-        and sum.value_at(x)
-          == expansion(taken, exponent, term_at(apart, coefficient, x), others.value_at(x))
+    invariant every x: Point {
+      others_power.value_on(x) == power(others.value_on(x), taken)
+        and sum.value_on(x)
+          == expansion(taken, exponent, term_on(apart, coefficient, x), others.value_on(x))
     }
 
     invariant every span: Span {
@@ -225,11 +232,12 @@ fn Polynomial.raised(self, exponent: Positive) -> Polynomial {
     left = exponent - taken
     monomial = repeat(apart, left)
     factor = coefficient.pow(left).mul(binomials.choose(exponent, taken))
-    prove every x: Int {
-      term_at(monomial, factor, x)
-        == binomial(exponent, taken) * power(term_at(apart, coefficient, x), left)
+    prove every x: Point {
+      term_on(monomial, factor, x)
+        == binomial(exponent, taken) * power(term_on(apart, coefficient, x), left)
     } by {
-      power_of_term(coefficient.value(), x, cycles_in(apart), left)
+      repeating_raises(monomial, apart, left, x)
+      power_of_both(coefficient.value(), monomial_on(apart, x), left)
     }
 
     prove every span: Span {
@@ -242,8 +250,8 @@ fn Polynomial.raised(self, exponent: Positive) -> Polynomial {
   }
 
   sum.add(others_power)
-  prove every x: Int { sum.value_at(x) == power(@value_at(x), exponent) } by {
-    binomial_theorem(exponent, term_at(apart, coefficient, x), others.value_at(x))
+  prove every x: Point { sum.value_on(x) == power(@value_on(x), exponent) } by {
+    binomial_theorem(exponent, term_on(apart, coefficient, x), others.value_on(x))
   }
 
   sum
@@ -251,8 +259,8 @@ fn Polynomial.raised(self, exponent: Positive) -> Polynomial {
 
 fn Polynomial.without(self, cycle_type: CycleType) -> Polynomial {
   proved require @terms.has(cycle_type)
-  claim every x: Int {
-    result.value_at(x) == @value_at(x) - term_at(cycle_type, @terms[cycle_type], x)
+  claim every x: Point {
+    result.value_on(x) == @value_on(x) - term_on(cycle_type, @terms[cycle_type], x)
   }
 
   claim every span: Span {
@@ -265,8 +273,8 @@ fn Polynomial.without(self, cycle_type: CycleType) -> Polynomial {
 }
 
 fn term_power(cycle_type: CycleType, coefficient: Nat, exponent: Positive) -> Polynomial {
-  claim every x: Int {
-    result.value_at(x) == power(term_at(cycle_type, coefficient, x), exponent)
+  claim every x: Point {
+    result.value_on(x) == power(term_on(cycle_type, coefficient, x), exponent)
   }
 
   claim every span: Span {
@@ -274,11 +282,12 @@ fn term_power(cycle_type: CycleType, coefficient: Nat, exponent: Positive) -> Po
   }
 
   raised = repeat(cycle_type, exponent)
-  prove every x: Int {
-    power(term_at(cycle_type, coefficient, x), exponent)
-      == power(coefficient.value(), exponent) * power(x, cycles_in(raised))
+  prove every x: Point {
+    power(term_on(cycle_type, coefficient, x), exponent)
+      == power(coefficient.value(), exponent) * monomial_on(raised, x)
   } by {
-    power_of_term(coefficient.value(), x, cycles_in(cycle_type), exponent)
+    repeating_raises(raised, cycle_type, exponent, x)
+    power_of_both(coefficient.value(), monomial_on(cycle_type, x), exponent)
   }
 
   Polynomial.single(raised, coefficient.pow(exponent))
@@ -286,18 +295,26 @@ fn term_power(cycle_type: CycleType, coefficient: Nat, exponent: Positive) -> Po
 
 // Returns this polynomial with every cycle `factor` times as long.
 pub fn Polynomial.stretched(self, factor: Positive) -> Polynomial {
-  claim every x: Int { result.value_at(x) == @value_at(x) }
+  claim every x: Point { result.value_on(x) == @value_on(x.stretched(factor)) }
   claim every span: Span {
     if @spans(span) { result.spans(span.times(exactly(factor))) }
   }
 
   var stretched = Polynomial.zero()
   for cycle_type, coefficient in @terms {
-    invariant every x: Int {
-      stretched.value_at(x) == @value_at(x) - sum_at(_rest.entry_list(), x)
+    invariant every x: Point {
+      stretched.value_on(x)
+        == @value_on(x.stretched(factor)) - sum_on(_rest.entry_list(), x.stretched(factor))
     }
 
-    stretched.add_term(stretch(cycle_type, factor), coefficient)
+    longer = stretch(cycle_type, factor)
+    prove every x: Point {
+      monomial_on(longer, x) == monomial_on(cycle_type, x.stretched(factor))
+    } by {
+      stretching_moves_the_point(longer, cycle_type, factor, x)
+    }
+
+    stretched.add_term(longer, coefficient)
   }
 
   stretched
@@ -310,18 +327,6 @@ pub fn Polynomial.evaluate(self, x: Nat) -> Nat {
   var total = Nat.zero()
   for cycle_type, coefficient in @terms {
     total = total.add(coefficient.mul(x.pow(cycle_count(cycle_type))))
-  }
-
-  total
-}
-
-// The same, for terms in a list.
-pub fn evaluate(terms: Terms, x: Nat) -> Nat {
-  claim result.value() == sum_at(terms, x.value())
-
-  var total = Nat.zero()
-  for term in terms {
-    total = total.add(term.value.mul(x.pow(cycle_count(term.key))))
   }
 
   total
@@ -341,20 +346,34 @@ pub fn Polynomial.common_factor(self, number: Nat) -> Nat {
 
 // The divisor has to divide every coefficient.
 pub fn Polynomial.divided_by(self, divisor: Nat) -> Polynomial {
-  claim every x: Int { result.value_at(x) * divisor.value() == @value_at(x) }
+  claim every x: Point { result.value_on(x) * divisor.value() == @value_on(x) }
+  claim every amounts: List<Int> {
+    result.with_amounts(amounts) * divisor.value() == @with_amounts(amounts)
+  }
+
   claim every span: Span {
     if @spans(span) { result.spans(span) }
   }
 
   var quotient = Polynomial.zero()
   for cycle_type, coefficient in @terms {
-    invariant every x: Int {
-      quotient.value_at(x) * divisor.value() == @value_at(x) - sum_at(_rest.entry_list(), x)
+    invariant every x: Point {
+      quotient.value_on(x) * divisor.value() == @value_on(x) - sum_on(_rest.entry_list(), x)
+    }
+
+    invariant every amounts: List<Int> {
+      quotient.with_amounts(amounts) * divisor.value()
+        == @with_amounts(amounts) - sum_with_amounts(_rest.entry_list(), amounts)
     }
 
     divided = divide_exactly(coefficient, divisor)
-    prove every x: Int {
-      term_at(cycle_type, divided, x) * divisor.value() == term_at(cycle_type, coefficient, x)
+    prove every x: Point {
+      term_on(cycle_type, divided, x) * divisor.value() == term_on(cycle_type, coefficient, x)
+    }
+
+    prove every amounts: List<Int> {
+      term_with(cycle_type, divided, amounts) * divisor.value()
+        == term_with(cycle_type, coefficient, amounts)
     }
 
     quotient.add_term(cycle_type, divided)
@@ -363,7 +382,12 @@ pub fn Polynomial.divided_by(self, divisor: Nat) -> Polynomial {
   quotient
 }
 
-// The value when every variable is x. It's for claims, and is never compiled.
+// The claims are written in terms of these definitions, which are never compiled.
+
+// The value when each variable has its own.
+pub spec fn Polynomial.value_on(self, point: Point) -> Int { sum_on(@terms.entry_list(), point) }
+
+// The value when every variable is x.
 pub spec fn Polynomial.value_at(self, x: Int) -> Int { sum_at(@terms.entry_list(), x) }
 
 pub spec fn sum_at(terms: [MapEntry<CycleType, Nat>], x: Int) -> Int {
@@ -405,4 +429,15 @@ pub spec fn Span.times(self, other: Span) -> Span {
 
 pub spec fn Polynomial.spans(self, span: Span) -> Bool {
   every cycle_type, _ in @terms { span.has(positions_in(cycle_type)) }
+}
+
+pub proof fn uniform_sum(terms: [MapEntry<CycleType, Nat>], point: Point, x: Int) {
+  require point.is_uniform(x)
+  claim sum_on(terms, point) == sum_at(terms, x)
+
+  prove every term in terms {
+    term_on(term.key, term.value, point) == term_at(term.key, term.value, x)
+  } by {
+    uniform_monomial(term.key, point, x)
+  }
 }

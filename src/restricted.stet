@@ -12,6 +12,8 @@ import ./writing { write_out, write_out_within }
 
 // If `must_fit` is true, this may return none for a count that's plainly too large for an Int.
 pub fn count(structure: Structure, amounts: [Int], must_fit: Bool) -> Nat? {
+  proved require every amount in amounts { amount >= 0 }
+
   total = total_of(amounts) else return Nat.zero()
 
   // A sum's alternatives are counted separately, so those of other sizes cost nothing.
@@ -36,6 +38,8 @@ pub fn count(structure: Structure, amounts: [Int], must_fit: Bool) -> Nat? {
 // a ring of a million has too many cells. So they take turns, each with a few times the budget that
 // the other has just been found to need.
 fn count_alternative(structure: Structure, root: Size, amounts: [Int], must_fit: Bool) -> Nat? {
+  proved require every amount in amounts { amount >= 0 }
+
   three = as_cell(amounts) else {
     written = write_out(structure, root)
     if must_fit and written.plainly_overflows_with(amounts) { return none }

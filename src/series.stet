@@ -82,9 +82,9 @@ pub fn Series.stretched(self, copies: Positive, bounds: Bounds) -> Series {
 
 pub fn Series.times(self, other: Series, bounds: Bounds, edit budget: Budget) -> Series {
   if @ways.size < other.ways.size {
-    sum_of_products([@factor()], [other], bounds, edit budget)
+    sum_of_products([@factor()], [copy other], bounds, edit budget)
   } else {
-    sum_of_products([other.factor()], [self], bounds, edit budget)
+    sum_of_products([other.factor()], [copy self], bounds, edit budget)
   }
 }
 

@@ -4,23 +4,33 @@
 // outer structure. So no polynomial has to be multiplied out.
 
 import big { Nat }
-import ./cycle_type { cycle_count }
-import ./numbers { divide_exactly, multisets, nat }
-import ./polynomial { Terms, evaluate }
+import ./cycle_type { cycle_count, cycles_in }
+import ./listing { Listing }
+import ./numbers {
+  binomial_is_large, divide_exactly, multiset_count, multisets, nat, power_is_large,
+}
+import ./polynomial { sum_at }
 import ./structure { Structure }
+import ./tree { Tree, more_colors_count_more }
 
 pub fn count(structure: Structure, root: Size, colors: Nat) -> Nat {
+  claim is_count_of(result, structure.tree_at(root), colors)
+
   var counts = Map<Size, Nat>()
   for visit in structure.visits(root) {
-    part = structure.part(visit.at)
-    counts[visit.at] = match part.step {
-      :listed(terms) => average(terms, colors)
-      :unordered => multisets(part.most, colors)
+    invariant every at, count in counts { is_count_of(count, structure.tree_at(at), colors) }
+
+    found = match structure.part(visit.at).step {
+      :listed(listing) => average(listing, colors)
+      :unordered(size) => multisets(size, colors)
       :sum(left, right) => counts[left].add(counts[right])
       :product(left, right) => counts[left].mul(counts[right])
+      // allow(may-not-terminate): The outer part comes earlier in the list.
       :nest(outer, inner) => count(structure, outer, counts[inner])
     }
 
+    prove is_count_of(found, structure.tree_at(visit.at), colors)
+    counts[visit.at] = found
     for at in visit.finished { counts.swap_remove(at) }
   }
 
@@ -29,6 +39,8 @@ pub fn count(structure: Structure, root: Size, colors: Nat) -> Nat {
 
 // Spotting this saves working out a number that might not fit in memory, only to refuse it.
 pub fn overflows(structure: Structure, colors: Nat) -> Bool {
+  claim if result { structure.tree().count_in(colors.value()) >= 1 << 63 }
+
   capped_count(structure, structure.root, colors) == cap()
 }
 
@@ -37,21 +49,41 @@ fn cap() -> Nat { Nat.from_u64(1 << 63) }
 
 // The same as `count`, but no part's count goes above the cap.
 fn capped_count(structure: Structure, root: Size, colors: Nat) -> Nat {
+  claim result.value() <= structure.tree_at(root).count_in(colors.value())
+
   var counts = Map<Size, Nat>()
   for visit in structure.visits(root) {
-    part = structure.part(visit.at)
-    found = match part.step {
-      :listed(terms) => if has_many_cycles(terms, colors) { cap() } else { average(terms, colors) }
-      :unordered => if part.most >= 63 and colors.compare(nat(63)) > 0 {
+    invariant every at, count in counts {
+      count.value() <= structure.tree_at(at).count_in(colors.value())
+    }
+
+    found = match structure.part(visit.at).step {
+      :listed(listing) => if has_many_cycles(listing, colors) {
         cap()
       } else {
-        multisets(part.most, colors)
+        average(listing, colors)
+      }
+      :unordered(size) => if has_many_multisets(size, colors) {
+        cap()
+      } else {
+        multisets(size, colors)
       }
       :sum(left, right) => counts[left].add(counts[right])
       :product(left, right) => counts[left].mul(counts[right])
-      :nest(outer, inner) => capped_count(structure, outer, counts[inner])
+      :nest(outer, inner) => {
+        held = counts[inner]
+        proof more_colors_count_more(
+          structure.tree_at(outer),
+          held.value(),
+          structure.tree_at(inner).count_in(colors.value()),
+        )
+
+        // allow(may-not-terminate): The outer part comes earlier in the list.
+        capped_count(structure, outer, held)
+      }
     }
 
+    prove found.value() <= structure.tree_at(visit.at).count_in(colors.value())
     counts[visit.at] = if found.compare(cap()) > 0 { cap() } else { found }
   }
 
@@ -59,12 +91,43 @@ fn capped_count(structure: Structure, root: Size, colors: Nat) -> Nat {
 }
 
 // The colorings that a symmetry leaves unchanged, averaged over the symmetries.
-fn average(terms: Terms, colors: Nat) -> Nat {
-  divide_exactly(evaluate(terms, colors), evaluate(terms, nat(1)))
+fn average(listing: Listing, colors: Nat) -> Nat {
+  claim is_count_of(result, :listed(listing), colors)
+
+  divide_exactly(listing.unchanged_in(colors), listing.symmetry_count())
 }
 
 // A symmetry with c cycles adds at least 2^c, divided by the number of symmetries, to the count.
-fn has_many_cycles(terms: Terms, colors: Nat) -> Bool {
-  too_many = evaluate(terms, nat(1)).bit_length() + 63
-  colors.compare(nat(2)) >= 0 and terms.any(term => cycle_count(term.key) >= too_many)
+fn has_many_cycles(listing: Listing, colors: Nat) -> Bool {
+  claim if result { Tree.listed(listing).count_in(colors.value()) >= 1 << 63 }
+
+  too_many = listing.symmetry_count().bit_length() + 63
+  prove every term in listing.terms {
+    if colors.value() >= 2 and cycles_in(term.key) >= too_many {
+      sum_at(listing.terms, colors.value()) >= (1 << 63) * listing.symmetries()
+    }
+  } by {
+    power_is_large(colors.value(), cycles_in(term.key), too_many - 63)
+  }
+
+  proof more_colors_count_more(:listed(listing), colors.value(), colors.value())
+  proof big.at_most_quotient(
+    1 << 63,
+    max(sum_at(listing.terms, colors.value()), 0),
+    listing.symmetries(),
+  )
+
+  colors.compare(nat(2)) >= 0 and listing.terms.any(term => cycle_count(term.key) >= too_many)
+}
+
+fn has_many_multisets(size: Size, colors: Nat) -> Bool {
+  claim if result { multiset_count(size, colors.value()) >= 1 << 63 }
+
+  if size < 63 or colors.compare(nat(63)) <= 0 { return false }
+  proof binomial_is_large(size, colors.value() - 1, 63)
+  true
+}
+
+spec fn is_count_of(count: Nat, tree: Tree, colors: Nat) -> Bool {
+  count.value() == tree.count_in(colors.value()) and tree.is_whole_in(colors.value())
 }

@@ -1,14 +1,13 @@
 // A cycle index whose polynomial is multiplied out, term by term.
 
-part proofs/fractions
-
 import big { Nat, power }
-import ./amounts as given_amounts { total_of, unchanged_colorings }
+import ./amounts { total_of, unchanged_colorings }
 import ./colorings { fixed_positions_have_many_colorings }
-import ./cycle_type as cycle_types { lengths_in }
+import ./cycle_type as cycle_types { CycleType, lengths_in }
 import ./divisions { divisions_cover_polynomial, lists_each_division }
 import ./nesting
 import ./numbers { divide_exactly, nat, power_is_large }
+import ./points { Point, cleared_on, have_few_cycles, uniform_point }
 import ./polynomial { Polynomial, Span, exactly, term_with }
 
 // It's kept in lowest terms, so two are `==` exactly when they're the same polynomial.
@@ -21,58 +20,84 @@ pub type WrittenOut {
 
 pub fn WrittenOut.plus(self, other: WrittenOut) -> WrittenOut {
   claim result.positions == max(@positions, other.positions)
-  claim if @is_one_size() and other.is_one_size() and @positions == other.positions {
-    result.is_one_size()
+  claim every span: Span {
+    if @numerator.spans(span) and other.numerator.spans(span) { result.numerator.spans(span) }
   }
 
-  claim every colors: Int { is_sum_at(colors, self, other, result) }
+  claim result.is_sum_of(self, other)
 
   var numerator = Polynomial.zero()
   numerator.add_scaled(@numerator, other.denominator)
   numerator.add_scaled(other.numerator, @denominator)
-  positions = max(@positions, other.positions)
-  denominator = @denominator.mul(other.denominator)
-  spec unreduced = numerator
-  sum = in_lowest_terms(numerator, denominator, positions)
-  prove every colors: Int { is_sum_at(colors, self, other, sum) } by {
-    spec crosswise = @numerator_at(colors) * other.denominator.value()
-      + other.numerator_at(colors) * @denominator.value()
-    prove unreduced.value_at(colors) == crosswise
-    counts_add(colors, self, other, sum)
+  prove every x: Point {
+    numerator.value_on(x)
+      == @numerator.value_on(x) * other.denominator.value()
+        + other.numerator.value_on(x) * @denominator.value()
   }
 
-  sum
+  prove every amounts: List<Int> {
+    numerator.with_amounts(amounts)
+      == @numerator_with(amounts) * other.denominator.value()
+        + other.numerator_with(amounts) * @denominator.value()
+  }
+
+  in_lowest_terms(numerator, @denominator.mul(other.denominator), max(@positions, other.positions))
 }
 
 pub fn WrittenOut.beside(self, other: WrittenOut) -> WrittenOut {
   claim result.positions == @positions + other.positions
-  claim if @is_one_size() and other.is_one_size() { result.is_one_size() }
-  claim every colors: Int { is_product_at(colors, self, other, result) }
-
-  positions: Size = @positions + other.positions
-  numerator = @numerator.times(other.numerator)
-  prove numerator.spans(@span().plus(other.span()))
-  product = in_lowest_terms(numerator, @denominator.mul(other.denominator), positions)
-  prove every colors: Int { is_product_at(colors, self, other, product) } by {
-    counts_multiply(colors, self, other, product)
+  claim every ours: Span {
+    every theirs: Span {
+      if @numerator.spans(ours) and other.numerator.spans(theirs) {
+        result.numerator.spans(ours.plus(theirs))
+      }
+    }
   }
 
-  product
+  claim result.is_product_of(self, other)
+
+  numerator = @numerator.times(other.numerator)
+  prove numerator.spans(@span().plus(other.span()))
+  in_lowest_terms(numerator, @denominator.mul(other.denominator), @positions + other.positions)
 }
 
 pub fn WrittenOut.of(self, inner: WrittenOut) -> WrittenOut {
   claim result.positions == @positions * inner.positions
-  claim if @is_one_size() and inner.is_one_size() { result.is_one_size() }
-  claim every colors: Int { is_nesting_at(colors, self, inner, result) }
+  claim every copies: Span {
+    every each_copy: Span {
+      if @numerator.spans(copies) and nesting.is_span_of(inner.numerator, each_copy) {
+        result.numerator.spans(copies.times(each_copy))
+      }
+    }
+  }
 
-  positions: Size = @positions * inner.positions
+  claim result.is_nesting_of(self, inner)
+
   nested = nesting.nest(@numerator, inner.numerator, inner.denominator)
   prove nested.numerator.spans(@span().times(inner.span()))
+  proof @has_few_cycles()
   spec unreduced = nested.numerator
   spec scale = nested.denominator.value()
-  index = in_lowest_terms(nested.numerator, nested.denominator.mul(@denominator), positions)
-  prove every colors: Int { is_nesting_at(colors, self, inner, index) } by {
-    counts_nest(colors, self, inner, index, unreduced.value_at(colors), scale)
+  index = in_lowest_terms(
+    nested.numerator,
+    nested.denominator.mul(@denominator),
+    @positions * inner.positions,
+  )
+  prove every x: Point { index.is_nesting_on(x, self, inner) } by {
+    fractions_chain(
+      index.numerator.value_on(x),
+      index.denominator.value(),
+      unreduced.value_on(x),
+      scale,
+      @denominator.value(),
+      power(inner.denominator.value(), @positions),
+      cleared_on(
+        @terms(),
+        nesting.around(inner.numerator, x),
+        inner.denominator.value(),
+        @positions,
+      ),
+    )
   }
 
   index
@@ -81,11 +106,6 @@ pub fn WrittenOut.of(self, inner: WrittenOut) -> WrittenOut {
 pub fn WrittenOut.big_count_with(self, amounts: [Int]) -> Nat {
   proved require every amount in amounts { amount >= 0 }
   claim @evaluates_with(amounts, result.value())
-  claim if not @fewest_positions() <= amounts.sum() <= @positions { result.value() == 0 }
-
-  prove if not @span().has(amounts.sum()) { @numerator_with(amounts) == 0 } by {
-    given_amounts.other_sizes_count_nothing(@numerator, @span(), amounts)
-  }
 
   divide_exactly(unchanged_colorings(@numerator, amounts), @denominator)
 }
@@ -97,12 +117,14 @@ pub proof fn divisions_add_up(
   colors: Int,
   divisions: [List<Int>],
   counts: [Int],
+  span: Span,
 ) {
-  require colors >= 0, index.is_divided_by(divisions, colors), counts.size == divisions.size
+  require colors >= 0, index.numerator.spans(span), lists_each_division(divisions, colors, span)
+  require counts.size == divisions.size
   require every at, amounts in divisions { index.evaluates_with(amounts, counts[at]) }
   claim index.evaluates_to(colors, counts.sum())
 
-  divisions_cover_polynomial(index.numerator, divisions, colors, index.span())
+  divisions_cover_polynomial(index.numerator, divisions, colors, span)
   whole_counts_add(index, divisions, counts)
 }
 
@@ -134,8 +156,13 @@ pub fn WrittenOut.plainly_overflows_with(self, amounts: [Int]) -> Bool {
 // Turns a tally of symmetries into their cycle index, by dividing by how many there are.
 pub fn average(take tally: Polynomial, positions: Size) -> WrittenOut {
   proved require tally.spans(exactly(positions))
-  claim result.positions == positions and result.is_one_size()
+  claim result.positions == positions and result.numerator.spans(exactly(positions))
+  claim every x: Point {
+    result.numerator.value_on(x) * (old tally).value_on(uniform_point(1))
+      == (old tally).value_on(x) * result.denominator.value()
+  }
 
+  proof polynomial.uniform_sum(tally.terms.entry_list(), uniform_point(1), 1)
   symmetry_count = tally.evaluate(nat(1))
   in_lowest_terms(tally, symmetry_count, positions)
 }
@@ -143,11 +170,18 @@ pub fn average(take tally: Polynomial, positions: Size) -> WrittenOut {
 fn in_lowest_terms(take numerator: Polynomial, denominator: Nat, positions: Size) -> WrittenOut {
   proved require numerator.spans(Span { fewest: 0, most: positions })
   claim result.positions == positions
-  claim if (old numerator).spans(exactly(positions)) { result.is_one_size() }
-  claim if denominator.value() > 0 { result.denominator.value() > 0 }
-  claim every x: Int {
-    result.numerator_at(x) * denominator.value()
-      == (old numerator).value_at(x) * result.denominator.value()
+  claim every span: Span {
+    if (old numerator).spans(span) { result.numerator.spans(span) }
+  }
+
+  claim every x: Point {
+    result.numerator.value_on(x) * denominator.value()
+      == (old numerator).value_on(x) * result.denominator.value()
+  }
+
+  claim every amounts: List<Int> {
+    result.numerator_with(amounts) * denominator.value()
+      == (old numerator).with_amounts(amounts) * result.denominator.value()
   }
 
   factor = numerator.common_factor(denominator)
@@ -162,24 +196,12 @@ fn in_lowest_terms(take numerator: Polynomial, denominator: Nat, positions: Size
 
 // The claims are written in terms of these definitions, which are never compiled.
 
-// Every term has all of the positions. Only a sum of different sizes has terms with fewer.
-pub spec fn WrittenOut.is_one_size(self) -> Bool { @numerator.spans(exactly(@positions)) }
-
-// The fewest positions that an arrangement might have.
-pub spec fn WrittenOut.fewest_positions(self) -> Int {
-  if @is_one_size() { @positions } else { 0 }
-}
-
-// The list has each way to divide the positions among the colors, exactly once. For a sum of
-// different sizes, it also has the ways to divide each smaller number of positions.
-pub spec fn WrittenOut.is_divided_by(self, divisions: [List<Int>], colors: Int) -> Bool {
-  lists_each_division(divisions, colors, @span())
-}
+pub spec fn WrittenOut.terms(self) -> [MapEntry<CycleType, Nat>] { @numerator.terms.entry_list() }
 
 spec fn WrittenOut.span(self) -> Span {
   claim @numerator.spans(result)
 
-  Span { fewest: @fewest_positions(), most: @positions }
+  Span { fewest: 0, most: @positions }
 }
 
 // Putting the number of colors for every variable gives exactly this count.
@@ -198,6 +220,10 @@ pub spec fn WrittenOut.numerator_with(self, amounts: [Int]) -> Int {
   @numerator.with_amounts(amounts)
 }
 
+pub spec fn WrittenOut.overflows_with(self, amounts: [Int]) -> Bool {
+  @numerator_with(amounts) >= (1 << 63) * @denominator.value()
+}
+
 // The part of that which comes from moving nothing. Over the denominator, it's the number of
 // colorings divided by the number of symmetries.
 pub spec fn WrittenOut.unmoved_with(self, amounts: [Int]) -> Int {
@@ -207,40 +233,71 @@ pub spec fn WrittenOut.unmoved_with(self, amounts: [Int]) -> Int {
   term_with(identity, weight, amounts)
 }
 
-// Whatever counts `a` and `b` give for this many colors, `sum` gives their sum.
-pub spec fn is_sum_at(colors: Int, a: WrittenOut, b: WrittenOut, sum: WrittenOut) -> Bool {
-  every m: Nat {
-    every n: Nat {
-      if a.evaluates_to(colors, m.value()) and b.evaluates_to(colors, n.value()) {
-        sum.evaluates_to(colors, m.value() + n.value())
-      }
+pub spec fn WrittenOut.is_sum_of(self, a: WrittenOut, b: WrittenOut) -> Bool {
+  (every x: Point {
+    @numerator.value_on(x) * (a.denominator.value() * b.denominator.value())
+      == (
+        a.numerator.value_on(x) * b.denominator.value()
+          + b.numerator.value_on(x) * a.denominator.value()
+      ) * @denominator.value()
+  })
+    and every amounts: List<Int> {
+      @numerator_with(amounts) * (a.denominator.value() * b.denominator.value())
+        == (
+          a.numerator_with(amounts) * b.denominator.value()
+            + b.numerator_with(amounts) * a.denominator.value()
+        ) * @denominator.value()
     }
+}
+
+pub spec fn WrittenOut.is_product_of(self, a: WrittenOut, b: WrittenOut) -> Bool {
+  every x: Point {
+    @numerator.value_on(x) * (a.denominator.value() * b.denominator.value())
+      == a.numerator.value_on(x) * b.numerator.value_on(x) * @denominator.value()
   }
 }
 
-pub spec fn is_product_at(colors: Int, a: WrittenOut, b: WrittenOut, product: WrittenOut) -> Bool {
-  every m: Nat {
-    every n: Nat {
-      if a.evaluates_to(colors, m.value()) and b.evaluates_to(colors, n.value()) {
-        product.evaluates_to(colors, m.value() * n.value())
-      }
-    }
-  }
+// Each outer variable a(n) is the inner polynomial with every cycle stretched n times.
+pub spec fn WrittenOut.is_nesting_of(self, outer: WrittenOut, inner: WrittenOut) -> Bool {
+  every x: Point { @is_nesting_on(x, outer, inner) }
 }
 
-// If `inner` has m arrangements in this many colors, `nested` has as many as `outer` has in m
-// colors.
-pub spec fn is_nesting_at(
-  colors: Int,
-  outer: WrittenOut,
-  inner: WrittenOut,
-  nested: WrittenOut,
-) -> Bool {
-  every m: Nat {
-    every n: Nat {
-      if inner.evaluates_to(colors, m.value()) and outer.evaluates_to(m.value(), n.value()) {
-        nested.evaluates_to(colors, n.value())
-      }
-    }
+pub spec fn WrittenOut.is_nesting_on(self, x: Point, outer: WrittenOut, inner: WrittenOut) -> Bool {
+  scale = inner.denominator.value()
+  @numerator.value_on(x) * (outer.denominator.value() * power(scale, outer.positions))
+    == cleared_on(outer.terms(), x.around(inner.terms()), scale, outer.positions)
+      * @denominator.value()
+}
+
+pub proof fn WrittenOut.has_few_cycles(self) {
+  claim have_few_cycles(@terms(), @positions)
+
+  prove every term in @terms() { lengths_in(term.key).size <= lengths_in(term.key).sum() }
+}
+
+proof fn fractions_chain(
+  top: Int,
+  bottom: Int,
+  unreduced: Int,
+  scale: Int,
+  outer: Int,
+  clearing: Int,
+  cleared: Int,
+) {
+  require scale > 0,
+    top * (scale * outer) == unreduced * bottom,
+    unreduced * clearing == cleared * scale
+  claim top * (outer * clearing) == cleared * bottom
+}
+
+proof fn whole_counts_add(index: WrittenOut, divisions: [List<Int>], counts: [Int]) {
+  require counts.size == divisions.size
+  require every at, amounts in divisions { index.evaluates_with(amounts, counts[at]) }
+  claim counts.sum() * index.denominator.value()
+    == divisions.sum(amounts => index.numerator.with_amounts(amounts))
+  decreases counts.size
+
+  if counts.size > 0 {
+    whole_counts_add(index, divisions[..counts.size - 1], counts[..counts.size - 1])
   }
 }

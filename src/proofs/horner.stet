@@ -2,28 +2,42 @@
 
 part of nesting
 
-spec fn rest_at(rests: Rests, count: Size, y: Int) -> Int {
-  if rests.get(count) is some(terms) { power(y, count) * total_at(terms, y) } else { 0 }
+spec fn rest_on(length: Int, rests: Rests, count: Size, y: Point) -> Int {
+  if rests.get(count) is some(terms) {
+    power(y.variable(length), count) * total_on(terms, y)
+  } else {
+    0
+  }
 }
 
-spec fn some_rests_at(rests: Rests, counts: [Size], y: Int) -> Int {
-  counts.sum(count => rest_at(rests, count, y))
+spec fn some_rests_on(length: Int, rests: Rests, counts: [Size], y: Point) -> Int {
+  counts.sum(count => rest_on(length, rests, count, y))
 }
 
-proof fn horner_step(rests: Rests, counts: [Size], y: Int, before: Int, after: Int, lower: Int) {
+proof fn horner_step(
+  length: Int,
+  rests: Rests,
+  counts: [Size],
+  y: Point,
+  before: Int,
+  after: Int,
+  lower: Int,
+) {
   require counts.size > 0, 0 <= lower <= counts[0], rests.has(counts[0])
-  require before * power(y, counts[0]) == some_rests_at(rests, counts[1..], y)
-  require after == (before + total_at(rests[counts[0]], y)) * power(y, counts[0] - lower)
-  claim after * power(y, lower) == some_rests_at(rests, counts, y)
+  require before * power(y.variable(length), counts[0])
+    == some_rests_on(length, rests, counts[1..], y)
+  require after
+    == (before + total_on(rests[counts[0]], y)) * power(y.variable(length), counts[0] - lower)
+  claim after * power(y.variable(length), lower) == some_rests_on(length, rests, counts, y)
 
-  big.exponents_add(y, counts[0] - lower, lower)
+  big.exponents_add(y.variable(length), counts[0] - lower, lower)
 }
 
-proof fn every_count_is_visited(rests: Rests, counts: [Size], y: Int) {
+proof fn every_count_is_visited(length: Int, rests: Rests, counts: [Size], y: Point) {
   require is_permutation(counts, rests.keys())
-  claim some_rests_at(rests, counts, y) == rests_at(rests, y)
+  claim some_rests_on(length, rests, counts, y) == rests_on(length, rests, y)
 
-  permutation_sum(counts, rests.keys(), count => rest_at(rests, count, y))
+  permutation_sum(counts, rests.keys(), count => rest_on(length, rests, count, y))
 }
 
 // Each term is the outer one at its index, times a factor of the denominator for each cycle that it
@@ -45,34 +59,25 @@ spec fn are_scaled(
 proof fn scaling_clears_denominator(
   terms: [Term],
   outer: [MapEntry<CycleType, Nat>],
-  y: Int,
+  y: Point,
   denominator: Int,
   most: Int,
 ) {
   require terms.size == outer.size, are_scaled(terms, outer, denominator, most)
-  claim total_at(terms, y * denominator) == sum_at(outer, y) * power(denominator, most)
+  claim total_on(terms, y) == cleared_on(outer, y, denominator, most)
   decreases terms.size
 
   if terms.size > 0 {
     last = terms.size - 1
     scaling_clears_denominator(terms[..last], outer[..last], y, denominator, most)
-    cycles = cycles_in(outer[last].key)
-    power_of_both(y, denominator, cycles)
-    big.exponents_add(denominator, most - cycles, cycles)
-    prove term_at(terms[last].cycles, terms[last].coefficient, y * denominator)
-      == term_at(outer[last].key, outer[last].value, y) * power(denominator, most)
   }
-}
-
-proof fn power_of_both(a: Int, b: Int, exponent: Int) {
-  claim power(a * b, exponent) == power(a, exponent) * power(b, exponent)
 }
 
 proof fn rest_is_filed(
   before: Map<Positive, Rests>,
   after: Map<Positive, Rests>,
   term: Term,
-  y: Int,
+  y: Point,
 ) {
   require term.cycles.size > 0
 
@@ -86,19 +91,34 @@ proof fn rest_is_filed(
   require identical(after[length].entry_list(), map_with_entry(rests, count, after[length][count]))
   require identical(after[length][count], (map_get(rests, count) else []) + [rest])
 
-  claim all_rests_at(after.entry_list(), y)
-    == all_rests_at(before.entry_list(), y) + term_at(term.cycles, term.coefficient, y)
+  claim all_rests_on(after.entry_list(), y)
+    == all_rests_on(before.entry_list(), y) + term_on(term.cycles, term.coefficient, y)
 
-  big.exponents_add(y, count, cycles_in(rest.cycles))
-  prove term_at(term.cycles, term.coefficient, y)
-    == power(y, count) * term_at(rest.cycles, rest.coefficient, y)
-  map_sum_with(before.entry_list(), length, after[length], entry => rests_at(entry.value, y))
+  first_cycles_factor_out(term.cycles, y)
+  prove term_on(term.cycles, term.coefficient, y)
+    == power(y.variable(length), count) * term_on(rest.cycles, rest.coefficient, y)
   map_sum_with(
-    rests,
-    count,
-    after[length][count],
-    entry => power(y, entry.key) * total_at(entry.value, y),
+    before.entry_list(),
+    length,
+    after[length],
+    entry => rests_on(entry.key, entry.value, y),
   )
+  entry_is_set(rests, length, count, after[length][count], y)
+}
+
+proof fn entry_is_set(
+  rests: [MapEntry<Size, List<Term>>],
+  length: Int,
+  count: Size,
+  terms: List<Term>,
+  y: Point,
+) {
+  claim map_with_entry(rests, count, terms).sum(entry => filed_on(length, entry, y))
+    == rests.sum(entry => filed_on(length, entry, y)) + power(y.variable(length), count) * (
+      total_on(terms, y) - total_on(map_get(rests, count) else [], y)
+    )
+
+  map_sum_with(rests, count, terms, entry => filed_on(length, entry, y))
 }
 
 spec fn entries_for(all: Map<Positive, Rests>, length: Positive) -> [MapEntry<Size, List<Term>>] {
