@@ -188,7 +188,7 @@ test "counting part by part gives what the written-out polynomial does" (seed: u
     expect by_parts.count(
       index.structure,
       index.structure.root,
-      cell(red, green, blue).sorted(),
+      cell(red, green, blue),
       edit budget,
     ) == written.big_count_with([red, green, blue])
   }

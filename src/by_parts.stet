@@ -3,19 +3,46 @@
 // It's the same as counting in colors, but with a series in place of each number. A position is
 // x + y + z, and the inner structure's series is what each position of an outer one holds.
 
-import big { Nat }
+part proofs/yields
+
+import big { Nat, power }
+import ./agreement { agree, multiples_agree, products_agree, rewritten }
 import ./budget { Budget }
 import ./cells { Bounds, Cell, cell }
-import ./copies
-import ./cycle_type { Cycles }
+import ./colorings { colorings, one_of_three_colors }
+import ./cycle_type { CycleType, Cycles, cycles_in, lengths_in, positions_in }
+import ./formal {
+  Item, Powers, Probe, are_same, coefficient, have_same_values, plus, raised, scaled, stretched,
+  value,
+}
+import ./groups { factorial, in_a_group, is_group_of }
 import ./listing { Listing }
+import ./points { Point, cleared, monomial_on, substituted, substituted_value, unchanged }
+import ./polynomial { sum_with_amounts }
+import ./powers { in_a_row }
+import ./products { times }
+import ./reorderings
 import ./series { Series }
 import ./structure { Structure }
+import ./tree { Tree }
+import ./writing { written }
+import ./written_out { WrittenOut }
 
-// The amounts have to be sorted, and can't add up to more than the part's positions.
+// The amounts can't add up to more than the part's positions.
 pub fn count(structure: Structure, root: Size, amounts: Cell, edit budget: Budget) -> Nat {
-  bounds = Bounds { amounts, slack: structure.part(root).most - amounts.size() }
-  substitute(structure, root, Series.position(), bounds, edit budget).at(amounts)
+  claim if succeeds and written(structure.tree_at(root)) is some(whole) {
+    whole.evaluates_with([amounts.red, amounts.green, amounts.blue], result.value())
+  }
+
+  bounds = Bounds { amounts: amounts.sorted(), slack: structure.part(root).most - amounts.size() }
+  position = Series.position()
+  found = substitute(structure, root, position, bounds, edit budget)
+  proof if written(structure.tree_at(root)) is some(whole) {
+    coefficients_count_colorings(whole.terms(), position.formal(), amounts.powers())
+    prove agreement.matters(amounts.powers(), found.most, bounds)
+  }
+
+  found.at(amounts)
 }
 
 // Returns the series for a part, each of whose positions holds an arrangement from `held`.
@@ -26,18 +53,64 @@ fn substitute(
   bounds: Bounds,
   edit budget: Budget,
 ) -> Series {
+  claim if succeeds { is_series_of(result, structure.tree_at(root), held, bounds) }
+
   var found = Map<Size, Series>()
   for visit in structure.visits(root) {
-    part = structure.part(visit.at)
-    found[visit.at] = match part.step {
-      :listed(listing) => average(listing, held, bounds, edit budget)
-      :unordered(size) => copies.in_a_group(held, size, bounds, edit budget)
-      :sum(left, right) => found[left].plus(found[right], bounds)
-      :product(left, right) => found[left].times(found[right], bounds, edit budget)
-      // allow(may-not-terminate): The outer part comes earlier in the list.
-      :nest(outer, inner) => substitute(structure, outer, found[inner], bounds, edit budget)
+    invariant every at, series in found {
+      is_series_of(series, structure.tree_at(at), held, bounds)
     }
 
+    series = match structure.part(visit.at).step {
+      :listed(listing) => average(listing, held, bounds, edit budget)
+      :unordered(size) => {
+        group = in_a_group(held, size, bounds, edit budget)
+        proof group_is_right(group, size, held, bounds)
+        group
+      }
+      :sum(left, right) => {
+        sum = found[left].plus(found[right], bounds)
+        proof sum_is_right(
+          sum,
+          found[left],
+          found[right],
+          structure.tree_at(left),
+          structure.tree_at(right),
+          held,
+          bounds,
+        )
+        sum
+      }
+      :product(left, right) => {
+        product = times(found[left], found[right], bounds, edit budget)
+        proof product_is_right(
+          product,
+          found[left],
+          found[right],
+          structure.tree_at(left),
+          structure.tree_at(right),
+          held,
+          bounds,
+        )
+        product
+      }
+      :nest(outer, inner) => {
+        // allow(may-not-terminate): The outer part comes earlier in the list.
+        nested = substitute(structure, outer, found[inner], bounds, edit budget)
+        proof nest_is_right(
+          nested,
+          found[inner],
+          structure.tree_at(outer),
+          structure.tree_at(inner),
+          held,
+          bounds,
+        )
+        nested
+      }
+    }
+
+    prove is_series_of(series, structure.tree_at(visit.at), held, bounds)
+    found[visit.at] = series
     for at in visit.finished { found.swap_remove(at) }
   }
 
@@ -46,27 +119,63 @@ fn substitute(
 
 // The arrangements that a symmetry leaves unchanged, averaged over the symmetries.
 fn average(listing: Listing, held: Series, bounds: Bounds, edit budget: Budget) -> Series {
+  claim if succeeds { is_series_of(result, :listed(listing), held, bounds) }
+
   var total = Series.zero(listing.size * held.most)
-  for term in listing.terms {
-    var unchanged = Series.constant(term.value)
+  proof unfold cleared(listing.terms[..0], held.formal(), 1, 0)
+  for at, term in listing.terms {
+    invariant total.most == listing.size * held.most
+    invariant total.stands_for(substituted(listing.terms[..at], held.formal()), bounds)
 
-    // Short cycles have the most cells, and the last product has the fewest to work out.
-    for cycles in reverse term.key {
-      unchanged =
-        unchanged.times(unchanged_by(cycles, held, bounds, edit budget), bounds, edit budget)
-    }
-
+    unchanged = unchanged_by(term.key, term.value, held, bounds, edit budget)
+    proof one_more_term(total, unchanged, listing.terms[..at + 1], held.formal(), bounds)
     total = total.plus(unchanged, bounds)
   }
 
-  total.divided_by(listing.symmetry_count())
+  mean = total.divided_by(listing.symmetry_count())
+  proof average_is_right(mean, listing, held, bounds)
+  mean
 }
 
 // The positions in each cycle all have to hold the same arrangement.
-fn unchanged_by(cycles: Cycles, held: Series, bounds: Bounds, edit budget: Budget) -> Series {
-  amounts = bounds.amounts
-  share =
-    cell(amounts.red / cycles.length, amounts.green / cycles.length, amounts.blue / cycles.length)
-  copies.in_a_row(held, cycles.count, Bounds { ..bounds, amounts: share }, edit budget)
-    .stretched(cycles.length, bounds)
+fn unchanged_by(
+  cycle_type: [Cycles],
+  symmetries: Nat,
+  held: Series,
+  bounds: Bounds,
+  edit budget: Budget,
+) -> Series {
+  claim if succeeds {
+    is_term(result, cycle_type, symmetries.value(), held, bounds)
+  }
+
+  var product = Series.constant(symmetries)
+  proof formal.same_values_same_coefficients(
+    formal.constant(symmetries.value()),
+    term_of(cycle_type[cycle_type.size..], symmetries.value(), held.formal()),
+  )
+
+  // Short cycles have the most cells, and the last product has the fewest to work out.
+  for at, cycles in reverse cycle_type {
+    invariant is_term(product, cycle_type[at..], symmetries.value(), held, bounds)
+
+    share = Bounds { ..bounds, amounts: bounds.amounts.shrunk(cycles.length) }
+    one_of_each = in_a_row(held, cycles.count, share, edit budget)
+    alike = one_of_each.stretched(cycles.length, bounds)
+    proof {
+      agreement.stretches_agree(
+        one_of_each.formal(),
+        raised(held.formal(), cycles.count),
+        cycles.length,
+        one_of_each.most,
+        share,
+        bounds,
+      )
+      more_cycles(product, alike, cycle_type[at..], symmetries.value(), held, bounds)
+    }
+
+    product = times(product, alike, bounds, edit budget)
+  }
+
+  product
 }

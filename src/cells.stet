@@ -1,6 +1,8 @@
 // Amounts of three colors, and which of them matter to a question.
 
 import ./budget { Budget }
+import ./cycle_type { Positive }
+import ./formal { Powers }
 
 // An amount for each of three colors, which is the monomial x^red y^green z^blue.
 pub data Cell { red: Size, green: Size, blue: Size }
@@ -20,8 +22,15 @@ pub fn Cell.stretched(self, factor: Size) -> Cell {
   Cell { red: @red * factor, green: @green * factor, blue: @blue * factor }
 }
 
+// Rounds down.
+pub fn Cell.shrunk(self, factor: Positive) -> Cell {
+  Cell { red: @red / factor, green: @green / factor, blue: @blue / factor }
+}
+
 // Returns the same amounts, with the least for red and the most for blue.
 pub fn Cell.sorted(self) -> Cell {
+  claim result.powers() == @powers().sorted()
+
   low = min(@red, @green)
   high = max(@red, @green)
   Cell { red: min(low, @blue), green: max(low, min(high, @blue)), blue: max(high, @blue) }
@@ -29,6 +38,13 @@ pub fn Cell.sorted(self) -> Cell {
 
 // Returns each distinct order of the same amounts. They have to be sorted.
 pub fn Cell.orders(self) -> List<Cell> {
+  claim every order in result { order.size() == @size() }
+  claim if @is_sorted() {
+    every at: Powers {
+      result.count(order => order.powers() == at) == Int(at.sorted() == @powers())
+    }
+  }
+
   (a, b, c) = (@red, @green, @blue)
   if a == c { return [self] }
   if a == b or b == c { return [self, cell(b, c, a), cell(c, a, b)] }
@@ -43,12 +59,16 @@ pub data Bounds { amounts: Cell, slack: Size }
 
 // Says whether a sorted cell matters, in a piece that has at most `most` positions.
 pub fn Bounds.admit(self, cell: Cell, most: Size) -> Bool {
+  claim result == @admits(cell.powers(), most)
+
   cell.is_within(@amounts) and cell.size() >= most - @slack
 }
 
 // Returns the sorted cells of one size that are within `limit`, by rising red and then green. It
 // first pays for filling them in, which takes `work` for each, since there may be too many to list.
 pub fn sorted_cells(size: Size, limit: Cell, work: Int, edit budget: Budget) -> List<Cell> {
+  claim if succeeds { are_sorted_cells(result, size, limit) }
+
   fewest_red = max(size - limit.green - limit.blue, 0)
   most_red = min(limit.red, size / 3)
   greens = min(limit.green, size / 2) - max(size - limit.red - limit.blue, 0) + 1
@@ -56,10 +76,61 @@ pub fn sorted_cells(size: Size, limit: Cell, work: Int, edit budget: Budget) -> 
 
   var cells = List<Cell>()
   for red in fewest_red..most_red + 1 {
+    invariant are_cells_before(cells, size, limit, red, 0)
+
     for green in max(red, size - red - limit.blue)..min(limit.green, (size - red) / 2) + 1 {
+      invariant are_cells_before(cells, size, limit, red, green)
+
       cells.push(Cell { red, green, blue: size - red - green })
     }
   }
 
   cells
+}
+
+// The claims are written in terms of these definitions, which are never compiled.
+
+pub spec fn Cell.powers(self) -> Powers { formal.powers(@red, @green, @blue) }
+
+pub spec fn Cell.is_sorted(self) -> Bool { @red <= @green <= @blue }
+
+pub spec fn Bounds.admits(self, sorted: Powers, most: Int) -> Bool {
+  sorted.is_within(@amounts.powers()) and sorted.size() >= most - @slack
+}
+
+// What each copy has, if copies that are alike can make up this cell.
+pub spec fn Cell.share_of(self, copies: Int) -> Cell? {
+  require copies >= 1
+
+  if @powers().is_multiple_of(copies) { cell_for(@powers().shrunk(copies)) } else { none }
+}
+
+pub spec fn cell_for(at: Powers) -> Cell? {
+  Cell { red: try Size.of(at.red), green: try Size.of(at.green), blue: try Size.of(at.blue) }
+}
+
+pub spec fn Cell.comes_before(self, red: Int, green: Int) -> Bool {
+  @red < red or (@red == red and @green < green)
+}
+
+pub spec fn Cell.belongs(self, size: Int, limit: Cell) -> Bool {
+  @is_sorted() and @powers().size() == size and @powers().is_within(limit.powers())
+}
+
+pub spec fn are_sorted_cells(cells: [Cell], size: Int, limit: Cell) -> Bool {
+  are_in_order(cells) and every cell: Cell { cells.has(cell) == cell.belongs(size, limit) }
+}
+
+spec fn are_cells_before(cells: [Cell], size: Int, limit: Cell, red: Int, green: Int) -> Bool {
+  are_in_order(cells) and every cell: Cell {
+    cells.has(cell) == (cell.belongs(size, limit) and cell.comes_before(red, green))
+  }
+}
+
+pub spec fn are_in_order(cells: [Cell]) -> Bool {
+  every later in 0..cells.size {
+    every earlier in 0..later {
+      cells[earlier].comes_before(cells[later].red, cells[later].green)
+    }
+  }
 }

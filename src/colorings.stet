@@ -46,6 +46,24 @@ pub proof fn last_cycle_goes_first(lengths: [Int], amounts: [Int]) {
     == colorings_from(lengths[lengths.size - 1], lengths[..lengths.size - 1], amounts)
 }
 
+pub proof fn one_of_three_colors(lengths: [Int], red: Int, green: Int, blue: Int) {
+  require lengths.size > 0
+
+  spec last = lengths[lengths.size - 1]
+  spec others = lengths[..lengths.size - 1]
+
+  claim colorings(lengths, [red, green, blue])
+    == colorings(others, [red - last, green, blue])
+      + colorings(others, [red, green - last, blue])
+      + colorings(others, [red, green, blue - last])
+
+  last_cycle_goes_first(lengths, [red, green, blue])
+  prove spend([red, green, blue], 0, last) == [red - last, green, blue]
+  prove spend([red, green, blue], 1, last) == [red, green - last, blue]
+  prove spend([red, green, blue], 2, last) == [red, green, blue - last]
+  prove range_list(0, 3) == [0, 1, 2]
+}
+
 proof fn two_cycles_can_swap(first: Int, second: Int, others: [Int], amounts: [Int]) {
   claim colorings_from(first, others + [second], amounts)
     == colorings_from(second, others + [first], amounts)

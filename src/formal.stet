@@ -30,6 +30,26 @@ pub spec fn Powers.stretched(self, factor: Int) -> Powers {
   powers(@red * factor, @green * factor, @blue * factor)
 }
 
+pub spec fn Powers.is_within(self, other: Powers) -> Bool {
+  @red <= other.red and @green <= other.green and @blue <= other.blue
+}
+
+// The least, the middle one and the most.
+pub spec fn Powers.sorted(self) -> Powers {
+  least = min(@red, min(@green, @blue))
+  most = max(@red, max(@green, @blue))
+  powers(least, @size() - least - most, most)
+}
+
+pub proof fn stretching_keeps_order(at: Powers, factor: Int) {
+  require factor >= 1
+  claim at.stretched(factor).sorted() == at.sorted().stretched(factor)
+
+  prove (at.red <= at.green) == (at.red * factor <= at.green * factor)
+  prove (at.red <= at.blue) == (at.red * factor <= at.blue * factor)
+  prove (at.green <= at.blue) == (at.green * factor <= at.blue * factor)
+}
+
 pub spec data Item { powers: Powers, weight: Int } where powers.is_natural() and weight >= 0
 
 pub spec fn coefficient(list: [Item], at: Powers) -> Int {
@@ -69,6 +89,10 @@ pub spec fn Item.value(self, probe: Probe) -> Int {
 
 pub spec fn value(list: [Item], probe: Probe) -> Int { list.sum(item => item.value(probe)) }
 
+pub spec fn have_same_values(left: [Item], right: [Item]) -> Bool {
+  every probe: Probe { value(left, probe) == value(right, probe) }
+}
+
 pub spec fn constant(weight: Int) -> [Item] {
   require weight >= 0
   claim every probe: Probe { value(result, probe) == weight }
@@ -85,10 +109,17 @@ pub spec fn position() -> [Item] {
     coefficient(result, at) == Int(at.is_natural() and at.size() == 1)
   }
 
+  cycle(1)
+}
+
+// The same, with each to this power.
+pub spec fn cycle(length: Int) -> [Item] {
+  require length >= 0
+
   [
-    Item { powers: powers(1, 0, 0), weight: 1 },
-    Item { powers: powers(0, 1, 0), weight: 1 },
-    Item { powers: powers(0, 0, 1), weight: 1 },
+    Item { powers: powers(length, 0, 0), weight: 1 },
+    Item { powers: powers(0, length, 0), weight: 1 },
+    Item { powers: powers(0, 0, length), weight: 1 },
   ]
 }
 
@@ -96,7 +127,7 @@ pub spec fn Item.times(self, other: Item) -> Item {
   Item { powers: @powers.plus(other.powers), weight: @weight * other.weight }
 }
 
-proof fn item_values_multiply(left: Item, right: Item, probe: Probe) {
+pub proof fn item_values_multiply(left: Item, right: Item, probe: Probe) {
   claim left.times(right).value(probe) == left.value(probe) * right.value(probe)
 
   prove probe.exponent(left.times(right).powers)

@@ -1,33 +1,58 @@
 // Counts a structure's arrangements for given amounts, from its polynomial or part by part.
 
+part proofs/alternatives
+
 import big { Nat }
 import ./amounts as given_amounts { total_of }
 import ./budget { Budget }
 import ./by_parts
 import ./cells { Cell, cell }
-
 import ./estimates
 import ./structure { Structure }
-import ./writing { write_out, write_out_within }
+import ./tree { Tree }
+import ./writing { write_out, write_out_within, written }
+import ./written_out { WrittenOut }
 
 // If `must_fit` is true, this may return none for a count that's plainly too large for an Int.
 pub fn count(structure: Structure, amounts: [Int], must_fit: Bool) -> Nat? {
   proved require every amount in amounts { amount >= 0 }
+  claim is_answer(result, structure.tree(), amounts) and (must_fit or result is not none)
+  claim if not structure.tree().span().has(amounts.sum()) {
+    result is some(count) and count.value() == 0
+  }
 
+  proof other_sizes_count_nothing(structure.tree(), amounts)
   total = total_of(amounts) else return Nat.zero()
+  if not structure.part(structure.root).can_fill(total) { return Nat.zero() }
 
   // A sum's alternatives are counted separately, so those of other sizes cost nothing.
   var counts = Map<Size, Nat>()
   for visit in structure.visits_to_alternatives() {
+    invariant every at, count in counts { is_count(count, structure.tree_at(at), amounts) }
+
     part = structure.part(visit.at)
-    counts[visit.at] = if not part.fewest <= total <= part.most {
+    found = if not part.can_fill(total) {
+      proof other_sizes_count_nothing(structure.tree_at(visit.at), amounts)
       Nat.zero()
     } else if part.step is :sum(left, right) {
-      counts[left].add(counts[right])
+      sum = counts[left].add(counts[right])
+      proof counts_add(
+        counts[left],
+        counts[right],
+        structure.tree_at(left),
+        structure.tree_at(right),
+        amounts,
+      )
+      sum
     } else {
-      try count_alternative(structure, visit.at, amounts, must_fit)
+      count_alternative(structure, visit.at, amounts, must_fit) else {
+        proof one_alternative_overflows(structure.tree(), structure.tree_at(visit.at), amounts)
+        return none
+      }
     }
 
+    prove is_count(found, structure.tree_at(visit.at), amounts)
+    counts[visit.at] = found
     for at in visit.finished { counts.swap_remove(at) }
   }
 
@@ -39,21 +64,33 @@ pub fn count(structure: Structure, amounts: [Int], must_fit: Bool) -> Nat? {
 // the other has just been found to need.
 fn count_alternative(structure: Structure, root: Size, amounts: [Int], must_fit: Bool) -> Nat? {
   proved require every amount in amounts { amount >= 0 }
+  claim is_answer(result, structure.tree_at(root), amounts) and (must_fit or result is not none)
 
-  three = as_cell(amounts) else {
-    written = write_out(structure, root)
-    if must_fit and written.plainly_overflows_with(amounts) { return none }
-    return written.big_count_with(amounts)
+  // Nobody waits for a polynomial's count when the symmetries are too few to bring it within an
+  // Int.
+  claim before WrittenOut.big_count_with(whole, _) {
+    not must_fit or whole.unmoved_with(amounts) < (1 << 63) * whole.denominator.value()
   }
 
+  three = as_cell(amounts) else {
+    whole = write_out(structure, root)
+    if must_fit and whole.plainly_overflows_with(amounts) { return none }
+    return whole.big_count_with(amounts)
+  }
+
+  proof unused_colors_change_nothing(structure.tree_at(root), amounts, [
+    three.red,
+    three.green,
+    three.blue,
+  ])
   var limit = 100_000.0
   loop {
     {
       var budget = Budget(limit)
-      written = write_out_within(structure, root, edit budget)
-      if must_fit and written.plainly_overflows_with(amounts) { return none }
-      budget.spend(estimates.to_count(written.numerator, three))
-      return written.big_count_with(amounts)
+      whole = write_out_within(structure, root, edit budget)
+      if must_fit and whole.plainly_overflows_with(amounts) { return none }
+      budget.spend(estimates.to_count(whole.numerator, three))
+      return whole.big_count_with(amounts)
     } catch over {
       limit = 3.0 * over.needed
     }
@@ -67,10 +104,17 @@ fn count_alternative(structure: Structure, root: Size, amounts: [Int], must_fit:
   }
 }
 
-// Returns none if more than three colors are used.
+// Returns the amounts in rising order, or none if more than three colors are used.
 fn as_cell(amounts: [Int]) -> Cell? {
-  used = amounts.filter(amount => amount > 0)
-  if used.size > 3 { return none }
-  three = used + List.filled(3 - used.size, 0)
-  cell(three[0], three[1], three[2]).sorted()
+  claim if result is some(three) {
+    use_same_amounts(amounts, [three.red, three.green, three.blue])
+  }
+
+  match amounts.filter(amount => amount > 0).sorted() {
+    [] => cell(0, 0, 0)
+    [blue] => cell(0, 0, blue)
+    [green, blue] => cell(0, green, blue)
+    [red, green, blue] => cell(red, green, blue)
+    else => none
+  }
 }

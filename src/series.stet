@@ -4,11 +4,11 @@
 // cells that its bounds admit, and says nothing of the others.
 
 import big { Nat }
-import ./budget { Budget }
-import ./cells { Bounds, Cell, cell, sorted_cells }
+import ./agreement { agree, is_at_most, is_symmetric }
+import ./cells { Bounds, Cell, cell, cell_for }
 import ./cycle_type { Positive }
+import ./formal { Item, Powers, are_same, coefficient, scaled }
 import ./numbers { divide_exactly, nat }
-import ./running_total { RunningTotal }
 
 // `most` is the number of positions in the largest arrangement, even if that one isn't kept.
 pub type Series {
@@ -16,12 +16,21 @@ pub type Series {
   pub readonly sizes: Set<Int>,  // The numbers of positions that the cells have
   pub readonly most: Size,
 }
+  claim every cell, _ in @ways {
+    cell.is_sorted() and cell.size() <= @most and @sizes.has(cell.size())
+  }
 
 pub data Monomial { cell: Cell, ways: Nat }
 
-pub fn Series.zero(most: Size) -> Series { Series { ways: Map(), sizes: Set(), most } }
+pub fn Series.zero(most: Size) -> Series {
+  claim result.most == most and result.ways.is_empty()
+
+  Series { ways: Map(), sizes: Set(), most }
+}
 
 pub fn Series.constant(ways: Nat) -> Series {
+  claim result.most == 0 and are_same(result.formal(), formal.constant(ways.value()))
+
   var constant = Series.zero(0)
   constant.put(cell(0, 0, 0), ways)
   constant
@@ -29,34 +38,100 @@ pub fn Series.constant(ways: Nat) -> Series {
 
 // One position, which has any one of the colors: x + y + z.
 pub fn Series.position() -> Series {
+  claim result.most == 1 and are_same(result.formal(), formal.position())
+
   var position = Series.zero(1)
   position.put(cell(0, 0, 1), nat(1))
   position
 }
 
-pub fn Series.at(self, cell: Cell) -> Nat { @ways.get(cell.sorted()) else Nat.zero() }
+pub fn Series.is_position(self) -> Bool {
+  claim if result { @most == 1 and are_same(@formal(), formal.position()) }
 
-// The cell has to be sorted, and new.
+  @most == 1 and not @ways.has(cell(0, 0, 0)) and @at(cell(0, 0, 1)) == nat(1)
+}
+
+pub fn Series.at(self, cell: Cell) -> Nat {
+  claim result.value() == @ways_for(cell.powers())
+
+  @ways.get(cell.sorted()) else Nat.zero()
+}
+
+// A count of 0 isn't kept.
 pub fn Series.put(edit self, cell: Cell, take ways: Nat) {
+  proved require cell.is_sorted(), cell.size() <= @most
+  claim @most == old @most
+  claim every other: Cell {
+    @kept(other)
+      == if other == cell and (old ways).value() > 0 {
+        (old ways).value()
+      } else {
+        (old self).kept(other)
+      }
+  }
+
   if ways.is_zero() { return }
-  @ways[cell] = ways
   @sizes.add(cell.size())
+  @ways[cell] = ways
 }
 
 // Returns a monomial for each order of each cell.
 pub fn Series.monomials(self) -> List<Monomial> {
+  claim are_same(items_of(result), @formal())
+  claim every monomial in result { @sizes.has(monomial.cell.size()) }
+
   var monomials = List<Monomial>()
   for sorted, ways in @ways {
-    for cell in sorted.orders() { monomials.push(Monomial { cell, ways }) }
+    invariant every monomial in monomials { @sizes.has(monomial.cell.size()) }
+    invariant every at: Powers {
+      coefficient(items_of(monomials), at) + ways_among(_rest.entry_list(), at)
+        == ways_among(@ways.entry_list(), at)
+    }
+
+    orders = sorted.orders()
+    spec before = monomials
+    for done, cell in orders {
+      invariant every monomial in monomials { @sizes.has(monomial.cell.size()) }
+      invariant every at: Powers {
+        coefficient(items_of(monomials), at)
+          == coefficient(items_of(before), at)
+            + ways.value() * orders[..done].count(order => order.powers() == at)
+      }
+
+      monomials.push(Monomial { cell, ways })
+    }
   }
 
+  proof @each_cell_is_kept_once()
   monomials
 }
 
 pub fn Series.plus(self, other: Series, bounds: Bounds) -> Series {
+  claim result.most == max(@most, other.most)
+  claim result.stands_for(formal.plus(@formal(), other.formal()), bounds)
+
   var sum = Series.zero(max(@most, other.most))
-  for cell in Set.of(@ways.keys() + other.ways.keys()) {
+  cells = @ways.keys() + other.ways.keys().filter(cell => not @ways.has(cell))
+  for done, cell in cells {
+    invariant sum.most == max(@most, other.most)
+    invariant every any_cell: Cell {
+      if bounds.admits(any_cell.powers(), sum.most) {
+        sum.kept(any_cell)
+          == if cells[..done].has(any_cell) { @kept(any_cell) + other.kept(any_cell) } else { 0 }
+      }
+    }
+
     if bounds.admit(cell, sum.most) { sum.put(cell, @at(cell).add(other.at(cell))) }
+  }
+
+  prove every at: Powers {
+    if agreement.matters(at, sum.most, bounds) {
+      sum.ways_for(at) == @ways_for(at) + other.ways_for(at)
+    }
+  } by {
+    if cell_for(at.sorted()) is some(cell) {
+      prove cells.has(cell) == (@ways.has(cell) or other.ways.has(cell))
+    }
   }
 
   sum
@@ -64,85 +139,151 @@ pub fn Series.plus(self, other: Series, bounds: Bounds) -> Series {
 
 // The divisor has to divide every count.
 pub fn Series.divided_by(self, divisor: Nat) -> Series {
+  claim result.most == @most and are_same(scaled(result.formal(), divisor.value()), @formal())
+
   var quotient = Series.zero(@most)
-  for cell, ways in @ways { quotient.put(cell, divide_exactly(ways, divisor)) }
+  for cell, ways in @ways {
+    invariant quotient.most == @most
+    invariant every other: Cell {
+      if _rest.has(other) {
+        quotient.kept(other) == 0
+      } else {
+        quotient.kept(other) * divisor.value() == @kept(other)
+      }
+    }
+
+    quotient.put(cell, divide_exactly(ways, divisor))
+  }
+
   quotient
 }
 
 // The arrangements of `copies` copies that all have to be alike.
 pub fn Series.stretched(self, copies: Positive, bounds: Bounds) -> Series {
+  claim result.most == @most * copies
+    and result.stands_for(formal.stretched(@formal(), copies), bounds)
+
   var stretched = Series.zero(@most * copies)
   for cell, ways in @ways {
+    invariant stretched.most == @most * copies
+    invariant every all: Cell {
+      if bounds.admits(all.powers(), stretched.most) {
+        stretched.kept(all)
+          == if all.share_of(copies) is some(share) and not _rest.has(share) {
+            @kept(share)
+          } else {
+            0
+          }
+      }
+    }
+
     all = cell.stretched(copies)
+    prove all.is_sorted() and all.size() <= stretched.most
+    prove every other: Cell { (other.share_of(copies) == cell) == (other == all) }
     if bounds.admit(all, stretched.most) { stretched.put(all, ways) }
   }
 
+  proof cells_are_stretched(self, stretched, copies, bounds)
   stretched
 }
 
-pub fn Series.times(self, other: Series, bounds: Bounds, edit budget: Budget) -> Series {
-  if @ways.size < other.ways.size {
-    sum_of_products([@factor()], [copy other], bounds, edit budget)
+// The claims are written in terms of these definitions, which are never compiled.
+
+pub spec fn Series.kept(self, cell: Cell) -> Int {
+  if @ways.get(cell) is some(ways) { ways.value() } else { 0 }
+}
+
+pub spec fn Series.ways_for(self, at: Powers) -> Int {
+  if cell_for(at.sorted()) is some(cell) { @kept(cell) } else { 0 }
+}
+
+// The whole polynomial, with every order of each cell.
+pub spec fn Series.formal(self) -> [Item] {
+  opaque
+
+  claim every at: Powers { coefficient(result, at) == @ways_for(at) } by {
+    @each_cell_is_kept_once()
+  }
+
+  claim is_symmetric(result) and is_at_most(result, @most)
+
+  in_every_order(@ways.entry_list())
+}
+
+pub spec fn Series.stands_for(self, list: [Item], bounds: Bounds) -> Bool {
+  agree(@formal(), list, @most, bounds)
+}
+
+pub spec fn Monomial.item(self) -> Item { Item { powers: @cell.powers(), weight: @ways.value() } }
+
+pub spec fn items_of(monomials: [Monomial]) -> [Item] { monomials.map(monomial => monomial.item()) }
+
+spec fn ways_among(entries: [MapEntry<Cell, Nat>], at: Powers) -> Int {
+  entries.sum(entry => if entry.key.powers() == at.sorted() { entry.value.value() } else { 0 })
+}
+
+spec fn in_every_order(entries: [MapEntry<Cell, Nat>]) -> [Item] {
+  opaque
+
+  claim every at: Powers { coefficient(result, at) == ways_among(entries, at) }
+  decreases entries.size
+
+  last = entries.last() else return []
+  earlier = in_every_order(entries[..entries.size - 1])
+  if last.key.is_sorted() {
+    formal.plus(earlier, spread(last.key, last.value.value()))
   } else {
-    sum_of_products([other.factor()], [copy self], bounds, edit budget)
+    earlier
   }
 }
 
-// A series that's ready to multiply others by.
-pub data Factor { monomials: List<Monomial>, sizes: Set<Int>, most: Size }
+spec fn spread(sorted: Cell, weight: Int) -> [Item] {
+  opaque
 
-pub fn Series.factor(self) -> Factor {
-  Factor { monomials: @monomials(), sizes: @sizes, most: @most }
+  require sorted.is_sorted(), weight >= 0
+  claim every at: Powers {
+    coefficient(result, at) == if sorted.powers() == at.sorted() { weight } else { 0 }
+  }
+
+  sorted.orders().map(order => Item { powers: order.powers(), weight })
 }
 
-// Multiplies the first factor by the last series, the second by the one before it, and so on, and
-// adds those up.
-pub fn sum_of_products(
-  factors: [Factor],
-  others: [Series],
-  bounds: Bounds,
-  edit budget: Budget,
-) -> Series {
-  require factors.size == others.size
+proof fn Series.each_cell_is_kept_once(self) {
+  claim every at: Powers { ways_among(@ways.entry_list(), at) == @ways_for(at) }
 
-  var most: Size = 0, sizes = Set<Int>()
-  for at, factor in factors {
-    other = others[others.size - 1 - at]
-    most = max(most, factor.most + other.most)
-    for theirs in other.sizes {
-      for ours in factor.sizes { sizes.add(ours + theirs) }
+  prove every at: Powers { ways_among(@ways.entry_list(), at) == @ways_for(at) } by {
+    if cell_for(at.sorted()) is some(cell) {
+      map_sum_without(@ways.entry_list(), cell, entry => if entry.key.powers() == at.sorted() {
+        entry.value.value()
+      } else {
+        0
+      })
+    }
+  }
+}
+
+proof fn cells_are_stretched(base: Series, stretched: Series, copies: Positive, bounds: Bounds) {
+  require stretched.most == base.most * copies
+  require every all: Cell {
+    if bounds.admits(all.powers(), stretched.most) {
+      stretched.kept(all) == if all.share_of(copies) is some(share) { base.kept(share) } else { 0 }
     }
   }
 
-  var sum = Series.zero(most)
-  products = factors.sum(factor => factor.monomials.size)
-  for size in sizes {
-    if size < most - bounds.slack { continue }
-    cells = sorted_cells(size, bounds.amounts, products, edit budget)
-    var totals = List.filled(cells.size, RunningTotal())
+  claim stretched.stands_for(formal.stretched(base.formal(), copies), bounds)
 
-    // Going through one series at a time keeps it in the processor's cache.
-    for at, factor in factors {
-      other = others[others.size - 1 - at]
-      for i, cell in cells { other.add_product_at(cell, factor.monomials, edit totals[i]) }
+  agreement.stretches_agree_alike(base.formal(), base.formal(), copies, base.most, bounds)
+  prove every at: Powers {
+    if agreement.matters(at, stretched.most, bounds) {
+      stretched.ways_for(at) == coefficient(formal.stretched(base.formal(), copies), at)
+    }
+  } by {
+    formal.stretching_keeps_order(at.shrunk(copies), copies)
+    prove at.is_multiple_of(copies) == at.sorted().is_multiple_of(copies)
+    if at.is_multiple_of(copies) {
+      prove at.shrunk(copies).sorted() == at.sorted().shrunk(copies)
     }
 
-    for i, cell in cells {
-      total = totals[i].total()
-      budget.spend_on_digits(products, total)
-      sum.put(cell, total)
-    }
-  }
-
-  sum
-}
-
-// Adds the count that this series times the monomials has for one cell.
-pub fn Series.add_product_at(self, cell: Cell, monomials: [Monomial], edit running: RunningTotal) {
-  for monomial in monomials {
-    if monomial.cell.is_within(cell)
-        and @ways.get(cell.minus(monomial.cell).sorted()) is some(ways) {
-      running.add_product(monomial.ways, ways)
-    }
+    if cell_for(at.sorted()) is some(all) { prove bounds.admits(all.powers(), stretched.most) }
   }
 }

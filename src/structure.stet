@@ -17,6 +17,8 @@ pub type Step =
 // `fewest` and `most` are the positions in its smallest and largest alternatives.
 pub data Part { step: Step, fewest: Size, most: Size }
 
+pub fn Part.can_fill(self, positions: Size) -> Bool { @fewest <= positions <= @most }
+
 pub type Structure { parts: Set<Part>, pub readonly root: Size }
   claim @root < @parts.size and are_sound(@parts.keys())
 
@@ -184,27 +186,43 @@ fn Structure.index_for(edit self, take part: Part) -> Size {
 // A part to work out, and the parts whose values aren't needed after it.
 pub data Visit { at: Size, finished: List<Size> }
 
-// Returns the parts that `root` needs, and then `root`, each after its inputs. The outer part of a
-// nest isn't one, since its positions hold something else, so it needs visits of its own.
-pub fn Structure.visits(self, root: Size) -> List<Visit> {
-  visits_through(root, at => match @part(at).step {
-    :listed(_) | :unordered(_) => []
-    :sum(left, right) | :product(left, right) => [left, right]
-    :nest(_, inner) => [inner]
-  })
-}
+// Returns the parts that `root` needs, and then `root`, each after its inputs.
+pub fn Structure.visits(self, root: Size) -> List<Visit> { @visits_from(root, only_sums: false) }
 
 // The same, but it only looks inside sums.
 pub fn Structure.visits_to_alternatives(self) -> List<Visit> {
-  visits_through(@root, at => if @part(at).step is :sum(left, right) { [left, right] } else { [] })
+  claim every visit in result { @tree().offers(@tree_at(visit.at)) }
+
+  @visits_from(@root, only_sums: true)
 }
 
-fn visits_through(root: Size, inputs_of: fn(Size) -> List<Size>) -> List<Visit> {
+fn Structure.visits_from(self, root: Size, only_sums: Bool) -> List<Visit> {
+  claim every visit in result { @is_reached(visit.at, root, only_sums) }
+
   var visits = List<Visit>(), seen = Set<Size>(), pending = Heap<Size>()
   pending.push(root, is_later)
   while pending.pop(is_later) is some(at) {
+    invariant every visit in visits { @is_reached(visit.at, root, only_sums) }
+    invariant every waiting in pending.items() { @is_reached(waiting, root, only_sums) }
+
+    inputs: List<Size> = match @part(at).step {
+      :sum(left, right) => {
+        proof if only_sums {
+          tree.both_sides_are_offered(@tree_at(root), @tree_at(left), @tree_at(right))
+        }
+
+        [left, right]
+      }
+      :product(left, right) if not only_sums => [left, right]
+      // The outer part's positions hold something else, so it needs visits of its own.
+      :nest(_, inner) if not only_sums => [inner]
+      :listed(_) | :unordered(_) | :product(_, _) | :nest(_, _) => []
+    }
+
     var finished = List<Size>()
-    for input in inputs_of(at) {
+    for input in inputs {
+      invariant every waiting in pending.items() { @is_reached(waiting, root, only_sums) }
+
       if seen.add(input) {
         finished.push(input)
         pending.push(input, is_later)
@@ -225,6 +243,10 @@ fn is_later(a: Size, b: Size) -> Bool { a > b }
 pub spec fn Structure.tree(self) -> Tree { @tree_at(@root) }
 
 pub spec fn Structure.tree_at(self, at: Int) -> Tree { tree_in(@parts.keys(), at) }
+
+spec fn Structure.is_reached(self, at: Size, root: Size, only_sums: Bool) -> Bool {
+  if only_sums { @tree_at(root).offers(@tree_at(at)) }
+}
 
 spec fn tree_in(parts: [Part], at: Int) -> Tree {
   opaque

@@ -1,6 +1,6 @@
 // Multiplies out a structure's polynomial.
 
-part proofs/agreement
+part proofs/written
 
 import big { power }
 import ./budget { Budget }

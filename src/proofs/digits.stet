@@ -3,7 +3,7 @@
 part of formal
 
 pub proof fn same_values_same_coefficients(left: [Item], right: [Item]) {
-  require every probe: Probe { value(left, probe) == value(right, probe) }
+  require have_same_values(left, right)
   claim are_same(left, right)
 
   prove every at: Powers { coefficient(left, at) == coefficient(right, at) } by {
@@ -12,7 +12,7 @@ pub proof fn same_values_same_coefficients(left: [Item], right: [Item]) {
 }
 
 proof fn same_digit(left: [Item], right: [Item], at: Powers) {
-  require at.is_natural(), every probe: Probe { value(left, probe) == value(right, probe) }
+  require at.is_natural(), have_same_values(left, right)
   claim coefficient(left, at) == coefficient(right, at)
 
   base = total_weight(left) + total_weight(right) + 1

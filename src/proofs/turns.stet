@@ -312,7 +312,7 @@ proof fn one_more_is_taken(
   )
 }
 
-proof fn turns_can_be_sorted(terms: [MapEntry<CycleType, Nat>], amounts: [Int], turns: [Int]) {
+pub proof fn turns_can_be_sorted(terms: [MapEntry<CycleType, Nat>], amounts: [Int], turns: [Int]) {
   require every amount in amounts { amount >= 0 }
   require is_permutation(turns, amounts.filter(amount => amount > 0))
   claim sum_with_amounts(terms, turns) == sum_with_amounts(terms, amounts)

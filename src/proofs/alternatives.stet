@@ -1,0 +1,111 @@
+// Lemmas that show that a sum's alternatives can be counted separately.
+
+part of restricted
+
+pub spec fn is_count(count: Nat, tree: Tree, amounts: [Int]) -> Bool {
+  if written(tree) is some(whole) { whole.evaluates_with(amounts, count.value()) }
+}
+
+pub spec fn is_too_large(tree: Tree, amounts: [Int]) -> Bool {
+  if written(tree) is some(whole) { whole.overflows_with(amounts) }
+}
+
+pub spec fn is_answer(answer: Nat?, tree: Tree, amounts: [Int]) -> Bool {
+  if answer is some(count) { is_count(count, tree, amounts) } else { is_too_large(tree, amounts) }
+}
+
+spec fn use_same_amounts(ours: [Int], theirs: [Int]) -> Bool {
+  is_permutation(ours.filter(amount => amount > 0), theirs.filter(amount => amount > 0))
+}
+
+proof fn unused_colors_change_nothing(tree: Tree, ours: [Int], theirs: [Int]) {
+  require every amount in ours + theirs { amount >= 0 }
+  require use_same_amounts(ours, theirs)
+  claim if written(tree) is some(whole) {
+    whole.numerator_with(ours) == whole.numerator_with(theirs)
+  }
+
+  whole = written(tree) else return
+  turns = ours.filter(amount => amount > 0)
+  given_amounts.turns_can_be_sorted(whole.terms(), ours, turns)
+  given_amounts.turns_can_be_sorted(whole.terms(), theirs, turns)
+}
+
+proof fn other_sizes_count_nothing(tree: Tree, amounts: [Int]) {
+  claim if written(tree) is some(whole)
+      and (not tree.span().has(amounts.sum()) or amounts.sum() > 1 << 56) {
+    whole.numerator_with(amounts) == 0
+  }
+
+  whole = written(tree) else return
+  writing.written_has_its_sizes(tree, whole)
+  if not tree.span().has(amounts.sum()) {
+    given_amounts.other_sizes_count_nothing(whole.numerator, tree.span(), amounts)
+  }
+}
+
+proof fn counts_add(ours: Nat, theirs: Nat, left: Tree, right: Tree, amounts: [Int]) {
+  require is_count(ours, left, amounts), is_count(theirs, right, amounts), amounts.size <= 1 << 48
+  claim if written(:sum(left, right)) is some(whole) {
+    whole.evaluates_with(amounts, ours.value() + theirs.value())
+  }
+
+  whole = written(:sum(left, right)) else return
+  a = written(left) else return
+  b = written(right) else return
+  prove whole.is_sum_of(a, b)
+  writing.is_whole(
+    whole.numerator_with(amounts),
+    whole.denominator.value(),
+    a.numerator_with(amounts) * b.denominator.value()
+      + b.numerator_with(amounts) * a.denominator.value(),
+    a.denominator.value() * b.denominator.value(),
+    ours.value() + theirs.value(),
+  )
+}
+
+proof fn one_alternative_overflows(tree: Tree, alternative: Tree, amounts: [Int]) {
+  require tree.offers(alternative), is_too_large(alternative, amounts)
+  claim is_too_large(tree, amounts)
+
+  if tree != alternative and tree is :sum(left, right) {
+    if left.offers(alternative) {
+      one_alternative_overflows(left, alternative, amounts)
+    } else {
+      one_alternative_overflows(right, alternative, amounts)
+    }
+
+    whole = written(tree) else return
+    a = written(left) else return
+    b = written(right) else return
+    prove whole.is_sum_of(a, b)
+    prove a.numerator_with(amounts) >= 0 and b.numerator_with(amounts) >= 0
+    sum_is_no_smaller(
+      whole.numerator_with(amounts),
+      whole.denominator.value(),
+      a.numerator_with(amounts),
+      a.denominator.value(),
+      b.numerator_with(amounts),
+      b.denominator.value(),
+      1 << 63,
+    )
+  }
+}
+
+proof fn sum_is_no_smaller(
+  top: Int,
+  bottom: Int,
+  a_top: Int,
+  a_bottom: Int,
+  b_top: Int,
+  b_bottom: Int,
+  least: Int,
+) {
+  require bottom > 0, a_bottom > 0, b_bottom > 0, a_top >= 0, b_top >= 0
+  require top * (a_bottom * b_bottom) == (a_top * b_bottom + b_top * a_bottom) * bottom
+  require a_top >= least * a_bottom or b_top >= least * b_bottom
+  claim top >= least * bottom
+
+  prove a_top * b_bottom + b_top * a_bottom >= least * (a_bottom * b_bottom)
+  prove top * (a_bottom * b_bottom) >= least * bottom * (a_bottom * b_bottom)
+}
