@@ -18,8 +18,11 @@ pub fn in_a_row(base: Series, count: Positive, bounds: Bounds, edit budget: Budg
     result.most == base.most * count and result.stands_for(raised(base.formal(), count), bounds)
   }
 
-  // The recurrence takes as long as a few products do, however many copies there are.
-  if count > 3 { return by_recurrence(base, count, bounds, edit budget) }
+  // The recurrence takes as long as a few products do, however many copies there are. But unlike
+  // them, it goes through the sizes that fall in the gaps between a sum's alternatives.
+  if count > 3 * average_gap(base.sizes.keys()) {
+    return by_recurrence(base, count, bounds, edit budget)
+  }
 
   var product = copy base
   proof formal.same_values_same_coefficients(base.formal(), raised(base.formal(), 1))
@@ -41,6 +44,12 @@ pub fn in_a_row(base: Series, count: Positive, bounds: Bounds, edit budget: Budg
   }
 
   product
+}
+
+fn average_gap(sizes: [Int]) -> Int {
+  if sizes.size <= 1 { return 1 }
+  rising = sizes.sorted()
+  (rising[sizes.size - 1] - rising[0]) / (sizes.size - 1)
 }
 
 // This is J. C. P. Miller's method. If g is f to the power n, then f g' = n f' g, and that gives

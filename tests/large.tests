@@ -129,3 +129,9 @@ test "any mix of up to 160 positions is counted for two or three amounts, as the
     expect index.count_with(amounts) fails CountOverflow {}
   }
 }
+
+test "a few copies of alternatives that are far apart in size are counted" {
+  either = ring(60).plus(row(1))
+  expect row(6).of(either).big_count_with([40, 41, 43])
+    == row(2).of(ring(60)).beside(row(4)).big_count_with([40, 41, 43]).mul(Nat.from_u64(15))
+}
