@@ -135,7 +135,7 @@ pub proof fn falling_runs_out(top: Int, count: Int) {
   if count > 0 and top > 0 { falling_runs_out(top - 1, count - 1) }
 }
 
-proof fn binomial_is_symmetric(total: Int, chosen: Int) {
+pub proof fn binomial_is_symmetric(total: Int, chosen: Int) {
   claim binomial(total, chosen) == binomial(total, total - chosen)
   decreases total
 

@@ -45,6 +45,13 @@ pub fn Factor.new(series: Series) -> Factor {
   Factor { monomials: series.monomials(), sizes: copy series.sizes, most: series.most }
 }
 
+// Says whether its product with the series has anything of this size.
+fn Factor.can_reach(self, size: Size, other: Series) -> Bool {
+  claim if not result { @misses(size, other) }
+
+  @sizes.any(ours => other.sizes.has(size - ours))
+}
+
 // Multiplies the first factor by the last series, the second by the one before it, and so on, and
 // adds those up. Each product has `most` positions in its largest arrangement.
 pub fn sum_of_products(
@@ -59,7 +66,6 @@ pub fn sum_of_products(
   proved require are_pairs(factors, others, most)
   claim if succeeds { result.most == most and result.stands_for(wanted, bounds) }
 
-  products = factors.sum(factor => factor.monomials.size)
   sizes = sizes_of_products(factors, others)
   var sum = Series.zero(most)
   for size in sizes {
@@ -70,8 +76,10 @@ pub fn sum_of_products(
     }
 
     if not max(most - bounds.slack, 0) <= size <= most { continue }
+    products = products_for(size, factors, others)
     cells = sorted_cells(size, bounds.amounts, products, edit budget)
-    totals = totals_at(cells, factors, others)
+    prove every cell in cells { cells.has(cell) }
+    totals = totals_at(cells, size, factors, others)
     spec before = sum
     for i, next in cells {
       invariant sum.most == most
@@ -129,8 +137,18 @@ fn add_sums(edit sums: Set<Int>, ours: Set<Int>, theirs: Set<Int>) {
   }
 }
 
-fn totals_at(cells: [Cell], factors: [Factor], others: [Series]) -> List<RunningTotal> {
-  proved require factors.size == others.size
+// How many products of two counts a cell of this size may take.
+fn products_for(size: Size, factors: [Factor], others: [Series]) -> Int {
+  var products = 0
+  for at, factor in factors {
+    if factor.can_reach(size, others[others.size - 1 - at]) { products += factor.monomials.size }
+  }
+
+  products
+}
+
+fn totals_at(cells: [Cell], size: Size, factors: [Factor], others: [Series]) -> List<RunningTotal> {
+  proved require factors.size == others.size, every cell in cells { cell.size() == size }
   claim result.size == cells.size
   claim every i, cell in cells {
     result[i].value() == coefficient(paired(factors, others, factors.size), cell.powers())
@@ -145,6 +163,16 @@ fn totals_at(cells: [Cell], factors: [Factor], others: [Series]) -> List<Running
     }
 
     other = others[others.size - 1 - at]
+    if not factor.can_reach(size, other) {
+      prove every cell in cells {
+        convolution(factor.formal(), other.formal(), cell.powers()) == 0
+      } by {
+        nothing_of_that_size(factor, other, cell)
+      }
+
+      continue
+    }
+
     for done, next in cells {
       invariant totals.size == cells.size
       invariant every i, cell in cells {
@@ -197,6 +225,12 @@ pub spec fn paired(factors: [Factor], others: [Series], count: Int) -> [Item] {
   if not 1 <= count <= min(factors.size, others.size) { return [] }
   product = formal.times(factors[count - 1].formal(), others[others.size - count].formal())
   formal.plus(paired(factors, others, count - 1), product)
+}
+
+spec fn Factor.misses(self, size: Int, other: Series) -> Bool {
+  every ours in @sizes {
+    every theirs in other.sizes { ours + theirs != size }
+  }
 }
 
 spec fn has_sums(sums: Set<Int>, ours: Set<Int>, theirs: Set<Int>) -> Bool {
@@ -268,10 +302,15 @@ proof fn other_sizes_have_nothing(
     factor = factors[count - 1]
     other = others[others.size - count]
     prove has_sums(sizes, factor.sizes, other.sizes)
-    prove every monomial in factor.monomials {
-      other.ways_for(cell.powers().minus(monomial.cell.powers())) == 0
-    }
+    nothing_of_that_size(factor, other, cell)
+  }
+}
 
-    prove convolution(factor.formal(), other.formal(), cell.powers()) == 0
+proof fn nothing_of_that_size(factor: Factor, other: Series, cell: Cell) {
+  require factor.misses(cell.size(), other)
+  claim convolution(factor.formal(), other.formal(), cell.powers()) == 0
+
+  prove every monomial in factor.monomials {
+    other.ways_for(cell.powers().minus(monomial.cell.powers())) == 0
   }
 }

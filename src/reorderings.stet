@@ -1,9 +1,14 @@
 // Shows that listing a group's reorderings by their cycles agrees with Newton's identity.
 // It's all for claims, and none of it is compiled.
 
+part proofs/two_kinds
+
 import big { power }
-import ./formal { Item, constant, plus, scaled, stretched, times, value }
-import ./numbers { binomial, binomial_from_factorials, falling, falling_runs_out, falling_splits }
+import ./formal { Item, Probe, constant, plus, scaled, stretched, times, value }
+import ./numbers {
+  binomial, binomial_from_factorials, binomial_is_symmetric, falling, falling_runs_out,
+  falling_splits,
+}
 import ./points { Point }
 
 // The arrangements that each reordering of `size` positions leaves unchanged, all added up.

@@ -137,6 +137,24 @@ pub fn Series.plus(self, other: Series, bounds: Bounds) -> Series {
   sum
 }
 
+// Returns the cells that have fewer than `size` positions, and then the others.
+pub fn Series.split_at(self, size: Int) -> (Series, Series) {
+  claim result.0.most == @most and result.1.most == @most
+  claim are_same(formal.plus(result.0.formal(), result.1.formal()), @formal())
+
+  var smaller = Series.zero(@most), larger = Series.zero(@most)
+  for cell, ways in @ways {
+    invariant smaller.most == @most and larger.most == @most
+    invariant every other: Cell {
+      smaller.kept(other) + larger.kept(other) == if _rest.has(other) { 0 } else { @kept(other) }
+    }
+
+    if cell.size() < size { smaller.put(cell, ways) } else { larger.put(cell, ways) }
+  }
+
+  (smaller, larger)
+}
+
 // The divisor has to divide every count.
 pub fn Series.divided_by(self, divisor: Nat) -> Series {
   claim result.most == @most and are_same(scaled(result.formal(), divisor.value()), @formal())

@@ -135,3 +135,10 @@ test "a few copies of alternatives that are far apart in size are counted" {
   expect row(6).of(either).big_count_with([40, 41, 43])
     == row(2).of(ring(60)).beside(row(4)).big_count_with([40, 41, 43]).mul(Nat.from_u64(15))
 }
+
+test "teams that may have either of two sizes are counted" {
+  // Only 25 teams of each size make up 275 players.
+  league = unordered(50).of(unordered(5).plus(unordered(6)))
+  expect league.big_count_with([135, 140])
+    == teams(25, 5).beside(teams(25, 6)).big_count_with([135, 140])
+}

@@ -1,0 +1,329 @@
+// Lemmas that show that each step toward a group's series agrees with the sum over its reorderings.
+
+part of groups
+
+proof fn first_cycles_add_up(
+  cycles: [Factor],
+  groups: [Series],
+  base: Series,
+  longest: Int,
+  bounds: Bounds,
+) {
+  spec size = groups.size
+
+  require cycles.size == size, size >= 1, 0 <= longest <= size
+  require are_cycles_of(cycles, base, bounds), are_groups_of(groups, base, bounds)
+
+  claim products.are_pairs(cycles, groups, base.most * size)
+  claim agree(
+    by_first_cycle(size, longest, base.formal()),
+    scaled(paired(cycles, groups, longest), factorial(size - 1)),
+    base.most * size,
+    bounds,
+  )
+
+  decreases longest
+
+  prove every at, cycle in cycles {
+    cycle.most + groups[size - 1 - at].most == base.most * size
+  } by {
+    prove is_group_of(groups[size - 1 - at], base, size - 1 - at, bounds)
+  }
+
+  unfold by_first_cycle(size, longest, base.formal())
+  if longest == 0 { return }
+
+  first_cycles_add_up(cycles, groups, base, longest - 1, bounds)
+  cycle = cycles[longest - 1]
+  others = groups[size - longest]
+  prove is_group_of(others, base, size - longest, bounds)
+  falling_runs_out(size - 1, longest - 1)
+  falling_splits(size - 1, longest - 1, size - 1)
+  prove agree(stretched(base.formal(), longest), scaled(cycle.formal(), 1), cycle.most, bounds)
+  one_more_product(
+    by_first_cycle(size, longest - 1, base.formal()),
+    paired(cycles, groups, longest - 1),
+    falling(size - 1, longest - 1),
+    Side {
+      wanted: stretched(base.formal(), longest),
+      ours: cycle.formal(),
+      scale: 1,
+      most: cycle.most,
+    },
+    Side {
+      wanted: reordered(size - longest, base.formal()),
+      ours: others.formal(),
+      scale: factorial(size - longest),
+      most: others.most,
+    },
+    bounds,
+  )
+}
+
+// One side of a product, whose series is `scale` times too small.
+spec data Side { wanted: List<Item>, ours: List<Item>, scale: Int, most: Int } where scale >= 1
+
+spec fn Side.scaled_up(self) -> [Item] { scaled(@ours, @scale) }
+
+proof fn one_more_product(
+  earlier: [Item],
+  our_earlier: [Item],
+  ways: Int,
+  left: Side,
+  right: Side,
+  bounds: Bounds,
+) {
+  spec most = left.most + right.most
+  spec scale = ways * left.scale * right.scale
+  spec wanted = formal.plus(earlier, scaled(formal.times(left.wanted, right.wanted), ways))
+  spec ours = scaled(formal.plus(our_earlier, formal.times(left.ours, right.ours)), scale)
+
+  require ways >= 1, agree(earlier, scaled(our_earlier, scale), most, bounds)
+  require agree(left.wanted, left.scaled_up(), left.most, bounds),
+    agree(right.wanted, right.scaled_up(), right.most, bounds)
+
+  claim agree(wanted, ours, most, bounds)
+
+  product = formal.times(left.scaled_up(), right.scaled_up())
+  agreement.products_agree(
+    left.wanted,
+    left.scaled_up(),
+    right.wanted,
+    right.scaled_up(),
+    left.most,
+    right.most,
+    bounds,
+  )
+  agreement.multiples_agree(formal.times(left.wanted, right.wanted), product, ways, most, bounds)
+  sum = formal.plus(scaled(our_earlier, scale), scaled(product, ways))
+  agreement.rewritten(wanted, sum, wanted, ours, most, bounds)
+}
+
+proof fn halves_add_up(
+  firsts: [Factor],
+  seconds: [Series],
+  smaller: Series,
+  larger: Series,
+  limit: Int,
+  bounds: Bounds,
+) {
+  spec size = seconds.size - 1
+
+  require firsts.size == seconds.size,
+    size >= 0,
+    0 <= limit <= size + 1,
+    smaller.most == larger.most
+  require are_groups_of(seconds, larger, bounds),
+    every count, first in firsts {
+      first.most == smaller.most * count
+        and agree(
+          reordered(count, smaller.formal()),
+          scaled(first.formal(), factorial(count)),
+          first.most,
+          bounds,
+        )
+    }
+
+  claim products.are_pairs(firsts, seconds, smaller.most * size)
+  claim agree(
+    of_two_kinds(size, limit, smaller.formal(), larger.formal()),
+    scaled(paired(firsts, seconds, limit), factorial(size)),
+    smaller.most * size,
+    bounds,
+  )
+
+  decreases limit
+
+  prove every at, first in firsts {
+    first.most + seconds[size - at].most == smaller.most * size
+  } by {
+    prove is_group_of(seconds[size - at], larger, size - at, bounds)
+  }
+
+  unfold of_two_kinds(size, limit, smaller.formal(), larger.formal())
+  if limit == 0 { return }
+
+  count = limit - 1
+  halves_add_up(firsts, seconds, smaller, larger, count, bounds)
+  first = firsts[count]
+  second = seconds[size - count]
+  prove is_group_of(second, larger, size - count, bounds)
+  numbers.binomial_from_factorials(size, count)
+  falling_splits(size, count, size)
+  prove factorial(size) == binomial(size, count) * factorial(count) * factorial(size - count)
+  one_more_product(
+    of_two_kinds(size, count, smaller.formal(), larger.formal()),
+    paired(firsts, seconds, count),
+    binomial(size, count),
+    Side {
+      wanted: reordered(count, smaller.formal()),
+      ours: first.formal(),
+      scale: factorial(count),
+      most: first.most,
+    },
+    Side {
+      wanted: reordered(size - count, larger.formal()),
+      ours: second.formal(),
+      scale: factorial(size - count),
+      most: second.most,
+    },
+    bounds,
+  )
+}
+
+proof fn halves_make_the_group(
+  group: Series,
+  sum: [Item],
+  base: Series,
+  smaller: Series,
+  larger: Series,
+  size: Int,
+  bounds: Bounds,
+) {
+  spec both = formal.plus(smaller.formal(), larger.formal())
+  spec halves = of_two_kinds(size, size + 1, smaller.formal(), larger.formal())
+
+  require size >= 0,
+    are_same(both, base.formal()),
+    group.most == base.most * size,
+    group.stands_for(sum, bounds)
+  require agree(halves, scaled(sum, factorial(size)), group.most, bounds)
+
+  claim is_group_of(group, base, size, bounds)
+
+  prove every probe: Probe {
+    formal.value(halves, probe) == formal.value(reordered(size, both), probe)
+  } by {
+    reorderings.kinds_can_be_split(size, smaller.formal(), larger.formal(), probe)
+  }
+
+  formal.same_values_same_coefficients(halves, reordered(size, both))
+  groups_agree(size, size, both, base.formal(), base.most, bounds)
+  agreement.multiples_agree(group.formal(), sum, factorial(size), group.most, bounds)
+}
+
+proof fn groups_agree(
+  size: Int,
+  longest: Int,
+  ours: [Item],
+  theirs: [Item],
+  most: Int,
+  bounds: Bounds,
+) {
+  require 0 <= longest <= size, agree(ours, theirs, most, bounds)
+  claim agree(
+    by_first_cycle(size, longest, ours),
+    by_first_cycle(size, longest, theirs),
+    most * size,
+    bounds,
+  )
+  decreases (size, longest)
+
+  unfold by_first_cycle(size, longest, ours)
+  unfold by_first_cycle(size, longest, theirs)
+  if longest > 0 {
+    rest = size - longest
+    groups_agree(size, longest - 1, ours, theirs, most, bounds)
+    groups_agree(rest, rest, ours, theirs, most, bounds)
+    agreement.stretches_agree_alike(ours, theirs, longest, most, bounds)
+    agreement.products_agree(
+      stretched(ours, longest),
+      stretched(theirs, longest),
+      reordered(rest, ours),
+      reordered(rest, theirs),
+      most * longest,
+      most * rest,
+      bounds,
+    )
+    prove most * longest + most * rest == most * size
+  }
+}
+
+proof fn one_copy_is_a_group(base: Series, bounds: Bounds) {
+  claim is_group_of(base, base, 1, bounds)
+
+  unfold by_first_cycle(1, 1, base.formal())
+  unfold by_first_cycle(1, 0, base.formal())
+  unfold by_first_cycle(0, 0, base.formal())
+  formal.same_values_same_coefficients(reordered(1, base.formal()), base.formal())
+}
+
+proof fn next_group(group: Series, sum: [Item], base: Series, size: Int, bounds: Bounds) {
+  require size >= 1,
+    group.most == base.most * size,
+    agree(scaled(group.formal(), size), sum, group.most, bounds)
+  require agree(
+    reordered(size, base.formal()),
+    scaled(sum, factorial(size - 1)),
+    group.most,
+    bounds,
+  )
+  claim is_group_of(group, base, size, bounds)
+
+  wanted = reordered(size, base.formal())
+  agreement.multiples_agree(
+    scaled(group.formal(), size),
+    sum,
+    factorial(size - 1),
+    group.most,
+    bounds,
+  )
+  prove factorial(size) == size * factorial(size - 1)
+  agreement.rewritten(
+    wanted,
+    scaled(scaled(group.formal(), size), factorial(size - 1)),
+    wanted,
+    scaled(group.formal(), factorial(size)),
+    group.most,
+    bounds,
+  )
+}
+
+// The first cycle may have any color that has enough positions for it.
+proof fn positions_have_one_way(size: Int, longest: Int, held: [Item]) {
+  require 0 <= longest <= size, are_same(held, formal.position())
+  claim every at: Powers {
+    coefficient(by_first_cycle(size, longest, held), at) == first_cycles_within(at, size, longest)
+  }
+
+  claim if longest == size {
+    every at: Powers {
+      coefficient(reordered(size, held), at)
+        == factorial(size) * Int(at.is_natural() and at.size() == size)
+    }
+  }
+
+  decreases (size, longest)
+
+  unfold by_first_cycle(size, longest, held)
+  if longest > 0 {
+    positions_have_one_way(size, longest - 1, held)
+    positions_have_one_way(size - longest, size - longest, held)
+    falling_runs_out(size - 1, longest - 1)
+    falling_splits(size - 1, longest - 1, size - 1)
+    prove factorial(size - 1) == falling(size - 1, longest - 1) * factorial(size - longest)
+    prove every at: Powers {
+      coefficient(by_first_cycle(size, longest, held), at) == first_cycles_within(at, size, longest)
+    } by {
+      agreement.cycle_takes_one_color(held, longest, reordered(size - longest, held), at)
+      colors = if at.is_natural() and at.size() == size {
+        Int(at.red >= longest) + Int(at.green >= longest) + Int(at.blue >= longest)
+      } else {
+        0
+      }
+
+      prove formal.convolution(stretched(held, longest), reordered(size - longest, held), at)
+        == factorial(size - longest) * colors
+      prove first_cycles_within(at, size, longest)
+        == first_cycles_within(at, size, longest - 1) + factorial(size - 1) * colors
+    }
+
+    prove factorial(size) == size * factorial(size - 1)
+  }
+}
+
+spec fn first_cycles_within(at: Powers, size: Int, longest: Int) -> Int {
+  if not at.is_natural() or at.size() != size { return 0 }
+  if size == 0 { return 1 }
+  factorial(size - 1) * (min(at.red, longest) + min(at.green, longest) + min(at.blue, longest))
+}
