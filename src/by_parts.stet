@@ -23,7 +23,7 @@ import ./powers { in_a_row }
 import ./products { times }
 import ./reorderings
 import ./series { Series }
-import ./structure { Structure }
+import ./structure { Structure, Visit }
 import ./tree { Tree }
 import ./writing { written }
 import ./written_out { WrittenOut }
@@ -55,66 +55,149 @@ fn substitute(
 ) -> Series {
   claim if succeeds { is_series_of(result, structure.tree_at(root), held, bounds) }
 
+  visits = structure.visits(root)
+  slacks = slacks_for(structure, visits, held, bounds.slack)
   var found = Map<Size, Series>()
-  for visit in structure.visits(root) {
+  for visit in visits {
     invariant every at, series in found {
-      is_series_of(series, structure.tree_at(at), held, bounds)
+      slacks.has(at) and is_enough(series, structure.tree_at(at), held, bounds.amounts, slacks[at])
     }
 
-    series = match structure.part(visit.at).step {
-      :listed(listing) => average(listing, held, bounds, edit budget)
-      :unordered(size) => {
-        group = in_a_group(held, size, bounds, edit budget)
-        proof group_is_right(group, size, held, bounds)
-        group
-      }
-      :sum(left, right) => {
-        sum = found[left].plus(found[right], bounds)
-        proof sum_is_right(
-          sum,
-          found[left],
-          found[right],
-          structure.tree_at(left),
-          structure.tree_at(right),
-          held,
-          bounds,
-        )
-        sum
-      }
-      :product(left, right) => {
-        product = times(found[left], found[right], bounds, edit budget)
-        proof product_is_right(
-          product,
-          found[left],
-          found[right],
-          structure.tree_at(left),
-          structure.tree_at(right),
-          held,
-          bounds,
-        )
-        product
-      }
-      :nest(outer, inner) => {
-        // allow(may-not-terminate): The outer part comes earlier in the list.
-        nested = substitute(structure, outer, found[inner], bounds, edit budget)
-        proof nest_is_right(
-          nested,
-          found[inner],
-          structure.tree_at(outer),
-          structure.tree_at(inner),
-          held,
-          bounds,
-        )
-        nested
-      }
+    series = if slacks[visit.at] >= 0 {
+      // allow(may-not-terminate): The outer part of a nest comes earlier in the list.
+      series_for(
+        structure,
+        visit.at,
+        found,
+        slacks,
+        held,
+        Bounds { ..bounds, slack: slacks[visit.at] },
+        edit budget,
+      )
+    } else {
+      Series.zero(structure.part(visit.at).most * held.most)
     }
 
-    prove is_series_of(series, structure.tree_at(visit.at), held, bounds)
     found[visit.at] = series
     for at in visit.finished { found.swap_remove(at) }
   }
 
+  check_slack(slacks[root], bounds.slack)
   found.swap_remove(root) else panic("the root is the last part to be visited")
+}
+
+// A sum's smaller side has used up some of the slack already. Where that leaves less than none, the
+// part can't be in the arrangement, so it needn't be worked out.
+fn slacks_for(structure: Structure, visits: [Visit], held: Series, slack: Size) -> Map<Size, Int> {
+  var slacks = Map<Size, Int>()
+  for visit in reverse visits {
+    part = structure.part(visit.at)
+    left_over = slacks.get_or_insert(visit.at, slack)
+    for input in part.inputs() {
+      used = if part.step is :sum(_, _) {
+        (part.most - structure.part(input).most) * held.most
+      } else {
+        0
+      }
+
+      edit most = slacks.get_or_insert(input, -1)
+      most = max(most, left_over - used)
+    }
+  }
+
+  slacks
+}
+
+fn series_for(
+  structure: Structure,
+  at: Size,
+  found: Map<Size, Series>,
+  slacks: Map<Size, Int>,
+  held: Series,
+  bounds: Bounds,
+  edit budget: Budget,
+) -> Series {
+  proved require every input, series in found {
+    slacks.has(input)
+      and is_enough(series, structure.tree_at(input), held, bounds.amounts, slacks[input])
+  }
+
+  claim if succeeds { is_series_of(result, structure.tree_at(at), held, bounds) }
+
+  part = structure.part(at)
+  match part.step {
+    :listed(listing) => average(listing, held, bounds, edit budget)
+    :unordered(size) => {
+      group = in_a_group(held, size, bounds, edit budget)
+      proof group_is_right(group, size, held, bounds)
+      group
+    }
+    :sum(left, right) => {
+      sum = found[left].plus(found[right], bounds)
+      check_slack(slacks[left], bounds.slack - (sum.most - found[left].most))
+      check_slack(slacks[right], bounds.slack - (sum.most - found[right].most))
+      proof side_is_enough(
+        found[left],
+        structure.tree_at(left),
+        held,
+        slacks[left],
+        sum.most,
+        bounds,
+      )
+      proof side_is_enough(
+        found[right],
+        structure.tree_at(right),
+        held,
+        slacks[right],
+        sum.most,
+        bounds,
+      )
+      proof sum_is_right(
+        sum,
+        found[left],
+        found[right],
+        structure.tree_at(left),
+        structure.tree_at(right),
+        held,
+        bounds,
+      )
+      sum
+    }
+    :product(left, right) => {
+      check_slack(min(slacks[left], slacks[right]), bounds.slack)
+      product = times(found[left], found[right], bounds, edit budget)
+      proof product_is_right(
+        product,
+        found[left],
+        found[right],
+        structure.tree_at(left),
+        structure.tree_at(right),
+        held,
+        bounds,
+      )
+      product
+    }
+    :nest(outer, inner) => {
+      check_slack(slacks[inner], bounds.slack)
+      nested = substitute(structure, outer, found[inner], bounds, edit budget)
+      proof nest_is_right(
+        nested,
+        found[inner],
+        structure.tree_at(outer),
+        structure.tree_at(inner),
+        held,
+        bounds,
+      )
+      nested
+    }
+  }
+}
+
+// The slacks aren't proved, so each is checked where it's relied on.
+fn check_slack(given: Int, needed: Int) {
+  claim given >= needed
+
+  if given < needed { panic("a part was given too little slack") }
 }
 
 // The arrangements that a symmetry leaves unchanged, averaged over the symmetries.

@@ -19,6 +19,15 @@ pub data Part { step: Step, fewest: Size, most: Size }
 
 pub fn Part.can_fill(self, positions: Size) -> Bool { @fewest <= positions <= @most }
 
+// The outer part of a nest isn't an input, since its positions hold something else.
+pub fn Part.inputs(self) -> List<Size> {
+  match @step {
+    :listed(_) | :unordered(_) => []
+    :sum(left, right) | :product(left, right) => [left, right]
+    :nest(_, inner) => [inner]
+  }
+}
+
 pub type Structure { parts: Set<Part>, pub readonly root: Size }
   claim @root < @parts.size and are_sound(@parts.keys())
 
@@ -205,18 +214,10 @@ fn Structure.visits_from(self, root: Size, only_sums: Bool) -> List<Visit> {
     invariant every visit in visits { @is_reached(visit.at, root, only_sums) }
     invariant every waiting in pending.items() { @is_reached(waiting, root, only_sums) }
 
-    inputs: List<Size> = match @part(at).step {
-      :sum(left, right) => {
-        proof if only_sums {
-          tree.both_sides_are_offered(@tree_at(root), @tree_at(left), @tree_at(right))
-        }
-
-        [left, right]
-      }
-      :product(left, right) if not only_sums => [left, right]
-      // The outer part's positions hold something else, so it needs visits of its own.
-      :nest(_, inner) if not only_sums => [inner]
-      :listed(_) | :unordered(_) | :product(_, _) | :nest(_, _) => []
+    part = @part(at)
+    inputs: List<Size> = if only_sums and part.step is not :sum(_, _) { [] } else { part.inputs() }
+    proof if only_sums and part.step is :sum(left, right) {
+      tree.both_sides_are_offered(@tree_at(root), @tree_at(left), @tree_at(right))
     }
 
     var finished = List<Size>()

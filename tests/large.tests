@@ -142,3 +142,9 @@ test "teams that may have either of two sizes are counted" {
   expect league.big_count_with([135, 140])
     == teams(25, 5).beside(teams(25, 6)).big_count_with([135, 140])
 }
+
+test "a long sum inside a structure only works out the alternatives that can fill it" {
+  amounts = [200, 200, 200]
+  expect rings_up_to(2000).beside(teams(2, 10)).big_count_with(amounts)
+    == ring(580).beside(teams(2, 10)).big_count_with(amounts)
+}

@@ -7,6 +7,57 @@ spec fn is_series_of(series: Series, tree: Tree, held: Series, bounds: Bounds) -
     and if written(tree) is some(whole) { yields(whole, held.formal(), series, bounds) }
 }
 
+// With less than no slack, a part is left out.
+spec fn is_enough(series: Series, tree: Tree, held: Series, amounts: Cell, slack: Int) -> Bool {
+  if slack < 0 {
+    return series.most == tree.positions() * held.most and series.ways.is_empty()
+  }
+
+  Size.of(slack) is some(some_slack)
+    and is_series_of(series, tree, held, Bounds { amounts, slack: some_slack })
+}
+
+// The series is right as one side of a sum that has `most` positions.
+spec fn is_side_of(series: Series, tree: Tree, held: Series, most: Int, bounds: Bounds) -> Bool {
+  series.most == tree.positions() * held.most
+    and if written(tree) is some(whole) {
+      agree(
+        substituted(whole.terms(), held.formal()),
+        scaled(series.formal(), whole.denominator.value()),
+        most,
+        bounds,
+      )
+    }
+}
+
+proof fn side_is_enough(
+  series: Series,
+  tree: Tree,
+  held: Series,
+  slack: Int,
+  most: Int,
+  bounds: Bounds,
+) {
+  require is_enough(series, tree, held, bounds.amounts, slack),
+    most >= series.most,
+    slack >= bounds.slack - (most - series.most)
+  claim is_side_of(series, tree, held, most, bounds)
+
+  if slack < 0 and written(tree) is some(whole) {
+    writing.written_has_its_sizes(tree, whole)
+    substitutions_agree(
+      whole.terms(),
+      held.formal(),
+      held.formal(),
+      1,
+      0,
+      whole.positions,
+      held.most,
+      bounds,
+    )
+  }
+}
+
 // Substituting `held` into the polynomial gives the series.
 spec fn yields(whole: WrittenOut, held: [Item], series: Series, bounds: Bounds) -> Bool {
   agree(
@@ -98,7 +149,8 @@ proof fn sum_is_right(
   held: Series,
   bounds: Bounds,
 ) {
-  require is_series_of(ours, left, held, bounds), is_series_of(theirs, right, held, bounds)
+  require is_side_of(ours, left, held, sum.most, bounds),
+    is_side_of(theirs, right, held, sum.most, bounds)
   require sum.most == max(ours.most, theirs.most),
     sum.stands_for(plus(ours.formal(), theirs.formal()), bounds)
   claim is_series_of(sum, :sum(left, right), held, bounds)
@@ -114,8 +166,8 @@ proof fn sum_is_right(
   a_top = substituted(a.terms(), held.formal())
   b_top = substituted(b.terms(), held.formal())
   top = plus(scaled(a_top, b_bottom), scaled(b_top, a_bottom))
-  multiples_agree(a_top, scaled(ours.formal(), a_bottom), b_bottom, ours.most, bounds)
-  multiples_agree(b_top, scaled(theirs.formal(), b_bottom), a_bottom, theirs.most, bounds)
+  multiples_agree(a_top, scaled(ours.formal(), a_bottom), b_bottom, sum.most, bounds)
+  multiples_agree(b_top, scaled(theirs.formal(), b_bottom), a_bottom, sum.most, bounds)
   crosswise = plus(
     scaled(scaled(ours.formal(), a_bottom), b_bottom),
     scaled(scaled(theirs.formal(), b_bottom), a_bottom),
@@ -211,7 +263,16 @@ proof fn nest_is_right(
   copy_scaled = scaled(each_copy.formal(), scale)
   top = cleared(a.terms(), copy_top, scale, a.positions)
   direct = substituted(a.terms(), each_copy.formal())
-  substitutions_agree(a.terms(), copy_top, copy_scaled, scale, a.positions, each_copy.most, bounds)
+  substitutions_agree(
+    a.terms(),
+    copy_top,
+    copy_scaled,
+    scale,
+    a.positions,
+    a.positions,
+    each_copy.most,
+    bounds,
+  )
   a.has_few_cycles()
   scaling_what_is_held(a.terms(), each_copy.formal(), scale, a.positions)
   rewritten(
@@ -283,6 +344,7 @@ proof fn substitutions_agree(
   ours: [Item],
   theirs: [Item],
   scale: Int,
+  cycles: Int,
   size: Int,
   most: Int,
   bounds: Bounds,
@@ -292,17 +354,17 @@ proof fn substitutions_agree(
     agree(ours, theirs, most, bounds),
     every term in terms { positions_in(term.key) <= size }
   claim agree(
-    cleared(terms, ours, scale, size),
-    cleared(terms, theirs, scale, size),
+    cleared(terms, ours, scale, cycles),
+    cleared(terms, theirs, scale, cycles),
     size * most,
     bounds,
   )
   decreases terms.size
 
-  unfold cleared(terms, ours, scale, size)
-  unfold cleared(terms, theirs, scale, size)
+  unfold cleared(terms, ours, scale, cycles)
+  unfold cleared(terms, theirs, scale, cycles)
   if terms.last() is some(last) {
-    substitutions_agree(terms[..terms.size - 1], ours, theirs, scale, size, most, bounds)
+    substitutions_agree(terms[..terms.size - 1], ours, theirs, scale, cycles, size, most, bounds)
     cycles_agree(lengths_in(last.key), ours, theirs, most, bounds)
     prove lengths_in(last.key).sum() * most <= size * most
     prove agree(
