@@ -59,16 +59,14 @@ fn substitute(
   slacks = slacks_for(structure, visits, held, bounds.slack)
   var found = Map<Size, Series>()
   for visit in visits {
-    invariant every at, series in found {
-      slacks.has(at) and is_enough(series, structure.tree_at(at), held, bounds.amounts, slacks[at])
-    }
+    invariant are_enough(found, structure, held, bounds.amounts, slacks)
 
     series = if slacks[visit.at] >= 0 {
       // allow(may-not-terminate): The outer part of a nest comes earlier in the list.
       series_for(
         structure,
-        visit.at,
-        found,
+        visit,
+        edit found,
         slacks,
         held,
         Bounds { ..bounds, slack: slacks[visit.at] },
@@ -110,22 +108,21 @@ fn slacks_for(structure: Structure, visits: [Visit], held: Series, slack: Size) 
 
 fn series_for(
   structure: Structure,
-  at: Size,
-  found: Map<Size, Series>,
+  visit: Visit,
+  edit found: Map<Size, Series>,
   slacks: Map<Size, Int>,
   held: Series,
   bounds: Bounds,
   edit budget: Budget,
 ) -> Series {
-  proved require every input, series in found {
-    slacks.has(input)
-      and is_enough(series, structure.tree_at(input), held, bounds.amounts, slacks[input])
+  proved require are_enough(found, structure, held, bounds.amounts, slacks)
+  claim if succeeds {
+    is_series_of(result, structure.tree_at(visit.at), held, bounds)
   }
 
-  claim if succeeds { is_series_of(result, structure.tree_at(at), held, bounds) }
+  claim are_enough(found, structure, held, bounds.amounts, slacks)
 
-  part = structure.part(at)
-  match part.step {
+  match structure.part(visit.at).step {
     :listed(listing) => average(listing, held, bounds, edit budget)
     :unordered(size) => {
       group = in_a_group(held, size, bounds, edit budget)
@@ -133,29 +130,33 @@ fn series_for(
       group
     }
     :sum(left, right) => {
-      sum = found[left].plus(found[right], bounds)
-      check_slack(slacks[left], bounds.slack - (sum.most - found[left].most))
-      check_slack(slacks[right], bounds.slack - (sum.most - found[right].most))
-      proof side_is_enough(
-        found[left],
-        structure.tree_at(left),
-        held,
-        slacks[left],
-        sum.most,
-        bounds,
-      )
-      proof side_is_enough(
-        found[right],
-        structure.tree_at(right),
-        held,
-        slacks[right],
-        sum.most,
-        bounds,
-      )
+      most = max(found[left].most, found[right].most)
+      check_slack(slacks[left], bounds.slack - (most - found[left].most))
+      check_slack(slacks[right], bounds.slack - (most - found[right].most))
+      spec ours = found[left]
+      spec theirs = found[right]
+      proof side_is_enough(ours, structure.tree_at(left), held, slacks[left], most, bounds)
+      proof side_is_enough(theirs, structure.tree_at(right), held, slacks[right], most, bounds)
+
+      // A long sum is built up in place, and isn't copied for each alternative.
+      (larger, smaller) = if found[left].ways.size > found[right].ways.size {
+        (left, right)
+      } else {
+        (right, left)
+      }
+
+      added = copy found[smaller]
+      var sum = if visit.finished.has(larger) and found.swap_remove(larger) is some(series) {
+        series
+      } else {
+        copy found[larger]
+      }
+
+      sum.add(added)
       proof sum_is_right(
         sum,
-        found[left],
-        found[right],
+        ours,
+        theirs,
         structure.tree_at(left),
         structure.tree_at(right),
         held,
@@ -212,7 +213,7 @@ fn average(listing: Listing, held: Series, bounds: Bounds, edit budget: Budget) 
 
     unchanged = unchanged_by(term.key, term.value, held, bounds, edit budget)
     proof one_more_term(total, unchanged, listing.terms[..at + 1], held.formal(), bounds)
-    total = total.plus(unchanged, bounds)
+    total.add(unchanged)
   }
 
   mean = total.divided_by(listing.symmetry_count())

@@ -106,35 +106,20 @@ pub fn Series.monomials(self) -> List<Monomial> {
   monomials
 }
 
-pub fn Series.plus(self, other: Series, bounds: Bounds) -> Series {
-  claim result.most == max(@most, other.most)
-  claim result.stands_for(formal.plus(@formal(), other.formal()), bounds)
+pub fn Series.add(edit self, other: Series) {
+  claim @most == max(old @most, other.most)
+  claim are_same(@formal(), formal.plus((old self).formal(), other.formal()))
 
-  var sum = Series.zero(max(@most, other.most))
-  cells = @ways.keys() + other.ways.keys().filter(cell => not @ways.has(cell))
-  for done, cell in cells {
-    invariant sum.most == max(@most, other.most)
+  @most = max(@most, other.most)
+  for cell, ways in other.ways {
+    invariant @most == max(old @most, other.most)
     invariant every any_cell: Cell {
-      if bounds.admits(any_cell.powers(), sum.most) {
-        sum.kept(any_cell)
-          == if cells[..done].has(any_cell) { @kept(any_cell) + other.kept(any_cell) } else { 0 }
-      }
+      @kept(any_cell)
+        == (old self).kept(any_cell) + if _rest.has(any_cell) { 0 } else { other.kept(any_cell) }
     }
 
-    if bounds.admit(cell, sum.most) { sum.put(cell, @at(cell).add(other.at(cell))) }
+    @put(cell, @at(cell).add(ways))
   }
-
-  prove every at: Powers {
-    if agreement.matters(at, sum.most, bounds) {
-      sum.ways_for(at) == @ways_for(at) + other.ways_for(at)
-    }
-  } by {
-    if cell_for(at.sorted()) is some(cell) {
-      prove cells.has(cell) == (@ways.has(cell) or other.ways.has(cell))
-    }
-  }
-
-  sum
 }
 
 // Returns the cells that have fewer than `size` positions, and then the others.

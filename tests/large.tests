@@ -148,3 +148,13 @@ test "a long sum inside a structure only works out the alternatives that can fil
   expect rings_up_to(2000).beside(teams(2, 10)).big_count_with(amounts)
     == ring(580).beside(teams(2, 10)).big_count_with(amounts)
 }
+
+test "two long sums side by side count each pair of alternatives that fills them" {
+  rings = rings_up_to(600)
+  var total = Nat.zero()
+  for size in 1..600 {
+    total = total.add(ring(size).beside(ring(600 - size)).big_count_with([100, 500]))
+  }
+
+  expect rings.beside(rings).big_count_with([100, 500]) == total
+}

@@ -11,6 +11,12 @@ import ../src/series { Series }
 
 const everything = Bounds { amounts: cell(9, 9, 9), slack: 9 }
 
+fn sum(take left: Series, right: Series) -> Series {
+  var both = left
+  both.add(right)
+  both
+}
+
 fn pair() -> Series {
   var budget = Budget.unlimited()
   times(Series.position(), Series.position(), everything, edit budget)
@@ -31,13 +37,13 @@ test "a product counts the ways to share each color between its two sides" {
 }
 
 test "averaging a pair with two copies that are alike makes it unordered" {
-  both = pair().plus(Series.position().stretched(2, everything), everything).divided_by(nat(2))
+  both = sum(pair(), Series.position().stretched(2, everything)).divided_by(nat(2))
   expect both.at(cell(2, 0, 0)) == nat(1) and both.at(cell(1, 0, 1)) == nat(1)
 }
 
 test "only the cells that can be part of the whole are worked out" {
   var budget = Budget.unlimited()
-  either = pair().plus(Series.position(), everything)
+  either = sum(pair(), Series.position())
   whole = times(either, either, Bounds { amounts: cell(1, 1, 2), slack: 0 }, edit budget)
   expect whole.ways.keys() == [cell(1, 1, 2)] and whole.at(cell(1, 1, 2)) == nat(12)
 }
@@ -50,7 +56,8 @@ fn mixed(bounds: Bounds) -> Series {
   var budget = Budget.unlimited()
   one = Series.position()
   pair = in_a_group(one, 2, bounds, edit budget)
-  pair.plus(in_a_row(one, 3, bounds, edit budget), bounds).plus(Series.constant(nat(1)), bounds)
+  sum(sum(pair, in_a_row(one, 3, bounds, edit budget)), Series.constant(nat(1)))
+    .stretched(1, bounds)
 }
 
 test "a power is the same as multiplying in one copy at a time" (

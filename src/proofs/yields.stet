@@ -17,6 +17,18 @@ spec fn is_enough(series: Series, tree: Tree, held: Series, amounts: Cell, slack
     and is_series_of(series, tree, held, Bounds { amounts, slack: some_slack })
 }
 
+spec fn are_enough(
+  found: Map<Size, Series>,
+  structure: Structure,
+  held: Series,
+  amounts: Cell,
+  slacks: Map<Size, Int>,
+) -> Bool {
+  every at, series in found {
+    slacks.has(at) and is_enough(series, structure.tree_at(at), held, amounts, slacks[at])
+  }
+}
+
 // The series is right as one side of a sum that has `most` positions.
 spec fn is_side_of(series: Series, tree: Tree, held: Series, most: Int, bounds: Bounds) -> Bool {
   series.most == tree.positions() * held.most
