@@ -1,5 +1,5 @@
 // Counts structures that are too large for the other tests. The answers were worked out separately,
-// from closed formulas.
+// from closed formulas, or modulo a prime by putting roots of unity for the colors.
 import big { Nat }
 import symmetry { flippable_ring, from_symmetries, ring, unordered }
 
@@ -7,6 +7,11 @@ data WrongCount { structure: Text, got: Text }
 
 fn check(structure: Str, got: Str, expected: Str) {
   if got != expected { fail WrongCount { structure, got } }
+}
+
+fn remainder(count: Nat, divisor: u64) -> Text {
+  division = count.div_rem(Nat.from_u64(divisor)) else panic("the divisor isn't 0")
+  "{division.remainder}"
 }
 
 fn every_permutation(size: Size) -> List<List<Int>> {
@@ -22,8 +27,7 @@ fn every_permutation(size: Size) -> List<List<Int>> {
 
 fn main() {
   bracelets = flippable_ring(100_000).big_count_with([50_000, 50_000])
-  division = bracelets.div_rem(Nat.from_u64(1_000_000_007)) else panic("the divisor isn't 0")
-  check("100,000 beads", "{division.remainder}", "642829503")
+  check("100,000 beads", remainder(bracelets, 1_000_000_007), "642829503")
 
   check("the ring whose size is the largest prime", "{ring((1 << 56) - 5).count(1)}", "1")
 
@@ -32,6 +36,10 @@ fn main() {
 
   league = unordered(7).of(unordered(7))
   check("7 teams of 7", "{league.count(3)} {league.count_with([24, 25])}", "26978328 169")
+
+  // These write the polynomial out, so their answers are those from before it was held in parts.
+  check("the terms of 7 teams of 7", "{league.terms().size}", "62864")
+  check("7 teams of 7 in four amounts", "{league.count_with([12, 12, 12, 13])}", "66144966")
 
   necklace = ring(60).of(flippable_ring(6))
   check(
@@ -45,6 +53,12 @@ fn main() {
     "{necklace.big_count_with([180, 180])}",
     "3752025872544929630847314371148225954589585711610330753967041727",
   )
+
+  heap = unordered(60).of(flippable_ring(6)).big_count_with([120, 120, 120])
+  check("a heap of 60 bracelets in three amounts", remainder(heap, 924_397_949), "836187947")
+
+  longest = ring(360).of(flippable_ring(6)).big_count_with([720, 720, 720])
+  check("a ring of 360 bracelets in three amounts", remainder(longest, 924_397_949), "124222721")
 
   named = unordered(6).of(unordered(6)).big_count_with(List.filled(36, 1))
   check("36 people in 6 teams", "{named}", "3708580189773818399040")
