@@ -179,20 +179,6 @@ pub proof fn stretches_agree_alike(
   stretches_agree(ours, theirs, factor, most, bounds, bounds)
 }
 
-// The two sides may have fewer positions than the sum does.
-pub proof fn sums_agree(
-  a: [Item],
-  other_a: [Item],
-  b: [Item],
-  other_b: [Item],
-  a_most: Int,
-  b_most: Int,
-  bounds: Bounds,
-) {
-  require agree(a, other_a, a_most, bounds), agree(b, other_b, b_most, bounds)
-  claim agree(plus(a, b), plus(other_a, other_b), max(a_most, b_most), bounds)
-}
-
 pub proof fn multiples_agree(ours: [Item], theirs: [Item], factor: Int, most: Int, bounds: Bounds) {
   require factor >= 1
   claim agree(scaled(ours, factor), scaled(theirs, factor), most, bounds)
