@@ -2,7 +2,9 @@
 How many different bracelets, test layouts or teams of teams are there, once rotations and
 reorderings are ignored? This Stet package counts them exactly, and lists none. You describe a
 structure, and it keeps the structure's *cycle index*, a polynomial that records how each symmetry
-cycles the positions. The counts come from that (Pólya's method).
+cycles the positions. The counts come from that (Pólya's method). The polynomial is held in the
+parts that you described, and is only written out when a question needs it, or that's the quicker
+way.
 
 Add it to a project with `stet add DIR local/symmetry`, where DIR is this folder.
 
@@ -48,42 +50,56 @@ demo/main.stet is a longer example, which `stet run demo/main.stet` builds and r
 | `count(colors)` | The arrangements in that many colors, which needn't all be used. |
 | `count_with(amounts)` | The arrangements that use color `i` exactly `amounts[i]` times. It's 0 if the amounts don't add up to the positions. In a sum, it counts the alternatives of the size that they add up to. |
 | `big_count`, `big_count_with` | The same, as a `big.Nat` of any size. |
-| `positions`, `terms()`, `denominator()` | The structure's size and its polynomial. You can also print a cycle index, or compare two with `==`. |
+| `positions` | The structure's size. |
+| `terms()`, `denominator()` | Its polynomial, written out. You can also print a cycle index, or compare two with `==`. |
 
 `count` and `count_with` fail with `CountOverflow` if the answer doesn't fit in an Int. `beside` and
 `of` fail with `TooManyPositions` past 2^56 positions. A negative size, number of colors or amount
 is a mistake in the caller, and panics.
 
 ## How large
-The package limits neither time nor memory, so limit sizes that come from outside. Both grow with
-the number of terms in the polynomial and the digits in the answer. A row or a ring by itself has
-few terms, and an unordered group has many. Nesting can make very many out of few, even with only
-rows and rings.
+The package limits neither time nor memory, so limit sizes that come from outside. The times are for
+one core, building included, and the amounts are as near equal as they can be, which is the slowest.
 
-Given amounts cost more. For two, the work for each term also grows with the number of positions.
-For three or more, it grows with the ways to choose some of the term's cycles, so a large nested
-structure can take minutes, and so can a few symmetries whose cycles have many different lengths.
-On one core:
+Building a structure takes no time, apart from checking supplied symmetries (1 s for 362,880).
+Counting in a number of colors costs only what the digits of the parts' counts do, and takes no time
+for any structure below. Two or three amounts cost more as they grow:
 
-| Structure | To build it | To count it for equal amounts |
+| Structure | Two amounts | Three amounts |
 |-|-|-|
-| `flippable_ring(1_000_000)` | No time | 0.5 s for two or three |
-| `unordered(60)`, about a million terms | 0.6 s | 2 s for two, and 6 s for three |
-| 8 teams of 8, about half a million terms | 1 s | 4 s for four |
-| 362,880 supplied symmetries | 1 s | |
-| `ring(10_000).of(unordered(2))`, 24,216 terms | 0.1 s | |
-| `ring(40).of(flippable_ring(6))` | No time | 7 s for three |
-| `ring(60).of(flippable_ring(6))`, 137,108 terms | 0.2 s | Stopped after a minute, for three |
-| `ring(100).of(flippable_ring(6))`, 595,762 terms | 1 s | 25 s for two |
-| `ring(360).of(flippable_ring(6))` | 75 s and 13 GB | |
-| 10 teams of 10 | Too large: it was stopped after 3 minutes and 10 GB | |
+| 10 teams of 10, 20 teams of 11, or `unordered(100)` | No time | No time |
+| `ring(60).of(flippable_ring(6))` | No time | No time |
+| The sum of the rings of 1 to 2,000 | No time | No time |
+| `unordered(60).of(flippable_ring(6))` | No time | 0.5 s |
+| `flippable_ring(1_000_000)` | 1 s | 1 s |
+| `ring(360).of(flippable_ring(6))` | No time | 2 s and 80 MB |
+| 30 teams of 30 | No time | 11 s |
+| `unordered(360).of(flippable_ring(6))` | 1 s | Stopped after a minute |
+| 100 teams of 100 | 7 s | Stopped after a minute |
 
-`count_with` refuses at once if the colorings divided by the symmetries are already too many for an
-Int, as they are for those rings of bracelets. Otherwise it takes as long as `big_count_with`, even
-if it then overflows.
+These questions are still too large:
+- **Two or three amounts, past those sizes.** Three reach several hundred positions, and two reach
+  several thousand. A row or a ring of small copies goes further, and a shape by itself much
+  further.
+- **Two or three amounts, on copies of a sum of many sizes.** They get slow sooner. A ring of 20,
+  each a ring of 1 to 18, takes 10 s for 60 of each of three colors. A ring of 6, each a ring of 1
+  to 60, was stopped after a minute for the same amounts. Two amounts take under a second.
+- **Four or more amounts, on a structure whose polynomial is large.** Amounts of 0 aren't among the
+  four. The work grows with the terms, and with the ways to choose some of each term's cycles.
+- **Printing, `terms()`, `denominator()` and `==`, on such a structure.** Each call writes the
+  polynomial out anew, so keep the result if you need it twice. An unordered group has many terms,
+  and nesting can make very many out of few.
 
-If you need no particular amounts, `outer.big_count(inner.count(colors))` gives the same answer as
-nesting, and takes no time for either of the last two.
+| Structure | `terms()` | Four amounts |
+|-|-|-|
+| `unordered(60)`, 966,467 terms | 2 s and 400 MB | 7 s |
+| 8 teams of 8, 468,441 terms | 2 s and 200 MB | 7 s |
+| `ring(60).of(flippable_ring(6))`, 137,108 terms | 0.2 s | Stopped after a minute |
+| 10 teams of 10 | Stopped after a minute and 3 GB | The same |
+
+`count` refuses an overflow at once, however large the count is. `count_with` may take as long as
+`big_count_with`, even if it then overflows. But where it has written the polynomial out, it refuses
+without counting if the colorings divided by the symmetries are already too many for an Int.
 
 ## What's proved, and what's tested
 These are proved for every call that returns:
@@ -91,10 +107,10 @@ These are proved for every call that returns:
   size, and they're closed under composition. If they aren't closed, the one that's named is the
   composition of two that were supplied, and wasn't supplied itself. One that's blamed for its size,
   or for not being a permutation, really has that fault.
-- `count` and `big_count` give the polynomial's value for that number of colors.
-- `count_with` and `big_count_with` give the sum, over the polynomial's terms, of the coefficient
+- `count` and `big_count` give the written-out polynomial's value for that number of colors.
+- `count_with` and `big_count_with` give the sum, over that polynomial's terms, of the coefficient
   times the number of ways to give each of the term's cycles one color and use exactly those
-  amounts.
+  amounts. That holds whichever way the count is worked out.
 - `count` and `count_with` fail exactly when the answer doesn't fit in an Int, even where they
   refuse it from an estimate.
 - The counts for all the ways of dividing the positions among the colors add up to the unrestricted
@@ -105,18 +121,25 @@ These are proved for every call that returns:
 - A shape has the `positions` that you asked for, and supplied symmetries have as many as each one
   lists. `plus` gives the larger of the two, `beside` their sum and `of` their product. Those two
   fail exactly when that's over 2^56.
+- `unordered`, `plus`, `beside`, `of`, `count` and `big_count` make no term of a polynomial.
 
-That a count is a whole number is checked on every call: a remainder would panic, and never round.
+What's proved about the written-out polynomial holds however long writing it would take, but not if
+that could never finish, as with more terms than a Map can hold. Past that, the rules for `plus`,
+`beside`, `of` and `count`'s overflow are still proved, and counts for given amounts are only
+tested.
+
+Two things are checked on every call, and would panic. A count is a whole number, so it's never
+rounded. And a count that's worked out part by part has left out no amounts that it needed.
 
 The proofs about counts start from a structure's polynomial, and don't show that it's the right one.
 So these are only tested:
 - That a count is what listing the arrangements would find. Small structures are compared with
   listing every symmetry and coloring, for every list of amounts. They include sums and supplied
   symmetries on either side of `of`, and nesting three deep. Large ones are compared with known
-  values.
+  values, and random ones with a slow model.
 - That each shape and each set of supplied symmetries has the right polynomial, and that `plus`,
   `beside` and `of` give the right one. Their unrestricted counts are proved, as above, but not that
   each cycle has the right length, which the counts for given amounts depend on.
 - `==`, `terms()` and printing, and that a polynomial is in lowest terms.
 - That a call with valid arguments returns, and doesn't panic, if there's enough time and memory.
-- How long anything takes.
+- How long anything takes, and that the quicker way to count is the one that's chosen.

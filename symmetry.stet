@@ -112,8 +112,8 @@ pub fn flippable_ring(size: Size) -> CycleIndex {
   if size == 0 { row(0) } else { listed(shapes.rotations_and_reflections(size), size) }
 }
 
-// Positions whose order doesn't matter at all, like the members of a team. The polynomial has a
-// term for each partition of the size, which is 627 terms for 20 and about a million for 60.
+// Positions whose order doesn't matter at all, like the members of a team. Written out, the
+// polynomial has a term for each partition of the size: 627 for 20, and about a million for 60.
 pub fn unordered(size: Size) -> CycleIndex {
   claim Polynomial.add_term never called
   claim result.positions == size and result.is_one_size()
@@ -240,6 +240,7 @@ pub fn CycleIndex.big_count(self, colors: Colors) -> Nat {
 // Returns the number of distinct arrangements in which color i is used exactly `amounts[i]` times.
 // That's 0 if the amounts don't add up to the number of positions. In a sum, it counts the
 // alternatives of the size that they add up to. It fails only if the answer itself is too large.
+// Using four or more colors writes the polynomial out.
 pub fn CycleIndex.count_with(self, amounts: [Int]) -> Int fails CountOverflow {
   require amounts.all(amount => amount >= 0)
   claim @is_rightly_refused(amounts, fails)
@@ -274,10 +275,11 @@ pub proof fn divisions_add_up(
   written_out.divisions_add_up(whole, colors, divisions, counts, index.structure.tree().span())
 }
 
-// Returns the number that each term's weight is divided by.
+// Returns the number that each term's weight is divided by. It writes the polynomial out.
 pub fn CycleIndex.denominator(self) -> Nat { @written_out().denominator }
 
-// Returns the polynomial's terms, starting with those that have the most short cycles.
+// Writes the polynomial out, and returns its terms, starting with those that have the most short
+// cycles.
 pub fn CycleIndex.terms(self) -> List<Term> { terms_of(@written_out()) }
 
 fn CycleIndex.written_out(self) -> WrittenOut {
