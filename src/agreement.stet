@@ -1,7 +1,6 @@
 // Says when two polynomials in x, y and z agree in every cell that matters to a question, and shows
 // that arithmetic keeps them so. It's all for claims, and none of it is compiled.
 
-import big
 import ./cells { Bounds }
 import ./formal {
   Item, Powers, are_same, coefficient, have_same_values, convolution, plus, raised,
@@ -36,9 +35,6 @@ pub proof fn products_commute(left: [Item], right: [Item]) {
   claim every at: Powers { convolution(left, right, at) == convolution(right, left, at) }
 
   same_values_same_coefficients(times(left, right), times(right, left))
-  prove every at: Powers { convolution(left, right, at) == convolution(right, left, at) } by {
-    prove coefficient(times(left, right), at) == coefficient(times(right, left), at)
-  }
 }
 
 pub proof fn sizes_add(left: [Item], right: [Item], left_most: Int, right_most: Int) {
@@ -48,8 +44,6 @@ pub proof fn sizes_add(left: [Item], right: [Item], left_most: Int, right_most: 
   each_item_counts(left)
   prove every at: Powers {
     if at.size() > left_most + right_most { convolution(left, right, at) == 0 }
-  } by {
-    prove every item in left { item.weight * coefficient(right, at.minus(item.powers)) == 0 }
   }
 }
 
@@ -67,11 +61,11 @@ proof fn one_side_is_replaced(
     matters(at, fixed_most + most, bounds)
   claim convolution(fixed, ours, at) == convolution(fixed, theirs, at)
 
-  each_item_counts(fixed)
   prove every item in fixed {
     item.weight * coefficient(ours, at.minus(item.powers))
       == item.weight * coefficient(theirs, at.minus(item.powers))
   } by {
+    // Taking a piece from amounts that matter leaves amounts that matter.
     if item.weight > 0 { prove matters(at.minus(item.powers), most, bounds) }
   }
 }
@@ -89,7 +83,6 @@ pub proof fn products_agree(
   claim agree(times(a, b), times(other_a, other_b), a_most + b_most, bounds)
 
   sizes_add(a, b, a_most, b_most)
-  sizes_add(other_a, other_b, a_most, b_most)
   products_commute(a, other_b)
   products_commute(other_a, other_b)
   prove every at: Powers {
@@ -107,8 +100,6 @@ pub proof fn powers_agree(ours: [Item], theirs: [Item], exponent: Int, most: Int
   claim agree(raised(ours, exponent), raised(theirs, exponent), most * exponent, bounds)
   decreases exponent
 
-  unfold raised(ours, exponent)
-  unfold raised(theirs, exponent)
   if exponent > 0 {
     powers_agree(ours, theirs, exponent - 1, most, bounds)
     products_agree(
@@ -120,7 +111,6 @@ pub proof fn powers_agree(ours: [Item], theirs: [Item], exponent: Int, most: Int
       most * (exponent - 1),
       bounds,
     )
-    prove most + most * (exponent - 1) == most * exponent
   }
 }
 
@@ -159,11 +149,6 @@ proof fn share_matters(each_copy: Powers, factor: Int, most: Int, share: Bounds,
   claim if matters(all, most * factor, bounds) { matters(each_copy, most, share) }
 
   formal.stretching_keeps_order(each_copy, factor)
-  prove all.size() == each_copy.size() * factor
-  big.at_most_quotient(each_copy.sorted().red, bounds.amounts.red, factor)
-  big.at_most_quotient(each_copy.sorted().green, bounds.amounts.green, factor)
-  big.at_most_quotient(each_copy.sorted().blue, bounds.amounts.blue, factor)
-  prove if all.size() >= most * factor - bounds.slack { each_copy.size() >= most - bounds.slack }
 }
 
 pub proof fn stretches_agree_alike(
@@ -183,13 +168,6 @@ pub proof fn multiples_agree(ours: [Item], theirs: [Item], factor: Int, most: In
   require factor >= 1
   claim agree(scaled(ours, factor), scaled(theirs, factor), most, bounds)
     == agree(ours, theirs, most, bounds)
-
-  prove every at: Powers {
-    (coefficient(scaled(ours, factor), at) == coefficient(scaled(theirs, factor), at))
-        == (coefficient(ours, at) == coefficient(theirs, at))
-      and (coefficient(scaled(ours, factor), at) == 0) == (coefficient(ours, at) == 0)
-      and (coefficient(scaled(theirs, factor), at) == 0) == (coefficient(theirs, at) == 0)
-  }
 }
 
 // Either side can be rewritten by the laws of algebra.
@@ -207,7 +185,6 @@ pub proof fn rewritten(
   claim agree(new_ours, new_theirs, most, bounds)
 
   same_values_same_coefficients(ours, new_ours)
-  same_values_same_coefficients(theirs, new_theirs)
 }
 
 // Swapping two colors changes no coefficient.
@@ -250,7 +227,6 @@ proof fn swapping_one_side(left: [Item], right: [Item], at: Powers, with_red: Bo
     rest = at.minus(last.powers)
     prove swapped(at, with_red).minus(swapped(last.powers, with_red)) == swapped(rest, with_red)
     prove swapped(rest, with_red).sorted() == rest.sorted()
-    prove coefficient(right, swapped(rest, with_red)) == coefficient(right, rest)
   }
 }
 
@@ -260,7 +236,6 @@ pub proof fn same_sides_same_product(ours: [Item], theirs: [Item], fixed: [Item]
 
   products_commute(ours, fixed)
   products_commute(theirs, fixed)
-  prove convolution(fixed, ours, at) == convolution(fixed, theirs, at)
 }
 
 // A cycle of single positions has any one of the colors.
@@ -283,10 +258,6 @@ proof fn three_items_multiply(three: [Item], others: [Item], at: Powers) {
     == coefficient(others, at.minus(three[0].powers))
       + coefficient(others, at.minus(three[1].powers))
       + coefficient(others, at.minus(three[2].powers))
-
-  prove convolution(three[..1], others, at) == coefficient(others, at.minus(three[0].powers))
-  prove convolution(three[..2], others, at)
-    == convolution(three[..1], others, at) + coefficient(others, at.minus(three[1].powers))
 }
 
 proof fn product_ignores_a_swap(left: [Item], right: [Item], at: Powers, with_red: Bool) {
@@ -294,11 +265,6 @@ proof fn product_ignores_a_swap(left: [Item], right: [Item], at: Powers, with_re
   claim convolution(left, right, swapped(at, with_red)) == convolution(left, right, at)
 
   swapping_one_side(left, right, at, with_red)
-  prove every other: Powers {
-    coefficient(left, swapped(other, with_red)) == coefficient(left, other)
-  } by {
-    prove swapped(other, with_red).sorted() == other.sorted()
-  }
 
   same_sides_same_product(all_swapped(left, with_red), left, right, swapped(at, with_red))
 }
@@ -312,7 +278,6 @@ pub proof fn product_is_symmetric(left: [Item], right: [Item]) {
   } by {
     first = if at.red > at.green { swapped(at, true) } else { at }
     second = if first.green > first.blue { swapped(first, false) } else { first }
-    prove at.sorted() == if second.red > second.green { swapped(second, true) } else { second }
     product_ignores_a_swap(left, right, at, true)
     product_ignores_a_swap(left, right, first, false)
     product_ignores_a_swap(left, right, second, true)
@@ -324,7 +289,6 @@ pub proof fn power_is_symmetric(base: [Item], exponent: Int) {
   claim is_symmetric(raised(base, exponent))
   decreases exponent
 
-  unfold raised(base, exponent)
   if exponent > 0 {
     power_is_symmetric(base, exponent - 1)
     product_is_symmetric(base, raised(base, exponent - 1))

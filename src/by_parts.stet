@@ -209,6 +209,8 @@ fn average(listing: Listing, held: Series, bounds: Bounds, edit budget: Budget) 
   proof unfold cleared(listing.terms[..0], held.formal(), 1, 0)
   for at, term in listing.terms {
     invariant total.most == listing.size * held.most
+
+    // The total is the terms so far, with what's held put for each variable.
     invariant total.stands_for(substituted(listing.terms[..at], held.formal()), bounds)
 
     unchanged = unchanged_by(term.key, term.value, held, bounds, edit budget)
@@ -241,6 +243,7 @@ fn unchanged_by(
 
   // Short cycles have the most cells, and the last product has the fewest to work out.
   for at, cycles in reverse cycle_type {
+    // The product is the term for the longer cycles.
     invariant is_term(product, cycle_type[at..], symmetries.value(), held, bounds)
 
     share = Bounds { ..bounds, amounts: bounds.amounts.shrunk(cycles.length) }

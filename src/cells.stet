@@ -76,8 +76,6 @@ pub fn sorted_cells(size: Size, limit: Cell, work: Int, edit budget: Budget) -> 
 
   var cells = List<Cell>()
   for red in fewest_red..most_red + 1 {
-    invariant are_cells_before(cells, size, limit, red, 0)
-
     for green in max(red, size - red - limit.blue)..min(limit.green, (size - red) / 2) + 1 {
       invariant are_cells_before(cells, size, limit, red, green)
 

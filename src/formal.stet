@@ -44,10 +44,6 @@ pub spec fn Powers.sorted(self) -> Powers {
 pub proof fn stretching_keeps_order(at: Powers, factor: Int) {
   require factor >= 1
   claim at.stretched(factor).sorted() == at.sorted().stretched(factor)
-
-  prove (at.red <= at.green) == (at.red * factor <= at.green * factor)
-  prove (at.red <= at.blue) == (at.red * factor <= at.blue * factor)
-  prove (at.green <= at.blue) == (at.green * factor <= at.blue * factor)
 }
 
 pub spec data Item { powers: Powers, weight: Int } where powers.is_natural() and weight >= 0
@@ -129,9 +125,6 @@ pub spec fn Item.times(self, other: Item) -> Item {
 
 pub proof fn item_values_multiply(left: Item, right: Item, probe: Probe) {
   claim left.times(right).value(probe) == left.value(probe) * right.value(probe)
-
-  prove probe.exponent(left.times(right).powers)
-    == probe.exponent(left.powers) + probe.exponent(right.powers)
 
   big.exponents_add(probe.base, probe.exponent(left.powers), probe.exponent(right.powers))
 }

@@ -69,7 +69,6 @@ fn groups_up_to(base: Series, count: Size, bounds: Bounds, edit budget: Budget) 
     invariant are_cycles_of(cycles, base, bounds) and are_groups_of(groups, base, bounds)
 
     cycles.push(Factor(base.stretched(size, bounds)))
-    prove are_cycles_of(cycles, base, bounds)
 
     // Multiplying by 1 would try every monomial for every cell.
     if size == 1 {
@@ -99,7 +98,6 @@ fn of_positions(base: Series, count: Size, bounds: Bounds, edit budget: Budget) 
     invariant group.most == count
       and every cell: Cell { group.kept(cell) == Int(cells[..at].has(cell)) }
 
-    prove cells.has(amounts)
     group.put(amounts, nat(1))
   }
 

@@ -23,12 +23,7 @@ pub fn Listing.tally(self) -> Polynomial {
   claim every x: Point { result.value_on(x) == sum_on(@terms, x) }
 
   var tally = Polynomial.zero()
-  for at, term in @terms {
-    invariant tally.spans(exactly(@size))
-    invariant every x: Point { tally.value_on(x) == sum_on(@terms[..at], x) }
-
-    tally.add_term(term.key, term.value)
-  }
+  for term in @terms { tally.add_term(term.key, term.value) }
 
   tally
 }

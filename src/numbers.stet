@@ -171,16 +171,12 @@ pub proof fn multisets_from_factorials(size: Int, colors: Int) {
   claim falling(size, size) > 0
   claim multiset_count(size, colors) * falling(size, size) == falling(colors + size - 1, size)
 
-  falling_runs_out(size, size)
-  if size > 0 and colors == 0 { falling_runs_out(size - 1, size) }
   if colors > 0 { binomial_from_factorials(colors + size - 1, size) }
 }
 
 pub proof fn choosing_one(total: Int) {
   require total >= 0
   claim binomial(total, 1) == total
-
-  binomial_step(total, 1)
 }
 
 pub proof fn binomial_is_large(chosen: Int, left: Int, bits: Int) {
@@ -188,7 +184,6 @@ pub proof fn binomial_is_large(chosen: Int, left: Int, bits: Int) {
   claim binomial(chosen + left, chosen) >= power(2, bits)
   decreases chosen + left
 
-  unfold binomial(chosen + left, chosen)
   if chosen > 0 { binomial_is_large(chosen - 1, left, max(bits - 1, 0)) }
   if bits > 0 { binomial_is_large(chosen, left - 1, bits - 1) }
 }

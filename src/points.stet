@@ -199,8 +199,6 @@ pub proof fn monomials_multiply(both: [Cycles], left: [Cycles], right: [Cycles],
   claim monomial_on(both, point) == monomial_on(left, point) * monomial_on(right, point)
 
   monomial_is_product(both, point)
-  monomial_is_product(left, point)
-  monomial_is_product(right, point)
   order_of_factors_is_ignored(lengths_in(both), lengths_in(left) + lengths_in(right), point)
   products_join(lengths_in(left), lengths_in(right), point)
 }
@@ -280,7 +278,6 @@ proof fn monomial_in_proportion(cycle_type: [Cycles], larger: Point, smaller: Po
   if cycle_type.last() is some(last) {
     earlier = cycle_type[..cycle_type.size - 1]
     monomial_in_proportion(earlier, larger, smaller, scale)
-    prove larger.variable(last.length) == scale * smaller.variable(last.length)
     power_of_both(scale, smaller.variable(last.length), last.count)
     big.exponents_add(scale, cycles_in(earlier), last.count)
   }
@@ -301,8 +298,6 @@ pub proof fn scale_is_cleared(
     scale_is_cleared(terms[..terms.size - 1], larger, smaller, scale, most)
     monomial_in_proportion(last.key, larger, smaller, scale)
     big.exponents_add(scale, most - cycles_in(last.key), cycles_in(last.key))
-    prove term_on(last.key, last.value, larger) * power(scale, most - cycles_in(last.key))
-      == power(scale, most) * term_on(last.key, last.value, smaller)
   }
 }
 
@@ -323,8 +318,6 @@ pub proof fn any_power_clears(
     cycles = cycles_in(last.key)
     big.exponents_add(scale, one - cycles, other)
     big.exponents_add(scale, other - cycles, one)
-    prove power(scale, one - cycles) * power(scale, other)
-      == power(scale, other - cycles) * power(scale, one)
   }
 }
 

@@ -27,6 +27,7 @@ pub fn in_a_row(base: Series, count: Positive, bounds: Bounds, edit budget: Budg
   var product = copy base
   proof formal.same_values_same_coefficients(base.formal(), raised(base.formal(), 1))
   for done in 1..count {
+    // The product is a row of the copies so far.
     invariant product.most == base.most * done
       and product.stands_for(raised(base.formal(), done), bounds)
 
@@ -39,7 +40,6 @@ pub fn in_a_row(base: Series, count: Positive, bounds: Bounds, edit budget: Budg
       product.most,
       bounds,
     )
-    proof unfold raised(base.formal(), done + 1)
     product = times(base, product, bounds, edit budget)
   }
 
@@ -64,7 +64,6 @@ fn by_recurrence(base: Series, count: Positive, bounds: Bounds, edit budget: Bud
 
   var found = Series.zero(base.most * count)
   fewest = base.sizes.keys().min() else 0
-  prove is_at_least(base.formal(), fewest)
   proof smallest_copies(base.formal(), fewest, count)
   proof agreement.powers_agree(base.formal(), base.formal(), count, base.most, bounds)
   proof agreement.power_is_symmetric(base.formal(), count)
@@ -77,7 +76,6 @@ fn by_recurrence(base: Series, count: Positive, bounds: Bounds, edit budget: Bud
   products = 2 * recurrence.monomials.size
   largest = min(found.most, bounds.amounts.size())
   for size in fewest * count..largest + 1 {
-    invariant found.most == base.most * count
     invariant every cell: Cell {
       found.kept(cell)
         == if is_done(cell, size, 0, 0, bounds) { coefficient(wanted, cell.powers()) } else { 0 }
@@ -87,7 +85,6 @@ fn by_recurrence(base: Series, count: Positive, bounds: Bounds, edit budget: Bud
     limit = Cell { ..bounds.amounts, blue: size }
     cells = sorted_cells(size, limit, products, edit budget)
     for at, next in cells {
-      invariant found.most == base.most * count
       invariant every cell: Cell {
         found.kept(cell)
           == if is_done(cell, size, 0, 0, bounds) or cells[..at].has(cell) {
@@ -197,7 +194,6 @@ fn Recurrence.ways_at(self, next: Cell, found: Series, bounds: ProofOnly<Bounds>
     )
   }
 
-  prove rank(whole) - @fewest - @fewest * @count == distance
   share = ranked.total().mul(nat(@count + 1)).checked_sub(plain.total().mul(nat(rank(whole))))
     else panic("a count is below 0")
   divisor = @leading.mul(nat(distance))

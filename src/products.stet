@@ -69,7 +69,6 @@ pub fn sum_of_products(
   sizes = sizes_of_products(factors, others)
   var sum = Series.zero(most)
   for size in sizes {
-    invariant sum.most == most
     invariant every cell: Cell {
       sum.kept(cell) == coefficient(wanted, cell.powers())
         or (sum.kept(cell) == 0 and not is_filled(cell, sizes, _rest, most, bounds))
@@ -78,11 +77,9 @@ pub fn sum_of_products(
     if not max(most - bounds.slack, 0) <= size <= most { continue }
     products = products_for(size, factors, others)
     cells = sorted_cells(size, bounds.amounts, products, edit budget)
-    prove every cell in cells { cells.has(cell) }
     totals = totals_at(cells, size, factors, others)
     spec before = sum
     for i, next in cells {
-      invariant sum.most == most
       invariant every cell: Cell {
         sum.kept(cell) == coefficient(wanted, cell.powers())
           or (sum.kept(cell) == before.kept(cell) and not cells[..i].has(cell))
@@ -90,7 +87,6 @@ pub fn sum_of_products(
 
       total = totals[i].total()
       budget.spend_on_digits(products, total)
-      prove cells.has(next)
       sum.put(next, total)
     }
   }
@@ -119,10 +115,6 @@ fn sizes_of_products(factors: [Factor], others: [Series]) -> Set<Int> {
 
   var sizes = Set<Int>()
   for at, factor in factors {
-    invariant every done in 0..at {
-      has_sums(sizes, factors[done].sizes, others[others.size - 1 - done].sizes)
-    }
-
     add_sums(edit sizes, factor.sizes, others[others.size - 1 - at].sizes)
   }
 
@@ -301,7 +293,6 @@ proof fn other_sizes_have_nothing(
     other_sizes_have_nothing(factors, others, count - 1, sizes, cell)
     factor = factors[count - 1]
     other = others[others.size - count]
-    prove has_sums(sizes, factor.sizes, other.sizes)
     nothing_of_that_size(factor, other, cell)
   }
 }

@@ -68,15 +68,9 @@ proof fn first_position_joins(size: Size, longest: Int, point: Point, colors: In
   decreases longest
 
   one_more_length(size, longest, point)
-  prove point.variable(longest) == colors
   if longest > 1 {
     first_position_joins(size, longest - 1, point, colors)
     one_more_length(size - 1, longest - 1, point)
-    prove point.variable(longest - 1) == colors
-    prove falling(size - 1, longest - 1) == (size - 1) * falling(size - 2, longest - 2)
-  } else {
-    prove by_first_cycle_on(size, 0, point) == 0
-    prove size == 1 or by_first_cycle_on(size - 1, 0, point) == 0
   }
 }
 
@@ -117,8 +111,6 @@ proof fn cyclings_from_factorials(length: Int, count: Int) {
     cyclings_from_factorials(length, count - 1)
     all = length * count
     falling_splits(all, length, all)
-    prove falling(all, length) == all * falling(all - 1, length - 1)
-    prove all - length == length * (count - 1)
   }
 }
 
@@ -127,7 +119,6 @@ proof fn layouts_from_factorials(size: Int, length: Int, count: Int) {
   claim layouts(size, length, count) * repeats(length, count) == falling(size, length * count)
 
   cyclings_from_factorials(length, count)
-  unfold layouts(size, length, count)
   if length * count <= size {
     binomial_from_factorials(size, length * count)
   } else {
@@ -146,9 +137,7 @@ pub proof fn one_more_cycle(size: Int, length: Int, count: Int) {
     == layouts(size, length, count - 1) * falling(size - length * (count - 1), length)
 
   layouts_from_factorials(size, length, count)
-  layouts_from_factorials(size, length, count - 1)
   falling_splits(size, length * (count - 1), length * count)
-  prove length * count - length * (count - 1) == length
   cancel(
     layouts(size, length, count) * (length * count),
     layouts(size, length, count - 1) * falling(size - length * (count - 1), length),
@@ -168,15 +157,9 @@ proof fn picked_before_or_after(size: Int, length: Int, count: Int, picked: Int)
     return
   }
 
-  layouts_from_factorials(size, length, count)
   layouts_from_factorials(size - picked, length, count)
   falling_splits(size, covered, covered + picked)
   falling_splits(size, picked, covered + picked)
-  cancel(
-    layouts(size, length, count) * falling(size - covered, picked),
-    falling(size, picked) * layouts(size - picked, length, count),
-    repeats(length, count),
-  )
 }
 
 // The share of the reorderings that have no cycle over `longest`, and fewer than `limit` that are
@@ -233,8 +216,6 @@ pub proof fn no_more_cycles_fit(
 
   if from < to {
     no_more_cycles_fit(size, longest, from, to - 1, enough, point)
-    prove longest * (to - 1) > size
-    one_more_count(size, longest, to - 1, enough, point)
   }
 }
 
@@ -246,7 +227,6 @@ pub proof fn no_longer_cycle_fits(size: Int, from: Int, to: Int, enough: Int, po
   if from < to and to >= 2 {
     no_longer_cycle_fits(size, from, to - 1, enough, point)
     no_more_cycles_fit(size, to, 1, enough, enough, point)
-    one_more_count(size, to, 0, enough, point)
   }
 }
 
@@ -287,12 +267,6 @@ proof fn marking_shorter_cycles(
     marking_shorter_cycles(size, marked - 1, longest, count, enough, point)
     picked_before_or_after(size, longest, count, marked)
     one_more_count(size - marked, longest, count, enough, point)
-    prove falling(size, marked) * point.variable(marked)
-        * with_exactly(size - marked, longest, count, enough, point)
-      == layouts(size, longest, count) * power(point.variable(longest), count) * (
-        falling(size - longest * count, marked) * point.variable(marked)
-          * with_cycles_up_to(size - longest * count - marked, longest - 1, enough, point)
-      )
   }
 }
 
@@ -304,7 +278,6 @@ proof fn marking_longest_cycles(size: Int, longest: Int, count: Int, enough: Int
 
   one_more_cycle(size, longest, count)
   picked_before_or_after(size, longest, count - 1, longest)
-  prove size - longest - longest * (count - 1) == size - longest * count
   prove power(point.variable(longest), count)
     == point.variable(longest) * power(point.variable(longest), count - 1)
 }
@@ -331,9 +304,6 @@ proof fn marking_some_counts(size: Int, longest: Int, limit: Int, enough: Int, p
   if count > 0 {
     marking_longest_cycles(size, longest, count, enough, point)
     one_more_count(size - longest, longest, count - 1, enough, point)
-  } else {
-    prove by_longest_cycles(size - longest, longest, 0, enough, point) == 0
-    prove by_longest_cycles(size - longest, longest, -1, enough, point) == 0
   }
 }
 
@@ -345,12 +315,8 @@ proof fn each_position_is_marked(size: Int, longest: Int, enough: Int, point: Po
 
   if longest >= 2 {
     marking_some_counts(size, longest, enough, enough, point)
-    prove longest * (enough - 1) > size - longest
-    no_more_cycles_fit(size - longest, longest, enough - 1, enough, enough, point)
   } else {
     prove falling(size, 1) == size
-    prove with_cycles_up_to(size, 1, enough, point) == power(point.variable(1), size)
-    prove with_cycles_up_to(size - 1, 1, enough, point) == power(point.variable(1), size - 1)
   }
 }
 
@@ -363,7 +329,6 @@ pub proof fn both_sums_agree(size: Int, longest: Int, enough: Int, point: Point)
   if size > 0 {
     each_position_is_marked(size, size, enough, point)
     first_position_is_like_any(size, size, enough, point)
-    cancel(with_cycles_up_to(size, size, enough, point), reordered_on(size, point), size)
   }
 }
 
@@ -377,6 +342,5 @@ proof fn first_position_is_like_any(size: Int, marked: Int, enough: Int, point: 
     first_position_is_like_any(size, marked - 1, enough, point)
     both_sums_agree(size - marked, size, enough, point)
     one_more_length(size, marked, point)
-    prove falling(size, marked) == size * falling(size - 1, marked - 1)
   }
 }

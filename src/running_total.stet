@@ -59,13 +59,11 @@ pub fn RunningTotal.total(self) -> Nat {
     carry += column
     proof big.value_after_push(limbs, u64.wrap(carry))
     proof big.limb_place_value(at)
-    prove carry == u64.wrap(carry) + (carry >> 64) * (1 << 64)
     limbs.push(u64.wrap(carry))
     carry >>= 64
   }
 
   top = u64(carry)
-  proof big.value_after_push(limbs, top)
   limbs.push(top)
   Nat.from_limbs(limbs)
 }
@@ -93,7 +91,5 @@ proof fn halves_make_the_product(a: u64, b: u64, i: Int, j: Int) {
   claim place_value(2 * (i + j)) * (a *% b) + place_value(2 * (i + j + 1)) * a.mul_high(b)
     == place_value(2 * i) * a * (place_value(2 * j) * b)
 
-  big.word_product_splits(a, b)
-  big.limb_place_value(i + j)
   big.place_value_of_sum(2 * i, 2 * j)
 }

@@ -82,7 +82,6 @@ pub fn Series.monomials(self) -> List<Monomial> {
 
   var monomials = List<Monomial>()
   for sorted, ways in @ways {
-    invariant every monomial in monomials { @sizes.has(monomial.cell.size()) }
     invariant every at: Powers {
       coefficient(items_of(monomials), at) + ways_among(_rest.entry_list(), at)
         == ways_among(@ways.entry_list(), at)
@@ -91,7 +90,6 @@ pub fn Series.monomials(self) -> List<Monomial> {
     orders = sorted.orders()
     spec before = monomials
     for done, cell in orders {
-      invariant every monomial in monomials { @sizes.has(monomial.cell.size()) }
       invariant every at: Powers {
         coefficient(items_of(monomials), at)
           == coefficient(items_of(before), at)
@@ -146,7 +144,6 @@ pub fn Series.divided_by(self, divisor: Nat) -> Series {
 
   var quotient = Series.zero(@most)
   for cell, ways in @ways {
-    invariant quotient.most == @most
     invariant every other: Cell {
       if _rest.has(other) {
         quotient.kept(other) == 0
@@ -168,7 +165,6 @@ pub fn Series.stretched(self, copies: Positive, bounds: Bounds) -> Series {
 
   var stretched = Series.zero(@most * copies)
   for cell, ways in @ways {
-    invariant stretched.most == @most * copies
     invariant every all: Cell {
       if bounds.admits(all.powers(), stretched.most) {
         stretched.kept(all)
@@ -253,16 +249,6 @@ spec fn spread(sorted: Cell, weight: Int) -> [Item] {
 
 proof fn Series.each_cell_is_kept_once(self) {
   claim every at: Powers { ways_among(@ways.entry_list(), at) == @ways_for(at) }
-
-  prove every at: Powers { ways_among(@ways.entry_list(), at) == @ways_for(at) } by {
-    if cell_for(at.sorted()) is some(cell) {
-      map_sum_without(@ways.entry_list(), cell, entry => if entry.key.powers() == at.sorted() {
-        entry.value.value()
-      } else {
-        0
-      })
-    }
-  }
 }
 
 proof fn cells_are_stretched(base: Series, stretched: Series, copies: Positive, bounds: Bounds) {

@@ -171,7 +171,6 @@ fn add_cycles(partial: Partial, length: Positive, size: Size, edit pending: List
       cycles_are_added(next.cycle_type, length, count, partial.cycle_type, x)
       prove next.value_on(size, x)
         == partial.chosen_on(x) * with_exactly(partial.free, length, count, size + 1, x)
-      sums.one_more_count(partial.free, length, count, size + 1, x)
     }
 
     pending.push(next)

@@ -48,7 +48,6 @@ fn shape(take part: Part) -> Structure {
   proved require fits(part, [])
   claim result.tree() == tree_for(old part, [])
 
-  proof part_is_added([], part)
   var parts = Set<Part>()
   parts.put(part)
   Structure { parts, root: 0 }
@@ -211,7 +210,6 @@ fn Structure.visits_from(self, root: Size, only_sums: Bool) -> List<Visit> {
   var visits = List<Visit>(), seen = Set<Size>(), pending = Heap<Size>()
   pending.push(root, is_later)
   while pending.pop(is_later) is some(at) {
-    invariant every visit in visits { @is_reached(visit.at, root, only_sums) }
     invariant every waiting in pending.items() { @is_reached(waiting, root, only_sums) }
 
     part = @part(at)
@@ -222,8 +220,6 @@ fn Structure.visits_from(self, root: Size, only_sums: Bool) -> List<Visit> {
 
     var finished = List<Size>()
     for input in inputs {
-      invariant every waiting in pending.items() { @is_reached(waiting, root, only_sums) }
-
       if seen.add(input) {
         finished.push(input)
         pending.push(input, is_later)
@@ -300,29 +296,9 @@ spec fn are_sound(parts: [Part]) -> Bool {
   }
 }
 
-proof fn earlier_trees_stay(parts: [Part], added: Part, at: Int) {
-  require 0 <= at < parts.size
-  claim tree_in(parts + [added], at) == tree_in(parts, at)
-  decreases at
-
-  unfold tree_in(parts + [added], at)
-  unfold tree_in(parts, at)
-  if parts[at].comes_after(at)
-      and parts[at].step is :sum(left, right) | :product(left, right) | :nest(left, right) {
-    earlier_trees_stay(parts, added, left)
-    earlier_trees_stay(parts, added, right)
-  }
-}
-
 proof fn part_is_added(parts: [Part], added: Part) {
   require are_sound(parts), fits(added, parts)
   claim every at in 0..parts.size { tree_in(parts + [added], at) == tree_in(parts, at) }
   claim tree_in(parts + [added], parts.size) == tree_for(added, parts)
   claim are_sound(parts + [added])
-
-  prove every at in 0..parts.size { tree_in(parts + [added], at) == tree_in(parts, at) } by {
-    earlier_trees_stay(parts, added, at)
-  }
-
-  unfold tree_in(parts + [added], parts.size)
 }

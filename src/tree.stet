@@ -93,8 +93,6 @@ pub proof fn more_colors_count_more(tree: Tree, fewer: Int, more: Int) {
       } by {
         power_grows(fewer, more, cycles_in(term.key))
       }
-
-      prove 0 <= sum_at(listing.terms, fewer) <= sum_at(listing.terms, more)
     }
     :unordered(size) => binomial_grows(size + fewer - 1, size + more - 1, size)
     :sum(left, right) | :product(left, right) => {
@@ -121,10 +119,7 @@ proof fn binomial_grows(smaller: Int, larger: Int, chosen: Int) {
   claim 0 <= binomial(smaller, chosen) <= binomial(larger, chosen)
   decreases larger - smaller
 
-  if smaller < larger {
-    binomial_grows(smaller, larger - 1, chosen)
-    unfold binomial(larger, chosen)
-  }
+  if smaller < larger { binomial_grows(smaller, larger - 1, chosen) }
 }
 
 pub proof fn no_positions_ignore_colors(tree: Tree, some_colors: Int, other_colors: Int) {
@@ -133,10 +128,6 @@ pub proof fn no_positions_ignore_colors(tree: Tree, some_colors: Int, other_colo
 
   match tree {
     :listed(listing) => {
-      prove every term in listing.terms { cycles_in(term.key) == 0 } by {
-        prove lengths_in(term.key).size <= lengths_in(term.key).sum()
-      }
-
       prove sum_at(listing.terms, some_colors) == sum_at(listing.terms, other_colors)
     }
     :unordered(_) => {}
@@ -157,10 +148,6 @@ pub proof fn one_position_counts_colors(tree: Tree, colors: Int) {
   claim tree.count_in(colors) == colors
 
   if tree is :listed(listing) {
-    prove every term in listing.terms { cycles_in(term.key) == 1 } by {
-      prove lengths_in(term.key).size <= lengths_in(term.key).sum()
-    }
-
     sum_scaled(
       listing.terms,
       colors,

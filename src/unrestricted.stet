@@ -110,7 +110,6 @@ fn has_many_cycles(listing: Listing, colors: Nat) -> Bool {
     power_is_large(colors.value(), cycles_in(term.key), too_many - 63)
   }
 
-  proof more_colors_count_more(:listed(listing), colors.value(), colors.value())
   proof big.at_most_quotient(
     1 << 63,
     max(sum_at(listing.terms, colors.value()), 0),

@@ -57,7 +57,6 @@ pub fn WrittenOut.beside(self, other: WrittenOut) -> WrittenOut {
   claim result.is_product_of(self, other)
 
   numerator = @numerator.times(other.numerator)
-  prove numerator.spans(@span().plus(other.span()))
   in_lowest_terms(numerator, @denominator.mul(other.denominator), @positions + other.positions)
 }
 
@@ -74,7 +73,6 @@ pub fn WrittenOut.of(self, inner: WrittenOut) -> WrittenOut {
   claim result.is_nesting_of(self, inner)
 
   nested = nesting.nest(@numerator, inner.numerator, inner.denominator)
-  prove nested.numerator.spans(@span().times(inner.span()))
   proof @has_few_cycles()
   spec unreduced = nested.numerator
   spec scale = nested.denominator.value()
@@ -198,12 +196,6 @@ fn in_lowest_terms(take numerator: Polynomial, denominator: Nat, positions: Size
 
 pub spec fn WrittenOut.terms(self) -> [MapEntry<CycleType, Nat>] { @numerator.terms.entry_list() }
 
-spec fn WrittenOut.span(self) -> Span {
-  claim @numerator.spans(result)
-
-  Span { fewest: 0, most: @positions }
-}
-
 // Putting the number of colors for every variable gives exactly this count.
 pub spec fn WrittenOut.evaluates_to(self, colors: Int, count: Int) -> Bool {
   @denominator.value() > 0 and count * @denominator.value() == @numerator_at(colors)
@@ -269,11 +261,7 @@ pub spec fn WrittenOut.is_nesting_on(self, x: Point, outer: WrittenOut, inner: W
       * @denominator.value()
 }
 
-pub proof fn WrittenOut.has_few_cycles(self) {
-  claim have_few_cycles(@terms(), @positions)
-
-  prove every term in @terms() { lengths_in(term.key).size <= lengths_in(term.key).sum() }
-}
+pub proof fn WrittenOut.has_few_cycles(self) { claim have_few_cycles(@terms(), @positions) }
 
 proof fn fractions_chain(
   top: Int,

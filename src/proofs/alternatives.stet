@@ -106,6 +106,6 @@ proof fn sum_is_no_smaller(
   require a_top >= least * a_bottom or b_top >= least * b_bottom
   claim top >= least * bottom
 
+  // Over the common denominator, one side reaches the least by itself.
   prove a_top * b_bottom + b_top * a_bottom >= least * (a_bottom * b_bottom)
-  prove top * (a_bottom * b_bottom) >= least * bottom * (a_bottom * b_bottom)
 }

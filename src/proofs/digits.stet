@@ -101,10 +101,7 @@ proof fn exponents_differ(a: Powers, b: Powers, radix: Int) {
     a == b
   }
 
-  last_digit(a.red, a.green + radix * a.blue, radix)
   last_digit(b.red, b.green + radix * b.blue, radix)
-  last_digit(a.green, a.blue, radix)
-  last_digit(b.green, b.blue, radix)
 }
 
 proof fn last_digit(digit: Int, rest: Int, radix: Int) {
@@ -126,7 +123,6 @@ proof fn item_splits(weight: Int, base: Int, exponent: Int, place: Int) {
   claim item_above(weight, base, exponent, place) >= 0
 
   if exponent > place { big.exponents_add(base, place + 1, exponent - place - 1) }
-  if exponent < place { big.exponents_add(base, exponent + 1, place - exponent - 1) }
 }
 
 proof fn digit_is_unique(
@@ -143,7 +139,4 @@ proof fn digit_is_unique(
   claim digit == number / unit % base
 
   prove 0 <= low < unit
-
-  last_digit(low, digit + base * high, unit)
-  last_digit(digit, high, base)
 }

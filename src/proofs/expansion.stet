@@ -21,8 +21,6 @@ proof fn expansion_follows_pascal(limit: Int, exponent: Int, a: Int, b: Int) {
   if limit > 0 {
     expansion_follows_pascal(limit - 1, exponent, a, b)
     taken = limit - 1
-    prove binomial(exponent, taken)
-      == binomial(exponent - 1, taken) + binomial(exponent - 1, taken - 1)
     if taken < exponent {
       prove power(a, exponent - taken) == a * power(a, exponent - 1 - taken)
     }

@@ -36,8 +36,6 @@ proof fn horner_step(
 proof fn every_count_is_visited(length: Int, rests: Rests, counts: [Size], y: Point) {
   require is_permutation(counts, rests.keys())
   claim some_rests_on(length, rests, counts, y) == rests_on(length, rests, y)
-
-  permutation_sum(counts, rests.keys(), count => rest_on(length, rests, count, y))
 }
 
 // Each term is the outer one at its index, times a factor of the denominator for each cycle that it

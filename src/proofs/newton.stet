@@ -24,22 +24,12 @@ proof fn first_cycles_add_up(
 
   decreases longest
 
-  prove every at, cycle in cycles {
-    cycle.most + groups[size - 1 - at].most == base.most * size
-  } by {
-    prove is_group_of(groups[size - 1 - at], base, size - 1 - at, bounds)
-  }
-
-  unfold by_first_cycle(size, longest, base.formal())
   if longest == 0 { return }
 
   first_cycles_add_up(cycles, groups, base, longest - 1, bounds)
   cycle = cycles[longest - 1]
   others = groups[size - longest]
-  prove is_group_of(others, base, size - longest, bounds)
-  falling_runs_out(size - 1, longest - 1)
   falling_splits(size - 1, longest - 1, size - 1)
-  prove agree(stretched(base.formal(), longest), scaled(cycle.formal(), 1), cycle.most, bounds)
   one_more_product(
     by_first_cycle(size, longest - 1, base.formal()),
     paired(cycles, groups, longest - 1),
@@ -134,13 +124,6 @@ proof fn halves_add_up(
 
   decreases limit
 
-  prove every at, first in firsts {
-    first.most + seconds[size - at].most == smaller.most * size
-  } by {
-    prove is_group_of(seconds[size - at], larger, size - at, bounds)
-  }
-
-  unfold of_two_kinds(size, limit, smaller.formal(), larger.formal())
   if limit == 0 { return }
 
   count = limit - 1
@@ -150,7 +133,6 @@ proof fn halves_add_up(
   prove is_group_of(second, larger, size - count, bounds)
   numbers.binomial_from_factorials(size, count)
   falling_splits(size, count, size)
-  prove factorial(size) == binomial(size, count) * factorial(count) * factorial(size - count)
   one_more_product(
     of_two_kinds(size, count, smaller.formal(), larger.formal()),
     paired(firsts, seconds, count),
@@ -242,7 +224,6 @@ proof fn groups_agree(
 proof fn one_copy_is_a_group(base: Series, bounds: Bounds) {
   claim is_group_of(base, base, 1, bounds)
 
-  unfold by_first_cycle(1, 1, base.formal())
   unfold by_first_cycle(1, 0, base.formal())
   unfold by_first_cycle(0, 0, base.formal())
   formal.same_values_same_coefficients(reordered(1, base.formal()), base.formal())
@@ -261,14 +242,6 @@ proof fn next_group(group: Series, sum: [Item], base: Series, size: Int, bounds:
   claim is_group_of(group, base, size, bounds)
 
   wanted = reordered(size, base.formal())
-  agreement.multiples_agree(
-    scaled(group.formal(), size),
-    sum,
-    factorial(size - 1),
-    group.most,
-    bounds,
-  )
-  prove factorial(size) == size * factorial(size - 1)
   agreement.rewritten(
     wanted,
     scaled(scaled(group.formal(), size), factorial(size - 1)),

@@ -44,7 +44,6 @@ proof fn slope_of_shifted(list: [Item], by: Item, probe: Probe) {
     == by.value(probe) * (rank_of(by.powers) * value(list, probe) + slope(list, probe))
   decreases list.size
 
-  unfold formal.shifted(list, by)
   if list.last() is some(last) {
     earlier = list[..list.size - 1]
     slope_of_shifted(earlier, by, probe)
@@ -52,9 +51,7 @@ proof fn slope_of_shifted(list: [Item], by: Item, probe: Probe) {
       == slope(formal.shifted(earlier, by), probe)
         + rank_of(by.times(last).powers) * by.times(last).value(probe)
     prove slope(list, probe) == slope(earlier, probe) + rank_of(last.powers) * last.value(probe)
-    prove value(list, probe) == value(earlier, probe) + last.value(probe)
     formal.item_values_multiply(by, last, probe)
-    prove rank_of(by.times(last).powers) == rank_of(by.powers) + rank_of(last.powers)
   }
 }
 
@@ -76,7 +73,6 @@ proof fn slope_of_power(base: [Item], count: Int, probe: Probe) {
     == count * slope(base, probe) * value(raised(base, count), probe)
   decreases count
 
-  unfold raised(base, count)
   if count > 0 {
     slope_of_power(base, count - 1, probe)
     slope_of_product(base, raised(base, count - 1), probe)
@@ -120,7 +116,6 @@ proof fn recurrence_holds(base: [Item], count: Int, at: Powers) {
   }
 
   formal.same_values_same_coefficients(left, right)
-  prove coefficient(left, at) == coefficient(right, at)
   rank_is_shared(base, whole, at)
 }
 
@@ -151,11 +146,9 @@ proof fn smallest_copies(base: [Item], fewest: Int, count: Int) {
     == power(coefficient(base, formal.powers(0, 0, fewest)), count)
   decreases count
 
-  unfold raised(base, count)
   if count > 0 {
     smallest_copies(base, fewest, count - 1)
     smallest_product(base, raised(base, count - 1), fewest, fewest * (count - 1))
-    prove fewest + fewest * (count - 1) == fewest * count
   }
 }
 
@@ -172,8 +165,6 @@ proof fn smallest_product(left: [Item], right: [Item], ours: Int, theirs: Int) {
   each_item_counts(left)
   prove every at: Powers {
     if at.size() < ours + theirs { convolution(left, right, at) == 0 }
-  } by {
-    prove every item in left { item.weight * coefficient(right, at.minus(item.powers)) == 0 }
   }
 
   one_item_differs(left, right, [], corner, formal.powers(0, 0, ours))
@@ -237,11 +228,6 @@ proof fn earlier_cells_are_done(cells: [Cell], at: Int, size: Size, limit: Cell,
     is_done(cell, size, cells[at].red, cells[at].green, bounds)
       == (is_done(cell, size, 0, 0, bounds) or cells[..at].has(cell))
   }
-
-  prove cells.has(cells[at])
-  prove every cell: Cell {
-    cells[..at].has(cell) == (cells.has(cell) and cell.comes_before(cells[at].red, cells[at].green))
-  }
 }
 
 proof fn only_the_leading_share_is_missing(
@@ -270,17 +256,8 @@ proof fn only_the_leading_share_is_missing(
     item.weight == 0
       or item.powers == leading
       or coefficient(wanted, whole.minus(item.powers)) == found.ways_for(whole.minus(item.powers))
-  } by {
-    rest = whole.minus(item.powers)
-    if item.weight > 0 and item.powers != leading and rest.is_natural() {
-      prove item.powers.size() >= fewest
-      if cell_for(rest.sorted()) is some(cell) {
-        prove is_done(cell, next.size(), next.red, next.green, bounds)
-      }
-    }
   }
 
-  prove found.kept(next) == 0
   one_item_differs(items, wanted, found.formal(), whole, leading)
   agreement.same_sides_same_product(items, base, wanted, whole)
 }

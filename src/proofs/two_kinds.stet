@@ -61,10 +61,7 @@ proof fn Kinds.no_more_fit(self, size: Int, limit: Int) {
   claim @share(size, limit) == @share(size, size + 1)
   decreases limit - size
 
-  if limit > size + 1 {
-    @no_more_fit(size, limit - 1)
-    @one_more_count(size, limit - 1)
-  }
+  if limit > size + 1 { @no_more_fit(size, limit - 1) }
 }
 
 // The reorderings, once for each position that's in a cycle of at most `marked`.
@@ -84,10 +81,7 @@ proof fn newton_holds(size: Int, marked: Int, point: Point) {
   if marked > 0 {
     newton_holds(size, marked - 1, point)
     falling_runs_out(size, marked)
-    if marked <= size {
-      one_more_length(size, marked, point)
-      prove falling(size, marked) == size * falling(size - 1, marked - 1)
-    }
+    if marked <= size { one_more_length(size, marked, point) }
   }
 }
 
@@ -107,12 +101,7 @@ proof fn chosen_before_or_after(size: Int, count: Int, picked: Int) {
     == falling(size, picked) * binomial(size - picked, count)
 
   picked_before_or_after(size, 1, count, picked)
-  fixed_positions_cycle_one_way(count)
-  unfold layouts(size, 1, count)
-  unfold layouts(size - picked, 1, count)
 }
-
-proof fn fixed_positions_cycle_one_way(count: Int) { claim cyclings(1, count) == 1 }
 
 proof fn Kinds.marking_one_count(self, size: Int, marked: Int, count: Int) {
   require 0 <= count <= size, marked >= 0
@@ -142,9 +131,6 @@ proof fn Kinds.marking_ours(self, size: Int, marked: Int, count: Int) {
   if count >= marked {
     chosen_before_or_after(size, size - count, marked)
     binomial_is_symmetric(size, count)
-    binomial_is_symmetric(size - marked, count - marked)
-    prove binomial(size, count) * falling(count, marked)
-      == falling(size, marked) * binomial(size - marked, count - marked)
   }
 }
 
@@ -183,9 +169,6 @@ proof fn Kinds.each_position_is_marked(self, size: Int, limit: Int) {
     @marking_one_count(size, size, count)
     newton_holds(count, size, @ours())
     newton_holds(size - count, size, @theirs())
-    prove newton_sum(count, size, @ours()) == count * reordered_on(count, @ours())
-    prove newton_sum(size - count, size, @theirs())
-      == (size - count) * reordered_on(size - count, @theirs())
   }
 }
 
@@ -198,7 +181,5 @@ proof fn marking_either_kind(size: Int, marked: Int, kinds: Kinds) {
     marking_either_kind(size, marked - 1, kinds)
     kinds_can_be_split(size - marked, kinds.first, kinds.second, kinds.probe)
     kinds.no_more_fit(size - marked, size + 1)
-    prove kinds.either().variable(marked)
-      == kinds.ours().variable(marked) + kinds.theirs().variable(marked)
   }
 }

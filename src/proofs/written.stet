@@ -32,7 +32,6 @@ pub proof fn written_has_its_count(tree: Tree, index: WrittenOut, colors: Int) {
   match tree {
     :listed(listing) => {
       listed_is_average(listing, index)
-      uniform_sum(listing.terms, point, colors)
       is_whole(
         top,
         bottom,
@@ -58,8 +57,6 @@ pub proof fn written_has_its_count(tree: Tree, index: WrittenOut, colors: Int) {
       theirs = written(right) else return
       written_has_its_count(left, ours, colors)
       written_has_its_count(right, theirs, colors)
-      uniform_sum(ours.terms(), point, colors)
-      uniform_sum(theirs.terms(), point, colors)
       both = ours.denominator.value() * theirs.denominator.value()
       if tree is :sum(_, _) {
         prove index.is_sum_of(ours, theirs)
@@ -88,7 +85,6 @@ pub proof fn written_has_its_count(tree: Tree, index: WrittenOut, colors: Int) {
       written_has_its_count(inner, held, colors)
       more_colors_count_more(inner, colors, colors)
       written_has_its_count(outer, holder, inner.count_in(colors))
-      prove index.is_nesting_of(holder, held)
       counts_nest(index, holder, held, colors, inner.count_in(colors), tree.count_in(colors))
     }
   }
@@ -117,10 +113,8 @@ proof fn counts_nest(
     }
   } by {
     points.variable_around(point, inner.terms(), max(length, 1))
-    prove point.stretched(max(length, 1)) == point
   }
 
-  outer.has_few_cycles()
   points.scale_is_cleared(
     outer.terms(),
     point.around(inner.terms()),

@@ -114,7 +114,6 @@ proof fn equal_fraction_yields(
     series.most,
     bounds,
   )
-  multiples_agree(ours, scaled(series.formal(), denominator), bottom, series.most, bounds)
 }
 
 proof fn average_is_right(mean: Series, listing: Listing, held: Series, bounds: Bounds) {
@@ -167,8 +166,6 @@ proof fn sum_is_right(
     sum.stands_for(plus(ours.formal(), theirs.formal()), bounds)
   claim is_series_of(sum, :sum(left, right), held, bounds)
 
-  prove sum.most == max(left.positions(), right.positions()) * held.most
-
   whole = written(:sum(left, right)) else return
   a = written(left) else return
   b = written(right) else return
@@ -192,19 +189,11 @@ proof fn sum_is_right(
     sum.most,
     bounds,
   )
-  multiples_agree(
-    sum.formal(),
-    plus(ours.formal(), theirs.formal()),
-    a_bottom * b_bottom,
-    sum.most,
-    bounds,
-  )
   prove every probe: Probe {
     value(top, probe)
       == a.numerator.value_on(Point { held: held.formal(), probe }) * b_bottom
         + b.numerator.value_on(Point { held: held.formal(), probe }) * a_bottom
   } by {
-    substituted_value(a.terms(), held.formal(), probe)
     substituted_value(b.terms(), held.formal(), probe)
   }
 
@@ -239,7 +228,6 @@ proof fn product_is_right(
   top = formal.times(a_top, b_top)
   products_agree(a_top, a_scaled, b_top, b_scaled, ours.most, theirs.most, bounds)
   rewritten(top, formal.times(a_scaled, b_scaled), top, scaled(plain, bottom), product.most, bounds)
-  multiples_agree(product.formal(), plain, bottom, product.most, bounds)
   prove every probe: Probe {
     value(top, probe)
       == a.numerator.value_on(Point { held: held.formal(), probe })
@@ -285,7 +273,6 @@ proof fn nest_is_right(
     each_copy.most,
     bounds,
   )
-  a.has_few_cycles()
   scaling_what_is_held(a.terms(), each_copy.formal(), scale, a.positions)
   rewritten(
     top,
@@ -393,8 +380,6 @@ proof fn cycles_agree(lengths: [Int], ours: [Item], theirs: [Item], most: Int, b
   claim agree(unchanged(lengths, ours), unchanged(lengths, theirs), lengths.sum() * most, bounds)
   decreases lengths.size
 
-  unfold unchanged(lengths, ours)
-  unfold unchanged(lengths, theirs)
   if lengths.last() is some(last) {
     earlier = lengths[..lengths.size - 1]
     cycles_agree(earlier, ours, theirs, most, bounds)
@@ -408,7 +393,6 @@ proof fn cycles_agree(lengths: [Int], ours: [Item], theirs: [Item], most: Int, b
       earlier.sum() * most,
       bounds,
     )
-    prove most * last + earlier.sum() * most == lengths.sum() * most
   }
 }
 
@@ -456,7 +440,6 @@ proof fn more_cycles(
     bounds,
   )
 
-  prove positions_in(cycle_type) == first.length * first.count + positions_in(cycle_type[1..])
   rest = term_of(cycle_type[1..], symmetries, held.formal())
   ours = formal.times(product.formal(), alike.formal())
   products_agree(product.formal(), rest, alike.formal(), added, product.most, alike.most, bounds)
@@ -490,7 +473,6 @@ proof fn one_more_term(
 
   claim agree(plus(total.formal(), added.formal()), substituted(terms, held), total.most, bounds)
 
-  unfold cleared(terms, held, 1, 0)
   prove power(1, 0 - cycles_in(last.key)) == 1
 }
 
@@ -514,7 +496,6 @@ proof fn cycles_are_colored(lengths: [Int], held: [Item], at: Powers) {
   claim coefficient(unchanged(lengths, held), at) == colorings(lengths, [at.red, at.green, at.blue])
   decreases lengths.size
 
-  unfold unchanged(lengths, held)
   if lengths.last() is some(last) {
     earlier = lengths[..lengths.size - 1]
     agreement.cycle_takes_one_color(held, last, unchanged(earlier, held), at)
@@ -522,7 +503,5 @@ proof fn cycles_are_colored(lengths: [Int], held: [Item], at: Powers) {
     cycles_are_colored(earlier, held, at.minus(formal.powers(0, last, 0)))
     cycles_are_colored(earlier, held, at.minus(formal.powers(0, 0, last)))
     one_of_three_colors(lengths, at.red, at.green, at.blue)
-  } else {
-    unfold colorings(lengths, [at.red, at.green, at.blue])
   }
 }
