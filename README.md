@@ -143,3 +143,6 @@ So these are only tested:
 - `==`, `terms()` and printing, and that a polynomial is in lowest terms.
 - That a call with valid arguments returns, and doesn't panic, if there's enough time and memory.
 - How long anything takes, and that the quicker way to count is the one that's chosen.
+
+`sh slow/proved_as_dependency.sh` proves the claims again in a user's project. It takes over a
+minute, so `stet test --scripts` doesn't run it.

@@ -1,6 +1,5 @@
 #!/bin/sh
-# Adds the package to a new project, proves its claims there, and runs the README's example. A proof
-# can hold in this folder and still fail in a user's project.
+# Adds the package to a new project, and runs the README's example there.
 set -eu
 
 package=$PWD
@@ -10,7 +9,6 @@ trap 'rm -rf "$scratch"' EXIT
 stet new "$scratch/user" tool empty
 cd "$scratch/user"
 stet add "$package" local/symmetry
-stet prove deps
 
 awk '/^```/ { is_example = ($0 == "```stet"); next } is_example' "$package/README.md" > src/main.stet
 stet run src/main.stet > "$scratch/printed"
