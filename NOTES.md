@@ -2,16 +2,21 @@
 
 ## Rules that must always hold
 1. A count is what I'd get by listing every arrangement and crossing out those that a symmetry
-   turns into one I already have.
+   turns into one I already have. With families of colors, it's a symmetry and a renaming together.
+   If every family has one color, that's the count with named colors.
 2. A count is never rounded or wrapped. If it's too large I'm told so, and if it fits I get it.
 3. The counts for all the ways of dividing the positions among the colors add up to the
-   unrestricted count. For a sum, that takes in the size of each alternative.
-4. Adding structures adds their counts, and placing them side by side multiplies them. Nesting
-   counts as if each inner arrangement were a color of the outer structure.
+   unrestricted count. For a sum, that takes in the size of each alternative. With families, each
+   way is taken once whatever the order within a family, and they add up to the count for its sizes.
+4. Adding structures adds their counts. With named colors, placing them side by side multiplies
+   them, and nesting counts as if each inner arrangement were a color of the outer structure.
 5. Symmetries that aren't closed under composition are refused, and I'm shown one that's really
    missing. Symmetries that are closed are accepted.
 6. A count is the one that the structure's written-out polynomial gives, however the structure was
    described and however large it is.
+7. An ordinary count for given amounts of named colors is refused without being worked out, whenever
+   the colorings divided by the symmetries are already too many to fit. For a sum, that quotient is
+   added up over the alternatives that the amounts fill. The refusal doesn't wait for the polynomial.
 
 ## Other rules
 - A row has no symmetry, so it can't be reversed. A reversible one is built from supplied symmetries.
@@ -24,8 +29,16 @@
 - A sum tells its two sides apart even if they're the same shape, so `a.plus(a)` has twice the count.
 - A sum's `positions` is that of its largest alternative. Given amounts count only the alternatives
   that have as many positions as the amounts add up to.
-- Colors are never interchangeable: swapping red and blue makes a different arrangement.
+- Colors trade places only within a family, in the questions that take families. A renaming applies
+  to the whole structure at once, and never moves an arrangement to another alternative of a sum.
+- A family of 0 adds nothing, and no families means no colors. A family with more colors than there
+  are positions counts and costs the same as one with as many.
+- The order of the amounts within a family makes no difference. Amounts of 0 and empty families are
+  allowed, and a negative size or amount is the caller's mistake.
+- With families, overflow is about that count, even where the count with named colors wouldn't fit.
+- Where no two colors can trade places, a question with families costs about what one without does.
 - Only printing, `terms()`, `==`, the denominator and four or more amounts may need the whole
   polynomial. Building a structure never does, and I never choose how it's counted.
 - For any number of colors, or two or three amounts, a structure like 20 teams of 11 or a ring of 60
-  bracelets is built and counted within 10 seconds and 1 GB.
+  bracelets is built and counted within 10 seconds and 1 GB. With families, that's for up to ten
+  colors in all, or two or three amounts.
