@@ -8,6 +8,7 @@ pub module
 import big { Nat }
 import ./src/cycle_type as cycle_types
 import ./src/divisions { lists_each_division }
+import ./src/families
 import ./src/listing { Listing }
 import ./src/numbers { nat }
 import ./src/permutations
@@ -256,6 +257,22 @@ pub fn CycleIndex.big_count_with(self, amounts: [Int]) -> Nat {
   claim if not @fewest_positions() <= amounts.sum() <= @positions { result.value() == 0 }
 
   restricted.count(@structure, amounts, must_fit: false) else panic("a big count has no limit")
+}
+
+// Returns the number of distinct arrangements when the colors come in families of these sizes, and
+// those of one family may trade places. So `[2, 1]` is two interchangeable colors and a third that
+// stays itself. They needn't all be used. It fails only if the answer itself is too large.
+pub fn CycleIndex.count_families(self, sizes: [Int]) -> Int fails CountOverflow {
+  require sizes.all(size => size >= 0)
+
+  to_int(@big_count_families(sizes))
+}
+
+// The same as `count_families`, for an answer of any size.
+pub fn CycleIndex.big_count_families(self, sizes: [Int]) -> Nat {
+  require sizes.all(size => size >= 0)
+
+  families.count(@structure, sizes)
 }
 
 // The counts for all the ways of dividing the positions among the colors add up to the unrestricted

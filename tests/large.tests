@@ -158,3 +158,17 @@ test "two long sums side by side count each pair of alternatives that fills them
 
   expect rings.beside(rings).big_count_with([100, 500]) == total
 }
+
+test "teams of teams are counted in families of colors" {
+  league = teams(10, 10)
+  expect league.count_families([2]) == 92_504
+  expect league.count_families([4]) == 49_121_881_620_090_356
+  expect league.count_families([5]) fails CountOverflow {}
+  expect "{league.big_count_families([5])}" == "2425822044071187621086"
+}
+
+test "large structures are counted in families of ten colors in all" {
+  expect outline(teams(20, 11).big_count_families([10])) == "80 362010305643 477571234"
+  necklace = ring(60).of(flippable_ring(6))
+  expect outline(necklace.big_count_families([5, 5])) == "291 154663350908 204905301"
+}

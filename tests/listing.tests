@@ -166,3 +166,37 @@ test "any mix of sums, products, nesting and supplied symmetries counts what lis
   size = rng.below(7)
   expect_same(random_structure(edit rng, size, 2))
 }
+
+fn expect_same_in_families(structure: Structure, sizes: [Int]) {
+  listed = structure.layouts.flat_map(layout => layout.distinct_in_families(sizes))
+  expect structure.index.count_families(sizes) == listed.size
+}
+
+const family_sizes: List<List<Int>> = [
+  [],
+  [0],
+  [1, 1],
+  [2],
+  [0, 3],
+  [2, 1],
+  [4],
+  [2, 2],
+  [1, 3],
+  [1, 2, 1],
+]
+
+test "each shape counts what listing finds, in families of colors" {
+  expect_same_in_families(each(Shape.all).sized(each(0..=6)), each(family_sizes))
+}
+
+test "nested shapes count what listing finds, in families of five or six colors" {
+  sizes: List<Int> = each([5], [3, 2], [2, 2, 2])
+  expect_same_in_families(each(Shape.all).sized(2).of(each(Shape.row, Shape.ring).sized(2)), sizes)
+}
+
+test "any mix counts what listing finds, in families of colors" (seed: u64) {
+  var rng = random.new(seed)
+  size = rng.below(7)
+  structure = random_structure(edit rng, size, 2)
+  expect_same_in_families(structure, family_sizes[rng.below(family_sizes.size)])
+}

@@ -72,6 +72,23 @@ pub fn Layout.distinct_colorings(self, colors: Int) -> List<List<Int>> {
   distinct
 }
 
+// The same when the colors come in families of these sizes, which may be renamed among themselves.
+pub fn Layout.distinct_in_families(self, sizes: [Int]) -> List<List<Int>> {
+  var renamings = row(0)
+  for size in sizes { renamings = beside(renamings, unordered(size)) }
+
+  var distinct = List<List<Int>>(), crossed_out = Set<List<Int>>()
+  for coloring in sequences(@size, renamings.size) {
+    if crossed_out.has(coloring) { continue }
+    distinct.push(coloring)
+    for moved in Set.of(@symmetries.map(moves => moves.map(position => coloring[position]))) {
+      for names in renamings.symmetries { crossed_out.add(moved.map(color => names[color])) }
+    }
+  }
+
+  distinct
+}
+
 pub fn amounts_in(coloring: [Int], colors: Int) -> List<Int> {
   List.filled_by(colors, color => coloring.count(used => used == color))
 }

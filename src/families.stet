@@ -1,0 +1,94 @@
+// Counts a structure's arrangements in families of colors, part by part.
+//
+// The count is the average, over the renamings, of the arrangements that each leaves unchanged
+// (de Bruijn's method). Those add and multiply as their structures do.
+
+import big { Nat }
+import ./listing { Listing }
+import ./multisets { Orbits }
+import ./numbers { divide_exactly, nat }
+import ./renamings { Renamings, renaming_count }
+import ./structure { Structure }
+import ./unrestricted
+
+pub fn count(structure: Structure, sizes: [Int]) -> Nat {
+  // No arrangement uses more of a family's colors than it has positions.
+  usable = sizes.map(size => min(size, max(structure.positions(), 1)))
+  named = unrestricted.count(structure, structure.root, nat(usable.sum()))
+  if usable.all(size => size <= 1) { return named }
+  divide_exactly(named.add(unchanged_by_the_others(structure, usable)), renaming_count(usable))
+}
+
+// Adds up the arrangements that each renaming leaves unchanged, but for the one that does nothing.
+fn unchanged_by_the_others(structure: Structure, sizes: [Int]) -> Nat {
+  renamings = Renamings(sizes)
+  colors = List.filled_by(renamings.kinds(), kind => nat(renamings.colors_kept(kind)))
+  var total = Nat.zero()
+  for kind, count in unchanged(structure, structure.root, renamings, colors) {
+    if renamings.period(kind) > 1 { total = total.add(count.mul(renamings.count_of(kind))) }
+  }
+
+  total
+}
+
+// Returns the arrangements of a part that each kind of renaming leaves unchanged. `held` has the
+// same for what's at each of its positions.
+fn unchanged(structure: Structure, root: Size, renamings: Renamings, held: [Nat]) -> List<Nat> {
+  var found = Map<Size, List<Nat>>()
+  for visit in structure.visits(root) {
+    counts = match structure.part(visit.at).step {
+      :listed(listing) => List.filled_by(held.size, kind => average(listing, renamings, kind, held))
+      :unordered(size) => List.filled_by(
+        held.size,
+        kind => multisets.unchanged(size, orbits_of(renamings, kind, held, size)),
+      )
+      :sum(left, right) =>
+        List.filled_by(held.size, kind => found[left][kind].add(found[right][kind]))
+      :product(left, right) =>
+        List.filled_by(held.size, kind => found[left][kind].mul(found[right][kind]))
+      // allow(may-not-terminate): The outer part comes earlier in the list.
+      :nest(outer, inner) => unchanged(structure, outer, renamings, found[inner])
+    }
+
+    found[visit.at] = counts
+    for at in visit.finished { found.swap_remove(at) }
+  }
+
+  found.swap_remove(root) else panic("the root is the last part to be visited")
+}
+
+// Each position in a cycle holds what the one before it does, renamed. So going all the way around
+// has to leave that unchanged.
+fn average(listing: Listing, renamings: Renamings, kind: Size, held: [Nat]) -> Nat {
+  var total = Nat.zero()
+  for term in listing.terms {
+    var ways = term.value
+    for cycles in term.key {
+      ways = ways.mul(held[renamings.repeated(kind, cycles.length)].pow(cycles.count))
+    }
+
+    total = total.add(ways)
+  }
+
+  divide_exactly(total, listing.symmetry_count())
+}
+
+// Sorts what a position may hold by how many repeats of a renaming bring it back, up to `longest`.
+fn orbits_of(renamings: Renamings, kind: Size, held: [Nat], longest: Size) -> List<Orbits> {
+  period = renamings.period(kind)
+  var found = List<Orbits>()
+  for length in 1..=min(period, longest) {
+    if period % length != 0 { continue }
+
+    var members = held[renamings.repeated(kind, length)]
+    for shorter in found {
+      if length % shorter.length == 0 {
+        members = members.checked_sub(shorter.members) else panic("a count is below 0")
+      }
+    }
+
+    if not members.is_zero() { found.push(Orbits { length, members }) }
+  }
+
+  found
+}

@@ -1,0 +1,36 @@
+// Colors that may trade places.
+
+import symmetry { CountOverflow, ring, row, unordered }
+
+test "a ring is counted by the sizes of the families" {
+  expect ring(6).count_families([2]) == 8 and ring(6).count_families([0, 2]) == 8
+  expect ring(6).count_families([3]) == 26 and ring(6).count_families([2, 1]) == 68
+  expect ring(6).count_families([1, 1, 1]) == 130 and ring(6).count_families([]) == 0
+  expect row(0).count_families([]) == 1 and row(0).count_families([3]) == 1
+}
+
+test "a family's colors past the number of positions change nothing" {
+  expect ring(6).count_families([each(6, 1_000_000_000, Int.max_value())]) == 43
+  expect row(1).count_families([Int.max_value(), Int.max_value()]) == 2
+}
+
+test "a renaming applies to the whole structure at once, and keeps to one alternative" {
+  expect ring(3).count_families([2]) == 2 and ring(3).beside(ring(3)).count_families([2]) == 8
+  expect ring(3).plus(ring(3)).count_families([2]) == 4
+  expect ring(4).plus(ring(6)).count_families([2]) == 12
+
+  league = unordered(3).of(unordered(4))
+  expect league.count_families([2]) == 19 and league.count_families([3]) == 129
+}
+
+test "a count in families is given if it fits, though the count with named colors doesn't" {
+  expect row(63).count_families([2]) == 4_611_686_018_427_387_904
+  expect row(64).count_families([2]) fails CountOverflow {}
+  expect "{row(64).big_count_families([2])}" == "9223372036854775808"
+}
+
+test "with enough colors, a row counts the ways to part a set, and a group those of a number" {
+  expect row(25).count_families([25]) == 4_638_590_332_229_999_353
+  expect row(26).count_families([26]) fails CountOverflow {}
+  expect unordered(20).count_families([20]) == 627
+}
