@@ -19,6 +19,9 @@ pub fn divide_exactly(number: Nat, divisor: Nat) -> Nat {
   division.quotient
 }
 
+// Returns the least number that both divide.
+pub fn common_multiple(a: Int, b: Int) -> Int { a / a.gcd(b) * b }
+
 // Returns top * (top - 1) * ..., with `count` factors. Splitting them in halves keeps the two sides
 // of each multiplication about the same size, which is much faster for a long product.
 pub fn falling_factorial(top: Size, count: Size) -> Nat {

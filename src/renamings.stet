@@ -5,7 +5,7 @@
 
 import big { Nat }
 import ./cycle_type { CycleType, Positive, combine, uniform }
-import ./numbers { falling, falling_factorial, nat }
+import ./numbers { common_multiple, falling, falling_factorial, nat }
 import ./polynomial { Polynomial }
 import ./shapes
 
@@ -34,7 +34,7 @@ pub fn Renamings.colors_kept(self, kind: Size) -> Int {
 // How many times it has to be repeated to give every color its own name back.
 pub fn Renamings.period(self, kind: Size) -> Positive {
   var period = 1
-  for cycles in @tally.terms.key_at(kind) { period *= cycles.length / period.gcd(cycles.length) }
+  for cycles in @tally.terms.key_at(kind) { period = common_multiple(period, cycles.length) }
   period
 }
 

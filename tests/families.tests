@@ -34,3 +34,21 @@ test "with enough colors, a row counts the ways to part a set, and a group those
   expect row(26).count_families([26]) fails CountOverflow {}
   expect unordered(20).count_families([20]) == 627
 }
+
+test "a huge group is counted at once" {
+  expect unordered(1 << 56).count_families([2]) == (1 << 55) + 1
+
+  // The ways to part n in at most three are (n + 3)^2 / 12, to the nearest whole number.
+  n = each(5, 40, 1_000_000_000, 1_000_000_001, 1_000_000_002, 1_000_000_003)
+  expect unordered(n).count_families([3]) == ((n + 3) * (n + 3) + 6) / 12
+}
+
+test "a group counts the ways to part its size, however far that is past the number of colors" {
+  var ways = List.filled_by(400, size => Int(size == 0))
+  for colors in 1..=7 {
+    for size in colors..ways.size { ways[size] += ways[size - colors] }
+    for size in 0..ways.size by 11 {
+      expect unordered(size).count_families([colors]) == ways[size]
+    }
+  }
+}
