@@ -264,13 +264,21 @@ pub fn CycleIndex.big_count_with(self, amounts: [Int]) -> Nat {
 // stays itself. They needn't all be used. It fails only if the answer itself is too large.
 pub fn CycleIndex.count_families(self, sizes: [Int]) -> Int fails CountOverflow {
   require sizes.all(size => size >= 0)
+  claim if @big_count_families(sizes) returns count {
+    (if succeeds { result == count.value() })
+      and if every size in sizes { min(size, @positions) <= 16 } {
+        fails == (count.value() >= 1 << 63)
+      }
+  }
 
+  if families.plainly_overflows(@structure, sizes) { fail CountOverflow {} }
   to_int(@big_count_families(sizes))
 }
 
 // The same as `count_families`, for an answer of any size.
 pub fn CycleIndex.big_count_families(self, sizes: [Int]) -> Nat {
   require sizes.all(size => size >= 0)
+  claim if every size in sizes { size <= 1 } { result.value() == @count_in(sizes.sum()) }
 
   families.count(@structure, sizes)
 }

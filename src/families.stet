@@ -7,16 +7,60 @@ import big { Nat }
 import ./listing { Listing }
 import ./multisets { Orbits }
 import ./numbers { divide_exactly, nat }
-import ./renamings { Renamings, renaming_count }
+import ./renamings as renaming { Renamings, renaming_count, renamings_of, single_colors_have_one }
 import ./structure { Structure }
+import ./tree { Tree }
 import ./unrestricted
 
+// An overflow is spotted from this many of a family's colors. Any more would only add to the count,
+// and a family of a billion has too many renamings to say how many.
+const enough_to_overflow = 16
+
 pub fn count(structure: Structure, sizes: [Int]) -> Nat {
-  // No arrangement uses more of a family's colors than it has positions.
-  usable = sizes.map(size => min(size, max(structure.positions(), 1)))
+  proved require every size in sizes { size >= 0 }
+  claim is_enough(result.value(), structure.tree(), cut_to(sizes, usable_in(structure.tree())))
+  claim if every size in sizes { size <= 1 } {
+    result.value() == structure.tree().count_in(sizes.sum())
+  }
+
+  usable = cut(sizes, max(structure.positions(), 1))
   named = unrestricted.count(structure, structure.root, nat(usable.sum()))
-  if usable.all(size => size <= 1) { return named }
+  if usable.all(size => size <= 1) {
+    proof single_colors_have_one(usable)
+    return named
+  }
+
   divide_exactly(named.add(unchanged_by_the_others(structure, usable)), renaming_count(usable))
+}
+
+// Says whether there are so many arrangements in named colors that the renamings can't bring them
+// within an Int.
+pub fn plainly_overflows(structure: Structure, sizes: [Int]) -> Bool {
+  spec usable = cut_to(sizes, usable_in(structure.tree()))
+
+  proved require every size in sizes { size >= 0 }
+  claim if result and every size in sizes {
+    min(size, structure.tree().positions()) <= enough_to_overflow
+  } {
+    every count: Nat {
+      if is_enough(count.value(), structure.tree(), usable) { count.value() >= 1 << 63 }
+    }
+  }
+
+  few = cut(sizes, structure.positions().clamp(1, enough_to_overflow))
+  prove if every size in sizes {
+    min(size, structure.tree().positions()) <= enough_to_overflow
+  } {
+    few == usable
+  }
+
+  unrestricted.overflows(structure, nat(few.sum()), renaming_count(few).bit_length())
+}
+
+fn cut(sizes: [Int], most: Int) -> List<Int> {
+  claim result == cut_to(sizes, most)
+
+  sizes.map(size => min(size, most))
 }
 
 // Adds up the arrangements that each renaming leaves unchanged, but for the one that does nothing.
@@ -91,4 +135,16 @@ fn orbits_of(renamings: Renamings, kind: Size, held: [Nat], longest: Size) -> Li
   }
 
   found
+}
+
+// The claims are written in terms of these definitions, which are never compiled.
+
+// No arrangement uses more of a family's colors than it has positions.
+pub spec fn usable_in(tree: Tree) -> Int { max(tree.positions(), 1) }
+
+pub spec fn cut_to(sizes: [Int], most: Int) -> [Int] { sizes.map(size => min(size, most)) }
+
+// Renaming makes no more arrangements the same than there are renamings.
+pub spec fn is_enough(count: Int, tree: Tree, sizes: [Int]) -> Bool {
+  count * renamings_of(sizes) >= tree.count_in(sizes.sum())
 }

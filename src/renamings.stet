@@ -5,7 +5,8 @@
 
 import big { Nat }
 import ./cycle_type { CycleType, Positive, combine, uniform }
-import ./numbers { common_multiple, falling, falling_factorial, nat }
+import ./groups { factorial }
+import ./numbers { common_multiple, falling_factorial, nat }
 import ./polynomial { Polynomial }
 import ./shapes
 
@@ -66,8 +67,17 @@ pub fn renaming_count(sizes: [Int]) -> Nat {
 }
 
 pub spec fn renamings_of(sizes: [Int]) -> Int {
+  claim result >= 1
   decreases sizes.size
 
   last = sizes.last() else return 1
-  renamings_of(sizes[..sizes.size - 1]) * falling(last, last)
+  renamings_of(sizes[..sizes.size - 1]) * factorial(last)
+}
+
+pub proof fn single_colors_have_one(sizes: [Int]) {
+  require every size in sizes { size <= 1 }
+  claim renamings_of(sizes) == 1
+  decreases sizes.size
+
+  if sizes.size > 0 { single_colors_have_one(sizes[..sizes.size - 1]) }
 }

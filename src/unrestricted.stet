@@ -3,7 +3,7 @@
 // Counts add and multiply as their structures do, and each inner arrangement acts as a color of the
 // outer structure. So no polynomial has to be multiplied out.
 
-import big { Nat }
+import big { Nat, power }
 import ./cycle_type { cycle_count, cycles_in }
 import ./listing { Listing }
 import ./numbers {
@@ -37,20 +37,23 @@ pub fn count(structure: Structure, root: Size, colors: Nat) -> Nat {
   counts[root]
 }
 
-// Spotting this saves working out a number that might not fit in memory, only to refuse it.
-pub fn overflows(structure: Structure, colors: Nat) -> Bool {
-  claim if result { structure.tree().count_in(colors.value()) >= 1 << 63 }
+// Spotting this saves working out a number that might not fit in memory, only to refuse it. It says
+// whether the count is too large for an Int even with `spare` more bits.
+pub fn overflows(structure: Structure, colors: Nat, spare: Size = 0) -> Bool {
+  claim if result {
+    structure.tree().count_in(colors.value()) >= (1 << 63) * power(2, spare)
+  }
 
-  capped_count(structure, structure.root, colors) == cap()
+  capped_count(structure, structure.root, colors, spare) == least_too_large(spare)
 }
 
-// The least count that doesn't fit in an Int.
-fn cap() -> Nat { Nat.from_u64(1 << 63) }
+fn least_too_large(spare: Size) -> Nat { Nat.from_u64(1 << 63).shl(spare) }
 
-// The same as `count`, but no part's count goes above the cap.
-fn capped_count(structure: Structure, root: Size, colors: Nat) -> Nat {
+// The same as `count`, but no part's count goes above the least that's too large.
+fn capped_count(structure: Structure, root: Size, colors: Nat, spare: Size) -> Nat {
   claim result.value() <= structure.tree_at(root).count_in(colors.value())
 
+  cap = least_too_large(spare)
   var counts = Map<Size, Nat>()
   for visit in structure.visits(root) {
     invariant every at, count in counts {
@@ -58,13 +61,13 @@ fn capped_count(structure: Structure, root: Size, colors: Nat) -> Nat {
     }
 
     found = match structure.part(visit.at).step {
-      :listed(listing) => if has_many_cycles(listing, colors) {
-        cap()
+      :listed(listing) => if has_many_cycles(listing, colors, spare) {
+        cap
       } else {
         average(listing, colors)
       }
-      :unordered(size) => if has_many_multisets(size, colors) {
-        cap()
+      :unordered(size) => if has_many_multisets(size, colors, spare) {
+        cap
       } else {
         multisets(size, colors)
       }
@@ -79,12 +82,12 @@ fn capped_count(structure: Structure, root: Size, colors: Nat) -> Nat {
         )
 
         // allow(may-not-terminate): The outer part comes earlier in the list.
-        capped_count(structure, outer, held)
+        capped_count(structure, outer, held, spare)
       }
     }
 
     prove found.value() <= structure.tree_at(visit.at).count_in(colors.value())
-    counts[visit.at] = if found.compare(cap()) > 0 { cap() } else { found }
+    counts[visit.at] = if found.compare(cap) > 0 { cap } else { found }
   }
 
   counts[root]
@@ -98,20 +101,23 @@ fn average(listing: Listing, colors: Nat) -> Nat {
 }
 
 // A symmetry with c cycles adds at least 2^c, divided by the number of symmetries, to the count.
-fn has_many_cycles(listing: Listing, colors: Nat) -> Bool {
-  claim if result { Tree.listed(listing).count_in(colors.value()) >= 1 << 63 }
+fn has_many_cycles(listing: Listing, colors: Nat, spare: Size) -> Bool {
+  spec cap = (1 << 63) * power(2, spare)
 
-  too_many = listing.symmetry_count().bit_length() + 63
+  claim if result { Tree.listed(listing).count_in(colors.value()) >= cap }
+
+  too_many = listing.symmetry_count().bit_length() + 63 + spare
   prove every term in listing.terms {
     if colors.value() >= 2 and cycles_in(term.key) >= too_many {
-      sum_at(listing.terms, colors.value()) >= (1 << 63) * listing.symmetries()
+      sum_at(listing.terms, colors.value()) >= cap * listing.symmetries()
     }
   } by {
     power_is_large(colors.value(), cycles_in(term.key), too_many - 63)
+    big.exponents_add(2, too_many - 63 - spare, spare)
   }
 
   proof big.at_most_quotient(
-    1 << 63,
+    cap,
     max(sum_at(listing.terms, colors.value()), 0),
     listing.symmetries(),
   )
@@ -119,11 +125,15 @@ fn has_many_cycles(listing: Listing, colors: Nat) -> Bool {
   colors.compare(nat(2)) >= 0 and listing.terms.any(term => cycle_count(term.key) >= too_many)
 }
 
-fn has_many_multisets(size: Size, colors: Nat) -> Bool {
-  claim if result { multiset_count(size, colors.value()) >= 1 << 63 }
+fn has_many_multisets(size: Size, colors: Nat, spare: Size) -> Bool {
+  claim if result {
+    multiset_count(size, colors.value()) >= (1 << 63) * power(2, spare)
+  }
 
-  if size < 63 or colors.compare(nat(63)) <= 0 { return false }
-  proof binomial_is_large(size, colors.value() - 1, 63)
+  bits = 63 + spare
+  if size < bits or colors.compare(nat(bits)) <= 0 { return false }
+  proof binomial_is_large(size, colors.value() - 1, bits)
+  proof power_is_large(2, bits, spare)
   true
 }
 

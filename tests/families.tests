@@ -52,3 +52,33 @@ test "a group counts the ways to part its size, however far that is past the num
     }
   }
 }
+
+test "a count in families that's too large for memory is refused without being worked out" {
+  sizes: List<Int> = each([2], [1, 1], [5, 5], [1_000_000_000], [1 << 56, 1 << 56])
+  expect ring(1 << 56).count_families(sizes) fails CountOverflow {}
+  expect unordered(1 << 28).of(unordered(1 << 28)).count_families(sizes) fails CountOverflow {}
+  expect ring(1 << 56).count_families([0, 1]) == 1
+}
+
+test "a large family is refused without going through its renamings" {
+  expect unordered(10).of(unordered(10)).count_families([1_000_000_000]) fails CountOverflow {}
+  expect unordered(1 << 56).count_families([Int.max_value()]) fails CountOverflow {}
+}
+
+// Some counts are refused from an estimate, so this goes well past the point where that starts.
+test "a count in families is refused exactly when it's too large" {
+  sizes: List<Int> = each([2], [3, 1], [2, 2, 2], [18])
+  for size in 0..75 by 3 {
+    for index in [row(size), ring(size), unordered(size / 3).of(unordered(3))] {
+      if index.big_count_families(sizes).to_integer().to_int() is some(count) {
+        expect index.count_families(sizes) == count
+      } else {
+        expect index.count_families(sizes) fails CountOverflow {}
+      }
+    }
+  }
+}
+
+test "a million colors that can't trade places are counted as named colors are" {
+  expect ring(3).count_families(List.filled(1_000_000, 1)) == ring(3).count(1_000_000)
+}
