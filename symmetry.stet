@@ -8,7 +8,8 @@ pub module
 import big { Nat }
 import ./src/cycle_type as cycle_types
 import ./src/divisions { lists_each_division }
-import ./src/families
+import ./src/families as family_sizes
+import ./src/family_amounts
 import ./src/listing { Listing }
 import ./src/numbers { nat }
 import ./src/permutations
@@ -271,7 +272,7 @@ pub fn CycleIndex.count_families(self, sizes: [Int]) -> Int fails CountOverflow 
       }
   }
 
-  if families.plainly_overflows(@structure, sizes) { fail CountOverflow {} }
+  if family_sizes.plainly_overflows(@structure, sizes) { fail CountOverflow {} }
   to_int(@big_count_families(sizes))
 }
 
@@ -280,7 +281,24 @@ pub fn CycleIndex.big_count_families(self, sizes: [Int]) -> Nat {
   require sizes.all(size => size >= 0)
   claim if every size in sizes { size <= 1 } { result.value() == @count_in(sizes.sum()) }
 
-  families.count(@structure, sizes)
+  family_sizes.count(@structure, sizes)
+}
+
+// Returns the number of distinct arrangements with a list of amounts for each family of colors. So
+// `[[2, 2], [3]]` is two interchangeable colors used twice each, and a third used three times.
+// Which of a family's colors has which amount makes no difference. Otherwise it's like
+// `count_with`.
+pub fn CycleIndex.count_families_with(self, families: [List<Int>]) -> Int fails CountOverflow {
+  require families.all(amounts => amounts.all(amount => amount >= 0))
+
+  to_int(@big_count_families_with(families))
+}
+
+// The same as `count_families_with`, for an answer of any size.
+pub fn CycleIndex.big_count_families_with(self, families: [List<Int>]) -> Nat {
+  require families.all(amounts => amounts.all(amount => amount >= 0))
+
+  family_amounts.count(@structure, families)
 }
 
 // The counts for all the ways of dividing the positions among the colors add up to the unrestricted

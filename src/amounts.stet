@@ -111,7 +111,7 @@ pub fn total_of(amounts: [Int]) -> Size? {
 
 // Gives one color exactly `amount` more positions from the `undecided` cycles, in every way that it
 // can. The cycles that each way leaves over, with those already `passed` over, go in `uncolored`.
-fn color_cycles(
+pub fn color_cycles(
   amount: Size,
   undecided: [Cycles],
   passed: [Cycles],

@@ -1,6 +1,7 @@
 // Colors that may trade places.
 
-import symmetry { CountOverflow, ring, row, unordered }
+import big { Nat }
+import symmetry { CountOverflow, flippable_ring, ring, row, unordered }
 
 test "a ring is counted by the sizes of the families" {
   expect ring(6).count_families([2]) == 8 and ring(6).count_families([0, 2]) == 8
@@ -81,4 +82,48 @@ test "a count in families is refused exactly when it's too large" {
 
 test "a million colors that can't trade places are counted as named colors are" {
   expect ring(3).count_families(List.filled(1_000_000, 1)) == ring(3).count(1_000_000)
+}
+
+test "a bracelet is counted by the amounts in each family" {
+  bracelet = flippable_ring(6)
+  expect bracelet.count_families_with([[2, 2, 2]]) == 5
+  expect bracelet.count_families_with([[2, 2], [2]]) == 8
+  expect bracelet.count_families_with([[2], [2], [2]]) == 11
+  expect bracelet.count_families_with([[], [0, 2, 0, 2], [0], [2]]) == 8
+
+  divisions: List<List<Int>> = [[6, 0, 0], [5, 1, 0], [0, 2, 4], [4, 1, 1], [3, 3, 0], [1, 3, 2]]
+  expect divisions.map(amounts => bracelet.count_families_with([amounts])) == [1, 1, 3, 3, 3, 6]
+  expect bracelet.count_families([3]) == 22
+}
+
+test "amounts in families count only the alternatives that they fill" {
+  expect flippable_ring(6).count_families_with([[3, 2]]) == 0
+  expect ring(4).plus(ring(6)).count_families_with([[2, 2]]) == 2
+  expect ring(6).count_families_with([]) == 0 and ring(0).count_families_with([[], [0, 0]]) == 1
+  expect ring(6).count_families_with([[Int.max_value(), Int.max_value()], [4, 4]]) == 0
+}
+
+test "teams are split into sides that have no names" {
+  league = unordered(3).of(unordered(4))
+  expect league.count_families_with([[6, 6]]) == 4 and league.count_families_with([[4, 4, 4]]) == 9
+}
+
+test "guests are split into pairs" {
+  pairs = List.filled(6, 2)
+  expect row(12).count_families_with([pairs]) == 10_395
+  expect ring(12).count_families_with([pairs]) == 902
+  expect flippable_ring(12).count_families_with([pairs]) == 554
+}
+
+test "a large family with equal amounts is counted without going through its renamings" {
+  var pairings = Nat.from_u64(1)
+  for left in 1..200 by 2 { pairings = pairings.mul(Nat.from_u64(u64(left))) }
+  expect row(200).big_count_families_with([List.filled(100, 2)]) == pairings
+  expect flippable_ring(120).count_families_with([List.filled(120, 1)]) == 1
+}
+
+test "a count for amounts in families is given if it fits, though that in named colors doesn't" {
+  expect row(45).count_families_with([[15, 15, 15]]) == 8_915_829_964_229_105_280
+  expect row(45).count_families_with([[15], [15], [15]]) fails CountOverflow {}
+  expect row(48).count_families_with([[16, 16, 16]]) fails CountOverflow {}
 }

@@ -2,6 +2,7 @@
 
 import big { Nat }
 import symmetry { CycleIndex }
+import ./model
 
 type SmallSize = Size where it <= 4
 type Shape = row(SmallSize) | ring(SmallSize) | flippable_ring(SmallSize) | unordered(SmallSize)
@@ -125,6 +126,36 @@ test "they add up for nested structures" (outer: Shape, inner: Structure) {
 test "they add up for counts that are too large for an Int" {
   expect_divisions_add_up(symmetry.flippable_ring(48), 3)
   expect_divisions_add_up(symmetry.ring(60).beside(symmetry.flippable_ring(24)), 2)
+}
+
+fn expect_divisions_add_up_in_families(index: CycleIndex, sizes: [Int]) {
+  var total = Nat.zero()
+  for positions in 0..=index.positions {
+    all = divisions(positions, sizes.sum()).map(amounts => model.in_families(amounts, sizes))
+    for families in Set.of(all) { total = total.add(index.big_count_families_with(families)) }
+  }
+
+  expect total == index.big_count_families(sizes)
+}
+
+test "the counts for all divisions add up to the count for the families' sizes" (
+  outer: Shape,
+  inner: Structure,
+) {
+  index = outer.index().of(inner.index())
+  expect_divisions_add_up_in_families(index, [2])
+  expect_divisions_add_up_in_families(inner.index(), [3, 1])
+}
+
+test "they add up in families for structures that are too large to list" {
+  index = each(
+    symmetry.flippable_ring(12),
+    symmetry.unordered(4).of(symmetry.ring(3)),
+    symmetry.ring(3).of(symmetry.unordered(4).plus(symmetry.row(0))),
+    symmetry.unordered(2).of(symmetry.ring(2).of(symmetry.ring(3))),
+  )
+  sizes: List<Int> = each([3], [2, 1], [6], [2, 2, 2], [3, 3], [4, 1])
+  expect_divisions_add_up_in_families(index, sizes)
 }
 
 // Some counts are refused from an estimate, so this goes well past the point where that starts.

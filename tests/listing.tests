@@ -169,7 +169,18 @@ test "any mix of sums, products, nesting and supplied symmetries counts what lis
 
 fn expect_same_in_families(structure: Structure, sizes: [Int]) {
   listed = structure.layouts.flat_map(layout => layout.distinct_in_families(sizes))
-  expect structure.index.count_families(sizes) == listed.size
+  index = structure.index
+  expect index.count_families(sizes) == listed.size
+
+  colors = sizes.sum()
+  by_amounts =
+    listed.group_by(coloring => model.in_families(model.amounts_in(coloring, colors), sizes))
+  for amounts in model.sequences(colors, index.positions + 1) {
+    families = model.in_families(amounts, sizes)
+    if families.flat_map(family => family) != amounts { continue }
+    expect index.count_families_with(families.map(family => family.reversed()))
+      == (by_amounts.get(families)?.size else 0)
+  }
 }
 
 const family_sizes: List<List<Int>> = [

@@ -93,6 +93,11 @@ pub fn amounts_in(coloring: [Int], colors: Int) -> List<Int> {
   List.filled_by(colors, color => coloring.count(used => used == color))
 }
 
+// Parts the amounts into families of these sizes, each in rising order.
+pub fn in_families(amounts: [Int], sizes: [Int]) -> List<List<Int>> {
+  List.filled_by(sizes.size, at => amounts[sizes[..at].sum()..sizes[..at + 1].sum()].sorted())
+}
+
 // Returns every list of this size whose items are from 0 up to, but not including, `choices`.
 pub fn sequences(size: Int, choices: Int) -> List<List<Int>> {
   var all: List<List<Int>> = [[]]

@@ -1,0 +1,63 @@
+// Counts a structure's arrangements for given amounts in families of colors.
+//
+// An arrangement can be renamed to have its amounts in the order that they were given. Then only
+// colors that have the same amount can still trade places, and the count is the average, over those
+// renamings, of the arrangements that each leaves unchanged.
+
+import big { Nat }
+import ./numbers { divide_exactly }
+import ./renamings { renaming_count }
+import ./restricted
+import ./structure { Structure }
+import ./trades { Alike, unchanged_by_trades }
+import ./writing { write_out }
+
+pub fn count(structure: Structure, families: [List<Int>]) -> Nat {
+  amounts = families.flat_map(family => family)
+  named =
+    restricted.count(structure, amounts, must_fit: false) else panic("a big count has no limit")
+  if named.is_zero() { return named }
+
+  groups = groups_in(families)
+  if groups.all(group => group.colors == 1) { return named }
+
+  others = unchanged_by_the_others(structure, groups, amounts.sum())
+  divide_exactly(named.add(others), renaming_count(groups.map(group => Int(group.colors))))
+}
+
+// Small amounts come first, since they leave the fewest choices of cycles to keep track of.
+fn groups_in(families: [List<Int>]) -> List<Alike> {
+  var groups = List<Alike>()
+  for family in families {
+    for amount, alike in family.filter(amount => amount > 0).group_by(amount => amount) {
+      groups.push(Alike { colors: alike.size, amount })
+    }
+  }
+
+  groups.sorted_by(group => group.amount)
+}
+
+// Adds up the arrangements that each renaming leaves unchanged, but for the one that does nothing.
+// A sum's alternatives are counted separately, so those of other sizes cost nothing.
+fn unchanged_by_the_others(structure: Structure, groups: [Alike], positions: Size) -> Nat {
+  var counts = Map<Size, Nat>()
+  for visit in structure.visits_to_alternatives() {
+    part = structure.part(visit.at)
+    counts[visit.at] = if not part.can_fill(positions) {
+      Nat.zero()
+    } else if part.step is :sum(left, right) {
+      counts[left].add(counts[right])
+    } else {
+      unchanged_in_alternative(structure, visit.at, groups)
+    }
+
+    for at in visit.finished { counts.swap_remove(at) }
+  }
+
+  counts[structure.root]
+}
+
+fn unchanged_in_alternative(structure: Structure, root: Size, groups: [Alike]) -> Nat {
+  whole = write_out(structure, root)
+  divide_exactly(unchanged_by_trades(whole.numerator, groups), whole.denominator)
+}
