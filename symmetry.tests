@@ -2,6 +2,9 @@ import random
 import ./src/budget { Budget }
 import ./src/by_parts
 import ./src/cells { cell }
+import ./src/splits { Split }
+import ./src/trades { Alike, unchanged_by_trades }
+import ./src/trades_by_parts
 import ./tests/substitution { random_description }
 
 test "a row has a coloring for every choice at every position" {
@@ -192,4 +195,32 @@ test "counting part by part gives what the written-out polynomial does" (seed: u
       edit budget,
     ) == written.big_count_with([red, green, blue])
   }
+}
+
+test "a renaming leaves as much unchanged part by part as in the written-out polynomial" (
+  seed: u64,
+) {
+  var rng = random.new(seed)
+  index = random_description(edit rng, 3 + rng.below(22), 6).built()
+  written = index.written_out()
+  var budget = Budget.unlimited()
+  for total in 2..=index.positions {
+    amount = 1 + rng.below(total / 2)
+    swapped = Split { moving: 2 * amount, staying: total - 2 * amount }
+    var groups: List<Alike> = [Alike { colors: 2, amount }]
+    if swapped.staying > 0 { groups.push(Alike { colors: 1, amount: swapped.staying }) }
+    expect index.unchanged_by_parts(2, swapped, edit budget).mul(written.denominator)
+      == unchanged_by_trades(written.numerator, groups)
+
+    if total % 3 != 0 { continue }
+    by_swap =
+      index.unchanged_by_parts(2, Split { moving: total / 3 * 2, staying: total / 3 }, edit budget)
+    by_turn = index.unchanged_by_parts(3, Split { moving: total, staying: 0 }, edit budget)
+    expect by_swap.mul(nat(3)).add(by_turn.mul(nat(2))).mul(written.denominator)
+      == unchanged_by_trades(written.numerator, [Alike { colors: 3, amount: total / 3 }])
+  }
+}
+
+fn CycleIndex.unchanged_by_parts(self, colors: Positive, split: Split, edit budget: Budget) -> Nat {
+  trades_by_parts.unchanged(@structure, @structure.root, colors, split, edit budget)
 }

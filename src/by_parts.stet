@@ -56,7 +56,7 @@ fn substitute(
   claim if succeeds { is_series_of(result, structure.tree_at(root), held, bounds) }
 
   visits = structure.visits(root)
-  slacks = slacks_for(structure, visits, held, bounds.slack)
+  slacks = slacks_for(structure, visits, held.most, bounds.slack)
   var found = Map<Size, Series>()
   for visit in visits {
     invariant are_enough(found, structure, held, bounds.amounts, slacks)
@@ -86,14 +86,19 @@ fn substitute(
 
 // A sum's smaller side has used up some of the slack already. Where that leaves less than none, the
 // part can't be in the arrangement, so it needn't be worked out.
-fn slacks_for(structure: Structure, visits: [Visit], held: Series, slack: Size) -> Map<Size, Int> {
+pub fn slacks_for(
+  structure: Structure,
+  visits: [Visit],
+  most_held: Size,
+  slack: Size,
+) -> Map<Size, Int> {
   var slacks = Map<Size, Int>()
   for visit in reverse visits {
     part = structure.part(visit.at)
     left_over = slacks.get_or_insert(visit.at, slack)
     for input in part.inputs() {
       used = if part.step is :sum(_, _) {
-        (part.most - structure.part(input).most) * held.most
+        (part.most - structure.part(input).most) * most_held
       } else {
         0
       }

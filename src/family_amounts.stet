@@ -5,12 +5,18 @@
 // renamings, of the arrangements that each leaves unchanged.
 
 import big { Nat }
-import ./numbers { divide_exactly }
+import ./budget { Budget }
+import ./cells { cell }
+import ./estimates
+import ./numbers { divide_exactly, nat }
 import ./renamings { renaming_count }
 import ./restricted
+import ./splits { Split }
 import ./structure { Structure }
 import ./trades { Alike, unchanged_by_trades }
-import ./writing { write_out }
+import ./trades_by_parts
+import ./writing { write_out, write_out_within }
+import ./written_out { WrittenOut }
 
 pub fn count(structure: Structure, families: [List<Int>]) -> Nat {
   amounts = families.flat_map(family => family)
@@ -48,7 +54,7 @@ fn unchanged_by_the_others(structure: Structure, groups: [Alike], positions: Siz
     } else if part.step is :sum(left, right) {
       counts[left].add(counts[right])
     } else {
-      unchanged_in_alternative(structure, visit.at, groups)
+      unchanged_in_alternative(structure, visit.at, groups, positions)
     }
 
     for at in visit.finished { counts.swap_remove(at) }
@@ -57,7 +63,45 @@ fn unchanged_by_the_others(structure: Structure, groups: [Alike], positions: Siz
   counts[structure.root]
 }
 
-fn unchanged_in_alternative(structure: Structure, root: Size, groups: [Alike]) -> Nat {
-  whole = write_out(structure, root)
+// The polynomial and the parts take turns, as they do for named colors.
+fn unchanged_in_alternative(
+  structure: Structure,
+  root: Size,
+  groups: [Alike],
+  positions: Size,
+) -> Nat {
+  if groups.sum(group => group.colors) > 3 {
+    return from_polynomial(write_out(structure, root), groups)
+  }
+
+  trading = groups.first_where(group => group.colors > 1) else return Nat.zero()
+  swapped = Split { moving: 2 * trading.amount, staying: positions - 2 * trading.amount }
+  var limit = 100_000.0
+  loop {
+    {
+      var budget = Budget(limit)
+      whole = write_out_within(structure, root, edit budget)
+      budget.spend(estimates.to_count(whole.numerator, cell(swapped.moving, 0, swapped.staying)))
+      return from_polynomial(whole, groups)
+    } catch over {
+      limit = 3.0 * over.needed
+    }
+
+    {
+      var budget = Budget(limit)
+      by_swap = trades_by_parts.unchanged(structure, root, 2, swapped, edit budget)
+      if trading.colors == 2 { return by_swap }
+
+      // Three colors have three swaps, and two ways to go around.
+      all_moving = Split { moving: positions, staying: 0 }
+      by_turn = trades_by_parts.unchanged(structure, root, 3, all_moving, edit budget)
+      return by_swap.mul(nat(3)).add(by_turn.mul(nat(2)))
+    } catch over {
+      limit = 3.0 * over.needed
+    }
+  }
+}
+
+fn from_polynomial(whole: WrittenOut, groups: [Alike]) -> Nat {
   divide_exactly(unchanged_by_trades(whole.numerator, groups), whole.denominator)
 }
