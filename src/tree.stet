@@ -106,7 +106,7 @@ pub proof fn more_colors_count_more(tree: Tree, fewer: Int, more: Int) {
   }
 }
 
-proof fn power_grows(smaller: Int, larger: Int, exponent: Int) {
+pub proof fn power_grows(smaller: Int, larger: Int, exponent: Int) {
   require 0 <= smaller <= larger
   claim 0 <= power(smaller, exponent) <= power(larger, exponent)
   decreases exponent
