@@ -17,6 +17,14 @@ fn Rounding.bits(self) -> Int { 32 + 32 * @effort }
 // The digits times two to the power of the exponent.
 pub type Rounded { digits: Nat, exponent: Integer }
 
+pub fn zero() -> Rounded {
+  claim every a: Ratio {
+    every rounding: Rounding { result.bounds(a, rounding) == rounding.allows(0, a.top) }
+  }
+
+  exactly(Nat.zero())
+}
+
 pub fn exactly(number: Nat) -> Rounded {
   claim every rounding: Rounding { result.bounds(whole(number.value()), rounding) }
 
