@@ -14,6 +14,7 @@ import ./src/listing { Listing }
 import ./src/numbers { nat }
 import ./src/permutations
 import ./src/polynomial { Polynomial, exactly }
+import ./src/quotient
 import ./src/restricted
 import ./src/shapes
 import ./src/structure as structures { Structure }
@@ -248,6 +249,7 @@ pub fn CycleIndex.count_with(self, amounts: [Int]) -> Int fails CountOverflow {
   claim @is_rightly_refused(amounts, fails)
   claim if succeeds { @evaluates_with(amounts, result) }
 
+  if quotient.is_too_large(@structure, amounts, nat(1)) { fail CountOverflow {} }
   to_int(restricted.count(@structure, amounts, must_fit: true) else fail CountOverflow {})
 }
 

@@ -2,6 +2,8 @@
 // It's all for claims, and none of it is compiled.
 
 import big { power }
+import ./cycle_type { copies_of }
+import ./numbers { binomial }
 
 // The number of ways to give each cycle one color, so that color i ends up on `amounts[i]`
 // positions. It tries every color on the last cycle, and then colors the others.
@@ -229,6 +231,50 @@ pub proof fn one_color_has_one_coloring(lengths: [Int], amount: Int) {
 
   if lengths.last() is some(last) {
     one_color_has_one_coloring(lengths[..lengths.size - 1], amount - last)
+  }
+}
+
+// When nothing moves, the last color chooses its positions, and the others color the rest.
+pub proof fn last_color_chooses(amounts: [Int], amount: Int) {
+  spec size = amounts.sum() + amount
+
+  claim colorings(copies_of(1, size), amounts + [amount])
+    == colorings(copies_of(1, amounts.sum()), amounts) * binomial(size, amount)
+
+  decreases size
+
+  ours = colorings(copies_of(1, amounts.sum()), amounts)
+  if amount < 0 or amounts.sum() < 0 {
+    impossible_amounts(copies_of(1, size), amounts + [amount])
+  } else if amount == 0 {
+    unused_color_is_ignored(copies_of(1, size), amounts)
+  } else {
+    others = copies_of(1, size - 1)
+    colors = range_list(0, amounts.size)
+    last_cycle_goes_first(copies_of(1, size), amounts + [amount])
+    last_color_or_another(1, others, amounts, amount)
+    last_color_chooses(amounts, amount - 1)
+    prove every color in colors {
+      colorings(others, spend(amounts, color, 1) + [amount])
+        == binomial(size - 1, amount)
+          * colorings(copies_of(1, amounts.sum() - 1), spend(amounts, color, 1))
+    } by {
+      prove spend(amounts, color, 1).sum() == amounts.sum() - 1
+      last_color_chooses(spend(amounts, color, 1), amount)
+    }
+
+    sum_scaled(
+      colors,
+      binomial(size - 1, amount),
+      color => colorings(copies_of(1, amounts.sum() - 1), spend(amounts, color, 1)),
+      color => colorings(others, spend(amounts, color, 1) + [amount]),
+    )
+    if amounts.sum() > 0 {
+      last_cycle_goes_first(copies_of(1, amounts.sum()), amounts)
+      prove ours == colorings_from(1, copies_of(1, amounts.sum() - 1), amounts)
+    }
+
+    prove binomial(size, amount) == binomial(size - 1, amount - 1) + binomial(size - 1, amount)
   }
 }
 

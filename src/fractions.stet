@@ -47,12 +47,20 @@ pub spec fn Fraction.times(self, other: Fraction) -> Fraction {
   Fraction { top: formal.times(@top, other.top), bottom: @bottom * other.bottom }
 }
 
+pub spec fn Fraction.over(self, divisor: Int) -> Fraction {
+  require divisor >= 1
+
+  @times(Fraction.constant(Ratio { top: 1, bottom: divisor }))
+}
+
 pub spec fn Fraction.raised(self, exponent: Int) -> Fraction {
   Fraction { top: formal.raised(@top, exponent), bottom: power(@bottom, exponent) }
 }
 
 pub spec fn Fraction.equals(self, other: Fraction) -> Bool {
-  every probe: Probe { @top_at(probe) * other.bottom == other.top_at(probe) * @bottom }
+  every probe: Probe {
+    @top_at(probe) * other.bottom == other.top_at(probe) * @bottom
+  }
 }
 
 pub spec fn Fraction.spans(self, fewest: Int, most: Int) -> Bool {
@@ -67,10 +75,20 @@ pub proof fn equal_fractions_have_equal_shares(ours: Fraction, theirs: Fraction)
     coefficient(ours.top, at) * theirs.bottom == coefficient(theirs.top, at) * ours.bottom
   }
 
-  formal.same_values_same_coefficients(scaled(ours.top, theirs.bottom), scaled(theirs.top, ours.bottom))
+  formal.same_values_same_coefficients(
+    scaled(ours.top, theirs.bottom),
+    scaled(theirs.top, ours.bottom),
+  )
 }
 
-pub proof fn spans_add(left: Fraction, right: Fraction, left_fewest: Int, left_most: Int, right_fewest: Int, right_most: Int) {
+pub proof fn spans_add(
+  left: Fraction,
+  right: Fraction,
+  left_fewest: Int,
+  left_most: Int,
+  right_fewest: Int,
+  right_most: Int,
+) {
   require left.spans(left_fewest, left_most), right.spans(right_fewest, right_most)
   claim left.times(right).spans(left_fewest + right_fewest, left_most + right_most)
 
@@ -87,6 +105,7 @@ pub proof fn powers_split_in_halves(base: Fraction, exponent: Int) {
   spec all = base.raised(exponent)
 
   require exponent >= 0
+
   claim if exponent % 2 == 0 { half.times(half).equals(all) }
   claim if exponent % 2 == 1 { half.times(half.times(base)).equals(all) }
 
@@ -102,6 +121,7 @@ proof fn powers_in_halves(base: Int, exponent: Int) {
   spec half = power(base, exponent / 2)
 
   require exponent >= 0
+
   claim power(base, exponent) == if exponent % 2 == 0 { half * half } else { half * (half * base) }
 
   big.exponents_add(base, exponent / 2, exponent / 2)

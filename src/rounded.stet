@@ -194,6 +194,10 @@ pub spec fn whole(number: Int) -> Ratio {
   Ratio { top: number, bottom: 1 }
 }
 
+pub spec fn Ratio.plus(self, other: Ratio) -> Ratio {
+  Ratio { top: @top * other.bottom + other.top * @bottom, bottom: @bottom * other.bottom }
+}
+
 pub spec fn Ratio.times(self, other: Ratio) -> Ratio {
   Ratio { top: @top * other.top, bottom: @bottom * other.bottom }
 }

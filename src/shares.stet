@@ -136,20 +136,28 @@ pub fn Shares.plus(take self, other: Shares) -> Shares {
 }
 
 pub fn Shares.times(self, other: Shares) -> Shares {
+  proved require @plan == other.plan
+  claim result.is_for(@exact.times(other.exact), @fewest + other.fewest, @most + other.most, @plan)
+
+  enough = 16 * (@plan.rounding.effort + 1).pow(3)
+  if @plan.rounding.is_up or max(@size(), other.size()) <= enough { return @times_in_full(other) }
+  @thinned(enough).times_in_full(other.thinned(enough))
+}
+
+fn Shares.times_in_full(self, other: Shares) -> Shares {
   spec product = @exact.times(other.exact)
 
   proved require @plan == other.plan
   claim result.is_for(product, @fewest + other.fewest, @most + other.most, @plan)
 
-  (left, right) = (@thinned(), other.thinned())
   (fewest, most) = (Size(@fewest + other.fewest), Size(@most + other.most))
   var by_size = Map<Size, Rounded>()
-  for size in left.sizes_with(right) {
+  for size in @sizes_with(other) {
     invariant every kept, share in by_size {
       fewest <= kept <= most and share.bounds(product.at(kept), @plan.rounding)
     }
 
-    by_size[size] = left.share_with(right, size)
+    by_size[size] = @share_with(other, size)
   }
 
   proof spans_add(@exact, other.exact, @fewest, @most, other.fewest, other.most)
@@ -158,7 +166,7 @@ pub fn Shares.times(self, other: Shares) -> Shares {
       product.at(size).top == 0
     }
   } by {
-    nothing_else_adds(left, right, left.exact.top, size)
+    nothing_else_adds(self, other, @exact.top, size)
   }
 
   Shares { by_size, fewest, most, plan: @plan, exact: proof_only(product) }
@@ -238,11 +246,11 @@ fn Shares.share_with(self, other: Shares, size: Size) -> Rounded {
 
 // A bound from below may leave any sizes out. Where there are many, it keeps those that are as far
 // through their range as the whole arrangement is through its own.
-fn Shares.thinned(self) -> Shares {
+fn Shares.thinned(self, enough: Size) -> Shares {
+  proved require not @plan.rounding.is_up
   claim result.is_for(@exact, @fewest, @most, @plan)
 
-  enough = 16 * (@plan.rounding.effort + 1).pow(3)
-  if @plan.rounding.is_up or @by_size.size <= enough { return self }
+  if @size() <= enough { return self }
 
   aim = @fewest + Int(i128(@most - @fewest) * @plan.surplus / max(@plan.surplus + @plan.slack, 1))
   furthest = @by_size.map((size, _) => (size - aim).abs()).sorted()[enough]

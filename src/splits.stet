@@ -74,7 +74,7 @@ pub fn Splits.times(self, other: Splits, limits: Limits, edit budget: Budget) ->
 pub fn Splits.raised(self, count: Positive, limits: Limits, edit budget: Budget) -> Splits {
   decreases count
 
-  if count == 1 { return self }
+  if count == 1 { return copy self }
   half = @raised(count / 2, limits, edit budget)
   square = half.times(half, limits, edit budget)
   if count % 2 == 0 { square } else { square.times(self, limits, edit budget) }

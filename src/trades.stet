@@ -36,7 +36,7 @@ pub fn unchanged_by_trades(polynomial: Polynomial, groups: [Alike]) -> Nat {
   loners = groups.filter(group => group.colors == 1).map(group => Int(group.amount))
   var total = Nat.zero()
   for staying, uncolored in by_staying {
-    amounts = staying + loners
+    amounts = staying + copy loners
     if amounts.sum() < positions { total = total.add(unchanged_colorings(uncolored, amounts)) }
   }
 
@@ -57,7 +57,7 @@ fn move_some(
   for staying, uncolored in before {
     for moved, left in move_all(group, uncolored, edit binomials) {
       if left.terms.is_empty() { continue }
-      amounts = (staying + List.filled(group.colors - moved, Int(group.amount))).sorted()
+      amounts = (copy staying + List.filled(group.colors - moved, Int(group.amount))).sorted()
       after.get_or_insert(amounts, Polynomial.zero())
         .add_scaled(left, binomials.choose(group.colors, moved))
     }

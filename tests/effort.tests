@@ -133,3 +133,38 @@ test "a count that plainly overflows is refused from the polynomial, if that's q
   pairs = symmetry.ring(10_000).of(symmetry.unordered(2))
   expect pairs.count_with([7000, 7000, 6000]) fails symmetry.CountOverflow {}
 }
+
+fn rings_from(smallest: Size, largest: Size) -> CycleIndex {
+  var rings = symmetry.ring(smallest)
+  for size in smallest + 1..=largest { rings = rings.plus(symmetry.ring(size)) }
+  rings
+}
+
+test "a count that plainly overflows is refused at once, however it would be worked out" {
+  ring_of_rings = symmetry.ring(20).of(symmetry.ring(90))
+  (index, amount) = each(
+    (ring_of_rings, 600),
+    (symmetry.ring(1000).of(symmetry.flippable_ring(6)), 2000),
+    (ring_of_rings.plus(symmetry.unordered(1 << 40)).plus(symmetry.row(1)), 600),
+    (symmetry.ring(20).of(rings_from(1, 100)), 600),
+    (symmetry.ring(1000).of(rings_from(0, 10)), 2000),
+    (symmetry.unordered(30).of(rings_from(0, 90)), 600),
+    (symmetry.row(3_000_000).of(symmetry.unordered(3)), 3_000_000),
+    (symmetry.ring(3 << 26).of(symmetry.ring(1 << 28)), 1 << 54),
+  )
+  expect index.count_with([amount, amount, amount]) fails symmetry.CountOverflow {}
+  expect index.count_with([amount, amount, amount - 5, 5]) fails symmetry.CountOverflow {}
+}
+
+test "a count that fits doesn't wait for the number of symmetries, or of colorings" {
+  crowd = symmetry.unordered(1 << 50)
+  expect crowd.count_with([1 << 49, 1 << 48, 1 << 48]) == 1
+  expect crowd.beside(rings_from(3, 4)).count_with([1 << 49, (1 << 49) + 3]) == 4
+
+  slots = symmetry.row(1 << 40).of(symmetry.row(0).plus(symmetry.ring(3)))
+  expect slots.count_with([2, 1]) == 1 << 40
+
+  var nothing = symmetry.row(0)
+  for _ in 0..5 { nothing = symmetry.ring(1 << 56).of(nothing) }
+  expect nothing.count_with([]) == 1
+}

@@ -191,6 +191,21 @@ pub proof fn bound_is_looser(bound: Rounded, nearer: Ratio, further: Ratio, roun
   scaling_keeps_sides(ours * further.bottom, further.top * unit, nearer.bottom, rounding)
 }
 
+pub proof fn over_one_bottom(
+  left: Rounded,
+  a: Ratio,
+  right: Rounded,
+  b: Ratio,
+  rounding: Rounding,
+) {
+  require left.bounds(a, rounding), right.bounds(b, rounding)
+  claim left.bounds(Ratio { ..a.plus(b), top: a.top * b.bottom }, rounding)
+  claim right.bounds(Ratio { ..a.plus(b), top: b.top * a.bottom }, rounding)
+
+  bound_is_looser(left, a, Ratio { ..a.plus(b), top: a.top * b.bottom }, rounding)
+  bound_is_looser(right, b, Ratio { ..a.plus(b), top: b.top * a.bottom }, rounding)
+}
+
 proof fn falling_is_between(top: Int, count: Int) {
   require 0 <= count <= top
   claim power(top - count + 1, count) <= falling(top, count) <= power(top, count)

@@ -1,0 +1,309 @@
+// Says whether a structure's colorings, divided by its symmetries, are too many for an Int.
+//
+// Both may have too many digits to write out. So the quotient is bounded from below and from above,
+// more and more closely, until one of the bounds settles it.
+
+import big { Nat }
+import ./amounts as given_amounts { total_of }
+import ./colorings { colorings, last_color_chooses }
+import ./cycle_type { copies_of, cycle_count }
+import ./groups { factorial }
+import ./listing { Listing }
+import ./numbers { binomial, falling, nat }
+import ./rounded { Ratio, Rounded, Rounding, bound_is_looser, exactly, falling_product, whole }
+import ./shares { Plan, Shares }
+import ./structure { Structure }
+import ./tree { Tree }
+import ./unmoved {
+  longer_cycles_have_more_positions, moving_adds_nothing, only_one_reordering_counts, quotient,
+  reordered, share_of, terms_on, unmoved, with_last_moved,
+}
+
+// The quotient is also divided by `renamings`. Between 2^63 - 1 and 2^63 either answer will do,
+// since a count is a whole number. That gap is why the bounds never have to meet.
+pub fn is_too_large(structure: Structure, amounts: [Int], renamings: Nat) -> Bool {
+  spec exact = quotient(structure.tree(), amounts)
+
+  proved require renamings.value() > 0, every amount in amounts { amount >= 0 }
+  claim if result {
+    exact.top > ((1 << 63) - 1) * renamings.value() * exact.bottom
+  }
+
+  claim if not result { exact.top < (1 << 63) * renamings.value() * exact.bottom }
+
+  size = total_of(amounts) else return false
+  root = structure.part(structure.root)
+  if not root.can_fill(size) { return false }
+
+  // Most counts fit, so the bound from above goes first, unless it has many sizes to go through.
+  var is_up = min(root.most - size, size - root.fewest) < 16, tries = 0
+  loop {
+    halves = if is_up { renamings.shl(64) } else { renamings.mul(Nat.from_u64(u64.max_value())) }
+    rounding = Rounding { is_up, effort: tries / 2 }
+    if reaches(halves, structure, amounts, size, rounding) != is_up { return not is_up }
+    is_up = not is_up
+    tries += 1
+  }
+}
+
+// Says whether a bound on the quotient is at least this many halves.
+fn reaches(
+  halves: Nat,
+  structure: Structure,
+  amounts: [Int],
+  size: Size,
+  rounding: Rounding,
+) -> Bool {
+  spec exact = quotient(structure.tree(), amounts)
+
+  proved require halves.value() > 0, size == amounts.sum(), every amount in amounts { amount >= 0 }
+  claim if result != rounding.is_up { result == (2 * exact.top >= halves.value() * exact.bottom) }
+
+  bound = all_colorings(amounts, rounding).times(share(structure, size, rounding), rounding)
+  part = exactly(nat(2)).times(exactly(halves).inverse(rounding), rounding)
+  prove bound.bounds(exact, rounding)
+    and part.bounds(Ratio { top: 2, bottom: halves.value() }, rounding)
+  bound.times(part, rounding).is_at_least_one()
+}
+
+// Each color chooses its positions from among those that it and the earlier colors have.
+fn all_colorings(amounts: [Int], rounding: Rounding) -> Rounded {
+  proved require every amount in amounts { amount >= 0 }
+  claim result.bounds(whole(colorings(copies_of(1, amounts.sum()), amounts)), rounding)
+
+  var ways = exactly(nat(1)), size: Size = 0
+  for at, amount in amounts {
+    invariant size == amounts[..at].sum()
+    invariant ways.bounds(whole(colorings(copies_of(1, size), amounts[..at])), rounding)
+
+    proof last_color_chooses(amounts[..at], amount)
+    size += amount
+    ways = ways.times(choices(size, amount, rounding), rounding)
+  }
+
+  ways
+}
+
+fn choices(total: Size, chosen: Size, rounding: Rounding) -> Rounded {
+  proved require chosen <= total
+  claim result.bounds(whole(binomial(total, chosen)), rounding)
+
+  fewer = min(chosen, total - chosen)
+  orders = falling_product(fewer, fewer, rounding.opposite())
+  bound = falling_product(total, fewer, rounding).times(orders.inverse(rounding), rounding)
+  proof {
+    numbers.binomial_is_symmetric(total, chosen)
+    numbers.binomial_from_factorials(total, fewer)
+    exact = Ratio { top: falling(total, fewer), bottom: falling(fewer, fewer) }
+    bound_is_looser(bound, exact, whole(binomial(total, chosen)), rounding)
+  }
+
+  bound
+}
+
+// A sum's alternatives are bounded separately, so those of other sizes cost nothing.
+fn share(structure: Structure, size: Size, rounding: Rounding) -> Rounded {
+  claim result.bounds(share_of(structure.tree(), size), rounding)
+
+  var found = Map<Size, Rounded>()
+  for visit in structure.visits_to_alternatives() {
+    invariant every at, bound in found {
+      bound.bounds(share_of(structure.tree_at(at), size), rounding)
+    }
+
+    part = structure.part(visit.at)
+    bound = if not part.can_fill(size) {
+      rounded.zero()
+    } else if part.step is :sum(left, right) {
+      sum = found[left].plus(found[right], rounding)
+      proof rounded.over_one_bottom(
+        found[left],
+        share_of(structure.tree_at(left), size),
+        found[right],
+        share_of(structure.tree_at(right), size),
+        rounding,
+      )
+      sum
+    } else {
+      plan = Plan { slack: part.most - size, surplus: size - part.fewest, rounding }
+      substitute(structure, visit.at, Shares.position(plan)).at(size)
+    }
+
+    prove bound.bounds(share_of(structure.tree_at(visit.at), size), rounding)
+    found[visit.at] = bound
+    for at in visit.finished { found.swap_remove(at) }
+  }
+
+  found[structure.root]
+}
+
+// Returns the shares of a part, each of whose positions holds something with the shares in `held`.
+fn substitute(structure: Structure, root: Size, held: Shares) -> Shares {
+  claim are_shares_of(result, structure.tree_at(root), held)
+
+  var found = Map<Size, Shares>()
+  for visit in structure.visits(root) {
+    invariant every at, shares in found { are_shares_of(shares, structure.tree_at(at), held) }
+
+    shares = match structure.part(visit.at).step {
+      :listed(listing) => average(listing, held)
+      :unordered(size) => in_a_group(size, held)
+      :sum(left, right) => {
+        proof sizes_keep_their_order(structure.tree_at(left), structure.tree_at(right), held)
+        spec before = found
+        sum = sum_of(left, right, visit.finished, edit found)
+        prove are_shares_of(before[left], structure.tree_at(left), held)
+          and are_shares_of(before[right], structure.tree_at(right), held)
+        prove are_shares_of(sum, :sum(structure.tree_at(left), structure.tree_at(right)), held)
+        sum
+      }
+      :product(left, right) => {
+        product = found[left].times(found[right])
+        prove are_shares_of(found[left], structure.tree_at(left), held)
+          and are_shares_of(found[right], structure.tree_at(right), held)
+        prove are_shares_of(
+          product,
+          :product(structure.tree_at(left), structure.tree_at(right)),
+          held,
+        )
+        product
+      }
+      :nest(outer, inner) => {
+        // allow(may-not-terminate): The outer part comes earlier in the list.
+        nested = substitute(structure, outer, found[inner])
+        prove are_shares_of(found[inner], structure.tree_at(inner), held)
+        prove are_shares_of(nested, :nest(structure.tree_at(outer), structure.tree_at(inner)), held)
+        nested
+      }
+    }
+
+    prove are_shares_of(shares, structure.tree_at(visit.at), held)
+    found[visit.at] = shares
+    for at in visit.finished { found.swap_remove(at) }
+  }
+
+  found.swap_remove(root) else panic("the root is the last part to be visited")
+}
+
+// A long sum is built up in place, and isn't copied for each alternative.
+fn sum_of(left: Size, right: Size, finished: [Size], edit found: Map<Size, Shares>) -> Shares {
+  spec ours = (old found)[left]
+  spec theirs = (old found)[right]
+
+  proved require every _, a in found {
+    every _, b in found { a.plan == b.plan }
+  }
+
+  claim (old found).has(left) and (old found).has(right)
+  claim result.is_for(
+    ours.exact.plus(theirs.exact),
+    min(ours.fewest, theirs.fewest),
+    max(ours.most, theirs.most),
+    ours.plan,
+  )
+  claim every at, shares in found { identical((old found).get(at), some(shares)) }
+
+  (larger, smaller) = if found[left].size() > found[right].size() {
+    (left, right)
+  } else {
+    (right, left)
+  }
+
+  added = copy found[smaller]
+  sum = if finished.has(larger) and found.swap_remove(larger) is some(shares) {
+    shares.plus(added)
+  } else {
+    found[larger].plus(added)
+  }
+
+  sum.restated(proof_only(ours.exact.plus(theirs.exact)))
+}
+
+fn average(listing: Listing, held: Shares) -> Shares {
+  claim are_shares_of(result, :listed(listing), held)
+
+  var total = Shares.zero(listing.size * held.fewest, listing.size * held.most, held.plan)
+  for at, term in listing.terms {
+    invariant total.is_for(
+      terms_on(listing.terms[..at], held.exact),
+      listing.size * held.fewest,
+      listing.size * held.most,
+      held.plan,
+    )
+
+    fixed = term.key.sum(cycles => if cycles.length == 1 { cycles.count } else { 0 })
+    longer = cycle_count(term.key) - fixed
+    proof longer_cycles_have_more_positions(term.key)
+    if longer > 0 and held.fewest > 0 {
+      proof moving_adds_nothing(total.exact, term.key, term.value, held.exact)
+      total = total.restated(proof_only(terms_on(listing.terms[..at + 1], held.exact)))
+    } else {
+      weight = Shares.whole(term.value, held.plan)
+      total = total.plus(weight.times(held.raised(fixed)).times(held.empty().raised(longer)))
+    }
+  }
+
+  divided(total, exactly(listing.symmetry_count()), proof_only(whole(listing.symmetries())))
+}
+
+fn in_a_group(size: Size, held: Shares) -> Shares {
+  claim are_shares_of(result, :unordered(size), held)
+
+  sum = if held.fewest > 0 {
+    proof only_one_reordering_counts(size, held.exact)
+    held.raised(size).restated(proof_only(reordered(size, held.exact)))
+  } else {
+    with_empty_copies(size, held)
+  }
+
+  divided(
+    sum,
+    falling_product(size, size, held.plan.rounding.opposite()),
+    proof_only(whole(factorial(size))),
+  )
+}
+
+fn with_empty_copies(size: Size, held: Shares) -> Shares {
+  proved require held.fewest == 0
+  claim result.is_for(reordered(size, held.exact), 0, size * held.most, held.plan)
+
+  var all = Shares.whole(nat(1), held.plan), moved = Shares.zero(0, 0, held.plan)
+  for done in 0..size {
+    invariant all.is_for(reordered(done, held.exact), 0, done * held.most, held.plan)
+    invariant moved.is_for(with_last_moved(done + 1, held.exact), 0, moved.most, held.plan)
+      and moved.most <= (done + 1) * held.most
+
+    next = held.times(all).plus(moved)
+    moved = Shares.whole(nat(done + 1), held.plan).times(held.empty().times(all).plus(moved))
+    all = next
+  }
+
+  all
+}
+
+// The number of symmetries has to be rounded the opposite way.
+fn divided(sum: Shares, symmetries: Rounded, exact: ProofOnly<Ratio>) -> Shares {
+  proved require exact.top >= 1,
+    exact.bottom == 1,
+    symmetries.bounds(exact, sum.plan.rounding.opposite())
+  claim result.is_for(sum.exact.over(exact.top), sum.fewest, sum.most, sum.plan)
+
+  part = symmetries.inverse(sum.plan.rounding)
+  sum.times(Shares.constant(part, proof_only(Ratio { top: 1, bottom: exact.top }), sum.plan))
+}
+
+spec fn are_shares_of(shares: Shares, tree: Tree, held: Shares) -> Bool {
+  shares.is_for(
+    unmoved(tree, held.exact),
+    tree.fewest() * held.fewest,
+    tree.positions() * held.most,
+    held.plan,
+  )
+}
+
+proof fn sizes_keep_their_order(left: Tree, right: Tree, held: Shares) {
+  claim min(left.fewest() * held.fewest, right.fewest() * held.fewest)
+    == Tree.sum(left, right).fewest() * held.fewest
+  claim max(left.positions() * held.most, right.positions() * held.most)
+    == Tree.sum(left, right).positions() * held.most
+}

@@ -1,0 +1,115 @@
+// Says what the colorings divided by the symmetries are, for a structure as it was described.
+// It's all for claims, and none of it is compiled.
+//
+// Only the symmetry that moves nothing is counted, so a1 is the variable and every other is 0. But
+// copies that have no positions can be moved without moving any. So in an outer structure, a longer
+// cycle stands for the inner alternatives that are empty.
+
+import big { Nat, power }
+import ./colorings { colorings }
+import ./cycle_type { CycleType, Cycles, copies_of, cycles_in, positions_in }
+import ./formal { Probe }
+import ./fractions { Fraction }
+import ./groups { factorial }
+import ./rounded { Ratio }
+import ./tree { Tree }
+
+// The colorings with these amounts, divided by the symmetries, added up over the alternatives that
+// the amounts fill.
+pub spec fn quotient(tree: Tree, amounts: [Int]) -> Ratio {
+  rounded.whole(colorings(copies_of(1, amounts.sum()), amounts))
+    .times(share_of(tree, amounts.sum()))
+}
+
+// One over the number of symmetries, added up over the alternatives of this size.
+pub spec fn share_of(tree: Tree, size: Int) -> Ratio {
+  if not tree.span().has(size) { return rounded.whole(0) }
+  :sum(left, right) = tree else return unmoved(tree, Fraction.position()).at(size)
+  share_of(left, size).plus(share_of(right, size))
+}
+
+// The same for every size at once, when each position holds something with the shares in `held`.
+pub spec fn unmoved(tree: Tree, held: Fraction) -> Fraction {
+  match tree {
+    :listed(listing) => terms_on(listing.terms, held).over(listing.symmetries())
+    :unordered(size) => reordered(size, held).over(factorial(size))
+    :sum(left, right) => unmoved(left, held).plus(unmoved(right, held))
+    :product(left, right) => unmoved(left, held).times(unmoved(right, held))
+    :nest(outer, inner) => unmoved(outer, unmoved(inner, held))
+  }
+}
+
+pub spec fn terms_on(terms: [MapEntry<CycleType, Nat>], held: Fraction) -> Fraction {
+  decreases terms.size
+
+  last = terms.last() else return Fraction.zero()
+  terms_on(terms[..terms.size - 1], held).plus(term_on(last.key, last.value, held))
+}
+
+pub spec fn term_on(cycle_type: [Cycles], symmetries: Nat, held: Fraction) -> Fraction {
+  Fraction.whole(symmetries.value())
+    .times(held.raised(fixed_in(cycle_type)))
+    .times(held.empty().raised(cycles_in(cycle_type) - fixed_in(cycle_type)))
+}
+
+// The sum over every reordering. Its last position stays where it is, or else it's moved.
+pub spec fn reordered(size: Int, held: Fraction) -> Fraction {
+  decreases (size, 1)
+
+  if size <= 0 { return Fraction.whole(1) }
+  held.times(reordered(size - 1, held)).plus(with_last_moved(size, held))
+}
+
+// It trades places with one of the others, or follows one in a longer cycle.
+pub spec fn with_last_moved(size: Int, held: Fraction) -> Fraction {
+  decreases (size, 0)
+
+  if size <= 1 { return Fraction.zero() }
+  traded = held.empty().times(reordered(size - 2, held))
+  Fraction.whole(size - 1).times(traded.plus(with_last_moved(size - 1, held)))
+}
+
+// How many cycles have one position.
+pub spec fn fixed_in(cycle_type: [Cycles]) -> Int {
+  claim 0 <= result <= cycles_in(cycle_type)
+
+  cycle_type.sum(cycles => if cycles.length == 1 { cycles.count } else { 0 })
+}
+
+pub proof fn longer_cycles_have_more_positions(cycle_type: [Cycles]) {
+  claim cycles_in(cycle_type) <= positions_in(cycle_type)
+  claim if cycles_in(cycle_type) == fixed_in(cycle_type) {
+    positions_in(cycle_type) == fixed_in(cycle_type)
+  }
+
+  decreases cycle_type.size
+
+  if cycle_type.size > 0 {
+    longer_cycles_have_more_positions(cycle_type[..cycle_type.size - 1])
+  }
+}
+
+// Without empty alternatives, a symmetry that moves any copies moves some positions.
+pub proof fn moving_adds_nothing(
+  sum: Fraction,
+  cycle_type: [Cycles],
+  symmetries: Nat,
+  held: Fraction,
+) {
+  require held.at(0).top == 0, cycles_in(cycle_type) > fixed_in(cycle_type)
+  claim sum.equals(sum.plus(term_on(cycle_type, symmetries, held)))
+
+  prove every probe: Probe { term_on(cycle_type, symmetries, held).top_at(probe) == 0 }
+}
+
+pub proof fn only_one_reordering_counts(size: Size, held: Fraction) {
+  require held.at(0).top == 0
+  claim held.raised(size).equals(reordered(size, held))
+  claim every probe: Probe { with_last_moved(size, held).top_at(probe) == 0 }
+  decreases size
+
+  if size > 0 {
+    only_one_reordering_counts(size - 1, held)
+    prove every probe: Probe { with_last_moved(size, held).top_at(probe) == 0 }
+  }
+}
