@@ -19,6 +19,10 @@ import ./writing { write_out, write_out_within }
 import ./written_out { WrittenOut }
 
 pub fn count(structure: Structure, families: [List<Int>]) -> Nat {
+  proved require every family in families {
+    every amount in family { amount >= 0 }
+  }
+
   amounts = families.flat_map(family => family)
   named =
     restricted.count(structure, amounts, must_fit: false) else panic("a big count has no limit")

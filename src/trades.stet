@@ -7,7 +7,7 @@
 
 import big { Nat }
 import ./amounts { color_cycles, unchanged_colorings }
-import ./cycle_type { Positive, cycle_count, position_count }
+import ./cycle_type { Positive, cycle_count, position_count, positions_in }
 import ./numbers { Binomials, falling_factorial, nat }
 import ./polynomial { Polynomial, Span }
 
@@ -25,7 +25,7 @@ pub fn unchanged_by_trades(polynomial: Polynomial, groups: [Alike]) -> Nat {
   }
 
   // What the colors that have moved leave uncolored, by the amounts of those that have stayed.
-  var by_staying = Map<List<Int>, Polynomial>()
+  var by_staying = Map<List<Positive>, Polynomial>()
   by_staying[[]] = filling
   for group in groups.filter(group => group.colors > 1) {
     invariant every _, uncolored in by_staying { fits(uncolored) }
@@ -33,10 +33,10 @@ pub fn unchanged_by_trades(polynomial: Polynomial, groups: [Alike]) -> Nat {
     by_staying = move_some(group, by_staying, edit binomials)
   }
 
-  loners = groups.filter(group => group.colors == 1).map(group => Int(group.amount))
+  loners = groups.filter(group => group.colors == 1).map(group => group.amount)
   var total = Nat.zero()
   for staying, uncolored in by_staying {
-    amounts = staying + copy loners
+    amounts = (staying + copy loners).map(amount => Int(amount))
     if amounts.sum() < positions { total = total.add(unchanged_colorings(uncolored, amounts)) }
   }
 
@@ -46,18 +46,18 @@ pub fn unchanged_by_trades(polynomial: Polynomial, groups: [Alike]) -> Nat {
 // Any of the group's colors may move, and the rest stay.
 fn move_some(
   group: Alike,
-  before: Map<List<Int>, Polynomial>,
+  before: Map<List<Positive>, Polynomial>,
   edit binomials: Binomials,
-) -> Map<List<Int>, Polynomial> {
+) -> Map<List<Positive>, Polynomial> {
   claim if every _, uncolored in before { fits(uncolored) } {
     every _, uncolored in result { fits(uncolored) }
   }
 
-  var after = Map<List<Int>, Polynomial>()
+  var after = Map<List<Positive>, Polynomial>()
   for staying, uncolored in before {
     for moved, left in move_all(group, uncolored, edit binomials) {
       if left.terms.is_empty() { continue }
-      amounts = (copy staying + List.filled(group.colors - moved, Int(group.amount))).sorted()
+      amounts = (copy staying + List.filled(group.colors - moved, group.amount)).sorted()
       after.get_or_insert(amounts, Polynomial.zero())
         .add_scaled(left, binomials.choose(group.colors, moved))
     }
@@ -101,11 +101,17 @@ fn share_cycles(
 
   var uncolored = Polynomial.zero()
   for cycle_type, coefficient in before.terms {
+    invariant if fits(before) { fits(uncolored) }
+
     open = cycle_type.filter(cycles => cycles.length % colors == 0)
     closed = cycle_type.filter(cycles => cycles.length % colors != 0)
     var choices = Polynomial.zero()
     color_cycles(colors * amount, open, closed, coefficient, edit choices, edit binomials)
+    prove positions_in(open) + positions_in(closed) == positions_in(cycle_type)
     for left, ways in choices.terms {
+      invariant if fits(before) { fits(uncolored) }
+
+      prove 0 <= positions_in(left) <= positions_in(cycle_type)
       taken = cycle_count(cycle_type) - cycle_count(left)
       uncolored.add_term(left, ways.mul(nat(colors).pow(taken)))
     }
