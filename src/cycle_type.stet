@@ -90,6 +90,26 @@ pub spec fn positions_in(cycle_type: [Cycles]) -> Int {
   cycle_type.sum(cycles => cycles.length * cycles.count)
 }
 
+// How many cycles have one position.
+pub spec fn fixed_in(cycle_type: [Cycles]) -> Int {
+  claim 0 <= result <= cycles_in(cycle_type)
+
+  cycle_type.sum(cycles => if cycles.length == 1 { cycles.count } else { 0 })
+}
+
+pub proof fn longer_cycles_have_more_positions(cycle_type: [Cycles]) {
+  claim cycles_in(cycle_type) <= positions_in(cycle_type)
+  claim if cycles_in(cycle_type) == fixed_in(cycle_type) {
+    positions_in(cycle_type) == fixed_in(cycle_type)
+  }
+
+  decreases cycle_type.size
+
+  if cycle_type.size > 0 {
+    longer_cycles_have_more_positions(cycle_type[..cycle_type.size - 1])
+  }
+}
+
 // The length of each cycle, so a1^2 a3 gives [1, 1, 3].
 pub spec fn lengths_in(cycle_type: [Cycles]) -> [Int] {
   claim every length in result { 1 <= length <= 1 << 56 }

@@ -6,10 +6,12 @@ import ./cycle_type { CycleType, Cycles, copies_of, cycles_in, lengths_in }
 import ./formal { Item, Probe, constant, plus, scaled, stretched, times, value }
 import ./numbers
 
-// A value for each variable: a(n) is what a position holds, stretched n times, at the probe.
-pub spec data Point { held: List<Item>, probe: Probe }
+// A value for each variable: a(n) is what a position holds, stretched n times, at the probe. But a1
+// may be given a value of its own, as `first`.
+pub spec data Point { held: List<Item>, probe: Probe, first: Int? = none }
 
 pub spec fn Point.variable(self, length: Int) -> Int {
+  if length <= 1 and @first is some(first) { return first }
   value(@held, @probe.stretched(max(length, 1)))
 }
 
@@ -17,9 +19,10 @@ pub spec fn Point.stretched(self, factor: Int) -> Point {
   opaque
 
   require factor >= 1
-  claim result == Point { ..self, probe: @probe.stretched(factor) }
+  claim result
+    == if factor == 1 { self } else { Point { held: @held, probe: @probe.stretched(factor) } }
 
-  Point { ..self, probe: @probe.stretched(factor) }
+  if factor == 1 { self } else { Point { held: @held, probe: @probe.stretched(factor) } }
 }
 
 // Every variable is the number of colors.
@@ -137,7 +140,8 @@ pub proof fn substituted_value(terms: [MapEntry<CycleType, Nat>], held: [Item], 
 pub spec fn Point.around(self, inner: [MapEntry<CycleType, Nat>]) -> Point {
   opaque
 
-  Point { ..self, held: substituted(inner, @held) }
+  first: Int? = if @first is none { none } else { sum_on(inner, self) }
+  Point { ..self, held: substituted(inner, @held), first }
 }
 
 pub proof fn variable_around(point: Point, inner: [MapEntry<CycleType, Nat>], length: Int) {
@@ -325,6 +329,16 @@ pub spec fn Point.is_uniform(self, colors: Int) -> Bool {
   every length: Size {
     if length >= 1 { @variable(length) == colors }
   }
+}
+
+pub spec fn Point.is_uniform_past_one(self, rest: Int) -> Bool {
+  every length: Size {
+    if length >= 2 { @variable(length) == rest }
+  }
+}
+
+pub spec fn Point.is_constant(self, rest: Int) -> Bool {
+  every probe: Probe { value(@held, probe) == rest }
 }
 
 pub proof fn uniform_monomial(cycle_type: [Cycles], point: Point, colors: Int) {

@@ -6,7 +6,7 @@
 import big { Nat }
 import ./amounts as given_amounts { total_of }
 import ./colorings { colorings, last_color_chooses }
-import ./cycle_type { copies_of, cycle_count }
+import ./cycle_type { copies_of, cycle_count, longer_cycles_have_more_positions }
 import ./groups { factorial }
 import ./listing { Listing }
 import ./numbers { binomial, falling, nat }
@@ -15,8 +15,8 @@ import ./shares { Plan, Shares }
 import ./structure { Structure }
 import ./tree { Tree }
 import ./unmoved {
-  longer_cycles_have_more_positions, moving_adds_nothing, only_one_reordering_counts, quotient,
-  reordered, share_of, terms_on, unmoved, with_last_moved,
+  moving_adds_nothing, only_one_reordering_counts, quotient, reordered, share_of, terms_on, unmoved,
+  with_last_moved,
 }
 
 // The quotient is also divided by `renamings`. Between 2^63 - 1 and 2^63 either answer will do,

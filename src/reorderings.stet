@@ -29,15 +29,29 @@ pub spec fn by_first_cycle(size: Int, longest: Int, held: [Item]) -> [Item] {
   )
 }
 
-pub spec fn reordered_on(size: Int, point: Point) -> Int {
-  value(reordered(size, point.held), point.probe)
+pub spec fn reordered_on(size: Int, point: Point) -> Int { by_first_cycle_on(size, size, point) }
+
+pub spec fn by_first_cycle_on(size: Int, longest: Int, point: Point) -> Int {
+  opaque
+
+  claim if point.first is none {
+    result == value(by_first_cycle(size, longest, point.held), point.probe)
+  } by {
+    unfold by_first_cycle(size, longest, point.held)
+  }
+
+  claim if size <= 0 { result == 1 }
+  claim if size > 0 and longest <= 0 { result == 0 }
+  decreases (size, longest)
+
+  if size <= 0 { return 1 }
+  if not 1 <= longest <= size { return 0 }
+  by_first_cycle_on(size, longest - 1, point)
+    + max(falling(size - 1, longest - 1), 0) * point.variable(longest)
+      * by_first_cycle_on(size - longest, size - longest, point)
 }
 
-spec fn by_first_cycle_on(size: Int, longest: Int, point: Point) -> Int {
-  value(by_first_cycle(size, longest, point.held), point.probe)
-}
-
-proof fn one_more_length(size: Int, longest: Int, point: Point) {
+pub proof fn one_more_length(size: Int, longest: Int, point: Point) {
   require 1 <= longest <= size
   claim by_first_cycle_on(size, longest, point)
     == by_first_cycle_on(size, longest - 1, point)
@@ -45,7 +59,7 @@ proof fn one_more_length(size: Int, longest: Int, point: Point) {
         * reordered_on(size - longest, point)
 
   falling_runs_out(size - 1, longest - 1)
-  unfold by_first_cycle(size, longest, point.held)
+  unfold by_first_cycle_on(size, longest, point)
 }
 
 // With the same number for every variable, the sum is a rising factorial.

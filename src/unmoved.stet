@@ -7,7 +7,7 @@
 
 import big { Nat, power }
 import ./colorings { colorings }
-import ./cycle_type { CycleType, Cycles, copies_of, cycles_in, positions_in }
+import ./cycle_type { CycleType, Cycles, copies_of, cycles_in, fixed_in }
 import ./formal { Probe }
 import ./fractions { Fraction }
 import ./groups { factorial }
@@ -69,26 +69,6 @@ pub spec fn with_last_moved(size: Int, held: Fraction) -> Fraction {
   Fraction.whole(size - 1).times(traded.plus(with_last_moved(size - 1, held)))
 }
 
-// How many cycles have one position.
-pub spec fn fixed_in(cycle_type: [Cycles]) -> Int {
-  claim 0 <= result <= cycles_in(cycle_type)
-
-  cycle_type.sum(cycles => if cycles.length == 1 { cycles.count } else { 0 })
-}
-
-pub proof fn longer_cycles_have_more_positions(cycle_type: [Cycles]) {
-  claim cycles_in(cycle_type) <= positions_in(cycle_type)
-  claim if cycles_in(cycle_type) == fixed_in(cycle_type) {
-    positions_in(cycle_type) == fixed_in(cycle_type)
-  }
-
-  decreases cycle_type.size
-
-  if cycle_type.size > 0 {
-    longer_cycles_have_more_positions(cycle_type[..cycle_type.size - 1])
-  }
-}
-
 // Without empty alternatives, a symmetry that moves any copies moves some positions.
 pub proof fn moving_adds_nothing(
   sum: Fraction,
@@ -111,5 +91,19 @@ pub proof fn only_one_reordering_counts(size: Size, held: Fraction) {
   if size > 0 {
     only_one_reordering_counts(size - 1, held)
     prove every probe: Probe { with_last_moved(size, held).top_at(probe) == 0 }
+    (fewer, moved) = (reordered(size - 1, held), with_last_moved(size, held))
+    prove reordered(size, held).bottom == held.bottom * fewer.bottom * moved.bottom
+    prove every probe: Probe {
+      held.raised(size).top_at(probe) * reordered(size, held).bottom
+        == reordered(size, held).top_at(probe) * power(held.bottom, size)
+    } by {
+      prove power(held.top_at(probe), size - 1) * fewer.bottom
+        == fewer.top_at(probe) * power(held.bottom, size - 1)
+      prove reordered(size, held).top_at(probe)
+        == held.top_at(probe) * fewer.top_at(probe) * moved.bottom
+      prove held.raised(size).top_at(probe)
+        == held.top_at(probe) * power(held.top_at(probe), size - 1)
+      prove power(held.bottom, size) == held.bottom * power(held.bottom, size - 1)
+    }
   }
 }
