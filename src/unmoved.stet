@@ -5,14 +5,25 @@
 // copies that have no positions can be moved without moving any. So in an outer structure, a longer
 // cycle stands for the inner alternatives that are empty.
 
+part proofs/identities
+
 import big { Nat, power }
 import ./colorings { colorings }
-import ./cycle_type { CycleType, Cycles, copies_of, cycles_in, fixed_in }
-import ./formal { Probe }
-import ./fractions { Fraction }
+import ./cycle_type {
+  CycleType, Cycles, copies_of, cycles_in, fixed_in, lengths_in, longer_cycles_have_more_positions,
+  uniform,
+}
+import ./formal { Item, Probe, coefficient }
+import ./fractions { Fraction, sized }
 import ./groups { factorial }
+import ./numbers
+import ./points { have_few_cycles }
+import ./polynomial { term_with }
 import ./rounded { Ratio }
+import ./still { Values }
 import ./tree { Tree }
+import ./writing { written }
+import ./written_out { WrittenOut }
 
 // The colorings with these amounts, divided by the symmetries, added up over the alternatives that
 // the amounts fill.
@@ -67,6 +78,34 @@ pub spec fn with_last_moved(size: Int, held: Fraction) -> Fraction {
   if size <= 1 { return Fraction.zero() }
   traded = held.empty().times(reordered(size - 2, held))
   Fraction.whole(size - 1).times(traded.plus(with_last_moved(size - 1, held)))
+}
+
+// It's at least what the written-out polynomial's term for moving nothing gives, and at most the
+// count.
+pub proof fn quotient_lies_between(tree: Tree, whole: WrittenOut, amounts: [Int]) {
+  spec exact = quotient(tree, amounts)
+
+  require identical(written(tree), some(whole))
+
+  claim whole.unmoved_with(amounts) * exact.bottom <= exact.top * whole.denominator.value()
+  claim exact.top * whole.denominator.value() <= whole.numerator_with(amounts) * exact.bottom
+
+  size = amounts.sum()
+  (share, equal) = (share_of(tree, size), unmoved(tree, Fraction.position()).at(size))
+  weight = weight_of_size(whole.terms(), size)
+  share_is_unmoved(tree, whole, size)
+  unmoved_is_a_coefficient(tree, whole, size)
+  fractions_are_equal(
+    share.top,
+    share.bottom,
+    equal.top,
+    equal.bottom,
+    weight,
+    whole.denominator.value(),
+  )
+  identities_lie_between(whole, amounts)
+  prove exact.top * whole.denominator.value()
+    == colorings(copies_of(1, size), amounts) * weight * exact.bottom
 }
 
 // Without empty alternatives, a symmetry that moves any copies moves some positions.
