@@ -18,6 +18,7 @@ import ./src/quotient
 import ./src/restricted
 import ./src/shapes
 import ./src/structure as structures { Structure }
+import ./src/unmoved
 import ./src/unrestricted
 import ./src/writing
 import ./src/written_out { WrittenOut }
@@ -243,14 +244,32 @@ pub fn CycleIndex.big_count(self, colors: Colors) -> Nat {
 // Returns the number of distinct arrangements in which color i is used exactly `amounts[i]` times.
 // That's 0 if the amounts don't add up to the number of positions. In a sum, it counts the
 // alternatives of the size that they add up to. It fails only if the answer itself is too large.
-// Using four or more colors writes the polynomial out.
+// If the colorings divided by the symmetries are already too many, it fails without counting.
+// Otherwise, using four or more colors writes the polynomial out.
 pub fn CycleIndex.count_with(self, amounts: [Int]) -> Int fails CountOverflow {
   require amounts.all(amount => amount >= 0)
   claim @is_rightly_refused(amounts, fails)
   claim if succeeds { @evaluates_with(amounts, result) }
 
+  // Nobody waits for a count, or for the polynomial, when the symmetries are too few to bring it
+  // within an Int.
+  claim if @has_too_few_symmetries_for(amounts) {
+    fails and restricted.count never called and Polynomial.add_term never called
+  }
+
+  proof unmoved.count_is_no_smaller(@structure.tree(), amounts, (1 << 63) - 1)
   if quotient.is_too_large(@structure, amounts, nat(1)) { fail CountOverflow {} }
-  to_int(restricted.count(@structure, amounts, must_fit: true) else fail CountOverflow {})
+  count = restricted.count(@structure, amounts)
+  proof if @polynomial() is some(whole) { whole.overflows_as(amounts, count.value()) }
+  to_int(count)
+}
+
+// So `count_with` refuses at once all that the written-out polynomial would show to be too large.
+pub proof fn one_term_shows_no_more(index: CycleIndex, amounts: [Int]) {
+  claim if index.overflows_by_one_term(amounts) { index.has_too_few_symmetries_for(amounts) }
+
+  whole = index.polynomial() else return
+  unmoved.quotient_lies_between(index.structure.tree(), whole, amounts)
 }
 
 // The same as `count_with`, for an answer of any size.
@@ -259,7 +278,7 @@ pub fn CycleIndex.big_count_with(self, amounts: [Int]) -> Nat {
   claim @evaluates_with(amounts, result.value())
   claim if not @fewest_positions() <= amounts.sum() <= @positions { result.value() == 0 }
 
-  restricted.count(@structure, amounts, must_fit: false) else panic("a big count has no limit")
+  restricted.count(@structure, amounts)
 }
 
 // Returns the number of distinct arrangements when the colors come in families of these sizes, and
@@ -399,4 +418,16 @@ pub spec fn CycleIndex.evaluates_with(self, amounts: [Int], count: Int) -> Bool 
 // That average is too large for an Int exactly if `is_refused` is true.
 pub spec fn CycleIndex.is_rightly_refused(self, amounts: [Int], is_refused: Bool) -> Bool {
   if @polynomial() is some(whole) { is_refused == whole.overflows_with(amounts) }
+}
+
+// The colorings with these amounts, divided by the symmetries, are too many for an Int.
+pub spec fn CycleIndex.has_too_few_symmetries_for(self, amounts: [Int]) -> Bool {
+  exact = unmoved.quotient(@structure.tree(), amounts)
+  exact.top >= (1 << 63) * exact.bottom
+}
+
+// The same, by the polynomial's term for the symmetry that moves nothing.
+pub spec fn CycleIndex.overflows_by_one_term(self, amounts: [Int]) -> Bool {
+  @polynomial() is some(whole)
+    and whole.unmoved_with(amounts) >= (1 << 63) * whole.denominator.value()
 }

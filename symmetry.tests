@@ -224,3 +224,35 @@ test "a renaming leaves as much unchanged part by part as in the written-out pol
 fn CycleIndex.unchanged_by_parts(self, colors: Positive, split: Split, edit budget: Budget) -> Nat {
   trades_by_parts.unchanged(@structure, @structure.root, colors, split, edit budget)
 }
+
+test "the quotient from the parts is too large just when the polynomial's term says so" (
+  seed: u64,
+) {
+  var rng = random.new(seed)
+  index = random_description(edit rng, rng.below(25), 6).built()
+  written = index.written_out()
+  total = index.positions - rng.below(2) * rng.below(index.positions + 1)
+  weight = written.numerator.terms.get(cycle_types.uniform(1, total)) else return
+
+  // Alternatives with no positions multiply the quotient, so these are just under 2^63 and just
+  // over.
+  red = rng.below(total + 1)
+  amounts = [red, total - red]
+  unmoved = weight.mul(row(total).big_count_with(amounts))
+  under = written.denominator.mul(nat(Int.max_value())).div_rem(unmoved)?.quotient
+    else panic("it isn't 0")
+  over = written.denominator.shl(63).div_rem(unmoved)?.quotient.add(nat(1)) else panic("it isn't 0")
+  expect not quotient.is_too_large(index.copied(under).structure, amounts, nat(1))
+  expect quotient.is_too_large(index.copied(over).structure, amounts, nat(1))
+}
+
+// A sum of this many of the structure.
+fn CycleIndex.copied(self, times: Nat) -> CycleIndex {
+  var empty = row(0)
+  for bit in reverse 0..times.bit_length() - 1 {
+    empty = empty.plus(empty)
+    if times.has_bit(bit) { empty = empty.plus(row(0)) }
+  }
+
+  @beside(empty)
+}

@@ -1,7 +1,6 @@
 // Says what it means to count the colorings that a symmetry leaves unchanged, for given amounts.
 // It's all for claims, and none of it is compiled.
 
-import big { power }
 import ./cycle_type { copies_of }
 import ./numbers { binomial }
 
@@ -276,51 +275,4 @@ pub proof fn last_color_chooses(amounts: [Int], amount: Int) {
 
     prove binomial(size, amount) == binomial(size - 1, amount - 1) + binomial(size - 1, amount)
   }
-}
-
-// When nothing moves, two colors are left to choose from until at most `commonest` positions
-// remain.
-pub proof fn fixed_positions_have_many_colorings(lengths: [Int], amounts: [Int], commonest: Int) {
-  require every length in lengths { length == 1 }
-  require every amount in amounts { 0 <= amount <= commonest }
-  require amounts.sum() == lengths.size, commonest >= 0
-  claim colorings(lengths, amounts) >= power(2, lengths.size - commonest)
-  decreases lengths.size
-
-  if lengths.size == 0 { return }
-
-  others = lengths[..lengths.size - 1]
-  colors = range_list(0, amounts.size)
-  at_least = power(2, others.size - commonest)
-  prove every color in colors {
-    colorings(others, spend(amounts, color, 1)) >= if amounts[color] > 0 { at_least } else { 0 }
-  } by {
-    if amounts[color] > 0 {
-      fixed_positions_have_many_colorings(others, spend(amounts, color, 1), commonest)
-    }
-  }
-
-  last_cycle_goes_first(lengths, amounts)
-  each_color_left_adds(amounts, color => colorings(others, spend(amounts, color, 1)), at_least)
-  colors_left = amounts.count(amount => amount > 0)
-  few_colors_fill_little(amounts, commonest)
-  prove colors_left >= if lengths.size > commonest { 2 } else { 1 }
-}
-
-proof fn each_color_left_adds(amounts: [Int], ways: fn(Int) -> Int, at_least: Int) {
-  require every color in 0..amounts.size {
-    ways(color) >= if amounts[color] > 0 { at_least } else { 0 }
-  }
-
-  claim range_list(0, amounts.size).sum(ways) >= amounts.count(amount => amount > 0) * at_least
-  decreases amounts.size
-
-  if amounts.size > 0 {
-    each_color_left_adds(amounts[..amounts.size - 1], ways, at_least)
-  }
-}
-
-proof fn few_colors_fill_little(amounts: [Int], commonest: Int) {
-  require every amount in amounts { 0 <= amount <= commonest }
-  claim amounts.sum() <= amounts.count(amount => amount > 0) * commonest
 }

@@ -24,8 +24,7 @@ pub fn count(structure: Structure, families: [List<Int>]) -> Nat {
   }
 
   amounts = families.flat_map(family => family)
-  named =
-    restricted.count(structure, amounts, must_fit: false) else panic("a big count has no limit")
+  named = restricted.count(structure, amounts)
   if named.is_zero() { return named }
 
   groups = groups_in(families)

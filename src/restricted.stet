@@ -11,15 +11,11 @@ import ./estimates
 import ./structure { Structure }
 import ./tree { Tree }
 import ./writing { write_out, write_out_within, written }
-import ./written_out { WrittenOut }
 
-// If `must_fit` is true, this may return none for a count that's plainly too large for an Int.
-pub fn count(structure: Structure, amounts: [Int], must_fit: Bool) -> Nat? {
+pub fn count(structure: Structure, amounts: [Int]) -> Nat {
   proved require every amount in amounts { amount >= 0 }
-  claim is_answer(result, structure.tree(), amounts) and (must_fit or result is not none)
-  claim if not structure.tree().span().has(amounts.sum()) {
-    result is some(count) and count.value() == 0
-  }
+  claim is_count(result, structure.tree(), amounts)
+  claim if not structure.tree().span().has(amounts.sum()) { result.value() == 0 }
 
   proof other_sizes_count_nothing(structure.tree(), amounts)
   total = total_of(amounts) else return Nat.zero()
@@ -45,10 +41,7 @@ pub fn count(structure: Structure, amounts: [Int], must_fit: Bool) -> Nat? {
       )
       sum
     } else {
-      count_alternative(structure, visit.at, amounts, must_fit) else {
-        proof one_alternative_overflows(structure.tree(), structure.tree_at(visit.at), amounts)
-        return none
-      }
+      count_alternative(structure, visit.at, amounts)
     }
 
     prove is_count(found, structure.tree_at(visit.at), amounts)
@@ -62,22 +55,11 @@ pub fn count(structure: Structure, amounts: [Int], must_fit: Bool) -> Nat? {
 // Either way may be hopeless where the other takes no time: 10 teams of 10 have too many terms, and
 // a ring of a million has too many cells. So they take turns, each with a few times the budget that
 // the other has just been found to need.
-fn count_alternative(structure: Structure, root: Size, amounts: [Int], must_fit: Bool) -> Nat? {
+fn count_alternative(structure: Structure, root: Size, amounts: [Int]) -> Nat {
   proved require every amount in amounts { amount >= 0 }
-  claim is_answer(result, structure.tree_at(root), amounts) and (must_fit or result is not none)
+  claim is_count(result, structure.tree_at(root), amounts)
 
-  // Nobody waits for a polynomial's count when the symmetries are too few to bring it within an
-  // Int.
-  claim before WrittenOut.big_count_with(whole, _) {
-    not must_fit or whole.unmoved_with(amounts) < (1 << 63) * whole.denominator.value()
-  }
-
-  three = as_cell(amounts) else {
-    whole = write_out(structure, root)
-    if must_fit and whole.plainly_overflows_with(amounts) { return none }
-    return whole.big_count_with(amounts)
-  }
-
+  three = as_cell(amounts) else return write_out(structure, root).big_count_with(amounts)
   proof unused_colors_change_nothing(structure.tree_at(root), amounts, [
     three.red,
     three.green,
@@ -88,7 +70,6 @@ fn count_alternative(structure: Structure, root: Size, amounts: [Int], must_fit:
     {
       var budget = Budget(limit)
       whole = write_out_within(structure, root, edit budget)
-      if must_fit and whole.plainly_overflows_with(amounts) { return none }
       budget.spend(estimates.to_count(whole.numerator, three))
       return whole.big_count_with(amounts)
     } catch over {

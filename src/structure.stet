@@ -199,25 +199,15 @@ pub fn Structure.visits(self, root: Size) -> List<Visit> { @visits_from(root, on
 
 // The same, but it only looks inside sums.
 pub fn Structure.visits_to_alternatives(self) -> List<Visit> {
-  claim every visit in result { @tree().offers(@tree_at(visit.at)) }
-
   @visits_from(@root, only_sums: true)
 }
 
 fn Structure.visits_from(self, root: Size, only_sums: Bool) -> List<Visit> {
-  claim every visit in result { @is_reached(visit.at, root, only_sums) }
-
   var visits = List<Visit>(), seen = Set<Size>(), pending = Heap<Size>()
   pending.push(root, is_later)
   while pending.pop(is_later) is some(at) {
-    invariant every waiting in pending.items() { @is_reached(waiting, root, only_sums) }
-
     part = @part(at)
     inputs: List<Size> = if only_sums and part.step is not :sum(_, _) { [] } else { part.inputs() }
-    proof if only_sums and part.step is :sum(left, right) {
-      tree.both_sides_are_offered(@tree_at(root), @tree_at(left), @tree_at(right))
-    }
-
     var finished = List<Size>()
     for input in inputs {
       if seen.add(input) {
@@ -240,10 +230,6 @@ fn is_later(a: Size, b: Size) -> Bool { a > b }
 pub spec fn Structure.tree(self) -> Tree { @tree_at(@root) }
 
 pub spec fn Structure.tree_at(self, at: Int) -> Tree { tree_in(@parts.keys(), at) }
-
-spec fn Structure.is_reached(self, at: Size, root: Size, only_sums: Bool) -> Bool {
-  if only_sums { @tree_at(root).offers(@tree_at(at)) }
-}
 
 spec fn tree_in(parts: [Part], at: Int) -> Tree {
   opaque

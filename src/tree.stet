@@ -62,24 +62,6 @@ pub spec fn Tree.is_whole_in(self, colors: Int) -> Bool {
   }
 }
 
-// The other is this tree, or one of the alternatives that were added to make it.
-pub spec fn Tree.offers(self, other: Tree) -> Bool {
-  self == other or (self is :sum(left, right) and (left.offers(other) or right.offers(other)))
-}
-
-pub proof fn both_sides_are_offered(tree: Tree, left: Tree, right: Tree) {
-  require tree.offers(:sum(left, right))
-  claim tree.offers(left) and tree.offers(right)
-
-  if tree != :sum(left, right) and tree is :sum(first, second) {
-    if first.offers(:sum(left, right)) {
-      both_sides_are_offered(first, left, right)
-    } else {
-      both_sides_are_offered(second, left, right)
-    }
-  }
-}
-
 pub spec fn Tree.is_shape(self) -> Bool { self is :listed(_) | :unordered(_) }
 
 pub proof fn more_colors_count_more(tree: Tree, fewer: Int, more: Int) {

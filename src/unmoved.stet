@@ -108,6 +108,17 @@ pub proof fn quotient_lies_between(tree: Tree, whole: WrittenOut, amounts: [Int]
     == colorings(copies_of(1, size), amounts) * weight * exact.bottom
 }
 
+pub proof fn count_is_no_smaller(tree: Tree, amounts: [Int], limit: Int) {
+  spec exact = quotient(tree, amounts)
+
+  claim if written(tree) is some(whole) and exact.top > limit * exact.bottom {
+    whole.numerator_with(amounts) > limit * whole.denominator.value()
+  }
+
+  whole = written(tree) else return
+  quotient_lies_between(tree, whole, amounts)
+}
+
 // Without empty alternatives, a symmetry that moves any copies moves some positions.
 pub proof fn moving_adds_nothing(
   sum: Fraction,

@@ -1,12 +1,11 @@
 // A cycle index whose polynomial is multiplied out, term by term.
 
 import big { Nat, power }
-import ./amounts { total_of, unchanged_colorings }
-import ./colorings { fixed_positions_have_many_colorings }
-import ./cycle_type as cycle_types { CycleType, lengths_in }
+import ./amounts { unchanged_colorings }
+import ./cycle_type as cycle_types { CycleType }
 import ./divisions { divisions_cover_polynomial, lists_each_division }
 import ./nesting
-import ./numbers { divide_exactly, nat, power_is_large }
+import ./numbers { divide_exactly, nat }
 import ./points { Point, cleared_on, have_few_cycles, uniform_point }
 import ./polynomial { Polynomial, Span, exactly, term_with }
 
@@ -126,31 +125,6 @@ pub proof fn divisions_add_up(
   whole_counts_add(index, divisions, counts)
 }
 
-// Spots a count that's too large from the term for the symmetry that moves nothing. That one term
-// is quick to work out, where all of them may take minutes.
-pub fn WrittenOut.plainly_overflows_with(self, amounts: [Int]) -> Bool {
-  proved require every amount in amounts { amount >= 0 }
-  claim result == (@unmoved_with(amounts) >= (1 << 63) * @denominator.value())
-  claim @numerator_with(amounts) >= @unmoved_with(amounts)
-
-  total = total_of(amounts) else return false
-  identity = cycle_types.uniform(1, total)
-  weight = @numerator.terms.get(identity) else return false
-
-  // If m positions don't have the commonest color, there are at least 2^m colorings, which might
-  // not fit in memory.
-  commonest = amounts.max() else 0
-  bits = @denominator.bit_length()
-  if total - commonest >= bits + 63 {
-    proof fixed_positions_have_many_colorings(lengths_in(identity), amounts, commonest)
-    proof power_is_large(2, total - commonest, bits)
-    return true
-  }
-
-  unmoved = unchanged_colorings(Polynomial.single(identity, weight), amounts)
-  unmoved.compare(@denominator.mul(Nat.from_u64(1 << 63))) >= 0
-}
-
 // Turns a tally of symmetries into their cycle index, by dividing by how many there are.
 pub fn average(take tally: Polynomial, positions: Size) -> WrittenOut {
   proved require tally.spans(exactly(positions))
@@ -213,7 +187,7 @@ pub spec fn WrittenOut.numerator_with(self, amounts: [Int]) -> Int {
 }
 
 pub spec fn WrittenOut.overflows_with(self, amounts: [Int]) -> Bool {
-  @numerator_with(amounts) >= (1 << 63) * @denominator.value()
+  @numerator_with(amounts) > ((1 << 63) - 1) * @denominator.value()
 }
 
 // The part of that which comes from moving nothing. Over the denominator, it's the number of
@@ -259,6 +233,11 @@ pub spec fn WrittenOut.is_nesting_on(self, x: Point, outer: WrittenOut, inner: W
   @numerator.value_on(x) * (outer.denominator.value() * power(scale, outer.positions))
     == cleared_on(outer.terms(), x.around(inner.terms()), scale, outer.positions)
       * @denominator.value()
+}
+
+pub proof fn WrittenOut.overflows_as(self, amounts: [Int], count: Int) {
+  require @evaluates_with(amounts, count)
+  claim @overflows_with(amounts) == (count >= 1 << 63)
 }
 
 pub proof fn WrittenOut.has_few_cycles(self) { claim have_few_cycles(@terms(), @positions) }

@@ -168,3 +168,17 @@ test "a count that fits doesn't wait for the number of symmetries, or of colorin
   for _ in 0..5 { nothing = symmetry.ring(1 << 56).of(nothing) }
   expect nothing.count_with([]) == 1
 }
+
+// Thirds are never exact in binary, so no rounding would tell these quotients from 2^63.
+test "a quotient that's right at the limit is settled" {
+  thirds = symmetry.ring(3).plus(symmetry.ring(3)).plus(symmetry.ring(3))
+  var under = symmetry.row(3), doubled = symmetry.row(3)
+  for _ in 0..62 {
+    doubled = doubled.plus(doubled)
+    under = under.plus(doubled)
+  }
+
+  expect under.count_with([3]) == Int.max_value()
+  expect under.plus(thirds).count_with([3]) fails symmetry.CountOverflow {}
+  expect under.beside(thirds).count_with([6]) fails symmetry.CountOverflow {}
+}

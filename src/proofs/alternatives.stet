@@ -6,14 +6,6 @@ pub spec fn is_count(count: Nat, tree: Tree, amounts: [Int]) -> Bool {
   if written(tree) is some(whole) { whole.evaluates_with(amounts, count.value()) }
 }
 
-pub spec fn is_too_large(tree: Tree, amounts: [Int]) -> Bool {
-  if written(tree) is some(whole) { whole.overflows_with(amounts) }
-}
-
-pub spec fn is_answer(answer: Nat?, tree: Tree, amounts: [Int]) -> Bool {
-  if answer is some(count) { is_count(count, tree, amounts) } else { is_too_large(tree, amounts) }
-}
-
 spec fn use_same_amounts(ours: [Int], theirs: [Int]) -> Bool {
   is_permutation(ours.filter(amount => amount > 0), theirs.filter(amount => amount > 0))
 }
@@ -62,50 +54,4 @@ proof fn counts_add(ours: Nat, theirs: Nat, left: Tree, right: Tree, amounts: [I
     a.denominator.value() * b.denominator.value(),
     ours.value() + theirs.value(),
   )
-}
-
-proof fn one_alternative_overflows(tree: Tree, alternative: Tree, amounts: [Int]) {
-  require tree.offers(alternative), is_too_large(alternative, amounts)
-  claim is_too_large(tree, amounts)
-
-  if tree != alternative and tree is :sum(left, right) {
-    if left.offers(alternative) {
-      one_alternative_overflows(left, alternative, amounts)
-    } else {
-      one_alternative_overflows(right, alternative, amounts)
-    }
-
-    whole = written(tree) else return
-    a = written(left) else return
-    b = written(right) else return
-    prove whole.is_sum_of(a, b)
-    prove a.numerator_with(amounts) >= 0 and b.numerator_with(amounts) >= 0
-    sum_is_no_smaller(
-      whole.numerator_with(amounts),
-      whole.denominator.value(),
-      a.numerator_with(amounts),
-      a.denominator.value(),
-      b.numerator_with(amounts),
-      b.denominator.value(),
-      1 << 63,
-    )
-  }
-}
-
-proof fn sum_is_no_smaller(
-  top: Int,
-  bottom: Int,
-  a_top: Int,
-  a_bottom: Int,
-  b_top: Int,
-  b_bottom: Int,
-  least: Int,
-) {
-  require bottom > 0, a_bottom > 0, b_bottom > 0, a_top >= 0, b_top >= 0
-  require top * (a_bottom * b_bottom) == (a_top * b_bottom + b_top * a_bottom) * bottom
-  require a_top >= least * a_bottom or b_top >= least * b_bottom
-  claim top >= least * bottom
-
-  // Over the common denominator, one side reaches the least by itself.
-  prove a_top * b_bottom + b_top * a_bottom >= least * (a_bottom * b_bottom)
 }
