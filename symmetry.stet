@@ -9,7 +9,7 @@ import big { Nat }
 import ./src/cycle_type as cycle_types
 import ./src/divisions { lists_each_division }
 import ./src/families as family_sizes
-import ./src/family_amounts
+import ./src/family_amounts { Question }
 import ./src/listing { Listing }
 import ./src/numbers { nat }
 import ./src/permutations
@@ -311,15 +311,24 @@ pub fn CycleIndex.big_count_families(self, sizes: [Int]) -> Nat {
 // `count_with`.
 pub fn CycleIndex.count_families_with(self, families: [List<Int>]) -> Int fails CountOverflow {
   require families.all(amounts => amounts.all(amount => amount >= 0))
+  claim if @big_count_families_with(families) returns count {
+    (if succeeds { result == count.value() })
+      and if @can_be_written_out() { fails == (count.value() >= 1 << 63) }
+  }
 
-  to_int(@big_count_families_with(families))
+  question = Question(families)
+  if family_amounts.plainly_overflows(@structure, question) { fail CountOverflow {} }
+  to_int(family_amounts.count(@structure, question))
 }
 
 // The same as `count_families_with`, for an answer of any size.
 pub fn CycleIndex.big_count_families_with(self, families: [List<Int>]) -> Nat {
   require families.all(amounts => amounts.all(amount => amount >= 0))
+  claim if every amounts in families { amounts.size <= 1 } {
+    @evaluates_with(families.flat_map(amounts => amounts), result.value())
+  }
 
-  family_amounts.count(@structure, families)
+  family_amounts.count(@structure, Question(families))
 }
 
 // The counts for all the ways of dividing the positions among the colors add up to the unrestricted
@@ -404,6 +413,8 @@ pub spec fn CycleIndex.is_divided_by(self, divisions: [List<Int>], colors: Int) 
 
 // The polynomial that printing would show, whether or not anyone waits for it.
 spec fn CycleIndex.polynomial(self) -> WrittenOut? { writing.written(@structure.tree()) }
+
+pub spec fn CycleIndex.can_be_written_out(self) -> Bool { @polynomial() is not none }
 
 // Putting the number of colors for each of its variables gives exactly this count.
 pub spec fn CycleIndex.evaluates_to(self, colors: Int, count: Int) -> Bool {

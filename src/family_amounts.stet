@@ -9,33 +9,75 @@ import ./budget { Budget }
 import ./cells { cell }
 import ./estimates
 import ./numbers { divide_exactly, nat }
+import ./quotient
 import ./renamings { renaming_count }
-import ./restricted
+import ./restricted { is_count }
 import ./splits { Split }
 import ./structure { Structure }
 import ./trades { Alike, unchanged_by_trades }
 import ./trades_by_parts
-import ./writing { write_out, write_out_within }
+import ./tree { Tree }
+import ./unmoved
+import ./writing { write_out, write_out_within, written }
 import ./written_out { WrittenOut }
 
-pub fn count(structure: Structure, families: [List<Int>]) -> Nat {
+// `renamings` is how many keep every color's amount.
+pub type Question {
+  pub readonly amounts: List<Int>,
+  groups: List<Alike>,
+  pub readonly renamings: Nat,
+}
+  claim @renamings.value() >= 1 and every amount in @amounts { amount >= 0 }
+
+pub fn Question.new(families: [List<Int>]) -> Question {
   proved require every family in families {
     every amount in family { amount >= 0 }
   }
 
-  amounts = families.flat_map(family => family)
-  named = restricted.count(structure, amounts)
-  if named.is_zero() { return named }
+  claim result.amounts == families.flat_map(family => family)
+  claim if every family in families { family.size <= 1 } { result.renamings.value() == 1 }
 
   groups = groups_in(families)
-  if groups.all(group => group.colors == 1) { return named }
+  sizes = groups.map(group => Int(group.colors))
+  proof if every size in sizes { size <= 1 } { renamings.single_colors_have_one(sizes) }
+  Question {
+    amounts: families.flat_map(family => family),
+    groups,
+    renamings: renaming_count(sizes),
+  }
+}
 
-  others = unchanged_by_the_others(structure, groups, amounts.sum())
-  divide_exactly(named.add(others), renaming_count(groups.map(group => Int(group.colors))))
+pub fn count(structure: Structure, question: Question) -> Nat {
+  claim if question.is_too_large_for(structure.tree()) { result.value() >= 1 << 63 }
+  claim if question.renamings.value() == 1 { is_count(result, structure.tree(), question.amounts) }
+
+  named = restricted.count(structure, question.amounts)
+  if named.is_zero() or question.renamings.compare(nat(1)) == 0 { return named }
+
+  others = unchanged_by_the_others(structure, question.groups, question.amounts.sum())
+  divide_exactly(named.add(others), question.renamings)
+}
+
+// Says whether the colorings, divided by the symmetries and the renamings, are too many for an Int.
+pub fn plainly_overflows(structure: Structure, question: Question) -> Bool {
+  claim if result and written(structure.tree()) is not none {
+    question.is_too_large_for(structure.tree())
+  }
+
+  proof unmoved.count_is_no_smaller(
+    structure.tree(),
+    question.amounts,
+    ((1 << 63) - 1) * question.renamings.value(),
+  )
+  quotient.is_too_large(structure, question.amounts, question.renamings)
 }
 
 // Small amounts come first, since they leave the fewest choices of cycles to keep track of.
 fn groups_in(families: [List<Int>]) -> List<Alike> {
+  claim if every family in families { family.size <= 1 } {
+    every group in result { group.colors == 1 }
+  }
+
   var groups = List<Alike>()
   for family in families {
     for amount, alike in family.filter(amount => amount > 0).group_by(amount => amount) {
@@ -107,4 +149,11 @@ fn unchanged_in_alternative(
 
 fn from_polynomial(whole: WrittenOut, groups: [Alike]) -> Nat {
   divide_exactly(unchanged_by_trades(whole.numerator, groups), whole.denominator)
+}
+
+// The count with named colors is too large for the renamings to bring it within an Int.
+pub spec fn Question.is_too_large_for(self, tree: Tree) -> Bool {
+  written(tree) is some(whole)
+    and whole.numerator_with(@amounts)
+      > ((1 << 63) - 1) * @renamings.value() * whole.denominator.value()
 }

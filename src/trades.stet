@@ -11,8 +11,10 @@ import ./cycle_type { Positive, cycle_count, position_count, positions_in }
 import ./numbers { Binomials, falling_factorial, nat }
 import ./polynomial { Polynomial, Span }
 
+pub type Amount = Int where it >= 1
+
 // Some colors of one family that have the same amount, and so may trade places.
-pub data Alike { colors: Positive, amount: Positive }
+pub data Alike { colors: Positive, amount: Amount }
 
 // Adds those up over the terms, and over every renaming but the one that does nothing.
 pub fn unchanged_by_trades(polynomial: Polynomial, groups: [Alike]) -> Nat {
@@ -25,7 +27,7 @@ pub fn unchanged_by_trades(polynomial: Polynomial, groups: [Alike]) -> Nat {
   }
 
   // What the colors that have moved leave uncolored, by the amounts of those that have stayed.
-  var by_staying = Map<List<Positive>, Polynomial>()
+  var by_staying = Map<List<Amount>, Polynomial>()
   by_staying[[]] = filling
   for group in groups.filter(group => group.colors > 1) {
     invariant every _, uncolored in by_staying { fits(uncolored) }
@@ -46,14 +48,14 @@ pub fn unchanged_by_trades(polynomial: Polynomial, groups: [Alike]) -> Nat {
 // Any of the group's colors may move, and the rest stay.
 fn move_some(
   group: Alike,
-  before: Map<List<Positive>, Polynomial>,
+  before: Map<List<Amount>, Polynomial>,
   edit binomials: Binomials,
-) -> Map<List<Positive>, Polynomial> {
+) -> Map<List<Amount>, Polynomial> {
   claim if every _, uncolored in before { fits(uncolored) } {
     every _, uncolored in result { fits(uncolored) }
   }
 
-  var after = Map<List<Positive>, Polynomial>()
+  var after = Map<List<Amount>, Polynomial>()
   for staying, uncolored in before {
     for moved, left in move_all(group, uncolored, edit binomials) {
       if left.terms.is_empty() { continue }
@@ -93,7 +95,7 @@ fn move_all(group: Alike, uncolored: Polynomial, edit binomials: Binomials) -> L
 // left.
 fn share_cycles(
   colors: Positive,
-  amount: Positive,
+  amount: Amount,
   before: Polynomial,
   edit binomials: Binomials,
 ) -> Polynomial {

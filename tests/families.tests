@@ -127,3 +127,25 @@ test "a count for amounts in families is given if it fits, though that in named 
   expect row(45).count_families_with([[15], [15], [15]]) fails CountOverflow {}
   expect row(48).count_families_with([[16, 16, 16]]) fails CountOverflow {}
 }
+
+test "a count for amounts in families that plainly overflows is refused without being worked out" {
+  amounts: List<List<Int>> =
+    each([[600, 600, 600]], [[600, 600], [600]], [[600], [600], [600]], [List.filled(900, 2)])
+  expect ring(20).of(ring(90)).count_families_with(amounts) fails CountOverflow {}
+  expect ring(1 << 56).count_families_with([[1 << 55, 1 << 55]]) fails CountOverflow {}
+  expect flippable_ring(1 << 56).count_families_with([[1, 1], [(1 << 56) - 2]]) == 1 << 55
+}
+
+test "a count for amounts in families is refused exactly when it's too large" {
+  (colors, staying) = each((2, 0), (2, 5), (3, 0), (6, 1))
+  for amount in 1..90 / colors {
+    families: List<List<Int>> = [List.filled(colors, amount), [staying]]
+    for index in [row(colors * amount + staying), flippable_ring(colors * amount + staying)] {
+      if index.big_count_families_with(families).to_integer().to_int() is some(count) {
+        expect index.count_families_with(families) == count
+      } else {
+        expect index.count_families_with(families) fails CountOverflow {}
+      }
+    }
+  }
+}
