@@ -17,6 +17,22 @@ pub spec fn Fraction.at(self, size: Int) -> Ratio {
 
 pub spec fn Fraction.top_at(self, probe: Probe) -> Int { value(@top, probe) }
 
+pub spec fn weighing(weight: Int) -> Probe { Probe { base: weight, scales: sized(1) } }
+
+// Its value when the variable is `weight`.
+pub spec fn Fraction.total(self, weight: Size) -> Ratio {
+  opaque
+
+  claim result.top == @top_at(weighing(weight)) and result.bottom == @bottom
+  claim every size: Size { @at(size).top * power(weight, size) <= result.top } by {
+    one_size_is_no_more(@top, weight, size)
+  }
+
+  proof one_size_is_no_more(@top, weight, 0)
+
+  Ratio { top: @top_at(weighing(weight)), bottom: @bottom }
+}
+
 pub spec fn Fraction.zero() -> Fraction { Fraction { top: [], bottom: 1 } }
 
 pub spec fn Fraction.position() -> Fraction {
@@ -125,4 +141,26 @@ proof fn powers_in_halves(base: Int, exponent: Int) {
   claim power(base, exponent) == if exponent % 2 == 0 { half * half } else { half * (half * base) }
 
   big.exponents_add(base, exponent / 2, exponent / 2)
+}
+
+// Every variable is 0.
+pub spec fn nowhere() -> Probe { Probe { base: 0, scales: formal.powers(1, 1, 1) } }
+
+pub proof fn only_the_constant_is_left(list: [Item]) {
+  claim value(list, nowhere()) == coefficient(list, sized(0))
+
+  prove every item in list {
+    item.value(nowhere()) == if item.powers == sized(0) { item.weight } else { 0 }
+  }
+}
+
+proof fn one_size_is_no_more(list: [Item], weight: Size, size: Size) {
+  claim 0 <= coefficient(list, sized(size)) * power(weight, size) <= value(list, weighing(weight))
+  decreases list.size
+
+  if list.last() is some(last) {
+    one_size_is_no_more(list[..list.size - 1], weight, size)
+    prove power(weight, last.powers.blue) >= 0
+      and last.value(weighing(weight)) == last.weight * power(weight, last.powers.blue)
+  }
 }

@@ -6,7 +6,7 @@
 import big { Nat }
 import ./amounts as given_amounts { total_of }
 import ./colorings { colorings, last_color_chooses }
-import ./cycle_type { copies_of, cycle_count, longer_cycles_have_more_positions }
+import ./cycle_type { Positive, copies_of, cycle_count, longer_cycles_have_more_positions }
 import ./groups { factorial }
 import ./listing { Listing }
 import ./numbers { binomial, falling, nat }
@@ -32,17 +32,25 @@ pub fn is_too_large(structure: Structure, amounts: [Int], renamings: Nat) -> Boo
   claim if not result { exact.top < (1 << 63) * renamings.value() * exact.bottom }
 
   size = total_of(amounts) else return false
-  root = structure.part(structure.root)
-  if not root.can_fill(size) { return false }
+  if not structure.part(structure.root).can_fill(size) { return false }
 
-  // Most counts fit, so the bound from above goes first, unless it has many sizes to go through.
-  var is_up = min(root.most - size, size - root.fewest) < 16, tries = 0
+  // The limits are in halves. A coarse bound is enough for most counts that fit. The weight 1 suits
+  // amounts that are nearly all one color, and the number of colors suits any others.
+  limit = renamings.shl(64)
+  up = Rounding { is_up: true, effort: 0 }
+  for weight in [1, max(amounts.count(amount => amount > 0), 1)] {
+    if not reaches(limit, structure, amounts, size, up, coarse: weight) { return false }
+  }
+
+  nearly = renamings.mul(Nat.from_u64(u64.max_value()))
+  var effort = 0
   loop {
-    halves = if is_up { renamings.shl(64) } else { renamings.mul(Nat.from_u64(u64.max_value())) }
-    rounding = Rounding { is_up, effort: tries / 2 }
-    if reaches(halves, structure, amounts, size, rounding) != is_up { return not is_up }
-    is_up = not is_up
-    tries += 1
+    if reaches(nearly, structure, amounts, size, Rounding { is_up: false, effort }) { return true }
+    if not reaches(limit, structure, amounts, size, Rounding { is_up: true, effort }) {
+      return false
+    }
+
+    effort += 1
   }
 }
 
@@ -53,13 +61,14 @@ fn reaches(
   amounts: [Int],
   size: Size,
   rounding: Rounding,
+  coarse: Positive? = none,
 ) -> Bool {
   spec exact = quotient(structure.tree(), amounts)
 
   proved require halves.value() > 0, size == amounts.sum(), every amount in amounts { amount >= 0 }
   claim if result != rounding.is_up { result == (2 * exact.top >= halves.value() * exact.bottom) }
 
-  bound = all_colorings(amounts, rounding).times(share(structure, size, rounding), rounding)
+  bound = all_colorings(amounts, rounding).times(share(structure, size, rounding, coarse), rounding)
   part = exactly(nat(2)).times(exactly(halves).inverse(rounding), rounding)
   prove bound.bounds(exact, rounding)
     and part.bounds(Ratio { top: 2, bottom: halves.value() }, rounding)
@@ -102,7 +111,7 @@ fn choices(total: Size, chosen: Size, rounding: Rounding) -> Rounded {
 }
 
 // A sum's alternatives are bounded separately, so those of other sizes cost nothing.
-fn share(structure: Structure, size: Size, rounding: Rounding) -> Rounded {
+fn share(structure: Structure, size: Size, rounding: Rounding, coarse: Positive?) -> Rounded {
   claim result.bounds(share_of(structure.tree(), size), rounding)
 
   var found = Map<Size, Rounded>()
@@ -125,7 +134,7 @@ fn share(structure: Structure, size: Size, rounding: Rounding) -> Rounded {
       )
       sum
     } else {
-      plan = Plan { slack: part.most - size, surplus: size - part.fewest, rounding }
+      plan = Plan { slack: part.most - size, surplus: size - part.fewest, rounding, coarse }
       substitute(structure, visit.at, Shares.position(plan)).at(size)
     }
 
@@ -249,18 +258,17 @@ fn average(listing: Listing, held: Shares) -> Shares {
 fn in_a_group(size: Size, held: Shares) -> Shares {
   claim are_shares_of(result, :unordered(size), held)
 
+  var rounding = held.plan.rounding.opposite()
   sum = if held.fewest > 0 {
     proof only_one_reordering_counts(size, held.exact)
     held.raised(size).restated(proof_only(reordered(size, held.exact)))
   } else {
+    // This takes a step for each copy anyway, so the symmetries may as well be counted closely.
+    rounding.effort += nat(size).bit_length() / 2
     with_empty_copies(size, held)
   }
 
-  divided(
-    sum,
-    falling_product(size, size, held.plan.rounding.opposite()),
-    proof_only(whole(factorial(size))),
-  )
+  divided(sum, falling_product(size, size, rounding), proof_only(whole(factorial(size))))
 }
 
 fn with_empty_copies(size: Size, held: Shares) -> Shares {

@@ -172,12 +172,12 @@ fn product_in_halves(top: Size, count: Size, halvings: Int, rounding: Rounding) 
     .times(product_in_halves(top - half, count - half, halvings - 1, rounding), rounding)
 }
 
-fn power_of(base: Size, exponent: Size, rounding: Rounding) -> Rounded {
+pub fn power_of(base: Size, exponent: Size, rounding: Rounding) -> Rounded {
   proved require base >= 1
   claim result.bounds(whole(power(base, exponent)), rounding)
   decreases exponent
 
-  if exponent == 0 { return exactly(nat(1)) }
+  if exponent == 0 or base == 1 { return exactly(nat(1)) }
   half = power_of(base, exponent / 2, rounding)
   square = half.times(half, rounding)
   proof big.exponents_add(base, exponent / 2, exponent / 2)

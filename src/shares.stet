@@ -5,22 +5,27 @@ part proofs/convolutions
 
 import big { Nat, power }
 import ./agreement
+import ./cycle_type { Positive }
 import ./formal { Item, Powers, Probe, coefficient, convolution }
 import ./fractions { Fraction, equal_fractions_have_equal_shares, sized, spans_add }
 import ./numbers { nat }
 import ./rounded { Ratio, Rounded, Rounding, bound_is_looser, exactly, whole }
+import ./totals as coarse { Totals, equal_fractions_have_equal_totals }
 
 // The arrangement has `slack` positions fewer than the most that it could, and `surplus` more than
-// the fewest. None of its pieces is further than that from its own most, or fewest.
-pub data Plan { slack: Size, surplus: Size, rounding: Rounding }
+// the fewest. None of its pieces is further than that from its own most, or fewest. A `coarse` plan
+// doesn't tell sizes apart, and bounds them all from above by the value at that weight.
+pub data Plan { slack: Size, surplus: Size, rounding: Rounding, coarse: Positive? = none }
+  where coarse is none or rounding.is_up
 
 fn Plan.admits(self, size: Int, fewest: Size, most: Size) -> Bool {
-  most - @slack <= size and size <= fewest + @surplus
+  @coarse is none and most - @slack <= size and size <= fewest + @surplus
 }
 
 // It bounds the `exact` coefficients for the sizes that the plan admits. One that's absent is 0.
 pub type Shares {
   by_size: Map<Size, Rounded>,
+  totals: Totals? = none,
   pub readonly fewest: Size,
   pub readonly most: Size,
   pub readonly plan: Plan,
@@ -28,6 +33,11 @@ pub type Shares {
 }
   claim @fewest <= @most and @exact.spans(@fewest, @most)
   claim every size, _ in @by_size { @fewest <= size <= @most }
+  claim if @totals is some(totals) {
+    @plan.coarse == totals.weight and totals.bounds(@exact, @plan.rounding)
+  } else {
+    @plan.coarse is none
+  }
   claim every size: Size {
     if @plan.admits(size, @fewest, @most) {
       is_bound(@by_size.get(size), @exact.at(size), @plan.rounding)
@@ -38,15 +48,17 @@ pub fn Shares.zero(fewest: Size, most: Size, plan: Plan) -> Shares {
   proved require fewest <= most
   claim result.is_for(Fraction.zero(), fewest, most, plan)
 
-  Shares { by_size: Map(), fewest, most, plan, exact: proof_only(Fraction.zero()) }
+  totals = plan.coarse.map(weight => Totals.constant(rounded.zero(), weight))
+  Shares { by_size: Map(), totals, fewest, most, plan, exact: proof_only(Fraction.zero()) }
 }
 
 pub fn Shares.position(plan: Plan) -> Shares {
   claim result.is_for(Fraction.position(), 1, 1, plan)
 
   var by_size = Map<Size, Rounded>()
-  by_size[1] = exactly(nat(1))
-  Shares { by_size, fewest: 1, most: 1, plan, exact: proof_only(Fraction.position()) }
+  if plan.coarse is none { by_size[1] = exactly(nat(1)) }
+  totals = plan.coarse.map(weight => Totals.position(weight))
+  Shares { by_size, totals, fewest: 1, most: 1, plan, exact: proof_only(Fraction.position()) }
 }
 
 pub fn Shares.constant(take share: Rounded, ratio: ProofOnly<Ratio>, plan: Plan) -> Shares {
@@ -54,8 +66,9 @@ pub fn Shares.constant(take share: Rounded, ratio: ProofOnly<Ratio>, plan: Plan)
   claim result.is_for(Fraction.constant(ratio), 0, 0, plan)
 
   var by_size = Map<Size, Rounded>()
-  by_size[0] = share
-  Shares { by_size, fewest: 0, most: 0, plan, exact: proof_only(Fraction.constant(ratio)) }
+  totals = plan.coarse.map(weight => Totals.constant(share, weight))
+  if plan.coarse is none { by_size[0] = share }
+  Shares { by_size, totals, fewest: 0, most: 0, plan, exact: proof_only(Fraction.constant(ratio)) }
 }
 
 pub fn Shares.whole(number: Nat, plan: Plan) -> Shares {
@@ -69,6 +82,7 @@ pub fn Shares.at(self, size: Size) -> Rounded {
     result.bounds(@exact.at(size), @plan.rounding)
   }
 
+  if @totals is some(totals) { return totals.most_at(size, @plan.rounding) }
   if @by_size.get(size) is some(share) { return share }
   rounded.zero()
 }
@@ -79,7 +93,15 @@ pub fn Shares.empty(self) -> Shares {
 
   var by_size = Map<Size, Rounded>()
   if @by_size.get(0) is some(share) { by_size[0] = share }
-  Shares { by_size, fewest: @fewest, most: @most, plan: @plan, exact: proof_only(@exact.empty()) }
+  totals = @totals.map(ours => Totals.constant(ours.empty, ours.weight))
+  Shares {
+    by_size,
+    totals,
+    fewest: @fewest,
+    most: @most,
+    plan: @plan,
+    exact: proof_only(@exact.empty()),
+  }
 }
 
 pub fn Shares.size(self) -> Size { @by_size.size }
@@ -97,6 +119,12 @@ pub fn Shares.plus(take self, other: Shares) -> Shares {
   )
 
   (fewest, most, plan) = (min(@fewest, other.fewest), max(@most, other.most), @plan)
+  totals: Totals? = if (@totals, other.totals) is (some(a), some(b)) {
+    a.plus(b, plan.rounding)
+  } else {
+    none
+  }
+
   spec before = @by_size
   var by_size = take @by_size
   for size, share in other.by_size {
@@ -132,12 +160,24 @@ pub fn Shares.plus(take self, other: Shares) -> Shares {
     over_one_bottom(before.get(at), ours, other.by_size.get(at), other.exact, at, plan.rounding)
   }
 
-  Shares { by_size, fewest, most, plan, exact: proof_only(sum) }
+  Shares { by_size, totals, fewest, most, plan, exact: proof_only(sum) }
 }
 
 pub fn Shares.times(self, other: Shares) -> Shares {
   proved require @plan == other.plan
   claim result.is_for(@exact.times(other.exact), @fewest + other.fewest, @most + other.most, @plan)
+
+  if @totals is some(ours) and other.totals is some(theirs) {
+    proof spans_add(@exact, other.exact, @fewest, @most, other.fewest, other.most)
+    return Shares {
+      by_size: Map(),
+      totals: ours.times(theirs, @plan.rounding),
+      fewest: @fewest + other.fewest,
+      most: @most + other.most,
+      plan: @plan,
+      exact: proof_only(@exact.times(other.exact)),
+    }
+  }
 
   enough = 16 * (@plan.rounding.effort + 1).pow(3)
   if @plan.rounding.is_up or max(@size(), other.size()) <= enough { return @times_in_full(other) }
@@ -147,7 +187,7 @@ pub fn Shares.times(self, other: Shares) -> Shares {
 fn Shares.times_in_full(self, other: Shares) -> Shares {
   spec product = @exact.times(other.exact)
 
-  proved require @plan == other.plan
+  proved require @plan == other.plan, @plan.coarse is none
   claim result.is_for(product, @fewest + other.fewest, @most + other.most, @plan)
 
   (fewest, most) = (Size(@fewest + other.fewest), Size(@most + other.most))
@@ -177,6 +217,7 @@ fn Shares.sizes_with(self, other: Shares) -> Set<Size> {
   spec fewest = @fewest + other.fewest
   spec most = @most + other.most
 
+  proved require @plan.coarse is none
   claim every size in result {
     fewest <= size <= most and most - @plan.slack <= size <= fewest + @plan.surplus
   }
@@ -282,6 +323,10 @@ pub fn Shares.restated(take self, exact: ProofOnly<Fraction>) -> Shares {
   claim result.is_for(exact, (old self).fewest, (old self).most, (old self).plan)
 
   proof equal_fractions_have_equal_shares(@exact, exact)
+  proof if @totals is some(totals) {
+    equal_fractions_have_equal_totals(totals, @exact, exact, @plan.rounding)
+  }
+
   prove every size: Size {
     if @plan.admits(size, @fewest, @most) {
       is_bound(@by_size.get(size), exact.at(size), @plan.rounding)
@@ -304,5 +349,8 @@ spec fn is_bound(share: Rounded?, exact: Ratio, rounding: Rounding) -> Bool {
 }
 
 spec fn is_admitted(size: Int, left: Shares, right: Shares) -> Bool {
-  left.most + right.most - left.plan.slack <= size <= left.fewest + right.fewest + left.plan.surplus
+  left.plan.coarse is none
+    and left.most + right.most - left.plan.slack
+      <= size
+      <= left.fewest + right.fewest + left.plan.surplus
 }

@@ -13,8 +13,8 @@ import ./cycle_type {
   CycleType, Cycles, copies_of, cycles_in, fixed_in, lengths_in, longer_cycles_have_more_positions,
   uniform,
 }
-import ./formal { Item, Probe, coefficient }
-import ./fractions { Fraction, sized }
+import ./formal { Item, Probe }
+import ./fractions { Fraction, nowhere, only_the_constant_is_left, sized }
 import ./groups { factorial }
 import ./numbers
 import ./points { have_few_cycles }

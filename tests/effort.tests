@@ -182,3 +182,11 @@ test "a quotient that's right at the limit is settled" {
   expect under.plus(thirds).count_with([3]) fails symmetry.CountOverflow {}
   expect under.beside(thirds).count_with([6]) fails symmetry.CountOverflow {}
 }
+
+test "many copies of different sizes are counted, or refused, without bounding every size" {
+  seats = symmetry.unordered(3000).of(symmetry.row(0).plus(symmetry.row(1)))
+  expect seats.count_with([1500]) == 1 and seats.count_with([12, 1488]) == 1
+
+  tables = symmetry.row(20_000).of(symmetry.unordered(5).plus(symmetry.unordered(6)))
+  expect tables.count_with([110_000]) fails symmetry.CountOverflow {}
+}

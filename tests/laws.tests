@@ -176,3 +176,8 @@ test "a count for given amounts is refused exactly when it's too large" {
     }
   }
 }
+
+test "they add up in families for a group that's far larger than what it holds" {
+  inner = each(symmetry.ring(3), symmetry.row(2), symmetry.row(1).plus(symmetry.unordered(2)))
+  expect_divisions_add_up_in_families(symmetry.unordered(each(30, 31)).of(inner), [2])
+}

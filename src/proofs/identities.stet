@@ -301,17 +301,6 @@ proof fn product_has_its_value(
   )
 }
 
-// Every variable is 0.
-spec fn nowhere() -> Probe { Probe { base: 0, scales: formal.powers(1, 1, 1) } }
-
-proof fn only_the_constant_is_left(list: [Item]) {
-  claim formal.value(list, nowhere()) == coefficient(list, sized(0))
-
-  prove every item in list {
-    item.value(nowhere()) == if item.powers == sized(0) { item.weight } else { 0 }
-  }
-}
-
 proof fn nest_has_its_value(
   nested: Fraction,
   each_copy: Fraction,
