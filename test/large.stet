@@ -1,7 +1,7 @@
 // Counts structures that are too large for the other tests. The answers were worked out separately,
 // from closed formulas, or modulo a prime by putting roots of unity for the colors.
 import big { Nat }
-import symmetry { flippable_ring, from_symmetries, ring, unordered }
+import symmetry { flippable_ring, from_symmetries, ring, row, unordered }
 
 data WrongCount { structure: Text, got: Text }
 
@@ -59,6 +59,16 @@ fn main() {
 
   longest = ring(360).of(flippable_ring(6)).big_count_with([720, 720, 720])
   check("a ring of 360 bracelets in three amounts", remainder(longest, 924_397_949), "124222721")
+
+  unnamed = ring(360).of(flippable_ring(6)).big_count_families_with([[720, 720, 720]])
+  check(
+    "a ring of 360 bracelets in a family of three amounts",
+    remainder(unnamed, 924_397_949),
+    "284885799",
+  )
+
+  parted = row(40).big_count_families([1_000_000_000])
+  check("40 people in any number of groups", "{parted}", "157450588391204931289324344702531067")
 
   named = unordered(6).of(unordered(6)).big_count_with(List.filled(36, 1))
   check("36 people in 6 teams", "{named}", "3708580189773818399040")
