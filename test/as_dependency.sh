@@ -16,6 +16,8 @@ diff - "$scratch/printed" <<'END'
 (a1^6 + 3 a1^2 a2^2 + 4 a2^3 + 2 a3^2 + 2 a6) / 12
 92
 11
+22
+8
 5
 24
 [2, 0, 1] is missing
