@@ -109,11 +109,6 @@ pub proof fn spans_add(
   claim left.times(right).spans(left_fewest + right_fewest, left_most + right_most)
 
   agreement.each_item_counts(left.top)
-  prove every at: Powers {
-    if not left_fewest + right_fewest <= at.size() <= left_most + right_most {
-      formal.convolution(left.top, right.top, at) == 0
-    }
-  }
 }
 
 pub proof fn powers_split_in_halves(base: Fraction, exponent: Int) {
@@ -125,9 +120,7 @@ pub proof fn powers_split_in_halves(base: Fraction, exponent: Int) {
   claim if exponent % 2 == 0 { half.times(half).equals(all) }
   claim if exponent % 2 == 1 { half.times(half.times(base)).equals(all) }
 
-  powers_in_halves(base.bottom, exponent)
   found = if exponent % 2 == 0 { half.times(half) } else { half.times(half.times(base)) }
-  prove found.bottom == all.bottom
   prove every probe: Probe { found.top_at(probe) == all.top_at(probe) } by {
     powers_in_halves(base.top_at(probe), exponent)
   }
@@ -139,8 +132,6 @@ proof fn powers_in_halves(base: Int, exponent: Int) {
   require exponent >= 0
 
   claim power(base, exponent) == if exponent % 2 == 0 { half * half } else { half * (half * base) }
-
-  big.exponents_add(base, exponent / 2, exponent / 2)
 }
 
 // Every variable is 0.
@@ -158,9 +149,5 @@ proof fn one_size_is_no_more(list: [Item], weight: Size, size: Size) {
   claim 0 <= coefficient(list, sized(size)) * power(weight, size) <= value(list, weighing(weight))
   decreases list.size
 
-  if list.last() is some(last) {
-    one_size_is_no_more(list[..list.size - 1], weight, size)
-    prove power(weight, last.powers.blue) >= 0
-      and last.value(weighing(weight)) == last.weight * power(weight, last.powers.blue)
-  }
+  if list.last() is some(last) { one_size_is_no_more(list[..list.size - 1], weight, size) }
 }

@@ -191,6 +191,8 @@ pub proof fn binomial_is_large(chosen: Int, left: Int, bits: Int) {
   if bits > 0 { binomial_is_large(chosen, left - 1, bits - 1) }
 }
 
+pub proof fn powers_of_one(exponent: Int) { claim power(1, exponent) == 1 }
+
 pub proof fn power_is_large(base: Int, exponent: Int, bits: Int) {
   require base >= 2, bits >= 0, exponent >= bits + 63
   claim power(base, exponent) >= (1 << 63) * power(2, bits)

@@ -57,9 +57,7 @@ pub fn renaming_count(sizes: [Int]) -> Nat {
   claim result.value() == renamings_of(sizes)
 
   var count = nat(1)
-  for at, size in sizes {
-    invariant count.value() == renamings_of(sizes[..at])
-
+  for size in sizes {
     if size > 1 { count = count.mul(falling_factorial(size, size)) }
   }
 

@@ -156,13 +156,11 @@ fn product_in_halves(top: Size, count: Size, halvings: Int, rounding: Rounding) 
   claim falling(top, count) > 0 and result.bounds(whole(falling(top, count)), rounding)
   decreases count
 
-  proof falling_runs_out(top, count)
   if count <= 32 { return exactly(falling_factorial(top, count)) }
   if halvings <= 0 {
     factor = if rounding.is_up { top } else { top - count + 1 }
     bound = power_of(factor, count, rounding)
     proof falling_is_between(top, count)
-    proof bound_is_looser(bound, whole(power(factor, count)), whole(falling(top, count)), rounding)
     return bound
   }
 
@@ -177,7 +175,12 @@ pub fn power_of(base: Size, exponent: Size, rounding: Rounding) -> Rounded {
   claim result.bounds(whole(power(base, exponent)), rounding)
   decreases exponent
 
-  if exponent == 0 or base == 1 { return exactly(nat(1)) }
+  if exponent == 0 or base == 1 {
+    // Without this step, the proof takes a long search.
+    proof numbers.powers_of_one(exponent)
+    return exactly(nat(1))
+  }
+
   half = power_of(base, exponent / 2, rounding)
   square = half.times(half, rounding)
   proof big.exponents_add(base, exponent / 2, exponent / 2)

@@ -83,8 +83,6 @@ pub proof fn any_power_clears(
   claim values.of(terms, more) == power(values.scale, more - most) * values.of(terms, most)
   decreases terms.size
 
-  unfold values.of(terms, more)
-  unfold values.of(terms, most)
   if terms.last() is some(last) {
     any_power_clears(values, terms[..terms.size - 1], most, more)
     big.exponents_add(values.scale, more - most, most - cycles_in(last.key))
@@ -108,7 +106,6 @@ pub proof fn averages_carry_over(
   claim left == right
 
   stand_in = StandIn { values, multiple: (left - right).abs() + 2 }
-  whole.has_few_cycles()
   stand_in.gives(whole.terms(), whole.positions, symmetries)
   stand_in.gives(terms, whole.positions, whole.denominator.value())
   prove whole.numerator.value_on(stand_in.point()) * symmetries
@@ -135,7 +132,6 @@ pub proof fn groups_carry_over(values: Values, whole: WrittenOut, symmetries: In
 
   stand_in = StandIn { values, multiple: (left - right).abs() + 2 }
   (point, modulus, clearing) = (stand_in.point(), stand_in.modulus(), power(values.scale, size))
-  whole.has_few_cycles()
   stand_in.gives(whole.terms(), size, symmetries)
   stand_in.is_alike()
   reorderings_are_alike(values, stand_in.whole(), values.scale, modulus, size)
@@ -165,8 +161,6 @@ pub proof fn sums_carry_over(values: Values, whole: WrittenOut, a: WrittenOut, b
   stand_in = StandIn { values, multiple: (left - (ours + theirs)).abs() + 2 }
   (point, clearing) = (stand_in.point(), power(values.scale, size))
   whole.has_few_cycles()
-  a.has_few_cycles()
-  b.has_few_cycles()
   stand_in.gives(whole.terms(), size, a.denominator.value() * b.denominator.value())
   stand_in.gives(a.terms(), size, b.denominator.value() * bottom)
   stand_in.gives(b.terms(), size, a.denominator.value() * bottom)
@@ -193,9 +187,6 @@ pub proof fn products_carry_over(values: Values, whole: WrittenOut, a: WrittenOu
 
   stand_in = StandIn { values, multiple: (left - ours * theirs).abs() + 2 }
   point = stand_in.point()
-  whole.has_few_cycles()
-  a.has_few_cycles()
-  b.has_few_cycles()
   stand_in.gives(whole.terms(), whole.positions, a.denominator.value() * b.denominator.value())
   stand_in.gives(a.terms(), a.positions, 1)
   stand_in.gives(b.terms(), b.positions, bottom)
@@ -228,7 +219,6 @@ pub proof fn nests_carry_over(
   stand_in = StandIn { values, multiple: (left - right).abs() + 2 }
   (point, modulus, plain) = (stand_in.point(), stand_in.modulus(), stand_in.whole().around(inner))
   whole.has_few_cycles()
-  outer.has_few_cycles()
   stand_in.gives(whole.terms(), whole.positions, bottoms)
   stand_in.is_alike()
   nests_are_alike(values, stand_in.whole(), modulus, inner)
@@ -246,8 +236,6 @@ pub proof fn nests_carry_over(
   (clearing, cleared) =
     (power(values.scale, whole.positions), plain.of(outer.terms(), outer.positions))
   prove power(power(values.scale, inner.positions), outer.positions) == clearing
-  multiples_are_congruent(nested, clearing * cleared, whole.denominator.value(), modulus)
-  prove whole.is_nesting_on(point, outer, inner)
   prove sum_on(whole.terms(), point) * bottoms == cleared * whole.denominator.value()
   stand_in.settles(left, right, clearing * (cleared * whole.denominator.value()))
 }

@@ -58,8 +58,6 @@ pub fn Totals.times(self, other: Totals, rounding: Rounding) -> Totals {
     }
   } by {
     only_the_constant_is_left(a.top)
-    only_the_constant_is_left(b.top)
-    only_the_constant_is_left(a.times(b).top)
     prove a.times(b).total(@weight) == a.total(@weight).times(b.total(@weight))
     prove a.times(b).at(0) == a.at(0).times(b.at(0))
   }
@@ -78,7 +76,6 @@ pub fn Totals.most_at(self, size: Size, rounding: Rounding) -> Rounded {
     if @bounds(exact, rounding) { result.bounds(exact.at(size), rounding) }
   } by {
     alone = exact.total(@weight).times(Ratio { top: 1, bottom: power(@weight, size) })
-    prove exact.at(size).top * power(@weight, size) <= exact.total(@weight).top
     bound_is_looser(result, alone, exact.at(size), rounding)
   }
 

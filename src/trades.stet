@@ -111,8 +111,6 @@ fn share_cycles(
     color_cycles(colors * amount, open, closed, coefficient, edit choices, edit binomials)
     prove positions_in(open) + positions_in(closed) == positions_in(cycle_type)
     for left, ways in choices.terms {
-      invariant if fits(before) { fits(uncolored) }
-
       prove 0 <= positions_in(left) <= positions_in(cycle_type)
       taken = cycle_count(cycle_type) - cycle_count(left)
       uncolored.add_term(left, ways.mul(nat(colors).pow(taken)))

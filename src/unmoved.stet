@@ -151,9 +151,6 @@ pub proof fn only_one_reordering_counts(size: Size, held: Fraction) {
         == fewer.top_at(probe) * power(held.bottom, size - 1)
       prove reordered(size, held).top_at(probe)
         == held.top_at(probe) * fewer.top_at(probe) * moved.bottom
-      prove held.raised(size).top_at(probe)
-        == held.top_at(probe) * power(held.top_at(probe), size - 1)
-      prove power(held.bottom, size) == held.bottom * power(held.bottom, size - 1)
     }
   }
 }

@@ -5,10 +5,6 @@ part of shares
 proof fn equal_ratios(share: Rounded?, ours: Ratio, theirs: Ratio, rounding: Rounding) {
   require ours.equals(theirs)
   claim if is_bound(share, ours, rounding) { is_bound(share, theirs, rounding) }
-
-  if share is some(bound) and bound.bounds(ours, rounding) {
-    bound_is_looser(bound, ours, theirs, rounding)
-  }
 }
 
 proof fn over_one_bottom(
@@ -37,8 +33,6 @@ proof fn over_one_bottom(
 
   equal_ratios(ours, left.at(size), a, rounding)
   equal_ratios(theirs, right.at(size), b, rounding)
-  if ours is none and theirs is some(bound) { bound_is_looser(bound, b, sum, rounding) }
-  if theirs is none and ours is some(bound) { bound_is_looser(bound, a, sum, rounding) }
 }
 
 spec fn without(list: [Item], size: Int) -> [Item] {
@@ -87,7 +81,6 @@ proof fn nothing_else_adds(ours: Shares, theirs: Shares, left: [Item], size: Siz
       if theirs.exact.at(rest).top > 0 {
         prove ours.plan.admits(taken, ours.fewest, ours.most)
           and theirs.plan.admits(rest, theirs.fewest, theirs.most)
-        prove ours.by_size.has(taken) and theirs.by_size.has(rest)
       }
     }
   }

@@ -20,8 +20,6 @@ spec fn is_value_of(fraction: Fraction, whole: WrittenOut, held: Fraction, probe
 proof fn values_add(a: Fraction, b: Fraction, probe: Probe, a_top: Int, b_top: Int, bottom: Int) {
   require comes_to(a, probe, a_top, bottom), comes_to(b, probe, b_top, bottom)
   claim comes_to(a.plus(b), probe, a_top + b_top, bottom)
-
-  prove a.plus(b).top_at(probe) == a.top_at(probe) * b.bottom + b.top_at(probe) * a.bottom
 }
 
 proof fn values_multiply(
@@ -35,8 +33,6 @@ proof fn values_multiply(
 ) {
   require comes_to(a, probe, a_top, a_bottom), comes_to(b, probe, b_top, b_bottom)
   claim comes_to(a.times(b), probe, a_top * b_top, a_bottom * b_bottom)
-
-  prove a.times(b).top_at(probe) == a.top_at(probe) * b.top_at(probe)
 }
 
 proof fn value_is_rewritten(
@@ -49,15 +45,11 @@ proof fn value_is_rewritten(
 ) {
   require comes_to(a, probe, top, bottom), bottom >= 1, top * other_bottom == other_top * bottom
   claim comes_to(a, probe, other_top, other_bottom)
-
-  fractions_are_equal(a.top_at(probe), a.bottom, top, bottom, other_top, other_bottom)
 }
 
 proof fn fractions_are_equal(a: Int, a_bottom: Int, b: Int, b_bottom: Int, c: Int, c_bottom: Int) {
   require b_bottom >= 1, a * b_bottom == b * a_bottom, b * c_bottom == c * b_bottom
   claim a * c_bottom == c * a_bottom
-
-  prove (a * c_bottom - c * a_bottom) * b_bottom == 0
 }
 
 proof fn terms_have_their_value(
@@ -119,7 +111,6 @@ proof fn reorderings_have_their_value(size: Int, held: Fraction, probe: Probe) {
     values.of_reorderings(size - 1),
     power(held.bottom, size - 1),
   )
-  prove power(held.bottom, size) == held.bottom * power(held.bottom, size - 1)
   values_add(
     held.times(others),
     with_last_moved(size, held),
@@ -154,8 +145,6 @@ proof fn moves_have_their_value(size: Int, held: Fraction, probe: Probe) {
     values.of_reorderings(size - 2),
     power(held.bottom, size - 2),
   )
-  prove bottom == held.bottom * power(held.bottom, size - 2)
-    and power(held.bottom, size) == held.bottom * bottom
   values_add(
     held.empty().times(others),
     longer,
@@ -201,14 +190,6 @@ proof fn average_has_its_value(
     1,
     symmetries,
   )
-  value_is_rewritten(
-    sum.over(symmetries),
-    probe,
-    top,
-    clearing * symmetries,
-    wanted,
-    clearing * whole.denominator.value(),
-  )
 }
 
 proof fn side_has_its_value(
@@ -226,17 +207,8 @@ proof fn side_has_its_value(
 
   claim comes_to(side, probe, top, bottom)
 
-  whole.has_few_cycles()
   still.any_power_clears(values_of(held, probe), whole.terms(), whole.positions, most)
   big.exponents_add(held.bottom, most - whole.positions, whole.positions)
-  value_is_rewritten(
-    side,
-    probe,
-    values_of(held, probe).of(whole.terms(), whole.positions),
-    power(held.bottom, whole.positions) * whole.denominator.value(),
-    top,
-    bottom,
-  )
 }
 
 proof fn sum_has_its_value(
@@ -317,11 +289,9 @@ proof fn nest_has_its_value(
 
   (values, copies) = (values_of(held, probe), outer.positions)
   (ours, theirs) = (values_of(each_copy, probe), values.around(inner))
-  only_the_constant_is_left(held.top)
   only_the_constant_is_left(each_copy.top)
   prove values_of(held, nowhere()) == Values { ..values, first: values.rest }
   prove ours.times(theirs.scale) == theirs.times(ours.scale)
-  outer.has_few_cycles()
   still.factors_come_out(ours, theirs.scale, outer.terms(), copies)
   still.factors_come_out(theirs, ours.scale, outer.terms(), copies)
   (top, bottom) =
@@ -425,17 +395,13 @@ proof fn identities_have_their_value(terms: [MapEntry<CycleType, Nat>], probe: P
 
   values = values_of(Fraction.position(), probe)
   prove values == Values { first: power(probe.base, probe.scales.blue), rest: 0, scale: 1 }
-  unfold values.of(terms, most)
   last = terms.last() else return
   item = Item { powers: sized(fixed_in(last.key)), weight: weight_if_unmoved(last) }
   identities_have_their_value(terms[..terms.size - 1], probe, most)
   numbers.power_of_term(1, probe.base, probe.scales.blue, fixed_in(last.key))
   prove power(1, most - cycles_in(last.key)) == 1 and power(1, fixed_in(last.key)) == 1
   prove item.value(probe) == last.value.value() * values.of_monomial(last.key, most)
-  prove identities(terms) == identities(terms[..terms.size - 1]) + [item]
 }
-
-proof fn powers_of_one(exponent: Int) { claim power(1, exponent) == 1 }
 
 proof fn unmoved_is_a_coefficient(tree: Tree, whole: WrittenOut, size: Int) {
   spec share = unmoved(tree, Fraction.position()).at(size)
@@ -451,7 +417,7 @@ proof fn unmoved_is_a_coefficient(tree: Tree, whole: WrittenOut, size: Int) {
   } by {
     tree_has_its_value(tree, whole, Fraction.position(), probe)
     identities_have_their_value(whole.terms(), probe, whole.positions)
-    powers_of_one(whole.positions)
+    numbers.powers_of_one(whole.positions)
   }
 
   fractions.equal_fractions_have_equal_shares(ours, theirs)
@@ -491,10 +457,6 @@ proof fn equal_ratios_add(a: Ratio, other_a: Ratio, b: Ratio, other_b: Ratio) {
 proof fn fixed_positions_are_alike(cycle_type: [Cycles]) {
   require fixed_in(cycle_type) == cycles_in(cycle_type)
   claim lengths_in(cycle_type) == copies_of(1, fixed_in(cycle_type))
-
-  longer_cycles_have_more_positions(cycle_type)
-  prove lengths_in(cycle_type).sum() == lengths_in(cycle_type).size
-  prove every length in lengths_in(cycle_type) { length == 1 }
 }
 
 proof fn identities_lie_between(whole: WrittenOut, amounts: [Int]) {
@@ -521,6 +483,5 @@ proof fn identities_lie_between(whole: WrittenOut, amounts: [Int]) {
   prove weight_of_size(terms, size) >= 0
   if Size.of(size) is some(total) and whole.numerator.terms.get(uniform(1, total)) is some(weight) {
     prove fixed_in(uniform(1, total)) == size and cycles_in(uniform(1, total)) == size
-    prove weight.value() <= weight_of_size(terms, size)
   }
 }

@@ -19,17 +19,12 @@ spec fn excess(a: Int, b: Int, modulus: Int) -> Int {
 proof fn differ_by_a_multiple(a: Int, b: Int, modulus: Int, times: Int) {
   require a == b + modulus * times
   claim are_congruent(a, b, modulus)
-
-  unfold are_congruent(a, b, modulus)
-  if modulus != 0 { prove (modulus * times) / modulus == times }
 }
 
 proof fn sums_are_congruent(a: Int, other_a: Int, b: Int, other_b: Int, modulus: Int) {
   require are_congruent(a, other_a, modulus), are_congruent(b, other_b, modulus)
   claim are_congruent(a + b, other_a + other_b, modulus)
 
-  unfold are_congruent(a, other_a, modulus)
-  unfold are_congruent(b, other_b, modulus)
   differ_by_a_multiple(
     a + b,
     other_a + other_b,
@@ -42,8 +37,6 @@ proof fn products_are_congruent(a: Int, other_a: Int, b: Int, other_b: Int, modu
   require are_congruent(a, other_a, modulus), are_congruent(b, other_b, modulus)
   claim are_congruent(a * b, other_a * other_b, modulus)
 
-  unfold are_congruent(a, other_a, modulus)
-  unfold are_congruent(b, other_b, modulus)
   differ_by_a_multiple(
     a * b,
     other_a * other_b,
@@ -73,8 +66,6 @@ proof fn powers_are_congruent(a: Int, b: Int, factor: Int, exponent: Int, modulu
       power(factor, exponent - 1) * power(b, exponent - 1),
       modulus,
     )
-    prove factor * b * (power(factor, exponent - 1) * power(b, exponent - 1))
-      == power(factor, exponent) * power(b, exponent)
   }
 }
 
@@ -101,8 +92,6 @@ proof fn monomials_are_alike(
   )
 
   (fixed, cycles) = (fixed_in(cycle_type), cycles_in(cycle_type))
-  powers_are_congruent(ours.first, theirs.first, factor, fixed, modulus)
-  powers_are_congruent(ours.rest, theirs.rest, factor, cycles - fixed, modulus)
   powers_are_congruent(ours.scale, theirs.scale, factor, most - cycles, modulus)
   firsts = power(factor, fixed) * power(theirs.first, fixed)
   rests = power(factor, cycles - fixed) * power(theirs.rest, cycles - fixed)
@@ -112,13 +101,6 @@ proof fn monomials_are_alike(
     firsts,
     power(ours.rest, cycles - fixed),
     rests,
-    modulus,
-  )
-  products_are_congruent(
-    power(ours.first, fixed) * power(ours.rest, cycles - fixed),
-    firsts * rests,
-    power(ours.scale, most - cycles),
-    scales,
     modulus,
   )
   big.exponents_add(factor, fixed, cycles - fixed)
@@ -138,7 +120,6 @@ proof fn sums_are_alike(
   claim are_congruent(ours.of(terms, most), power(factor, most) * theirs.of(terms, most), modulus)
   decreases terms.size
 
-  unfold ours.of(terms, most)
   unfold theirs.of(terms, most)
   if terms.last() is some(last) {
     earlier = terms[..terms.size - 1]
@@ -154,8 +135,6 @@ proof fn sums_are_alike(
       weight * (all * their_last),
       modulus,
     )
-    prove all * theirs.of(terms, most)
-      == all * theirs.of(earlier, most) + weight * (all * their_last)
   }
 }
 
@@ -240,7 +219,6 @@ proof fn nests_are_alike(ours: Values, theirs: Values, modulus: Int, inner: Writ
     modulus,
   )
 
-  inner.has_few_cycles()
   sums_are_alike(ours, theirs, ours.scale, modulus, inner.terms(), inner.positions)
   sums_are_alike(
     Values { ..ours, first: ours.rest },
@@ -265,16 +243,12 @@ proof fn still_monomial(point: Point, values: Values, cycle_type: [Cycles]) {
       * power(values.rest, cycles_in(cycle_type) - fixed_in(cycle_type))
   decreases cycle_type.size
 
-  unfold monomial_on(cycle_type, point)
   if cycle_type.last() is some(last) {
     earlier = cycle_type[..cycle_type.size - 1]
     still_monomial(point, values, earlier)
-    prove cycles_in(cycle_type) == cycles_in(earlier) + last.count
     if last.length == 1 {
-      prove fixed_in(cycle_type) == fixed_in(earlier) + last.count
       big.exponents_add(values.first, fixed_in(earlier), last.count)
     } else {
-      prove fixed_in(cycle_type) == fixed_in(earlier) and point.variable(last.length) == values.rest
       big.exponents_add(values.rest, cycles_in(earlier) - fixed_in(earlier), last.count)
     }
   }
@@ -286,7 +260,6 @@ proof fn still_sum(point: Point, values: Values, terms: [MapEntry<CycleType, Nat
   claim if values.scale == 1 { values.of(terms, most) == sum_on(terms, point) }
   decreases terms.size
 
-  unfold values.of(terms, most)
   if terms.last() is some(last) {
     still_sum(point, values, terms[..terms.size - 1], most)
     still_monomial(point, values, last.key)
@@ -308,7 +281,6 @@ proof fn still_around(point: Point, values: Values, inner: WrittenOut) {
       point.around(inner.terms()).variable(length) == values.around(inner).rest
     }
   } by {
-    points.variable_around(point, inner.terms(), length)
     still_sum(
       point.stretched(length),
       Values { ..values, first: values.rest },
@@ -323,7 +295,6 @@ proof fn still_reorderings(point: Point, values: Values, size: Size) {
   claim reordered_on(size, point) == values.of_reorderings(size)
   decreases size
 
-  if size == 1 { one_more_length(1, 1, point) }
   if size > 1 {
     still_reorderings(point, values, size - 1)
     still_reorderings(point, values, size - 2)
@@ -341,14 +312,11 @@ proof fn longer_cycles_follow(point: Point, values: Values, size: Size, longest:
   decreases longest
 
   one_more_length(size, longest, point)
-  one_more_length(size - 1, longest - 1, point)
-  prove point.variable(longest) == values.rest
   prove falling(size - 1, longest - 1) == (size - 1) * falling(size - 2, longest - 2)
   if longest == 2 {
     one_more_length(size, 1, point)
   } else {
     longer_cycles_follow(point, values, size, longest - 1)
-    prove point.variable(longest - 1) == values.rest
   }
 }
 
@@ -382,12 +350,6 @@ proof fn StandIn.gives(self, terms: [MapEntry<CycleType, Nat>], most: Int, facto
   @is_alike()
   sums_are_alike(@values, @whole(), @values.scale, @modulus(), terms, most)
   still_sum(@point(), @whole(), terms, most)
-  multiples_are_congruent(
-    @values.of(terms, most),
-    power(@values.scale, most) * sum_on(terms, @point()),
-    factor,
-    @modulus(),
-  )
 }
 
 proof fn StandIn.settles(self, left: Int, right: Int, both: Int) {
@@ -395,9 +357,6 @@ proof fn StandIn.settles(self, left: Int, right: Int, both: Int) {
   require @multiple == (left - right).abs() + 2
   claim left == right
 
-  unfold are_congruent(left, both, @modulus())
-  unfold are_congruent(right, both, @modulus())
+  // The difference is a multiple of the modulus, and smaller than it.
   prove @modulus() > (left - right).abs()
-  prove left - right
-    == @modulus() * (excess(left, both, @modulus()) - excess(right, both, @modulus()))
 }

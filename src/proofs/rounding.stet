@@ -26,16 +26,8 @@ proof fn either_side_can_be_doubled(
     == rounding.allows(digits * power(2, ups) * ratio.bottom, ratio.top * power(2, downs))
 
   both = min(ups, downs)
-  big.exponents_add(2, ups - both, both)
-  big.exponents_add(2, downs - both, both)
   prove power(2, ups - downs) == power(2, ups - both)
     and power(2, downs - ups) == power(2, downs - both)
-  scaling_keeps_sides(
-    digits * power(2, ups - both) * ratio.bottom,
-    ratio.top * power(2, downs - both),
-    power(2, both),
-    rounding,
-  )
 }
 
 proof fn digits_are_added(digits: Int, exponent: Int, added: Int, rounding: Rounding) {
@@ -70,13 +62,6 @@ proof fn digits_are_dropped(
   } by {
     digits_are_added(rounded, exponent + dropped, dropped, rounding)
     prove rounding.allows(rounded * power(2, dropped), digits)
-    scaling_keeps_sides(
-      rounded * power(2, dropped),
-      digits,
-      power(2, exponent) * a.bottom,
-      rounding,
-    )
-    prove is_bound(rounded * power(2, dropped), exponent, a, rounding)
   }
 }
 
@@ -132,7 +117,6 @@ proof fn bounds_turn_over(
 
   (ups, downs) = (max(number.exponent.value(), 0), max(-number.exponent.value(), 0))
   quotient = inverse.digits.value()
-  either_side_can_be_doubled(digits, ups, downs, a, rounding.opposite())
   either_side_can_be_doubled(
     quotient,
     downs,
@@ -170,10 +154,8 @@ proof fn length_settles_it(number: Rounded, bits: Int) {
   } by {
     if reaches {
       if exponent < 0 { big.power_of_two_is_monotonic(-exponent, bits - 1) }
-      prove digits * power(2, exponent) >= power(2, -exponent)
     } else {
       if digits > 0 { big.power_of_two_is_monotonic(bits, -exponent) }
-      prove digits * power(2, exponent) < power(2, -exponent)
     }
   }
 }
@@ -183,12 +165,6 @@ pub proof fn bound_is_looser(bound: Rounded, nearer: Ratio, further: Ratio, roun
   require bound.bounds(nearer, rounding)
   require rounding.allows(nearer.top * further.bottom, further.top * nearer.bottom)
   claim bound.bounds(further, rounding)
-
-  ours = bound.digits.value() * power(2, bound.exponent.value())
-  unit = power(2, -bound.exponent.value())
-  scaling_keeps_sides(ours * nearer.bottom, nearer.top * unit, further.bottom, rounding)
-  scaling_keeps_sides(nearer.top * further.bottom, further.top * nearer.bottom, unit, rounding)
-  scaling_keeps_sides(ours * further.bottom, further.top * unit, nearer.bottom, rounding)
 }
 
 pub proof fn over_one_bottom(
@@ -201,9 +177,6 @@ pub proof fn over_one_bottom(
   require left.bounds(a, rounding), right.bounds(b, rounding)
   claim left.bounds(Ratio { ..a.plus(b), top: a.top * b.bottom }, rounding)
   claim right.bounds(Ratio { ..a.plus(b), top: b.top * a.bottom }, rounding)
-
-  bound_is_looser(left, a, Ratio { ..a.plus(b), top: a.top * b.bottom }, rounding)
-  bound_is_looser(right, b, Ratio { ..a.plus(b), top: b.top * a.bottom }, rounding)
 }
 
 proof fn falling_is_between(top: Int, count: Int) {
