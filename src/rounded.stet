@@ -175,15 +175,17 @@ pub fn power_of(base: Size, exponent: Size, rounding: Rounding) -> Rounded {
   claim result.bounds(whole(power(base, exponent)), rounding)
   decreases exponent
 
-  if exponent == 0 or base == 1 {
-    // Without this step, the proof takes a long search.
-    proof numbers.powers_of_one(exponent)
-    return exactly(nat(1))
-  }
-
+  proof numbers.powers_of_one(exponent)
+  if exponent == 0 or base == 1 { return exactly(nat(1)) }
   half = power_of(base, exponent / 2, rounding)
   square = half.times(half, rounding)
   proof big.exponents_add(base, exponent / 2, exponent / 2)
+
+  // Without these steps, the proof takes a long search.
+  spec even = power(base, exponent / 2 + exponent / 2)
+  prove square.bounds(whole(even), rounding)
+  prove whole(power(base, exponent))
+    == if exponent % 2 == 0 { whole(even) } else { whole(even).times(whole(base)) }
   if exponent % 2 == 0 { square } else { square.times(exactly(nat(base)), rounding) }
 }
 
