@@ -108,7 +108,13 @@ pub fn Polynomial.add_scaled(edit self, other: Polynomial, factor: Nat) {
         )
     }
 
-    @add_term(cycle_type, coefficient.mul(factor))
+    // Without this step, the proof takes a long search.
+    scaled = coefficient.mul(factor)
+    prove every x: Point {
+      term_on(cycle_type, scaled, x) == factor.value() * term_on(cycle_type, coefficient, x)
+    }
+
+    @add_term(cycle_type, scaled)
   }
 }
 
