@@ -16,17 +16,20 @@
    described and however large it is.
 7. An ordinary count for given amounts of named colors is refused without being worked out, whenever
    the colorings divided by the symmetries are already too many to fit. For a sum, that quotient is
-   added up over the alternatives that the amounts fill. The refusal doesn't wait for the polynomial.
+   added up over the alternatives that the amounts fill. The refusal doesn't wait for the
+   polynomial.
 
 ## Other rules
-- A row has no symmetry, so it can't be reversed. A reversible one is built from supplied symmetries.
+- A row has no symmetry, so it can't be reversed. A reversible one is built from supplied
+  symmetries.
 - A sum is one structure or the other, and its alternatives may have different sizes.
 - Overflow means that the count itself is over 2^63 - 1, whatever it takes to work it out.
 - Amounts that fill no alternative count 0, and aren't a mistake.
 - A shape with no positions has one arrangement, even with no colors.
 - A supplied symmetry that's repeated counts once, and their order doesn't matter.
 - The symmetry that moves nothing has to be supplied like any other. It isn't added for you.
-- A sum tells its two sides apart even if they're the same shape, so `a.plus(a)` has twice the count.
+- A sum tells its two sides apart even if they're the same shape, so `a.plus(a)` has twice the
+  count.
 - A sum's `positions` is that of its largest alternative. Given amounts count only the alternatives
   that have as many positions as the amounts add up to.
 - Colors trade places only within a family, in the questions that take families. A renaming applies

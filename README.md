@@ -62,9 +62,9 @@ other (de Bruijn's method). A renaming keeps each color in its family, and appli
 structure at once. So `plus` still adds these counts, but `beside` doesn't multiply them: a ring of
 3 counts 2 for the sizes `[2]`, and two side by side count 8.
 
-A count that isn't a big one fails with `CountOverflow` if the answer doesn't fit in an Int. `beside`
-and `of` fail with `TooManyPositions` past 2^56 positions. A negative size, number of colors or
-amount is a mistake in the caller, and panics.
+A count that isn't a big one fails with `CountOverflow` if the answer doesn't fit in an Int.
+`beside` and `of` fail with `TooManyPositions` past 2^56 positions. A negative size, number of
+colors or amount is a mistake in the caller, and panics.
 
 ## How large
 The package limits neither time nor memory, so limit sizes that come from outside. The times are for
@@ -106,12 +106,12 @@ These questions are still too large:
 | `ring(60).of(flippable_ring(6))`, 137,108 terms | 0.2 s | Stopped after a minute |
 | 10 teams of 10 | Stopped after a minute and 3 GB | The same |
 
-`count` refuses an overflow at once, however large the count is. So does `count_with`, for any number
-of amounts, if the colorings divided by the symmetries are already too many for an Int. A ring of 20
-rings of 90, with 600 of each of three colors, is refused in no time. Only an unordered group of
-copies that may be empty takes longer, at 4 s for 100,000 copies. Looking for such an overflow adds
-about 4 microseconds to a small question, and under 0.1 s to a sum of 2,000 shapes. Where the quotient
-fits, `count_with` may take as long as `big_count_with`, even if it then overflows.
+`count` refuses an overflow at once, however large the count is. So does `count_with`, for any
+number of amounts, if the colorings divided by the symmetries are already too many for an Int. A
+ring of 20 rings of 90, with 600 of each of three colors, is refused in no time. An unordered group
+of copies that may be empty takes longer, at 4 s for 100,000 copies. Looking for such an overflow
+adds about 4 microseconds to a small question, and under 0.1 s to a sum of 2,000 shapes. Where the
+quotient fits, `count_with` may take as long as `big_count_with`, even if it then overflows.
 
 ### With families
 Where no two colors can trade places, a question costs what it does without families. Otherwise,
@@ -126,17 +126,17 @@ these are the times for one family:
 | `flippable_ring(999_996)` | 1 s | Too large: 20 take 16 s | 1 s | 1 s |
 | 100 teams of 100 | No time | 9 s | 10 s | Too large, as above |
 
-- **By sizes,** the work grows with the ways that a renaming can cycle the colors. A family of 10 has
-  42, one of 40 has 37,338, and one of 60 has about a million. That takes 5 s and 400 MB for
+- **By sizes,** the work grows with the ways that a renaming can cycle the colors. A family of 10
+  has 42, one of 40 has 37,338, and one of 60 has about a million. That takes 5 s and 400 MB for
   `ring(60)`, and 21 s for `unordered(60)`. Larger families are out of reach, but one with more
   colors than there are positions costs only what one with as many does.
 - **By amounts,** the limits are those for named colors, and the time is mostly that of counting
   those. Four or more amounts need the whole polynomial: 8 teams of 8 take 8 s and 400 MB for four
-  amounts of 16. Only equal amounts in one family add any work, and it can double with each different
-  amount that's repeated.
-- **An overflow** is refused at once if it's plain from the count in named colors, with up to 16 from
-  each family, divided by the renamings. For amounts, that's the colorings divided by the symmetries
-  and the renamings. Otherwise it takes as long as the big count.
+  amounts of 16. Only equal amounts in one family add any work, and it can double with each
+  different amount that's repeated.
+- **An overflow** is refused at once if it's plain from the count in named colors, with up to 16
+  from each family, divided by the renamings. For amounts, that's the colorings divided by the
+  symmetries and the renamings. Otherwise it takes as long as the big count.
 
 ## What's proved, and what's tested
 These are proved for every call that returns:
@@ -151,14 +151,14 @@ These are proved for every call that returns:
 - `count` and `count_with` fail exactly when the answer doesn't fit in an Int, even where they
   refuse it from an estimate.
 - If the colorings divided by the symmetries are too many for an Int, `count_with` fails without
-  starting the count, or making any term of a polynomial. For a sum, the quotient is added up over the
-  alternatives that the amounts fill. It's worked out from the parts, and is never less than what the
-  written-out polynomial's term for moving nothing gives.
+  starting the count, or making any term of a polynomial. For a sum, the quotient is added up over
+  the alternatives that the amounts fill. It's worked out from the parts, and is never less than
+  what the written-out polynomial's term for moving nothing gives.
 - If no family has more than one color, `big_count_families` and `big_count_families_with` give the
   count in named colors.
-- `count_families` and `count_families_with` give what their big counts do, and fail exactly when that
-  doesn't fit in an Int, even where they refuse it from an estimate. The exception is a family of more
-  than 16 colors on more than 16 positions, where it's only tested that a refusal is right.
+- `count_families` and `count_families_with` give what their big counts do, and fail exactly when
+  that doesn't fit in an Int, even where they refuse it from an estimate. The exception is a family
+  of more than 16 colors on more than 16 positions, where it's only tested that a refusal is right.
 - The counts for all the ways of dividing the positions among the colors add up to the unrestricted
   count, and amounts with any other total count 0. If a structure holds a sum of different sizes,
   that takes in the ways of dividing each smaller number of positions too.
@@ -171,8 +171,9 @@ These are proved for every call that returns:
 
 What's proved about the written-out polynomial holds however long writing it would take, but not if
 that could never finish, as with more terms than a Map can hold. Past that, the rules for `plus`,
-`beside`, `of`, `count`'s overflow and families by size are still proved, and so is that `count_with`
-refuses a quotient that's too large without counting. The rest about given amounts is only tested.
+`beside`, `of`, `count`'s overflow and families by size are still proved, and so is that
+`count_with` refuses a quotient that's too large without counting. The rest about given amounts is
+only tested.
 
 Two things are checked on every call, and would panic. A count is a whole number, so it's never
 rounded. And a count in named colors that's worked out part by part has left out no amounts that it
@@ -184,10 +185,10 @@ So these are only tested:
   listing every symmetry and coloring, for every list of amounts. They include sums and supplied
   symmetries on either side of `of`, and nesting three deep. Large ones are compared with known
   values, and random ones with a slow model.
-- Every count in which colors trade places. Small structures are compared with listing every coloring,
-  symmetry and renaming, in up to six colors. On larger ones, the counts for all the divisions are
-  added up and compared with the count by sizes, the parts are compared with the polynomial, and some
-  counts with known values.
+- Every count in which colors trade places. Small structures are compared with listing every
+  coloring, symmetry and renaming, in up to six colors. On larger ones, the counts for all the
+  divisions are added up and compared with the count by sizes, the parts are compared with the
+  polynomial, and some counts with known values.
 - That each shape and each set of supplied symmetries has the right polynomial, and that `plus`,
   `beside` and `of` give the right one. Their unrestricted counts are proved, as above, but not that
   each cycle has the right length, which the counts for given amounts depend on.
