@@ -159,9 +159,9 @@ These are proved for every call that returns:
 - `count_families` and `count_families_with` give what their big counts do, and fail exactly when
   that doesn't fit in an Int, even where they refuse it from an estimate. The exception is a family
   of more than 16 colors on more than 16 positions, where it's only tested that a refusal is right.
-- The counts for all the ways of dividing the positions among the colors add up to the unrestricted
-  count, and amounts with any other total count 0. If a structure holds a sum of different sizes,
-  that takes in the ways of dividing each smaller number of positions too.
+- The counts for all the ways of dividing the positions among named colors add up to the
+  unrestricted count, and amounts with any other total count 0. If a structure holds a sum of
+  different sizes, that takes in the ways of dividing each smaller number of positions too.
 - For any number of colors, `plus` adds the unrestricted counts and `beside` multiplies them. `of`
   gives the outer structure's count, with each inner arrangement as one of its colors.
 - A shape has the `positions` that you asked for, and supplied symmetries have as many as each one
