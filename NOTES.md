@@ -3,7 +3,8 @@
 ## Rules that must always hold
 1. A count is what I'd get by listing every arrangement and crossing out those that a symmetry
    turns into one I already have. With families of colors, it's a symmetry and a renaming together.
-   If every family has one color, that's the count with named colors.
+   If every family has one color, that's the count with named colors. A count that uses every color
+   keeps just those of the arrangements in which each color, of each family, appears.
 2. A count is never rounded or wrapped. If it's too large I'm told so, and if it fits I get it.
 3. The counts for all the ways of dividing the positions among the colors add up to the
    unrestricted count. For a sum, that takes in the size of each alternative. With families, each
@@ -35,13 +36,19 @@
 - Colors trade places only within a family, in the questions that take families. A renaming applies
   to the whole structure at once, and never moves an arrangement to another alternative of a sum.
 - A family of 0 adds nothing, and no families means no colors. A family with more colors than there
-  are positions counts and costs the same as one with as many.
+  are positions counts and costs the same as one with as many, unless every color has to be used.
 - The order of the amounts within a family makes no difference. Amounts of 0 and empty families are
   allowed, and a negative size or amount is the caller's mistake.
 - With families, overflow is about that count, even where the count with named colors wouldn't fit.
 - Where no two colors can trade places, a question with families costs about what one without does.
+- Where every color has to be used, it's the whole arrangement that uses them, and not each part or
+  copy. In a sum, an arrangement is of one alternative, and has to use them all itself.
+- Using every color counts 0 if there are more colors than positions, however many, and isn't a
+  mistake. With no colors, only an arrangement with no positions counts.
+- Overflow is then about the count that uses every color, even where the unrestricted one wouldn't
+  fit.
 - Only printing, `terms()`, `==`, the denominator and four or more amounts may need the whole
   polynomial. Building a structure never does, and I never choose how it's counted.
 - For any number of colors, or two or three amounts, a structure like 20 teams of 11 or a ring of 60
   bracelets is built and counted within 10 seconds and 1 GB. With families, that's for up to ten
-  colors in all, or two or three amounts.
+  colors in all, or two or three amounts. Using every color, it's for up to ten colors in all.
