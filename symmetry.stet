@@ -8,6 +8,7 @@ pub module
 import big { Nat }
 import ./src/cycle_type as cycle_types
 import ./src/divisions { lists_each_division }
+import ./src/every_color
 import ./src/families as family_sizes
 import ./src/family_amounts { Question }
 import ./src/listing { Listing }
@@ -329,6 +330,18 @@ pub fn CycleIndex.big_count_families_with(self, families: [List<Int>]) -> Nat {
   }
 
   family_amounts.count(@structure, Question(families))
+}
+
+// Returns the number of distinct arrangements in which each of this many colors appears at least
+// once. That's 0 if there are more colors than positions. It fails only if the answer itself is too
+// large.
+pub fn CycleIndex.count_using_all(self, colors: Colors) -> Int fails CountOverflow {
+  to_int(@big_count_using_all(colors))
+}
+
+// The same as `count_using_all`, for an answer of any size.
+pub fn CycleIndex.big_count_using_all(self, colors: Colors) -> Nat {
+  every_color.count(@structure, colors)
 }
 
 // The counts for all the ways of dividing the positions among the colors add up to the unrestricted

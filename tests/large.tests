@@ -5,7 +5,7 @@ import random
 import symmetry { CountOverflow, CycleIndex, flippable_ring, ring, row, unordered }
 import ./substitution { random_description, remainder }
 
-fn teams(count: Size, size: Size) -> CycleIndex { unordered(count).of(unordered(size)) }
+pub fn teams(count: Size, size: Size) -> CycleIndex { unordered(count).of(unordered(size)) }
 
 fn rings_up_to(largest: Size) -> CycleIndex {
   var rings = ring(1)
@@ -14,7 +14,7 @@ fn rings_up_to(largest: Size) -> CycleIndex {
 }
 
 // How many digits the count has, the first twelve, and its remainder by a prime.
-fn outline(count: Nat) -> Text {
+pub fn outline(count: Nat) -> Text {
   digits = "{count}"
   division = count.div_rem(Nat.from_u64(1_000_000_007)) else panic("the divisor isn't 0")
   "{digits.size} {digits.first_bytes(12)} {division.remainder}"

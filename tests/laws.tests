@@ -128,6 +128,29 @@ test "they add up for counts that are too large for an Int" {
   expect_divisions_add_up(symmetry.ring(60).beside(symmetry.flippable_ring(24)), 2)
 }
 
+// Structures that are too large to list.
+fn each_middling() -> CycleIndex {
+  each(
+    symmetry.flippable_ring(12),
+    symmetry.unordered(4).of(symmetry.ring(3)),
+    symmetry.ring(3).of(symmetry.unordered(4).plus(symmetry.row(0))),
+    symmetry.unordered(2).of(symmetry.ring(2).of(symmetry.ring(3))),
+  )
+}
+
+test "the divisions that leave no color out add up to the count that uses them all" {
+  index = each_middling()
+  colors = each(1, 2, 5, 10)
+  var total = Nat.zero()
+  for spare in 0..=index.positions - colors {
+    for extras in divisions(spare, colors) {
+      total = total.add(index.big_count_with(extras.map(extra => extra + 1)))
+    }
+  }
+
+  expect total == index.big_count_using_all(colors)
+}
+
 fn expect_divisions_add_up_in_families(index: CycleIndex, sizes: [Int]) {
   var total = Nat.zero()
   for positions in 0..=index.positions {
@@ -148,12 +171,7 @@ test "the counts for all divisions add up to the count for the families' sizes" 
 }
 
 test "they add up in families for structures that are too large to list" {
-  index = each(
-    symmetry.flippable_ring(12),
-    symmetry.unordered(4).of(symmetry.ring(3)),
-    symmetry.ring(3).of(symmetry.unordered(4).plus(symmetry.row(0))),
-    symmetry.unordered(2).of(symmetry.ring(2).of(symmetry.ring(3))),
-  )
+  index = each_middling()
   sizes: List<Int> = each([3], [2, 1], [6], [2, 2, 2], [3, 3], [4, 1])
   expect_divisions_add_up_in_families(index, sizes)
 }

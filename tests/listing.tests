@@ -48,6 +48,8 @@ fn expect_same_counts(structure: Structure, most_colors: Int = 3) {
   for colors in 0..=most_colors {
     listed = structure.layouts.flat_map(layout => layout.distinct_colorings(colors))
     expect index.count(colors) == listed.size
+    expect index.count_using_all(colors)
+      == listed.count(coloring => model.uses_every_color(coloring, colors))
 
     by_amounts = listed.group_by(coloring => model.amounts_in(coloring, colors))
     for amounts in model.sequences(colors, index.positions + 1) {

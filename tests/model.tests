@@ -93,6 +93,8 @@ pub fn amounts_in(coloring: [Int], colors: Int) -> List<Int> {
   List.filled_by(colors, color => coloring.count(used => used == color))
 }
 
+pub fn uses_every_color(coloring: [Int], colors: Int) -> Bool { Set.of(coloring).size == colors }
+
 // Parts the amounts into families of these sizes, each in rising order.
 pub fn in_families(amounts: [Int], sizes: [Int]) -> List<List<Int>> {
   List.filled_by(sizes.size, at => amounts[sizes[..at].sum()..sizes[..at + 1].sum()].sorted())

@@ -1,0 +1,47 @@
+// Arrangements that use every color.
+
+import symmetry { CountOverflow, flippable_ring, ring, row, unordered }
+import ./large { outline, teams }
+
+test "a bracelet uses each number of named colors" {
+  expect List.filled_by(8, colors => flippable_ring(6).count_using_all(colors))
+    == [0, 1, 11, 56, 136, 150, 60, 0]
+}
+
+test "with no positions, only no colors can all be used" {
+  expect row(0).count_using_all(0) == 1 and row(0).count_using_all(1) == 0
+  expect row(0).plus(ring(3)).count_using_all(0) == 1
+}
+
+test "parts side by side use the colors between them" {
+  expect ring(3).count_using_all(2) == 2 and ring(3).count_using_all(4) == 0
+
+  both = ring(3).beside(ring(3))
+  expect both.count_using_all(2) == 14 and both.count_using_all(4) == 184
+}
+
+test "an alternative of a sum has to use every color itself" {
+  either = ring(2).plus(ring(4))
+  expect [2, 3, 5].map(colors => either.count_using_all(colors)) == [5, 9, 0]
+  expect ring(3).plus(ring(3)).count_using_all(4) == 0
+}
+
+test "teams use the colors between them" {
+  expect [2, 3, 12].map(colors => teams(3, 4).count_using_all(colors)) == [33, 578, 5775]
+  expect teams(10, 10).count_using_all(2) == 184_754
+  expect teams(10, 10).count_using_all(3) == 828_930_552_090
+  expect outline(teams(20, 11).big_count_using_all(10)) == "87 131366147121 19773953"
+}
+
+test "more colors than positions count 0 at once, however large the structure is" {
+  expect ring(1 << 56).count_using_all(each((1 << 56) + 1, Int.max_value())) == 0
+  expect ring(1 << 56).big_count_using_all(Int.max_value()).is_zero()
+}
+
+test "a count that uses every color is given if it fits, though the unrestricted one doesn't" {
+  expect row(63).count_using_all(2) == Int.max_value() - 1
+  expect row(64).count_using_all(2) fails CountOverflow {}
+  expect row(20).count_using_all(20) == 2_432_902_008_176_640_000
+  expect row(21).count_using_all(21) fails CountOverflow {}
+  expect unordered(200).count_using_all(199) == 199
+}
