@@ -344,6 +344,22 @@ pub fn CycleIndex.big_count_using_all(self, colors: Colors) -> Nat {
   every_color.count(@structure, colors)
 }
 
+// Returns the number of distinct arrangements in families of these sizes, as for `count_families`,
+// in which every color of every family appears. So `[3]` splits the positions into exactly three
+// unnamed kinds. It fails only if the answer itself is too large.
+pub fn CycleIndex.count_families_using_all(self, sizes: [Int]) -> Int fails CountOverflow {
+  require sizes.all(size => size >= 0)
+
+  to_int(@big_count_families_using_all(sizes))
+}
+
+// The same as `count_families_using_all`, for an answer of any size.
+pub fn CycleIndex.big_count_families_using_all(self, sizes: [Int]) -> Nat {
+  require sizes.all(size => size >= 0)
+
+  every_color.count_in_families(@structure, sizes)
+}
+
 // The counts for all the ways of dividing the positions among the colors add up to the unrestricted
 // count.
 pub proof fn divisions_add_up(

@@ -2,6 +2,7 @@
 
 import symmetry { CountOverflow, flippable_ring, ring, row, unordered }
 import ./large { outline, teams }
+import ./substitution { remainder }
 
 test "a bracelet uses each number of named colors" {
   expect List.filled_by(8, colors => flippable_ring(6).count_using_all(colors))
@@ -44,4 +45,55 @@ test "a count that uses every color is given if it fits, though the unrestricted
   expect row(20).count_using_all(20) == 2_432_902_008_176_640_000
   expect row(21).count_using_all(21) fails CountOverflow {}
   expect unordered(200).count_using_all(199) == 199
+}
+
+test "a bracelet uses every color of every family" {
+  bracelet = flippable_ring(6)
+  expect List.filled_by(7, at => bracelet.count_families_using_all([at + 1]))
+    == [1, 7, 14, 11, 3, 1, 0]
+
+  all_sizes: List<List<Int>> = [[0, 3], [2, 1], [2, 2], [1, 1, 1], [4, 3]]
+  expect all_sizes.map(sizes => bracelet.count_families_using_all(sizes)) == [14, 32, 44, 56, 0]
+}
+
+test "with no positions, only families of no colors can all be used" {
+  expect row(0).count_families_using_all([]) == 1 and row(0).count_families_using_all([0]) == 1
+  expect row(0).count_families_using_all([1]) == 0
+}
+
+test "a family is used by parts side by side, or by one alternative" {
+  expect ring(3).beside(ring(3)).count_families_using_all([4]) == 9
+  expect ring(2).plus(ring(4)).count_families_using_all([2]) == 4
+}
+
+test "teams and rings of bracelets use every color of their families" {
+  all_sizes: List<List<Int>> = [[2], [3], [2, 1], [12]]
+  expect all_sizes.map(sizes => teams(3, 4).count_families_using_all(sizes)) == [18, 110, 301, 1]
+
+  league = teams(10, 10)
+  expect league.count_families_using_all([4]) == 49_121_743_463_896_474
+  expect league.count_families_using_all([5]) fails CountOverflow {}
+  expect "{league.big_count_families_using_all([5])}" == "2425772922189567530730"
+
+  necklaces = ring(60).of(flippable_ring(6)).big_count_families_using_all([5, 5])
+  expect "{necklaces}".size == 291 and remainder(necklaces) == 62_336_797
+}
+
+test "families with more colors than positions count 0 at once, however large they are" {
+  most = Int.max_value()
+  sizes: List<Int> = each([most], [most, most, 2], [1 << 55, 1 << 55, 1])
+  expect ring(1 << 56).count_families_using_all(sizes) == 0
+  expect ring(1 << 56).big_count_families_using_all(sizes).is_zero()
+  expect teams(10, 10).count_families_using_all([100, 1]) == 0
+}
+
+test "a count that uses every family is given if it fits, though that in named colors doesn't" {
+  expect row(64).count_families_using_all([2]) == Int.max_value()
+  expect row(65).count_families_using_all([2]) fails CountOverflow {}
+  expect row(30).count_families_using_all([29]) == 30 * 29 / 2
+}
+
+test "many families of one size are taken together" {
+  expect unordered(41).count_families_using_all(List.filled(20, 2)) == 20
+  expect unordered(101).count_families_using_all(List.filled(98, 1) + [2]) == 99
 }

@@ -138,17 +138,38 @@ fn each_middling() -> CycleIndex {
   )
 }
 
+// Returns the divisions of up to this many positions that leave no color out.
+fn divisions_using_all(positions: Size, colors: Int) -> List<List<Int>> {
+  var all = List<List<Int>>()
+  for spare in 0..=positions - colors {
+    for extras in divisions(spare, colors) { all.push(extras.map(extra => extra + 1)) }
+  }
+
+  all
+}
+
 test "the divisions that leave no color out add up to the count that uses them all" {
   index = each_middling()
   colors = each(1, 2, 5, 10)
   var total = Nat.zero()
-  for spare in 0..=index.positions - colors {
-    for extras in divisions(spare, colors) {
-      total = total.add(index.big_count_with(extras.map(extra => extra + 1)))
-    }
+  for amounts in divisions_using_all(index.positions, colors) {
+    total = total.add(index.big_count_with(amounts))
   }
 
   expect total == index.big_count_using_all(colors)
+  expect total == index.big_count_families_using_all(List.filled(colors, 1))
+}
+
+test "those divisions add up in families too" {
+  index = each_middling()
+  sizes: List<Int> = each([3], [10], [5, 5], [2, 1, 2, 1, 2], [4, 0, 1, 3, 2])
+  all = divisions_using_all(index.positions, sizes.sum())
+  var total = Nat.zero()
+  for families in Set.of(all.map(amounts => model.in_families(amounts, sizes))) {
+    total = total.add(index.big_count_families_with(families))
+  }
+
+  expect total == index.big_count_families_using_all(sizes)
 }
 
 fn expect_divisions_add_up_in_families(index: CycleIndex, sizes: [Int]) {

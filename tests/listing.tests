@@ -175,6 +175,9 @@ fn expect_same_in_families(structure: Structure, sizes: [Int]) {
   expect index.count_families(sizes) == listed.size
 
   colors = sizes.sum()
+  expect index.count_families_using_all(sizes)
+    == listed.count(coloring => model.uses_every_color(coloring, colors))
+
   by_amounts =
     listed.group_by(coloring => model.in_families(model.amounts_in(coloring, colors), sizes))
   for amounts in model.sequences(colors, index.positions + 1) {
