@@ -1,7 +1,8 @@
-import random
+import random { Rng }
 import ./src/budget { Budget }
 import ./src/by_parts
 import ./src/cells { cell }
+import ./src/roomy
 import ./src/splits { Split }
 import ./src/trades { Alike, unchanged_by_trades }
 import ./src/trades_by_parts
@@ -244,6 +245,55 @@ test "the quotient from the parts is too large just when the polynomial's term s
   over = written.denominator.shl(63).div_rem(unmoved)?.quotient.add(nat(1)) else panic("it isn't 0")
   expect not quotient.is_too_large(index.copied(under).structure, amounts, nat(1))
   expect quotient.is_too_large(index.copied(over).structure, amounts, nat(1))
+}
+
+// The arrangements with at least this many positions, from the written-out polynomial.
+fn CycleIndex.count_from(self, positions: Int, colors: Nat) -> Nat {
+  var total = Nat.zero()
+  for term in @terms() {
+    if cycle_types.position_count(term.cycles) < positions { continue }
+    total = total.add(term.weight.mul(colors.pow(cycle_types.cycle_count(term.cycles))))
+  }
+
+  total.div_rem(@denominator())?.quotient else panic("it isn't 0")
+}
+
+// Asks with the fewest spare bits that the true count fits in.
+fn expect_no_false_overflow(index: CycleIndex, colors: Nat) {
+  for positions in 0..=index.positions + 1 {
+    spare = max(index.count_from(positions, colors).bit_length() - 63, 0)
+    expect not roomy.overflows(index.structure, index.structure.root, colors, positions, spare)
+  }
+}
+
+// Some of its alternatives come many times over, so that the small ones may outnumber the large.
+fn random_lopsided(edit rng: Rng, size: Size, depth: Size) -> CycleIndex {
+  decreases depth
+
+  if depth == 0 {
+    shape = random_description(edit rng, size, 4).built()
+    return if rng.below(2) == 0 { shape } else { shape.copied(nat(1).shl(rng.below(80))) }
+  }
+
+  part = rng.below(size + 1)
+  left = random_lopsided(edit rng, part, depth - 1)
+  match rng.below(4) {
+    0 | 1 => left.plus(random_lopsided(edit rng, size, depth - 1))
+    2 => left.beside(random_lopsided(edit rng, size - part, depth - 1))
+    else => left.of(random_lopsided(edit rng, size / max(part, 1), depth - 1))
+  }
+}
+
+test "arrangements with enough positions are never said to be more than they are" (seed: u64) {
+  var rng = random.new(seed)
+  index = random_lopsided(edit rng, rng.below(8), 1 + rng.below(3))
+  expect_no_false_overflow(index, nat(1).shl(rng.below(3) * rng.below(12)))
+}
+
+test "nor are they when it's the many copies that make them many" {
+  outer = each(row(70), ring(66).plus(row(3)), row(2).copied(nat(1).shl(70)).plus(ring(9)))
+  inner = each(row(0).plus(row(1)), row(1).plus(row(2)), row(0).copied(nat(200)).plus(row(1)))
+  expect_no_false_overflow(outer.of(inner), nat(each(1, 3)))
 }
 
 // A sum of this many of the structure.

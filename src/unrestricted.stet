@@ -44,14 +44,18 @@ pub fn overflows(structure: Structure, colors: Nat, spare: Size = 0) -> Bool {
     structure.tree().count_in(colors.value()) >= (1 << 63) * power(2, spare)
   }
 
-  capped_count(structure, structure.root, colors, spare) == least_too_large(spare)
+  counts = capped_counts(structure, structure.root, colors, spare)
+  counts[structure.root] == least_too_large(spare)
 }
 
-fn least_too_large(spare: Size) -> Nat { Nat.from_u64(1 << 63).shl(spare) }
+pub fn least_too_large(spare: Size) -> Nat { Nat.from_u64(1 << 63).shl(spare) }
 
-// The same as `count`, but no part's count goes above the least that's too large.
-fn capped_count(structure: Structure, root: Size, colors: Nat, spare: Size) -> Nat {
-  claim result.value() <= structure.tree_at(root).count_in(colors.value())
+// The same as `count`, for each part that's visited, but none goes above the least that's too
+// large.
+pub fn capped_counts(structure: Structure, root: Size, colors: Nat, spare: Size) -> Map<Size, Nat> {
+  claim every at, count in result {
+    count.value() <= structure.tree_at(at).count_in(colors.value())
+  }
 
   cap = least_too_large(spare)
   var counts = Map<Size, Nat>()
@@ -82,7 +86,7 @@ fn capped_count(structure: Structure, root: Size, colors: Nat, spare: Size) -> N
         )
 
         // allow(may-not-terminate): The outer part comes earlier in the list.
-        capped_count(structure, outer, held, spare)
+        capped_counts(structure, outer, held, spare)[outer]
       }
     }
 
@@ -90,7 +94,7 @@ fn capped_count(structure: Structure, root: Size, colors: Nat, spare: Size) -> N
     counts[visit.at] = if found.compare(cap) > 0 { cap } else { found }
   }
 
-  counts[root]
+  counts
 }
 
 // The colorings that a symmetry leaves unchanged, averaged over the symmetries.
