@@ -6,6 +6,7 @@
 pub module
 
 import big { Nat }
+import ./src/amounts { total_of }
 import ./src/cycle_type as cycle_types
 import ./src/divisions { lists_each_division }
 import ./src/every_color
@@ -336,6 +337,7 @@ pub fn CycleIndex.big_count_families_with(self, families: [List<Int>]) -> Nat {
 // once. That's 0 if there are more colors than positions. It fails only if the answer itself is too
 // large.
 pub fn CycleIndex.count_using_all(self, colors: Colors) -> Int fails CountOverflow {
+  if every_color.plainly_overflows(@structure, colors) { fail CountOverflow {} }
   to_int(@big_count_using_all(colors))
 }
 
@@ -350,6 +352,8 @@ pub fn CycleIndex.big_count_using_all(self, colors: Colors) -> Nat {
 pub fn CycleIndex.count_families_using_all(self, sizes: [Int]) -> Int fails CountOverflow {
   require sizes.all(size => size >= 0)
 
+  colors = total_of(sizes) else return 0
+  if every_color.plainly_overflows(@structure, colors, sizes) { fail CountOverflow {} }
   to_int(@big_count_families_using_all(sizes))
 }
 

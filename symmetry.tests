@@ -296,6 +296,23 @@ test "nor are they when it's the many copies that make them many" {
   expect_no_false_overflow(outer.of(inner), nat(each(1, 3)))
 }
 
+test "the largest multiple of a count that fits isn't refused, where every color is used" (
+  seed: u64,
+) {
+  var rng = random.new(seed)
+  index = random_lopsided(edit rng, rng.below(13), rng.below(3))
+  sizes = List.filled_by(rng.below(4), _ => rng.below(4))
+  count = index.big_count_families_using_all(sizes)
+  if nat(Int.max_value()).div_rem(count) is some(times) and not times.quotient.is_zero() {
+    expect nat(index.copied(times.quotient).count_families_using_all(sizes))
+      == count.mul(times.quotient)
+  } else if count.is_zero() {
+    expect index.count_families_using_all(sizes) == 0
+  } else {
+    expect index.count_families_using_all(sizes) fails CountOverflow {}
+  }
+}
+
 // A sum of this many of the structure.
 fn CycleIndex.copied(self, times: Nat) -> CycleIndex {
   var empty = row(0)

@@ -7,8 +7,13 @@ import big { Integer, Nat }
 import ./amounts { total_of }
 import ./families
 import ./numbers { Binomials, nat }
+import ./renamings { renaming_count }
+import ./roomy
 import ./structure { Structure }
 import ./unrestricted
+
+// An overflow is spotted from the arrangements in at most this many colors.
+const few_colors = 16
 
 pub fn count(structure: Structure, colors: Int) -> Nat {
   if colors > structure.positions() { return Nat.zero() }
@@ -27,6 +32,32 @@ pub fn count_in_families(structure: Structure, sizes: [Int]) -> Nat {
   if sizes.all(size => size <= 1) { return count(structure, colors) }
 
   filling(structure, sizes.filter(size => size > 0).sorted(), [])
+}
+
+// Says whether the count is plainly too large for an Int. `sizes` are the families among the
+// colors.
+//
+// Any arrangement in a few colors that has room for them all comes of merging colors in one that
+// uses them all. So it's enough that those are too many, with bits to spare for how many can come
+// of the same one.
+pub fn plainly_overflows(structure: Structure, colors: Int, sizes: [Int] = []) -> Bool {
+  if colors > structure.positions() { return false }
+
+  // With this much room, only the commonest color has to be split. Each of the few is then that
+  // one, or one of the others, or unused. This comes first because it doesn't count the renamings.
+  if colors > few_colors {
+    merges = nat(colors + 2).pow(few_colors)
+    if too_many_merged(structure, few_colors, few_colors * colors, merges) { return true }
+  }
+
+  // Otherwise, there's a way to merge for each list of amounts and each renaming.
+  few = min(colors, few_colors)
+  merges = nat(structure.positions() + 1).pow(few).mul(renaming_count(sizes))
+  too_many_merged(structure, few, colors, merges)
+}
+
+fn too_many_merged(structure: Structure, few: Size, positions: Int, merges: Nat) -> Bool {
+  roomy.overflows(structure, structure.root, nat(few), positions, merges.bit_length())
 }
 
 // Counts the arrangements that use every color of the `required` families, and any of the

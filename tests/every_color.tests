@@ -1,6 +1,6 @@
 // Arrangements that use every color.
 
-import symmetry { CountOverflow, flippable_ring, ring, row, unordered }
+import symmetry { CountOverflow, CycleIndex, flippable_ring, ring, row, unordered }
 import ./large { outline, teams }
 import ./substitution { remainder }
 
@@ -96,4 +96,70 @@ test "a count that uses every family is given if it fits, though that in named c
 test "many families of one size are taken together" {
   expect unordered(41).count_families_using_all(List.filled(20, 2)) == 20
   expect unordered(101).count_families_using_all(List.filled(98, 1) + [2]) == 99
+}
+
+fn nothing_or(index: CycleIndex) -> CycleIndex { row(0).plus(index) }
+
+test "a count that's too large for memory is refused without being worked out" {
+  n = 1 << 28
+  index = each(
+    ring(1 << 56),
+    teams(n, n),
+    ring(1 << 56).plus(row(1)),
+    row(n).plus(unordered(1 << 56)),
+    nothing_or(ring(n)).beside(nothing_or(ring(n))),
+    ring(1 << 40).of(nothing_or(row(1))),
+    nothing_or(ring(1 << 40)).of(nothing_or(row(1))),
+    row(2).of(nothing_or(ring(1 << 40))),
+    unordered(n).of(nothing_or(unordered(n))),
+  )
+  expect index.count_using_all(each(2, 10, 1_000_000)) fails CountOverflow {}
+  for sizes in [[1, 1], [5, 5], [0, 2], [1_000_000, 1]] {
+    expect index.count_families_using_all(sizes) fails CountOverflow {}
+  }
+}
+
+test "so is one with very many alternatives, or very many colors" {
+  expect ring(1 << 40).of(nothing_or(row(1))).count_using_all(1) fails CountOverflow {}
+  expect unordered(1 << 40)
+    .of(row(30).of(nothing_or(row(1))))
+    .count_using_all(1) fails CountOverflow {}
+  expect ring(1 << 56).count_using_all(1 << 56) fails CountOverflow {}
+  expect unordered(1 << 56).count_using_all(1_000_000_000) fails CountOverflow {}
+  expect ring(1 << 56).count_families_using_all([1_000_000_000]) fails CountOverflow {}
+  expect row(300).count_families_using_all([100]) fails CountOverflow {}
+}
+
+test "a huge structure is counted at once if few arrangements use every color" {
+  expect ring(1 << 56).count_using_all(1) == 1 and ring(1 << 56).count_using_all(0) == 0
+  expect unordered(1 << 56).count_using_all(2) == (1 << 56) - 1
+  expect unordered(1 << 56).count_families_using_all([2]) == 1 << 55
+}
+
+test "alternatives with too few positions don't make a count overflow, however many they are" {
+  many = row(5000).of(nothing_or(row(0)))
+  either = many.beside(row(2)).plus(ring(3))
+  expect either.count_using_all(3) == 2 and either.count_families_using_all([3]) == 1
+  expect either.beside(row(1)).count_using_all(4) == 8
+  expect row(2).of(either).count_using_all(6) == 80
+  expect either.count_using_all(2) fails CountOverflow {}
+}
+
+// Some counts are refused from an estimate, so this goes well past the point where that starts.
+test "a count that uses every color is refused exactly when it's too large" {
+  sizes: List<Int> = each([1], [2], [3, 1], [2, 2, 2], [17], List.filled(20, 1))
+  for size in (List.filled_by(35, at => 3 * at) + [272, 340]) {
+    for index in [
+      ring(size),
+      teams(size / 3, 3),
+      unordered(size),
+      row(size).of(nothing_or(row(1))),
+    ] {
+      if index.big_count_families_using_all(sizes).to_integer().to_int() is some(count) {
+        expect index.count_families_using_all(sizes) == count
+      } else {
+        expect index.count_families_using_all(sizes) fails CountOverflow {}
+      }
+    }
+  }
 }
