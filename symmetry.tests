@@ -296,6 +296,12 @@ test "nor are they when it's the many copies that make them many" {
   expect_no_false_overflow(outer.of(inner), nat(each(1, 3)))
 }
 
+test "nor when a few copies hold very many small alternatives" {
+  many_small = row(each(0, 1)).copied(nat(1).shl(70))
+  outer = each(unordered(2), ring(3), many_small.plus(row(2)))
+  expect_no_false_overflow(outer.of(each(row(2), many_small.plus(row(3)))), nat(1))
+}
+
 test "the largest multiple of a count that fits isn't refused, where every color is used" (
   seed: u64,
 ) {

@@ -91,6 +91,7 @@ test "a count that uses every family is given if it fits, though that in named c
   expect row(64).count_families_using_all([2]) == Int.max_value()
   expect row(65).count_families_using_all([2]) fails CountOverflow {}
   expect row(30).count_families_using_all([29]) == 30 * 29 / 2
+  expect row(40).count_families_using_all([39]) == 40 * 39 / 2
 }
 
 test "many families of one size are taken together" {
