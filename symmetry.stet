@@ -14,6 +14,7 @@ import ./src/families as family_sizes
 import ./src/family_amounts { Question }
 import ./src/listing { Listing }
 import ./src/numbers { nat }
+import ./src/onto
 import ./src/permutations
 import ./src/polynomial { Polynomial, exactly }
 import ./src/quotient
@@ -343,6 +344,11 @@ pub fn CycleIndex.count_using_all(self, colors: Colors) -> Int fails CountOverfl
 
 // The same as `count_using_all`, for an answer of any size.
 pub fn CycleIndex.big_count_using_all(self, colors: Colors) -> Nat {
+  claim result.value() == @count_using_all_in(colors)
+  claim @evaluates_using_all(colors, result.value())
+  claim if colors > @positions { result.value() == 0 }
+  claim if @can_be_written_out() { result.value() <= @count_in(colors) }
+
   every_color.count(@structure, colors)
 }
 
@@ -360,6 +366,8 @@ pub fn CycleIndex.count_families_using_all(self, sizes: [Int]) -> Int fails Coun
 // The same as `count_families_using_all`, for an answer of any size.
 pub fn CycleIndex.big_count_families_using_all(self, sizes: [Int]) -> Nat {
   require sizes.all(size => size >= 0)
+  claim if sizes.sum() > @positions { result.value() == 0 }
+  claim if every size in sizes { size <= 1 } { result.value() == @count_using_all_in(sizes.sum()) }
 
   every_color.count_in_families(@structure, sizes)
 }
@@ -435,6 +443,11 @@ pub spec fn CycleIndex.is_one_size(self) -> Bool { @fewest_positions() == @posit
 // The arrangements in this many colors, worked out part by part.
 pub spec fn CycleIndex.count_in(self, colors: Int) -> Int { @structure.tree().count_in(colors) }
 
+// Those that use every color, worked out from those counts by inclusion and exclusion.
+pub spec fn CycleIndex.count_using_all_in(self, colors: Int) -> Int {
+  every_color.count_in(@structure.tree(), colors)
+}
+
 // The positions in the smallest alternative.
 pub spec fn CycleIndex.fewest_positions(self) -> Int { @structure.tree().fewest() }
 
@@ -462,6 +475,14 @@ pub spec fn CycleIndex.evaluates_with(self, amounts: [Int], count: Int) -> Bool 
 // That average is too large for an Int exactly if `is_refused` is true.
 pub spec fn CycleIndex.is_rightly_refused(self, amounts: [Int], is_refused: Bool) -> Bool {
   if @polynomial() is some(whole) { is_refused == whole.overflows_with(amounts) }
+}
+
+// The colorings that use every color and that its symmetries leave unchanged average exactly this
+// count.
+pub spec fn CycleIndex.evaluates_using_all(self, colors: Int, count: Int) -> Bool {
+  if @polynomial() is some(whole) {
+    count * whole.denominator.value() == onto.sum_using_all(whole.terms(), colors)
+  }
 }
 
 // The colorings with these amounts, divided by the symmetries, are too many for an Int.

@@ -3,30 +3,48 @@
 // It takes the arrangements in all of the colors, subtracts those that do without each one, adds
 // back those that do without each two, and so on. Each of those is an unrestricted count.
 
+part proofs/inclusion
+
 import big { Integer, Nat }
 import ./amounts { total_of }
 import ./families
-import ./numbers { Binomials, nat }
+import ./cycle_type { cycles_in }
+import ./numbers { Binomials, binomial, nat }
+import ./onto { sum_alternating, sum_using_all }
 import ./renamings { renaming_count }
 import ./roomy
 import ./structure { Structure }
+import ./tree { Tree, more_colors_count_more }
 import ./unrestricted
+import ./writing { written }
+import ./written_out { WrittenOut }
 
 // An overflow is spotted from the arrangements in at most this many colors.
 const few_colors = 16
 
 pub fn count(structure: Structure, colors: Int) -> Nat {
+  proved require colors >= 0
+  claim is_count(result.value(), structure.tree(), colors)
+
+  proof too_many_colors_count_nothing(structure.tree(), colors)
   if colors > structure.positions() { return Nat.zero() }
 
-  needing_all(
-    List.filled_by(
-      colors + 1,
-      allowed => unrestricted.count(structure, structure.root, nat(allowed)),
-    )
+  counts = List.filled_by(
+    colors + 1,
+    allowed => unrestricted.count(structure, structure.root, nat(allowed)),
   )
+
+  proof counts_give_the_count(structure.tree(), values_of(counts))
+  needing_all(counts)
 }
 
 pub fn count_in_families(structure: Structure, sizes: [Int]) -> Nat {
+  proved require every size in sizes { size >= 0 }
+  claim if sizes.sum() > structure.tree().positions() { result.value() == 0 }
+  claim if every size in sizes { size <= 1 } {
+    result.value() == count_in(structure.tree(), sizes.sum())
+  }
+
   colors = total_of(sizes) else return Nat.zero()
   if colors > structure.positions() { return Nat.zero() }
   if sizes.all(size => size <= 1) { return count(structure, colors) }
@@ -65,12 +83,16 @@ fn too_many_merged(structure: Structure, few: Size, positions: Int, merges: Nat)
 // without a color by being one smaller. Families of one size are next to each other, and are taken
 // together.
 fn filling(structure: Structure, required: [Int], optional: [Int]) -> Nat {
+  proved require every size in required { size > 0 }
+  proved require every size in optional { size >= 0 }
   decreases required.size
 
   size = required.first() else return families.count(structure, optional)
   alike = required.count(other => other == size)
   counts = List.filled_by(alike + 1, whole => {
     sizes = List.filled(whole, size) + List.filled(alike - whole, size - 1)
+
+    // allow(deep-input): There's a level for each different size, and each one doubles the work.
     filling(structure, required[alike..], optional + sizes)
   })
 
@@ -80,12 +102,42 @@ fn filling(structure: Structure, required: [Int], optional: [Int]) -> Nat {
 // `counts[i]` is the arrangements that may use only i of some colors, whichever those are. Returns
 // how many use them all.
 fn needing_all(counts: [Nat]) -> Nat {
+  claim result.value() == alternating(values_of(counts), counts.size - 1)
+
   colors = counts.size - 1
   var total = Integer.from_int(0), binomials = Binomials()
   for allowed, count in counts {
+    invariant total.value() == alternating(values_of(counts)[..allowed], colors)
+
     total = count.mul(binomials.choose(colors, allowed)).to_integer().sub(total)
   }
 
   if total.negative { panic("a count is below 0") }
   total.magnitude
 }
+
+// The claims are written in terms of these definitions, which are never compiled.
+
+// It's what inclusion and exclusion gives. If there's a polynomial, it's also the average of the
+// colorings that use every color and that a symmetry leaves unchanged.
+pub spec fn is_count(count: Int, tree: Tree, colors: Int) -> Bool {
+  count == count_in(tree, colors)
+    and if written(tree) is some(whole) {
+      count * whole.denominator.value() == sum_using_all(whole.terms(), colors)
+        and count <= tree.count_in(colors)
+    }
+}
+
+pub spec fn count_in(tree: Tree, colors: Int) -> Int {
+  if colors > tree.positions() { return 0 }
+  alternating(range_list(0, colors + 1).map(allowed => tree.count_in(allowed)), colors)
+}
+
+spec fn alternating(counts: [Int], colors: Int) -> Int {
+  decreases counts.size
+
+  last = counts.last() else return 0
+  last * binomial(colors, counts.size - 1) - alternating(counts[..counts.size - 1], colors)
+}
+
+spec fn values_of(counts: [Nat]) -> [Int] { counts.map(count => count.value()) }

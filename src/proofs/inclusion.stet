@@ -1,0 +1,52 @@
+// Shows that inclusion and exclusion on a structure's counts gives its polynomial's count.
+
+part of every_color
+
+proof fn too_many_colors_count_nothing(tree: Tree, colors: Int) {
+  require colors >= 0
+  claim if colors > tree.positions() { is_count(0, tree, colors) }
+
+  whole = written(tree) else return
+  writing.written_has_its_sizes(tree, whole)
+  more_colors_count_more(tree, colors, colors)
+  prove every term in whole.terms() { cycles_in(term.key) <= tree.positions() } by {
+    cycle_type.longer_cycles_have_more_positions(term.key)
+  }
+
+  onto.sum_is_bounded(whole.terms(), colors)
+}
+
+spec fn are_counts_of(counts: [Int], tree: Tree) -> Bool {
+  every allowed, count in counts {
+    count == tree.count_in(allowed) and tree.is_whole_in(allowed)
+  }
+}
+
+proof fn counts_give_the_count(tree: Tree, counts: [Int]) {
+  spec colors = counts.size - 1
+
+  require 0 <= colors <= tree.positions(), are_counts_of(counts, tree)
+
+  claim is_count(alternating(counts, colors), tree, colors)
+
+  prove counts == range_list(0, colors + 1).map(allowed => tree.count_in(allowed))
+  whole = written(tree) else return
+  counts_alternate_as_terms_do(tree, whole, counts, colors)
+  onto.sum_ends_using_all(whole.terms(), colors)
+  onto.sum_is_bounded(whole.terms(), colors)
+  writing.written_has_its_count(tree, whole, colors)
+}
+
+proof fn counts_alternate_as_terms_do(tree: Tree, whole: WrittenOut, counts: [Int], colors: Int) {
+  require identical(written(tree), some(whole)), are_counts_of(counts, tree)
+  claim alternating(counts, colors) * whole.denominator.value()
+    == sum_alternating(whole.terms(), colors, counts.size)
+  decreases counts.size
+
+  if counts.size > 0 {
+    allowed = counts.size - 1
+    counts_alternate_as_terms_do(tree, whole, counts[..allowed], colors)
+    writing.written_has_its_count(tree, whole, allowed)
+    onto.sum_takes_a_step(whole.terms(), colors, allowed)
+  }
+}
