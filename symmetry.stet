@@ -338,6 +338,17 @@ pub fn CycleIndex.big_count_families_with(self, families: [List<Int>]) -> Nat {
 // once. That's 0 if there are more colors than positions. It fails only if the answer itself is too
 // large.
 pub fn CycleIndex.count_using_all(self, colors: Colors) -> Int fails CountOverflow {
+  claim if succeeds {
+    result == @count_using_all_in(colors) and @evaluates_using_all(colors, result)
+  }
+
+  claim if colors > @positions { succeeds and result == 0 }
+  claim if @big_count_using_all(colors) returns count {
+    if colors <= 16 and @count_in(1) <= 1 << 63 and @can_be_written_out() {
+      fails == (count.value() >= 1 << 63)
+    }
+  }
+
   if every_color.plainly_overflows(@structure, colors) { fail CountOverflow {} }
   to_int(@big_count_using_all(colors))
 }
@@ -357,6 +368,11 @@ pub fn CycleIndex.big_count_using_all(self, colors: Colors) -> Nat {
 // unnamed kinds. It fails only if the answer itself is too large.
 pub fn CycleIndex.count_families_using_all(self, sizes: [Int]) -> Int fails CountOverflow {
   require sizes.all(size => size >= 0)
+  claim if @big_count_families_using_all(sizes) returns count {
+    if succeeds { result == count.value() }
+  }
+
+  claim if sizes.sum() > @positions { succeeds and result == 0 }
 
   colors = total_of(sizes) else return 0
   if every_color.plainly_overflows(@structure, colors, sizes) { fail CountOverflow {} }

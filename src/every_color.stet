@@ -5,7 +5,7 @@
 
 part proofs/inclusion
 
-import big { Integer, Nat }
+import big { Integer, Nat, power }
 import ./amounts { total_of }
 import ./families
 import ./cycle_type { cycles_in }
@@ -25,6 +25,7 @@ const few_colors = 16
 pub fn count(structure: Structure, colors: Int) -> Nat {
   proved require colors >= 0
   claim is_count(result.value(), structure.tree(), colors)
+  claim is_enough(result.value(), structure.tree(), colors)
 
   proof too_many_colors_count_nothing(structure.tree(), colors)
   if colors > structure.positions() { return Nat.zero() }
@@ -35,6 +36,7 @@ pub fn count(structure: Structure, colors: Int) -> Nat {
   )
 
   proof counts_give_the_count(structure.tree(), values_of(counts))
+  proof counts_give_enough(structure.tree(), values_of(counts))
   needing_all(counts)
 }
 
@@ -59,6 +61,12 @@ pub fn count_in_families(structure: Structure, sizes: [Int]) -> Nat {
 // uses them all. So it's enough that those are too many, with bits to spare for how many can come
 // of the same one.
 pub fn plainly_overflows(structure: Structure, colors: Int, sizes: [Int] = []) -> Bool {
+  proved require colors >= 0
+  claim if result { colors <= structure.tree().positions() }
+  claim if result and colors <= few_colors {
+    structure.tree().count_in(colors) >= (1 << 64) * power(colors, colors - 1)
+  }
+
   if colors > structure.positions() { return false }
 
   // With this much room, only the commonest color has to be split. Each of the few is then that
@@ -71,6 +79,7 @@ pub fn plainly_overflows(structure: Structure, colors: Int, sizes: [Int] = []) -
   // Otherwise, there's a way to merge for each list of amounts and each renaming.
   few = min(colors, few_colors)
   merges = nat(structure.positions() + 1).pow(few).mul(renaming_count(sizes))
+  proof merges_are_enough(few, structure.positions(), merges.value(), merges.bit_length())
   too_many_merged(structure, few, colors, merges)
 }
 
@@ -126,6 +135,13 @@ pub spec fn is_count(count: Int, tree: Tree, colors: Int) -> Bool {
       count * whole.denominator.value() == sum_using_all(whole.terms(), colors)
         and count <= tree.count_in(colors)
     }
+}
+
+// It's at least a share of the unrestricted count, less one for each alternative.
+pub spec fn is_enough(count: Int, tree: Tree, colors: Int) -> Bool {
+  if written(tree) is not none and colors <= tree.positions() {
+    tree.count_in(colors) <= power(colors, colors - 1) * (count + tree.count_in(1))
+  }
 }
 
 pub spec fn count_in(tree: Tree, colors: Int) -> Int {

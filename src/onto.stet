@@ -4,7 +4,8 @@
 import big { Nat, power }
 import ./cycle_type { CycleType, cycles_in }
 import ./numbers { binomial, binomial_step }
-import ./polynomial { sum_at, term_at }
+import ./polynomial { sum_at }
+import ./tree
 
 // The ways to give each cycle a color, so that each `required` color is used. The `optional` colors
 // needn't be, and once a color has been used it's one of those.
@@ -125,4 +126,47 @@ pub proof fn sum_is_bounded(terms: [MapEntry<CycleType, Nat>], colors: Int) {
   last = terms.last() else return
   sum_is_bounded(terms[..terms.size - 1], colors)
   ways_are_bounded(cycles_in(last.key), colors, 0)
+}
+
+proof fn ways_are_many(cycles: Int, required: Int, optional: Int) {
+  require 0 <= required <= cycles, optional >= 0
+  claim ways_using(cycles, required, optional)
+    >= max(required, 1) * power(required + optional, cycles - required)
+  decreases cycles
+
+  if cycles == 0 { return }
+  ways_are_bounded(cycles - 1, required, optional)
+  if required > 0 {
+    ways_are_many(cycles - 1, required - 1, optional + 1)
+    tree.power_grows(0, required + optional, cycles - required)
+  } else {
+    ways_are_many(cycles - 1, 0, optional)
+  }
+}
+
+// With enough cycles, a fixed share of the colorings use every color. With fewer, there aren't many
+// colorings.
+proof fn share_uses_all(cycles: Int, colors: Int) {
+  require cycles >= 0, colors >= 1
+  claim power(colors, cycles) <= power(colors, colors - 1) * (ways_using(cycles, colors, 0) + 1)
+
+  if cycles >= colors {
+    ways_are_many(cycles, colors, 0)
+    big.exponents_add(colors, colors - 1, cycles - colors + 1)
+  } else {
+    ways_are_bounded(cycles, colors, 0)
+    big.exponents_add(colors, cycles, colors - 1 - cycles)
+  }
+}
+
+pub proof fn share_of_sum_uses_all(terms: [MapEntry<CycleType, Nat>], colors: Int) {
+  require colors >= 1
+  claim sum_at(terms, colors)
+    <= power(colors, colors - 1) * (sum_using_all(terms, colors) + sum_at(terms, 1))
+  decreases terms.size
+
+  last = terms.last() else return
+  share_of_sum_uses_all(terms[..terms.size - 1], colors)
+  share_uses_all(cycles_in(last.key), colors)
+  numbers.powers_of_one(cycles_in(last.key))
 }

@@ -3,7 +3,7 @@
 // A sum may have any number of smaller ones, which have no room for every color. So a large count
 // for the whole structure isn't enough to go by.
 
-import big { Nat }
+import big { Nat, power }
 import ./numbers { nat }
 import ./structure { Structure }
 import ./unrestricted { capped_counts, least_too_large }
@@ -18,6 +18,10 @@ pub fn overflows(
   positions: Int,
   spare: Size,
 ) -> Bool {
+  claim if result {
+    structure.tree_at(root).count_in(colors.value()) >= (1 << 63) * power(2, spare)
+  }
+
   counts = capped_counts(structure, root, colors, spare)
   cap = least_too_large(spare)
   if counts[root] != cap { return false }

@@ -50,3 +50,38 @@ proof fn counts_alternate_as_terms_do(tree: Tree, whole: WrittenOut, counts: [In
     onto.sum_takes_a_step(whole.terms(), colors, allowed)
   }
 }
+
+proof fn counts_give_enough(tree: Tree, counts: [Int]) {
+  spec colors = counts.size - 1
+
+  require colors >= 0, are_counts_of(counts, tree)
+  require is_count(alternating(counts, colors), tree, colors)
+
+  claim is_enough(alternating(counts, colors), tree, colors)
+
+  whole = written(tree) else return
+  more_colors_count_more(tree, 1, 1)
+  if colors == 0 { return }
+  writing.written_has_its_count(tree, whole, 1)
+  writing.written_has_its_count(tree, whole, colors)
+  onto.share_of_sum_uses_all(whole.terms(), colors)
+  denominator_cancels(
+    tree.count_in(colors),
+    power(colors, colors - 1),
+    alternating(counts, colors),
+    tree.count_in(1),
+    whole.denominator.value(),
+  )
+}
+
+proof fn denominator_cancels(all: Int, factor: Int, using_all: Int, spare: Int, bottom: Int) {
+  require bottom > 0, all * bottom <= factor * (using_all * bottom + spare * bottom)
+  claim all <= factor * (using_all + spare)
+}
+
+proof fn merges_are_enough(colors: Int, positions: Int, merges: Int, bits: Int) {
+  require 0 <= colors <= positions, power(positions + 1, colors) <= merges < power(2, bits)
+  claim power(2, bits) >= 2 * power(colors, colors - 1)
+
+  tree.power_grows(colors, positions + 1, colors - 1)
+}
