@@ -70,6 +70,15 @@ fn main() {
   parted = row(40).big_count_families([1_000_000_000])
   check("40 people in any number of groups", "{parted}", "157450588391204931289324344702531067")
 
+  mixed = unordered(100).of(unordered(100)).big_count_using_all(10)
+  check("100 teams of 100 using ten colors", remainder(mixed, 1_000_000_007), "977026700")
+
+  filled = row(100_000).big_count_families_using_all([1, 2, 3, 4])
+  check("a row of 100,000 using four families", remainder(filled, 1_000_000_007), "339370910")
+
+  seated = ring(3000).big_count_using_all(3000)
+  check("3,000 guests at a round table", remainder(seated, 1_000_000_007), "196447137")
+
   named = unordered(6).of(unordered(6)).big_count_with(List.filled(36, 1))
   check("36 people in 6 teams", "{named}", "3708580189773818399040")
 
