@@ -148,7 +148,7 @@ pub proof fn binomial_is_symmetric(total: Int, chosen: Int) {
   }
 }
 
-pub proof fn binomial_step(total: Int, chosen: Int) {
+proof fn binomial_step(total: Int, chosen: Int) {
   claim binomial(total, chosen) * chosen == binomial(total, chosen - 1) * (total - chosen + 1)
   decreases total
 

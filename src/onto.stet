@@ -3,9 +3,8 @@
 
 import big { Nat, power }
 import ./cycle_type { CycleType, cycles_in }
-import ./numbers { binomial, binomial_step }
+import ./numbers { binomial }
 import ./polynomial { sum_at }
-import ./tree
 
 // The ways to give each cycle a color, so that each `required` color is used. The `optional` colors
 // needn't be, and once a color has been used it's one of those.
@@ -98,8 +97,6 @@ proof fn one_more_cycle(cycles: Int, required: Int, optional: Int, steps: Int) {
 
 proof fn one_is_chosen_first(total: Int, chosen: Int) {
   claim chosen * binomial(total, chosen) == total * binomial(total - 1, chosen - 1)
-
-  binomial_step(total - 1, chosen)
 }
 
 proof fn ways_are_bounded(cycles: Int, required: Int, optional: Int) {
@@ -138,7 +135,6 @@ proof fn ways_are_many(cycles: Int, required: Int, optional: Int) {
   ways_are_bounded(cycles - 1, required, optional)
   if required > 0 {
     ways_are_many(cycles - 1, required - 1, optional + 1)
-    tree.power_grows(0, required + optional, cycles - required)
   } else {
     ways_are_many(cycles - 1, 0, optional)
   }

@@ -9,6 +9,8 @@ proof fn too_many_colors_count_nothing(tree: Tree, colors: Int) {
   whole = written(tree) else return
   writing.written_has_its_sizes(tree, whole)
   more_colors_count_more(tree, colors, colors)
+
+  // No symmetry has a cycle for each color.
   prove every term in whole.terms() { cycles_in(term.key) <= tree.positions() } by {
     cycle_type.longer_cycles_have_more_positions(term.key)
   }
