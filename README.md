@@ -18,6 +18,8 @@ fn main() {
   Console.print("{bracelet.count_with([2, 2, 2])}")  // 11 with two beads of each
   Console.print("{bracelet.count_families([3])}")  // 22 if the three colors may trade places
   Console.print("{bracelet.count_families_with([[2, 2], [2]])}")  // 8 if only the first two may
+  Console.print("{bracelet.count_using_all(3)}")  // 56 of the 92 use all three colors
+  Console.print("{bracelet.count_families_using_all([3])}")  // 14 of the 22 do
 
   league = unordered(3).of(unordered(4))  // Three teams of four
   Console.print("{league.count_with([6, 6])}")  // 5 from six seniors and six juniors
@@ -53,7 +55,9 @@ demo/main.stet is a longer example, which `stet run demo/main.stet` builds and r
 | `count_with(amounts)` | The arrangements that use color `i` exactly `amounts[i]` times. It's 0 if the amounts don't add up to the positions. In a sum, it counts the alternatives of the size that they add up to. |
 | `count_families(sizes)` | The arrangements when the colors come in families of these sizes, and needn't all be used. `[2, 1]` is two colors that may trade places, and a third that stays itself. |
 | `count_families_with(families)` | The same, with a list of amounts for each family. `[[4, 2]]` uses one color four times and the other twice, whichever is which. |
-| `big_count`, `big_count_with`, `big_count_families`, `big_count_families_with` | The same, as a `big.Nat` of any size. |
+| `count_using_all(colors)` | The arrangements that use each of that many colors at least once. It's 0 if there are more colors than positions. |
+| `count_families_using_all(sizes)` | The arrangements that use every color of every family. `[3]` splits the positions into exactly three unnamed kinds. |
+| `big_count`, `big_count_with`, `big_count_families`, `big_count_families_with`, `big_count_using_all`, `big_count_families_using_all` | The same, as a `big.Nat` of any size. |
 | `positions` | The structure's size. |
 | `terms()`, `denominator()` | Its polynomial, written out. You can also print a cycle index, or compare two with `==`. |
 
@@ -61,6 +65,10 @@ With families, two arrangements are the same if a symmetry and a renaming togeth
 other (de Bruijn's method). A renaming keeps each color in its family, and applies to the whole
 structure at once. So `plus` still adds these counts, but `beside` doesn't multiply them: a ring of
 3 counts 2 for the sizes `[2]`, and two side by side count 8.
+
+Where every color has to be used, it's the arrangement as a whole that uses them. Parts side by side
+and nested copies needn't each have them all: a ring of 3 counts 0 in four colors, and two side by
+side count 184. In a sum, an arrangement is of one alternative, and has to use them all itself.
 
 A count that isn't a big one fails with `CountOverflow` if the answer doesn't fit in an Int.
 `beside` and `of` fail with `TooManyPositions` past 2^56 positions. A negative size, number of
@@ -138,6 +146,32 @@ these are the times for one family:
   from each family, divided by the renamings. For amounts, that's the colorings divided by the
   symmetries and the renamings. Otherwise it takes as long as the big count.
 
+### Using every color
+These counts come from the unrestricted ones, by inclusion and exclusion, so they never need the
+polynomial. More colors than positions count 0 at once.
+
+| Structure | 10 named colors | 10 colors in families | One family of 40 |
+|-|-|-|-|
+| 20 teams of 11 | No time | No time | 1 s |
+| `ring(60).of(flippable_ring(6))` | No time | No time | 0.3 s |
+| `ring(360).of(flippable_ring(6))` | No time | No time | 0.8 s |
+| 100 teams of 100 | No time | No time | 11 s |
+| `flippable_ring(999_996)` | 0.1 s | 2 s | Too large, as above |
+
+- **Named colors** take one unrestricted count for each color. A ring of 10,000 in 10,000 colors
+  takes 3 s. That's so even if the answer is small, so `unordered(n)` in n colors is out of reach
+  for n in the millions.
+- **Families** have the limits of `count_families`, and each different size at least doubles the
+  work. So a family of more than about 60 is out of reach, unless the count is 0 for lack of
+  positions or plainly overflows.
+- **An overflow** is refused at once if it's plain from the arrangements that have a position for
+  each color, counted in up to 16 colors. Otherwise it takes as long as the big count. Looking for
+  it may have to count a family's renamings, which is slow for a family of millions that has fewer
+  than 16 positions for each color.
+- **Alternatives with too few positions** are still counted on the way. So a structure with so many
+  of those that their number doesn't fit in memory is out of reach, even if the answer is small.
+  `row(1 << 40).of(row(0).plus(row(0))).plus(ring(3))` is one.
+
 ## What's proved, and what's tested
 These are proved for every call that returns:
 - Supplied symmetries are accepted exactly when there's at least one, they're permutations of one
@@ -159,6 +193,16 @@ These are proved for every call that returns:
 - `count_families` and `count_families_with` give what their big counts do, and fail exactly when
   that doesn't fit in an Int, even where they refuse it from an estimate. The exception is a family
   of more than 16 colors on more than 16 positions, where it's only tested that a refusal is right.
+- `count_using_all` and `big_count_using_all` give the sum, over the written-out polynomial's terms,
+  of the coefficient times the number of ways to give each of the term's cycles one color and use
+  every color. That's never more than the unrestricted count.
+- `count_using_all` fails exactly when its big count doesn't fit in an Int, for up to 16 colors on a
+  structure that counts at most 2^63 in one color. Past those, it's only tested that a refusal is
+  right.
+- If no family has more than one color, `big_count_families_using_all` gives the count for that many
+  named colors, all used. `count_families_using_all` gives what its big count does, or fails. That
+  it only fails when that doesn't fit is only tested.
+- With more colors than positions, all four questions that use every color give 0, and don't fail.
 - The counts for all the ways of dividing the positions among named colors add up to the
   unrestricted count, and amounts with any other total count 0. If a structure holds a sum of
   different sizes, that takes in the ways of dividing each smaller number of positions too.
@@ -173,22 +217,24 @@ What's proved about the written-out polynomial holds however long writing it wou
 that could never finish, as with more terms than a Map can hold. Past that, the rules for `plus`,
 `beside`, `of`, `count`'s overflow and families by size are still proved, and so is that
 `count_with` refuses a quotient that's too large without counting. The rest about given amounts is
-only tested.
+only tested. For counts that use every color, what rests on the polynomial is the sum over its
+terms, the comparison with the unrestricted count, and that a refusal is right.
 
-Two things are checked on every call, and would panic. A count is a whole number, so it's never
-rounded. And a count in named colors that's worked out part by part has left out no amounts that it
-needed.
+Three things are checked on every call, and would panic. A count is a whole number, so it's never
+rounded. A count in named colors that's worked out part by part has left out no amounts that it
+needed. And inclusion and exclusion doesn't end below 0.
 
 The proofs about counts start from a structure's polynomial, and don't show that it's the right one.
 So these are only tested:
 - That a count is what listing the arrangements would find. Small structures are compared with
-  listing every symmetry and coloring, for every list of amounts. They include sums and supplied
-  symmetries on either side of `of`, and nesting three deep. Large ones are compared with known
-  values, and random ones with a slow model.
-- Every count in which colors trade places. Small structures are compared with listing every
-  coloring, symmetry and renaming, in up to six colors. On larger ones, the counts for all the
-  divisions are added up and compared with the count by sizes, the parts are compared with the
-  polynomial, and some counts with known values.
+  listing every symmetry and coloring, for every list of amounts and for using every color. They
+  include sums and supplied symmetries on either side of `of`, and nesting three deep. Large ones
+  are compared with known values, and random ones with a slow model.
+- Every count in which colors trade places, whether or not they all have to be used. Small
+  structures are compared with listing every coloring, symmetry and renaming, in up to six colors.
+  On larger ones, the counts for all the divisions are added up and compared with the count by
+  sizes, and those that leave no color out with the count that uses them all. The parts are compared
+  with the polynomial, and some counts with known values.
 - That each shape and each set of supplied symmetries has the right polynomial, and that `plus`,
   `beside` and `of` give the right one. Their unrestricted counts are proved, as above, but not that
   each cycle has the right length, which the counts for given amounts depend on.

@@ -7,8 +7,8 @@ part proofs/inclusion
 
 import big { Integer, Nat, power }
 import ./amounts { total_of }
-import ./families
 import ./cycle_type { cycles_in }
+import ./families
 import ./numbers { Binomials, binomial, nat }
 import ./onto { sum_alternating, sum_using_all }
 import ./renamings { renaming_count }

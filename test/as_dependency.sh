@@ -18,6 +18,8 @@ diff - "$scratch/printed" <<'END'
 11
 22
 8
+56
+14
 5
 24
 [2, 0, 1] is missing
