@@ -173,59 +173,52 @@ polynomial. More colors than positions count 0 at once.
   `row(1 << 40).of(row(0).plus(row(0))).plus(ring(3))` is one.
 
 ## What's proved, and what's tested
-These are proved for every call that returns:
-- Supplied symmetries are accepted exactly when there's at least one, they're permutations of one
-  size, and they're closed under composition. If they aren't closed, the one that's named is the
-  composition of two that were supplied, and wasn't supplied itself. One that's blamed for its size,
-  or for not being a permutation, really has that fault.
-- `count` and `big_count` give the written-out polynomial's value for that number of colors.
-- `count_with` and `big_count_with` give the sum, over that polynomial's terms, of the coefficient
-  times the number of ways to give each of the term's cycles one color and use exactly those
-  amounts. That holds whichever way the count is worked out.
-- `count` and `count_with` fail exactly when the answer doesn't fit in an Int, even where they
-  refuse it from an estimate.
-- If the colorings divided by the symmetries are too many for an Int, `count_with` fails without
-  starting the count, or making any term of a polynomial. For a sum, the quotient is added up over
-  the alternatives that the amounts fill. It's worked out from the parts, and is never less than
-  what the written-out polynomial's term for moving nothing gives.
-- If no family has more than one color, `big_count_families` and `big_count_families_with` give the
-  count in named colors.
-- `count_families` and `count_families_with` give what their big counts do, and fail exactly when
-  that doesn't fit in an Int, even where they refuse it from an estimate. The exception is a family
-  of more than 16 colors on more than 16 positions, where it's only tested that a refusal is right.
-- `count_using_all` and `big_count_using_all` give the sum, over the written-out polynomial's terms,
-  of the coefficient times the number of ways to give each of the term's cycles one color and use
-  every color. That's never more than the unrestricted count.
-- `count_using_all` fails exactly when its big count doesn't fit in an Int, for up to 16 colors on a
-  structure that counts at most 2^63 in one color. Past those, it's only tested that a refusal is
-  right.
-- If no family has more than one color, `big_count_families_using_all` gives the count for that many
-  named colors, all used. `count_families_using_all` gives what its big count does, or fails. That
-  it only fails when that doesn't fit is only tested.
-- With more colors than positions, all four questions that use every color give 0, and don't fail.
-- The counts for all the ways of dividing the positions among named colors add up to the
-  unrestricted count, and amounts with any other total count 0. If a structure holds a sum of
-  different sizes, that takes in the ways of dividing each smaller number of positions too.
-- For any number of colors, `plus` adds the unrestricted counts and `beside` multiplies them. `of`
-  gives the outer structure's count, with each inner arrangement as one of its colors.
-- A shape has the `positions` that you asked for, and supplied symmetries have as many as each one
-  lists. `plus` gives the larger of the two, `beside` their sum and `of` their product. Those two
-  fail exactly when that's over 2^56.
-- `unordered`, `plus`, `beside`, `of`, `count` and `big_count` make no term of a polynomial.
+The proofs start from each shape's polynomial, and show that counts are worked out rightly from
+there. That those polynomials are the right ones, so that a count is what listing would find, is
+only tested. So is the value of any count in which colors trade places.
 
-What's proved about the written-out polynomial holds however long writing it would take, but not if
-that could never finish, as with more terms than a Map can hold. Past that, the rules for `plus`,
-`beside`, `of`, `count`'s overflow and families by size are still proved, and so is that
-`count_with` refuses a quotient that's too large without counting. The rest about given amounts is
-only tested. For counts that use every color, what rests on the polynomial is the sum over its
-terms, the comparison with the unrestricted count, and that a refusal is right.
+These are proved for every structure, and every call that returns:
+- **Supplied symmetries** are accepted exactly when there's at least one, they're permutations of
+  one size, and they're closed under composition. One that's named as missing is the composition of
+  two that were supplied, and wasn't supplied itself. One that's blamed for its size, or for not
+  being a permutation, really has that fault.
+- **Positions.** A shape has as many as you asked for, and supplied symmetries have as many as each
+  one lists. `plus` gives the larger of the two, `beside` their sum and `of` their product. Those
+  two fail exactly when that's over 2^56.
+- **Joining.** For any number of named colors, `plus` adds the unrestricted counts and `beside`
+  multiplies them. `of` gives the outer structure's count, with each inner arrangement as a color.
+- **`count`** gives what `big_count` does, and fails exactly when that doesn't fit in an Int.
+- **`count_with`** fails without starting the count if the colorings divided by the symmetries are
+  too many for an Int. For a sum, that's added up over the alternatives that the amounts fill.
+- **The other ordinary counts** give what their big counts do, or fail. `count_families` fails
+  exactly when the answer doesn't fit, except perhaps for a family of more than 16 colors on more
+  than 16 positions.
+- **Families of one color** give the same big count as named colors, when you ask by sizes. That's
+  so whether or not they all have to be used.
+- **Using every named color** gives what inclusion and exclusion does from the unrestricted counts.
+  With more colors than positions, all four questions that use every color give 0, and don't fail.
+- **No polynomial is written out** by `unordered`, `plus`, `beside`, `of`, `count` or `big_count`.
+
+The next ones are proved only if the structure's polynomial could be written out, given all the time
+and memory that it needs. That takes fewer than 2^32 terms, in the whole and in each part. So they
+cover 10 teams of 10 and a ring of 60 bracelets, but **not 20 teams of 11**, or anything that holds
+`unordered(128)` or larger. There they're only tested.
+- **Counts in named colors are the polynomial's,** ordinary or big, however they're worked out. That
+  means its value for a number of colors, and the same with only the colorings that have the given
+  amounts, or that use every color.
+- **Divisions add up.** The counts for all the ways of dividing the positions among named colors add
+  up to the unrestricted count, and amounts with any other total count 0. If a structure holds a sum
+  of different sizes, that takes in the ways of dividing each smaller number of positions too.
+- **Using every named color** never counts more than the unrestricted count.
+- **Families of one color** give the same big count as named colors, when you ask by amounts.
+- **`count_with` and `count_families_with`** fail exactly when the answer doesn't fit in an Int. So
+  does `count_using_all`, for up to 16 colors on a structure that counts at most 2^63 in one color.
 
 Three things are checked on every call, and would panic. A count is a whole number, so it's never
 rounded. A count in named colors that's worked out part by part has left out no amounts that it
 needed. And inclusion and exclusion doesn't end below 0.
 
-The proofs about counts start from a structure's polynomial, and don't show that it's the right one.
-So these are only tested:
+These are only tested:
 - That a count is what listing the arrangements would find. Small structures are compared with
   listing every symmetry and coloring, for every list of amounts and for using every color. They
   include sums and supplied symmetries on either side of `of`, and nesting three deep. Large ones
@@ -235,12 +228,15 @@ So these are only tested:
   On larger ones, the counts for all the divisions are added up and compared with the count by
   sizes, and those that leave no color out with the count that uses them all. The parts are compared
   with the polynomial, and some counts with known values.
-- That each shape and each set of supplied symmetries has the right polynomial, and that `plus`,
-  `beside` and `of` give the right one. Their unrestricted counts are proved, as above, but not that
-  each cycle has the right length, which the counts for given amounts depend on.
+- That each shape and each set of supplied symmetries has the right polynomial. So even a plain
+  ring's count rests on tests. So do the lengths of the cycles that `plus`, `beside` and `of` give,
+  which counts for given amounts depend on.
+- That a count that's refused really is too large, wherever that isn't proved above. That takes in
+  every refusal by `count_families_using_all`.
 - `==`, `terms()` and printing, and that a polynomial is in lowest terms.
 - That a call with valid arguments returns, and doesn't panic, if there's enough time and memory.
-- How long anything takes, and that the quicker way to count is the one that's chosen.
+- How long anything takes, even a refusal, and that the quicker way to count is the one that's
+  chosen.
 
 `sh slow/proved_as_dependency.sh` proves the claims again in a user's project. It takes over a
 minute, so `stet test --scripts` doesn't run it.
