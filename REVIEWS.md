@@ -53,3 +53,70 @@ README.md names each of these, so I haven't counted them as bugs.
   30 s.
 - **The proofs about given amounts don't reach 20 teams of 11.** They need a polynomial of fewer
   than 2^32 terms, and by sampling that one has over 10^12. Its counts for amounts are only tested.
+
+## 2027-01-09, a second look
+I found no wrong count or polynomial. I found three more things that take minutes where seconds
+would do, and a panic near the largest size.
+
+### What I tried
+All of it went through a separate program that imports the package, with up to four runs at once.
+- Printing, `terms()`, `denominator()` and `==`: 90,000 questions on random structures of up to 90
+  positions, against independent polynomials.
+- Supplied symmetries: known counts of graphs and Boolean functions, groups of up to 131,072, many
+  repeats, and 3,000 small sets, closed or not, against trying every pair.
+- Times: 500 random nests and products of 216 to 360 positions, of which none took over 4 s. Also
+  amounts in a family against the same named amounts, on about 600 structures, mostly copies of a
+  sum. Also many families, many equal amounts, and structures built from earlier ones.
+- 2,500 questions on structures of 2^33 to 2^56 positions, looking only for panics, and nests
+  100,000 deep.
+
+### Bugs
+1. **Two colors that may trade places take minutes, where named ones take a second or less.**
+   - Input: `unordered(1000).of(unordered(2).plus(unordered(3)))`, asked for
+     `count_families_with([[10, 10], [2480]])`. That's 2,500 people in 1,000 pairs and triples, with
+     ten in each of two unnamed roles.
+   - Right answer: 97814, by a separate count of the teams that have a role in them, and within
+     seconds. README.md says that by amounts "the time is mostly that of counting" named colors, and
+     `count_with([10, 10, 2480])` takes 1 s.
+   - What it did: gave 97814 after 202 s, in 480 MB.
+   - Tiny amounts don't help. With 2,000 teams, `[[1, 1], [4998]]` is 5 and took 247 s, while
+     `[[1], [1], [4998]]` is 6 and took 0.2 s. It shows at a few hundred positions too:
+     `unordered(300).of(unordered(1).plus(unordered(2)))` took 40 s for `[[150, 150, 150]]`, and 4 s
+     for the named amounts.
+2. **Building a structure from earlier ones takes minutes and gigabytes.**
+   - Input: the binary trees with 400 leaves. `trees[1]` is `row(1)`, and `trees[n]` is the sum, by
+     `plus`, of `trees[k].beside(trees[n - k])` for k from 1 to n - 1. That's about 160,000 joins.
+   - Right answer: built within seconds. README.md says "Building a structure takes no time", and a
+     chain of 100,000 joins takes under a second.
+   - What it did: took 345 s and 2.2 GB to build, having reached 200 leaves after 12 s and 300 after
+     79 s. `big_count(1)` then gave the right Catalan number in 0.2 s.
+3. **One family of ten colors takes minutes on a very large unordered group.**
+   - Input: `unordered(300_000).of(flippable_ring(6)).big_count_families([10])`.
+   - Right answer: a count within seconds. `big_count(10)` takes 0.1 s. README.md says that by sizes
+     the work grows with the ways to cycle the colors, which are 42 here, and gives 1 s for a
+     bracelet of a million.
+   - What it did: gave a count, which I didn't check, after 151 s. 100,000 bracelets took 30 s, and
+     10,000 took 1 s. It's less likely to be met than the first two.
+4. **Counting by amounts panics on a nest that has nearly the most positions allowed.** Only someone
+   who tries the limit is likely to meet this.
+   - Input: `ring(1 << 28).of(ring(1 << 28)).count_with([(1 << 56) - 1, 1])`.
+   - Right answer: 1, since a symmetry takes the odd position to any other. README.md allows 2^56
+     positions, and NOTES.md says "if it fits I get it". With either ring one smaller, and amounts
+     to match, it gives 1 at once.
+   - What it did: panicked, with "Where at src/powers.stet:156 (not a valid Size)". So did
+     `big_count_with` and `count_families_with`.
+   - It starts below the limit. `ring(8).of(unordered(8_006_399_337_547_549))` has 8/9 of 2^56
+     positions, and panics when asked for all but one in one color. With teams one smaller, it
+     gives 1.
+
+### Known limits that could hurt, for the owner to decide
+- **Using every color gets slow far sooner than README.md suggests.** It says that `unordered(n)` in
+  n colors is out of reach "for n in the millions". `unordered(30_000).count_using_all(30_000)` is
+  1, and took 216 s. For 20,000 it took 81 s, and for 10,000 it took 14 s.
+- **Four amounts can exhaust memory when three of them are 1.** On `ring(1000).of(ring(1000))`,
+  `count_with([999_997, 3])` takes no time. I stopped `count_with([999_997, 1, 1, 1])` when it
+  passed 3 GB, after 12 s.
+- **Very deep nesting runs out of stack,** and README.md names no limit on depth. I doubt that a
+  real structure is this deep. Starting from `maybe = row(1).plus(row(0))`, repeat
+  `x = x.of(maybe)`. At 20,000 levels `count_with([1])` is 1, and at 30,000 it panics with "The
+  recursion is too deep".
