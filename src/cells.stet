@@ -13,9 +13,14 @@ pub fn Cell.is_within(self, other: Cell) -> Bool {
   @red <= other.red and @green <= other.green and @blue <= other.blue
 }
 
-// The other cell has to be within this one.
-pub fn Cell.minus(self, other: Cell) -> Cell {
-  Cell { red: @red - other.red, green: @green - other.green, blue: @blue - other.blue }
+// Returns none if that leaves an amount that no structure could have. Blue is given `more_blue`
+// first, which may take it past the most positions for a moment.
+pub fn Cell.minus(self, other: Cell, more_blue: Size = 0) -> Cell? {
+  Cell {
+    red: try Size.of(@red - other.red),
+    green: try Size.of(@green - other.green),
+    blue: try Size.of(@blue + more_blue - other.blue),
+  }
 }
 
 pub fn Cell.stretched(self, factor: Size) -> Cell {

@@ -153,10 +153,11 @@ fn Recurrence.ways_at(self, next: Cell, found: Series, bounds: ProofOnly<Bounds>
   if distance == 0 { return @leading.pow(@count) }
 
   // These leave out the leading monomial's share, since `next` isn't in the series yet.
-  whole = Cell { ..next, blue: next.blue + @fewest }
+  spec whole = formal.powers(next.red, next.green, next.blue + @fewest)
+  whole_rank = rank(next) + @fewest
   var plain = RunningTotal(), ranked = RunningTotal()
-  add_product_at(whole, @monomials, found, edit plain)
-  add_product_at(whole, @derivative, found, edit ranked)
+  add_product_at(next, @monomials, found, edit plain, more_blue: @fewest)
+  add_product_at(next, @derivative, found, edit ranked, more_blue: @fewest)
   proof {
     agreement.power_is_symmetric(@base, @count)
     only_the_leading_share_is_missing(
@@ -177,11 +178,11 @@ fn Recurrence.ways_at(self, next: Cell, found: Series, bounds: ProofOnly<Bounds>
       wanted,
       bounds,
     )
-    recurrence_holds(@base, @count, whole.powers())
+    recurrence_holds(@base, @count, whole)
     ways = coefficient(wanted, next.powers())
-    prove convolution(@base, wanted, whole.powers()) == plain.value() + @leading.value() * ways
+    prove convolution(@base, wanted, whole) == plain.value() + @leading.value() * ways
     prove coefficient(derived(@base), formal.powers(0, 0, @fewest)) == @fewest * @leading.value()
-    prove convolution(derived(@base), wanted, whole.powers())
+    prove convolution(derived(@base), wanted, whole)
       == ranked.value() + @fewest * @leading.value() * ways
     leading_share(
       plain.value(),
@@ -189,12 +190,12 @@ fn Recurrence.ways_at(self, next: Cell, found: Series, bounds: ProofOnly<Bounds>
       @leading.value(),
       @fewest,
       @count,
-      rank(whole),
+      whole_rank,
       ways,
     )
   }
 
-  share = ranked.total().mul(nat(@count + 1)).checked_sub(plain.total().mul(nat(rank(whole))))
+  share = ranked.total().mul(nat(@count + 1)).checked_sub(plain.total().mul(nat(whole_rank)))
     else panic("a count is below 0")
   divisor = @leading.mul(nat(distance))
   prove share.value() == coefficient(wanted, next.powers()) * divisor.value()

@@ -179,23 +179,25 @@ fn totals_at(cells: [Cell], size: Size, factors: [Factor], others: [Series]) -> 
   totals
 }
 
-// Adds the count that the monomials times the series has for one cell.
+// Adds the count that the monomials times the series has for one cell, with `more_blue` added.
 pub fn add_product_at(
   cell: Cell,
   monomials: [Monomial],
   series: Series,
   edit running: RunningTotal,
+  more_blue: Size = 0,
 ) {
+  spec wanted = formal.powers(cell.red, cell.green, cell.blue + more_blue)
+
   claim running.value()
-    == (old running).value() + convolution(items_of(monomials), series.formal(), cell.powers())
+    == (old running).value() + convolution(items_of(monomials), series.formal(), wanted)
 
   for at, monomial in monomials {
     invariant running.value()
-      == (old running).value()
-        + convolution(items_of(monomials[..at]), series.formal(), cell.powers())
+      == (old running).value() + convolution(items_of(monomials[..at]), series.formal(), wanted)
 
-    if monomial.cell.is_within(cell)
-        and series.ways.get(cell.minus(monomial.cell).sorted()) is some(ways) {
+    if cell.minus(monomial.cell, more_blue) is some(rest)
+        and series.ways.get(rest.sorted()) is some(ways) {
       running.add_product(monomial.ways, ways)
     }
   }
