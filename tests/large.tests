@@ -92,6 +92,12 @@ test "teams of teams are counted for two or three amounts" {
   expect teams(4, 5).of(unordered(5)).count_with([50, 50]) == 7_053_869
 }
 
+test "two amounts are counted on thousands of small teams" {
+  set_time_limit(60s)
+  expect teams(2500, 2).count_with([2500, 2500]) == 1251
+  expect teams(30_000, 3).count_with([89_996, 4]) == 4
+}
+
 test "amounts pick out the alternatives of their size from a large sum" {
   either = teams(10, 10).beside(ring(4)).plus(unordered(100))
   expect either.count_with([52, 52]) == 32_528 and either.count_with([50, 50]) == 1
