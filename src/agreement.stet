@@ -193,7 +193,7 @@ pub spec fn is_symmetric(list: [Item]) -> Bool {
 }
 
 // Swaps green with red, or else with blue.
-spec fn swapped(at: Powers, with_red: Bool) -> Powers {
+pub spec fn swapped(at: Powers, with_red: Bool) -> Powers {
   if with_red {
     formal.powers(at.green, at.red, at.blue)
   } else {

@@ -41,6 +41,11 @@ pub fn Cell.sorted(self) -> Cell {
   Cell { red: min(low, @blue), green: max(low, min(high, @blue)), blue: max(high, @blue) }
 }
 
+// Swaps green with red, or else with blue.
+pub fn Cell.swapped(self, with_red: Bool) -> Cell {
+  if with_red { cell(@green, @red, @blue) } else { cell(@red, @blue, @green) }
+}
+
 // Returns each distinct order of the same amounts. They have to be sorted.
 pub fn Cell.orders(self) -> List<Cell> {
   claim every order in result { order.size() == @size() }

@@ -5,9 +5,10 @@ part proofs/newton
 import ./agreement { agree }
 import ./budget { Budget }
 import ./cells { Bounds, Cell, sorted_cells }
+import ./crowds { Choices, Crowd }
 import ./formal { Item, Powers, Probe, are_same, coefficient, scaled, stretched }
 import ./numbers { binomial, falling, falling_runs_out, falling_splits, nat }
-import ./products { Factor, paired, sum_of_products }
+import ./products { Factor, paired, sum_of_products, times }
 import ./reorderings { by_first_cycle, of_two_kinds, reordered }
 import ./series { Series }
 
@@ -24,8 +25,22 @@ pub fn in_a_group(base: Series, count: Size, bounds: Bounds, edit budget: Budget
     return in_two_halves(base, sizes[sizes.size / 2], count, bounds, edit budget)
   }
 
-  groups_up_to(base, count, bounds, edit budget)[count]
+  if not is_crowd(base, count) { return by_newton(base, count, bounds, edit budget)[count] }
+
+  choices = Choices(base)
+  var crowd = Crowd.empty(choices)
+  for size in 0..count {
+    invariant crowd.count == size and crowd.is_of(choices, bounds)
+
+    crowd = crowd.grown(choices, bounds, edit budget)
+  }
+
+  crowd.group
 }
+
+// Newton's identity goes back over every smaller group. A Crowd doesn't, but each of its steps
+// takes longer, and it keeps a number for each of the base's monomials in every cell.
+fn is_crowd(base: Series, count: Size) -> Bool { count > 24 + base.ways.size }
 
 // Any number of the copies may have fewer than `middle` positions, and the rest have more.
 fn in_two_halves(
@@ -38,26 +53,56 @@ fn in_two_halves(
   claim if succeeds { is_group_of(result, base, count, bounds) }
 
   (smaller, larger) = base.split_at(middle)
-  firsts = groups_up_to(smaller, count, bounds, edit budget).map(group => Factor(group))
+  firsts = groups_up_to(smaller, count, bounds, edit budget)
   seconds = groups_up_to(larger, count, bounds, edit budget)
-  proof halves_add_up(firsts, seconds, smaller, larger, count + 1, bounds)
-  group = sum_of_products(firsts, seconds, base.most * count, bounds, edit budget)
-  proof halves_make_the_group(
-    group,
-    paired(firsts, seconds, count + 1),
-    base,
-    smaller,
-    larger,
-    count,
-    bounds,
-  )
+  var group = Series.zero(base.most * count)
+  for taken in 0..count + 1 {
+    invariant group.most == base.most * count
+      and has_halves(group, taken, smaller, larger, count, bounds)
+
+    product = times(firsts[taken], seconds[count - taken], bounds, edit budget)
+    proof one_more_pair(
+      group,
+      product,
+      firsts[taken],
+      seconds[count - taken],
+      taken,
+      smaller,
+      larger,
+      count,
+      bounds,
+    )
+    group.add(product)
+  }
+
+  proof halves_make_the_group(group, base, smaller, larger, count, bounds)
   group
 }
 
-// Returns the series for a group of each size up to `count`, by Newton's identity. The cycle that
-// holds the first copy may have any length, and its copies are all alike. The others are a smaller
-// group.
+// Returns the series for a group of each size up to `count`.
 fn groups_up_to(base: Series, count: Size, bounds: Bounds, edit budget: Budget) -> List<Series> {
+  claim if succeeds {
+    result.size == count + 1 and are_groups_of(result, base, bounds)
+  }
+
+  if not is_crowd(base, count) { return by_newton(base, count, bounds, edit budget) }
+
+  choices = Choices(base)
+  var crowd = Crowd.empty(choices), groups: List<Series> = [crowd.group]
+  for size in 0..count {
+    invariant crowd.count == size and crowd.is_of(choices, bounds)
+    invariant groups.size == size + 1 and are_groups_of(groups, base, bounds)
+
+    crowd = crowd.grown(choices, bounds, edit budget)
+    groups.push(crowd.group)
+  }
+
+  groups
+}
+
+// This is Newton's identity. The cycle that holds the first copy may have any length, and its
+// copies are all alike. The others are a smaller group.
+fn by_newton(base: Series, count: Size, bounds: Bounds, edit budget: Budget) -> List<Series> {
   claim if succeeds {
     result.size == count + 1 and are_groups_of(result, base, bounds)
   }

@@ -74,7 +74,7 @@ pub fn sum_of_products(
         or (sum.kept(cell) == 0 and not is_filled(cell, sizes, _rest, most, bounds))
     }
 
-    if not max(most - bounds.slack, 0) <= size <= most { continue }
+    if not max(most - bounds.slack, 0) <= size <= min(most, bounds.amounts.size()) { continue }
     products = products_for(size, factors, others)
     cells = sorted_cells(size, bounds.amounts, products, edit budget)
     totals = totals_at(cells, size, factors, others)
@@ -121,7 +121,7 @@ fn sizes_of_products(factors: [Factor], others: [Series]) -> Set<Int> {
   sizes
 }
 
-fn add_sums(edit sums: Set<Int>, ours: Set<Int>, theirs: Set<Int>) {
+pub fn add_sums(edit sums: Set<Int>, ours: Set<Int>, theirs: Set<Int>) {
   claim has_sums(sums, ours, theirs) and every sum in old sums { sums.has(sum) }
 
   for a in ours {
@@ -227,7 +227,7 @@ spec fn Factor.misses(self, size: Int, other: Series) -> Bool {
   }
 }
 
-spec fn has_sums(sums: Set<Int>, ours: Set<Int>, theirs: Set<Int>) -> Bool {
+pub spec fn has_sums(sums: Set<Int>, ours: Set<Int>, theirs: Set<Int>) -> Bool {
   every a in ours {
     every b in theirs {
       Int.min_value() <= a + b <= Int.max_value() and sums.has(a + b)
@@ -235,7 +235,7 @@ spec fn has_sums(sums: Set<Int>, ours: Set<Int>, theirs: Set<Int>) -> Bool {
   }
 }
 
-spec fn is_filled(
+pub spec fn is_filled(
   cell: Cell,
   sizes: Set<Int>,
   rest: SpecSet<Int>,

@@ -20,6 +20,8 @@ pub type Series {
     cell.is_sorted() and cell.size() <= @most and @sizes.has(cell.size())
   }
 
+  claim every _, count in @ways { count.value() > 0 }
+
 pub data Monomial { cell: Cell, ways: Nat }
 
 pub fn Series.zero(most: Size) -> Series {
@@ -78,7 +80,9 @@ pub fn Series.put(edit self, cell: Cell, take ways: Nat) {
 // Returns a monomial for each order of each cell.
 pub fn Series.monomials(self) -> List<Monomial> {
   claim are_same(items_of(result), @formal())
-  claim every monomial in result { @sizes.has(monomial.cell.size()) }
+  claim every monomial in result {
+    monomial.ways.value() > 0 and @sizes.has(monomial.cell.size())
+  }
 
   var monomials = List<Monomial>()
   for sorted, ways in @ways {

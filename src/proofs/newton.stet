@@ -89,53 +89,53 @@ proof fn one_more_product(
   agreement.rewritten(wanted, sum, wanted, ours, most, bounds)
 }
 
-proof fn halves_add_up(
-  firsts: [Factor],
-  seconds: [Series],
+// The series has the groups in which fewer than `limit` copies are of the smaller kind.
+spec fn has_halves(
+  group: Series,
+  limit: Int,
   smaller: Series,
   larger: Series,
-  limit: Int,
+  size: Int,
   bounds: Bounds,
-) {
-  spec size = seconds.size - 1
-
-  require firsts.size == seconds.size,
-    size >= 0,
-    0 <= limit <= size + 1,
-    smaller.most == larger.most
-  require are_groups_of(seconds, larger, bounds),
-    every count, first in firsts {
-      first.most == smaller.most * count
-        and agree(
-          reordered(count, smaller.formal()),
-          scaled(first.formal(), factorial(count)),
-          first.most,
-          bounds,
-        )
-    }
-
-  claim products.are_pairs(firsts, seconds, smaller.most * size)
-  claim agree(
+) -> Bool {
+  agree(
     of_two_kinds(size, limit, smaller.formal(), larger.formal()),
-    scaled(paired(firsts, seconds, limit), factorial(size)),
-    smaller.most * size,
+    scaled(group.formal(), factorial(size)),
+    group.most,
     bounds,
   )
+}
 
-  decreases limit
+proof fn one_more_pair(
+  group: Series,
+  product: Series,
+  first: Series,
+  second: Series,
+  count: Int,
+  smaller: Series,
+  larger: Series,
+  size: Int,
+  bounds: Bounds,
+) {
+  spec wanted = of_two_kinds(size, count + 1, smaller.formal(), larger.formal())
+  spec exact = formal.plus(group.formal(), formal.times(first.formal(), second.formal()))
+  spec ours = formal.plus(group.formal(), product.formal())
 
-  if limit == 0 { return }
+  require 0 <= count <= size, smaller.most == larger.most, group.most == smaller.most * size
+  require is_group_of(first, smaller, count, bounds),
+    is_group_of(second, larger, size - count, bounds)
+  require has_halves(group, count, smaller, larger, size, bounds)
+  require product.most == first.most + second.most,
+    product.stands_for(formal.times(first.formal(), second.formal()), bounds)
 
-  count = limit - 1
-  halves_add_up(firsts, seconds, smaller, larger, count, bounds)
-  first = firsts[count]
-  second = seconds[size - count]
-  prove is_group_of(second, larger, size - count, bounds)
+  claim product.most == group.most
+    and agree(wanted, scaled(ours, factorial(size)), group.most, bounds)
+
   numbers.binomial_from_factorials(size, count)
   falling_splits(size, count, size)
   one_more_product(
     of_two_kinds(size, count, smaller.formal(), larger.formal()),
-    paired(firsts, seconds, count),
+    group.formal(),
     binomial(size, count),
     Side {
       wanted: reordered(count, smaller.formal()),
@@ -151,11 +151,12 @@ proof fn halves_add_up(
     },
     bounds,
   )
+  prove agree(wanted, scaled(exact, factorial(size)), group.most, bounds)
+  agreement.multiples_agree(exact, ours, factorial(size), group.most, bounds)
 }
 
 proof fn halves_make_the_group(
   group: Series,
-  sum: [Item],
   base: Series,
   smaller: Series,
   larger: Series,
@@ -165,11 +166,8 @@ proof fn halves_make_the_group(
   spec both = formal.plus(smaller.formal(), larger.formal())
   spec halves = of_two_kinds(size, size + 1, smaller.formal(), larger.formal())
 
-  require size >= 0,
-    are_same(both, base.formal()),
-    group.most == base.most * size,
-    group.stands_for(sum, bounds)
-  require agree(halves, scaled(sum, factorial(size)), group.most, bounds)
+  require size >= 0, are_same(both, base.formal()), group.most == base.most * size
+  require has_halves(group, size + 1, smaller, larger, size, bounds)
 
   claim is_group_of(group, base, size, bounds)
 
@@ -181,10 +179,9 @@ proof fn halves_make_the_group(
 
   formal.same_values_same_coefficients(halves, reordered(size, both))
   groups_agree(size, size, both, base.formal(), base.most, bounds)
-  agreement.multiples_agree(group.formal(), sum, factorial(size), group.most, bounds)
 }
 
-proof fn groups_agree(
+pub proof fn groups_agree(
   size: Int,
   longest: Int,
   ours: [Item],
