@@ -5,12 +5,12 @@
 // them, added up. And an arrangement appears once for each smaller group that it can be added to,
 // and again for each time that it's there already.
 
-part proofs/appearances
+part proofs/appearances, proofs/blue_copies
 
 import big { Nat }
 import ./agreement { agree, is_at_most, is_symmetric, matters, swapped }
 import ./budget { Budget }
-import ./cells { Bounds, Cell, cell_for, sorted_cells }
+import ./cells { Bounds, Cell, are_sorted_cells, cell_for, sorted_cells }
 import ./formal { Item, Powers, are_same, coefficient, convolution, scaled, stretched }
 import ./groups { factorial, is_group_of }
 import ./numbers { divide_exactly, falling, multiset_count, multisets, nat }
@@ -18,6 +18,32 @@ import ./products { add_sums, has_sums, is_filled }
 import ./reorderings { by_first_cycle, reordered }
 import ./running_total { RunningTotal }
 import ./series { Monomial, Series, items_of }
+
+pub fn group_of(base: Series, count: Size, bounds: Bounds, edit budget: Budget) -> Series {
+  claim if succeeds { is_group_of(result, base, count, bounds) }
+
+  choices = Choices(base)
+  grown = min(copies_to_grow(base, bounds) else count, count)
+  var crowd = Crowd.empty(choices)
+  for size in 0..grown {
+    invariant crowd.count == size and crowd.is_of(choices, bounds)
+
+    crowd = crowd.grown(choices, bounds, edit budget)
+  }
+
+  if grown == count { return crowd.group }
+  crowd.filled_with_blue(count, choices, bounds, edit budget)
+}
+
+// With little red and green, most copies are all blue. If those have one arrangement, or no others
+// are needed, then they can be added all at once. Returns how many copies have to come first.
+fn copies_to_grow(base: Series, bounds: Bounds) -> Int? {
+  claim if result is some(first) { first >= 0 and can_be_filled(first, base, bounds) }
+
+  if base.sizes.size != 1 or not base.sizes.has(base.most) { return none }
+  mixed = if base.most == 0 { 0 } else { bounds.amounts.red + bounds.amounts.green }
+  if mixed == 0 or base.at(cells.cell(0, 0, base.most)) == nat(1) { mixed } else { none }
+}
 
 // What each copy may be: the `base` series, with its monomials and the index of each.
 pub type Choices { pub readonly base: Series, monomials: List<Monomial>, indexes: Map<Cell, Size> }
@@ -93,6 +119,40 @@ pub fn Crowd.grown(self, choices: Choices, bounds: Bounds, edit budget: Budget) 
 
   proof every_cell_is_filled(self, group, sizes, choices, bounds)
   Crowd { group, count, appearances }
+}
+
+// Returns the group of `count` copies, of which all but this crowd's are blue.
+fn Crowd.filled_with_blue(
+  self,
+  count: Size,
+  choices: Choices,
+  bounds: Bounds,
+  edit budget: Budget,
+) -> Series {
+  spec held = choices.base.formal()
+
+  proved require @is_of(choices, bounds),
+    @count <= count,
+    can_be_filled(@count, choices.base, bounds)
+  claim if succeeds { is_group_of(result, choices.base, count, bounds) }
+
+  each_copy = choices.base.most
+  added = cells.cell(0, 0, each_copy * (count - @count))
+  blue_ways = multisets(count, choices.base.at(cells.cell(0, 0, each_copy)))
+  var group = Series.zero(each_copy * count)
+  cells = sorted_cells(group.most, bounds.amounts, 1, edit budget)
+  for at, next in cells {
+    invariant group.most == each_copy * count
+    invariant every cell: Cell {
+      if cells[..at].has(cell) { is_kept(group, cell, count, held) } else { group.kept(cell) == 0 }
+    }
+
+    proof blue_copies_fill_the_crowd(self, count, choices, next, bounds)
+    if next.minus(added) is some(rest) { group.put(next, @group.at(rest).mul(blue_ways)) }
+  }
+
+  proof one_size_is_enough(group, cells, count, choices.base, bounds)
+  group
 }
 
 // Returns how often each monomial's arrangement appears in one cell of the next larger crowd.
@@ -185,6 +245,20 @@ fn groups_with(times: [Nat], count: Size, choices: Choices, cell: ProofOnly<Cell
 pub spec fn Crowd.is_of(self, choices: Choices, bounds: Bounds) -> Bool {
   is_group_of(@group, choices.base, @count, bounds)
     and are_all_appearances(@appearances, @count, choices)
+}
+
+spec fn can_be_filled(count: Int, base: Series, bounds: Bounds) -> Bool {
+  has_one_size(base.formal(), base.most)
+    and (base.most == 0 or count >= bounds.amounts.red + bounds.amounts.green)
+    and (count == 0 or coefficient(base.formal(), all_blue(base.most)) == 1)
+}
+
+spec fn all_blue(size: Int) -> Powers { formal.powers(0, 0, size) }
+
+spec fn has_one_size(list: [Item], size: Int) -> Bool {
+  every at: Powers {
+    if at.size() != size { coefficient(list, at) == 0 }
+  }
 }
 
 spec fn groups_at(count: Int, held: [Item], at: Powers) -> Int {

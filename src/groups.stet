@@ -26,16 +26,7 @@ pub fn in_a_group(base: Series, count: Size, bounds: Bounds, edit budget: Budget
   }
 
   if not is_crowd(base, count) { return by_newton(base, count, bounds, edit budget)[count] }
-
-  choices = Choices(base)
-  var crowd = Crowd.empty(choices)
-  for size in 0..count {
-    invariant crowd.count == size and crowd.is_of(choices, bounds)
-
-    crowd = crowd.grown(choices, bounds, edit budget)
-  }
-
-  crowd.group
+  crowds.group_of(base, count, bounds, edit budget)
 }
 
 // Newton's identity goes back over every smaller group. A Crowd doesn't, but each of its steps

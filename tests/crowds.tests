@@ -1,7 +1,8 @@
 // Unordered groups of many small copies.
 
+import big { Nat }
 import random { Rng }
-import symmetry { CycleIndex, unordered }
+import symmetry { CycleIndex, ring, row, unordered }
 import ./model
 import ./substitution { random_description, remainder }
 
@@ -50,6 +51,14 @@ test "a group of thousands of any small copy is counted for a small amount" (see
 
   expect remainder(unordered(copies).of(each_copy).big_count_with(amounts))
     == chosen_one_by_one(copies, each_copy, amounts)
+}
+
+test "a huge group is counted at once if nearly all of its copies have one color" {
+  expect unordered(1 << 50).of(unordered(3)).count_with([(3 << 50) - 4, 4]) == 4
+  expect unordered(1 << 50).of(ring(2).plus(row(2))).count_with([1 << 51]) == (1 << 50) + 1
+
+  nothing = unordered(1 << 40).of(row(0).plus(row(0)))
+  expect nothing.beside(ring(4)).big_count_with([2, 2]) == Nat.from_u64(2 * ((1 << 40) + 1))
 }
 
 test "a group of dozens of copies, of any sizes, is counted for any three amounts" (seed: u64) {
