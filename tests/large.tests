@@ -93,8 +93,8 @@ test "teams of teams are counted for two or three amounts" {
 }
 
 test "two amounts are counted on thousands of small teams" {
-  set_time_limit(60s)
   expect teams(2500, 2).count_with([2500, 2500]) == 1251
+  expect teams(1500, 3).count_with([2250, 2250]) == 282_001
   expect teams(30_000, 3).count_with([89_996, 4]) == 4
 }
 
@@ -184,6 +184,27 @@ test "teams of teams are counted for two or three amounts in families" {
   expect teams(10, 10).count_families_with([[40, 40], [20]]) == 285_125_673
   expect teams(20, 11).count_families_with([[110, 110]]) == 687_269
   expect unordered(3 << 50).count_families_with([List.filled(3, 1 << 50)]) == 1
+}
+
+test "two roles that may trade places are counted on teams of two sizes" {
+  pair_or_triple = unordered(2).plus(unordered(3))
+  league = unordered(1000).of(pair_or_triple)
+  expect league.count_families_with([[10, 10], [2480]]) == 97_814
+  expect league.count_with([10, 10, 2480]) == 193_758
+
+  larger = unordered(2000).of(pair_or_triple)
+  expect larger.count_families_with([[1, 1], [4998]]) == 5
+  expect larger.count_families_with([[1], [1], [4998]]) == 6
+}
+
+test "three sides that have no names are counted on teams of two sizes" {
+  league = unordered(300).of(unordered(1).plus(unordered(2)))
+  expect league.count_families_with([[150, 150, 150]]) == 72_115_315
+  expect league.count_with([150, 150, 150]) == 432_356_001
+}
+
+test "two sides that have no names are counted on thousands of pairs" {
+  expect teams(2500, 2).count_families_with([[2500, 2500]]) == 1251
 }
 
 test "the counts for all divisions of a large structure add up to the count for its families" {
