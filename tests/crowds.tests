@@ -1,28 +1,50 @@
-// Unordered groups of many small copies.
+// Structures that have many small copies.
 
 import big { Nat }
 import random { Rng }
-import symmetry { CycleIndex, ring, row, unordered }
+import symmetry { CycleIndex, flippable_ring, ring, row, unordered }
 import ./model
 import ./substitution { random_description, remainder }
 
 const prime = 1_000_000_007
 
-// Returns the amounts of each of the copy's arrangements.
-fn arrangements_of(each_copy: CycleIndex) -> List<List<Int>> {
+// Some copies that are only ever added together, and their amounts in all.
+data Choice { copies: Size, amounts: List<Int> }
+
+fn arrangements_of(each_copy: CycleIndex) -> List<Choice> {
   model.sequences(3, each_copy.positions + 1)
-    .flat_map(amounts => List.filled(each_copy.count_with(amounts), amounts))
+    .flat_map(amounts => List.filled(each_copy.count_with(amounts), Choice { copies: 1, amounts }))
 }
 
-// A group is a choice of how many copies have each arrangement, so this decides one arrangement at
-// a time. `groups[n]` counts those of n copies by their amounts, modulo a prime.
-fn chosen_one_by_one(copies: Size, each_copy: CycleIndex, amounts: [Int; 3]) -> Int {
+// For a group to stay the same when the first two colors swap, an arrangement that changes has to
+// come with the one that it changes into.
+fn swappable_in(each_copy: CycleIndex) -> List<Choice> {
+  var choices = List<Choice>()
+  for amounts in model.sequences(3, each_copy.positions + 1) {
+    (red, green, blue) = (amounts[0], amounts[1], amounts[2])
+    if red > green { continue }
+    named = each_copy.count_with(amounts)
+    unnamed = each_copy.count_families_with([[red, green], [blue]])
+    pairs = if red == green { named - unnamed } else { named }
+    choices.grow_by(pairs, Choice { copies: 2, amounts: [red + green, red + green, 2 * blue] })
+    if red == green {
+      choices.grow_by(named - 2 * pairs, Choice { copies: 1, amounts })
+    }
+  }
+
+  choices
+}
+
+// A group is settled by how often it has each choice, so this decides one at a time. `groups[n]`
+// counts those of n copies by their amounts, modulo a prime.
+fn chosen_one_by_one(copies: Size, largest: Size, choices: [Choice], amounts: [Int; 3]) -> Int {
   var groups = List.filled(copies + 1, Map<[Int; 3], Int>())
   groups[0][[0, 0, 0]] = 1
-  for added in arrangements_of(each_copy) {
-    for size in 1..=copies {
-      room = (copies - size) * each_copy.positions
-      for before, ways in copy groups[size - 1] {
+  for choice in choices {
+    added = choice.amounts
+    for size in choice.copies..=copies {
+      room = (copies - size) * largest
+      for before, ways in copy groups[size - choice.copies] {
         after = [before[0] + added[0], before[1] + added[1], before[2] + added[2]]
         fits = after[0] <= amounts[0] and after[1] <= amounts[1] and after[2] <= amounts[2]
         if fits and after.sum() + room >= amounts.sum() {
@@ -50,7 +72,7 @@ test "a group of thousands of any small copy is counted for a small amount" (see
   if amounts[2] < 0 { return }
 
   expect remainder(unordered(copies).of(each_copy).big_count_with(amounts))
-    == chosen_one_by_one(copies, each_copy, amounts)
+    == chosen_one_by_one(copies, each_copy.positions, arrangements_of(each_copy), amounts)
 }
 
 test "a huge group is counted at once if nearly all of its copies have one color" {
@@ -70,5 +92,35 @@ test "a group of dozens of copies, of any sizes, is counted for any three amount
   green = rng.below(min(total - red, 20) + 1)
   amounts = [red, green, total - red - green]
   expect remainder(unordered(copies).of(each_copy).big_count_with(amounts))
-    == chosen_one_by_one(copies, each_copy, amounts)
+    == chosen_one_by_one(copies, each_copy.positions, arrangements_of(each_copy), amounts)
+}
+
+test "a group of dozens of copies is counted for two colors that may trade places" (seed: u64) {
+  var rng = random.new(seed)
+  each_copy = random_copy(edit rng).plus(unordered(rng.below(3)))
+  copies = 25 + rng.below(35)
+  total = max(copies * each_copy.positions - rng.below(2) * rng.below(12), 0)
+  amount = min(1 + rng.below(6), total / 2)
+  staying = total - 2 * amount
+  amounts = [amount, amount, staying]
+  named = chosen_one_by_one(copies, each_copy.positions, arrangements_of(each_copy), amounts)
+  unchanged = chosen_one_by_one(copies, each_copy.positions, swappable_in(each_copy), amounts)
+  count = unordered(copies).of(each_copy).big_count_families_with([[amount, amount], [staying]])
+  expect 2 * remainder(count) % prime == (named + unchanged) % prime
+}
+
+// Two colors that are each used once, and have no names, might as well be one.
+test "colors that trade places are as quick as named ones, whatever holds copies of two sizes" (
+  seed: u64,
+) {
+  var rng = random.new(seed)
+  (smaller, larger) = (rng.below(3), 3 + rng.below(2))
+  each_copy = ring(smaller).plus(unordered(larger))
+  copies = 3000 + rng.below(1000)
+  of_smaller = rng.below(copies)
+  rest = smaller * of_smaller + larger * (copies - of_smaller) - 2
+  for holder in [unordered(copies), row(copies), ring(copies), flippable_ring(copies)] {
+    index = holder.of(each_copy)
+    expect index.big_count_families_with([[1, 1], [rest]]) == index.big_count_with([2, rest])
+  }
 }
