@@ -17,21 +17,32 @@ pub fn in_a_group(base: Series, count: Size, bounds: Bounds, edit budget: Budget
 
   if base.is_position() { return of_positions(base, count, bounds, edit budget) }
 
-  // Copies of different sizes make every smaller group's series far larger, so they're grouped in
-  // two halves, unless putting those together would have too many sizes to work out.
-  sizes = base.sizes.keys().sorted()
   needs_one_size = base.most * count - bounds.slack >= bounds.amounts.size()
-  if sizes.size == 2 or (sizes.size > 2 and needs_one_size) {
-    return in_two_halves(base, sizes[sizes.size / 2], count, bounds, edit budget)
+  if middle_size(base.sizes, needs_one_size) is some(middle) {
+    return in_two_halves(base, middle, count, bounds, edit budget)
   }
 
-  if not is_crowd(base, count) { return by_newton(base, count, bounds, edit budget)[count] }
+  if not is_crowd(count, base.ways.size) {
+    return by_newton(base, count, bounds, edit budget)[count]
+  }
+
   crowds.group_of(base, count, bounds, edit budget)
+}
+
+// Copies of different sizes make every smaller group's series far larger, so they're grouped in two
+// halves, unless putting those together would have too many sizes to work out. Returns the size at
+// which the second half starts.
+pub fn middle_size(sizes: Set<Int>, needs_one_size: Bool) -> Int? {
+  if sizes.size == 2 or (sizes.size > 2 and needs_one_size) {
+    sizes.keys().sorted()[sizes.size / 2]
+  } else {
+    none
+  }
 }
 
 // Newton's identity goes back over every smaller group. A Crowd doesn't, but each of its steps
 // takes longer, and it keeps a number for each of the base's monomials in every cell.
-fn is_crowd(base: Series, count: Size) -> Bool { count > 24 + base.ways.size }
+pub fn is_crowd(count: Size, base_cells: Size) -> Bool { count > 24 + base_cells }
 
 // Any number of the copies may have fewer than `middle` positions, and the rest have more.
 fn in_two_halves(
@@ -76,7 +87,7 @@ fn groups_up_to(base: Series, count: Size, bounds: Bounds, edit budget: Budget) 
     result.size == count + 1 and are_groups_of(result, base, bounds)
   }
 
-  if not is_crowd(base, count) { return by_newton(base, count, bounds, edit budget) }
+  if not is_crowd(count, base.ways.size) { return by_newton(base, count, bounds, edit budget) }
 
   choices = Choices(base)
   var crowd = Crowd.empty(choices), groups: List<Series> = [crowd.group]

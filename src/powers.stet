@@ -18,9 +18,7 @@ pub fn in_a_row(base: Series, count: Positive, bounds: Bounds, edit budget: Budg
     result.most == base.most * count and result.stands_for(raised(base.formal(), count), bounds)
   }
 
-  // The recurrence takes as long as a few products do, however many copies there are. But unlike
-  // them, it goes through the sizes that fall in the gaps between a sum's alternatives.
-  if count > 3 * average_gap(base.sizes.keys()) {
+  if suits_recurrence(base.sizes.keys(), count) {
     return by_recurrence(base, count, bounds, edit budget)
   }
 
@@ -45,6 +43,10 @@ pub fn in_a_row(base: Series, count: Positive, bounds: Bounds, edit budget: Budg
 
   product
 }
+
+// The recurrence takes as long as a few products do, however many copies there are. But unlike
+// them, it goes through the sizes that fall in the gaps between a sum's alternatives.
+pub fn suits_recurrence(sizes: [Int], count: Positive) -> Bool { count > 3 * average_gap(sizes) }
 
 fn average_gap(sizes: [Int]) -> Int {
   if sizes.size <= 1 { return 1 }

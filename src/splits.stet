@@ -1,12 +1,23 @@
 // Counts of arrangements by how they split their positions between the colors that a renaming
 // moves, and one that it leaves alone.
 
-import big { Nat }
+import big { Integer, Nat }
 import ./budget { Budget }
 import ./cycle_type { Positive }
-import ./numbers { divide_exactly }
+import ./numbers { divide_exactly, nat }
+import ./powers { suits_recurrence }
 
 pub data Split { moving: Int, staying: Int }
+
+pub fn Split.size(self) -> Int { @moving + @staying }
+
+fn Split.plus(self, other: Split) -> Split {
+  Split { moving: @moving + other.moving, staying: @staying + other.staying }
+}
+
+fn Split.minus(self, other: Split) -> Split {
+  Split { moving: @moving - other.moving, staying: @staying - other.staying }
+}
 
 // A piece of an arrangement has no more of either than the `whole` does, and falls short of its own
 // most positions by no more than the `slack`.
@@ -21,7 +32,7 @@ pub fn Limits.shrunk(self, copies: Positive) -> Limits {
 fn Limits.admit(self, split: Split, most: Size) -> Bool {
   split.moving <= @whole.moving
     and split.staying <= @whole.staying
-    and split.moving + split.staying >= most - @slack
+    and split.size() >= most - @slack
 }
 
 // `most` is the number of positions in the largest arrangement, even if that one isn't kept.
@@ -32,6 +43,10 @@ pub fn Splits.zero(most: Size) -> Splits { Splits { ways: Map(), most } }
 pub fn Splits.constant(ways: Nat) -> Splits {
   Splits { ways: Map.of_pairs([(Split { moving: 0, staying: 0 }, ways)]), most: 0 }
 }
+
+pub fn Splits.at(self, split: Split) -> Nat { @ways.get(split) else Nat.zero() }
+
+pub fn Splits.sizes(self) -> Set<Int> { Set.of(@ways.map((split, _) => split.size())) }
 
 // A count of 0 isn't kept.
 pub fn Splits.add_at(edit self, split: Split, ways: Nat) {
@@ -52,17 +67,57 @@ pub fn Splits.add_product(
   limits: Limits,
   edit budget: Budget,
 ) {
-  budget.spend(1.0 + F64(left.ways.size) * F64(right.ways.size))
+  if left.ways.size > right.ways.size { return @add_product(right, left, limits, edit budget) }
+
+  // Each split on the left is paired with each on the right, or else with each that the product may
+  // have, if those are fewer.
+  budget.spend(1.0 + F64(right.ways.size))
+  wanted = splits_between(left, right, @most, limits)
+  budget.spend(F64(left.ways.size) * F64(wanted?.size else right.ways.size))
   for ours, our_ways in left.ways {
-    for theirs, their_ways in right.ways {
-      both = Split { moving: ours.moving + theirs.moving, staying: ours.staying + theirs.staying }
-      if limits.admit(both, @most) {
-        ways = our_ways.mul(their_ways)
-        budget.spend_on_digits(1, ways)
-        @add_at(both, ways)
+    if wanted is some(splits) {
+      for both in splits {
+        if right.ways.get(both.minus(ours)) is some(their_ways) {
+          @add_pairs(both, our_ways, their_ways, edit budget)
+        }
+      }
+    } else {
+      for theirs, their_ways in right.ways {
+        both = ours.plus(theirs)
+        if limits.admit(both, @most) { @add_pairs(both, our_ways, their_ways, edit budget) }
       }
     }
   }
+}
+
+fn Splits.add_pairs(edit self, both: Split, our_ways: Nat, their_ways: Nat, edit budget: Budget) {
+  ways = our_ways.mul(their_ways)
+  budget.spend_on_digits(1, ways)
+  @add_at(both, ways)
+}
+
+// Returns the splits that the product may have and the limits admit, or none if they outnumber the
+// right side's.
+fn splits_between(left: Splits, right: Splits, most: Size, limits: Limits) -> List<Split>? {
+  var splits = List<Split>()
+  (our_fewest, our_most) = left.size_range() else return splits
+  (their_fewest, their_most) = right.size_range() else return splits
+  for size in max(our_fewest + their_fewest, most - limits.slack)..=min(
+    our_most + their_most,
+    limits.whole.size(),
+  ) {
+    for moving in max(size - limits.whole.staying, 0)..=min(size, limits.whole.moving) {
+      if splits.size == right.ways.size { return none }
+      splits.push(Split { moving, staying: size - moving })
+    }
+  }
+
+  splits
+}
+
+fn Splits.size_range(self) -> (Int, Int)? {
+  sizes = @ways.map((split, _) => split.size())
+  (try sizes.min(), try sizes.max())
 }
 
 pub fn Splits.times(self, other: Splits, limits: Limits, edit budget: Budget) -> Splits {
@@ -75,9 +130,66 @@ pub fn Splits.raised(self, count: Positive, limits: Limits, edit budget: Budget)
   decreases count
 
   if count == 1 { return copy self }
+  sizes = @sizes().keys()
+  leading = Split { moving: 0, staying: sizes.min() else 0 }
+  if suits_recurrence(sizes, count) and @ways.has(leading) {
+    return @by_recurrence(leading, count, limits, edit budget)
+  }
+
   half = @raised(count / 2, limits, edit budget)
   square = half.times(half, limits, edit budget)
   if count % 2 == 0 { square } else { square.times(self, limits, edit budget) }
+}
+
+// This is Miller's method, as for named colors in powers.stet. It starts where each copy is
+// `leading`, which is the smallest and has no color that moves.
+fn Splits.by_recurrence(
+  self,
+  leading: Split,
+  count: Positive,
+  limits: Limits,
+  edit budget: Budget,
+) -> Splits {
+  first = Split { moving: 0, staying: leading.staying * count }
+  var found = Splits.zero(@most * count)
+  for size in first.size()..=min(found.most, limits.whole.size()) {
+    most_moving = min(size, limits.whole.moving)
+    budget.spend(F64(most_moving + 1) * F64(2 * @ways.size))
+    for moving in 0..=most_moving {
+      next = Split { moving, staying: size - moving }
+      distance = rank(next.minus(first))
+      if distance == 0 {
+        found.add_at(next, @at(leading).pow(count))
+        continue
+      }
+
+      var total = Integer.from_int(0)
+      for split, ways in @ways {
+        step = split.minus(leading)
+        earlier = found.ways.get(next.minus(step)) else continue
+        weight = Integer.from_i128(i128(count + 1) * rank(step) - distance)
+        total = total.add(earlier.mul(ways).to_integer().mul(weight))
+      }
+
+      if total.negative { panic("a count is below 0") }
+      budget.spend_on_digits(2 * @ways.size, total.magnitude)
+      found.add_at(next, divide_exactly(total.magnitude, @at(leading).mul(nat(distance))))
+    }
+  }
+
+  found.stretched(1, limits)
+}
+
+fn rank(split: Split) -> Int { split.size() + split.moving }
+
+// The same arrangements with one more piece, after which the largest has `most` positions.
+pub fn Splits.shifted(self, added: Split, most: Size, limits: Limits) -> Splits {
+  var shifted = Splits.zero(most)
+  for split, ways in @ways {
+    if limits.admit(split.plus(added), most) { shifted.add_at(split.plus(added), ways) }
+  }
+
+  shifted
 }
 
 // The arrangements of `copies` copies that each follow from the first.

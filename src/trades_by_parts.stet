@@ -8,9 +8,10 @@ import ./budget { Budget }
 import ./by_parts { slacks_for }
 import ./cycle_type { Positive }
 import ./listing { Listing }
-import ./numbers { multisets, nat }
+import ./numbers { nat }
 import ./splits { Limits, Split, Splits }
 import ./structure { Structure, Visit }
+import ./trades_in_groups { in_a_group }
 
 // `colors` is how many the renaming moves. The split can't have more than the part's positions.
 pub fn unchanged(
@@ -20,16 +21,16 @@ pub fn unchanged(
   whole: Split,
   edit budget: Budget,
 ) -> Nat {
-  limits = Limits { whole, slack: structure.part(root).most - whole.moving - whole.staying }
+  limits = Limits { whole, slack: structure.part(root).most - whole.size() }
   found = substitute(structure, root, position(colors), limits, edit budget)
-  found.unchanged.ways.get(whole) else Nat.zero()
+  found.unchanged.at(whole)
 }
 
 // A part's arrangements that the renaming leaves `unchanged`, and `all` of them. It takes `colors`
 // repeats to bring the others back.
-data Arrangements { unchanged: Splits, all: Splits, colors: Positive }
+pub data Arrangements { unchanged: Splits, all: Splits, colors: Positive }
 
-fn position(colors: Positive) -> Arrangements {
+pub fn position(colors: Positive) -> Arrangements {
   var unchanged = Splits.zero(1)
   unchanged.add_at(Split { moving: 0, staying: 1 }, nat(1))
   var all = copy unchanged
@@ -37,12 +38,25 @@ fn position(colors: Positive) -> Arrangements {
   Arrangements { unchanged, all, colors }
 }
 
-fn Arrangements.size(self) -> Int { @unchanged.ways.size + @all.ways.size }
+pub fn Arrangements.size(self) -> Int { @unchanged.ways.size + @all.ways.size }
 
-// What a cycle of positions may hold, if the renaming is used `repeats` times from one to the next.
-fn Arrangements.around(self, length: Positive, repeats: Positive, limits: Limits) -> Splits {
-  comes_back = if length * repeats % @colors == 0 { @all } else { @unchanged }
-  comes_back.stretched(length, limits)
+pub fn Arrangements.sizes(self) -> Set<Int> { @unchanged.sizes().union(@all.sizes()) }
+
+pub fn Arrangements.with_sizes(self, is_kept: fn(Int) -> Bool) -> Arrangements {
+  var kept = copy self
+  kept.unchanged.ways.retain((split, _) => is_kept(split.size()))
+  kept.all.ways.retain((split, _) => is_kept(split.size()))
+  kept
+}
+
+// The same for the renaming that comes of using this one once, or once for each of its colors.
+pub fn Arrangements.repeated(self, repeats: Positive) -> Arrangements {
+  if repeats == 1 { self } else { Arrangements { unchanged: @all, all: @all, colors: 1 } }
+}
+
+// What the first position in a cycle may hold, if each of the others holds that renamed again.
+pub fn Arrangements.around(self, length: Positive) -> read Splits {
+  if length % @colors == 0 { @all } else { @unchanged }
 }
 
 // Returns the arrangements of a part, each of whose positions holds one from `held`.
@@ -136,66 +150,19 @@ fn average(
   limits: Limits,
   edit budget: Budget,
 ) -> Splits {
+  each_copy = held.repeated(repeats)
   var total = Splits.zero(listing.size * held.all.most)
   for term in listing.terms {
     var product = Splits.constant(term.value)
     for cycles in reverse term.key {
-      alike = held.around(cycles.length, repeats, limits).raised(cycles.count, limits, edit budget)
-      product = product.times(alike, limits, edit budget)
+      share = limits.shrunk(cycles.length)
+      firsts =
+        each_copy.around(cycles.length).stretched(1, share).raised(cycles.count, share, edit budget)
+      product = product.times(firsts.stretched(cycles.length, limits), limits, edit budget)
     }
 
     total.add(product)
   }
 
   total.divided_by(listing.symmetry_count())
-}
-
-// This is Newton's identity. The cycle that holds the first copy may have any length, and the other
-// copies are a smaller group.
-fn in_a_group(
-  count: Size,
-  held: Arrangements,
-  repeats: Positive,
-  limits: Limits,
-  edit budget: Budget,
-) -> Splits {
-  if held == position(held.colors) {
-    return of_positions(count, held.colors, repeats, limits, edit budget)
-  }
-
-  var cycles = List<Splits>(), groups: List<Splits> = [Splits.constant(nat(1))]
-  for size in 1..=count {
-    cycles.push(held.around(size, repeats, limits))
-    var total = Splits.zero(size * held.all.most)
-    for at, cycle in cycles {
-      total.add_product(cycle, groups[size - 1 - at], limits, edit budget)
-    }
-
-    groups.push(total.divided_by(nat(size)))
-  }
-
-  groups[count]
-}
-
-// A group of single positions is unchanged if the colors that move share theirs equally.
-fn of_positions(
-  count: Size,
-  colors: Positive,
-  repeats: Positive,
-  limits: Limits,
-  edit budget: Budget,
-) -> Splits {
-  var group = Splits.zero(count)
-  for moving in max(count - limits.whole.staying, 0)..=min(count, limits.whole.moving) {
-    budget.spend(1.0)
-    ways = if repeats == colors {
-      multisets(moving, nat(colors))
-    } else {
-      nat(Int(moving % colors == 0))
-    }
-
-    group.add_at(Split { moving, staying: count - moving }, ways)
-  }
-
-  group
 }

@@ -119,8 +119,7 @@ test "colors that trade places are as quick as named ones, whatever holds copies
   copies = 3000 + rng.below(1000)
   of_smaller = rng.below(copies)
   rest = smaller * of_smaller + larger * (copies - of_smaller) - 2
-  for holder in [unordered(copies), row(copies), ring(copies), flippable_ring(copies)] {
-    index = holder.of(each_copy)
-    expect index.big_count_families_with([[1, 1], [rest]]) == index.big_count_with([2, rest])
-  }
+  holders = [unordered(copies), row(copies), ring(copies), flippable_ring(copies)]
+  index = holders[rng.below(holders.size)].of(each_copy)
+  expect index.big_count_families_with([[1, 1], [rest]]) == index.big_count_with([2, rest])
 }

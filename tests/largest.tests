@@ -47,7 +47,7 @@ fn random_huge(edit rng: Rng, size: Size, depth: Size) -> Huge {
     0 => Huge { index: row(copies), places: copies }
     1 => Huge { index: ring(copies), places: 1 }
     2 => Huge { index: flippable_ring(copies), places: 1 }
-    else => Huge { index: unordered(min(copies, 40)), places: 1 }
+    else => Huge { index: unordered(copies), places: 1 }
   }
 
   inner = random_huge(edit rng, size / outer.index.positions, depth - 1)

@@ -1,0 +1,183 @@
+// Counts the arrangements of an unordered group that a renaming leaves unchanged.
+//
+// It takes the same steps as groups.stet and crowds.stet do for named colors, so that it's no
+// slower than they are.
+
+import big { Nat }
+import ./budget { Budget }
+import ./cycle_type { Positive }
+import ./groups { is_crowd, middle_size }
+import ./numbers { multisets, nat }
+import ./splits { Limits, Split, Splits }
+import ./trades_by_parts { Arrangements, position }
+
+// The renaming is used `repeats` times.
+pub fn in_a_group(
+  count: Size,
+  held: Arrangements,
+  repeats: Positive,
+  limits: Limits,
+  edit budget: Budget,
+) -> Splits {
+  if held == position(held.colors) {
+    return of_positions(count, held.colors, repeats, limits, edit budget)
+  }
+
+  each_copy = held.repeated(repeats)
+  needs_one_size = held.all.most * count - limits.slack >= limits.whole.size()
+  if middle_size(each_copy.sizes(), needs_one_size) is some(middle) {
+    return in_two_halves(count, each_copy, middle, limits, edit budget)
+  }
+
+  if not is_crowd(count, each_copy.size()) {
+    return by_newton(count, each_copy, limits, edit budget)[count]
+  }
+
+  // Only a few of the copies can have a color that moves. If the rest have one arrangement, or no
+  // others are needed, then they can be added all at once.
+  most = held.all.most
+  still_ways = each_copy.unchanged.at(Split { moving: 0, staying: most })
+  can_be_filled = most == 0 or (each_copy.sizes().size == 1 and still_ways == nat(1))
+  grown = if not can_be_filled {
+    count
+  } else if most == 0 {
+    0
+  } else {
+    min(limits.whole.moving, count)
+  }
+
+  var crowd = Crowd(each_copy, limits)
+  for _ in 0..grown { crowd.grow(limits, edit budget) }
+  if grown == count { return crowd.group }
+
+  var rest = Splits.zero(most * (count - grown))
+  rest.add_at(Split { moving: 0, staying: rest.most }, multisets(count, still_ways))
+  crowd.group.times(rest, limits, edit budget)
+}
+
+// Any number of the copies may have fewer than `middle` positions, and the rest have more.
+fn in_two_halves(
+  count: Size,
+  each_copy: Arrangements,
+  middle: Int,
+  limits: Limits,
+  edit budget: Budget,
+) -> Splits {
+  smaller = each_copy.with_sizes(size => size < middle)
+  larger = each_copy.with_sizes(size => size >= middle)
+  firsts = groups_up_to(count, smaller, limits, edit budget)
+  seconds = groups_up_to(count, larger, limits, edit budget)
+  var group = Splits.zero(each_copy.all.most * count)
+  for taken, first in firsts {
+    group.add_product(first, seconds[count - taken], limits, edit budget)
+  }
+
+  group
+}
+
+fn groups_up_to(
+  count: Size,
+  each_copy: Arrangements,
+  limits: Limits,
+  edit budget: Budget,
+) -> List<Splits> {
+  if not is_crowd(count, each_copy.size()) {
+    return by_newton(count, each_copy, limits, edit budget)
+  }
+
+  var crowd = Crowd(each_copy, limits), groups: List<Splits> = [crowd.group]
+  for _ in 0..count {
+    crowd.grow(limits, edit budget)
+    groups.push(crowd.group)
+  }
+
+  groups
+}
+
+// This is Newton's identity. The cycle that holds the first copy may have any length, and the other
+// copies are a smaller group.
+fn by_newton(
+  count: Size,
+  each_copy: Arrangements,
+  limits: Limits,
+  edit budget: Budget,
+) -> List<Splits> {
+  var cycles = List<Splits>(), groups: List<Splits> = [Splits.constant(nat(1))]
+  for size in 1..=count {
+    cycles.push(each_copy.around(size).stretched(size, limits))
+    var total = Splits.zero(size * each_copy.all.most)
+    for at, cycle in cycles {
+      total.add_product(cycle, groups[size - 1 - at], limits, edit budget)
+    }
+
+    groups.push(total.divided_by(nat(size)))
+  }
+
+  groups
+}
+
+// A group that's unchanged has whole orbits of a copy's arrangements. These `members` are in orbits
+// of one length, each of which has that split in all.
+//
+// `added_to` has an entry for each of the latest sizes of group, by its remainder. It counts each
+// group once, and again for each time that it has one of these orbits already.
+data Orbits { split: Split, members: Nat, added_to: List<Splits> }
+
+type Crowd { group: Splits, count: Size, each_copy: Size, all_orbits: List<Orbits> }
+
+fn Crowd.new(each_copy: Arrangements, limits: Limits) -> Crowd {
+  group = Splits.constant(nat(1))
+  var all_orbits = List<Orbits>()
+  for split, members in each_copy.unchanged.ways {
+    all_orbits.push(Orbits { split, members, added_to: [group] })
+  }
+
+  length = each_copy.colors
+  unchanged = each_copy.unchanged.stretched(length, limits)
+  for split, all in each_copy.all.stretched(length, limits).ways {
+    members = all.checked_sub(unchanged.at(split)) else panic("a count is below 0")
+    added_to = List.filled_by(length, size => if size == 0 { group } else { Splits.zero(0) })
+    if not members.is_zero() { all_orbits.push(Orbits { split, members, added_to }) }
+  }
+
+  Crowd { group, count: 0, each_copy: each_copy.all.most, all_orbits }
+}
+
+// Adds one copy. The groups times the copies in each is how often each arrangement appears, added
+// up.
+fn Crowd.grow(edit self, limits: Limits, edit budget: Budget) {
+  @count += 1
+  var copies = Splits.zero(@count * @each_copy)
+  for edit orbits in @all_orbits {
+    edit appearances = orbits.added_to[@count % orbits.added_to.size]
+    appearances = appearances.shifted(orbits.split, copies.most, limits)
+    budget.spend(1.0 + 3.0 * F64(appearances.ways.size))
+    for split, times in appearances.ways { copies.add_at(split, times.mul(orbits.members)) }
+  }
+
+  @group = copies.divided_by(nat(@count))
+  for edit orbits in @all_orbits { orbits.added_to[@count % orbits.added_to.size].add(@group) }
+}
+
+// A group of single positions is unchanged if the colors that move share theirs equally.
+fn of_positions(
+  count: Size,
+  colors: Positive,
+  repeats: Positive,
+  limits: Limits,
+  edit budget: Budget,
+) -> Splits {
+  var group = Splits.zero(count)
+  for moving in max(count - limits.whole.staying, 0)..=min(count, limits.whole.moving) {
+    budget.spend(1.0)
+    ways = if repeats == colors {
+      multisets(moving, nat(colors))
+    } else {
+      nat(Int(moving % colors == 0))
+    }
+
+    group.add_at(Split { moving, staying: count - moving }, ways)
+  }
+
+  group
+}
