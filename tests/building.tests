@@ -1,7 +1,11 @@
 // Structures that are built from earlier ones, so that their parts are used many times.
 
-import symmetry { CycleIndex, row, unordered }
+import random
+import symmetry { CycleIndex, ring, row, unordered }
 import ./large { outline }
+import ./substitution { remainder }
+
+const prime = 1_000_000_007
 
 fn sum_of(alternatives: [CycleIndex]) -> CycleIndex {
   var sum = alternatives[0]
@@ -41,4 +45,48 @@ test "binary trees are built from smaller ones" {
 test "binary trees whose branches swap are built from smaller ones" {
   expect mobiles(10).count(1) == 98
   expect outline(mobiles(400).big_count(1)) == "154 406928740455 470156586"
+}
+
+// A structure, and the remainder of its count in two colors.
+data Built { index: CycleIndex, count: Int }
+
+// Each join takes one of the latest structures and any earlier one, and all of them are kept.
+fn joined_at_random(seed: u64, joins: Size) -> Built {
+  var rng = random.new(seed)
+  var all: List<Built> = [Built { index: row(1), count: 2 }, Built { index: ring(3), count: 4 }]
+  for _ in 0..joins {
+    latest = all[all.size - 1 - rng.below(min(all.size, 20))]
+    earlier = all[rng.below(all.size)]
+    (left, right) = if rng.below(2) == 0 { (latest, earlier) } else { (earlier, latest) }
+    has_room = left.index.positions + right.index.positions <= 12
+    all.push(match rng.below(4) {
+      0 if has_room => Built {
+        index: left.index.beside(right.index),
+        count: left.count * right.count % prime,
+      }
+      1 if left.index.positions <= 6 => Built {
+        index: unordered(2).of(left.index),
+        count: left.count * (left.count + 1) / 2 % prime,
+      }
+      else => Built {
+        index: left.index.plus(right.index),
+        count: (left.count + right.count) % prime,
+      }
+    })
+  }
+
+  all[all.size - 1]
+}
+
+test "any structure is built from earlier ones in a time that's in proportion to the joins" (
+  seed: u64,
+) {
+  Built { index, count } = joined_at_random(seed, 30_000)
+  expect remainder(index.big_count(2)) == count
+}
+
+test "structures that were built separately may have the same parts, or nearly" (seed: u64) {
+  (first, second) = (joined_at_random(seed, 1000), joined_at_random(seed, 1000 + Int(seed % 3)))
+  expect remainder(first.index.beside(second.index).big_count(2))
+    == first.count * second.count % prime
 }
