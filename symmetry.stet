@@ -8,6 +8,7 @@ pub module
 import big { Nat }
 import ./src/amounts { total_of }
 import ./src/cycle_type as cycle_types
+import ./src/description as descriptions { Description, parts_have_distinct_fingerprints }
 import ./src/divisions { lists_each_division }
 import ./src/every_color
 import ./src/families as family_sizes
@@ -20,7 +21,8 @@ import ./src/polynomial { Polynomial, exactly }
 import ./src/quotient
 import ./src/restricted
 import ./src/shapes
-import ./src/structure as structures { Structure }
+import ./src/structure { Structure }
+import ./src/tree { Tree }
 import ./src/unmoved
 import ./src/unrestricted
 import ./src/writing
@@ -32,12 +34,12 @@ pub type Positive = cycle_types.Positive
 // A structure's symmetries, summarized as a polynomial with fractions for coefficients. It's held
 // in the parts that it was described with, and is only multiplied out when a question needs that.
 pub type CycleIndex {
-  structure: Structure,
+  description: Description,
 
   // How many positions the structure has. For a sum, it's the number in the largest alternative.
   pub readonly positions: Size,
 }
-  claim @positions == @structure.tree().positions()
+  claim @positions == @description.most
 
 // Two are `==` exactly when they're the same polynomial, so this writes both out.
 pub CycleIndex is Equal {
@@ -125,7 +127,7 @@ pub fn unordered(size: Size) -> CycleIndex {
   claim Polynomial.add_term never called
   claim result.positions == size and result.is_one_size()
 
-  index_of(structures.unordered(size))
+  index_of(descriptions.unordered(size))
 }
 
 // A structure with exactly these symmetries. Each lists where the positions 0, 1, 2 and so on move
@@ -178,11 +180,16 @@ pub fn CycleIndex.plus(take self, take other: CycleIndex) -> CycleIndex {
     result.is_one_size()
   }
 
-  claim every colors: Colors {
-    result.count_in(colors) == @count_in(colors) + other.count_in(colors)
+  claim if result.has_distinct_fingerprints() {
+    every colors: Colors {
+      result.count_in(colors) == @count_in(colors) + other.count_in(colors)
+    }
   }
 
-  index_of(@structure.plus(other.structure))
+  joined = @description.plus(other.description)
+  proof parts_have_distinct_fingerprints(joined, (old self).description)
+  proof parts_have_distinct_fingerprints(joined, (old other).description)
+  index_of(joined)
 }
 
 // Multiplies two cycle indexes, which places the structures side by side. Each keeps its own
@@ -192,14 +199,17 @@ pub fn CycleIndex.beside(take self, take other: CycleIndex) -> CycleIndex fails 
   claim fails == (@positions + other.positions > 1 << 56)
   claim if succeeds { result.positions == @positions + other.positions }
   claim if succeeds and @is_one_size() and other.is_one_size() { result.is_one_size() }
-  claim if succeeds {
+  claim if succeeds and result.has_distinct_fingerprints() {
     every colors: Colors {
       result.count_in(colors) == @count_in(colors) * other.count_in(colors)
     }
   }
 
   if @positions + other.positions > 1 << 56 { fail TooManyPositions {} }
-  index_of(@structure.beside(other.structure))
+  joined = @description.beside(other.description)
+  proof parts_have_distinct_fingerprints(joined, (old self).description)
+  proof parts_have_distinct_fingerprints(joined, (old other).description)
+  index_of(joined)
 }
 
 // Nests two cycle indexes, which puts a copy of `inner` at each of this structure's positions. So
@@ -210,12 +220,14 @@ pub fn CycleIndex.of(take self, take inner: CycleIndex) -> CycleIndex fails TooM
   claim fails == (@positions * inner.positions > 1 << 56)
   claim if succeeds { result.positions == @positions * inner.positions }
   claim if succeeds and @is_one_size() and inner.is_one_size() { result.is_one_size() }
-  claim if succeeds {
+  claim if succeeds and result.has_distinct_fingerprints() {
     every colors: Colors { result.count_in(colors) == @count_in(inner.count_in(colors)) }
   }
 
   if i128(@positions) * inner.positions > 1 << 56 { fail TooManyPositions {} }
-  index_of(@structure.of(inner.structure))
+  joined = @description.of(inner.description)
+  proof nest_has_its_count(joined, old self, old inner)
+  index_of(joined)
 }
 
 // Returns the number of distinct arrangements in which each position has one of this many colors.
@@ -227,7 +239,7 @@ pub fn CycleIndex.count(self, colors: Colors) -> Int fails CountOverflow {
     result == @count_in(colors) and @evaluates_to(colors, result)
   }
 
-  if unrestricted.overflows(@structure, nat(colors)) { fail CountOverflow {} }
+  if unrestricted.overflows(@structure(), nat(colors)) { fail CountOverflow {} }
   to_int(@big_count(colors))
 }
 
@@ -237,11 +249,12 @@ pub fn CycleIndex.big_count(self, colors: Colors) -> Nat {
   claim Polynomial.add_term never called
   claim result.value() == @count_in(colors) and @evaluates_to(colors, result.value())
 
-  proof if @polynomial() is some(whole) and @structure.tree().is_whole_in(colors) {
-    writing.written_has_its_count(@structure.tree(), whole, colors)
+  proof if @polynomial() is some(whole) and @tree().is_whole_in(colors) {
+    writing.written_has_its_count(@tree(), whole, colors)
   }
 
-  unrestricted.count(@structure, @structure.root, nat(colors))
+  structure = @structure()
+  unrestricted.count(structure, structure.root, nat(colors))
 }
 
 // Returns the number of distinct arrangements in which color i is used exactly `amounts[i]` times.
@@ -256,13 +269,17 @@ pub fn CycleIndex.count_with(self, amounts: [Int]) -> Int fails CountOverflow {
 
   // Nobody waits for a count, or for the polynomial, when the symmetries are too few to bring it
   // within an Int.
-  claim if @has_too_few_symmetries_for(amounts) {
-    fails and restricted.count never called and Polynomial.add_term never called
+  claim if @has_too_few_symmetries_for(amounts) { fails }
+  claim before restricted.count(structure, _) {
+    not has_too_few_symmetries(structure.tree(), amounts)
   }
 
-  proof unmoved.count_is_no_smaller(@structure.tree(), amounts, (1 << 63) - 1)
-  if quotient.is_too_large(@structure, amounts, nat(1)) { fail CountOverflow {} }
-  count = restricted.count(@structure, amounts)
+  claim restricted.count called or Polynomial.add_term never called
+
+  structure = @structure()
+  proof unmoved.count_is_no_smaller(structure.tree(), amounts, (1 << 63) - 1)
+  if quotient.is_too_large(structure, amounts, nat(1)) { fail CountOverflow {} }
+  count = restricted.count(structure, amounts)
   proof if @polynomial() is some(whole) { whole.overflows_as(amounts, count.value()) }
   to_int(count)
 }
@@ -272,7 +289,7 @@ pub proof fn one_term_shows_no_more(index: CycleIndex, amounts: [Int]) {
   claim if index.overflows_by_one_term(amounts) { index.has_too_few_symmetries_for(amounts) }
 
   whole = index.polynomial() else return
-  unmoved.quotient_lies_between(index.structure.tree(), whole, amounts)
+  unmoved.quotient_lies_between(index.tree(), whole, amounts)
 }
 
 // The same as `count_with`, for an answer of any size.
@@ -281,7 +298,7 @@ pub fn CycleIndex.big_count_with(self, amounts: [Int]) -> Nat {
   claim @evaluates_with(amounts, result.value())
   claim if not @fewest_positions() <= amounts.sum() <= @positions { result.value() == 0 }
 
-  restricted.count(@structure, amounts)
+  restricted.count(@structure(), amounts)
 }
 
 // Returns the number of distinct arrangements when the colors come in families of these sizes, and
@@ -296,7 +313,7 @@ pub fn CycleIndex.count_families(self, sizes: [Int]) -> Int fails CountOverflow 
       }
   }
 
-  if family_sizes.plainly_overflows(@structure, sizes) { fail CountOverflow {} }
+  if family_sizes.plainly_overflows(@structure(), sizes) { fail CountOverflow {} }
   to_int(@big_count_families(sizes))
 }
 
@@ -305,7 +322,7 @@ pub fn CycleIndex.big_count_families(self, sizes: [Int]) -> Nat {
   require sizes.all(size => size >= 0)
   claim if every size in sizes { size <= 1 } { result.value() == @count_in(sizes.sum()) }
 
-  family_sizes.count(@structure, sizes)
+  family_sizes.count(@structure(), sizes)
 }
 
 // Returns the number of distinct arrangements with a list of amounts for each family of colors. So
@@ -319,9 +336,10 @@ pub fn CycleIndex.count_families_with(self, families: [List<Int>]) -> Int fails 
       and if @can_be_written_out() { fails == (count.value() >= 1 << 63) }
   }
 
+  structure = @structure()
   question = Question(families)
-  if family_amounts.plainly_overflows(@structure, question) { fail CountOverflow {} }
-  to_int(family_amounts.count(@structure, question))
+  if family_amounts.plainly_overflows(structure, question) { fail CountOverflow {} }
+  to_int(family_amounts.count(structure, question))
 }
 
 // The same as `count_families_with`, for an answer of any size.
@@ -331,7 +349,7 @@ pub fn CycleIndex.big_count_families_with(self, families: [List<Int>]) -> Nat {
     @evaluates_with(families.flat_map(amounts => amounts), result.value())
   }
 
-  family_amounts.count(@structure, Question(families))
+  family_amounts.count(@structure(), Question(families))
 }
 
 // Returns the number of distinct arrangements in which each of this many colors appears at least
@@ -349,7 +367,8 @@ pub fn CycleIndex.count_using_all(self, colors: Colors) -> Int fails CountOverfl
     }
   }
 
-  if every_color.plainly_overflows(@structure, colors) { fail CountOverflow {} }
+  proof every_color.enough_are_too_many(@tree(), colors)
+  if every_color.plainly_overflows(@structure(), colors) { fail CountOverflow {} }
   to_int(@big_count_using_all(colors))
 }
 
@@ -359,8 +378,9 @@ pub fn CycleIndex.big_count_using_all(self, colors: Colors) -> Nat {
   claim @evaluates_using_all(colors, result.value())
   claim if colors > @positions { result.value() == 0 }
   claim if @can_be_written_out() { result.value() <= @count_in(colors) }
+  claim every_color.is_enough(result.value(), @tree(), colors)
 
-  every_color.count(@structure, colors)
+  every_color.count(@structure(), colors)
 }
 
 // Returns the number of distinct arrangements in families of these sizes, as for `count_families`,
@@ -375,7 +395,7 @@ pub fn CycleIndex.count_families_using_all(self, sizes: [Int]) -> Int fails Coun
   claim if sizes.sum() > @positions { succeeds and result == 0 }
 
   colors = total_of(sizes) else return 0
-  if every_color.plainly_overflows(@structure, colors, sizes) { fail CountOverflow {} }
+  if every_color.plainly_overflows(@structure(), colors, sizes) { fail CountOverflow {} }
   to_int(@big_count_families_using_all(sizes))
 }
 
@@ -385,7 +405,7 @@ pub fn CycleIndex.big_count_families_using_all(self, sizes: [Int]) -> Nat {
   claim if sizes.sum() > @positions { result.value() == 0 }
   claim if every size in sizes { size <= 1 } { result.value() == @count_using_all_in(sizes.sum()) }
 
-  every_color.count_in_families(@structure, sizes)
+  every_color.count_in_families(@structure(), sizes)
 }
 
 // The counts for all the ways of dividing the positions among the colors add up to the unrestricted
@@ -401,8 +421,8 @@ pub proof fn divisions_add_up(
   claim index.evaluates_to(colors, counts.sum())
 
   whole = index.polynomial() else return
-  writing.written_has_its_sizes(index.structure.tree(), whole)
-  written_out.divisions_add_up(whole, colors, divisions, counts, index.structure.tree().span())
+  writing.written_has_its_sizes(index.tree(), whole)
+  written_out.divisions_add_up(whole, colors, divisions, counts, index.tree().span())
 }
 
 // Returns the number that each term's weight is divided by. It writes the polynomial out.
@@ -415,7 +435,8 @@ pub fn CycleIndex.terms(self) -> List<Term> { terms_of(@written_out()) }
 fn CycleIndex.written_out(self) -> WrittenOut {
   claim identical(@polynomial(), some(result))
 
-  writing.write_out(@structure, @structure.root)
+  structure = @structure()
+  writing.write_out(structure, structure.root)
 }
 
 fn terms_of(written: WrittenOut) -> List<Term> {
@@ -440,41 +461,90 @@ fn to_int(count: Nat) -> Int fails CountOverflow {
   count.to_integer().to_int() else fail CountOverflow {}
 }
 
-fn index_of(take structure: Structure) -> CycleIndex {
-  CycleIndex { positions: structure.positions(), structure }
+fn index_of(take description: Description) -> CycleIndex {
+  CycleIndex { positions: description.most, description }
+}
+
+fn CycleIndex.structure(self) -> Structure {
+  claim result.tree() == @tree()
+
+  Structure(@description)
 }
 
 fn listed(tally: Polynomial, positions: Size) -> CycleIndex {
   proved require tally.spans(exactly(positions))
   claim result.positions == positions and result.is_one_size()
 
-  index_of(structures.listed(Listing(tally, positions)))
+  index_of(descriptions.listed(Listing(tally, positions)))
 }
 
 // The claims are written in terms of these definitions, which are never compiled.
+
+// The structure that a question goes through.
+spec fn CycleIndex.tree(self) -> Tree {
+  opaque
+
+  claim result.positions() == @positions and result.fewest() == @description.fewest
+  claim if @has_distinct_fingerprints() { result == @description.tree() }
+
+  if structure_if_returns(@description) is some(structure) {
+    structure.tree()
+  } else {
+    @description.tree()
+  }
+}
+
+// To a proof, an optional result is none if the call doesn't return.
+fn structure_if_returns(description: Description) -> Structure? { Structure(description) }
+
+// No two of its parts are taken for each other because they have the same SHA-256. That's proved if
+// its joins are no more than ten deep. Otherwise it rests on nobody being able to find such a pair.
+pub spec fn CycleIndex.has_distinct_fingerprints(self) -> Bool {
+  @description.has_distinct_fingerprints()
+}
+
+proof fn nest_has_its_count(nest: Description, outer: CycleIndex, inner: CycleIndex) {
+  spec holder = outer.description.tree()
+  spec held = inner.description.tree()
+
+  require nest.has(outer.description)
+  require outer.positions == 0 or inner.description.depth == 0 or nest.has(inner.description)
+
+  claim every colors: Colors {
+    if nest.has_distinct_fingerprints() {
+      outer.count_in(inner.count_in(colors)) == holder.count_in(held.count_in(colors))
+    }
+  } by {
+    parts_have_distinct_fingerprints(nest, outer.description)
+    parts_have_distinct_fingerprints(nest, inner.description)
+    if outer.positions == 0 {
+      tree.no_positions_ignore_colors(holder, inner.count_in(colors), held.count_in(colors))
+    }
+  }
+}
 
 // Every alternative has all of the positions. Only a sum of different sizes has some with fewer.
 pub spec fn CycleIndex.is_one_size(self) -> Bool { @fewest_positions() == @positions }
 
 // The arrangements in this many colors, worked out part by part.
-pub spec fn CycleIndex.count_in(self, colors: Int) -> Int { @structure.tree().count_in(colors) }
+pub spec fn CycleIndex.count_in(self, colors: Int) -> Int { @tree().count_in(colors) }
 
 // Those that use every color, worked out from those counts by inclusion and exclusion.
 pub spec fn CycleIndex.count_using_all_in(self, colors: Int) -> Int {
-  every_color.count_in(@structure.tree(), colors)
+  every_color.count_in(@tree(), colors)
 }
 
 // The positions in the smallest alternative.
-pub spec fn CycleIndex.fewest_positions(self) -> Int { @structure.tree().fewest() }
+pub spec fn CycleIndex.fewest_positions(self) -> Int { @tree().fewest() }
 
 // The list has each way to divide the positions among the colors, exactly once. For a sum of
 // different sizes, it has the ways to divide each number of positions from the fewest on.
 pub spec fn CycleIndex.is_divided_by(self, divisions: [List<Int>], colors: Int) -> Bool {
-  lists_each_division(divisions, colors, @structure.tree().span())
+  lists_each_division(divisions, colors, @tree().span())
 }
 
 // The polynomial that printing would show, whether or not anyone waits for it.
-spec fn CycleIndex.polynomial(self) -> WrittenOut? { writing.written(@structure.tree()) }
+spec fn CycleIndex.polynomial(self) -> WrittenOut? { writing.written(@tree()) }
 
 pub spec fn CycleIndex.can_be_written_out(self) -> Bool { @polynomial() is not none }
 
@@ -503,7 +573,11 @@ pub spec fn CycleIndex.evaluates_using_all(self, colors: Int, count: Int) -> Boo
 
 // The colorings with these amounts, divided by the symmetries, are too many for an Int.
 pub spec fn CycleIndex.has_too_few_symmetries_for(self, amounts: [Int]) -> Bool {
-  exact = unmoved.quotient(@structure.tree(), amounts)
+  has_too_few_symmetries(@tree(), amounts)
+}
+
+spec fn has_too_few_symmetries(tree: Tree, amounts: [Int]) -> Bool {
+  exact = unmoved.quotient(tree, amounts)
   exact.top >= (1 << 63) * exact.bottom
 }
 

@@ -182,19 +182,15 @@ test "many amounts, and very long rings, are counted from the polynomial" {
 test "counting part by part gives what the written-out polynomial does" (seed: u64) {
   var rng = random.new(seed)
   index = random_description(edit rng, rng.below(25), 6).built()
-  written = index.written_out()
+  (structure, written) = (index.structure(), index.written_out())
   var budget = Budget.unlimited()
   for _ in 0..10 {
     total = index.positions - rng.below(2) * rng.below(index.positions + 1)
     red = rng.below(total + 1)
     green = rng.below(total - red + 1)
     blue = total - red - green
-    expect by_parts.count(
-      index.structure,
-      index.structure.root,
-      cell(red, green, blue),
-      edit budget,
-    ) == written.big_count_with([red, green, blue])
+    expect by_parts.count(structure, structure.root, cell(red, green, blue), edit budget)
+      == written.big_count_with([red, green, blue])
   }
 }
 
@@ -223,7 +219,8 @@ test "a renaming leaves as much unchanged part by part as in the written-out pol
 }
 
 fn CycleIndex.unchanged_by_parts(self, colors: Positive, split: Split, edit budget: Budget) -> Nat {
-  trades_by_parts.unchanged(@structure, @structure.root, colors, split, edit budget)
+  structure = @structure()
+  trades_by_parts.unchanged(structure, structure.root, colors, split, edit budget)
 }
 
 test "the quotient from the parts is too large just when the polynomial's term says so" (
@@ -243,8 +240,8 @@ test "the quotient from the parts is too large just when the polynomial's term s
   under = written.denominator.mul(nat(Int.max_value())).div_rem(unmoved)?.quotient
     else panic("it isn't 0")
   over = written.denominator.shl(63).div_rem(unmoved)?.quotient.add(nat(1)) else panic("it isn't 0")
-  expect not quotient.is_too_large(index.copied(under).structure, amounts, nat(1))
-  expect quotient.is_too_large(index.copied(over).structure, amounts, nat(1))
+  expect not quotient.is_too_large(index.copied(under).structure(), amounts, nat(1))
+  expect quotient.is_too_large(index.copied(over).structure(), amounts, nat(1))
 }
 
 // The arrangements with at least this many positions, from the written-out polynomial.
@@ -260,9 +257,10 @@ fn CycleIndex.count_from(self, positions: Int, colors: Nat) -> Nat {
 
 // Asks with the fewest spare bits that the true count fits in.
 fn expect_no_false_overflow(index: CycleIndex, colors: Nat) {
+  structure = index.structure()
   for positions in 0..=index.positions + 1 {
     spare = max(index.count_from(positions, colors).bit_length() - 63, 0)
-    expect not roomy.overflows(index.structure, index.structure.root, colors, positions, spare)
+    expect not roomy.overflows(structure, structure.root, colors, positions, spare)
   }
 }
 

@@ -67,6 +67,7 @@ pub fn Splits.add_product(
   limits: Limits,
   edit budget: Budget,
 ) {
+  // allow(may-not-terminate): Once the sides have swapped, the left one isn't larger.
   if left.ways.size > right.ways.size { return @add_product(right, left, limits, edit budget) }
 
   // Each split on the left is paired with each on the right, or else with each that the product may

@@ -1,8 +1,9 @@
-// A structure as it was described: shapes, and the ways in which they were joined.
+// A description's parts, laid out for a question to go through.
 //
 // The parts are in one list, where each comes after those that it's made of, and none comes twice.
 // So a part that's used many times is worked out once, and a long chain needs no recursion.
 
+import ./description { Description, Fingerprint, parts_of_parts }
 import ./listing { Listing }
 import ./tree { Tree }
 
@@ -28,29 +29,72 @@ pub fn Part.inputs(self) -> List<Size> {
   }
 }
 
-pub type Structure { parts: Set<Part>, pub readonly root: Size }
-  claim @root < @parts.size and are_sound(@parts.keys())
+pub type Structure { parts: List<Part>, pub readonly root: Size }
+  claim @root < @parts.size and are_sound(@parts)
 
-pub fn listed(take listing: Listing) -> Structure {
-  claim result.tree() == :listed(old listing)
+pub fn Structure.new(whole: Description) -> Structure {
+  claim result.tree().fewest() == whole.fewest and result.tree().positions() == whole.most
+  claim if whole.has_distinct_fingerprints() { result.tree() == whole.tree() }
 
-  size = listing.size
-  shape(Part { step: :listed(Frozen.of(listing)), fewest: size, most: size })
+  var parts = List<Part>(), known = Known(), pending: List<Description> = [whole]
+  while pending.pop() is some(next) {
+    invariant are_sound(parts) and are_known(known, parts, whole)
+    invariant every waiting in pending { whole.has(waiting) }
+
+    if known.has(next.fingerprint) { continue }
+
+    step: Step = match next.join.value {
+      :listed(listing) => :listed(listing)
+      :unordered(size) => :unordered(size)
+      :sum(left, right) | :product(left, right) | :nest(left, right) => {
+        proof parts_of_parts(whole, next, left)
+        proof parts_of_parts(whole, next, right)
+        sides = (
+          index_of(left, known, proof_only(parts), proof_only(whole)),
+          index_of(right, known, proof_only(parts), proof_only(whole)),
+        )
+        (some(first), some(second)) = sides else {
+          // The deeper side goes first, so that a long chain has few values waiting to be used.
+          pending.extend(
+            if left.depth >= right.depth { [next, right, left] } else { [next, left, right] }
+          )
+          continue
+        }
+
+        match next.join.value {
+          :sum(_, _) => :sum(first, second)
+          :product(_, _) => :product(first, second)
+          else => :nest(first, second)
+        }
+      }
+    }
+
+    part = Part { step, fewest: next.fewest, most: next.most }
+    proof part_is_added(parts, part)
+    known[next.fingerprint] = (next, parts.size)
+    parts.push(part)
+  }
+
+  root = index_of(whole, known, proof_only(parts), proof_only(whole))
+    else panic("the whole is the last part")
+  Structure { parts, root }
 }
 
-pub fn unordered(size: Size) -> Structure {
-  claim result.tree() == :unordered(size)
+// The descriptions that have a part so far, and the index of each one's.
+type Known = Map<Fingerprint, (Description, Size)>
 
-  shape(Part { step: :unordered(size), fewest: size, most: size })
-}
+fn index_of(
+  wanted: Description,
+  known: Known,
+  parts: ProofOnly<List<Part>>,
+  whole: ProofOnly<Description>,
+) -> Size? {
+  proved require are_known(known, parts, whole), whole.has(wanted)
+  claim if result is some(at) { stands_for(parts, at, wanted, whole) }
 
-fn shape(take part: Part) -> Structure {
-  proved require fits(part, [])
-  claim result.tree() == tree_for(old part, [])
-
-  var parts = Set<Part>()
-  parts.put(part)
-  Structure { parts, root: 0 }
+  (found, at) = try known.get(wanted.fingerprint)
+  wanted.check_same_as(found)
+  at
 }
 
 pub fn Structure.part(self, at: Size) -> read Part {
@@ -63,132 +107,13 @@ pub fn Structure.part(self, at: Size) -> read Part {
     :nest(outer, inner) => Tree.nest(@tree_at(outer), @tree_at(inner))
   }
 
-  @parts.key_at(at)
+  @parts[at]
 }
 
 pub fn Structure.positions(self) -> Size {
   claim result == @tree().positions()
 
   @part(@root).most
-}
-
-pub fn Structure.plus(take self, take other: Structure) -> Structure {
-  claim result.tree() == :sum((old self).tree(), (old other).tree())
-
-  Pair { both, left, right } = take pair(self, other)
-  fewest = min(both.part(left).fewest, both.part(right).fewest)
-  most = max(both.part(left).most, both.part(right).most)
-  both.topped(Part { step: :sum(left, right), fewest, most })
-}
-
-pub fn Structure.beside(take self, take other: Structure) -> Structure {
-  claim result.tree() == :product((old self).tree(), (old other).tree())
-
-  Pair { both, left, right } = take pair(self, other)
-  fewest = both.part(left).fewest + both.part(right).fewest
-  most = both.part(left).most + both.part(right).most
-  both.topped(Part { step: :product(left, right), fewest, most })
-}
-
-pub fn Structure.of(take self, take inner: Structure) -> Structure {
-  spec nested = Tree.nest((old self).tree(), (old inner).tree())
-
-  claim result.tree().positions() == nested.positions()
-    and result.tree().fewest() == nested.fewest()
-  claim every colors: Int {
-    if colors >= 0 { result.tree().count_in(colors) == nested.count_in(colors) }
-  }
-
-  // With no positions there's nowhere for `inner` to go, and its count might be too large to work
-  // out. A shape with one position changes nothing, and would only deepen the recursion.
-  if @positions() == 0 or (inner.parts.size == 1 and inner.positions() == 1) {
-    prove every colors: Int {
-      if colors >= 0 { @tree().count_in(colors) == nested.count_in(colors) }
-    } by {
-      if @tree().positions() == 0 {
-        tree.no_positions_ignore_colors(@tree(), colors, inner.tree().count_in(colors))
-      } else if colors >= 0 {
-        tree.one_position_counts_colors(inner.tree(), colors)
-      }
-    }
-
-    return self
-  }
-
-  Pair { both, left, right } = take pair(self, inner)
-  fewest = both.part(left).fewest * both.part(right).fewest
-  most = both.part(left).most * both.part(right).most
-  both.topped(Part { step: :nest(left, right), fewest, most })
-}
-
-// The parts of two structures, and where each one's root is among them.
-data Pair { both: Structure, left: Size, right: Size }
-
-// Only the smaller structure's parts are moved, so adding to a long chain takes constant time.
-fn pair(take first: Structure, take second: Structure) -> Pair {
-  claim result.left < result.both.parts.size and result.right < result.both.parts.size
-  claim result.both.tree_at(result.left) == (old first).tree()
-  claim result.both.tree_at(result.right) == (old second).tree()
-
-  if first.parts.size >= second.parts.size {
-    var both = first
-    right = both.absorb(second)
-    Pair { left: both.root, right, both }
-  } else {
-    var both = second
-    left = both.absorb(first)
-    Pair { left, right: both.root, both }
-  }
-}
-
-// Adds the other structure's parts, and returns the index that its root has here.
-fn Structure.absorb(edit self, other: Structure) -> Size {
-  claim @root == old @root and @tree() == (old self).tree()
-  claim result < @parts.size and @tree_at(result) == other.tree()
-
-  var moved = List<Size>()
-  for at in 0..other.parts.size {
-    invariant @root == old @root and @tree() == (old self).tree() and moved.size == at
-    invariant every i in 0..at {
-      moved[i] < @parts.size and @tree_at(moved[i]) == other.tree_at(i)
-    }
-
-    part = other.part(at)
-    step: Step = match part.step {
-      :listed(_) | :unordered(_) => part.step
-      :sum(left, right) => :sum(moved[left], moved[right])
-      :product(left, right) => :product(moved[left], moved[right])
-      :nest(outer, inner) => :nest(moved[outer], moved[inner])
-    }
-
-    moved.push(@index_for(Part { ..part, step }))
-  }
-
-  moved[other.root]
-}
-
-fn Structure.topped(take self, take part: Part) -> Structure {
-  proved require fits(part, @parts.keys())
-  claim result.tree() == tree_for(old part, (old self).parts.keys())
-
-  var whole = self
-  whole.root = whole.index_for(part)
-  whole
-}
-
-// Adds the part, unless it's there already.
-fn Structure.index_for(edit self, take part: Part) -> Size {
-  spec before = (old @parts).keys()
-
-  proved require fits(part, before)
-  claim result < @parts.size and @tree_at(result) == tree_for(old part, before)
-  claim @root == old @root and @parts.size >= before.size
-  claim every at in 0..before.size { @tree_at(at) == tree_in(before, at) }
-
-  if @parts.position(part) is some(at) { return at }
-  proof part_is_added(before, part)
-  @parts.put(part)
-  @parts.size - 1
 }
 
 // A part to work out, and the parts whose values aren't needed after it.
@@ -229,7 +154,7 @@ fn is_later(a: Size, b: Size) -> Bool { a > b }
 
 pub spec fn Structure.tree(self) -> Tree { @tree_at(@root) }
 
-pub spec fn Structure.tree_at(self, at: Int) -> Tree { tree_in(@parts.keys(), at) }
+pub spec fn Structure.tree_at(self, at: Int) -> Tree { tree_in(@parts, at) }
 
 spec fn tree_in(parts: [Part], at: Int) -> Tree {
   opaque
@@ -279,6 +204,21 @@ spec fn are_sound(parts: [Part]) -> Bool {
     part.comes_after(at)
       and tree_in(parts, at) == tree_for(part, parts)
       and part.has_sizes_of(tree_in(parts, at))
+  }
+}
+
+spec fn stands_for(parts: [Part], at: Int, part: Description, whole: Description) -> Bool {
+  0 <= at < parts.size
+    and tree_in(parts, at).fewest() == part.fewest
+    and tree_in(parts, at).positions() == part.most
+    and if whole.has_distinct_fingerprints() { tree_in(parts, at) == part.tree() }
+}
+
+spec fn are_known(known: Known, parts: [Part], whole: Description) -> Bool {
+  every fingerprint, entry in known {
+    entry.0.fingerprint == fingerprint
+      and whole.has(entry.0)
+      and stands_for(parts, entry.1, entry.0, whole)
   }
 }
 

@@ -81,6 +81,20 @@ proof fn denominator_cancels(all: Int, factor: Int, using_all: Int, spare: Int, 
   claim all <= factor * (using_all + spare)
 }
 
+pub proof fn enough_are_too_many(tree: Tree, colors: Int) {
+  require colors >= 0
+  claim if written(tree) is not none
+      and colors <= tree.positions()
+      and tree.count_in(1) <= 1 << 63
+      and tree.count_in(colors) >= (1 << 64) * power(colors, colors - 1) {
+    every count: Nat {
+      if is_enough(count.value(), tree, colors) { count.value() >= 1 << 63 }
+    }
+  }
+
+  prove power(colors, colors - 1) >= 1
+}
+
 proof fn merges_are_enough(colors: Int, positions: Int, merges: Int, bits: Int) {
   require 0 <= colors <= positions, power(positions + 1, colors) <= merges < power(2, bits)
   claim power(2, bits) >= 2 * power(colors, colors - 1)
