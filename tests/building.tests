@@ -1,7 +1,7 @@
 // Structures that are built from earlier ones, so that their parts are used many times.
 
 import random
-import symmetry { CycleIndex, ring, row, unordered }
+import symmetry { CountOverflow, CycleIndex, ring, row, unordered }
 import ./large { outline }
 import ./substitution { remainder }
 
@@ -45,6 +45,14 @@ test "binary trees are built from smaller ones" {
 test "binary trees whose branches swap are built from smaller ones" {
   expect mobiles(10).count(1) == 98
   expect outline(mobiles(400).big_count(1)) == "154 406928740455 470156586"
+}
+
+test "alternatives that share their parts are counted together for amounts" {
+  forest = trees(250).plus(unordered(1 << 40))
+  shapes = trees(250).big_count(1)
+  expect forest.count_with([248, 2]) fails CountOverflow {}
+  expect forest.big_count_with([248, 2]) == shapes.mul(row(250).big_count_with([248, 2]))
+  expect forest.big_count_families_with([[1, 1], [248]]) == forest.big_count_with([248, 2])
 }
 
 // A structure, and the remainder of its count in two colors.
