@@ -92,11 +92,12 @@ fn groups_in(families: [List<Int>]) -> List<Alike> {
 // A sum's alternatives are counted separately, so those of other sizes cost nothing.
 fn unchanged_by_the_others(structure: Structure, groups: [Alike], positions: Size) -> Nat {
   var counts = Map<Size, Nat>()
-  for visit in structure.visits_to_alternatives() {
+  kept_whole = structure.sums_to_keep_whole(positions)
+  for visit in structure.visits_to_alternatives(kept_whole) {
     part = structure.part(visit.at)
     counts[visit.at] = if not part.can_fill(positions) {
       Nat.zero()
-    } else if part.step is :sum(left, right) {
+    } else if part.step is :sum(left, right) and not kept_whole.has(visit.at) {
       counts[left].add(counts[right])
     } else {
       unchanged_in_alternative(structure, visit.at, groups, positions)

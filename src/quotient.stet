@@ -7,6 +7,7 @@ import big { Nat }
 import ./amounts as given_amounts { total_of }
 import ./colorings { colorings, last_color_chooses }
 import ./cycle_type { Positive, copies_of, cycle_count, longer_cycles_have_more_positions }
+import ./fractions { Fraction }
 import ./groups { factorial }
 import ./listing { Listing }
 import ./numbers { binomial, falling, nat }
@@ -16,7 +17,7 @@ import ./structure { Structure }
 import ./tree { Tree }
 import ./unmoved {
   moving_adds_nothing, only_one_reordering_counts, quotient, reordered, share_of, terms_on, unmoved,
-  with_last_moved,
+  whole_has_the_same_share, with_last_moved,
 }
 
 // The quotient is also divided by `renamings`. Between 2^63 - 1 and 2^63 either answer will do,
@@ -115,7 +116,8 @@ fn share(structure: Structure, size: Size, rounding: Rounding, coarse: Positive?
   claim result.bounds(share_of(structure.tree(), size), rounding)
 
   var found = Map<Size, Rounded>()
-  for visit in structure.visits_to_alternatives() {
+  kept_whole = structure.sums_to_keep_whole(size)
+  for visit in structure.visits_to_alternatives(kept_whole) {
     invariant every at, bound in found {
       bound.bounds(share_of(structure.tree_at(at), size), rounding)
     }
@@ -123,7 +125,7 @@ fn share(structure: Structure, size: Size, rounding: Rounding, coarse: Positive?
     part = structure.part(visit.at)
     bound = if not part.can_fill(size) {
       rounded.zero()
-    } else if part.step is :sum(left, right) {
+    } else if part.step is :sum(left, right) and not kept_whole.has(visit.at) {
       sum = found[left].plus(found[right], rounding)
       proof rounded.over_one_bottom(
         found[left],
@@ -135,7 +137,16 @@ fn share(structure: Structure, size: Size, rounding: Rounding, coarse: Positive?
       sum
     } else {
       plan = Plan { slack: part.most - size, surplus: size - part.fewest, rounding, coarse }
-      substitute(structure, visit.at, Shares.position(plan)).at(size)
+      all = substitute(structure, visit.at, Shares.position(plan)).at(size)
+      spec tree = structure.tree_at(visit.at)
+      proof whole_has_the_same_share(tree, size)
+      proof bound_is_looser(
+        all,
+        unmoved(tree, Fraction.position()).at(size),
+        share_of(tree, size),
+        rounding,
+      )
+      all
     }
 
     prove bound.bounds(share_of(structure.tree_at(visit.at), size), rounding)

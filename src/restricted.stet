@@ -23,14 +23,15 @@ pub fn count(structure: Structure, amounts: [Int]) -> Nat {
 
   // A sum's alternatives are counted separately, so those of other sizes cost nothing.
   var counts = Map<Size, Nat>()
-  for visit in structure.visits_to_alternatives() {
+  kept_whole = structure.sums_to_keep_whole(total)
+  for visit in structure.visits_to_alternatives(kept_whole) {
     invariant every at, count in counts { is_count(count, structure.tree_at(at), amounts) }
 
     part = structure.part(visit.at)
     found = if not part.can_fill(total) {
       proof other_sizes_count_nothing(structure.tree_at(visit.at), amounts)
       Nat.zero()
-    } else if part.step is :sum(left, right) {
+    } else if part.step is :sum(left, right) and not kept_whole.has(visit.at) {
       sum = counts[left].add(counts[right])
       proof counts_add(
         counts[left],

@@ -120,19 +120,42 @@ pub fn Structure.positions(self) -> Size {
 pub data Visit { at: Size, finished: List<Size> }
 
 // Returns the parts that `root` needs, and then `root`, each after its inputs.
-pub fn Structure.visits(self, root: Size) -> List<Visit> { @visits_from(root, only_sums: false) }
+pub fn Structure.visits(self, root: Size) -> List<Visit> { @visits_from(root, _ => true) }
 
-// The same, but it only looks inside sums.
-pub fn Structure.visits_to_alternatives(self) -> List<Visit> {
-  @visits_from(@root, only_sums: true)
+// The same, but it only looks inside sums, and not those that are `kept_whole`.
+pub fn Structure.visits_to_alternatives(self, kept_whole: Set<Size>) -> List<Visit> {
+  @visits_from(@root, at => @part(at).step is :sum(_, _) and not kept_whole.has(at))
 }
 
-fn Structure.visits_from(self, root: Size, only_sums: Bool) -> List<Visit> {
+// A sum's alternatives are best counted separately, unless that would go through the same parts
+// over and over. Then this returns the sums whose alternatives can all have this many positions.
+pub fn Structure.sums_to_keep_whole(self, positions: Size) -> Set<Size> {
+  claim every at in result { @tree_at(at).can_all_fill(positions) }
+
+  var filling = Set<Size>(), separate_visits = 0
+  if @part(@root).step is not :sum(_, _) { return filling }
+
+  too_many = 50_000 + 8 * @parts.size
+  for visit in @visits_to_alternatives(Set()) {
+    invariant every at in filling { @tree_at(at).can_all_fill(positions) }
+
+    part = @part(visit.at)
+    if part.step is :sum(left, right) {
+      if filling.has(left) and filling.has(right) { filling.add(visit.at) }
+    } else if part.can_fill(positions) {
+      filling.add(visit.at)
+      if separate_visits <= too_many { separate_visits += @visits(visit.at).size }
+    }
+  }
+
+  if separate_visits > too_many { filling } else { Set() }
+}
+
+fn Structure.visits_from(self, root: Size, looks_inside: fn(Size) -> Bool) -> List<Visit> {
   var visits = List<Visit>(), seen = Set<Size>(), pending = Heap<Size>()
   pending.push(root, is_later)
   while pending.pop(is_later) is some(at) {
-    part = @part(at)
-    inputs: List<Size> = if only_sums and part.step is not :sum(_, _) { [] } else { part.inputs() }
+    inputs: List<Size> = if looks_inside(at) { @part(at).inputs() } else { [] }
     var finished = List<Size>()
     for input in inputs {
       if seen.add(input) {

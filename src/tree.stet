@@ -41,6 +41,14 @@ pub spec fn Tree.fewest(self) -> Int {
 
 pub spec fn Tree.span(self) -> Span { Span { fewest: @fewest(), most: @positions() } }
 
+// Each of a sum's alternatives has a range of sizes that takes this one in.
+pub spec fn Tree.can_all_fill(self, positions: Int) -> Bool {
+  claim if result { @span().has(positions) }
+
+  :sum(left, right) = self else return @span().has(positions)
+  left.can_all_fill(positions) and right.can_all_fill(positions)
+}
+
 pub spec fn Tree.count_in(self, colors: Int) -> Int {
   match self {
     :listed(listing) => sum_at(listing.terms, colors) / listing.symmetries()

@@ -449,6 +449,19 @@ proof fn share_is_unmoved(tree: Tree, whole: WrittenOut, size: Int) {
   }
 }
 
+pub proof fn whole_has_the_same_share(tree: Tree, size: Int) {
+  require tree.can_all_fill(size)
+  claim share_of(tree, size).equals(unmoved(tree, Fraction.position()).at(size))
+
+  if tree is :sum(left, right) {
+    whole_has_the_same_share(left, size)
+    whole_has_the_same_share(right, size)
+    (ours, theirs) = (unmoved(left, Fraction.position()), unmoved(right, Fraction.position()))
+    prove ours.plus(theirs).at(size) == ours.at(size).plus(theirs.at(size))
+    equal_ratios_add(share_of(left, size), ours.at(size), share_of(right, size), theirs.at(size))
+  }
+}
+
 proof fn equal_ratios_add(a: Ratio, other_a: Ratio, b: Ratio, other_b: Ratio) {
   require a.equals(other_a), b.equals(other_b)
   claim a.plus(b).equals(other_a.plus(other_b))
