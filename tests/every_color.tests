@@ -99,6 +99,28 @@ test "many families of one size are taken together" {
   expect unordered(101).count_families_using_all(List.filled(98, 1) + [2]) == 99
 }
 
+test "one large family is refused if the ways to split the positions are too many" {
+  expect teams(20, 11).count_families_using_all([100]) fails CountOverflow {}
+  expect row(100).count_families_using_all([each(80, 94)]) fails CountOverflow {}
+}
+
+test "one large family is counted if it has nearly a color for each position" {
+  league = teams(10, 10)
+  (index, colors, count) = each(
+    (league, 100, 1),
+    (league, 99, 2),
+    (league, 98, 10),
+    (row(100), 99, 4950),
+    (row(100), 98, 11_925_375),
+    (ring(100), 99, 50),
+    (ring(100), 98, 119_291),
+    (league.plus(ring(99)), 99, 3),
+    (league.plus(ring(99)), 98, 59),
+  )
+  expect index.count_families_using_all([colors]) == count
+  expect "{index.big_count_families_using_all([0, colors])}" == "{count}"
+}
+
 fn nothing_or(index: CycleIndex) -> CycleIndex { row(0).plus(index) }
 
 test "a count that's too large for memory is refused without being worked out" {
