@@ -327,3 +327,13 @@ fn CycleIndex.copied(self, times: Nat) -> CycleIndex {
 
   @beside(empty)
 }
+
+test "one family that's all used is given up to the largest Int, and refused past it" (seed: u64) {
+  var rng = random.new(seed)
+  index = random_description(edit rng, 1 + rng.below(14), 6).built()
+  sizes = [1 + rng.below(max(index.positions, 1))]
+  count = index.big_count_families_using_all(sizes)
+  most = nat(Int.max_value()).div_rem(count)?.quotient else return
+  expect nat(index.copied(most).count_families_using_all(sizes)) == count.mul(most)
+  expect index.copied(most.add(nat(1))).count_families_using_all(sizes) fails CountOverflow {}
+}
