@@ -9,6 +9,7 @@ import big { Integer, Nat, power }
 import ./amounts { total_of }
 import ./cycle_type { cycles_in }
 import ./families
+import ./family_amounts { Question }
 import ./numbers { Binomials, binomial, nat }
 import ./onto { sum_alternating, sum_using_all }
 import ./renamings { renaming_count }
@@ -51,7 +52,32 @@ pub fn count_in_families(structure: Structure, sizes: [Int]) -> Nat {
   if colors > structure.positions() { return Nat.zero() }
   if sizes.all(size => size <= 1) { return count(structure, colors) }
 
-  filling(structure, sizes.filter(size => size > 0).sorted(), [])
+  used = sizes.filter(size => size > 0).sorted()
+  if used.size == 1 and structure.positions() <= colors + 2 {
+    return with_few_to_spare(structure, colors)
+  }
+
+  filling(structure, used, [])
+}
+
+// Counts one family of at least two colors, on at most two more positions. Nearly every color is
+// used once, and since those have no names, they might as well be one color.
+fn with_few_to_spare(structure: Structure, colors: Size) -> Nat {
+  proved require colors >= 2
+
+  divisions: List<List<List<Int>>> = [
+    [[colors]],
+    [[2], [colors - 1]],
+    [[3], [colors - 1]],
+    [[2, 2], [colors - 2]],
+  ]
+
+  var total = Nat.zero()
+  for amounts in divisions {
+    total = total.add(family_amounts.count(structure, Question(amounts)))
+  }
+
+  total
 }
 
 // Says whether the count is plainly too large for an Int. `sizes` are the families among the

@@ -168,6 +168,14 @@ test "alternatives with too few positions don't make a count overflow, however m
   expect either.count_using_all(2) fails CountOverflow {}
 }
 
+test "nor do they, or a huge group of nothing, slow down a family with few positions to spare" {
+  expect row(1 << 40).of(nothing_or(row(0))).plus(ring(3)).count_families_using_all([2]) == 1
+
+  nothing = unordered(1 << 40).of(nothing_or(row(0)))
+  expect nothing.beside(ring(6)).count_families_using_all([4]) == 13 * ((1 << 40) + 1)
+  expect nothing.beside(ring(6)).count_families_using_all([2]) == 7 * ((1 << 40) + 1)
+}
+
 // Some counts are refused from an estimate, so this goes well past the point where that starts.
 test "a count that uses every color is refused exactly when it's too large" {
   sizes: List<Int> = each([1], [2], [3, 1], [2, 2, 2], [17], List.filled(20, 1))

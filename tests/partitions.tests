@@ -84,12 +84,8 @@ test "any mix of hundreds of positions is counted in nearly as many kinds" (seed
     description.remainder_with([0, 0, size - 1]) + description.remainder_with([0, 2, size - 2])
   expect remainder(index.big_count_families_using_all([size - 1])) == one_spare % 1_000_000_007
 
-  two_spare = index.big_count_families_using_all([size - 2])
-  if two_spare.to_integer().to_int() is some(fitting) {
-    expect index.count_families_using_all([size - 2]) == fitting
-  } else {
-    expect index.count_families_using_all([size - 2]) fails CountOverflow {}
-  }
+  two_spare: Int? = index.count_families_using_all([size - 2]) catch _ { none }
+  expect two_spare == index.big_count_families_using_all([size - 2]).to_integer().to_int()
 }
 
 test "the splits into exactly so many kinds are those that don't make do with one fewer" (
