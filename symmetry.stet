@@ -16,6 +16,7 @@ import ./src/family_amounts { Question }
 import ./src/listing { Listing }
 import ./src/numbers { nat }
 import ./src/onto
+import ./src/partitions
 import ./src/permutations
 import ./src/polynomial { Polynomial, exactly }
 import ./src/quotient
@@ -394,8 +395,20 @@ pub fn CycleIndex.count_families_using_all(self, sizes: [Int]) -> Int fails Coun
 
   claim if sizes.sum() > @positions { succeeds and result == 0 }
 
+  // With one family, nobody waits for a count when the symmetries are too few to bring it within an
+  // Int.
+  claim if sizes.count(size => size > 0) == 1 and @has_too_many_splits(sizes.sum()) { fails }
+  claim before CycleIndex.big_count_families_using_all(_, _) {
+    sizes.count(size => size > 0) != 1 or partitions.are_too_many returned false
+  }
+
   colors = total_of(sizes) else return 0
-  if every_color.plainly_overflows(@structure(), colors, sizes) { fail CountOverflow {} }
+  structure = @structure()
+  if every_color.plainly_overflows(structure, colors, sizes) { fail CountOverflow {} }
+  if sizes.count(size => size > 0) == 1 and partitions.are_too_many(structure, colors) {
+    fail CountOverflow {}
+  }
+
   to_int(@big_count_families_using_all(sizes))
 }
 
@@ -585,4 +598,11 @@ spec fn has_too_few_symmetries(tree: Tree, amounts: [Int]) -> Bool {
 pub spec fn CycleIndex.overflows_by_one_term(self, amounts: [Int]) -> Bool {
   @polynomial() is some(whole)
     and whole.unmoved_with(amounts) >= (1 << 63) * whole.denominator.value()
+}
+
+// It has at most 1,000 positions, and no unordered group of more. The ways to split them into this
+// many kinds, divided by the symmetries, are too many for an Int.
+pub spec fn CycleIndex.has_too_many_splits(self, kinds: Int) -> Bool {
+  exact = partitions.quotient_for(@tree(), kinds)
+  @tree().is_within(1000) and exact.top >= (1 << 63) * exact.bottom
 }

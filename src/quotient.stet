@@ -70,10 +70,8 @@ fn reaches(
   claim if result != rounding.is_up { result == (2 * exact.top >= halves.value() * exact.bottom) }
 
   bound = all_colorings(amounts, rounding).times(share(structure, size, rounding, coarse), rounding)
-  part = exactly(nat(2)).times(exactly(halves).inverse(rounding), rounding)
   prove bound.bounds(exact, rounding)
-    and part.bounds(Ratio { top: 2, bottom: halves.value() }, rounding)
-  bound.times(part, rounding).is_at_least_one()
+  bound.reaches(halves, rounding)
 }
 
 // Each color chooses its positions from among those that it and the earlier colors have.
@@ -158,7 +156,7 @@ fn share(structure: Structure, size: Size, rounding: Rounding, coarse: Positive?
 }
 
 // Returns the shares of a part, each of whose positions holds something with the shares in `held`.
-fn substitute(structure: Structure, root: Size, held: Shares) -> Shares {
+pub fn substitute(structure: Structure, root: Size, held: Shares) -> Shares {
   claim are_shares_of(result, structure.tree_at(root), held)
 
   var found = Map<Size, Shares>()

@@ -107,6 +107,20 @@ pub fn Rounded.is_at_least_one(self) -> Bool {
   not @digits.is_zero() and @length().sign() > 0
 }
 
+// Says whether it's at least this many halves.
+pub fn Rounded.reaches(self, halves: Nat, rounding: Rounding) -> Bool {
+  proved require halves.value() > 0
+  claim every a: Ratio {
+    if @bounds(a, rounding) and result != rounding.is_up {
+      result == (2 * a.top >= halves.value() * a.bottom)
+    }
+  }
+
+  part = exactly(nat(2)).times(exactly(halves).inverse(rounding), rounding)
+  prove part.bounds(Ratio { top: 2, bottom: halves.value() }, rounding)
+  @times(part, rounding).is_at_least_one()
+}
+
 // How many bits it has before the point.
 fn Rounded.length(self) -> Integer { @exponent.add_int(@digits.bit_length()) }
 

@@ -116,6 +116,25 @@ pub fn Structure.positions(self) -> Size {
   @part(@root).most
 }
 
+// Says whether it has at most this many positions, and no unordered group of more.
+pub fn Structure.is_within(self, most: Size) -> Bool {
+  claim result == @tree().is_within(most)
+
+  var groups = List<Size>()
+  for at in 0..@root + 1 {
+    invariant groups.size == at and every i in 0..at { groups[i] == @tree_at(i).largest_group() }
+
+    groups.push(match @part(at).step {
+      :listed(_) => 0
+      :unordered(size) => size
+      :sum(left, right) | :product(left, right) | :nest(left, right) =>
+        max(groups[left], groups[right])
+    })
+  }
+
+  @positions() <= most and groups[@root] <= most
+}
+
 // A part to work out, and the parts whose values aren't needed after it.
 pub data Visit { at: Size, finished: List<Size> }
 

@@ -41,6 +41,21 @@ pub spec fn Tree.fewest(self) -> Int {
 
 pub spec fn Tree.span(self) -> Span { Span { fewest: @fewest(), most: @positions() } }
 
+// It has at most this many positions, and no unordered group has more copies. Only copies that have
+// no positions can make the second matter.
+pub spec fn Tree.is_within(self, most: Int) -> Bool {
+  @positions() <= most and @largest_group() <= most
+}
+
+pub spec fn Tree.largest_group(self) -> Int {
+  match self {
+    :listed(_) => 0
+    :unordered(size) => size
+    :sum(left, right) | :product(left, right) | :nest(left, right) =>
+      max(left.largest_group(), right.largest_group())
+  }
+}
+
 // Each of a sum's alternatives has a range of sizes that takes this one in.
 pub spec fn Tree.can_all_fill(self, positions: Int) -> Bool {
   claim if result { @span().has(positions) }
