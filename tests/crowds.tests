@@ -109,6 +109,12 @@ test "a group of dozens of copies is counted for two colors that may trade place
   expect 2 * remainder(count) % prime == (named + unchanged) % prime
 }
 
+test "a few roles are counted among a thousand teams of three sizes" {
+  league = unordered(1000).of(unordered(2).plus(unordered(3)).plus(unordered(4)))
+  expect league.count_with([10, 10, 2980]) == 10_282_283_229
+  expect league.count_families_with([[2, 2], [2996]]) == 37_899
+}
+
 // Two colors that are each used once, and have no names, might as well be one.
 test "colors that trade places are as quick as named ones, whatever holds copies of two sizes" (
   seed: u64,
