@@ -13,6 +13,10 @@ pub fn Cell.is_within(self, other: Cell) -> Bool {
   @red <= other.red and @green <= other.green and @blue <= other.blue
 }
 
+pub fn Cell.plus(self, other: Cell) -> Cell {
+  Cell { red: @red + other.red, green: @green + other.green, blue: @blue + other.blue }
+}
+
 // Returns none if that leaves an amount that no structure could have. Blue is given `more_blue`
 // first, which may take it past the most positions for a moment.
 pub fn Cell.minus(self, other: Cell, more_blue: Size = 0) -> Cell? {

@@ -261,7 +261,7 @@ spec fn has_one_size(list: [Item], size: Int) -> Bool {
   }
 }
 
-spec fn groups_at(count: Int, held: [Item], at: Powers) -> Int {
+pub spec fn groups_at(count: Int, held: [Item], at: Powers) -> Int {
   coefficient(reordered(count, held), at)
 }
 
@@ -282,7 +282,7 @@ spec fn Inside.appearances(self, count: Int, choices: Choices) -> Int {
   appearances_at(count, choices.base.formal(), @piece.powers(), @whole.powers())
 }
 
-spec fn is_kept(group: Series, cell: Cell, count: Int, held: [Item]) -> Bool {
+pub spec fn is_kept(group: Series, cell: Cell, count: Int, held: [Item]) -> Bool {
   group.kept(cell) * factorial(count) == groups_at(count, held, cell.powers())
 }
 

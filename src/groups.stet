@@ -6,6 +6,7 @@ import ./agreement { agree }
 import ./budget { Budget }
 import ./cells { Bounds, Cell, sorted_cells }
 import ./crowds { Choices, Crowd }
+import ./few_mixed
 import ./formal { Item, Powers, Probe, are_same, coefficient, scaled, stretched }
 import ./numbers { binomial, falling, falling_runs_out, falling_splits, nat }
 import ./products { Factor, paired, sum_of_products, times }
@@ -17,8 +18,17 @@ pub fn in_a_group(base: Series, count: Size, bounds: Bounds, edit budget: Budget
 
   if base.is_position() { return of_positions(base, count, bounds, edit budget) }
 
-  needs_one_size = base.most * count - bounds.slack >= bounds.amounts.size()
-  if middle_size(base.sizes, needs_one_size) is some(middle) {
+  sizes_needed = sizes_within(base.most * count, bounds.slack, bounds.amounts.size())
+  if has_few_mixed(
+    count,
+    bounds.amounts.red + bounds.amounts.green,
+    base.sizes.size,
+    sizes_needed,
+  ) {
+    return few_mixed.group_of(base, count, bounds, edit budget)
+  }
+
+  if middle_size(base.sizes, sizes_needed) is some(middle) {
     return in_two_halves(base, middle, count, bounds, edit budget)
   }
 
@@ -29,11 +39,26 @@ pub fn in_a_group(base: Series, count: Size, bounds: Bounds, edit budget: Budget
   crowds.group_of(base, count, bounds, edit budget)
 }
 
+// Returns how many sizes matter in a piece that has at most `most` positions, of `total` in all.
+pub fn sizes_within(most: Size, slack: Int, total: Int) -> Int {
+  min(most, total) - max(most - slack, 0) + 1
+}
+
+// Says whether it pays to count the copies that are `mixed` apart from those that have one color.
+// It only does if two halves would still have several sizes. The work on the mixed copies grows
+// faster with their number, and it goes through every size that's needed, even those in gaps.
+pub fn has_few_mixed(count: Size, mixed: Int, copy_sizes: Size, sizes_needed: Int) -> Bool {
+  copy_sizes > 2
+    and is_crowd(count, 0)
+    and F64(mixed).powi(3) <= F64(count).powi(2)
+    and sizes_needed <= 10 * count
+}
+
 // Copies of different sizes make every smaller group's series far larger, so they're grouped in two
 // halves, unless putting those together would have too many sizes to work out. Returns the size at
 // which the second half starts.
-pub fn middle_size(sizes: Set<Int>, needs_one_size: Bool) -> Int? {
-  if sizes.size == 2 or (sizes.size > 2 and needs_one_size) {
+pub fn middle_size(sizes: Set<Int>, sizes_needed: Int) -> Int? {
+  if sizes.size == 2 or (sizes.size > 2 and sizes_needed <= 1) {
     sizes.keys().sorted()[sizes.size / 2]
   } else {
     none

@@ -42,10 +42,10 @@ pub fn Arrangements.size(self) -> Int { @unchanged.ways.size + @all.ways.size }
 
 pub fn Arrangements.sizes(self) -> Set<Int> { @unchanged.sizes().union(@all.sizes()) }
 
-pub fn Arrangements.with_sizes(self, is_kept: fn(Int) -> Bool) -> Arrangements {
+pub fn Arrangements.with_splits(self, is_kept: fn(Split) -> Bool) -> Arrangements {
   var kept = copy self
-  kept.unchanged.ways.retain((split, _) => is_kept(split.size()))
-  kept.all.ways.retain((split, _) => is_kept(split.size()))
+  kept.unchanged.ways.retain((split, _) => is_kept(split))
+  kept.all.ways.retain((split, _) => is_kept(split))
   kept
 }
 

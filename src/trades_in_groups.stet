@@ -1,12 +1,12 @@
 // Counts the arrangements of an unordered group that a renaming leaves unchanged.
 //
-// It takes the same steps as groups.stet and crowds.stet do for named colors, so that it's no
+// It takes the same steps as groups.stet does for named colors, so that it's no
 // slower than they are.
 
 import big { Nat }
 import ./budget { Budget }
 import ./cycle_type { Positive }
-import ./groups { is_crowd, middle_size }
+import ./groups { has_few_mixed, is_crowd, middle_size, sizes_within }
 import ./numbers { multisets, nat }
 import ./splits { Limits, Split, Splits }
 import ./trades_by_parts { Arrangements, position }
@@ -24,8 +24,12 @@ pub fn in_a_group(
   }
 
   each_copy = held.repeated(repeats)
-  needs_one_size = held.all.most * count - limits.slack >= limits.whole.size()
-  if middle_size(each_copy.sizes(), needs_one_size) is some(middle) {
+  sizes_needed = sizes_within(held.all.most * count, limits.slack, limits.whole.size())
+  if has_few_mixed(count, limits.whole.moving, each_copy.sizes().size, sizes_needed) {
+    return with_few_mixed(count, each_copy, limits, edit budget)
+  }
+
+  if middle_size(each_copy.sizes(), sizes_needed) is some(middle) {
     return in_two_halves(count, each_copy, middle, limits, edit budget)
   }
 
@@ -55,6 +59,26 @@ pub fn in_a_group(
   crowd.group.times(rest, limits, edit budget)
 }
 
+// A few of the copies have a color that moves, and the rest are counted by their sizes alone.
+fn with_few_mixed(
+  count: Size,
+  each_copy: Arrangements,
+  limits: Limits,
+  edit budget: Budget,
+) -> Splits {
+  most_mixed = min(limits.whole.moving, count)
+  mixed =
+    groups_up_to(most_mixed, each_copy.with_splits(split => split.moving > 0), limits, edit budget)
+  var still = Crowd(each_copy.with_splits(split => split.moving == 0), limits)
+  var group = Splits.zero(each_copy.all.most * count)
+  for taken, first in reverse mixed {
+    while still.count < count - taken { still.grow(limits, edit budget) }
+    group.add_product(first, still.group, limits, edit budget)
+  }
+
+  group
+}
+
 // Any number of the copies may have fewer than `middle` positions, and the rest have more.
 fn in_two_halves(
   count: Size,
@@ -63,8 +87,8 @@ fn in_two_halves(
   limits: Limits,
   edit budget: Budget,
 ) -> Splits {
-  smaller = each_copy.with_sizes(size => size < middle)
-  larger = each_copy.with_sizes(size => size >= middle)
+  smaller = each_copy.with_splits(split => split.size() < middle)
+  larger = each_copy.with_splits(split => split.size() >= middle)
   firsts = groups_up_to(count, smaller, limits, edit budget)
   seconds = groups_up_to(count, larger, limits, edit budget)
   var group = Splits.zero(each_copy.all.most * count)

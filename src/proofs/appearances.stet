@@ -97,7 +97,7 @@ proof fn first_cycles_are_gathered(
   }
 }
 
-proof fn copies_add_up(items: [Item], count: Int, held: [Item], at: Powers) {
+pub proof fn copies_add_up(items: [Item], count: Int, held: [Item], at: Powers) {
   require are_same(items, held), count >= 1
   claim copies_at(items, count, held, at) == groups_at(count, held, at)
   claim factorial(count) == count * factorial(count - 1)
@@ -264,7 +264,7 @@ proof fn every_cell_is_filled(
   sorted_cells_are_enough(group, choices.base, count, bounds)
 }
 
-proof fn sorted_cells_are_enough(group: Series, base: Series, count: Int, bounds: Bounds) {
+pub proof fn sorted_cells_are_enough(group: Series, base: Series, count: Int, bounds: Bounds) {
   spec held = base.formal()
 
   require count >= 0, group.most == base.most * count
