@@ -49,7 +49,7 @@ pub fn sizes_within(most: Size, slack: Int, total: Int) -> Int {
 // faster with their number, and it goes through every size that's needed, even those in gaps.
 pub fn has_few_mixed(count: Size, mixed: Int, copy_sizes: Size, sizes_needed: Int) -> Bool {
   copy_sizes > 2
-    and is_crowd(count, 0)
+    and is_crowd(count, copy_sizes)
     and F64(mixed).powi(3) <= F64(count).powi(2)
     and sizes_needed <= 10 * count
 }
