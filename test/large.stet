@@ -82,5 +82,18 @@ fn main() {
   named = unordered(6).of(unordered(6)).big_count_with(List.filled(36, 1))
   check("36 people in 6 teams", "{named}", "3708580189773818399040")
 
+  pairs = unordered(5000).of(unordered(2)).count_families_with([[5000, 5000]])
+  check("5,000 pairs in two unnamed halves", "{pairs}", "2501")
+
+  pair_or_triple = unordered(2).plus(unordered(3))
+  roles = unordered(200_000).of(pair_or_triple).count_families_with([[1, 1], [499_998]])
+  check("two unnamed roles among 200,000 teams", "{roles}", "5")
+
+  kinds = row(1000).count_families_using_all([998])
+  check("a row of 1,000 in 998 kinds", "{kinds}", "124417541250")
+
+  refused = "{unordered(40).of(unordered(25)).count_families_using_all([500])}" catch e { "{e}" }
+  check("40 teams of 25 in 500 kinds", refused, "the count is too large for an Int")
+
   check("40,320 symmetries", "{from_symmetries(every_permutation(8))}", "{unordered(8)}")
 }
