@@ -188,6 +188,8 @@ pub fn CycleIndex.plus(take self, take other: CycleIndex) -> CycleIndex {
   }
 
   joined = @description.plus(other.description)
+
+  // What's supposed of the whole holds for each side, so each side counts as it was described.
   proof parts_have_distinct_fingerprints(joined, (old self).description)
   proof parts_have_distinct_fingerprints(joined, (old other).description)
   index_of(joined)

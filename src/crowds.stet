@@ -103,7 +103,6 @@ pub fn Crowd.grown(self, choices: Choices, bounds: Bounds, edit budget: Budget) 
     cells = sorted_cells(size, bounds.amounts, products, edit budget)
     spec before = group
     for at, next in cells {
-      invariant group.most == most and are_all_appearances(appearances, count, choices)
       invariant every cell: Cell {
         is_kept(group, cell, count, held)
           or (group.kept(cell) == before.kept(cell) and not cells[..at].has(cell))
@@ -142,7 +141,6 @@ fn Crowd.filled_with_blue(
   var group = Series.zero(each_copy * count)
   cells = sorted_cells(group.most, bounds.amounts, 1, edit budget)
   for at, next in cells {
-    invariant group.most == each_copy * count
     invariant every cell: Cell {
       if cells[..at].has(cell) { is_kept(group, cell, count, held) } else { group.kept(cell) == 0 }
     }

@@ -28,8 +28,6 @@ pub fn group_of(base: Series, count: Size, bounds: Bounds, edit budget: Budget) 
   var group = Series.zero(base.most * count)
   fewest = max(group.most - bounds.slack, 0)
   for size in fewest..min(group.most, bounds.amounts.size()) + 1 {
-    invariant group.most == base.most * count and is_kept_below(group, size, count, held, bounds)
-
     cells = sorted_cells(size, bounds.amounts, mixed.size, edit budget)
     for at, next in cells {
       invariant group.most == base.most * count and is_kept_below(group, size, count, held, bounds)
@@ -67,7 +65,6 @@ fn mixed_groups(base: Series, count: Size, amounts: Cell, edit budget: Budget) -
     proof agreement.each_item_counts(items_of(monomials))
     prove items_of(monomials)[at] == monomial.item() and monomial.cell.size() <= base.most
     spec fewer = formal.plus(only_blue(base.formal()), only_mixed(items_of(monomials[..at])))
-    prove has_one_more(left, fewer, monomial.item())
     groups = with_some_of(
       monomial,
       groups,
@@ -227,13 +224,6 @@ fn add_ways(
     completed(groups.entry_list(), left, count, at)
       == completed((old groups).entry_list(), left, count, at)
         + ways.value() * mixed.completed(left, count, at)
-  } by {
-    map_sum_with(
-      (old groups).entry_list(),
-      mixed,
-      groups[mixed],
-      entry => entry.value.value() * entry.key.completed(left, count, at),
-    )
   }
 
   edit total = groups.get_or_insert(mixed, Nat.zero())

@@ -84,7 +84,6 @@ fn ways_to_split(most: Size, kinds: Positive) -> List<Nat> {
 
     ways[0] = Nat.zero()
     for next in 1..kinds + 1 {
-      invariant ways.size == kinds + 1
       invariant every k in 0..kinds + 1 {
         ways[k].value() == stirling(if k < next { k + spare } else { k + spare - 1 }, k)
       }

@@ -183,7 +183,6 @@ fn Recurrence.ways_at(self, next: Cell, found: Series, bounds: ProofOnly<Bounds>
     recurrence_holds(@base, @count, whole)
     ways = coefficient(wanted, next.powers())
     prove convolution(@base, wanted, whole) == plain.value() + @leading.value() * ways
-    prove coefficient(derived(@base), formal.powers(0, 0, @fewest)) == @fewest * @leading.value()
     prove convolution(derived(@base), wanted, whole)
       == ranked.value() + @fewest * @leading.value() * ways
     leading_share(

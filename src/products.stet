@@ -99,8 +99,6 @@ pub fn sum_of_products(
       if cell.size() <= most and not sizes.has(cell.size()) {
         other_sizes_have_nothing(factors, others, factors.size, sizes, cell)
       }
-
-      prove sum.kept(cell) == coefficient(wanted, cell.powers())
     }
   }
 

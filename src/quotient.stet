@@ -70,7 +70,6 @@ fn reaches(
   claim if result != rounding.is_up { result == (2 * exact.top >= halves.value() * exact.bottom) }
 
   bound = all_colorings(amounts, rounding).times(share(structure, size, rounding, coarse), rounding)
-  prove bound.bounds(exact, rounding)
   bound.reaches(halves, rounding)
 }
 
@@ -167,7 +166,6 @@ pub fn substitute(structure: Structure, root: Size, held: Shares) -> Shares {
       :listed(listing) => average(listing, held)
       :unordered(size) => in_a_group(size, held)
       :sum(left, right) => {
-        proof sizes_keep_their_order(structure.tree_at(left), structure.tree_at(right), held)
         spec before = found
         sum = sum_of(left, right, visit.finished, edit found)
         prove are_shares_of(before[left], structure.tree_at(left), held)
@@ -316,11 +314,4 @@ spec fn are_shares_of(shares: Shares, tree: Tree, held: Shares) -> Bool {
     tree.positions() * held.most,
     held.plan,
   )
-}
-
-proof fn sizes_keep_their_order(left: Tree, right: Tree, held: Shares) {
-  claim min(left.fewest() * held.fewest, right.fewest() * held.fewest)
-    == Tree.sum(left, right).fewest() * held.fewest
-  claim max(left.positions() * held.most, right.positions() * held.most)
-    == Tree.sum(left, right).positions() * held.most
 }

@@ -156,8 +156,6 @@ pub fn Structure.sums_to_keep_whole(self, positions: Size) -> Set<Size> {
 
   too_many = 50_000 + 8 * @parts.size
   for visit in @visits_to_alternatives(Set()) {
-    invariant every at in filling { @tree_at(at).can_all_fill(positions) }
-
     part = @part(visit.at)
     if part.step is :sum(left, right) {
       if filling.has(left) and filling.has(right) { filling.add(visit.at) }

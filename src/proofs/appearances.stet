@@ -26,11 +26,7 @@ proof fn one_copy_is_taken_out(count: Int, longest: Int, held: [Item], added: Po
 
   decreases longest
 
-  prove at.minus(added.stretched(longest)) == rest.minus(added.stretched(longest - 1))
-  if longest > 1 {
-    one_copy_is_taken_out(count, longest - 1, held, added, at)
-    prove falling(count - 1, longest - 1) == (count - 1) * falling(count - 2, longest - 2)
-  }
+  if longest > 1 { one_copy_is_taken_out(count, longest - 1, held, added, at) }
 }
 
 proof fn every_length_gives_the_appearances(count: Int, held: [Item], added: Powers, at: Powers) {
@@ -58,7 +54,6 @@ proof fn one_more_length(items: [Item], count: Int, longest: Int, held: [Item], 
 
   decreases items.size
 
-  unfold stretched(items, longest)
   if items.last() is some(last) {
     earlier = items[..items.size - 1]
     one_more_length(earlier, count, longest, held, at)
@@ -83,7 +78,6 @@ proof fn first_cycles_are_gathered(
     == all_by_longest(items, count, longest, held, at)
   decreases longest
 
-  unfold by_first_cycle(count, longest, held)
   if longest > 0 {
     first_cycles_are_gathered(items, count, longest - 1, held, at)
     one_more_length(items, count, longest, held, at)
@@ -148,9 +142,6 @@ proof fn stretching_keeps_symmetry(held: [Item], factor: Int) {
   } by {
     formal.stretching_keeps_order(at.shrunk(factor), factor)
     prove at.is_multiple_of(factor) == at.sorted().is_multiple_of(factor)
-    if at.is_multiple_of(factor) {
-      prove at.shrunk(factor).sorted() == at.sorted().shrunk(factor)
-    }
   }
 }
 
@@ -170,7 +161,6 @@ proof fn swapping_changes_no_appearances(
     rest = at.minus(added)
     swapping_changes_no_appearances(count - 1, held, added, rest, with_red)
     groups_are_symmetric(count - 1, count - 1, held)
-    prove swapped(at, with_red).minus(swapped(added, with_red)) == swapped(rest, with_red)
     prove swapped(rest, with_red).sorted() == rest.sorted()
   }
 }
@@ -197,7 +187,6 @@ proof fn one_copy_is_added(crowd: Crowd, choices: Choices, index: Int, at: Power
   items = items_of(choices.monomials)
   agreement.each_item_counts(items)
   prove items[index].weight > 0 and items[index].powers == added
-  prove added.size() <= choices.base.most
   prove matters(rest, crowd.group.most, bounds)
   prove groups_at(crowd.count, held, rest) == factorial(crowd.count) * crowd.group.ways_for(rest)
   if crowd.count > 0 {
@@ -281,10 +270,6 @@ pub proof fn sorted_cells_are_enough(group: Series, base: Series, count: Int, bo
   prove every at: Powers {
     if matters(at, group.most, bounds) {
       groups_at(count, held, at) == factorial(count) * group.ways_for(at)
-    }
-  } by {
-    if at.size() <= group.most and cell_for(at.sorted()) is some(cell) {
-      prove is_kept(group, cell, count, held)
     }
   }
 }

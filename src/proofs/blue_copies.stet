@@ -2,17 +2,6 @@
 
 part of crowds
 
-proof fn nothing_appears_below_zero(count: Int, held: [Item], added: Powers, at: Powers) {
-  require added.is_natural(),
-    at.red < added.red or at.green < added.green or at.red + at.green < added.red + added.green
-  claim appearances_at(count, held, added, at) == 0
-  decreases count
-
-  if count > 0 {
-    nothing_appears_below_zero(count - 1, held, added, at.minus(added))
-  }
-}
-
 // There are more copies than could have any red or green, and the blue ones have no choice.
 spec fn has_a_blue_copy(count: Int, held: [Item], size: Int, at: Powers) -> Bool {
   has_one_size(held, size)
@@ -28,15 +17,10 @@ proof fn others_appear_as_often(count: Int, held: [Item], size: Int, added: Powe
   decreases (count, 0)
 
   (rest, fewer) = (at.minus(added), at.minus(all_blue(size)))
-  if at.red + at.green <= 0 {
-    nothing_appears_below_zero(count, held, added, at)
-    nothing_appears_below_zero(count - 1, held, added, fewer)
-    return
-  }
+  if at.red + at.green <= 0 { return }
 
   others_appear_as_often(count - 1, held, size, added, rest)
   one_blue_copy_is_added(count - 1, held, size, rest)
-  prove rest.minus(all_blue(size)) == fewer.minus(added)
 }
 
 proof fn copies_are_one_more(items: [Item], count: Int, held: [Item], size: Int, at: Powers) {
@@ -62,7 +46,6 @@ proof fn copies_are_one_more(items: [Item], count: Int, held: [Item], size: Int,
   prove last.weight * appearances_at(count, held, last.powers, at)
     == blue * groups_at(count - 1, held, fewer)
       + (count - 1) * (last.weight * appearances_at(count - 1, held, last.powers, fewer))
-  prove coefficient(items, all_blue(size)) == coefficient(earlier, all_blue(size)) + blue
 }
 
 proof fn one_blue_copy_is_added(count: Int, held: [Item], size: Int, at: Powers) {
@@ -75,7 +58,6 @@ proof fn one_blue_copy_is_added(count: Int, held: [Item], size: Int, at: Powers)
 
   decreases (count, 2)
 
-  agreement.each_item_counts(held)
   copies_are_one_more(held, count, held, size, at)
   copies_add_up(held, count, held, at)
   if count > 1 { copies_add_up(held, count - 1, held, fewer) }
@@ -96,10 +78,6 @@ proof fn blue_copies_are_added(first: Int, count: Int, held: [Item], size: Int, 
     fewer = at.minus(all_blue(size))
     one_blue_copy_is_added(count, held, size, at)
     blue_copies_are_added(first, count - 1, held, size, fewer)
-    prove fewer.minus(all_blue(size * (count - 1 - first)))
-      == at.minus(all_blue(size * (count - first)))
-    prove falling(blues + count - 1, count - first)
-      == (blues + count - 1) * falling(blues + count - 2, count - 1 - first)
   }
 }
 
@@ -123,7 +101,6 @@ proof fn blue_copies_fill_the_crowd(
     == crowd.group.ways_for(rest) * multiset_count(count, blues) * factorial(count)
 
   blue_copies_are_added(crowd.count, count, base.formal(), base.most, cell.powers())
-  prove rest.size() == crowd.group.most
   prove matters(rest, crowd.group.most, bounds)
   prove groups_at(crowd.count, base.formal(), rest)
     == factorial(crowd.count) * crowd.group.ways_for(rest)
@@ -138,12 +115,8 @@ proof fn groups_have_one_size(count: Int, held: [Item], size: Int, at: Powers) {
   claim groups_at(count, held, at) == 0
   decreases count
 
-  if count == 0 {
-    unfold by_first_cycle(0, 0, held)
-    return
-  }
+  if count == 0 { return }
 
-  agreement.each_item_counts(held)
   copies_add_up(held, count, held, at)
   prove every item in held {
     item.weight == 0 or appearances_at(count, held, item.powers, at) == 0

@@ -11,9 +11,7 @@ proof fn too_many_colors_count_nothing(tree: Tree, colors: Int) {
   more_colors_count_more(tree, colors, colors)
 
   // No symmetry has a cycle for each color.
-  prove every term in whole.terms() { cycles_in(term.key) <= tree.positions() } by {
-    cycle_type.longer_cycles_have_more_positions(term.key)
-  }
+  prove every term in whole.terms() { cycles_in(term.key) <= tree.positions() }
 
   onto.sum_is_bounded(whole.terms(), colors)
 }
@@ -91,8 +89,6 @@ pub proof fn enough_are_too_many(tree: Tree, colors: Int) {
       if is_enough(count.value(), tree, colors) { count.value() >= 1 << 63 }
     }
   }
-
-  prove power(colors, colors - 1) >= 1
 }
 
 proof fn merges_are_enough(colors: Int, positions: Int, merges: Int, bits: Int) {

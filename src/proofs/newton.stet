@@ -152,7 +152,6 @@ proof fn one_more_pair(
     bounds,
   )
   prove agree(wanted, scaled(exact, factorial(size)), group.most, bounds)
-  agreement.multiples_agree(exact, ours, factorial(size), group.most, bounds)
 }
 
 proof fn halves_make_the_group(
@@ -221,8 +220,6 @@ pub proof fn groups_agree(
 proof fn one_copy_is_a_group(base: Series, bounds: Bounds) {
   claim is_group_of(base, base, 1, bounds)
 
-  unfold by_first_cycle(1, 0, base.formal())
-  unfold by_first_cycle(0, 0, base.formal())
   formal.same_values_same_coefficients(reordered(1, base.formal()), base.formal())
 }
 
@@ -237,16 +234,6 @@ proof fn next_group(group: Series, sum: [Item], base: Series, size: Int, bounds:
     bounds,
   )
   claim is_group_of(group, base, size, bounds)
-
-  wanted = reordered(size, base.formal())
-  agreement.rewritten(
-    wanted,
-    scaled(scaled(group.formal(), size), factorial(size - 1)),
-    wanted,
-    scaled(group.formal(), factorial(size)),
-    group.most,
-    bounds,
-  )
 }
 
 // The first cycle may have any color that has enough positions for it.

@@ -48,8 +48,6 @@ proof fn same_kinds_same_groups(
   (our_cycle, their_cycle) = (stretched(ours, longest), stretched(theirs, longest))
   prove every at: Powers {
     if at.is_within(limit) { coefficient(our_cycle, at) == coefficient(their_cycle, at) }
-  } by {
-    if at.is_natural() { prove at.shrunk(longest).is_within(at) }
   }
 
   agreement.products_commute(our_cycle, reordered(rest, theirs))
@@ -74,7 +72,6 @@ proof fn blue_copies_stay_blue(count: Int, longest: Int, held: [Item], at: Power
   claim coefficient(by_first_cycle(count, longest, held), at) == 0
   decreases (count, longest)
 
-  unfold by_first_cycle(count, longest, held)
   if longest == 0 { return }
 
   blue_copies_stay_blue(count, longest - 1, held, at)
@@ -84,7 +81,6 @@ proof fn blue_copies_stay_blue(count: Int, longest: Int, held: [Item], at: Power
     item.weight == 0 or coefficient(others, at.minus(item.powers)) == 0
   } by {
     if item.weight > 0 {
-      prove not is_mixed(item.powers.shrunk(longest)) and not is_mixed(item.powers)
       blue_copies_stay_blue(count - longest, count - longest, held, at.minus(item.powers))
     }
   }
@@ -110,18 +106,12 @@ proof fn one_kind_has_one_cell(count: Int, item: Item, at: Powers) {
     == if at == item.powers.stretched(count) { falling(item.weight + count - 1, count) } else { 0 }
   decreases count
 
-  if count == 0 {
-    unfold by_first_cycle(0, 0, [item])
-    return
-  }
+  if count == 0 { return }
 
   rest = at.minus(item.powers)
   one_kind_has_one_cell(count - 1, item, rest)
   copies_add_up([item], count, [item], at)
   if count > 1 { copies_add_up([item], count - 1, [item], rest) }
-  prove groups_at(count, [item], at)
-    == (item.weight + count - 1) * groups_at(count - 1, [item], rest)
-  prove (at == item.powers.stretched(count)) == (rest == item.powers.stretched(count - 1))
 }
 
 // The share of a group's reorderings in which fewer than `limit` copies are of the item's kind.
@@ -186,7 +176,6 @@ proof fn no_more_copies_fit(
 
   if enough < limit {
     no_more_copies_fit(count, enough, limit - 1, others, item, at)
-    prove item.powers.stretched(enough).is_within(item.powers.stretched(limit - 1))
     prove groups_at(count - (limit - 1), others, at.minus(item.powers.stretched(limit - 1))) == 0
   }
 }
@@ -235,10 +224,6 @@ proof fn one_more_is_chosen(
 
   numbers.falling_splits(count, mixed.copies, both.copies)
   prove at.minus(both.cell.powers()) == rest.minus(item.powers.stretched(added))
-  left = groups_at(count - both.copies, others, at.minus(both.cell.powers()))
-  prove with_kind(count - mixed.copies, added + 1, others, item, rest)
-    == with_kind(count - mixed.copies, added, others, item, rest)
-      + falling(count - mixed.copies, added) * multiset_count(added, item.weight) * left
 }
 
 proof fn nothing_is_chosen_yet(
@@ -295,7 +280,6 @@ proof fn other_cells_change_nothing(
   require is_group_of(group, kept, count, bounds)
   claim is_group_of(group, base, count, bounds)
 
-  formal.same_values_same_coefficients(stretched(base.formal(), 1), base.formal())
   groups.groups_agree(count, count, kept.formal(), base.formal(), base.most, bounds)
 }
 
