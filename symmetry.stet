@@ -602,9 +602,9 @@ pub spec fn CycleIndex.overflows_by_one_term(self, amounts: [Int]) -> Bool {
     and whole.unmoved_with(amounts) >= (1 << 63) * whole.denominator.value()
 }
 
-// It has at most 1,000 positions, and no unordered group of more. The ways to split them into this
-// many kinds, divided by the symmetries, are too many for an Int.
+// It has at most 1,000 positions, no unordered group of more, and at most 10,000 levels. The ways
+// to split the positions into this many kinds, divided by the symmetries, are too many for an Int.
 pub spec fn CycleIndex.has_too_many_splits(self, kinds: Int) -> Bool {
   exact = partitions.quotient_for(@tree(), kinds)
-  @tree().is_within(1000) and exact.top >= (1 << 63) * exact.bottom
+  @tree().is_within(1000) and @tree().levels() <= 10_000 and exact.top >= (1 << 63) * exact.bottom
 }

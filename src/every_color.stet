@@ -53,7 +53,7 @@ pub fn count_in_families(structure: Structure, sizes: [Int]) -> Nat {
   if sizes.all(size => size <= 1) { return count(structure, colors) }
 
   used = sizes.filter(size => size > 0).sorted()
-  if used.size == 1 and structure.positions() <= colors + 2 {
+  if used.size == 1 and structure.positions() <= colors + 2 and structure.is_shallow() {
     return with_few_to_spare(structure, colors)
   }
 

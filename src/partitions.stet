@@ -21,10 +21,13 @@ pub fn are_too_many(structure: Structure, kinds: Positive) -> Bool {
   spec exact = quotient_for(structure.tree(), kinds)
 
   claim if result { exact.top > ((1 << 63) - 1) * exact.bottom }
-  claim if not result and structure.tree().is_within(1000) { exact.top < (1 << 63) * exact.bottom }
+  claim if not result and structure.tree().is_within(1000) and structure.tree().levels() <= 10_000 {
+    exact.top < (1 << 63) * exact.bottom
+  }
 
   positions = structure.positions()
   if kinds > positions or not structure.is_within(most_looked_at) { return false }
+  if not structure.is_shallow() { return false }
 
   // The limits are in halves. A coarse bound is enough for most counts that fit.
   splits = ways_to_split(positions, kinds)

@@ -135,6 +135,25 @@ pub fn Structure.is_within(self, most: Size) -> Bool {
   @positions() <= most and groups[@root] <= most
 }
 
+// Says whether there's stack enough to count it for amounts. That recurses into each outer part, as
+// any count does, but needs several times as much for each level.
+pub fn Structure.is_shallow(self) -> Bool {
+  claim result == (@tree().levels() <= 10_000)
+
+  var levels = List<Int>()
+  for at in 0..@root + 1 {
+    invariant levels.size == at and every i in 0..at { levels[i] == @tree_at(i).levels() }
+
+    levels.push(match @part(at).step {
+      :listed(_) | :unordered(_) => 0
+      :sum(left, right) | :product(left, right) => max(levels[left], levels[right])
+      :nest(outer, inner) => max(levels[outer] + 1, levels[inner])
+    })
+  }
+
+  levels[@root] <= 10_000
+}
+
 // A part to work out, and the parts whose values aren't needed after it.
 pub data Visit { at: Size, finished: List<Size> }
 

@@ -56,6 +56,15 @@ pub spec fn Tree.largest_group(self) -> Int {
   }
 }
 
+// How many nests are one inside another's outer part, as `x = x.of(y)` makes them.
+pub spec fn Tree.levels(self) -> Int {
+  match self {
+    :listed(_) | :unordered(_) => 0
+    :sum(left, right) | :product(left, right) => max(left.levels(), right.levels())
+    :nest(outer, inner) => max(outer.levels() + 1, inner.levels())
+  }
+}
+
 // Each of a sum's alternatives has a range of sizes that takes this one in.
 pub spec fn Tree.can_all_fill(self, positions: Int) -> Bool {
   claim if result { @span().has(positions) }
