@@ -1,5 +1,10 @@
 # Notes
 
+## Open questions
+- Is it acceptable that a part is known again by its SHA-256? That's what lets a join take constant
+  time, since Stet can't compare pointers. Rule 4 then rests on no two parts having the same one,
+  where joins are more than ten deep. I've taken it that it is.
+
 ## Rules that must always hold
 1. A count is what I'd get by listing every arrangement and crossing out those that a symmetry
    turns into one I already have. With families of colors, it's a symmetry and a renaming together.
@@ -19,6 +24,13 @@
    the colorings divided by the symmetries are already too many to fit. For a sum, that quotient is
    added up over the alternatives that the amounts fill. The refusal doesn't wait for the
    polynomial.
+8. With one family that's all used, on up to 1,000 positions, an ordinary count is refused without
+   being worked out, whenever the ways to split the positions into that many kinds, divided by the
+   symmetries, are already too many to fit. For a sum, that's added up over its alternatives. The
+   exceptions are an unordered group of more than 1,000 copies that may have no positions, and a
+   nest of more than 10,000 levels.
+9. No structure that I'm allowed to build makes a count panic because of its number of positions
+   alone.
 
 ## Other rules
 - A row has no symmetry, so it can't be reversed. A reversible one is built from supplied
@@ -52,3 +64,10 @@
 - For any number of colors, or two or three amounts, a structure like 20 teams of 11 or a ring of 60
   bracelets is built and counted within 10 seconds and 1 GB. With families, that's for up to ten
   colors in all, or two or three amounts. Using every color, it's for up to ten colors in all.
+- One family that's all used is counted within those limits too, on up to several hundred positions,
+  if they outnumber its colors by two at most. Other large families may be out of reach, and so may
+  any large one on a nest of more than 10,000 levels.
+- So are two amounts on several thousand positions in small teams of one or two sizes, and small
+  amounts on tens of thousands of such teams. Where colors may trade places, two or three amounts
+  cost about what named ones do.
+- A join costs the same however large its sides are, even if I keep them and use them again.
