@@ -1,7 +1,7 @@
 // Structures that are built from earlier ones, so that their parts are used many times.
 
 import random
-import symmetry { CountOverflow, CycleIndex, ring, row, unordered }
+import symmetry { CountOverflow, CycleIndex, flippable_ring, ring, row, unordered }
 import ./large { outline }
 import ./substitution { remainder }
 
@@ -97,4 +97,14 @@ test "structures that were built separately may have the same parts, or nearly" 
   (first, second) = (joined_at_random(seed, 1000), joined_at_random(seed, 1000 + Int(seed % 3)))
   expect remainder(first.index.beside(second.index).big_count(2))
     == first.count * second.count % prime
+}
+
+test "structures that differ only in their deepest shape are told apart" {
+  var turned = ring(6), flipped = flippable_ring(6)
+  for _ in 0..12 {
+    (turned, flipped) = (turned.beside(row(1)), flipped.beside(row(1)))
+  }
+
+  either = turned.plus(flipped)
+  expect either.count(2) == 110_592 and either.count_with([9, 9]) == 18_832
 }

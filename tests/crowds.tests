@@ -115,6 +115,13 @@ test "a few roles are counted among a thousand teams of three sizes" {
   expect league.count_families_with([[2, 2], [2996]]) == 37_899
 }
 
+test "three equal amounts are counted on teams of three sizes, however many may trade places" {
+  league = unordered(30).of(unordered(1).plus(unordered(2)).plus(unordered(3)))
+  expect league.count_with([12, 12, 12]) == 3097
+  expect league.count_families_with([[12, 12], [12]]) == 1601
+  expect league.count_families_with([[12, 12, 12]]) == 571
+}
+
 // Two colors that are each used once, and have no names, might as well be one.
 test "colors that trade places are as quick as named ones, whatever holds copies of two sizes" (
   seed: u64,

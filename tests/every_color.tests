@@ -121,6 +121,12 @@ test "one large family is counted if it has nearly a color for each position" {
   expect "{index.big_count_families_using_all([0, colors])}" == "{count}"
 }
 
+test "a ring uses every color with two positions to spare, with three, or in two families" {
+  expect ring(20).count_families_using_all([18]) == 791
+  expect ring(20).count_families_using_all([17]) == 37_109
+  expect ring(20).count_families_using_all([17, 1]) == 14_112
+}
+
 fn nothing_or(index: CycleIndex) -> CycleIndex { row(0).plus(index) }
 
 test "a count that's too large for memory is refused without being worked out" {

@@ -1,11 +1,43 @@
 import random
-import symmetry { Missing, from_symmetries }
+import symmetry { CycleIndex, Missing, from_symmetries, unordered }
 import ./model
 
 test "the symmetries of a rectangle's corners are accepted" {
   corners = from_symmetries([[0, 1, 2, 3], [1, 0, 3, 2], [3, 2, 1, 0], [2, 3, 0, 1]])
   expect "{corners}" == "(a1^4 + 3 a2^2) / 4"
   expect corners.positions == 4 and corners.count(2) == 7
+}
+
+// The 24 rotations of a cube's six faces.
+fn cube() -> CycleIndex {
+  from_symmetries(model.generated_by(6, [[1, 2, 3, 0, 4, 5], [4, 1, 5, 3, 2, 0]]).symmetries)
+}
+
+test "a cube's faces answer each kind of question" {
+  faces = cube()
+  expect "{faces.denominator()}" == "24"
+  expect faces.count(3) == 57 and faces.count_with([2, 2, 2]) == 6
+  expect faces.count_families([3]) == 15 and faces.count_families_with([[2, 2, 2]]) == 4
+  expect faces.count_using_all(3) == 30 and faces.count_families_using_all([3]) == 9
+}
+
+test "so does an unordered pair of cubes" {
+  dice = unordered(2).of(cube())
+  expect dice.count(2) == 55 and dice.count_families([2]) == 31
+  expect dice.count_families_with([[3, 3], [3, 3]]) == 136
+  expect dice.count_using_all(12) == 415_800 and dice.count_families_using_all([10]) == 18
+}
+
+test "the pairs among five points count the graphs on them" {
+  pairs = model.sequences(2, 5).filter(pair => pair[0] < pair[1])
+  symmetries = model.unordered(5).symmetries.map(moves => pairs.map(pair => {
+    pairs.find(pair.map(point => moves[point]).sorted()) else panic("every pair is listed")
+  }))
+
+  graphs = from_symmetries(symmetries)
+  expect graphs.positions == 10 and "{graphs.denominator()}" == "120"
+  expect graphs.count(2) == 34 and graphs.count_families([2]) == 18
+  expect graphs.count_with([5, 5]) == 6 and graphs.count_families_with([[5, 5]]) == 4
 }
 
 test "order and repeats make no difference" {
