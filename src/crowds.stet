@@ -19,11 +19,18 @@ import ./reorderings { by_first_cycle, reordered }
 import ./running_total { RunningTotal }
 import ./series { Monomial, Series, items_of }
 
-pub fn group_of(base: Series, count: Size, bounds: Bounds, edit budget: Budget) -> Series {
+// It adds the first `grown` copies one at a time. The others are all blue, and are added at once.
+pub fn group_of(
+  base: Series,
+  count: Size,
+  grown: Size,
+  bounds: Bounds,
+  edit budget: Budget,
+) -> Series {
+  proved require grown == count or (grown < count and can_be_filled(grown, base, bounds))
   claim if succeeds { is_group_of(result, base, count, bounds) }
 
   choices = Choices(base)
-  grown = min(copies_to_grow(base, bounds) else count, count)
   var crowd = Crowd.empty(choices)
   for size in 0..grown {
     invariant crowd.count == size and crowd.is_of(choices, bounds)
@@ -33,16 +40,6 @@ pub fn group_of(base: Series, count: Size, bounds: Bounds, edit budget: Budget) 
 
   if grown == count { return crowd.group }
   crowd.filled_with_blue(count, choices, bounds, edit budget)
-}
-
-// With little red and green, most copies are all blue. If those have one arrangement, or no others
-// are needed, then they can be added all at once. Returns how many copies have to come first.
-fn copies_to_grow(base: Series, bounds: Bounds) -> Int? {
-  claim if result is some(first) { first >= 0 and can_be_filled(first, base, bounds) }
-
-  if base.sizes.size != 1 or not base.sizes.has(base.most) { return none }
-  mixed = if base.most == 0 { 0 } else { bounds.amounts.red + bounds.amounts.green }
-  if mixed == 0 or base.at(cells.cell(0, 0, base.most)) == nat(1) { mixed } else { none }
 }
 
 // What each copy may be: the `base` series, with its monomials and the index of each.
@@ -245,7 +242,7 @@ pub spec fn Crowd.is_of(self, choices: Choices, bounds: Bounds) -> Bool {
     and are_all_appearances(@appearances, @count, choices)
 }
 
-spec fn can_be_filled(count: Int, base: Series, bounds: Bounds) -> Bool {
+pub spec fn can_be_filled(count: Int, base: Series, bounds: Bounds) -> Bool {
   has_one_size(base.formal(), base.most)
     and (base.most == 0 or count >= bounds.amounts.red + bounds.amounts.green)
     and (count == 0 or coefficient(base.formal(), all_blue(base.most)) == 1)

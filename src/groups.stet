@@ -8,6 +8,7 @@ import ./cells { Bounds, Cell, sorted_cells }
 import ./crowds { Choices, Crowd }
 import ./few_mixed
 import ./formal { Item, Powers, Probe, are_same, coefficient, scaled, stretched }
+import ./group_methods { Group, is_crowd }
 import ./numbers { binomial, falling, falling_runs_out, falling_splits, nat }
 import ./products { Factor, paired, sum_of_products, times }
 import ./reorderings { by_first_cycle, of_two_kinds, reordered }
@@ -18,56 +19,22 @@ pub fn in_a_group(base: Series, count: Size, bounds: Bounds, edit budget: Budget
 
   if base.is_position() { return of_positions(base, count, bounds, edit budget) }
 
-  sizes_needed = sizes_within(base.most * count, bounds.slack, bounds.amounts.size())
-  if has_few_mixed(
+  group = Group {
     count,
-    bounds.amounts.red + bounds.amounts.green,
-    base.sizes.size,
-    sizes_needed,
-  ) {
-    return few_mixed.group_of(base, count, bounds, edit budget)
+    most: base.most,
+    sizes: base.sizes,
+    terms: base.ways.size,
+    most_mixed: bounds.amounts.red + bounds.amounts.green,
+    has_one_plain_copy: base.at(cells.cell(0, 0, base.most)) == nat(1),
   }
 
-  if middle_size(base.sizes, sizes_needed) is some(middle) {
-    return in_two_halves(base, middle, count, bounds, edit budget)
-  }
-
-  if not is_crowd(count, base.ways.size) {
-    return by_newton(base, count, bounds, edit budget)[count]
-  }
-
-  crowds.group_of(base, count, bounds, edit budget)
-}
-
-// Returns how many sizes matter in a piece that has at most `most` positions, of `total` in all.
-pub fn sizes_within(most: Size, slack: Int, total: Int) -> Int {
-  min(most, total) - max(most - slack, 0) + 1
-}
-
-// Says whether it pays to count the copies that are `mixed` apart from those that have one color.
-// It only does if two halves would still have several sizes. The work on the mixed copies grows
-// faster with their number, and it goes through every size that's needed, even those in gaps.
-pub fn has_few_mixed(count: Size, mixed: Int, copy_sizes: Size, sizes_needed: Int) -> Bool {
-  copy_sizes > 2
-    and is_crowd(count, copy_sizes)
-    and F64(mixed).powi(3) <= F64(count).powi(2)
-    and sizes_needed <= 10 * count
-}
-
-// Copies of different sizes make every smaller group's series far larger, so they're grouped in two
-// halves, unless putting those together would have too many sizes to work out. Returns the size at
-// which the second half starts.
-pub fn middle_size(sizes: Set<Int>, sizes_needed: Int) -> Int? {
-  if sizes.size == 2 or (sizes.size > 2 and sizes_needed <= 1) {
-    sizes.keys().sorted()[sizes.size / 2]
-  } else {
-    none
+  match group.method(bounds.amounts.size(), bounds.slack) {
+    :few_mixed => few_mixed.group_of(base, count, bounds, edit budget)
+    :two_halves(middle) => in_two_halves(base, middle, count, bounds, edit budget)
+    :newton => by_newton(base, count, bounds, edit budget)[count]
+    :crowd(grown) => crowds.group_of(base, count, grown, bounds, edit budget)
   }
 }
-
-// Newton's identity goes back over every smaller group. A Crowd doesn't, but each of its steps
-// takes longer, and it keeps a number for each of the base's monomials in every cell.
-pub fn is_crowd(count: Size, base_cells: Size) -> Bool { count > 24 + base_cells }
 
 // Any number of the copies may have fewer than `middle` positions, and the rest have more.
 fn in_two_halves(

@@ -42,6 +42,11 @@ pub fn Arrangements.size(self) -> Int { @unchanged.ways.size + @all.ways.size }
 
 pub fn Arrangements.sizes(self) -> Set<Int> { @unchanged.sizes().union(@all.sizes()) }
 
+// How many of the largest have no color that moves.
+pub fn Arrangements.plain_ways(self) -> Nat {
+  @unchanged.at(Split { moving: 0, staying: @all.most })
+}
+
 pub fn Arrangements.with_splits(self, is_kept: fn(Split) -> Bool) -> Arrangements {
   var kept = copy self
   kept.unchanged.ways.retain((split, _) => is_kept(split))

@@ -1,12 +1,12 @@
 // Counts the arrangements of an unordered group that a renaming leaves unchanged.
 //
-// It takes the same steps as groups.stet does for named colors, so that it's no
-// slower than they are.
+// It has each of the methods that groups.stet has for named colors, and group_methods.stet chooses
+// for both.
 
 import big { Nat }
 import ./budget { Budget }
 import ./cycle_type { Positive }
-import ./groups { has_few_mixed, is_crowd, middle_size, sizes_within }
+import ./group_methods { Group, is_crowd }
 import ./numbers { multisets, nat }
 import ./splits { Limits, Split, Splits }
 import ./trades_by_parts { Arrangements, position }
@@ -24,38 +24,39 @@ pub fn in_a_group(
   }
 
   each_copy = held.repeated(repeats)
-  sizes_needed = sizes_within(held.all.most * count, limits.slack, limits.whole.size())
-  if has_few_mixed(count, limits.whole.moving, each_copy.sizes().size, sizes_needed) {
-    return with_few_mixed(count, each_copy, limits, edit budget)
+  sizes = each_copy.sizes()
+  group = Group {
+    count,
+    most: each_copy.all.most,
+    sizes,
+    terms: each_copy.size(),
+    most_mixed: limits.whole.moving,
+    has_one_plain_copy: each_copy.plain_ways() == nat(1),
   }
 
-  if middle_size(each_copy.sizes(), sizes_needed) is some(middle) {
-    return in_two_halves(count, each_copy, middle, limits, edit budget)
+  match group.method(limits.whole.size(), limits.slack) {
+    :few_mixed => with_few_mixed(count, each_copy, limits, edit budget)
+    :two_halves(middle) => in_two_halves(count, each_copy, middle, limits, edit budget)
+    :newton => by_newton(count, each_copy, limits, edit budget)[count]
+    :crowd(grown) => as_a_crowd(count, each_copy, grown, limits, edit budget)
   }
+}
 
-  if not is_crowd(count, each_copy.size()) {
-    return by_newton(count, each_copy, limits, edit budget)[count]
-  }
-
-  // Only a few of the copies can have a color that moves. If the rest have one arrangement, or no
-  // others are needed, then they can be added all at once.
-  most = held.all.most
-  still_ways = each_copy.unchanged.at(Split { moving: 0, staying: most })
-  can_be_filled = most == 0 or (each_copy.sizes().size == 1 and still_ways == nat(1))
-  grown = if not can_be_filled {
-    count
-  } else if most == 0 {
-    0
-  } else {
-    min(limits.whole.moving, count)
-  }
-
+// It adds the first `grown` copies one at a time. The others have no color that moves, and are
+// added at once.
+fn as_a_crowd(
+  count: Size,
+  each_copy: Arrangements,
+  grown: Size,
+  limits: Limits,
+  edit budget: Budget,
+) -> Splits {
   var crowd = Crowd(each_copy, limits)
   for _ in 0..grown { crowd.grow(limits, edit budget) }
   if grown == count { return crowd.group }
 
-  var rest = Splits.zero(most * (count - grown))
-  rest.add_at(Split { moving: 0, staying: rest.most }, multisets(count, still_ways))
+  var rest = Splits.zero(each_copy.all.most * (count - grown))
+  rest.add_at(Split { moving: 0, staying: rest.most }, multisets(count, each_copy.plain_ways()))
   crowd.group.times(rest, limits, edit budget)
 }
 
