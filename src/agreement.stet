@@ -1,7 +1,8 @@
 // Says when two polynomials in x, y and z agree in every cell that matters to a question, and shows
 // that arithmetic keeps them so. It's all for claims, and none of it is compiled.
 
-import ./cells { Bounds }
+import ./bounds { Bounds }
+import ./cells { admits }
 import ./formal {
   Item, Powers, are_same, coefficient, have_same_values, convolution, plus, raised,
   same_values_same_coefficients, scaled, stretched, times,
@@ -15,7 +16,7 @@ pub spec fn is_at_most(list: [Item], most: Int) -> Bool {
 }
 
 pub spec fn matters(at: Powers, most: Int, bounds: Bounds) -> Bool {
-  bounds.admits(at.sorted(), most)
+  admits(bounds, at.sorted(), most)
 }
 
 pub spec fn agree(ours: [Item], theirs: [Item], most: Int, bounds: Bounds) -> Bool {

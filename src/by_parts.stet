@@ -7,8 +7,9 @@ part proofs/yields
 
 import big { Nat, power }
 import ./agreement { agree, multiples_agree, products_agree, rewritten }
+import ./bounds { Bounds, slacks_for }
 import ./budget { Budget }
-import ./cells { Bounds, Cell, cell }
+import ./cells { Cell, cell }
 import ./colorings { colorings, one_of_three_colors }
 import ./cycle_type { CycleType, Cycles, cycles_in, lengths_in, positions_in }
 import ./formal {
@@ -82,33 +83,6 @@ fn substitute(
 
   check_slack(slacks[root], bounds.slack)
   found.swap_remove(root) else panic("the root is the last part to be visited")
-}
-
-// A sum's smaller side has used up some of the slack already. Where that leaves less than none, the
-// part can't be in the arrangement, so it needn't be worked out.
-pub fn slacks_for(
-  structure: Structure,
-  visits: [Visit],
-  most_held: Size,
-  slack: Size,
-) -> Map<Size, Int> {
-  var slacks = Map<Size, Int>()
-  for visit in reverse visits {
-    part = structure.part(visit.at)
-    left_over = slacks.get_or_insert(visit.at, slack)
-    for input in part.inputs() {
-      used = if part.step is :sum(_, _) {
-        (part.most - structure.part(input).most) * most_held
-      } else {
-        0
-      }
-
-      edit most = slacks.get_or_insert(input, -1)
-      most = max(most, left_over - used)
-    }
-  }
-
-  slacks
 }
 
 fn series_for(

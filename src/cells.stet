@@ -1,5 +1,6 @@
-// Amounts of three colors, and which of them matter to a question.
+// Amounts of three named colors.
 
+import ./bounds { Amounts, Bounds }
 import ./budget { Budget }
 import ./cycle_type { Positive }
 import ./formal { Powers }
@@ -7,10 +8,16 @@ import ./formal { Powers }
 // An amount for each of three colors, which is the monomial x^red y^green z^blue.
 pub data Cell { red: Size, green: Size, blue: Size }
 
-pub fn Cell.size(self) -> Int { @red + @green + @blue }
+pub Cell is Amounts {
+  fn size(self) -> Int { @red + @green + @blue }
 
-pub fn Cell.is_within(self, other: Cell) -> Bool {
-  @red <= other.red and @green <= other.green and @blue <= other.blue
+  fn is_within(self, other: Cell) -> Bool {
+    @red <= other.red and @green <= other.green and @blue <= other.blue
+  }
+
+  fn shrunk(self, factor: Positive) -> Cell {
+    Cell { red: @red / factor, green: @green / factor, blue: @blue / factor }
+  }
 }
 
 pub fn Cell.plus(self, other: Cell) -> Cell {
@@ -29,11 +36,6 @@ pub fn Cell.minus(self, other: Cell, more_blue: Size = 0) -> Cell? {
 
 pub fn Cell.stretched(self, factor: Size) -> Cell {
   Cell { red: @red * factor, green: @green * factor, blue: @blue * factor }
-}
-
-// Rounds down.
-pub fn Cell.shrunk(self, factor: Positive) -> Cell {
-  Cell { red: @red / factor, green: @green / factor, blue: @blue / factor }
 }
 
 // Returns the same amounts, with the least for red and the most for blue.
@@ -67,17 +69,6 @@ pub fn Cell.orders(self) -> List<Cell> {
 
 pub fn cell(red: Size, green: Size, blue: Size) -> Cell { Cell { red, green, blue } }
 
-// A piece of an arrangement can't have more of a color than the whole has. Nor can it fall short of
-// its own most positions by more than the whole does, which is the `slack`. The amounts are sorted.
-pub data Bounds { amounts: Cell, slack: Size }
-
-// Says whether a sorted cell matters, in a piece that has at most `most` positions.
-pub fn Bounds.admit(self, cell: Cell, most: Size) -> Bool {
-  claim result == @admits(cell.powers(), most)
-
-  cell.is_within(@amounts) and cell.size() >= most - @slack
-}
-
 // Returns the sorted cells of one size that are within `limit`, by rising red and then green. It
 // first pays for filling them in, which takes `work` for each, since there may be too many to list.
 pub fn sorted_cells(size: Size, limit: Cell, work: Int, edit budget: Budget) -> List<Cell> {
@@ -106,8 +97,12 @@ pub spec fn Cell.powers(self) -> Powers { formal.powers(@red, @green, @blue) }
 
 pub spec fn Cell.is_sorted(self) -> Bool { @red <= @green <= @blue }
 
-pub spec fn Bounds.admits(self, sorted: Powers, most: Int) -> Bool {
-  sorted.is_within(@amounts.powers()) and sorted.size() >= most - @slack
+pub spec fn admits(bounds: Bounds, sorted: Powers, most: Int) -> Bool {
+  sorted.is_within(bounds.amounts.powers()) and sorted.size() >= most - bounds.slack
+}
+
+pub proof fn admit_is_right(bounds: Bounds, cell: Cell, most: Size) {
+  claim bounds.admit(cell, most) == admits(bounds, cell.powers(), most)
 }
 
 // What each copy has, if copies that are alike can make up this cell.

@@ -9,8 +9,9 @@ part proofs/appearances, proofs/blue_copies
 
 import big { Nat }
 import ./agreement { agree, is_at_most, is_symmetric, matters, swapped }
+import ./bounds { Bounds }
 import ./budget { Budget }
-import ./cells { Bounds, Cell, are_sorted_cells, cell_for, sorted_cells }
+import ./cells { Cell, admits, are_sorted_cells, cell_for, sorted_cells }
 import ./formal { Item, Powers, are_same, coefficient, convolution, scaled, stretched }
 import ./groups { factorial, is_group_of }
 import ./numbers { divide_exactly, falling, multiset_count, multisets, nat }

@@ -8,8 +8,9 @@ part proofs/one_kind
 
 import big { Nat }
 import ./agreement { agree, matters }
+import ./bounds { Bounds }
 import ./budget { Budget }
-import ./cells { Bounds, Cell, cell, sorted_cells }
+import ./cells { Cell, admits, cell, sorted_cells }
 import ./crowds { Choices, Crowd, copies_add_up, groups_at, is_kept, sorted_cells_are_enough }
 import ./formal { Item, Powers, Probe, are_same, coefficient, convolution, stretched }
 import ./groups { factorial, is_group_of }
@@ -276,7 +277,7 @@ fn ways_at(
 
   proved require are_within(mixed_groups, count, base.most), are_blue_groups(blue, base, bounds)
   proved require make_up(mixed_groups, left, count, base.formal(), bounds.amounts)
-  proved require bounds.admits(next.powers(), base.most * count)
+  proved require admits(bounds, next.powers(), base.most * count)
   claim result.value() * factorial(count) == groups_at(count, base.formal(), next.powers())
 
   var total = RunningTotal()
@@ -385,7 +386,7 @@ spec fn are_blue_groups(groups: Map<Size, Series>, base: Series, bounds: Bounds)
 
 spec fn is_kept_below(group: Series, size: Int, count: Int, held: [Item], bounds: Bounds) -> Bool {
   every cell: Cell {
-    if cell.is_sorted() and bounds.admits(cell.powers(), group.most) and cell.size() < size {
+    if cell.is_sorted() and admits(bounds, cell.powers(), group.most) and cell.size() < size {
       is_kept(group, cell, count, held)
     } else {
       group.kept(cell) == 0 or is_kept(group, cell, count, held)

@@ -3,8 +3,9 @@
 part proofs/newton
 
 import ./agreement { agree }
+import ./bounds { Bounds }
 import ./budget { Budget }
-import ./cells { Bounds, Cell, sorted_cells }
+import ./cells { Cell, sorted_cells }
 import ./crowds { Choices, Crowd }
 import ./few_mixed
 import ./formal { Item, Powers, Probe, are_same, coefficient, scaled, stretched }

@@ -4,8 +4,9 @@ part proofs/recurrence
 
 import big { Nat, power }
 import ./agreement { agree, each_item_counts, is_symmetric }
+import ./bounds { Bounds }
 import ./budget { Budget }
-import ./cells { Bounds, Cell, are_sorted_cells, cell, cell_for, sorted_cells }
+import ./cells { Cell, are_sorted_cells, cell, cell_for, sorted_cells }
 import ./cycle_type { Positive }
 import ./formal { Item, Powers, Probe, are_same, coefficient, convolution, raised, scaled, value }
 import ./numbers { divide_exactly, nat }

@@ -1,8 +1,9 @@
 // Multiplies series.
 
 import ./agreement { agree, is_at_most, is_symmetric }
+import ./bounds { Bounds }
 import ./budget { Budget }
-import ./cells { Bounds, Cell, cell_for, sorted_cells }
+import ./cells { Cell, admits, cell_for, sorted_cells }
 import ./formal { Item, Powers, are_same, coefficient, convolution }
 import ./running_total { RunningTotal }
 import ./series { Monomial, Series, items_of }
@@ -241,7 +242,7 @@ pub spec fn is_filled(
   bounds: Bounds,
 ) -> Bool {
   cell.is_sorted()
-    and bounds.admits(cell.powers(), most)
+    and admits(bounds, cell.powers(), most)
     and cell.size() <= most
     and sizes.has(cell.size())
     and not rest.has(cell.size())

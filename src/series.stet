@@ -5,7 +5,8 @@
 
 import big { Nat }
 import ./agreement { agree, is_at_most, is_symmetric }
-import ./cells { Bounds, Cell, cell, cell_for }
+import ./bounds { Bounds }
+import ./cells { Cell, admits, cell, cell_for }
 import ./cycle_type { Positive }
 import ./formal { Item, Powers, are_same, coefficient, scaled }
 import ./numbers { divide_exactly, nat }
@@ -170,7 +171,7 @@ pub fn Series.stretched(self, copies: Positive, bounds: Bounds) -> Series {
   var stretched = Series.zero(@most * copies)
   for cell, ways in @ways {
     invariant every all: Cell {
-      if bounds.admits(all.powers(), stretched.most) {
+      if admits(bounds, all.powers(), stretched.most) {
         stretched.kept(all)
           == if all.share_of(copies) is some(share) and not _rest.has(share) {
             @kept(share)
@@ -258,7 +259,7 @@ proof fn Series.each_cell_is_kept_once(self) {
 proof fn cells_are_stretched(base: Series, stretched: Series, copies: Positive, bounds: Bounds) {
   require stretched.most == base.most * copies
   require every all: Cell {
-    if bounds.admits(all.powers(), stretched.most) {
+    if admits(bounds, all.powers(), stretched.most) {
       stretched.kept(all) == if all.share_of(copies) is some(share) { base.kept(share) } else { 0 }
     }
   }
@@ -277,6 +278,6 @@ proof fn cells_are_stretched(base: Series, stretched: Series, copies: Positive, 
       prove at.shrunk(copies).sorted() == at.sorted().shrunk(copies)
     }
 
-    if cell_for(at.sorted()) is some(all) { prove bounds.admits(all.powers(), stretched.most) }
+    if cell_for(at.sorted()) is some(all) { prove admits(bounds, all.powers(), stretched.most) }
   }
 }

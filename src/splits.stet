@@ -2,6 +2,7 @@
 // moves, and one that it leaves alone.
 
 import big { Integer, Nat }
+import ./bounds { Amounts, Bounds }
 import ./budget { Budget }
 import ./cycle_type { Positive }
 import ./numbers { divide_exactly, nat }
@@ -9,7 +10,15 @@ import ./powers { suits_recurrence }
 
 pub data Split { moving: Int, staying: Int }
 
-pub fn Split.size(self) -> Int { @moving + @staying }
+pub Split is Amounts {
+  fn size(self) -> Int { @moving + @staying }
+
+  fn is_within(self, other: Split) -> Bool { @moving <= other.moving and @staying <= other.staying }
+
+  fn shrunk(self, factor: Positive) -> Split {
+    Split { moving: @moving / factor, staying: @staying / factor }
+  }
+}
 
 fn Split.plus(self, other: Split) -> Split {
   Split { moving: @moving + other.moving, staying: @staying + other.staying }
@@ -17,22 +26,6 @@ fn Split.plus(self, other: Split) -> Split {
 
 fn Split.minus(self, other: Split) -> Split {
   Split { moving: @moving - other.moving, staying: @staying - other.staying }
-}
-
-// A piece of an arrangement has no more of either than the `whole` does, and falls short of its own
-// most positions by no more than the `slack`.
-pub data Limits { whole: Split, slack: Int }
-
-// The limits for each of several copies that are alike.
-pub fn Limits.shrunk(self, copies: Positive) -> Limits {
-  whole = Split { moving: @whole.moving / copies, staying: @whole.staying / copies }
-  Limits { whole, slack: @slack / copies }
-}
-
-fn Limits.admit(self, split: Split, most: Size) -> Bool {
-  split.moving <= @whole.moving
-    and split.staying <= @whole.staying
-    and split.size() >= most - @slack
 }
 
 // `most` is the number of positions in the largest arrangement, even if that one isn't kept.
@@ -64,16 +57,16 @@ pub fn Splits.add_product(
   edit self,
   left: Splits,
   right: Splits,
-  limits: Limits,
+  bounds: Bounds<Split>,
   edit budget: Budget,
 ) {
   // allow(may-not-terminate): Once the sides have swapped, the left one isn't larger.
-  if left.ways.size > right.ways.size { return @add_product(right, left, limits, edit budget) }
+  if left.ways.size > right.ways.size { return @add_product(right, left, bounds, edit budget) }
 
   // Each split on the left is paired with each on the right, or else with each that the product may
   // have, if those are fewer.
   budget.spend(1.0 + F64(right.ways.size))
-  wanted = splits_between(left, right, @most, limits)
+  wanted = splits_between(left, right, @most, bounds)
   budget.spend(F64(left.ways.size) * F64(wanted?.size else right.ways.size))
   for ours, our_ways in left.ways {
     if wanted is some(splits) {
@@ -85,7 +78,7 @@ pub fn Splits.add_product(
     } else {
       for theirs, their_ways in right.ways {
         both = ours.plus(theirs)
-        if limits.admit(both, @most) { @add_pairs(both, our_ways, their_ways, edit budget) }
+        if bounds.admit(both, @most) { @add_pairs(both, our_ways, their_ways, edit budget) }
       }
     }
   }
@@ -97,17 +90,17 @@ fn Splits.add_pairs(edit self, both: Split, our_ways: Nat, their_ways: Nat, edit
   @add_at(both, ways)
 }
 
-// Returns the splits that the product may have and the limits admit, or none if they outnumber the
+// Returns the splits that the product may have and the bounds admit, or none if they outnumber the
 // right side's.
-fn splits_between(left: Splits, right: Splits, most: Size, limits: Limits) -> List<Split>? {
+fn splits_between(left: Splits, right: Splits, most: Size, bounds: Bounds<Split>) -> List<Split>? {
   var splits = List<Split>()
   (our_fewest, our_most) = left.size_range() else return splits
   (their_fewest, their_most) = right.size_range() else return splits
-  for size in max(our_fewest + their_fewest, most - limits.slack)..=min(
+  for size in max(our_fewest + their_fewest, most - bounds.slack)..=min(
     our_most + their_most,
-    limits.whole.size(),
+    bounds.amounts.size(),
   ) {
-    for moving in max(size - limits.whole.staying, 0)..=min(size, limits.whole.moving) {
+    for moving in max(size - bounds.amounts.staying, 0)..=min(size, bounds.amounts.moving) {
       if splits.size == right.ways.size { return none }
       splits.push(Split { moving, staying: size - moving })
     }
@@ -121,25 +114,25 @@ fn Splits.size_range(self) -> (Int, Int)? {
   (try sizes.min(), try sizes.max())
 }
 
-pub fn Splits.times(self, other: Splits, limits: Limits, edit budget: Budget) -> Splits {
+pub fn Splits.times(self, other: Splits, bounds: Bounds<Split>, edit budget: Budget) -> Splits {
   var product = Splits.zero(@most + other.most)
-  product.add_product(self, other, limits, edit budget)
+  product.add_product(self, other, bounds, edit budget)
   product
 }
 
-pub fn Splits.raised(self, count: Positive, limits: Limits, edit budget: Budget) -> Splits {
+pub fn Splits.raised(self, count: Positive, bounds: Bounds<Split>, edit budget: Budget) -> Splits {
   decreases count
 
   if count == 1 { return copy self }
   sizes = @sizes().keys()
   leading = Split { moving: 0, staying: sizes.min() else 0 }
   if suits_recurrence(sizes, count) and @ways.has(leading) {
-    return @by_recurrence(leading, count, limits, edit budget)
+    return @by_recurrence(leading, count, bounds, edit budget)
   }
 
-  half = @raised(count / 2, limits, edit budget)
-  square = half.times(half, limits, edit budget)
-  if count % 2 == 0 { square } else { square.times(self, limits, edit budget) }
+  half = @raised(count / 2, bounds, edit budget)
+  square = half.times(half, bounds, edit budget)
+  if count % 2 == 0 { square } else { square.times(self, bounds, edit budget) }
 }
 
 // This is Miller's method, as for named colors in powers.stet. It starts where each copy is
@@ -148,13 +141,13 @@ fn Splits.by_recurrence(
   self,
   leading: Split,
   count: Positive,
-  limits: Limits,
+  bounds: Bounds<Split>,
   edit budget: Budget,
 ) -> Splits {
   first = Split { moving: 0, staying: leading.staying * count }
   var found = Splits.zero(@most * count)
-  for size in first.size()..=min(found.most, limits.whole.size()) {
-    most_moving = min(size, limits.whole.moving)
+  for size in first.size()..=min(found.most, bounds.amounts.size()) {
+    most_moving = min(size, bounds.amounts.moving)
     budget.spend(F64(most_moving + 1) * F64(2 * @ways.size))
     for moving in 0..=most_moving {
       next = Split { moving, staying: size - moving }
@@ -178,27 +171,27 @@ fn Splits.by_recurrence(
     }
   }
 
-  found.stretched(1, limits)
+  found.stretched(1, bounds)
 }
 
 fn rank(split: Split) -> Int { split.size() + split.moving }
 
 // The same arrangements with one more piece, after which the largest has `most` positions.
-pub fn Splits.shifted(self, added: Split, most: Size, limits: Limits) -> Splits {
+pub fn Splits.shifted(self, added: Split, most: Size, bounds: Bounds<Split>) -> Splits {
   var shifted = Splits.zero(most)
   for split, ways in @ways {
-    if limits.admit(split.plus(added), most) { shifted.add_at(split.plus(added), ways) }
+    if bounds.admit(split.plus(added), most) { shifted.add_at(split.plus(added), ways) }
   }
 
   shifted
 }
 
 // The arrangements of `copies` copies that each follow from the first.
-pub fn Splits.stretched(self, copies: Positive, limits: Limits) -> Splits {
+pub fn Splits.stretched(self, copies: Positive, bounds: Bounds<Split>) -> Splits {
   var stretched = Splits.zero(@most * copies)
   for split, ways in @ways {
     all = Split { moving: split.moving * copies, staying: split.staying * copies }
-    if limits.admit(all, stretched.most) { stretched.add_at(all, ways) }
+    if bounds.admit(all, stretched.most) { stretched.add_at(all, ways) }
   }
 
   stretched

@@ -4,12 +4,12 @@
 // leaves unchanged has equally much of each color that moves, so only their total is tracked.
 
 import big { Nat }
+import ./bounds { Bounds, slacks_for }
 import ./budget { Budget }
-import ./by_parts { slacks_for }
 import ./cycle_type { Positive }
 import ./listing { Listing }
 import ./numbers { nat }
-import ./splits { Limits, Split, Splits }
+import ./splits { Split, Splits }
 import ./structure { Structure, Visit }
 import ./trades_in_groups { in_a_group }
 
@@ -21,8 +21,8 @@ pub fn unchanged(
   whole: Split,
   edit budget: Budget,
 ) -> Nat {
-  limits = Limits { whole, slack: structure.part(root).most - whole.size() }
-  found = substitute(structure, root, position(colors), limits, edit budget)
+  bounds = Bounds { amounts: whole, slack: structure.part(root).most - whole.size() }
+  found = substitute(structure, root, position(colors), bounds, edit budget)
   found.unchanged.at(whole)
 }
 
@@ -69,11 +69,11 @@ fn substitute(
   structure: Structure,
   root: Size,
   held: Arrangements,
-  limits: Limits,
+  bounds: Bounds<Split>,
   edit budget: Budget,
 ) -> Arrangements {
   visits = structure.visits(root)
-  slacks = slacks_for(structure, visits, held.all.most, limits.slack)
+  slacks = slacks_for(structure, visits, held.all.most, bounds.slack)
   var found = Map<Size, Arrangements>()
   for visit in visits {
     arrangements = if slacks[visit.at] >= 0 {
@@ -83,7 +83,7 @@ fn substitute(
         visit,
         edit found,
         held,
-        Limits { ..limits, slack: slacks[visit.at] },
+        Bounds { ..bounds, slack: slacks[visit.at] },
         edit budget,
       )
     } else {
@@ -103,20 +103,20 @@ fn arrangements_for(
   visit: Visit,
   edit found: Map<Size, Arrangements>,
   held: Arrangements,
-  limits: Limits,
+  bounds: Bounds<Split>,
   edit budget: Budget,
 ) -> Arrangements {
   // An arrangement that the renaming changes only comes with a copy for each of its repeats.
   colors = held.colors
-  share = limits.shrunk(colors)
+  share = bounds.shrunk(colors)
   match structure.part(visit.at).step {
     :listed(listing) => Arrangements {
-      unchanged: average(listing, held, 1, limits, edit budget),
+      unchanged: average(listing, held, 1, bounds, edit budget),
       all: average(listing, held, colors, share, edit budget),
       colors,
     }
     :unordered(size) => Arrangements {
-      unchanged: in_a_group(size, held, 1, limits, edit budget),
+      unchanged: in_a_group(size, held, 1, bounds, edit budget),
       all: in_a_group(size, held, colors, share, edit budget),
       colors,
     }
@@ -140,11 +140,11 @@ fn arrangements_for(
       sum
     }
     :product(left, right) => Arrangements {
-      unchanged: found[left].unchanged.times(found[right].unchanged, limits, edit budget),
+      unchanged: found[left].unchanged.times(found[right].unchanged, bounds, edit budget),
       all: found[left].all.times(found[right].all, share, edit budget),
       colors,
     }
-    :nest(outer, inner) => substitute(structure, outer, found[inner], limits, edit budget)
+    :nest(outer, inner) => substitute(structure, outer, found[inner], bounds, edit budget)
   }
 }
 
@@ -152,7 +152,7 @@ fn average(
   listing: Listing,
   held: Arrangements,
   repeats: Positive,
-  limits: Limits,
+  bounds: Bounds<Split>,
   edit budget: Budget,
 ) -> Splits {
   each_copy = held.repeated(repeats)
@@ -160,10 +160,10 @@ fn average(
   for term in listing.terms {
     var product = Splits.constant(term.value)
     for cycles in reverse term.key {
-      share = limits.shrunk(cycles.length)
+      share = bounds.shrunk(cycles.length)
       firsts =
         each_copy.around(cycles.length).stretched(1, share).raised(cycles.count, share, edit budget)
-      product = product.times(firsts.stretched(cycles.length, limits), limits, edit budget)
+      product = product.times(firsts.stretched(cycles.length, bounds), bounds, edit budget)
     }
 
     total.add(product)

@@ -4,11 +4,12 @@
 // for both.
 
 import big { Nat }
+import ./bounds { Bounds }
 import ./budget { Budget }
 import ./cycle_type { Positive }
 import ./group_methods { Group, is_crowd }
 import ./numbers { multisets, nat }
-import ./splits { Limits, Split, Splits }
+import ./splits { Split, Splits }
 import ./trades_by_parts { Arrangements, position }
 
 // The renaming is used `repeats` times.
@@ -16,11 +17,11 @@ pub fn in_a_group(
   count: Size,
   held: Arrangements,
   repeats: Positive,
-  limits: Limits,
+  bounds: Bounds<Split>,
   edit budget: Budget,
 ) -> Splits {
   if held == position(held.colors) {
-    return of_positions(count, held.colors, repeats, limits, edit budget)
+    return of_positions(count, held.colors, repeats, bounds, edit budget)
   }
 
   each_copy = held.repeated(repeats)
@@ -30,15 +31,15 @@ pub fn in_a_group(
     most: each_copy.all.most,
     sizes,
     terms: each_copy.size(),
-    most_mixed: limits.whole.moving,
+    most_mixed: bounds.amounts.moving,
     has_one_plain_copy: each_copy.plain_ways() == nat(1),
   }
 
-  match group.method(limits.whole.size(), limits.slack) {
-    :few_mixed => with_few_mixed(count, each_copy, limits, edit budget)
-    :two_halves(middle) => in_two_halves(count, each_copy, middle, limits, edit budget)
-    :newton => by_newton(count, each_copy, limits, edit budget)[count]
-    :crowd(grown) => as_a_crowd(count, each_copy, grown, limits, edit budget)
+  match group.method(bounds.amounts.size(), bounds.slack) {
+    :few_mixed => with_few_mixed(count, each_copy, bounds, edit budget)
+    :two_halves(middle) => in_two_halves(count, each_copy, middle, bounds, edit budget)
+    :newton => by_newton(count, each_copy, bounds, edit budget)[count]
+    :crowd(grown) => as_a_crowd(count, each_copy, grown, bounds, edit budget)
   }
 }
 
@@ -48,33 +49,33 @@ fn as_a_crowd(
   count: Size,
   each_copy: Arrangements,
   grown: Size,
-  limits: Limits,
+  bounds: Bounds<Split>,
   edit budget: Budget,
 ) -> Splits {
-  var crowd = Crowd(each_copy, limits)
-  for _ in 0..grown { crowd.grow(limits, edit budget) }
+  var crowd = Crowd(each_copy, bounds)
+  for _ in 0..grown { crowd.grow(bounds, edit budget) }
   if grown == count { return crowd.group }
 
   var rest = Splits.zero(each_copy.all.most * (count - grown))
   rest.add_at(Split { moving: 0, staying: rest.most }, multisets(count, each_copy.plain_ways()))
-  crowd.group.times(rest, limits, edit budget)
+  crowd.group.times(rest, bounds, edit budget)
 }
 
 // A few of the copies have a color that moves, and the rest are counted by their sizes alone.
 fn with_few_mixed(
   count: Size,
   each_copy: Arrangements,
-  limits: Limits,
+  bounds: Bounds<Split>,
   edit budget: Budget,
 ) -> Splits {
-  most_mixed = min(limits.whole.moving, count)
+  most_mixed = min(bounds.amounts.moving, count)
   mixed =
-    groups_up_to(most_mixed, each_copy.with_splits(split => split.moving > 0), limits, edit budget)
-  var still = Crowd(each_copy.with_splits(split => split.moving == 0), limits)
+    groups_up_to(most_mixed, each_copy.with_splits(split => split.moving > 0), bounds, edit budget)
+  var still = Crowd(each_copy.with_splits(split => split.moving == 0), bounds)
   var group = Splits.zero(each_copy.all.most * count)
   for taken, first in reverse mixed {
-    while still.count < count - taken { still.grow(limits, edit budget) }
-    group.add_product(first, still.group, limits, edit budget)
+    while still.count < count - taken { still.grow(bounds, edit budget) }
+    group.add_product(first, still.group, bounds, edit budget)
   }
 
   group
@@ -85,16 +86,16 @@ fn in_two_halves(
   count: Size,
   each_copy: Arrangements,
   middle: Int,
-  limits: Limits,
+  bounds: Bounds<Split>,
   edit budget: Budget,
 ) -> Splits {
   smaller = each_copy.with_splits(split => split.size() < middle)
   larger = each_copy.with_splits(split => split.size() >= middle)
-  firsts = groups_up_to(count, smaller, limits, edit budget)
-  seconds = groups_up_to(count, larger, limits, edit budget)
+  firsts = groups_up_to(count, smaller, bounds, edit budget)
+  seconds = groups_up_to(count, larger, bounds, edit budget)
   var group = Splits.zero(each_copy.all.most * count)
   for taken, first in firsts {
-    group.add_product(first, seconds[count - taken], limits, edit budget)
+    group.add_product(first, seconds[count - taken], bounds, edit budget)
   }
 
   group
@@ -103,16 +104,16 @@ fn in_two_halves(
 fn groups_up_to(
   count: Size,
   each_copy: Arrangements,
-  limits: Limits,
+  bounds: Bounds<Split>,
   edit budget: Budget,
 ) -> List<Splits> {
   if not is_crowd(count, each_copy.size()) {
-    return by_newton(count, each_copy, limits, edit budget)
+    return by_newton(count, each_copy, bounds, edit budget)
   }
 
-  var crowd = Crowd(each_copy, limits), groups: List<Splits> = [crowd.group]
+  var crowd = Crowd(each_copy, bounds), groups: List<Splits> = [crowd.group]
   for _ in 0..count {
-    crowd.grow(limits, edit budget)
+    crowd.grow(bounds, edit budget)
     groups.push(crowd.group)
   }
 
@@ -124,15 +125,15 @@ fn groups_up_to(
 fn by_newton(
   count: Size,
   each_copy: Arrangements,
-  limits: Limits,
+  bounds: Bounds<Split>,
   edit budget: Budget,
 ) -> List<Splits> {
   var cycles = List<Splits>(), groups: List<Splits> = [Splits.constant(nat(1))]
   for size in 1..=count {
-    cycles.push(each_copy.around(size).stretched(size, limits))
+    cycles.push(each_copy.around(size).stretched(size, bounds))
     var total = Splits.zero(size * each_copy.all.most)
     for at, cycle in cycles {
-      total.add_product(cycle, groups[size - 1 - at], limits, edit budget)
+      total.add_product(cycle, groups[size - 1 - at], bounds, edit budget)
     }
 
     groups.push(total.divided_by(nat(size)))
@@ -150,7 +151,7 @@ data Orbits { split: Split, members: Nat, added_to: List<Splits> }
 
 type Crowd { group: Splits, count: Size, each_copy: Size, all_orbits: List<Orbits> }
 
-fn Crowd.new(each_copy: Arrangements, limits: Limits) -> Crowd {
+fn Crowd.new(each_copy: Arrangements, bounds: Bounds<Split>) -> Crowd {
   group = Splits.constant(nat(1))
   var all_orbits = List<Orbits>()
   for split, members in each_copy.unchanged.ways {
@@ -158,8 +159,8 @@ fn Crowd.new(each_copy: Arrangements, limits: Limits) -> Crowd {
   }
 
   length = each_copy.colors
-  unchanged = each_copy.unchanged.stretched(length, limits)
-  for split, all in each_copy.all.stretched(length, limits).ways {
+  unchanged = each_copy.unchanged.stretched(length, bounds)
+  for split, all in each_copy.all.stretched(length, bounds).ways {
     members = all.checked_sub(unchanged.at(split)) else panic("a count is below 0")
     added_to = List.filled_by(length, size => if size == 0 { group } else { Splits.zero(0) })
     if not members.is_zero() { all_orbits.push(Orbits { split, members, added_to }) }
@@ -170,12 +171,12 @@ fn Crowd.new(each_copy: Arrangements, limits: Limits) -> Crowd {
 
 // Adds one copy. The groups times the copies in each is how often each arrangement appears, added
 // up.
-fn Crowd.grow(edit self, limits: Limits, edit budget: Budget) {
+fn Crowd.grow(edit self, bounds: Bounds<Split>, edit budget: Budget) {
   @count += 1
   var copies = Splits.zero(@count * @each_copy)
   for edit orbits in @all_orbits {
     edit appearances = orbits.added_to[@count % orbits.added_to.size]
-    appearances = appearances.shifted(orbits.split, copies.most, limits)
+    appearances = appearances.shifted(orbits.split, copies.most, bounds)
     budget.spend(1.0 + 3.0 * F64(appearances.ways.size))
     for split, times in appearances.ways { copies.add_at(split, times.mul(orbits.members)) }
   }
@@ -189,11 +190,11 @@ fn of_positions(
   count: Size,
   colors: Positive,
   repeats: Positive,
-  limits: Limits,
+  bounds: Bounds<Split>,
   edit budget: Budget,
 ) -> Splits {
   var group = Splits.zero(count)
-  for moving in max(count - limits.whole.staying, 0)..=min(count, limits.whole.moving) {
+  for moving in max(count - bounds.amounts.staying, 0)..=min(count, bounds.amounts.moving) {
     budget.spend(1.0)
     ways = if repeats == colors {
       multisets(moving, nat(colors))

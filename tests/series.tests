@@ -1,7 +1,8 @@
 // The arithmetic that counts up to three amounts part by part.
 
+import ../src/bounds { Bounds }
 import ../src/budget { Budget }
-import ../src/cells { Bounds, cell }
+import ../src/cells { cell }
 import ../src/cycle_type { Positive }
 import ../src/groups { in_a_group }
 import ../src/numbers { nat }

@@ -233,7 +233,9 @@ proof fn every_cell_is_filled(
   require crowd.is_of(choices, bounds), has_sums(sizes, choices.base.sizes, crowd.group.sizes)
   require group.most == crowd.group.most + choices.base.most
   require every cell: Cell {
-    if cell.is_sorted() and bounds.admits(cell.powers(), group.most) and cell.size() <= group.most {
+    if cell.is_sorted()
+        and admits(bounds, cell.powers(), group.most)
+        and cell.size() <= group.most {
       is_kept(group, cell, count, held) or (group.kept(cell) == 0 and not sizes.has(cell.size()))
     }
   }
@@ -241,7 +243,9 @@ proof fn every_cell_is_filled(
   claim is_group_of(group, choices.base, count, bounds)
 
   prove every cell: Cell {
-    if cell.is_sorted() and bounds.admits(cell.powers(), group.most) and cell.size() <= group.most {
+    if cell.is_sorted()
+        and admits(bounds, cell.powers(), group.most)
+        and cell.size() <= group.most {
       is_kept(group, cell, count, held)
     }
   } by {
@@ -258,7 +262,9 @@ pub proof fn sorted_cells_are_enough(group: Series, base: Series, count: Int, bo
 
   require count >= 0, group.most == base.most * count
   require every cell: Cell {
-    if cell.is_sorted() and bounds.admits(cell.powers(), group.most) and cell.size() <= group.most {
+    if cell.is_sorted()
+        and admits(bounds, cell.powers(), group.most)
+        and cell.size() <= group.most {
       is_kept(group, cell, count, held)
     }
   }

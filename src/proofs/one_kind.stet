@@ -295,7 +295,7 @@ proof fn blue_groups_complete_it(
 
   require mixed.copies <= count, mixed.cell.powers().size() <= base.most * mixed.copies
   require is_group_of(others, base, count - mixed.copies, all_blue(bounds))
-  require bounds.admits(next.powers(), base.most * count), rest.is_natural(), not is_mixed(rest)
+  require admits(bounds, next.powers(), base.most * count), rest.is_natural(), not is_mixed(rest)
 
   claim mixed.completed(only_blue(base.formal()), count, next.powers())
     == others.ways_for(rest) * factorial(count)
