@@ -140,16 +140,22 @@ pub proof fn stretches_agree(
   }
 }
 
-proof fn share_matters(each_copy: Powers, factor: Int, most: Int, share: Bounds, bounds: Bounds) {
-  spec all = each_copy.stretched(factor)
+proof fn share_matters(
+  copy_amounts: Powers,
+  factor: Int,
+  most: Int,
+  share: Bounds,
+  bounds: Bounds,
+) {
+  spec all = copy_amounts.stretched(factor)
 
   require factor >= 1, share.slack == bounds.slack
   require bounds.amounts.powers().shrunk(factor).is_within(share.amounts.powers())
 
-  claim if all.size() > most * factor { each_copy.size() > most }
-  claim if matters(all, most * factor, bounds) { matters(each_copy, most, share) }
+  claim if all.size() > most * factor { copy_amounts.size() > most }
+  claim if matters(all, most * factor, bounds) { matters(copy_amounts, most, share) }
 
-  formal.stretching_keeps_order(each_copy, factor)
+  formal.stretching_keeps_order(copy_amounts, factor)
 }
 
 pub proof fn stretches_agree_alike(

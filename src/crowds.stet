@@ -133,10 +133,10 @@ fn Crowd.filled_with_blue(
     can_be_filled(@count, choices.base, bounds)
   claim if succeeds { is_group_of(result, choices.base, count, bounds) }
 
-  each_copy = choices.base.most
-  added = cells.cell(0, 0, each_copy * (count - @count))
-  blue_ways = multisets(count, choices.base.at(cells.cell(0, 0, each_copy)))
-  var group = Series.zero(each_copy * count)
+  copy_size = choices.base.most
+  added = cells.cell(0, 0, copy_size * (count - @count))
+  blue_ways = multisets(count, choices.base.at(cells.cell(0, 0, copy_size)))
+  var group = Series.zero(copy_size * count)
   cells = sorted_cells(group.most, bounds.amounts, 1, edit budget)
   for at, next in cells {
     invariant every cell: Cell {

@@ -197,19 +197,19 @@ fn with_some_of(
 
 // Returns how many more copies with these amounts there's room for. It's -1 if there's no room even
 // as it is.
-fn most_copies(each_copy: Cell, mixed: Mixed, count: Size, amounts: Cell) -> Int {
+fn most_copies(copy_amounts: Cell, mixed: Mixed, count: Size, amounts: Cell) -> Int {
   proved require mixed.copies <= count
   claim -1 <= result <= count - mixed.copies
   claim result == count - mixed.copies
-    or not each_copy.powers()
+    or not copy_amounts.powers()
       .stretched(result + 1)
       .is_within(amounts.powers().minus(mixed.cell.powers()))
 
   room = amounts.minus(mixed.cell) else return -1
   var most = count - mixed.copies
-  if each_copy.red > 0 { most = min(most, room.red / each_copy.red) }
-  if each_copy.green > 0 { most = min(most, room.green / each_copy.green) }
-  if each_copy.blue > 0 { most = min(most, room.blue / each_copy.blue) }
+  if copy_amounts.red > 0 { most = min(most, room.red / copy_amounts.red) }
+  if copy_amounts.green > 0 { most = min(most, room.green / copy_amounts.green) }
+  if copy_amounts.blue > 0 { most = min(most, room.blue / copy_amounts.blue) }
   most
 }
 

@@ -36,9 +36,9 @@ pub fn nest(outer: Polynomial, inner: Polynomial, inner_denominator: Nat) -> Fra
   }
 
   claim every copies: Span {
-    every each_copy: Span {
-      if outer.spans(copies) and is_span_of(inner, each_copy) {
-        result.numerator.spans(copies.times(each_copy))
+    every copy_span: Span {
+      if outer.spans(copies) and is_span_of(inner, copy_span) {
+        result.numerator.spans(copies.times(copy_span))
       }
     }
   }
@@ -84,9 +84,9 @@ pub fn nest(outer: Polynomial, inner: Polynomial, inner_denominator: Nat) -> Fra
 fn substitute(terms: [Term], inner: Polynomial) -> Polynomial {
   claim every x: Point { result.value_on(x) == total_on(terms, around(inner, x)) }
   claim every copies: Span {
-    every each_copy: Span {
-      if all_span(terms, copies) and is_span_of(inner, each_copy) {
-        result.spans(copies.times(each_copy))
+    every copy_span: Span {
+      if all_span(terms, copies) and is_span_of(inner, copy_span) {
+        result.spans(copies.times(copy_span))
       }
     }
   }
@@ -99,9 +99,9 @@ fn substitute(terms: [Term], inner: Polynomial) -> Polynomial {
     }
 
     invariant every copies: Span {
-      every each_copy: Span {
-        if all_span(terms, copies) and is_span_of(inner, each_copy) {
-          total.spans(copies.times(each_copy))
+      every copy_span: Span {
+        if all_span(terms, copies) and is_span_of(inner, copy_span) {
+          total.spans(copies.times(copy_span))
         }
       }
     }
@@ -135,9 +135,9 @@ fn substitute(terms: [Term], inner: Polynomial) -> Polynomial {
     }
 
     invariant every copies: Span {
-      every each_copy: Span {
-        if all_span(terms, copies) and is_span_of(inner, each_copy) {
-          total.spans(copies.times(each_copy))
+      every copy_span: Span {
+        if all_span(terms, copies) and is_span_of(inner, copy_span) {
+          total.spans(copies.times(copy_span))
         }
       }
     }
@@ -157,9 +157,9 @@ fn substitute_powers(length: Positive, rests: Rests, inner: Polynomial) -> Polyn
   }
 
   claim every copies: Span {
-    every each_copy: Span {
-      if rests_span(length, rests, copies) and is_span_of(inner, each_copy) {
-        result.spans(copies.times(each_copy))
+    every copy_span: Span {
+      if rests_span(length, rests, copies) and is_span_of(inner, copy_span) {
+        result.spans(copies.times(copy_span))
       }
     }
   }
@@ -179,10 +179,10 @@ fn substitute_powers(length: Positive, rests: Rests, inner: Polynomial) -> Polyn
     }
 
     invariant every copies: Span {
-      every each_copy: Span {
-        if rests_span(length, rests, copies) and is_span_of(inner, each_copy) {
+      every copy_span: Span {
+        if rests_span(length, rests, copies) and is_span_of(inner, copy_span) {
           sum.spans(
-            without(copies, length, if at == 0 { 0 } else { counts[at - 1] }).times(each_copy)
+            without(copies, length, if at == 0 { 0 } else { counts[at - 1] }).times(copy_span)
           )
         }
       }
@@ -194,14 +194,14 @@ fn substitute_powers(length: Positive, rests: Rests, inner: Polynomial) -> Polyn
     spec added = sum
     sum = sum.times_power(stretched, count - lower)
     prove every copies: Span {
-      every each_copy: Span {
-        if rests_span(length, rests, copies) and is_span_of(inner, each_copy) {
-          sum.spans(without(copies, length, lower).times(each_copy))
+      every copy_span: Span {
+        if rests_span(length, rests, copies) and is_span_of(inner, copy_span) {
+          sum.spans(without(copies, length, lower).times(copy_span))
         }
       }
     } by {
-      prove added.spans(without(copies, length, count).times(each_copy))
-      spans_move_down(copies, each_copy, length, count, lower)
+      prove added.spans(without(copies, length, count).times(copy_span))
+      spans_move_down(copies, copy_span, length, count, lower)
     }
 
     prove every x: Point {

@@ -52,7 +52,7 @@ fn as_a_crowd(
   bounds: Bounds<Split>,
   edit budget: Budget,
 ) -> Splits {
-  var crowd = Crowd(each_copy, bounds)
+  var crowd = UnchangedCrowd(each_copy, bounds)
   for _ in 0..grown { crowd.grow(bounds, edit budget) }
   if grown == count { return crowd.group }
 
@@ -71,11 +71,11 @@ fn with_few_mixed(
   most_mixed = min(bounds.amounts.moving, count)
   mixed =
     groups_up_to(most_mixed, each_copy.with_splits(split => split.moving > 0), bounds, edit budget)
-  var still = Crowd(each_copy.with_splits(split => split.moving == 0), bounds)
+  var plain = UnchangedCrowd(each_copy.with_splits(split => split.moving == 0), bounds)
   var group = Splits.zero(each_copy.all.most * count)
   for taken, first in reverse mixed {
-    while still.count < count - taken { still.grow(bounds, edit budget) }
-    group.add_product(first, still.group, bounds, edit budget)
+    while plain.count < count - taken { plain.grow(bounds, edit budget) }
+    group.add_product(first, plain.group, bounds, edit budget)
   }
 
   group
@@ -111,7 +111,7 @@ fn groups_up_to(
     return by_newton(count, each_copy, bounds, edit budget)
   }
 
-  var crowd = Crowd(each_copy, bounds), groups: List<Splits> = [crowd.group]
+  var crowd = UnchangedCrowd(each_copy, bounds), groups: List<Splits> = [crowd.group]
   for _ in 0..count {
     crowd.grow(bounds, edit budget)
     groups.push(crowd.group)
@@ -147,15 +147,16 @@ fn by_newton(
 //
 // `added_to` has an entry for each of the latest sizes of group, by its remainder. It counts each
 // group once, and again for each time that it has one of these orbits already.
-data Orbits { split: Split, members: Nat, added_to: List<Splits> }
+data OrbitTally { split: Split, members: Nat, added_to: List<Splits> }
 
-type Crowd { group: Splits, count: Size, each_copy: Size, all_orbits: List<Orbits> }
+// The groups of `count` copies that the renaming leaves unchanged. It grows as a Crowd does.
+type UnchangedCrowd { group: Splits, count: Size, copy_size: Size, tallies: List<OrbitTally> }
 
-fn Crowd.new(each_copy: Arrangements, bounds: Bounds<Split>) -> Crowd {
+fn UnchangedCrowd.new(each_copy: Arrangements, bounds: Bounds<Split>) -> UnchangedCrowd {
   group = Splits.constant(nat(1))
-  var all_orbits = List<Orbits>()
+  var tallies = List<OrbitTally>()
   for split, members in each_copy.unchanged.ways {
-    all_orbits.push(Orbits { split, members, added_to: [group] })
+    tallies.push(OrbitTally { split, members, added_to: [group] })
   }
 
   length = each_copy.colors
@@ -163,26 +164,26 @@ fn Crowd.new(each_copy: Arrangements, bounds: Bounds<Split>) -> Crowd {
   for split, all in each_copy.all.stretched(length, bounds).ways {
     members = all.checked_sub(unchanged.at(split)) else panic("a count is below 0")
     added_to = List.filled_by(length, size => if size == 0 { group } else { Splits.zero(0) })
-    if not members.is_zero() { all_orbits.push(Orbits { split, members, added_to }) }
+    if not members.is_zero() { tallies.push(OrbitTally { split, members, added_to }) }
   }
 
-  Crowd { group, count: 0, each_copy: each_copy.all.most, all_orbits }
+  UnchangedCrowd { group, count: 0, copy_size: each_copy.all.most, tallies }
 }
 
 // Adds one copy. The groups times the copies in each is how often each arrangement appears, added
 // up.
-fn Crowd.grow(edit self, bounds: Bounds<Split>, edit budget: Budget) {
+fn UnchangedCrowd.grow(edit self, bounds: Bounds<Split>, edit budget: Budget) {
   @count += 1
-  var copies = Splits.zero(@count * @each_copy)
-  for edit orbits in @all_orbits {
-    edit appearances = orbits.added_to[@count % orbits.added_to.size]
-    appearances = appearances.shifted(orbits.split, copies.most, bounds)
+  var copies = Splits.zero(@count * @copy_size)
+  for edit tally in @tallies {
+    edit appearances = tally.added_to[@count % tally.added_to.size]
+    appearances = appearances.shifted(tally.split, copies.most, bounds)
     budget.spend(1.0 + 3.0 * F64(appearances.ways.size))
-    for split, times in appearances.ways { copies.add_at(split, times.mul(orbits.members)) }
+    for split, times in appearances.ways { copies.add_at(split, times.mul(tally.members)) }
   }
 
   @group = copies.divided_by(nat(@count))
-  for edit orbits in @all_orbits { orbits.added_to[@count % orbits.added_to.size].add(@group) }
+  for edit tally in @tallies { tally.added_to[@count % tally.added_to.size].add(@group) }
 }
 
 // A group of single positions is unchanged if the colors that move share theirs equally.

@@ -62,9 +62,9 @@ pub fn WrittenOut.beside(self, other: WrittenOut) -> WrittenOut {
 pub fn WrittenOut.of(self, inner: WrittenOut) -> WrittenOut {
   claim result.positions == @positions * inner.positions
   claim every copies: Span {
-    every each_copy: Span {
-      if @numerator.spans(copies) and nesting.is_span_of(inner.numerator, each_copy) {
-        result.numerator.spans(copies.times(each_copy))
+    every copy_span: Span {
+      if @numerator.spans(copies) and nesting.is_span_of(inner.numerator, copy_span) {
+        result.numerator.spans(copies.times(copy_span))
       }
     }
   }

@@ -123,9 +123,9 @@ spec fn entries_for(all: Map<Positive, Rests>, length: Positive) -> [MapEntry<Si
   if all.get(length) is some(rests) { rests.entry_list() } else { [] }
 }
 
-proof fn spans_move_down(copies: Span, each_copy: Span, length: Int, count: Int, lower: Int) {
+proof fn spans_move_down(copies: Span, copy_span: Span, length: Int, count: Int, lower: Int) {
   claim without(copies, length, count)
-      .times(each_copy)
-      .plus(each_copy.times(exactly(length)).times(exactly(count - lower)))
-    == without(copies, length, lower).times(each_copy)
+      .times(copy_span)
+      .plus(copy_span.times(exactly(length)).times(exactly(count - lower)))
+    == without(copies, length, lower).times(copy_span)
 }
