@@ -5,6 +5,7 @@
 // renamings, of the arrangements that each leaves unchanged.
 
 import big { Nat }
+import ./alternatives { Additive }
 import ./budget { Budget }
 import ./cells { cell }
 import ./estimates
@@ -54,7 +55,8 @@ pub fn count(structure: Structure, question: Question) -> Nat {
   named = restricted.count(structure, question.amounts)
   if named.is_zero() or question.renamings.compare(nat(1)) == 0 { return named }
 
-  others = unchanged_by_the_others(structure, question.groups, question.amounts.sum())
+  by_trades = Trades { groups: question.groups, total: question.amounts.sum() }
+  others = alternatives.add_up(structure, by_trades)
   divide_exactly(named.add(others), question.renamings)
 }
 
@@ -88,25 +90,25 @@ fn groups_in(families: [List<Int>]) -> List<Alike> {
   groups.sorted_by(group => group.amount)
 }
 
-// Adds up the arrangements that each renaming leaves unchanged, but for the one that does nothing.
-// A sum's alternatives are counted separately, so those of other sizes cost nothing.
-fn unchanged_by_the_others(structure: Structure, groups: [Alike], positions: Size) -> Nat {
-  var counts = Map<Size, Nat>()
-  kept_whole = structure.sums_to_keep_whole(positions)
-  for visit in structure.visits_to_alternatives(kept_whole) {
-    part = structure.part(visit.at)
-    counts[visit.at] = if not part.can_fill(positions) {
-      Nat.zero()
-    } else if part.step is :sum(left, right) and not kept_whole.has(visit.at) {
-      counts[left].add(counts[right])
-    } else {
-      unchanged_in_alternative(structure, visit.at, groups, positions)
-    }
+// Asks for the arrangements that each renaming leaves unchanged, added up over all of them but the
+// one that does nothing.
+data Trades { groups: [Alike], total: Size }
 
-    for at in visit.finished { counts.swap_remove(at) }
+Trades is Additive {
+  Answer = Nat
+
+  // These answers are only tested.
+  spec fn is_answer(self, _answer: Nat, _tree: Tree) -> Bool { true }
+
+  fn positions(self) -> Size { @total }
+
+  fn zero(self) -> Nat { Nat.zero() }
+
+  fn plus(self, left: Nat, right: Nat) -> Nat { left.add(right) }
+
+  fn answer_for(self, structure: Structure, part: Size) -> Nat {
+    unchanged_in_alternative(structure, part, @groups, @total)
   }
-
-  counts[structure.root]
 }
 
 // The polynomial and the parts take turns, as they do for named colors.

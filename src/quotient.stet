@@ -4,6 +4,7 @@
 // more and more closely, until one of the bounds settles it.
 
 import big { Nat }
+import ./alternatives { Additive }
 import ./amounts as given_amounts { total_of }
 import ./colorings { colorings, last_color_chooses }
 import ./cycle_type { Positive, copies_of, cycle_count, longer_cycles_have_more_positions }
@@ -69,7 +70,8 @@ fn reaches(
   proved require halves.value() > 0, size == amounts.sum(), every amount in amounts { amount >= 0 }
   claim if result != rounding.is_up { result == (2 * exact.top >= halves.value() * exact.bottom) }
 
-  bound = all_colorings(amounts, rounding).times(share(structure, size, rounding, coarse), rounding)
+  share = alternatives.add_up(structure, ShareOfSize { size, rounding, coarse })
+  bound = all_colorings(amounts, rounding).times(share, rounding)
   bound.reaches(halves, rounding)
 }
 
@@ -108,50 +110,60 @@ fn choices(total: Size, chosen: Size, rounding: Rounding) -> Rounded {
   bound
 }
 
-// A sum's alternatives are bounded separately, so those of other sizes cost nothing.
-fn share(structure: Structure, size: Size, rounding: Rounding, coarse: Positive?) -> Rounded {
-  claim result.bounds(share_of(structure.tree(), size), rounding)
+// Asks for a bound on one over the symmetries, added up over the alternatives of this size.
+data ShareOfSize { size: Size, rounding: Rounding, coarse: Positive? }
 
-  var found = Map<Size, Rounded>()
-  kept_whole = structure.sums_to_keep_whole(size)
-  for visit in structure.visits_to_alternatives(kept_whole) {
-    invariant every at, bound in found {
-      bound.bounds(share_of(structure.tree_at(at), size), rounding)
-    }
+ShareOfSize is Additive {
+  Answer = Rounded
 
-    part = structure.part(visit.at)
-    bound = if not part.can_fill(size) {
-      rounded.zero()
-    } else if part.step is :sum(left, right) and not kept_whole.has(visit.at) {
-      sum = found[left].plus(found[right], rounding)
-      proof rounded.over_one_bottom(
-        found[left],
-        share_of(structure.tree_at(left), size),
-        found[right],
-        share_of(structure.tree_at(right), size),
-        rounding,
-      )
-      sum
-    } else {
-      plan = Plan { slack: part.most - size, surplus: size - part.fewest, rounding, coarse }
-      all = substitute(structure, visit.at, Shares.position(plan)).at(size)
-      spec tree = structure.tree_at(visit.at)
-      proof whole_has_the_same_share(tree, size)
-      proof bound_is_looser(
-        all,
-        unmoved(tree, Fraction.position()).at(size),
-        share_of(tree, size),
-        rounding,
-      )
-      all
-    }
-
-    prove bound.bounds(share_of(structure.tree_at(visit.at), size), rounding)
-    found[visit.at] = bound
-    for at in visit.finished { found.swap_remove(at) }
+  spec fn is_answer(self, answer: Rounded, tree: Tree) -> Bool {
+    answer.bounds(share_of(tree, @size), @rounding)
   }
 
-  found[structure.root]
+  fn positions(self) -> Size { @size }
+
+  fn zero(self) -> Rounded { rounded.zero() }
+
+  fn plus(self, left: Rounded, right: Rounded) -> Rounded {
+    claim every a: Ratio {
+      every b: Ratio {
+        if left.bounds(a, @rounding) and right.bounds(b, @rounding) {
+          result.bounds(a.plus(b), @rounding)
+        }
+      }
+    } by {
+      rounded.over_one_bottom(left, a, right, b, @rounding)
+    }
+
+    left.plus(right, @rounding)
+  }
+
+  fn answer_for(self, structure: Structure, part: Size) -> Rounded {
+    spec tree = structure.tree_at(part)
+
+    claim if tree.can_all_fill(@size) { result.bounds(share_of(tree, @size), @rounding) }
+
+    (fewest, most) = (structure.part(part).fewest, structure.part(part).most)
+    plan = Plan {
+      slack: most - @size,
+      surplus: @size - fewest,
+      rounding: @rounding,
+      coarse: @coarse,
+    }
+
+    all = substitute(structure, part, Shares.position(plan)).at(@size)
+    proof if tree.can_all_fill(@size) {
+      whole_has_the_same_share(tree, @size)
+      bound_is_looser(
+        all,
+        unmoved(tree, Fraction.position()).at(@size),
+        share_of(tree, @size),
+        @rounding,
+      )
+    }
+
+    all
+  }
 }
 
 // Returns the shares of a part, each of whose positions holds something with the shares in `held`.

@@ -3,6 +3,7 @@
 part proofs/alternatives
 
 import big { Nat }
+import ./alternatives { Additive }
 import ./amounts as given_amounts { total_of }
 import ./budget { Budget }
 import ./by_parts
@@ -21,36 +22,46 @@ pub fn count(structure: Structure, amounts: [Int]) -> Nat {
   total = total_of(amounts) else return Nat.zero()
   if not structure.part(structure.root).can_fill(total) { return Nat.zero() }
 
-  // A sum's alternatives are counted separately, so those of other sizes cost nothing.
-  var counts = Map<Size, Nat>()
-  kept_whole = structure.sums_to_keep_whole(total)
-  for visit in structure.visits_to_alternatives(kept_whole) {
-    invariant every at, count in counts { is_count(count, structure.tree_at(at), amounts) }
+  alternatives.add_up(structure, NamedAmounts { amounts, total })
+}
 
-    part = structure.part(visit.at)
-    found = if not part.can_fill(total) {
-      proof other_sizes_count_nothing(structure.tree_at(visit.at), amounts)
-      Nat.zero()
-    } else if part.step is :sum(left, right) and not kept_whole.has(visit.at) {
-      sum = counts[left].add(counts[right])
-      proof counts_add(
-        counts[left],
-        counts[right],
-        structure.tree_at(left),
-        structure.tree_at(right),
-        amounts,
-      )
-      sum
-    } else {
-      count_alternative(structure, visit.at, amounts)
+type NamedAmounts { amounts: [Int], total: Size }
+  claim @total == @amounts.sum() and every amount in @amounts { amount >= 0 }
+
+NamedAmounts is Additive {
+  Answer = Nat
+
+  spec fn is_answer(self, answer: Nat, tree: Tree) -> Bool { is_count(answer, tree, @amounts) }
+
+  fn positions(self) -> Size { @total }
+
+  fn zero(self) -> Nat {
+    claim every tree: Tree {
+      if not tree.span().has(@total) { is_count(result, tree, @amounts) }
+    } by {
+      other_sizes_count_nothing(tree, @amounts)
     }
 
-    prove is_count(found, structure.tree_at(visit.at), amounts)
-    counts[visit.at] = found
-    for at in visit.finished { counts.swap_remove(at) }
+    Nat.zero()
   }
 
-  counts[structure.root]
+  fn plus(self, left: Nat, right: Nat) -> Nat {
+    claim every ours: Tree {
+      every theirs: Tree {
+        if is_count(left, ours, @amounts) and is_count(right, theirs, @amounts) {
+          is_count(result, :sum(ours, theirs), @amounts)
+        }
+      }
+    } by {
+      counts_add(left, right, ours, theirs, @amounts)
+    }
+
+    left.add(right)
+  }
+
+  fn answer_for(self, structure: Structure, part: Size) -> Nat {
+    count_alternative(structure, part, @amounts)
+  }
 }
 
 // Either way may be hopeless where the other takes no time: 10 teams of 10 have too many terms, and

@@ -110,6 +110,8 @@ pub fn Structure.part(self, at: Size) -> read Part {
   @parts[at]
 }
 
+pub fn Structure.part_count(self) -> Size { @parts.size }
+
 pub fn Structure.positions(self) -> Size {
   claim result == @tree().positions()
 
@@ -160,34 +162,8 @@ pub data Visit { at: Size, finished: List<Size> }
 // Returns the parts that `root` needs, and then `root`, each after its inputs.
 pub fn Structure.visits(self, root: Size) -> List<Visit> { @visits_from(root, _ => true) }
 
-// The same, but it only looks inside sums, and not those that are `kept_whole`.
-pub fn Structure.visits_to_alternatives(self, kept_whole: Set<Size>) -> List<Visit> {
-  @visits_from(@root, at => @part(at).step is :sum(_, _) and not kept_whole.has(at))
-}
-
-// A sum's alternatives are best counted separately, unless that would go through the same parts
-// over and over. Then this returns the sums whose alternatives can all have this many positions.
-pub fn Structure.sums_to_keep_whole(self, positions: Size) -> Set<Size> {
-  claim every at in result { @tree_at(at).can_all_fill(positions) }
-
-  var filling = Set<Size>(), separate_visits = 0
-  if @part(@root).step is not :sum(_, _) { return filling }
-
-  too_many = 50_000 + 8 * @parts.size
-  for visit in @visits_to_alternatives(Set()) {
-    part = @part(visit.at)
-    if part.step is :sum(left, right) {
-      if filling.has(left) and filling.has(right) { filling.add(visit.at) }
-    } else if part.can_fill(positions) {
-      filling.add(visit.at)
-      if separate_visits <= too_many { separate_visits += @visits(visit.at).size }
-    }
-  }
-
-  if separate_visits > too_many { filling } else { Set() }
-}
-
-fn Structure.visits_from(self, root: Size, looks_inside: fn(Size) -> Bool) -> List<Visit> {
+// The same, but it only goes on to the inputs of the parts that it `looks_inside`.
+pub fn Structure.visits_from(self, root: Size, looks_inside: fn(Size) -> Bool) -> List<Visit> {
   var visits = List<Visit>(), seen = Set<Size>(), pending = Heap<Size>()
   pending.push(root, is_later)
   while pending.pop(is_later) is some(at) {
