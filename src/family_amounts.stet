@@ -8,8 +8,8 @@ import big { Nat }
 import ./alternatives { Additive }
 import ./budget { Budget }
 import ./cells { cell }
-import ./estimates
 import ./numbers { divide_exactly, nat }
+import ./quicker_way
 import ./quotient
 import ./renamings { renaming_count }
 import ./restricted { is_count }
@@ -19,7 +19,7 @@ import ./trades { Alike, unchanged_by_trades }
 import ./trades_by_parts
 import ./tree { Tree }
 import ./unmoved
-import ./writing { write_out, write_out_within, written }
+import ./writing { write_out, written }
 import ./written_out { WrittenOut }
 
 // `renamings` is how many keep every color's amount.
@@ -111,7 +111,7 @@ Trades is Additive {
   }
 }
 
-// The polynomial and the parts take turns, as they do for named colors.
+// Only the polynomial can count four or more colors.
 fn unchanged_in_alternative(
   structure: Structure,
   root: Size,
@@ -124,30 +124,30 @@ fn unchanged_in_alternative(
 
   trading = groups.first_where(group => group.colors > 1) else return Nat.zero()
   swapped = Split { moving: 2 * trading.amount, staying: positions - 2 * trading.amount }
-  var limit = 100_000.0
-  loop {
-    {
-      var budget = Budget(limit)
-      whole = write_out_within(structure, root, edit budget)
-      budget.spend(estimates.to_count(whole.numerator, cell(swapped.moving, 0, swapped.staying)))
-      return from_polynomial(whole, groups)
-    } catch over {
-      limit = 3.0 * over.needed
-    }
+  quicker_way.count(
+    structure,
+    root,
+    cell(swapped.moving, 0, swapped.staying),
+    from_polynomial: whole => from_polynomial(whole, groups),
+    by_parts: budget => from_parts(structure, root, trading.colors, swapped, edit budget),
+  )
+}
 
-    {
-      var budget = Budget(limit)
-      by_swap = trades_by_parts.unchanged(structure, root, 2, swapped, edit budget)
-      if trading.colors == 2 { return by_swap }
+// Two or three colors may trade places. `swapped` is the split when just two of them do.
+fn from_parts(
+  structure: Structure,
+  root: Size,
+  colors: Int,
+  swapped: Split,
+  edit budget: Budget,
+) -> Nat {
+  by_swap = trades_by_parts.unchanged(structure, root, 2, swapped, edit budget)
+  if colors == 2 { return by_swap }
 
-      // Three colors have three swaps, and two ways to go around.
-      all_moving = Split { moving: positions, staying: 0 }
-      by_turn = trades_by_parts.unchanged(structure, root, 3, all_moving, edit budget)
-      return by_swap.mul(nat(3)).add(by_turn.mul(nat(2)))
-    } catch over {
-      limit = 3.0 * over.needed
-    }
-  }
+  // Three colors have three swaps, and two ways to go around.
+  all_moving = Split { moving: swapped.size(), staying: 0 }
+  by_turn = trades_by_parts.unchanged(structure, root, 3, all_moving, edit budget)
+  by_swap.mul(nat(3)).add(by_turn.mul(nat(2)))
 }
 
 fn from_polynomial(whole: WrittenOut, groups: [Alike]) -> Nat {

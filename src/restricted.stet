@@ -5,13 +5,12 @@ part proofs/alternatives
 import big { Nat }
 import ./alternatives { Additive }
 import ./amounts as given_amounts { total_of }
-import ./budget { Budget }
 import ./by_parts
 import ./cells { Cell, cell }
-import ./estimates
+import ./quicker_way
 import ./structure { Structure }
 import ./tree { Tree }
-import ./writing { write_out, write_out_within, written }
+import ./writing { write_out, written }
 
 pub fn count(structure: Structure, amounts: [Int]) -> Nat {
   proved require every amount in amounts { amount >= 0 }
@@ -64,9 +63,7 @@ NamedAmounts is Additive {
   }
 }
 
-// Either way may be hopeless where the other takes no time: 10 teams of 10 have too many terms, and
-// a ring of a million has too many cells. So they take turns, each with a few times the budget that
-// the other has just been found to need.
+// Only the polynomial can count four or more colors.
 fn count_alternative(structure: Structure, root: Size, amounts: [Int]) -> Nat {
   proved require every amount in amounts { amount >= 0 }
   claim is_count(result, structure.tree_at(root), amounts)
@@ -77,24 +74,13 @@ fn count_alternative(structure: Structure, root: Size, amounts: [Int]) -> Nat {
     three.green,
     three.blue,
   ])
-  var limit = 100_000.0
-  loop {
-    {
-      var budget = Budget(limit)
-      whole = write_out_within(structure, root, edit budget)
-      budget.spend(estimates.to_count(whole.numerator, three))
-      return whole.big_count_with(amounts)
-    } catch over {
-      limit = 3.0 * over.needed
-    }
-
-    {
-      var budget = Budget(limit)
-      return by_parts.count(structure, root, three, edit budget)
-    } catch over {
-      limit = 3.0 * over.needed
-    }
-  }
+  quicker_way.count(
+    structure,
+    root,
+    three,
+    from_polynomial: whole => whole.big_count_with(amounts),
+    by_parts: budget => by_parts.count(structure, root, three, edit budget),
+  )
 }
 
 // Returns the amounts in rising order, or none if more than three colors are used.
