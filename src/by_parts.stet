@@ -117,21 +117,9 @@ fn series_for(
       proof side_is_enough(ours, structure.tree_at(left), held, slacks[left], most, bounds)
       proof side_is_enough(theirs, structure.tree_at(right), held, slacks[right], most, bounds)
 
-      // A long sum is built up in place, and isn't copied for each alternative.
-      (larger, smaller) = if found[left].ways.size > found[right].ways.size {
-        (left, right)
-      } else {
-        (right, left)
-      }
-
-      added = copy found[smaller]
-      var sum = if visit.finished.has(larger) and found.swap_remove(larger) is some(series) {
-        series
-      } else {
-        copy found[larger]
-      }
-
-      sum.add(added)
+      (larger, smaller) = visit.take_sides(left, right, edit found, series => series.ways.size)
+      var sum = larger
+      sum.add(smaller)
       proof sum_is_right(
         sum,
         ours,

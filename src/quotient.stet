@@ -14,7 +14,7 @@ import ./listing { Listing }
 import ./numbers { binomial, falling, nat }
 import ./rounded { Ratio, Rounded, Rounding, bound_is_looser, exactly, falling_product, whole }
 import ./shares { Plan, Shares }
-import ./structure { Structure }
+import ./structure { Structure, Visit }
 import ./tree { Tree }
 import ./unmoved {
   moving_adds_nothing, only_one_reordering_counts, quotient, reordered, share_of, terms_on, unmoved,
@@ -179,7 +179,7 @@ pub fn substitute(structure: Structure, root: Size, held: Shares) -> Shares {
       :unordered(size) => in_a_group(size, held)
       :sum(left, right) => {
         spec before = found
-        sum = sum_of(left, right, visit.finished, edit found)
+        sum = sum_of(left, right, visit, edit found)
         prove are_shares_of(before[left], structure.tree_at(left), held)
           and are_shares_of(before[right], structure.tree_at(right), held)
         prove are_shares_of(sum, :sum(structure.tree_at(left), structure.tree_at(right)), held)
@@ -213,8 +213,7 @@ pub fn substitute(structure: Structure, root: Size, held: Shares) -> Shares {
   found.swap_remove(root) else panic("the root is the last part to be visited")
 }
 
-// A long sum is built up in place, and isn't copied for each alternative.
-fn sum_of(left: Size, right: Size, finished: [Size], edit found: Map<Size, Shares>) -> Shares {
+fn sum_of(left: Size, right: Size, visit: Visit, edit found: Map<Size, Shares>) -> Shares {
   spec ours = (old found)[left]
   spec theirs = (old found)[right]
 
@@ -231,20 +230,8 @@ fn sum_of(left: Size, right: Size, finished: [Size], edit found: Map<Size, Share
   )
   claim every at, shares in found { identical((old found).get(at), some(shares)) }
 
-  (larger, smaller) = if found[left].size() > found[right].size() {
-    (left, right)
-  } else {
-    (right, left)
-  }
-
-  added = copy found[smaller]
-  sum = if finished.has(larger) and found.swap_remove(larger) is some(shares) {
-    shares.plus(added)
-  } else {
-    found[larger].plus(added)
-  }
-
-  sum.restated(proof_only(ours.exact.plus(theirs.exact)))
+  (larger, smaller) = visit.take_sides(left, right, edit found, shares => shares.size())
+  larger.plus(smaller).restated(proof_only(ours.exact.plus(theirs.exact)))
 }
 
 fn average(listing: Listing, held: Shares) -> Shares {

@@ -159,6 +159,33 @@ pub fn Structure.is_shallow(self) -> Bool {
 // A part to work out, and the parts whose values aren't needed after it.
 pub data Visit { at: Size, finished: List<Size> }
 
+// Returns the values that were found for a sum's sides, with the larger first, to be added to. That
+// one is moved out if it's finished with, so a long sum isn't copied for each alternative.
+pub fn Visit.take_sides<Value: Owned + Copy>(
+  self,
+  left: Size,
+  right: Size,
+  edit found: Map<Size, Value>,
+  size_of: fn(Value) -> Int,
+) -> (Value, Value) {
+  spec ours = (old found)[left]
+  spec theirs = (old found)[right]
+
+  claim (old found).has(left) and (old found).has(right)
+  claim identical(result, (ours, theirs)) or identical(result, (theirs, ours))
+  claim every at, value in found { identical((old found).get(at), some(value)) }
+
+  (larger, smaller) = if size_of(found[left]) > size_of(found[right]) {
+    (left, right)
+  } else {
+    (right, left)
+  }
+
+  added = copy found[smaller]
+  if @finished.has(larger) and found.swap_remove(larger) is some(value) { return (value, added) }
+  (copy found[larger], added)
+}
+
 // Returns the parts that `root` needs, and then `root`, each after its inputs.
 pub fn Structure.visits(self, root: Size) -> List<Visit> { @visits_from(root, _ => true) }
 

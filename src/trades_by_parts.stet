@@ -121,22 +121,10 @@ fn arrangements_for(
       colors,
     }
     :sum(left, right) => {
-      // A long sum is built up in place, and isn't copied for each alternative.
-      (larger, smaller) = if found[left].size() > found[right].size() {
-        (left, right)
-      } else {
-        (right, left)
-      }
-
-      added = copy found[smaller]
-      var sum = if visit.finished.has(larger) and found.swap_remove(larger) is some(finished) {
-        finished
-      } else {
-        copy found[larger]
-      }
-
-      sum.unchanged.add(added.unchanged)
-      sum.all.add(added.all)
+      (larger, smaller) = visit.take_sides(left, right, edit found, side => side.size())
+      var sum = larger
+      sum.unchanged.add(smaller.unchanged)
+      sum.all.add(smaller.all)
       sum
     }
     :product(left, right) => Arrangements {
