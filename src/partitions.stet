@@ -9,6 +9,7 @@ import ./quotient { substitute }
 import ./rounded { Ratio, Rounded, Rounding, exactly, whole }
 import ./shares { Plan, Shares }
 import ./structure { Structure }
+import ./tightening
 import ./tree { Tree }
 import ./unmoved { unmoved }
 
@@ -16,7 +17,6 @@ import ./unmoved { unmoved }
 // looking could take far longer than counting a small family does.
 const most_looked_at = 1000
 
-// Between 2^63 - 1 and 2^63 either answer will do, since a count is a whole number.
 pub fn are_too_many(structure: Structure, kinds: Positive) -> Bool {
   spec exact = quotient_for(structure.tree(), kinds)
 
@@ -29,30 +29,20 @@ pub fn are_too_many(structure: Structure, kinds: Positive) -> Bool {
   if kinds > positions or not structure.is_within(most_looked_at) { return false }
   if not structure.is_shallow() { return false }
 
-  // The limits are in halves. A coarse bound is enough for most counts that fit.
   splits = ways_to_split(positions, kinds)
-  (limit, nearly) = (nat(1).shl(64), Nat.from_u64(u64.max_value()))
-  coarsely = Rounding { is_up: true, effort: 0 }
-  if not bound(structure, splits, kinds, coarsely, coarse: kinds).reaches(limit, coarsely) {
-    return false
-  }
-
-  var effort = 0
-  loop {
-    (down, up) = (Rounding { is_up: false, effort }, Rounding { is_up: true, effort })
-    if bound(structure, splits, kinds, down).reaches(nearly, down) { return true }
-    if not bound(structure, splits, kinds, up).reaches(limit, up) { return false }
-
-    effort += 1
-  }
+  tightening.plainly_overflows(
+    nat(1),
+    [kinds],
+    (rounding, coarse) => bound_for(structure, splits, kinds, rounding, coarse),
+  )
 }
 
-fn bound(
+fn bound_for(
   structure: Structure,
   splits: [Nat],
   kinds: Positive,
   rounding: Rounding,
-  coarse: Positive? = none,
+  coarse: Positive?,
 ) -> Rounded {
   spec exact = unmoved(structure.tree(), Fraction.position())
 

@@ -1,7 +1,4 @@
 // Says whether a structure's colorings, divided by its symmetries, are too many for an Int.
-//
-// Both may have too many digits to write out. So the quotient is bounded from below and from above,
-// more and more closely, until one of the bounds settles it.
 
 import big { Nat }
 import ./alternatives { Additive }
@@ -15,14 +12,14 @@ import ./numbers { binomial, falling, nat }
 import ./rounded { Ratio, Rounded, Rounding, bound_is_looser, exactly, falling_product, whole }
 import ./shares { Plan, Shares }
 import ./structure { Structure, Visit }
+import ./tightening
 import ./tree { Tree }
 import ./unmoved {
   moving_adds_nothing, only_one_reordering_counts, quotient, reordered, share_of, terms_on, unmoved,
   whole_has_the_same_share, with_last_moved,
 }
 
-// The quotient is also divided by `renamings`. Between 2^63 - 1 and 2^63 either answer will do,
-// since a count is a whole number. That gap is why the bounds never have to meet.
+// The quotient is also divided by `renamings`.
 pub fn is_too_large(structure: Structure, amounts: [Int], renamings: Nat) -> Bool {
   spec exact = quotient(structure.tree(), amounts)
 
@@ -36,43 +33,28 @@ pub fn is_too_large(structure: Structure, amounts: [Int], renamings: Nat) -> Boo
   size = total_of(amounts) else return false
   if not structure.part(structure.root).can_fill(size) { return false }
 
-  // The limits are in halves. A coarse bound is enough for most counts that fit. The weight 1 suits
-  // amounts that are nearly all one color, and the number of colors suits any others.
-  limit = renamings.shl(64)
-  up = Rounding { is_up: true, effort: 0 }
-  for weight in [1, max(amounts.count(amount => amount > 0), 1)] {
-    if not reaches(limit, structure, amounts, size, up, coarse: weight) { return false }
-  }
-
-  nearly = renamings.mul(Nat.from_u64(u64.max_value()))
-  var effort = 0
-  loop {
-    if reaches(nearly, structure, amounts, size, Rounding { is_up: false, effort }) { return true }
-    if not reaches(limit, structure, amounts, size, Rounding { is_up: true, effort }) {
-      return false
-    }
-
-    effort += 1
-  }
+  // The weight 1 suits amounts that are nearly all one color, and the number of colors suits any
+  // others.
+  weights: [Positive; 2] = [1, max(amounts.count(amount => amount > 0), 1)]
+  tightening.plainly_overflows(
+    renamings,
+    weights,
+    (rounding, coarse) => bound_for(structure, amounts, size, rounding, coarse),
+  )
 }
 
-// Says whether a bound on the quotient is at least this many halves.
-fn reaches(
-  halves: Nat,
+fn bound_for(
   structure: Structure,
   amounts: [Int],
   size: Size,
   rounding: Rounding,
-  coarse: Positive? = none,
-) -> Bool {
-  spec exact = quotient(structure.tree(), amounts)
-
-  proved require halves.value() > 0, size == amounts.sum(), every amount in amounts { amount >= 0 }
-  claim if result != rounding.is_up { result == (2 * exact.top >= halves.value() * exact.bottom) }
+  coarse: Positive?,
+) -> Rounded {
+  proved require size == amounts.sum(), every amount in amounts { amount >= 0 }
+  claim result.bounds(quotient(structure.tree(), amounts), rounding)
 
   share = alternatives.add_up(structure, ShareOfSize { size, rounding, coarse })
-  bound = all_colorings(amounts, rounding).times(share, rounding)
-  bound.reaches(halves, rounding)
+  all_colorings(amounts, rounding).times(share, rounding)
 }
 
 // Each color chooses its positions from among those that it and the earlier colors have.
