@@ -11,10 +11,12 @@ import ./src/cycle_type as cycle_types
 import ./src/description as descriptions { Description, parts_have_distinct_fingerprints }
 import ./src/divisions { lists_each_division }
 import ./src/every_color
+import ./src/every_family
 import ./src/families as family_sizes
 import ./src/family_amounts { Question }
 import ./src/listing { Listing }
 import ./src/numbers { nat }
+import ./src/one_family
 import ./src/onto
 import ./src/partitions
 import ./src/permutations
@@ -401,16 +403,11 @@ pub fn CycleIndex.count_families_using_all(self, sizes: [Int]) -> Int fails Coun
   // Int.
   claim if sizes.count(size => size > 0) == 1 and @has_too_many_splits(sizes.sum()) { fails }
   claim before CycleIndex.big_count_families_using_all(_, _) {
-    sizes.count(size => size > 0) != 1 or partitions.are_too_many returned false
+    sizes.count(size => size > 0) != 1 or one_family.plainly_overflows returned false
   }
 
   colors = total_of(sizes) else return 0
-  structure = @structure()
-  if every_color.plainly_overflows(structure, colors, sizes) { fail CountOverflow {} }
-  if sizes.count(size => size > 0) == 1 and partitions.are_too_many(structure, colors) {
-    fail CountOverflow {}
-  }
-
+  if every_family.plainly_overflows(@structure(), sizes, colors) { fail CountOverflow {} }
   to_int(@big_count_families_using_all(sizes))
 }
 
@@ -420,7 +417,7 @@ pub fn CycleIndex.big_count_families_using_all(self, sizes: [Int]) -> Nat {
   claim if sizes.sum() > @positions { result.value() == 0 }
   claim if every size in sizes { size <= 1 } { result.value() == @count_using_all_in(sizes.sum()) }
 
-  every_color.count_in_families(@structure(), sizes)
+  every_family.count(@structure(), sizes)
 }
 
 // The counts for all the ways of dividing the positions among the colors add up to the unrestricted
@@ -604,6 +601,8 @@ pub spec fn CycleIndex.overflows_by_one_term(self, amounts: [Int]) -> Bool {
 
 // It has at most 1,000 positions, no unordered group of more, and at most 10,000 levels. The ways
 // to split the positions into this many kinds, divided by the symmetries, are too many for an Int.
+//
+// This is the promise to callers, so it has its own numbers. Lowering the code's limits breaks it.
 pub spec fn CycleIndex.has_too_many_splits(self, kinds: Int) -> Bool {
   exact = partitions.quotient_for(@tree(), kinds)
   @tree().is_within(1000) and @tree().levels() <= 10_000 and exact.top >= (1 << 63) * exact.bottom

@@ -6,10 +6,7 @@
 part proofs/inclusion
 
 import big { Integer, Nat, power }
-import ./amounts { total_of }
 import ./cycle_type { cycles_in }
-import ./families
-import ./family_amounts { Question }
 import ./numbers { Binomials, binomial, nat }
 import ./onto { sum_alternating, sum_using_all }
 import ./renamings { renaming_count }
@@ -39,45 +36,6 @@ pub fn count(structure: Structure, colors: Int) -> Nat {
   proof counts_give_the_count(structure.tree(), values_of(counts))
   proof counts_give_enough(structure.tree(), values_of(counts))
   needing_all(counts)
-}
-
-pub fn count_in_families(structure: Structure, sizes: [Int]) -> Nat {
-  proved require every size in sizes { size >= 0 }
-  claim if sizes.sum() > structure.tree().positions() { result.value() == 0 }
-  claim if every size in sizes { size <= 1 } {
-    result.value() == count_in(structure.tree(), sizes.sum())
-  }
-
-  colors = total_of(sizes) else return Nat.zero()
-  if colors > structure.positions() { return Nat.zero() }
-  if sizes.all(size => size <= 1) { return count(structure, colors) }
-
-  used = sizes.filter(size => size > 0).sorted()
-  if used.size == 1 and structure.positions() <= colors + 2 and structure.is_shallow() {
-    return with_few_to_spare(structure, colors)
-  }
-
-  filling(structure, used, [])
-}
-
-// Counts one family of at least two colors, on at most two more positions. Nearly every color is
-// used once, and since those have no names, they might as well be one color.
-fn with_few_to_spare(structure: Structure, colors: Size) -> Nat {
-  proved require colors >= 2
-
-  divisions: List<List<List<Int>>> = [
-    [[colors]],
-    [[2], [colors - 1]],
-    [[3], [colors - 1]],
-    [[2, 2], [colors - 2]],
-  ]
-
-  var total = Nat.zero()
-  for amounts in divisions {
-    total = total.add(family_amounts.count(structure, Question(amounts)))
-  }
-
-  total
 }
 
 // Says whether the count is plainly too large for an Int. `sizes` are the families among the
@@ -113,30 +71,9 @@ fn too_many_merged(structure: Structure, few: Size, positions: Int, merges: Nat)
   roomy.overflows(structure, structure.root, nat(few), positions, merges.bit_length())
 }
 
-// Counts the arrangements that use every color of the `required` families, and any of the
-// `optional` ones. Within a family it makes no difference which color is left out, so a family does
-// without a color by being one smaller. Families of one size are next to each other, and are taken
-// together.
-fn filling(structure: Structure, required: [Int], optional: [Int]) -> Nat {
-  proved require every size in required { size > 0 }
-  proved require every size in optional { size >= 0 }
-  decreases required.size
-
-  size = required.first() else return families.count(structure, optional)
-  alike = required.count(other => other == size)
-  counts = List.filled_by(alike + 1, whole => {
-    sizes = List.filled(whole, size) + List.filled(alike - whole, size - 1)
-
-    // allow(deep-input): There's a level for each different size, and each one doubles the work.
-    filling(structure, required[alike..], optional + sizes)
-  })
-
-  needing_all(counts)
-}
-
 // `counts[i]` is the arrangements that may use only i of some colors, whichever those are. Returns
 // how many use them all.
-fn needing_all(counts: [Nat]) -> Nat {
+pub fn needing_all(counts: [Nat]) -> Nat {
   claim result.value() == alternating(values_of(counts), counts.size - 1)
 
   colors = counts.size - 1

@@ -13,23 +13,14 @@ import ./tightening
 import ./tree { Tree }
 import ./unmoved { unmoved }
 
-// The work grows with the square of the positions, and with the copies in a group. Past this many,
-// looking could take far longer than counting a small family does.
-const most_looked_at = 1000
-
-pub fn are_too_many(structure: Structure, kinds: Positive) -> Bool {
+pub fn plainly_overflows(structure: Structure, kinds: Positive) -> Bool {
   spec exact = quotient_for(structure.tree(), kinds)
 
+  proved require kinds <= structure.tree().positions()
   claim if result { exact.top > ((1 << 63) - 1) * exact.bottom }
-  claim if not result and structure.tree().is_within(1000) and structure.tree().levels() <= 10_000 {
-    exact.top < (1 << 63) * exact.bottom
-  }
+  claim if not result { exact.top < (1 << 63) * exact.bottom }
 
-  positions = structure.positions()
-  if kinds > positions or not structure.is_within(most_looked_at) { return false }
-  if not structure.is_shallow() { return false }
-
-  splits = ways_to_split(positions, kinds)
+  splits = ways_to_split(structure.positions(), kinds)
   tightening.plainly_overflows(
     nat(1),
     [kinds],

@@ -137,10 +137,9 @@ pub fn Structure.is_within(self, most: Size) -> Bool {
   @positions() <= most and groups[@root] <= most
 }
 
-// Says whether there's stack enough to count it for amounts. That recurses into each outer part, as
-// any count does, but needs several times as much for each level.
-pub fn Structure.is_shallow(self) -> Bool {
-  claim result == (@tree().levels() <= 10_000)
+// How many nests are one inside another's outer part, which is how deep a count has to recurse.
+pub fn Structure.levels(self) -> Int {
+  claim result == @tree().levels()
 
   var levels = List<Int>()
   for at in 0..@root + 1 {
@@ -153,7 +152,7 @@ pub fn Structure.is_shallow(self) -> Bool {
     })
   }
 
-  levels[@root] <= 10_000
+  levels[@root]
 }
 
 // A part to work out, and the parts whose values aren't needed after it.
