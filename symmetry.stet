@@ -2,6 +2,9 @@
 // are the same. It lists no colorings, and works from the structure's cycle index (Pólya's method).
 //
 //     necklaces = symmetry.ring(6).count(2)  // 14
+//
+// Each kind of question has a module with a `count` and a `plainly_overflows`. The second refuses
+// early, from an estimate, and may say false of a count that then turns out to be too large.
 
 pub module
 
@@ -21,7 +24,6 @@ import ./src/onto
 import ./src/partitions
 import ./src/permutations
 import ./src/polynomial { Polynomial, exactly }
-import ./src/quotient
 import ./src/restricted
 import ./src/shapes
 import ./src/structure { Structure }
@@ -244,7 +246,7 @@ pub fn CycleIndex.count(self, colors: Colors) -> Int fails CountOverflow {
     result == @count_in(colors) and @evaluates_to(colors, result)
   }
 
-  if unrestricted.overflows(@structure(), nat(colors)) { fail CountOverflow {} }
+  if unrestricted.plainly_overflows(@structure(), nat(colors)) { fail CountOverflow {} }
   to_int(@big_count(colors))
 }
 
@@ -283,7 +285,7 @@ pub fn CycleIndex.count_with(self, amounts: [Int]) -> Int fails CountOverflow {
 
   structure = @structure()
   proof unmoved.count_is_no_smaller(structure.tree(), amounts, (1 << 63) - 1)
-  if quotient.is_too_large(structure, amounts, nat(1)) { fail CountOverflow {} }
+  if restricted.plainly_overflows(structure, amounts) { fail CountOverflow {} }
   count = restricted.count(structure, amounts)
   proof if @polynomial() is some(whole) { whole.overflows_as(amounts, count.value()) }
   to_int(count)

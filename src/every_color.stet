@@ -68,7 +68,7 @@ pub fn plainly_overflows(structure: Structure, colors: Int, sizes: [Int] = []) -
 }
 
 fn too_many_merged(structure: Structure, few: Size, positions: Int, merges: Nat) -> Bool {
-  roomy.overflows(structure, structure.root, nat(few), positions, merges.bit_length())
+  roomy.plainly_overflows(structure, structure.root, nat(few), positions, merges.bit_length())
 }
 
 // `counts[i]` is the arrangements that may use only i of some colors, whichever those are. Returns

@@ -54,7 +54,7 @@ pub fn plainly_overflows(structure: Structure, sizes: [Int]) -> Bool {
     few == usable
   }
 
-  unrestricted.overflows(structure, nat(few.sum()), renaming_count(few).bit_length())
+  unrestricted.plainly_overflows(structure, nat(few.sum()), renaming_count(few).bit_length())
 }
 
 fn cut(sizes: [Int], most: Int) -> List<Int> {

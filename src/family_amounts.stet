@@ -71,7 +71,7 @@ pub fn plainly_overflows(structure: Structure, question: Question) -> Bool {
     question.amounts,
     ((1 << 63) - 1) * question.renamings.value(),
   )
-  quotient.is_too_large(structure, question.amounts, question.renamings)
+  quotient.plainly_overflows(structure, question.amounts, question.renamings)
 }
 
 // Small amounts come first, since they leave the fewest choices of cycles to keep track of.

@@ -20,7 +20,7 @@ import ./unmoved {
 }
 
 // The quotient is also divided by `renamings`.
-pub fn is_too_large(structure: Structure, amounts: [Int], renamings: Nat) -> Bool {
+pub fn plainly_overflows(structure: Structure, amounts: [Int], renamings: Nat) -> Bool {
   spec exact = quotient(structure.tree(), amounts)
 
   proved require renamings.value() > 0, every amount in amounts { amount >= 0 }

@@ -7,7 +7,9 @@ import ./alternatives { Additive }
 import ./amounts as given_amounts { total_of }
 import ./by_parts
 import ./cells { Cell, cell }
+import ./numbers { nat }
 import ./quicker_way
+import ./quotient
 import ./structure { Structure }
 import ./tree { Tree }
 import ./writing { write_out, written }
@@ -22,6 +24,13 @@ pub fn count(structure: Structure, amounts: [Int]) -> Nat {
   if not structure.part(structure.root).can_fill(total) { return Nat.zero() }
 
   alternatives.add_up(structure, NamedAmounts { amounts, total })
+}
+
+// Says whether the colorings, divided by the symmetries, are too many for an Int.
+pub fn plainly_overflows(structure: Structure, amounts: [Int]) -> Bool {
+  proved require every amount in amounts { amount >= 0 }
+
+  quotient.plainly_overflows(structure, amounts, renamings: nat(1))
 }
 
 type NamedAmounts { amounts: [Int], total: Size }

@@ -11,7 +11,7 @@ import ./unrestricted { capped_counts, least_too_large }
 // Says whether the arrangements with at least this many positions are plainly too many for an Int,
 // even with `spare` more bits. It looks for a part that has so many by itself, when the others are
 // as large as they can be.
-pub fn overflows(
+pub fn plainly_overflows(
   structure: Structure,
   root: Size,
   colors: Nat,
@@ -49,7 +49,7 @@ pub fn overflows(
         copies = need.ceil_div(largest)
 
         // allow(may-not-terminate): The outer part comes earlier in the list.
-        if holder_overflows(structure, outer, counts[inner], copies, spare) { return true }
+        if holder_plainly_overflows(structure, outer, counts[inner], copies, spare) { return true }
         lower(edit needs, inner, need - (part.most - largest))
       }
     }
@@ -67,7 +67,7 @@ fn lower(edit needs: Map<Size, Int>, at: Size, need: Int) {
 //
 // Take a few kinds that include the largest. With `copies` positions for each, the commonest kind
 // is held often enough, and it's the largest as often as it's any other.
-fn holder_overflows(
+fn holder_plainly_overflows(
   structure: Structure,
   outer: Size,
   kinds: Nat,
@@ -78,5 +78,5 @@ fn holder_overflows(
   // for more positions.
   most = min(structure.part(outer).most / copies, 63 + spare)
   few = min(kinds.to_integer().to_int() else most, most)
-  overflows(structure, outer, nat(few), few * copies, spare + nat(few).bit_length())
+  plainly_overflows(structure, outer, nat(few), few * copies, spare + nat(few).bit_length())
 }

@@ -39,7 +39,7 @@ pub fn count(structure: Structure, root: Size, colors: Nat) -> Nat {
 
 // Spotting this saves working out a number that might not fit in memory, only to refuse it. It says
 // whether the count is too large for an Int even with `spare` more bits.
-pub fn overflows(structure: Structure, colors: Nat, spare: Size = 0) -> Bool {
+pub fn plainly_overflows(structure: Structure, colors: Nat, spare: Size = 0) -> Bool {
   claim if result {
     structure.tree().count_in(colors.value()) >= (1 << 63) * power(2, spare)
   }
