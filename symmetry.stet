@@ -9,7 +9,6 @@
 pub module
 
 import big { Nat }
-import ./src/amounts { total_of }
 import ./src/cycle_type as cycle_types
 import ./src/description as descriptions { Description, parts_have_distinct_fingerprints }
 import ./src/divisions { lists_each_division }
@@ -18,7 +17,7 @@ import ./src/every_family
 import ./src/families as family_sizes
 import ./src/family_amounts { Question }
 import ./src/listing { Listing }
-import ./src/numbers { nat }
+import ./src/numbers { nat, total_of }
 import ./src/one_family
 import ./src/onto
 import ./src/partitions

@@ -17,7 +17,7 @@ import ./cycle_type {
   CycleType, Cycles, combine, copies_of, cycles_in, lengths_in, position_count, positions_in,
   uniform,
 }
-import ./numbers { Binomials, binomial, nat }
+import ./numbers { Binomials, binomial, nat, total_of }
 import ./polynomial { Polynomial, Span, exactly, sum_with_amounts }
 import ./two_colors
 
@@ -97,16 +97,6 @@ fn take_turn(amount: Size, before: Polynomial, edit binomials: Binomials) -> Pol
   }
 
   uncolored
-}
-
-// Returns none if the total is more than any structure has positions.
-pub fn total_of(amounts: [Int]) -> Size? {
-  claim if result is some(total) { total == amounts.sum() }
-  claim if every amount in amounts { amount >= 0 } { (result is none) == (amounts.sum() > 1 << 56) }
-
-  var total: Size = 0
-  for amount in amounts { total = try Size.of(try total.checked_add(amount)) }
-  total
 }
 
 // Gives one color exactly `amount` more positions from the `undecided` cycles, in every way that it

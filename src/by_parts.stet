@@ -16,8 +16,9 @@ import ./formal {
   Item, Powers, Probe, are_same, coefficient, have_same_values, plus, raised, scaled, stretched,
   value,
 }
-import ./groups { factorial, in_a_group, is_group_of }
+import ./groups { in_a_group, is_group_of }
 import ./listing { Listing }
+import ./numbers { factorial }
 import ./points { Point, cleared, monomial_on, substituted, substituted_value, unchanged }
 import ./polynomial { sum_with_amounts }
 import ./powers { in_a_row }

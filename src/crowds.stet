@@ -13,8 +13,8 @@ import ./bounds { Bounds }
 import ./budget { Budget }
 import ./cells { Cell, admits, are_sorted_cells, cell_for, sorted_cells }
 import ./formal { Item, Powers, are_same, coefficient, convolution, scaled, stretched }
-import ./groups { factorial, is_group_of }
-import ./numbers { divide_exactly, falling, multiset_count, multisets, nat }
+import ./groups { is_group_of }
+import ./numbers { divide_exactly, factorial, falling, multiset_count, multisets, nat }
 import ./products { add_sums, has_sums, is_filled }
 import ./reorderings { by_first_cycle, reordered }
 import ./running_total { RunningTotal }

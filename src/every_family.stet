@@ -1,9 +1,9 @@
 // Counts the arrangements that use every color of every family, by inclusion and exclusion.
 
 import big { Nat }
-import ./amounts { total_of }
 import ./every_color { needing_all }
 import ./families
+import ./numbers { total_of }
 import ./one_family
 import ./structure { Structure }
 

@@ -13,8 +13,8 @@ import ./budget { Budget }
 import ./cells { Cell, admits, cell, sorted_cells }
 import ./crowds { Choices, Crowd, copies_add_up, groups_at, is_kept, sorted_cells_are_enough }
 import ./formal { Item, Powers, Probe, are_same, coefficient, convolution, stretched }
-import ./groups { factorial, is_group_of }
-import ./numbers { binomial, falling, multiset_count, multisets, nat }
+import ./groups { is_group_of }
+import ./numbers { binomial, factorial, falling, multiset_count, multisets, nat }
 import ./reorderings { by_first_cycle, of_two_kinds, reordered }
 import ./running_total { RunningTotal }
 import ./series { Monomial, Series, items_of }

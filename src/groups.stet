@@ -10,7 +10,7 @@ import ./crowds { Choices, Crowd }
 import ./few_mixed
 import ./formal { Item, Powers, Probe, are_same, coefficient, scaled, stretched }
 import ./group_methods { Group, is_crowd }
-import ./numbers { binomial, falling, falling_runs_out, falling_splits, nat }
+import ./numbers { binomial, factorial, falling, falling_runs_out, falling_splits, nat }
 import ./products { Factor, paired, sum_of_products, times }
 import ./reorderings { by_first_cycle, of_two_kinds, reordered }
 import ./series { Series }
@@ -161,16 +161,6 @@ pub spec fn is_group_of(group: Series, base: Series, count: Int, bounds: Bounds)
       group.most,
       bounds,
     )
-}
-
-pub spec fn factorial(count: Int) -> Int {
-  opaque
-
-  claim result >= 1
-  claim if count >= 0 { result == falling(count, count) } by { falling_runs_out(count, count) }
-  claim if count <= 0 { result == 1 }
-
-  max(falling(count, count), 1)
 }
 
 spec fn are_groups_of(groups: [Series], base: Series, bounds: Bounds) -> Bool {

@@ -22,6 +22,16 @@ pub fn divide_exactly(number: Nat, divisor: Nat) -> Nat {
 // Returns the least number that both divide.
 pub fn common_multiple(a: Int, b: Int) -> Int { a / a.gcd(b) * b }
 
+// Returns none if the total is more than any structure has positions.
+pub fn total_of(amounts: [Int]) -> Size? {
+  claim if result is some(total) { total == amounts.sum() }
+  claim if every amount in amounts { amount >= 0 } { (result is none) == (amounts.sum() > 1 << 56) }
+
+  var total: Size = 0
+  for amount in amounts { total = try Size.of(try total.checked_add(amount)) }
+  total
+}
+
 // Returns top * (top - 1) * ..., with `count` factors. Splitting them in halves keeps the two sides
 // of each multiplication about the same size, which is much faster for a long product.
 pub fn falling_factorial(top: Size, count: Size) -> Nat {
@@ -120,6 +130,16 @@ pub spec fn falling(top: Int, count: Int) -> Int {
   decreases count
 
   if count <= 0 { 1 } else { top * falling(top - 1, count - 1) }
+}
+
+pub spec fn factorial(count: Int) -> Int {
+  opaque
+
+  claim result >= 1
+  claim if count >= 0 { result == falling(count, count) } by { falling_runs_out(count, count) }
+  claim if count <= 0 { result == 1 }
+
+  max(falling(count, count), 1)
 }
 
 pub proof fn falling_splits(top: Int, first: Int, count: Int) {

@@ -2,13 +2,11 @@
 
 import big { Nat }
 import ./alternatives { Additive }
-import ./amounts as given_amounts { total_of }
 import ./colorings { colorings, last_color_chooses }
 import ./cycle_type { Positive, copies_of, cycle_count, longer_cycles_have_more_positions }
 import ./fractions { Fraction }
-import ./groups { factorial }
 import ./listing { Listing }
-import ./numbers { binomial, falling, nat }
+import ./numbers { binomial, factorial, falling, nat, total_of }
 import ./rounded { Ratio, Rounded, Rounding, bound_is_looser, exactly, falling_product, whole }
 import ./shares { Plan, Shares }
 import ./structure { Structure, Visit }

@@ -5,8 +5,7 @@
 
 import big { Nat }
 import ./cycle_type { CycleType, Positive, combine, uniform }
-import ./groups { factorial }
-import ./numbers { common_multiple, falling_factorial, nat }
+import ./numbers { common_multiple, factorial, falling_factorial, nat }
 import ./polynomial { Polynomial }
 import ./shapes
 

@@ -4,10 +4,10 @@ part proofs/alternatives
 
 import big { Nat }
 import ./alternatives { Additive }
-import ./amounts as given_amounts { total_of }
+import ./amounts as given_amounts
 import ./by_parts
 import ./cells { Cell, cell }
-import ./numbers { nat }
+import ./numbers { nat, total_of }
 import ./quicker_way
 import ./quotient
 import ./structure { Structure }

@@ -15,8 +15,7 @@ import ./cycle_type {
 }
 import ./formal { Item, Probe }
 import ./fractions { Fraction, nowhere, only_the_constant_is_left, sized }
-import ./groups { factorial }
-import ./numbers
+import ./numbers { factorial }
 import ./points { have_few_cycles }
 import ./polynomial { term_with }
 import ./rounded { Ratio }
