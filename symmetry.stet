@@ -14,20 +14,20 @@ import ./src/description as descriptions { Description, parts_have_distinct_fing
 import ./src/divisions { lists_each_division }
 import ./src/every_color
 import ./src/every_family
+import ./src/exact_quotient
 import ./src/families as family_sizes
 import ./src/family_amounts { Question }
 import ./src/listing { Listing }
+import ./src/named_amounts
 import ./src/numbers { nat, total_of }
 import ./src/one_family
-import ./src/onto
-import ./src/partitions
+import ./src/one_family_quotient
+import ./src/onto_colorings
 import ./src/permutations
 import ./src/polynomial { Polynomial, exactly }
-import ./src/restricted
 import ./src/shapes
 import ./src/structure { Structure }
 import ./src/tree { Tree }
-import ./src/unmoved
 import ./src/unrestricted
 import ./src/writing
 import ./src/written_out { WrittenOut }
@@ -276,16 +276,16 @@ pub fn CycleIndex.count_with(self, amounts: [Int]) -> Int fails CountOverflow {
   // Nobody waits for a count, or for the polynomial, when the symmetries are too few to bring it
   // within an Int.
   claim if @has_too_few_symmetries_for(amounts) { fails }
-  claim before restricted.count(structure, _) {
+  claim before named_amounts.count(structure, _) {
     not has_too_few_symmetries(structure.tree(), amounts)
   }
 
-  claim restricted.count called or Polynomial.add_term never called
+  claim named_amounts.count called or Polynomial.add_term never called
 
   structure = @structure()
-  proof unmoved.count_is_no_smaller(structure.tree(), amounts, (1 << 63) - 1)
-  if restricted.plainly_overflows(structure, amounts) { fail CountOverflow {} }
-  count = restricted.count(structure, amounts)
+  proof exact_quotient.count_is_no_smaller(structure.tree(), amounts, (1 << 63) - 1)
+  if named_amounts.plainly_overflows(structure, amounts) { fail CountOverflow {} }
+  count = named_amounts.count(structure, amounts)
   proof if @polynomial() is some(whole) { whole.overflows_as(amounts, count.value()) }
   to_int(count)
 }
@@ -295,7 +295,7 @@ pub proof fn one_term_shows_no_more(index: CycleIndex, amounts: [Int]) {
   claim if index.overflows_by_one_term(amounts) { index.has_too_few_symmetries_for(amounts) }
 
   whole = index.polynomial() else return
-  unmoved.quotient_lies_between(index.tree(), whole, amounts)
+  exact_quotient.quotient_lies_between(index.tree(), whole, amounts)
 }
 
 // The same as `count_with`, for an answer of any size.
@@ -304,7 +304,7 @@ pub fn CycleIndex.big_count_with(self, amounts: [Int]) -> Nat {
   claim @evaluates_with(amounts, result.value())
   claim if not @fewest_positions() <= amounts.sum() <= @positions { result.value() == 0 }
 
-  restricted.count(@structure(), amounts)
+  named_amounts.count(@structure(), amounts)
 }
 
 // Returns the number of distinct arrangements when the colors come in families of these sizes, and
@@ -580,7 +580,7 @@ pub spec fn CycleIndex.is_rightly_refused(self, amounts: [Int], is_refused: Bool
 // count.
 pub spec fn CycleIndex.evaluates_using_all(self, colors: Int, count: Int) -> Bool {
   if @polynomial() is some(whole) {
-    count * whole.denominator.value() == onto.sum_using_all(whole.terms(), colors)
+    count * whole.denominator.value() == onto_colorings.sum_using_all(whole.terms(), colors)
   }
 }
 
@@ -590,7 +590,7 @@ pub spec fn CycleIndex.has_too_few_symmetries_for(self, amounts: [Int]) -> Bool 
 }
 
 spec fn has_too_few_symmetries(tree: Tree, amounts: [Int]) -> Bool {
-  exact = unmoved.quotient(tree, amounts)
+  exact = exact_quotient.quotient(tree, amounts)
   exact.top >= (1 << 63) * exact.bottom
 }
 
@@ -605,6 +605,6 @@ pub spec fn CycleIndex.overflows_by_one_term(self, amounts: [Int]) -> Bool {
 //
 // This is the promise to callers, so it has its own numbers. Lowering the code's limits breaks it.
 pub spec fn CycleIndex.has_too_many_splits(self, kinds: Int) -> Bool {
-  exact = partitions.quotient_for(@tree(), kinds)
+  exact = one_family_quotient.quotient_for(@tree(), kinds)
   @tree().is_within(1000) and @tree().levels() <= 10_000 and exact.top >= (1 << 63) * exact.bottom
 }

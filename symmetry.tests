@@ -1,11 +1,11 @@
 import random { Rng }
+import ./src/amounts_quotient
 import ./src/budget { Budget }
 import ./src/by_parts
 import ./src/cells { cell }
-import ./src/quotient
-import ./src/roomy
+import ./src/large_alternatives
 import ./src/splits { Split }
-import ./src/trades { Alike, unchanged_by_trades }
+import ./src/term_trades { Alike, unchanged_by_trades }
 import ./src/trades_by_parts
 import ./tests/substitution { random_description }
 
@@ -241,8 +241,8 @@ test "the quotient from the parts is too large just when the polynomial's term s
   under = written.denominator.mul(nat(Int.max_value())).div_rem(unmoved)?.quotient
     else panic("it isn't 0")
   over = written.denominator.shl(63).div_rem(unmoved)?.quotient.add(nat(1)) else panic("it isn't 0")
-  expect not quotient.plainly_overflows(index.copied(under).structure(), amounts, nat(1))
-  expect quotient.plainly_overflows(index.copied(over).structure(), amounts, nat(1))
+  expect not amounts_quotient.plainly_overflows(index.copied(under).structure(), amounts, nat(1))
+  expect amounts_quotient.plainly_overflows(index.copied(over).structure(), amounts, nat(1))
 }
 
 // The arrangements with at least this many positions, from the written-out polynomial.
@@ -261,7 +261,9 @@ fn expect_no_false_overflow(index: CycleIndex, colors: Nat) {
   structure = index.structure()
   for positions in 0..=index.positions + 1 {
     spare = max(index.count_from(positions, colors).bit_length() - 63, 0)
-    expect not roomy.plainly_overflows(structure, structure.root, colors, positions, spare)
+    expect not large_alternatives.plainly_overflows(
+      structure, structure.root, colors, positions, spare,
+    )
   }
 }
 

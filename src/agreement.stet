@@ -3,7 +3,7 @@
 
 import ./bounds { Bounds }
 import ./cells { admits }
-import ./formal {
+import ./formal_series {
   Item, Powers, are_same, coefficient, have_same_values, convolution, plus, raised,
   same_values_same_coefficients, scaled, stretched, times,
 }
@@ -155,7 +155,7 @@ proof fn share_matters(
   claim if all.size() > most * factor { copy_amounts.size() > most }
   claim if matters(all, most * factor, bounds) { matters(copy_amounts, most, share) }
 
-  formal.stretching_keeps_order(copy_amounts, factor)
+  formal_series.stretching_keeps_order(copy_amounts, factor)
 }
 
 pub proof fn stretches_agree_alike(
@@ -202,9 +202,9 @@ pub spec fn is_symmetric(list: [Item]) -> Bool {
 // Swaps green with red, or else with blue.
 pub spec fn swapped(at: Powers, with_red: Bool) -> Powers {
   if with_red {
-    formal.powers(at.green, at.red, at.blue)
+    formal_series.powers(at.green, at.red, at.blue)
   } else {
-    formal.powers(at.red, at.blue, at.green)
+    formal_series.powers(at.red, at.blue, at.green)
   }
 }
 
@@ -247,14 +247,14 @@ pub proof fn same_sides_same_product(ours: [Item], theirs: [Item], fixed: [Item]
 
 // A cycle of single positions has any one of the colors.
 pub proof fn cycle_takes_one_color(held: [Item], length: Int, others: [Item], at: Powers) {
-  require are_same(held, formal.position()), length >= 1
+  require are_same(held, formal_series.position()), length >= 1
   claim convolution(stretched(held, length), others, at)
-    == coefficient(others, at.minus(formal.powers(length, 0, 0)))
-      + coefficient(others, at.minus(formal.powers(0, length, 0)))
-      + coefficient(others, at.minus(formal.powers(0, 0, length)))
+    == coefficient(others, at.minus(formal_series.powers(length, 0, 0)))
+      + coefficient(others, at.minus(formal_series.powers(0, length, 0)))
+      + coefficient(others, at.minus(formal_series.powers(0, 0, length)))
 
-  colors = formal.cycle(length)
-  formal.same_values_same_coefficients(stretched(formal.position(), length), colors)
+  colors = formal_series.cycle(length)
+  formal_series.same_values_same_coefficients(stretched(formal_series.position(), length), colors)
   same_sides_same_product(stretched(held, length), colors, others, at)
   three_items_multiply(colors, others, at)
 }

@@ -12,20 +12,20 @@ import ./budget { Budget }
 import ./cells { Cell, cell }
 import ./colorings { colorings, one_of_three_colors }
 import ./cycle_type { CycleType, Cycles, cycles_in, lengths_in, positions_in }
-import ./formal {
+import ./formal_series {
   Item, Powers, Probe, are_same, coefficient, have_same_values, plus, raised, scaled, stretched,
   value,
 }
 import ./groups { in_a_group, is_group_of }
 import ./listing { Listing }
 import ./numbers { factorial }
-import ./points { Point, cleared, monomial_on, substituted, substituted_value, unchanged }
 import ./polynomial { sum_with_amounts }
 import ./powers { in_a_row }
 import ./products { times }
 import ./reorderings
 import ./series { Series }
 import ./structure { Structure, Visit }
+import ./substitution { Point, cleared, monomial_on, substituted, substituted_value, unchanged }
 import ./tree { Tree }
 import ./writing { written }
 import ./written_out { WrittenOut }
@@ -204,8 +204,8 @@ fn unchanged_by(
   }
 
   var product = Series.constant(symmetries)
-  proof formal.same_values_same_coefficients(
-    formal.constant(symmetries.value()),
+  proof formal_series.same_values_same_coefficients(
+    formal_series.constant(symmetries.value()),
     term_of(cycle_type[cycle_type.size..], symmetries.value(), held.formal()),
   )
 

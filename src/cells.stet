@@ -3,7 +3,7 @@
 import ./bounds { Amounts, Bounds }
 import ./budget { Budget }
 import ./cycle_type { Positive }
-import ./formal { Powers }
+import ./formal_series { Powers }
 
 // An amount for each of three colors, which is the monomial x^red y^green z^blue.
 pub data Cell { red: Size, green: Size, blue: Size }
@@ -93,7 +93,7 @@ pub fn sorted_cells(size: Size, limit: Cell, work: Int, edit budget: Budget) -> 
 
 // The claims are written in terms of these definitions, which are never compiled.
 
-pub spec fn Cell.powers(self) -> Powers { formal.powers(@red, @green, @blue) }
+pub spec fn Cell.powers(self) -> Powers { formal_series.powers(@red, @green, @blue) }
 
 pub spec fn Cell.is_sorted(self) -> Bool { @red <= @green <= @blue }
 

@@ -12,7 +12,7 @@ import ./agreement { agree, is_at_most, is_symmetric, matters, swapped }
 import ./bounds { Bounds }
 import ./budget { Budget }
 import ./cells { Cell, admits, are_sorted_cells, cell_for, sorted_cells }
-import ./formal { Item, Powers, are_same, coefficient, convolution, scaled, stretched }
+import ./formal_series { Item, Powers, are_same, coefficient, convolution, scaled, stretched }
 import ./groups { is_group_of }
 import ./numbers { divide_exactly, factorial, falling, multiset_count, multisets, nat }
 import ./products { add_sums, has_sums, is_filled }
@@ -249,7 +249,7 @@ pub spec fn can_be_filled(count: Int, base: Series, bounds: Bounds) -> Bool {
     and (count == 0 or coefficient(base.formal(), all_blue(base.most)) == 1)
 }
 
-spec fn all_blue(size: Int) -> Powers { formal.powers(0, 0, size) }
+spec fn all_blue(size: Int) -> Powers { formal_series.powers(0, 0, size) }
 
 spec fn has_one_size(list: [Item], size: Int) -> Bool {
   every at: Powers {

@@ -7,10 +7,10 @@ part proofs/inclusion
 
 import big { Integer, Nat, power }
 import ./cycle_type { cycles_in }
+import ./large_alternatives
 import ./numbers { Binomials, binomial, nat }
-import ./onto { sum_alternating, sum_using_all }
+import ./onto_colorings { sum_alternating, sum_using_all }
 import ./renamings { renaming_count }
-import ./roomy
 import ./structure { Structure }
 import ./tree { Tree, more_colors_count_more }
 import ./unrestricted
@@ -68,7 +68,13 @@ pub fn plainly_overflows(structure: Structure, colors: Int, sizes: [Int] = []) -
 }
 
 fn too_many_merged(structure: Structure, few: Size, positions: Int, merges: Nat) -> Bool {
-  roomy.plainly_overflows(structure, structure.root, nat(few), positions, merges.bit_length())
+  large_alternatives.plainly_overflows(
+    structure,
+    structure.root,
+    nat(few),
+    positions,
+    merges.bit_length(),
+  )
 }
 
 // `counts[i]` is the arrangements that may use only i of some colors, whichever those are. Returns

@@ -5,11 +5,11 @@
 
 import big { Nat }
 import ./listing { Listing }
-import ./multisets { Orbits }
 import ./numbers { divide_exactly, nat }
 import ./renamings as renaming { Renamings, renaming_count, renamings_of, single_colors_have_one }
 import ./structure { Structure }
 import ./tree { Tree }
+import ./unchanged_groups { Orbits }
 import ./unrestricted
 
 // An overflow is spotted from this many of a family's colors. Any more would only add to the count,
@@ -84,7 +84,7 @@ fn unchanged(structure: Structure, root: Size, renamings: Renamings, held: [Nat]
       :listed(listing) => List.filled_by(held.size, kind => average(listing, renamings, kind, held))
       :unordered(size) => List.filled_by(
         held.size,
-        kind => multisets.unchanged(size, orbits_of(renamings, kind, held, size)),
+        kind => unchanged_groups.unchanged(size, orbits_of(renamings, kind, held, size)),
       )
       :sum(left, right) =>
         List.filled_by(held.size, kind => found[left][kind].add(found[right][kind]))

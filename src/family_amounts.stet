@@ -6,19 +6,19 @@
 
 import big { Nat }
 import ./alternatives { Additive }
+import ./amounts_quotient
 import ./budget { Budget }
 import ./cells { cell }
+import ./exact_quotient
+import ./named_amounts { is_count }
 import ./numbers { divide_exactly, nat }
 import ./quicker_way
-import ./quotient
 import ./renamings { renaming_count }
-import ./restricted { is_count }
 import ./splits { Split }
 import ./structure { Structure }
-import ./trades { Alike, unchanged_by_trades }
+import ./term_trades { Alike, unchanged_by_trades }
 import ./trades_by_parts
 import ./tree { Tree }
-import ./unmoved
 import ./writing { write_out, written }
 import ./written_out { WrittenOut }
 
@@ -52,7 +52,7 @@ pub fn count(structure: Structure, question: Question) -> Nat {
   claim if question.is_too_large_for(structure.tree()) { result.value() >= 1 << 63 }
   claim if question.renamings.value() == 1 { is_count(result, structure.tree(), question.amounts) }
 
-  named = restricted.count(structure, question.amounts)
+  named = named_amounts.count(structure, question.amounts)
   if named.is_zero() or question.renamings.compare(nat(1)) == 0 { return named }
 
   by_trades = Trades { groups: question.groups, total: question.amounts.sum() }
@@ -66,12 +66,12 @@ pub fn plainly_overflows(structure: Structure, question: Question) -> Bool {
     question.is_too_large_for(structure.tree())
   }
 
-  proof unmoved.count_is_no_smaller(
+  proof exact_quotient.count_is_no_smaller(
     structure.tree(),
     question.amounts,
     ((1 << 63) - 1) * question.renamings.value(),
   )
-  quotient.plainly_overflows(structure, question.amounts, question.renamings)
+  amounts_quotient.plainly_overflows(structure, question.amounts, question.renamings)
 }
 
 // Small amounts come first, since they leave the fewest choices of cycles to keep track of.

@@ -12,7 +12,7 @@ import ./bounds { Bounds }
 import ./budget { Budget }
 import ./cells { Cell, admits, cell, sorted_cells }
 import ./crowds { Choices, Crowd, copies_add_up, groups_at, is_kept, sorted_cells_are_enough }
-import ./formal { Item, Powers, Probe, are_same, coefficient, convolution, stretched }
+import ./formal_series { Item, Powers, Probe, are_same, coefficient, convolution, stretched }
 import ./groups { is_group_of }
 import ./numbers { binomial, factorial, falling, multiset_count, multisets, nat }
 import ./reorderings { by_first_cycle, of_two_kinds, reordered }
@@ -65,7 +65,7 @@ fn mixed_groups(base: Series, count: Size, amounts: Cell, edit budget: Budget) -
     if monomial.cell.red == 0 and monomial.cell.green == 0 { continue }
     proof agreement.each_item_counts(items_of(monomials))
     prove items_of(monomials)[at] == monomial.item() and monomial.cell.size() <= base.most
-    spec fewer = formal.plus(only_blue(base.formal()), only_mixed(items_of(monomials[..at])))
+    spec fewer = formal_series.plus(only_blue(base.formal()), only_mixed(items_of(monomials[..at])))
     groups = with_some_of(
       monomial,
       groups,

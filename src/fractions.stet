@@ -3,13 +3,13 @@
 
 import big { power }
 import ./agreement
-import ./formal { Item, Powers, Probe, coefficient, scaled, value }
+import ./formal_series { Item, Powers, Probe, coefficient, scaled, value }
 import ./rounded { Ratio }
 
 // The variable is z.
 pub spec data Fraction { top: List<Item>, bottom: Int } where bottom >= 1
 
-pub spec fn sized(size: Int) -> Powers { formal.powers(0, 0, size) }
+pub spec fn sized(size: Int) -> Powers { formal_series.powers(0, 0, size) }
 
 pub spec fn Fraction.at(self, size: Int) -> Ratio {
   Ratio { top: coefficient(@top, sized(size)), bottom: @bottom }
@@ -40,7 +40,7 @@ pub spec fn Fraction.position() -> Fraction {
 }
 
 pub spec fn Fraction.constant(ratio: Ratio) -> Fraction {
-  Fraction { top: formal.constant(ratio.top), bottom: ratio.bottom }
+  Fraction { top: formal_series.constant(ratio.top), bottom: ratio.bottom }
 }
 
 pub spec fn Fraction.whole(number: Int) -> Fraction {
@@ -54,13 +54,13 @@ pub spec fn Fraction.empty(self) -> Fraction { Fraction.constant(@at(0)) }
 
 pub spec fn Fraction.plus(self, other: Fraction) -> Fraction {
   Fraction {
-    top: formal.plus(scaled(@top, other.bottom), scaled(other.top, @bottom)),
+    top: formal_series.plus(scaled(@top, other.bottom), scaled(other.top, @bottom)),
     bottom: @bottom * other.bottom,
   }
 }
 
 pub spec fn Fraction.times(self, other: Fraction) -> Fraction {
-  Fraction { top: formal.times(@top, other.top), bottom: @bottom * other.bottom }
+  Fraction { top: formal_series.times(@top, other.top), bottom: @bottom * other.bottom }
 }
 
 pub spec fn Fraction.over(self, divisor: Int) -> Fraction {
@@ -70,7 +70,7 @@ pub spec fn Fraction.over(self, divisor: Int) -> Fraction {
 }
 
 pub spec fn Fraction.raised(self, exponent: Int) -> Fraction {
-  Fraction { top: formal.raised(@top, exponent), bottom: power(@bottom, exponent) }
+  Fraction { top: formal_series.raised(@top, exponent), bottom: power(@bottom, exponent) }
 }
 
 pub spec fn Fraction.equals(self, other: Fraction) -> Bool {
@@ -91,7 +91,7 @@ pub proof fn equal_fractions_have_equal_shares(ours: Fraction, theirs: Fraction)
     coefficient(ours.top, at) * theirs.bottom == coefficient(theirs.top, at) * ours.bottom
   }
 
-  formal.same_values_same_coefficients(
+  formal_series.same_values_same_coefficients(
     scaled(ours.top, theirs.bottom),
     scaled(theirs.top, ours.bottom),
   )
@@ -135,7 +135,7 @@ proof fn powers_in_halves(base: Int, exponent: Int) {
 }
 
 // Every variable is 0.
-pub spec fn nowhere() -> Probe { Probe { base: 0, scales: formal.powers(1, 1, 1) } }
+pub spec fn nowhere() -> Probe { Probe { base: 0, scales: formal_series.powers(1, 1, 1) } }
 
 pub proof fn only_the_constant_is_left(list: [Item]) {
   claim value(list, nowhere()) == coefficient(list, sized(0))

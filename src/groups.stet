@@ -8,7 +8,7 @@ import ./budget { Budget }
 import ./cells { Cell, sorted_cells }
 import ./crowds { Choices, Crowd }
 import ./few_mixed
-import ./formal { Item, Powers, Probe, are_same, coefficient, scaled, stretched }
+import ./formal_series { Item, Powers, Probe, are_same, coefficient, scaled, stretched }
 import ./group_methods { Group, is_crowd }
 import ./numbers { binomial, factorial, falling, falling_runs_out, falling_splits, nat }
 import ./products { Factor, paired, sum_of_products, times }
@@ -129,7 +129,7 @@ fn by_newton(base: Series, count: Size, bounds: Bounds, edit budget: Budget) -> 
 
 // Single positions can be given any amounts in just one way.
 fn of_positions(base: Series, count: Size, bounds: Bounds, edit budget: Budget) -> Series {
-  proved require base.most == 1, are_same(base.formal(), formal.position())
+  proved require base.most == 1, are_same(base.formal(), formal_series.position())
   claim if succeeds { is_group_of(result, base, count, bounds) }
 
   var group = Series.zero(count)

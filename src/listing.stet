@@ -3,8 +3,8 @@
 import big { Nat }
 import ./cycle_type { CycleType, cycle_count, positions_in }
 import ./numbers { nat }
-import ./points { Point, sum_on }
 import ./polynomial { Polynomial, exactly, sum_at }
+import ./substitution { Point, sum_on }
 
 // The terms are in a list because, unlike a Map, that can be part of a key.
 pub type Listing { pub readonly terms: List<MapEntry<CycleType, Nat>>, pub readonly size: Size }

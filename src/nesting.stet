@@ -8,11 +8,11 @@ part proofs/horner
 
 import big { Nat, power }
 import ./cycle_type { CycleType, Cycles, Positive, cycle_count, cycles_in, positions_in }
-import ./points {
+import ./polynomial { Polynomial, Span, exactly }
+import ./substitution {
   Point, any_power_clears, cleared_on, first_cycles_factor_out, have_few_cycles, term_on,
   variable_around,
 }
-import ./polynomial { Polynomial, Span, exactly }
 
 pub data Fraction { numerator: Polynomial, denominator: Nat }
 

@@ -6,7 +6,7 @@
 import big { Nat }
 import ./cycle_type { Positive }
 import ./family_amounts { Question }
-import ./partitions { quotient_for }
+import ./one_family_quotient { quotient_for }
 import ./structure { Structure }
 
 // The quotient's work grows with the square of the positions, and with the copies in a group. Past
@@ -33,7 +33,7 @@ pub fn plainly_overflows(structure: Structure, colors: Positive) -> Bool {
   colors <= structure.positions()
     and structure.is_within(most_positions)
     and structure.levels() <= most_levels
-    and partitions.plainly_overflows(structure, colors)
+    and one_family_quotient.plainly_overflows(structure, colors)
 }
 
 // Returns none if the positions outnumber the colors by more than two. Otherwise nearly every color

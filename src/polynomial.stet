@@ -9,7 +9,7 @@ import ./cycle_type {
   stretch,
 }
 import ./numbers { Binomials, binomial, divide_exactly, nat }
-import ./points {
+import ./substitution {
   Point, monomial_on, monomials_multiply, power_of_both, repeating_raises,
   stretching_moves_the_point, sum_on, term_on, uniform_monomial,
 }

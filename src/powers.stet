@@ -8,7 +8,9 @@ import ./bounds { Bounds }
 import ./budget { Budget }
 import ./cells { Cell, are_sorted_cells, cell, cell_for, sorted_cells }
 import ./cycle_type { Positive }
-import ./formal { Item, Powers, Probe, are_same, coefficient, convolution, raised, scaled, value }
+import ./formal_series {
+  Item, Powers, Probe, are_same, coefficient, convolution, raised, scaled, value,
+}
 import ./numbers { divide_exactly, nat }
 import ./products { add_product_at, times }
 import ./running_total { RunningTotal }
@@ -24,7 +26,7 @@ pub fn in_a_row(base: Series, count: Positive, bounds: Bounds, edit budget: Budg
   }
 
   var product = copy base
-  proof formal.same_values_same_coefficients(base.formal(), raised(base.formal(), 1))
+  proof formal_series.same_values_same_coefficients(base.formal(), raised(base.formal(), 1))
   for done in 1..count {
     // The product is a row of the copies so far.
     invariant product.most == base.most * done
@@ -106,7 +108,10 @@ fn by_recurrence(base: Series, count: Positive, bounds: Bounds, edit budget: Bud
   }
 
   prove found.stands_for(wanted, bounds)
-  proof formal.same_values_same_coefficients(formal.stretched(found.formal(), 1), found.formal())
+  proof formal_series.same_values_same_coefficients(
+    formal_series.stretched(found.formal(), 1),
+    found.formal(),
+  )
   found.stretched(1, bounds)
 }
 
@@ -121,7 +126,7 @@ type Recurrence {
 }
   claim is_symmetric(@base) and is_at_least(@base, @fewest)
   claim are_same(items_of(@monomials), @base) and are_same(items_of(@derivative), derived(@base))
-  claim @leading.value() == coefficient(@base, formal.powers(0, 0, @fewest))
+  claim @leading.value() == coefficient(@base, formal_series.powers(0, 0, @fewest))
 
 fn Recurrence.new(base: Series, fewest: Size, count: Positive) -> Recurrence {
   proved require is_at_least(base.formal(), fewest)
@@ -156,7 +161,7 @@ fn Recurrence.ways_at(self, next: Cell, found: Series, bounds: ProofOnly<Bounds>
   if distance == 0 { return @leading.pow(@count) }
 
   // These leave out the leading monomial's share, since `next` isn't in the series yet.
-  spec whole = formal.powers(next.red, next.green, next.blue + @fewest)
+  spec whole = formal_series.powers(next.red, next.green, next.blue + @fewest)
   whole_rank = rank(next) + @fewest
   var plain = RunningTotal(), ranked = RunningTotal()
   add_product_at(next, @monomials, found, edit plain, more_blue: @fewest)

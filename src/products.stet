@@ -4,14 +4,14 @@ import ./agreement { agree, is_at_most, is_symmetric }
 import ./bounds { Bounds }
 import ./budget { Budget }
 import ./cells { Cell, admits, cell_for, sorted_cells }
-import ./formal { Item, Powers, are_same, coefficient, convolution }
+import ./formal_series { Item, Powers, are_same, coefficient, convolution }
 import ./running_total { RunningTotal }
 import ./series { Monomial, Series, items_of }
 
 pub fn times(left: Series, right: Series, bounds: Bounds, edit budget: Budget) -> Series {
   claim if succeeds {
     result.most == left.most + right.most
-      and result.stands_for(formal.times(left.formal(), right.formal()), bounds)
+      and result.stands_for(formal_series.times(left.formal(), right.formal()), bounds)
   }
 
   // The work for each cell is in proportion to the factor's size.
@@ -26,7 +26,7 @@ pub fn times(left: Series, right: Series, bounds: Bounds, edit budget: Budget) -
 fn times_factor(factor: Series, other: Series, bounds: Bounds, edit budget: Budget) -> Series {
   claim if succeeds {
     result.most == factor.most + other.most
-      and result.stands_for(formal.times(factor.formal(), other.formal()), bounds)
+      and result.stands_for(formal_series.times(factor.formal(), other.formal()), bounds)
   }
 
   factors = [Factor(factor)]
@@ -186,7 +186,7 @@ pub fn add_product_at(
   edit running: RunningTotal,
   more_blue: Size = 0,
 ) {
-  spec wanted = formal.powers(cell.red, cell.green, cell.blue + more_blue)
+  spec wanted = formal_series.powers(cell.red, cell.green, cell.blue + more_blue)
 
   claim running.value()
     == (old running).value() + convolution(items_of(monomials), series.formal(), wanted)
@@ -216,8 +216,8 @@ pub spec fn paired(factors: [Factor], others: [Series], count: Int) -> [Item] {
   decreases count
 
   if not 1 <= count <= min(factors.size, others.size) { return [] }
-  product = formal.times(factors[count - 1].formal(), others[others.size - count].formal())
-  formal.plus(paired(factors, others, count - 1), product)
+  product = formal_series.times(factors[count - 1].formal(), others[others.size - count].formal())
+  formal_series.plus(paired(factors, others, count - 1), product)
 }
 
 spec fn Factor.misses(self, size: Int, other: Series) -> Bool {
@@ -250,7 +250,7 @@ pub spec fn is_filled(
 
 proof fn one_pair(factors: [Factor], others: [Series], first: [Item]) {
   require factors.size == 1, others.size == 1, are_same(factors[0].formal(), first)
-  claim are_same(paired(factors, others, 1), formal.times(first, others[0].formal()))
+  claim are_same(paired(factors, others, 1), formal_series.times(first, others[0].formal()))
 
   prove every at: Powers {
     convolution(factors[0].formal(), others[0].formal(), at)

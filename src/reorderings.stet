@@ -4,12 +4,12 @@
 part proofs/two_kinds
 
 import big { power }
-import ./formal { Item, Probe, constant, plus, scaled, stretched, times, value }
+import ./formal_series { Item, Probe, constant, plus, scaled, stretched, times, value }
 import ./numbers {
   binomial, binomial_from_factorials, binomial_is_symmetric, falling, falling_runs_out,
   falling_splits,
 }
-import ./points { Point }
+import ./substitution { Point }
 
 // The arrangements that each reordering of `size` positions leaves unchanged, all added up.
 pub spec fn reordered(size: Int, held: [Item]) -> [Item] { by_first_cycle(size, size, held) }

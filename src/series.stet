@@ -8,7 +8,7 @@ import ./agreement { agree, is_at_most, is_symmetric }
 import ./bounds { Bounds }
 import ./cells { Cell, admits, cell, cell_for }
 import ./cycle_type { Positive }
-import ./formal { Item, Powers, are_same, coefficient, scaled }
+import ./formal_series { Item, Powers, are_same, coefficient, scaled }
 import ./numbers { divide_exactly, nat }
 
 // `most` is the number of positions in the largest arrangement, even if that one isn't kept.
@@ -32,7 +32,7 @@ pub fn Series.zero(most: Size) -> Series {
 }
 
 pub fn Series.constant(ways: Nat) -> Series {
-  claim result.most == 0 and are_same(result.formal(), formal.constant(ways.value()))
+  claim result.most == 0 and are_same(result.formal(), formal_series.constant(ways.value()))
 
   var constant = Series.zero(0)
   constant.put(cell(0, 0, 0), ways)
@@ -41,7 +41,7 @@ pub fn Series.constant(ways: Nat) -> Series {
 
 // One position, which has any one of the colors: x + y + z.
 pub fn Series.position() -> Series {
-  claim result.most == 1 and are_same(result.formal(), formal.position())
+  claim result.most == 1 and are_same(result.formal(), formal_series.position())
 
   var position = Series.zero(1)
   position.put(cell(0, 0, 1), nat(1))
@@ -49,7 +49,7 @@ pub fn Series.position() -> Series {
 }
 
 pub fn Series.is_position(self) -> Bool {
-  claim if result { @most == 1 and are_same(@formal(), formal.position()) }
+  claim if result { @most == 1 and are_same(@formal(), formal_series.position()) }
 
   @most == 1 and not @ways.has(cell(0, 0, 0)) and @at(cell(0, 0, 1)) == nat(1)
 }
@@ -111,7 +111,7 @@ pub fn Series.monomials(self) -> List<Monomial> {
 
 pub fn Series.add(edit self, other: Series) {
   claim @most == max(old @most, other.most)
-  claim are_same(@formal(), formal.plus((old self).formal(), other.formal()))
+  claim are_same(@formal(), formal_series.plus((old self).formal(), other.formal()))
 
   @most = max(@most, other.most)
   for cell, ways in other.ways {
@@ -128,7 +128,7 @@ pub fn Series.add(edit self, other: Series) {
 // Returns the cells that have fewer than `size` positions, and then the others.
 pub fn Series.split_at(self, size: Int) -> (Series, Series) {
   claim result.0.most == @most and result.1.most == @most
-  claim are_same(formal.plus(result.0.formal(), result.1.formal()), @formal())
+  claim are_same(formal_series.plus(result.0.formal(), result.1.formal()), @formal())
 
   var smaller = Series.zero(@most), larger = Series.zero(@most)
   for cell, ways in @ways {
@@ -166,7 +166,7 @@ pub fn Series.divided_by(self, divisor: Nat) -> Series {
 // The arrangements of `copies` copies that all have to be alike.
 pub fn Series.stretched(self, copies: Positive, bounds: Bounds) -> Series {
   claim result.most == @most * copies
-    and result.stands_for(formal.stretched(@formal(), copies), bounds)
+    and result.stands_for(formal_series.stretched(@formal(), copies), bounds)
 
   var stretched = Series.zero(@most * copies)
   for cell, ways in @ways {
@@ -235,7 +235,7 @@ spec fn in_every_order(entries: [MapEntry<Cell, Nat>]) -> [Item] {
   last = entries.last() else return []
   earlier = in_every_order(entries[..entries.size - 1])
   if last.key.is_sorted() {
-    formal.plus(earlier, spread(last.key, last.value.value()))
+    formal_series.plus(earlier, spread(last.key, last.value.value()))
   } else {
     earlier
   }
@@ -264,15 +264,15 @@ proof fn cells_are_stretched(base: Series, stretched: Series, copies: Positive, 
     }
   }
 
-  claim stretched.stands_for(formal.stretched(base.formal(), copies), bounds)
+  claim stretched.stands_for(formal_series.stretched(base.formal(), copies), bounds)
 
   agreement.stretches_agree_alike(base.formal(), base.formal(), copies, base.most, bounds)
   prove every at: Powers {
     if agreement.matters(at, stretched.most, bounds) {
-      stretched.ways_for(at) == coefficient(formal.stretched(base.formal(), copies), at)
+      stretched.ways_for(at) == coefficient(formal_series.stretched(base.formal(), copies), at)
     }
   } by {
-    formal.stretching_keeps_order(at.shrunk(copies), copies)
+    formal_series.stretching_keeps_order(at.shrunk(copies), copies)
     prove at.is_multiple_of(copies) == at.sorted().is_multiple_of(copies)
     if at.is_multiple_of(copies) {
       prove at.shrunk(copies).sorted() == at.sorted().shrunk(copies)

@@ -4,11 +4,11 @@
 import big { Nat, power }
 import ./cycle_type { CycleType, Positive, combine, lengths_in, positions_in, uniform }
 import ./numbers { divide_exactly, falling_factorial, nat }
-import ./points { Point, monomial_on, monomials_multiply, term_on }
 import ./polynomial { Polynomial, exactly }
 import ./reorderings as sums {
   by_longest_cycles, layouts, reordered_on, with_cycles_up_to, with_exactly,
 }
+import ./substitution { Point, monomial_on, monomials_multiply, term_on }
 
 pub fn identity(size: Size) -> Polynomial {
   claim result.spans(exactly(size))

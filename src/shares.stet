@@ -5,12 +5,12 @@ part proofs/convolutions
 
 import big { Nat, power }
 import ./agreement
+import ./coarse_shares { Totals, equal_fractions_have_equal_totals }
 import ./cycle_type { Positive }
-import ./formal { Item, Powers, Probe, coefficient, convolution }
+import ./formal_series { Item, Powers, Probe, coefficient, convolution }
 import ./fractions { Fraction, equal_fractions_have_equal_shares, sized, spans_add }
 import ./numbers { nat }
 import ./rounded { Ratio, Rounded, Rounding, bound_is_looser, exactly, whole }
-import ./totals as coarse { Totals, equal_fractions_have_equal_totals }
 
 // The arrangement has `slack` positions fewer than the most that it could, and `surplus` more than
 // the fewest. None of its pieces is further than that from its own most, or fewest. A `coarse` plan

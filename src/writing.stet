@@ -7,11 +7,11 @@ import ./budget { Budget }
 import ./estimates
 import ./listing { Listing }
 import ./numbers { falling }
-import ./points { Point, sum_on, uniform_point }
 import ./polynomial { sum_at, uniform_sum }
 import ./reorderings { reordered_on }
 import ./shapes
 import ./structure { Structure }
+import ./substitution { Point, sum_on, uniform_point }
 import ./tree { Tree, more_colors_count_more }
 import ./written_out { WrittenOut, average }
 

@@ -1,13 +1,13 @@
 // A cycle index whose polynomial is multiplied out, term by term.
 
 import big { Nat, power }
-import ./amounts { unchanged_colorings }
 import ./cycle_type as cycle_types { CycleType }
 import ./divisions { divisions_cover_polynomial, lists_each_division }
 import ./nesting
 import ./numbers { divide_exactly, nat }
-import ./points { Point, cleared_on, have_few_cycles, uniform_point }
 import ./polynomial { Polynomial, Span, exactly, term_with }
+import ./substitution { Point, cleared_on, have_few_cycles, uniform_point }
+import ./term_amounts { unchanged_colorings }
 
 // It's kept in lowest terms, so two are `==` exactly when they're the same polynomial.
 pub type WrittenOut {

@@ -1,6 +1,6 @@
 // Lemmas that show that a sum's alternatives can be counted separately.
 
-part of restricted
+part of named_amounts
 
 pub spec fn is_count(count: Nat, tree: Tree, amounts: [Int]) -> Bool {
   if written(tree) is some(whole) { whole.evaluates_with(amounts, count.value()) }
@@ -19,8 +19,8 @@ proof fn unused_colors_change_nothing(tree: Tree, ours: [Int], theirs: [Int]) {
 
   whole = written(tree) else return
   turns = ours.filter(amount => amount > 0)
-  given_amounts.turns_can_be_sorted(whole.terms(), ours, turns)
-  given_amounts.turns_can_be_sorted(whole.terms(), theirs, turns)
+  term_amounts.turns_can_be_sorted(whole.terms(), ours, turns)
+  term_amounts.turns_can_be_sorted(whole.terms(), theirs, turns)
 }
 
 proof fn other_sizes_count_nothing(tree: Tree, amounts: [Int]) {
@@ -32,7 +32,7 @@ proof fn other_sizes_count_nothing(tree: Tree, amounts: [Int]) {
   whole = written(tree) else return
   writing.written_has_its_sizes(tree, whole)
   if not tree.span().has(amounts.sum()) {
-    given_amounts.other_sizes_count_nothing(whole.numerator, tree.span(), amounts)
+    term_amounts.other_sizes_count_nothing(whole.numerator, tree.span(), amounts)
   }
 }
 

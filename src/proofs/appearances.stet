@@ -140,7 +140,7 @@ proof fn stretching_keeps_symmetry(held: [Item], factor: Int) {
   prove every at: Powers {
     coefficient(stretched(held, factor), at) == coefficient(stretched(held, factor), at.sorted())
   } by {
-    formal.stretching_keeps_order(at.shrunk(factor), factor)
+    formal_series.stretching_keeps_order(at.shrunk(factor), factor)
     prove at.is_multiple_of(factor) == at.sorted().is_multiple_of(factor)
   }
 }

@@ -1,6 +1,6 @@
 // At a large enough probe, a list's coefficients are the digits of its value.
 
-part of formal
+part of formal_series
 
 pub proof fn same_values_same_coefficients(left: [Item], right: [Item]) {
   require have_same_values(left, right)

@@ -1,7 +1,7 @@
 // Lemmas that show that a structure's shares are its written-out polynomial's coefficients for the
 // powers of a1.
 
-part of unmoved
+part of exact_quotient
 
 spec fn values_of(held: Fraction, probe: Probe) -> Values {
   Values { first: held.top_at(probe), rest: held.at(0).top, scale: held.bottom }
@@ -207,7 +207,7 @@ proof fn side_has_its_value(
 
   claim comes_to(side, probe, top, bottom)
 
-  still.any_power_clears(values_of(held, probe), whole.terms(), whole.positions, most)
+  fraction_values.any_power_clears(values_of(held, probe), whole.terms(), whole.positions, most)
   big.exponents_add(held.bottom, most - whole.positions, whole.positions)
 }
 
@@ -231,7 +231,7 @@ proof fn sum_has_its_value(
   side_has_its_value(ours, a, held, probe, size, b.denominator.value())
   side_has_its_value(theirs, b, held, probe, size, a.denominator.value())
   values_add(ours, theirs, probe, our_top, their_top, bottom)
-  still.sums_carry_over(values, whole, a, b)
+  fraction_values.sums_carry_over(values, whole, a, b)
   value_is_rewritten(
     ours.plus(theirs),
     probe,
@@ -261,7 +261,7 @@ proof fn product_has_its_value(
   (their_top, their_bottom) =
     (values.of(b.terms(), b.positions), power(held.bottom, b.positions) * b.denominator.value())
   values_multiply(ours, theirs, probe, our_top, our_bottom, their_top, their_bottom)
-  still.products_carry_over(values, whole, a, b)
+  fraction_values.products_carry_over(values, whole, a, b)
   big.exponents_add(held.bottom, a.positions, b.positions)
   value_is_rewritten(
     ours.times(theirs),
@@ -292,8 +292,8 @@ proof fn nest_has_its_value(
   only_the_constant_is_left(each_copy.top)
   prove values_of(held, nowhere()) == Values { ..values, first: values.rest }
   prove ours.times(theirs.scale) == theirs.times(ours.scale)
-  still.factors_come_out(ours, theirs.scale, outer.terms(), copies)
-  still.factors_come_out(theirs, ours.scale, outer.terms(), copies)
+  fraction_values.factors_come_out(ours, theirs.scale, outer.terms(), copies)
+  fraction_values.factors_come_out(theirs, ours.scale, outer.terms(), copies)
   (top, bottom) =
     (theirs.of(outer.terms(), copies), power(theirs.scale, copies) * outer.denominator.value())
   value_is_rewritten(
@@ -304,7 +304,7 @@ proof fn nest_has_its_value(
     top,
     bottom,
   )
-  still.nests_carry_over(values, whole, outer, inner)
+  fraction_values.nests_carry_over(values, whole, outer, inner)
   numbers.power_of_term(inner.denominator.value(), held.bottom, inner.positions, copies)
   prove power(theirs.scale, copies)
     == power(inner.denominator.value(), copies) * power(held.bottom, whole.positions)
@@ -329,7 +329,7 @@ proof fn tree_has_its_value(tree: Tree, whole: WrittenOut, held: Fraction, probe
       writing.listed_is_average(listing, whole)
       prove have_few_cycles(listing.terms, listing.size)
       terms_have_their_value(listing.terms, held, probe, listing.size)
-      still.averages_carry_over(values, whole, listing.terms, listing.symmetries())
+      fraction_values.averages_carry_over(values, whole, listing.terms, listing.symmetries())
       average_has_its_value(
         terms_on(listing.terms, held),
         values.of(listing.terms, listing.size),
@@ -342,7 +342,7 @@ proof fn tree_has_its_value(tree: Tree, whole: WrittenOut, held: Fraction, probe
     :unordered(size) => {
       writing.unordered_is_average(size, whole)
       reorderings_have_their_value(size, held, probe)
-      still.groups_carry_over(values, whole, factorial(size))
+      fraction_values.groups_carry_over(values, whole, factorial(size))
       average_has_its_value(
         reordered(size, held),
         values.of_reorderings(size),
@@ -389,7 +389,7 @@ spec fn weight_of_size(terms: [MapEntry<CycleType, Nat>], size: Int) -> Int {
 }
 
 proof fn identities_have_their_value(terms: [MapEntry<CycleType, Nat>], probe: Probe, most: Int) {
-  claim formal.value(identities(terms), probe)
+  claim formal_series.value(identities(terms), probe)
     == values_of(Fraction.position(), probe).of(terms, most)
   decreases terms.size
 

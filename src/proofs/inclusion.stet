@@ -13,7 +13,7 @@ proof fn too_many_colors_count_nothing(tree: Tree, colors: Int) {
   // No symmetry has a cycle for each color.
   prove every term in whole.terms() { cycles_in(term.key) <= tree.positions() }
 
-  onto.sum_is_bounded(whole.terms(), colors)
+  onto_colorings.sum_is_bounded(whole.terms(), colors)
 }
 
 spec fn are_counts_of(counts: [Int], tree: Tree) -> Bool {
@@ -32,8 +32,8 @@ proof fn counts_give_the_count(tree: Tree, counts: [Int]) {
   prove counts == range_list(0, colors + 1).map(allowed => tree.count_in(allowed))
   whole = written(tree) else return
   counts_alternate_as_terms_do(tree, whole, counts, colors)
-  onto.sum_ends_using_all(whole.terms(), colors)
-  onto.sum_is_bounded(whole.terms(), colors)
+  onto_colorings.sum_ends_using_all(whole.terms(), colors)
+  onto_colorings.sum_is_bounded(whole.terms(), colors)
   writing.written_has_its_count(tree, whole, colors)
 }
 
@@ -47,7 +47,7 @@ proof fn counts_alternate_as_terms_do(tree: Tree, whole: WrittenOut, counts: [In
     allowed = counts.size - 1
     counts_alternate_as_terms_do(tree, whole, counts[..allowed], colors)
     writing.written_has_its_count(tree, whole, allowed)
-    onto.sum_takes_a_step(whole.terms(), colors, allowed)
+    onto_colorings.sum_takes_a_step(whole.terms(), colors, allowed)
   }
 }
 
@@ -64,7 +64,7 @@ proof fn counts_give_enough(tree: Tree, counts: [Int]) {
   if colors == 0 { return }
   writing.written_has_its_count(tree, whole, 1)
   writing.written_has_its_count(tree, whole, colors)
-  onto.share_of_sum_uses_all(whole.terms(), colors)
+  onto_colorings.share_of_sum_uses_all(whole.terms(), colors)
   denominator_cancels(
     tree.count_in(colors),
     power(colors, colors - 1),

@@ -1,6 +1,6 @@
 // Lemmas that show that whole numbers can stand in for fractions, up to a modulus.
 
-part of still
+part of fraction_values
 
 // With a modulus of 0, they're equal.
 spec fn are_congruent(a: Int, b: Int, modulus: Int) -> Bool {
@@ -274,7 +274,7 @@ proof fn still_around(point: Point, values: Values, inner: WrittenOut) {
 
   prove power(1, inner.positions) == 1
 
-  points.variable_around(point, inner.terms(), 1)
+  substitution.variable_around(point, inner.terms(), 1)
   still_sum(point.stretched(1), values, inner.terms(), inner.positions)
   prove every length: Size {
     if length >= 2 {

@@ -65,8 +65,10 @@ proof fn one_more_product(
 ) {
   spec most = left.most + right.most
   spec scale = ways * left.scale * right.scale
-  spec wanted = formal.plus(earlier, scaled(formal.times(left.wanted, right.wanted), ways))
-  spec ours = scaled(formal.plus(our_earlier, formal.times(left.ours, right.ours)), scale)
+  spec wanted =
+    formal_series.plus(earlier, scaled(formal_series.times(left.wanted, right.wanted), ways))
+  spec ours =
+    scaled(formal_series.plus(our_earlier, formal_series.times(left.ours, right.ours)), scale)
 
   require ways >= 1, agree(earlier, scaled(our_earlier, scale), most, bounds)
   require agree(left.wanted, left.scaled_up(), left.most, bounds),
@@ -74,7 +76,7 @@ proof fn one_more_product(
 
   claim agree(wanted, ours, most, bounds)
 
-  product = formal.times(left.scaled_up(), right.scaled_up())
+  product = formal_series.times(left.scaled_up(), right.scaled_up())
   agreement.products_agree(
     left.wanted,
     left.scaled_up(),
@@ -84,8 +86,14 @@ proof fn one_more_product(
     right.most,
     bounds,
   )
-  agreement.multiples_agree(formal.times(left.wanted, right.wanted), product, ways, most, bounds)
-  sum = formal.plus(scaled(our_earlier, scale), scaled(product, ways))
+  agreement.multiples_agree(
+    formal_series.times(left.wanted, right.wanted),
+    product,
+    ways,
+    most,
+    bounds,
+  )
+  sum = formal_series.plus(scaled(our_earlier, scale), scaled(product, ways))
   agreement.rewritten(wanted, sum, wanted, ours, most, bounds)
 }
 
@@ -118,15 +126,16 @@ proof fn one_more_pair(
   bounds: Bounds,
 ) {
   spec wanted = of_two_kinds(size, count + 1, smaller.formal(), larger.formal())
-  spec exact = formal.plus(group.formal(), formal.times(first.formal(), second.formal()))
-  spec ours = formal.plus(group.formal(), product.formal())
+  spec exact =
+    formal_series.plus(group.formal(), formal_series.times(first.formal(), second.formal()))
+  spec ours = formal_series.plus(group.formal(), product.formal())
 
   require 0 <= count <= size, smaller.most == larger.most, group.most == smaller.most * size
   require is_group_of(first, smaller, count, bounds),
     is_group_of(second, larger, size - count, bounds)
   require has_halves(group, count, smaller, larger, size, bounds)
   require product.most == first.most + second.most,
-    product.stands_for(formal.times(first.formal(), second.formal()), bounds)
+    product.stands_for(formal_series.times(first.formal(), second.formal()), bounds)
 
   claim product.most == group.most
     and agree(wanted, scaled(ours, factorial(size)), group.most, bounds)
@@ -162,7 +171,7 @@ proof fn halves_make_the_group(
   size: Int,
   bounds: Bounds,
 ) {
-  spec both = formal.plus(smaller.formal(), larger.formal())
+  spec both = formal_series.plus(smaller.formal(), larger.formal())
   spec halves = of_two_kinds(size, size + 1, smaller.formal(), larger.formal())
 
   require size >= 0, are_same(both, base.formal()), group.most == base.most * size
@@ -171,12 +180,12 @@ proof fn halves_make_the_group(
   claim is_group_of(group, base, size, bounds)
 
   prove every probe: Probe {
-    formal.value(halves, probe) == formal.value(reordered(size, both), probe)
+    formal_series.value(halves, probe) == formal_series.value(reordered(size, both), probe)
   } by {
     reorderings.kinds_can_be_split(size, smaller.formal(), larger.formal(), probe)
   }
 
-  formal.same_values_same_coefficients(halves, reordered(size, both))
+  formal_series.same_values_same_coefficients(halves, reordered(size, both))
   groups_agree(size, size, both, base.formal(), base.most, bounds)
 }
 
@@ -220,7 +229,7 @@ pub proof fn groups_agree(
 proof fn one_copy_is_a_group(base: Series, bounds: Bounds) {
   claim is_group_of(base, base, 1, bounds)
 
-  formal.same_values_same_coefficients(reordered(1, base.formal()), base.formal())
+  formal_series.same_values_same_coefficients(reordered(1, base.formal()), base.formal())
 }
 
 proof fn next_group(group: Series, sum: [Item], base: Series, size: Int, bounds: Bounds) {
@@ -238,7 +247,7 @@ proof fn next_group(group: Series, sum: [Item], base: Series, size: Int, bounds:
 
 // The first cycle may have any color that has enough positions for it.
 proof fn positions_have_one_way(size: Int, longest: Int, held: [Item]) {
-  require 0 <= longest <= size, are_same(held, formal.position())
+  require 0 <= longest <= size, are_same(held, formal_series.position())
   claim every at: Powers {
     coefficient(by_first_cycle(size, longest, held), at) == first_cycles_within(at, size, longest)
   }
@@ -269,7 +278,7 @@ proof fn positions_have_one_way(size: Int, longest: Int, held: [Item]) {
         0
       }
 
-      prove formal.convolution(stretched(held, longest), reordered(size - longest, held), at)
+      prove formal_series.convolution(stretched(held, longest), reordered(size - longest, held), at)
         == factorial(size - longest) * colors
       prove first_cycles_within(at, size, longest)
         == first_cycles_within(at, size, longest - 1) + factorial(size - 1) * colors

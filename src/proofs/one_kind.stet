@@ -188,15 +188,15 @@ proof fn one_kind_is_split_off(count: Int, limit: Int, kinds: Kinds, item: Item,
 
   if limit <= count and item.powers.stretched(limit).is_within(at) { return }
 
-  both = formal.plus([item], kinds.after)
+  both = formal_series.plus([item], kinds.after)
   halves = of_two_kinds(count, count + 1, [item], kinds.after)
   prove every probe: Probe {
-    formal.value(halves, probe) == formal.value(reordered(count, both), probe)
+    formal_series.value(halves, probe) == formal_series.value(reordered(count, both), probe)
   } by {
     reorderings.kinds_can_be_split(count, [item], kinds.after, probe)
   }
 
-  formal.same_values_same_coefficients(halves, reordered(count, both))
+  formal_series.same_values_same_coefficients(halves, reordered(count, both))
   same_kinds_same_groups(count, count, both, kinds.before, at)
   two_kinds_are_one_and_the_others(count, count + 1, kinds.after, item, at)
   no_more_copies_fit(count, limit, count + 1, kinds.after, item, at)

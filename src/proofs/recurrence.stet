@@ -40,27 +40,27 @@ proof fn ranks_are_multiplied(list: [Item], ranked: [Item]) {
 }
 
 proof fn slope_of_shifted(list: [Item], by: Item, probe: Probe) {
-  claim slope(formal.shifted(list, by), probe)
+  claim slope(formal_series.shifted(list, by), probe)
     == by.value(probe) * (rank_of(by.powers) * value(list, probe) + slope(list, probe))
   decreases list.size
 
   if list.last() is some(last) {
     earlier = list[..list.size - 1]
     slope_of_shifted(earlier, by, probe)
-    prove slope(formal.shifted(list, by), probe)
-      == slope(formal.shifted(earlier, by), probe)
+    prove slope(formal_series.shifted(list, by), probe)
+      == slope(formal_series.shifted(earlier, by), probe)
         + rank_of(by.times(last).powers) * by.times(last).value(probe)
     prove slope(list, probe) == slope(earlier, probe) + rank_of(last.powers) * last.value(probe)
-    formal.item_values_multiply(by, last, probe)
+    formal_series.item_values_multiply(by, last, probe)
   }
 }
 
 proof fn slope_of_product(left: [Item], right: [Item], probe: Probe) {
-  claim slope(formal.times(left, right), probe)
+  claim slope(formal_series.times(left, right), probe)
     == slope(left, probe) * value(right, probe) + value(left, probe) * slope(right, probe)
   decreases left.size
 
-  unfold formal.times(left, right)
+  unfold formal_series.times(left, right)
   if left.last() is some(last) {
     slope_of_product(left[..left.size - 1], right, probe)
     slope_of_shifted(right, last, probe)
@@ -109,13 +109,13 @@ proof fn recurrence_holds(base: [Item], count: Int, at: Powers) {
   claim rank_of(at) * convolution(base, whole, at)
     == (count + 1) * convolution(derived(base), whole, at)
 
-  left = formal.times(base, derived(whole))
-  right = scaled(formal.times(derived(base), whole), count)
+  left = formal_series.times(base, derived(whole))
+  right = scaled(formal_series.times(derived(base), whole), count)
   prove every probe: Probe { value(left, probe) == value(right, probe) } by {
     slope_of_power(base, count, probe)
   }
 
-  formal.same_values_same_coefficients(left, right)
+  formal_series.same_values_same_coefficients(left, right)
   rank_is_shared(base, whole, at)
 }
 
@@ -142,8 +142,8 @@ spec fn is_at_least(list: [Item], fewest: Int) -> Bool {
 proof fn smallest_copies(base: [Item], fewest: Int, count: Int) {
   require is_at_least(base, fewest), count >= 0
   claim is_at_least(raised(base, count), fewest * count)
-  claim coefficient(raised(base, count), formal.powers(0, 0, fewest * count))
-    == power(coefficient(base, formal.powers(0, 0, fewest)), count)
+  claim coefficient(raised(base, count), formal_series.powers(0, 0, fewest * count))
+    == power(coefficient(base, formal_series.powers(0, 0, fewest)), count)
   decreases count
 
   if count > 0 {
@@ -153,21 +153,21 @@ proof fn smallest_copies(base: [Item], fewest: Int, count: Int) {
 }
 
 proof fn smallest_product(left: [Item], right: [Item], ours: Int, theirs: Int) {
-  spec corner = formal.powers(0, 0, ours + theirs)
+  spec corner = formal_series.powers(0, 0, ours + theirs)
 
   require is_at_least(left, ours), is_at_least(right, theirs)
 
-  claim is_at_least(formal.times(left, right), ours + theirs)
+  claim is_at_least(formal_series.times(left, right), ours + theirs)
   claim convolution(left, right, corner)
-    == coefficient(left, formal.powers(0, 0, ours))
-      * coefficient(right, formal.powers(0, 0, theirs))
+    == coefficient(left, formal_series.powers(0, 0, ours))
+      * coefficient(right, formal_series.powers(0, 0, theirs))
 
   each_item_counts(left)
   prove every at: Powers {
     if at.size() < ours + theirs { convolution(left, right, at) == 0 }
   }
 
-  one_item_differs(left, right, [], corner, formal.powers(0, 0, ours))
+  one_item_differs(left, right, [], corner, formal_series.powers(0, 0, ours))
   prove convolution(left, [], corner) == 0
 }
 
@@ -239,7 +239,7 @@ proof fn only_the_leading_share_is_missing(
   wanted: [Item],
   bounds: Bounds,
 ) {
-  spec leading = formal.powers(0, 0, fewest)
+  spec leading = formal_series.powers(0, 0, fewest)
   spec whole = next.powers().plus(leading)
 
   require are_same(items, base),

@@ -1,6 +1,6 @@
 // Lemmas that show that the colors can take turns to claim cycles, many at a time.
 
-part of amounts
+part of term_amounts
 
 proof fn claiming_ignores_order(
   amount: Int,

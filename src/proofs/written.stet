@@ -112,10 +112,10 @@ proof fn counts_nest(
       point.around(inner.terms()).variable(length) == scale * uniform_point(held).variable(length)
     }
   } by {
-    points.variable_around(point, inner.terms(), max(length, 1))
+    substitution.variable_around(point, inner.terms(), max(length, 1))
   }
 
-  points.scale_is_cleared(
+  substitution.scale_is_cleared(
     outer.terms(),
     point.around(inner.terms()),
     uniform_point(held),

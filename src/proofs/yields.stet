@@ -127,7 +127,7 @@ proof fn average_is_right(mean: Series, listing: Listing, held: Series, bounds: 
   whole = written(:listed(listing)) else return
   writing.listed_is_average(listing, whole)
   prove every probe: Probe {
-    value(top, probe) == points.sum_on(listing.terms, Point { held: held.formal(), probe })
+    value(top, probe) == substitution.sum_on(listing.terms, Point { held: held.formal(), probe })
   } by {
     substituted_value(listing.terms, held.formal(), probe)
   }
@@ -209,7 +209,7 @@ proof fn product_is_right(
   held: Series,
   bounds: Bounds,
 ) {
-  spec plain = formal.times(ours.formal(), theirs.formal())
+  spec plain = formal_series.times(ours.formal(), theirs.formal())
 
   require is_series_of(ours, left, held, bounds), is_series_of(theirs, right, held, bounds)
   require product.most == ours.most + theirs.most, product.stands_for(plain, bounds)
@@ -225,9 +225,16 @@ proof fn product_is_right(
   b_top = substituted(b.terms(), held.formal())
   a_scaled = scaled(ours.formal(), a.denominator.value())
   b_scaled = scaled(theirs.formal(), b.denominator.value())
-  top = formal.times(a_top, b_top)
+  top = formal_series.times(a_top, b_top)
   products_agree(a_top, a_scaled, b_top, b_scaled, ours.most, theirs.most, bounds)
-  rewritten(top, formal.times(a_scaled, b_scaled), top, scaled(plain, bottom), product.most, bounds)
+  rewritten(
+    top,
+    formal_series.times(a_scaled, b_scaled),
+    top,
+    scaled(plain, bottom),
+    product.most,
+    bounds,
+  )
   prove every probe: Probe {
     value(top, probe)
       == a.numerator.value_on(Point { held: held.formal(), probe })
@@ -303,7 +310,7 @@ proof fn nest_is_right(
       == value(top, probe) * whole.denominator.value()
   } by {
     point = Point { held: held.formal(), probe }
-    points.cleared_value(a.terms(), copy_top, scale, a.positions, probe)
+    substitution.cleared_value(a.terms(), copy_top, scale, a.positions, probe)
     unfold point.around(b.terms())
     prove whole.is_nesting_on(point, a, b)
   }
@@ -319,16 +326,16 @@ proof fn scaling_what_is_held(
 ) {
   spec larger = cleared(terms, scaled(held, scale), scale, most)
 
-  require scale >= 1, points.have_few_cycles(terms, most)
+  require scale >= 1, substitution.have_few_cycles(terms, most)
 
   claim have_same_values(larger, scaled(substituted(terms, held), power(scale, most)))
 
   prove every probe: Probe {
     value(larger, probe) == power(scale, most) * value(substituted(terms, held), probe)
   } by {
-    points.cleared_value(terms, scaled(held, scale), scale, most, probe)
+    substitution.cleared_value(terms, scaled(held, scale), scale, most, probe)
     substituted_value(terms, held, probe)
-    points.scale_is_cleared(
+    substitution.scale_is_cleared(
       terms,
       Point { held: scaled(held, scale), probe },
       Point { held, probe },
@@ -434,26 +441,26 @@ proof fn more_cycles(
 
   claim product.most + alike.most == positions_in(cycle_type) * held.most
   claim agree(
-    formal.times(product.formal(), alike.formal()),
+    formal_series.times(product.formal(), alike.formal()),
     whole,
     product.most + alike.most,
     bounds,
   )
 
   rest = term_of(cycle_type[1..], symmetries, held.formal())
-  ours = formal.times(product.formal(), alike.formal())
+  ours = formal_series.times(product.formal(), alike.formal())
   products_agree(product.formal(), rest, alike.formal(), added, product.most, alike.most, bounds)
   prove every probe: Probe {
-    value(formal.times(rest, added), probe) == value(whole, probe)
+    value(formal_series.times(rest, added), probe) == value(whole, probe)
   } by {
     point = Point { held: held.formal(), probe }
-    points.monomial_is_product(cycle_type, point)
-    points.monomial_is_product(cycle_type[1..], point)
-    points.first_cycles_factor_out(cycle_type, point)
+    substitution.monomial_is_product(cycle_type, point)
+    substitution.monomial_is_product(cycle_type[1..], point)
+    substitution.first_cycles_factor_out(cycle_type, point)
     prove value(added, probe) == power(point.variable(first.length), first.count)
   }
 
-  rewritten(ours, formal.times(rest, added), ours, whole, product.most + alike.most, bounds)
+  rewritten(ours, formal_series.times(rest, added), ours, whole, product.most + alike.most, bounds)
 }
 
 proof fn one_more_term(
@@ -478,7 +485,7 @@ proof fn one_more_term(
 
 // With x + y + z at each position, a coefficient counts the colorings that have its amounts.
 proof fn coefficients_count_colorings(terms: [MapEntry<CycleType, Nat>], held: [Item], at: Powers) {
-  require are_same(held, formal.position())
+  require are_same(held, formal_series.position())
   claim coefficient(substituted(terms, held), at)
     == sum_with_amounts(terms, [at.red, at.green, at.blue])
   decreases terms.size
@@ -492,16 +499,16 @@ proof fn coefficients_count_colorings(terms: [MapEntry<CycleType, Nat>], held: [
 }
 
 proof fn cycles_are_colored(lengths: [Int], held: [Item], at: Powers) {
-  require are_same(held, formal.position()), every length in lengths { length >= 1 }
+  require are_same(held, formal_series.position()), every length in lengths { length >= 1 }
   claim coefficient(unchanged(lengths, held), at) == colorings(lengths, [at.red, at.green, at.blue])
   decreases lengths.size
 
   if lengths.last() is some(last) {
     earlier = lengths[..lengths.size - 1]
     agreement.cycle_takes_one_color(held, last, unchanged(earlier, held), at)
-    cycles_are_colored(earlier, held, at.minus(formal.powers(last, 0, 0)))
-    cycles_are_colored(earlier, held, at.minus(formal.powers(0, last, 0)))
-    cycles_are_colored(earlier, held, at.minus(formal.powers(0, 0, last)))
+    cycles_are_colored(earlier, held, at.minus(formal_series.powers(last, 0, 0)))
+    cycles_are_colored(earlier, held, at.minus(formal_series.powers(0, last, 0)))
+    cycles_are_colored(earlier, held, at.minus(formal_series.powers(0, 0, last)))
     one_of_three_colors(lengths, at.red, at.green, at.blue)
   }
 }

@@ -13,13 +13,13 @@ import ./cycle_type {
   CycleType, Cycles, copies_of, cycles_in, fixed_in, lengths_in, longer_cycles_have_more_positions,
   uniform,
 }
-import ./formal { Item, Probe }
+import ./formal_series { Item, Probe }
+import ./fraction_values { Values }
 import ./fractions { Fraction, nowhere, only_the_constant_is_left, sized }
 import ./numbers { factorial }
-import ./points { have_few_cycles }
 import ./polynomial { term_with }
 import ./rounded { Ratio }
-import ./still { Values }
+import ./substitution { have_few_cycles }
 import ./tree { Tree }
 import ./writing { written }
 import ./written_out { WrittenOut }

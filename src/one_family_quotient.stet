@@ -1,17 +1,17 @@
 // Says whether the ways to split a structure's positions into unnamed kinds, divided by its
-// symmetries, are too many for an Int. It's quotient.stet for one family that's all used.
+// symmetries, are too many for an Int. It's the counterpart of amounts_quotient.stet.
 
 import big { Nat }
+import ./amounts_quotient { substitute }
 import ./cycle_type { Positive }
+import ./exact_quotient { unmoved }
 import ./fractions { Fraction }
 import ./numbers { nat }
-import ./quotient { substitute }
 import ./rounded { Ratio, Rounded, Rounding, exactly, whole }
 import ./shares { Plan, Shares }
 import ./structure { Structure }
 import ./tightening
 import ./tree { Tree }
-import ./unmoved { unmoved }
 
 pub fn plainly_overflows(structure: Structure, kinds: Positive) -> Bool {
   spec exact = quotient_for(structure.tree(), kinds)

@@ -4,13 +4,13 @@ part proofs/alternatives
 
 import big { Nat }
 import ./alternatives { Additive }
-import ./amounts as given_amounts
+import ./amounts_quotient
 import ./by_parts
 import ./cells { Cell, cell }
 import ./numbers { nat, total_of }
 import ./quicker_way
-import ./quotient
 import ./structure { Structure }
+import ./term_amounts
 import ./tree { Tree }
 import ./writing { write_out, written }
 
@@ -30,7 +30,7 @@ pub fn count(structure: Structure, amounts: [Int]) -> Nat {
 pub fn plainly_overflows(structure: Structure, amounts: [Int]) -> Bool {
   proved require every amount in amounts { amount >= 0 }
 
-  quotient.plainly_overflows(structure, amounts, renamings: nat(1))
+  amounts_quotient.plainly_overflows(structure, amounts, renamings: nat(1))
 }
 
 type NamedAmounts { amounts: [Int], total: Size }

@@ -10,8 +10,10 @@ part proofs/moduli
 import big { Nat, power }
 import ./cycle_type { CycleType, Cycles, cycles_in, fixed_in }
 import ./numbers { falling }
-import ./points { Point, cleared_on, have_few_cycles, monomial_on, sum_on, term_on, uniform_point }
 import ./reorderings { by_first_cycle_on, one_more_length, reordered_on }
+import ./substitution {
+  Point, cleared_on, have_few_cycles, monomial_on, sum_on, term_on, uniform_point,
+}
 import ./written_out { WrittenOut }
 
 // a1 is `first` over `scale`, and every other variable is `rest` over `scale`.

@@ -3,7 +3,7 @@
 
 import big { Nat, power }
 import ./cycle_type { CycleType, Cycles, copies_of, cycles_in, lengths_in }
-import ./formal { Item, Probe, constant, plus, scaled, stretched, times, value }
+import ./formal_series { Item, Probe, constant, plus, scaled, stretched, times, value }
 import ./numbers
 
 // A value for each variable: a(n) is what a position holds, stretched n times, at the probe. But a1
@@ -29,7 +29,7 @@ pub spec fn Point.stretched(self, factor: Int) -> Point {
 pub spec fn uniform_point(colors: Int) -> Point {
   require colors >= 0
 
-  Point { held: constant(colors), probe: Probe { base: 1, scales: formal.powers(0, 0, 0) } }
+  Point { held: constant(colors), probe: Probe { base: 1, scales: formal_series.powers(0, 0, 0) } }
 }
 
 pub spec fn product_on(lengths: [Int], point: Point) -> Int {

@@ -4,6 +4,10 @@ import big { Nat }
 import ./alternatives { Additive }
 import ./colorings { colorings, last_color_chooses }
 import ./cycle_type { Positive, copies_of, cycle_count, longer_cycles_have_more_positions }
+import ./exact_quotient {
+  moving_adds_nothing, only_one_reordering_counts, quotient, reordered, share_of, terms_on, unmoved,
+  whole_has_the_same_share, with_last_moved,
+}
 import ./fractions { Fraction }
 import ./listing { Listing }
 import ./numbers { binomial, factorial, falling, nat, total_of }
@@ -12,10 +16,6 @@ import ./shares { Plan, Shares }
 import ./structure { Structure, Visit }
 import ./tightening
 import ./tree { Tree }
-import ./unmoved {
-  moving_adds_nothing, only_one_reordering_counts, quotient, reordered, share_of, terms_on, unmoved,
-  whole_has_the_same_share, with_last_moved,
-}
 
 // The quotient is also divided by `renamings`.
 pub fn plainly_overflows(structure: Structure, amounts: [Int], renamings: Nat) -> Bool {

@@ -6,10 +6,10 @@
 // alone then take their turns as named colors do.
 
 import big { Nat }
-import ./amounts { color_cycles, unchanged_colorings }
 import ./cycle_type { Positive, cycle_count, position_count, positions_in }
 import ./numbers { Binomials, falling_factorial, nat }
 import ./polynomial { Polynomial, Span }
+import ./term_amounts { color_cycles, unchanged_colorings }
 
 pub type Amount = Int where it >= 1
 
