@@ -9,28 +9,28 @@
 pub module
 
 import big { Nat }
-import ./src/cycle_type as cycle_types
-import ./src/description as descriptions { Description, parts_have_distinct_fingerprints }
-import ./src/divisions { lists_each_division }
-import ./src/every_color
-import ./src/every_family
-import ./src/exact_quotient
-import ./src/families as family_sizes
-import ./src/family_amounts { Question }
-import ./src/listing { Listing }
-import ./src/named_amounts
-import ./src/numbers { nat, total_of }
-import ./src/one_family
-import ./src/one_family_quotient
-import ./src/onto_colorings
-import ./src/permutations
-import ./src/polynomial { Polynomial, exactly }
-import ./src/shapes
-import ./src/structure { Structure }
-import ./src/tree { Tree }
-import ./src/unrestricted
-import ./src/writing
-import ./src/written_out { WrittenOut }
+import ./src/arithmetic/numbers { nat, total_of }
+import ./src/overflow/one_family_quotient
+import ./src/polynomial/cycle_type as cycle_types
+import ./src/polynomial/polynomial { Polynomial, exactly }
+import ./src/polynomial/writing
+import ./src/polynomial/written_out { WrittenOut }
+import ./src/questions/every_color
+import ./src/questions/every_family
+import ./src/questions/families as family_sizes
+import ./src/questions/family_amounts { Question }
+import ./src/questions/named_amounts
+import ./src/questions/one_family
+import ./src/questions/unrestricted
+import ./src/specs/divisions { lists_each_division }
+import ./src/specs/exact_quotient
+import ./src/specs/onto_colorings
+import ./src/specs/tree { Tree }
+import ./src/structure/description as descriptions { Description, parts_have_distinct_fingerprints }
+import ./src/structure/listing { Listing }
+import ./src/structure/permutations
+import ./src/structure/shapes
+import ./src/structure/structure { Structure }
 
 // A Size that is at least 1.
 pub type Positive = cycle_types.Positive

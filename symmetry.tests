@@ -1,12 +1,12 @@
 import random { Rng }
-import ./src/amounts_quotient
-import ./src/budget { Budget }
-import ./src/by_parts
-import ./src/cells { cell }
-import ./src/large_alternatives
-import ./src/splits { Split }
-import ./src/term_trades { Alike, unchanged_by_trades }
-import ./src/trades_by_parts
+import ./src/by_parts/by_parts
+import ./src/by_parts/cells { cell }
+import ./src/by_parts/splits { Split }
+import ./src/by_parts/trades_by_parts
+import ./src/overflow/amounts_quotient
+import ./src/overflow/large_alternatives
+import ./src/polynomial/term_trades { Alike, unchanged_by_trades }
+import ./src/work/budget { Budget }
 import ./tests/substitution { random_description }
 
 test "a row has a coloring for every choice at every position" {

@@ -1,14 +1,14 @@
 // The arithmetic that counts up to three amounts part by part.
 
-import ../src/bounds { Bounds }
-import ../src/budget { Budget }
-import ../src/cells { cell }
-import ../src/cycle_type { Positive }
-import ../src/groups { in_a_group }
-import ../src/numbers { nat }
-import ../src/powers { in_a_row }
-import ../src/products { times }
-import ../src/series { Series }
+import ../src/arithmetic/numbers { nat }
+import ../src/by_parts/bounds { Bounds }
+import ../src/by_parts/cells { cell }
+import ../src/by_parts/groups { in_a_group }
+import ../src/by_parts/powers { in_a_row }
+import ../src/by_parts/products { times }
+import ../src/by_parts/series { Series }
+import ../src/polynomial/cycle_type { Positive }
+import ../src/work/budget { Budget }
 
 const everything = Bounds { amounts: cell(9, 9, 9), slack: 9 }
 
