@@ -7,7 +7,7 @@ import ./src/overflow/amounts_quotient
 import ./src/overflow/large_alternatives
 import ./src/polynomial/term_trades { Alike, unchanged_by_trades }
 import ./src/work/budget { Budget }
-import ./tests/substitution { random_description }
+import ./tests/helpers/substitution { random_description }
 
 test "a row has a coloring for every choice at every position" {
   expect row(5).big_count(3) == nat(243)

@@ -1,17 +1,16 @@
 // Counts structures that are too large for the other tests. The answers were worked out separately,
 // from closed formulas, or modulo a prime by putting roots of unity for the colors.
-import big { Nat }
+
 import symmetry { flippable_ring, from_symmetries, ring, row, unordered }
+import ../tests/helpers/remainders { remainder }
+
+// The answers that needed roots of unity were worked out modulo this prime.
+const other_prime = 924_397_949
 
 data WrongCount { structure: Text, got: Text }
 
 fn check(structure: Str, got: Str, expected: Str) {
   if got != expected { fail WrongCount { structure, got } }
-}
-
-fn remainder(count: Nat, divisor: u64) -> Text {
-  division = count.div_rem(Nat.from_u64(divisor)) else panic("the divisor isn't 0")
-  "{division.remainder}"
 }
 
 fn every_permutation(size: Size) -> List<List<Int>> {
@@ -27,7 +26,7 @@ fn every_permutation(size: Size) -> List<List<Int>> {
 
 fn main() {
   bracelets = flippable_ring(100_000).big_count_with([50_000, 50_000])
-  check("100,000 beads", remainder(bracelets, 1_000_000_007), "642829503")
+  check("100,000 beads", "{remainder(bracelets)}", "642829503")
 
   check("the ring whose size is the largest prime", "{ring((1 << 56) - 5).count(1)}", "1")
 
@@ -55,15 +54,19 @@ fn main() {
   )
 
   heap = unordered(60).of(flippable_ring(6)).big_count_with([120, 120, 120])
-  check("a heap of 60 bracelets in three amounts", remainder(heap, 924_397_949), "836187947")
+  check("a heap of 60 bracelets in three amounts", "{remainder(heap, other_prime)}", "836187947")
 
   longest = ring(360).of(flippable_ring(6)).big_count_with([720, 720, 720])
-  check("a ring of 360 bracelets in three amounts", remainder(longest, 924_397_949), "124222721")
+  check(
+    "a ring of 360 bracelets in three amounts",
+    "{remainder(longest, other_prime)}",
+    "124222721",
+  )
 
   unnamed = ring(360).of(flippable_ring(6)).big_count_families_with([[720, 720, 720]])
   check(
     "a ring of 360 bracelets in a family of three amounts",
-    remainder(unnamed, 924_397_949),
+    "{remainder(unnamed, other_prime)}",
     "284885799",
   )
 
@@ -71,13 +74,13 @@ fn main() {
   check("40 people in any number of groups", "{parted}", "157450588391204931289324344702531067")
 
   mixed = unordered(100).of(unordered(100)).big_count_using_all(10)
-  check("100 teams of 100 using ten colors", remainder(mixed, 1_000_000_007), "977026700")
+  check("100 teams of 100 using ten colors", "{remainder(mixed)}", "977026700")
 
   filled = row(100_000).big_count_families_using_all([1, 2, 3, 4])
-  check("a row of 100,000 using four families", remainder(filled, 1_000_000_007), "339370910")
+  check("a row of 100,000 using four families", "{remainder(filled)}", "339370910")
 
   seated = ring(3000).big_count_using_all(3000)
-  check("3,000 guests at a round table", remainder(seated, 1_000_000_007), "196447137")
+  check("3,000 guests at a round table", "{remainder(seated)}", "196447137")
 
   named = unordered(6).of(unordered(6)).big_count_with(List.filled(36, 1))
   check("36 people in 6 teams", "{named}", "3708580189773818399040")

@@ -2,10 +2,7 @@
 
 import random
 import symmetry { CountOverflow, CycleIndex, flippable_ring, ring, row, unordered }
-import ./large { outline }
-import ./substitution { remainder }
-
-const prime = 1_000_000_007
+import ./helpers/remainders { outline, prime, remainder }
 
 fn sum_of(alternatives: [CycleIndex]) -> CycleIndex {
   var sum = alternatives[0]
@@ -14,7 +11,7 @@ fn sum_of(alternatives: [CycleIndex]) -> CycleIndex {
 }
 
 // The binary trees that have this many leaves.
-pub fn trees(leaves: Size) -> CycleIndex {
+fn trees(leaves: Size) -> CycleIndex {
   var by_leaves: List<CycleIndex> = [row(0), row(1)]
   for n in 2..=leaves {
     by_leaves.push(

@@ -3,10 +3,9 @@
 import big { Nat }
 import random { Rng }
 import symmetry { CycleIndex, flippable_ring, ring, row, unordered }
-import ./model
-import ./substitution { random_description, remainder }
-
-const prime = 1_000_000_007
+import ./helpers/model
+import ./helpers/remainders { prime, remainder }
+import ./helpers/substitution { random_description }
 
 // Some copies that are only ever added together, and their amounts in all.
 data Choice { copies: Size, amounts: List<Int> }

@@ -4,7 +4,9 @@
 import big { Nat }
 import random { Rng }
 import symmetry { CycleIndex }
-import ./model
+import ./helpers/model
+import ./helpers/remainders { remainder }
+import ./helpers/structures { rings_from }
 
 // Gears that mesh, so that each moves on by one tooth when any does. Their teeth are the positions.
 fn gears(tooth_counts: [Int]) -> CycleIndex {
@@ -21,16 +23,10 @@ fn divisors_of(number: Size) -> List<Int> {
   List.filled_by(number, i => i + 1).filter(divisor => number % divisor == 0)
 }
 
-// The remainder is enough to recognize a count that has hundreds of digits.
-fn fingerprint(count: Nat) -> Text {
-  division = count.div_rem(Nat.from_u64(1_000_000_007)) else panic("the divisor isn't 0")
-  "{division.remainder}"
-}
-
 test "two amounts are counted when a symmetry has cycles of many lengths" {
   train = gears(divisors_of(360))
   expect train.terms().size == 24
-  expect fingerprint(train.big_count_with([585, 585])) == "134539620"
+  expect remainder(train.big_count_with([585, 585])) == 134_539_620
 }
 
 // The count for two amounts is a coefficient of the polynomial when each a(n) is 1 + x^n. This
@@ -132,12 +128,6 @@ test "a long structure with a small polynomial is still counted from that" {
 test "a count that plainly overflows is refused from the polynomial, if that's quicker" {
   pairs = symmetry.ring(10_000).of(symmetry.unordered(2))
   expect pairs.count_with([7000, 7000, 6000]) fails symmetry.CountOverflow {}
-}
-
-fn rings_from(smallest: Size, largest: Size) -> CycleIndex {
-  var rings = symmetry.ring(smallest)
-  for size in smallest + 1..=largest { rings = rings.plus(symmetry.ring(size)) }
-  rings
 }
 
 test "a count that plainly overflows is refused at once, however it would be worked out" {

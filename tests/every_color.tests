@@ -1,8 +1,9 @@
 // Arrangements that use every color.
 
 import symmetry { CountOverflow, CycleIndex, flippable_ring, ring, row, unordered }
-import ./large { outline, teams }
-import ./substitution { remainder }
+import ./helpers/overflow { expect_given_if_it_fits }
+import ./helpers/remainders { outline, remainder }
+import ./helpers/structures { teams }
 
 test "a bracelet uses each number of named colors" {
   expect List.filled_by(8, colors => flippable_ring(6).count_using_all(colors))
@@ -192,11 +193,10 @@ test "a count that uses every color is refused exactly when it's too large" {
       unordered(size),
       row(size).of(nothing_or(row(1))),
     ] {
-      if index.big_count_families_using_all(sizes).to_integer().to_int() is some(count) {
-        expect index.count_families_using_all(sizes) == count
-      } else {
-        expect index.count_families_using_all(sizes) fails CountOverflow {}
-      }
+      expect_given_if_it_fits(
+        index.big_count_families_using_all(sizes),
+        () => index.count_families_using_all(sizes),
+      )
     }
   }
 }

@@ -2,6 +2,7 @@
 
 import big { Nat }
 import symmetry { CountOverflow, flippable_ring, ring, row, unordered }
+import ./helpers/overflow { expect_given_if_it_fits }
 
 test "a ring is counted by the sizes of the families" {
   expect ring(6).count_families([2]) == 8 and ring(6).count_families([0, 2]) == 8
@@ -71,11 +72,7 @@ test "a count in families is refused exactly when it's too large" {
   sizes: List<Int> = each([2], [3, 1], [2, 2, 2], [18])
   for size in 0..75 by 3 {
     for index in [row(size), ring(size), unordered(size / 3).of(unordered(3))] {
-      if index.big_count_families(sizes).to_integer().to_int() is some(count) {
-        expect index.count_families(sizes) == count
-      } else {
-        expect index.count_families(sizes) fails CountOverflow {}
-      }
+      expect_given_if_it_fits(index.big_count_families(sizes), () => index.count_families(sizes))
     }
   }
 }
@@ -141,11 +138,10 @@ test "a count for amounts in families is refused exactly when it's too large" {
   for amount in 1..90 / colors {
     families: List<List<Int>> = [List.filled(colors, amount), [staying]]
     for index in [row(colors * amount + staying), flippable_ring(colors * amount + staying)] {
-      if index.big_count_families_with(families).to_integer().to_int() is some(count) {
-        expect index.count_families_with(families) == count
-      } else {
-        expect index.count_families_with(families) fails CountOverflow {}
-      }
+      expect_given_if_it_fits(
+        index.big_count_families_with(families),
+        () => index.count_families_with(families),
+      )
     }
   }
 }

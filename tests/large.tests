@@ -3,22 +3,10 @@
 import big { Nat }
 import random
 import symmetry { CountOverflow, CycleIndex, flippable_ring, ring, row, unordered }
-import ./substitution { random_description, remainder }
-
-pub fn teams(count: Size, size: Size) -> CycleIndex { unordered(count).of(unordered(size)) }
-
-fn rings_up_to(largest: Size) -> CycleIndex {
-  var rings = ring(1)
-  for size in 2..=largest { rings = rings.plus(ring(size)) }
-  rings
-}
-
-// How many digits the count has, the first twelve, and its remainder by a prime.
-pub fn outline(count: Nat) -> Text {
-  digits = "{count}"
-  division = count.div_rem(Nat.from_u64(1_000_000_007)) else panic("the divisor isn't 0")
-  "{digits.size} {digits.first_bytes(12)} {division.remainder}"
-}
+import ./helpers/overflow { expect_given_if_it_fits }
+import ./helpers/remainders { outline, remainder }
+import ./helpers/structures { rings_from, teams }
+import ./helpers/substitution { random_description }
 
 test "teams of teams are counted in any number of colors" {
   league = teams(10, 10)
@@ -46,7 +34,7 @@ test "a long ring of bracelets is counted, or refused" {
   expect outline(necklace.big_count(2)) == "399 290605834703 374886833"
 }
 
-test "thousands of rings are added one at a time" { expect rings_up_to(2000).count(1) == 2000 }
+test "thousands of rings are added one at a time" { expect rings_from(1, 2000).count(1) == 2000 }
 
 test "a huge group is counted or refused at once" {
   expect unordered(1 << 56).count(2) == (1 << 56) + 1
@@ -101,7 +89,7 @@ test "two amounts are counted on thousands of small teams" {
 test "amounts pick out the alternatives of their size from a large sum" {
   either = teams(10, 10).beside(ring(4)).plus(unordered(100))
   expect either.count_with([52, 52]) == 32_528 and either.count_with([50, 50]) == 1
-  expect rings_up_to(2000).count_with([3, 3]) == 4
+  expect rings_from(1, 2000).count_with([3, 3]) == 4
 }
 
 test "three amounts are counted, or refused, on a large nested structure" {
@@ -129,11 +117,7 @@ test "any mix of up to 160 positions is counted for two or three amounts, as the
 
   count = index.big_count_with(amounts)
   expect remainder(count) == description.remainder_with(amounts)
-  if count.to_integer().to_int() is some(fitting) {
-    expect index.count_with(amounts) == fitting
-  } else {
-    expect index.count_with(amounts) fails CountOverflow {}
-  }
+  expect_given_if_it_fits(count, () => index.count_with(amounts))
 }
 
 test "a few copies of alternatives that are far apart in size are counted" {
@@ -151,12 +135,12 @@ test "teams that may have either of two sizes are counted" {
 
 test "a long sum inside a structure only works out the alternatives that can fill it" {
   amounts = [200, 200, 200]
-  expect rings_up_to(2000).beside(teams(2, 10)).big_count_with(amounts)
+  expect rings_from(1, 2000).beside(teams(2, 10)).big_count_with(amounts)
     == ring(580).beside(teams(2, 10)).big_count_with(amounts)
 }
 
 test "two long sums side by side count each pair of alternatives that fills them" {
-  rings = rings_up_to(600)
+  rings = rings_from(1, 600)
   var total = Nat.zero()
   for size in 1..600 {
     total = total.add(ring(size).beside(ring(600 - size)).big_count_with([100, 500]))

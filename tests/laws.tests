@@ -2,7 +2,8 @@
 
 import big { Nat }
 import symmetry { CycleIndex }
-import ./model
+import ./helpers/model
+import ./helpers/overflow { expect_given_if_it_fits }
 
 type SmallSize = Size where it <= 4
 type Shape = row(SmallSize) | ring(SmallSize) | flippable_ring(SmallSize) | unordered(SmallSize)
@@ -208,11 +209,7 @@ test "a count for given amounts is refused exactly when it's too large" {
   )
   for red in 0..=100 by 5 {
     amounts = [red, 200 - red]
-    if index.big_count_with(amounts).to_integer().to_int() is some(count) {
-      expect index.count_with(amounts) == count
-    } else {
-      expect index.count_with(amounts) fails symmetry.CountOverflow {}
-    }
+    expect_given_if_it_fits(index.big_count_with(amounts), () => index.count_with(amounts))
   }
 }
 

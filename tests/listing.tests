@@ -2,7 +2,7 @@
 
 import random { Rng }
 import symmetry { CycleIndex }
-import ./model { Layout }
+import ./helpers/model { Layout }
 
 type Shape = row | ring | flippable_ring | unordered
 

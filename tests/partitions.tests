@@ -3,7 +3,9 @@
 import big { Nat }
 import random { Rng }
 import symmetry { CountOverflow, CycleIndex, flippable_ring, ring, row, unordered }
-import ./substitution { random_description, remainder }
+import ./helpers/overflow { expect_given_if_it_fits }
+import ./helpers/remainders { prime, remainder }
+import ./helpers/substitution { random_description }
 
 // A structure that holds no sum, and how many symmetries it has.
 data Plain { index: CycleIndex, symmetries: Nat }
@@ -82,10 +84,12 @@ test "any mix of hundreds of positions is counted in nearly as many kinds" (seed
     == description.remainder_with([0, 0, size])
   one_spare =
     description.remainder_with([0, 0, size - 1]) + description.remainder_with([0, 2, size - 2])
-  expect remainder(index.big_count_families_using_all([size - 1])) == one_spare % 1_000_000_007
+  expect remainder(index.big_count_families_using_all([size - 1])) == one_spare % prime
 
-  two_spare: Int? = index.count_families_using_all([size - 2]) catch _ { none }
-  expect two_spare == index.big_count_families_using_all([size - 2]).to_integer().to_int()
+  expect_given_if_it_fits(
+    index.big_count_families_using_all([size - 2]),
+    () => index.count_families_using_all([size - 2]),
+  )
 }
 
 test "the splits into exactly so many kinds are those that don't make do with one fewer" (

@@ -1,6 +1,6 @@
 import random
 import symmetry { CycleIndex, Missing, from_symmetries, unordered }
-import ./model
+import ./helpers/model
 
 test "the symmetries of a rectangle's corners are accepted" {
   corners = from_symmetries([[0, 1, 2, 3], [1, 0, 3, 2], [3, 2, 1, 0], [2, 3, 0, 1]])

@@ -2,12 +2,10 @@
 // position, substitutes it into each shape's own polynomial term by term, and reads off the
 // coefficient that the amounts name. It works modulo a prime.
 
-import big { Nat }
 import random { Rng }
 import symmetry { CycleIndex }
 import ./model
-
-const prime = 1_000_000_007
+import ./remainders { prime, remainder }
 
 pub type Description =
   | shape(CycleIndex)
@@ -60,11 +58,6 @@ fn random_shape(edit rng: Rng, size: Size) -> CycleIndex {
       symmetry.from_symmetries(model.generated_by(size, [generator]).symmetries)
     }
   }
-}
-
-pub fn remainder(number: Nat) -> Int {
-  division = number.div_rem(Nat.from_u64(prime)) else panic("the divisor isn't 0")
-  Int(division.remainder.to_u64() else panic("a remainder is below the prime"))
 }
 
 // Returns the remainder of the count for these amounts.
