@@ -7,7 +7,7 @@ import ./src/overflow/amounts_quotient
 import ./src/overflow/large_alternatives
 import ./src/polynomial/term_trades { Alike, unchanged_by_trades }
 import ./src/work/budget { Budget }
-import ./tests/helpers/substitution { random_description }
+import ./tests/helpers/substitution { random_recipe }
 
 test "a row has a coloring for every choice at every position" {
   expect row(5).big_count(3) == nat(243)
@@ -182,7 +182,7 @@ test "many amounts, and very long rings, are counted from the polynomial" {
 // A caller can't choose how a count is worked out, so this asks each way directly.
 test "counting part by part gives what the written-out polynomial does" (seed: u64) {
   var rng = random.new(seed)
-  index = random_description(edit rng, rng.below(25), 6).built()
+  index = random_recipe(edit rng, rng.below(25), 6).built()
   (structure, written) = (index.structure(), index.written_out())
   var budget = Budget.unlimited()
   for _ in 0..10 {
@@ -199,7 +199,7 @@ test "a renaming leaves as much unchanged part by part as in the written-out pol
   seed: u64,
 ) {
   var rng = random.new(seed)
-  index = random_description(edit rng, 3 + rng.below(22), 6).built()
+  index = random_recipe(edit rng, 3 + rng.below(22), 6).built()
   written = index.written_out()
   var budget = Budget.unlimited()
   for total in 2..=index.positions {
@@ -228,7 +228,7 @@ test "the quotient from the parts is too large just when the polynomial's term s
   seed: u64,
 ) {
   var rng = random.new(seed)
-  index = random_description(edit rng, rng.below(25), 6).built()
+  index = random_recipe(edit rng, rng.below(25), 6).built()
   written = index.written_out()
   total = index.positions - rng.below(2) * rng.below(index.positions + 1)
   weight = written.numerator.terms.get(cycle_types.uniform(1, total)) else return
@@ -272,7 +272,7 @@ fn random_lopsided(edit rng: Rng, size: Size, depth: Size) -> CycleIndex {
   decreases depth
 
   if depth == 0 {
-    shape = random_description(edit rng, size, 4).built()
+    shape = random_recipe(edit rng, size, 4).built()
     return if rng.below(2) == 0 { shape } else { shape.copied(nat(1).shl(rng.below(80))) }
   }
 
@@ -333,7 +333,7 @@ fn CycleIndex.copied(self, times: Nat) -> CycleIndex {
 
 test "one family that's all used is given up to the largest Int, and refused past it" (seed: u64) {
   var rng = random.new(seed)
-  index = random_description(edit rng, 1 + rng.below(14), 6).built()
+  index = random_recipe(edit rng, 1 + rng.below(14), 6).built()
   sizes = [1 + rng.below(max(index.positions, 1))]
   count = index.big_count_families_using_all(sizes)
   most = nat(Int.max_value()).div_rem(count)?.quotient else return

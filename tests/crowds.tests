@@ -5,7 +5,7 @@ import random { Rng }
 import symmetry { CycleIndex, flippable_ring, ring, row, unordered }
 import ./helpers/model
 import ./helpers/remainders { prime, remainder }
-import ./helpers/substitution { random_description }
+import ./helpers/substitution { random_recipe }
 
 // Some copies that are only ever added together, and their amounts in all.
 data Choice { copies: Size, amounts: List<Int> }
@@ -59,7 +59,7 @@ fn chosen_one_by_one(copies: Size, largest: Size, choices: [Choice], amounts: [I
 
 fn random_copy(edit rng: Rng) -> CycleIndex {
   size = 1 + rng.below(3)
-  random_description(edit rng, size, 3).built()
+  random_recipe(edit rng, size, 3).built()
 }
 
 test "a group of thousands of any small copy is counted for a small amount" (seed: u64) {

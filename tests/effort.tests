@@ -125,7 +125,7 @@ test "a long structure with a small polynomial is still counted from that" {
   expect index.big_count_with([n, n, n]) == same_shape.big_count_with([n, n, n])
 }
 
-test "a count that plainly overflows is refused from the polynomial, if that's quicker" {
+test "three amounts on a long ring of pairs are refused without being worked out" {
   pairs = symmetry.ring(10_000).of(symmetry.unordered(2))
   expect pairs.count_with([7000, 7000, 6000]) fails symmetry.CountOverflow {}
 }

@@ -6,7 +6,7 @@ import symmetry { CountOverflow, CycleIndex, flippable_ring, ring, row, unordere
 import ./helpers/overflow { expect_given_if_it_fits }
 import ./helpers/remainders { outline, remainder }
 import ./helpers/structures { rings_from, teams }
-import ./helpers/substitution { random_description }
+import ./helpers/substitution { random_recipe }
 
 test "teams of teams are counted in any number of colors" {
   league = teams(10, 10)
@@ -105,8 +105,8 @@ test "any mix of up to 160 positions is counted for two or three amounts, as the
   seed: u64,
 ) {
   var rng = random.new(seed)
-  description = random_description(edit rng, 160 - rng.below(100), 8)
-  index = description.built()
+  recipe = random_recipe(edit rng, 160 - rng.below(100), 8)
+  index = recipe.built()
 
   // The model is too slow for three amounts that are all large.
   total = max(index.positions - rng.below(2) * rng.below(20), 0)
@@ -116,7 +116,7 @@ test "any mix of up to 160 positions is counted for two or three amounts, as the
   rng.shuffle(edit amounts)
 
   count = index.big_count_with(amounts)
-  expect remainder(count) == description.remainder_with(amounts)
+  expect remainder(count) == recipe.remainder_with(amounts)
   expect_given_if_it_fits(count, () => index.count_with(amounts))
 }
 

@@ -7,7 +7,7 @@ import ./helpers/overflow { expect_given_if_it_fits }
 
 type SmallSize = Size where it <= 4
 type Shape = row(SmallSize) | ring(SmallSize) | flippable_ring(SmallSize) | unordered(SmallSize)
-type Structure = just(Shape) | either(Shape, Shape) | both(Shape, Shape)
+type ShapeOrPair = just(Shape) | either(Shape, Shape) | both(Shape, Shape)
 type FewColors = Int where 0 <= it <= 4
 
 fn Shape.index(self) -> CycleIndex {
@@ -19,7 +19,7 @@ fn Shape.index(self) -> CycleIndex {
   }
 }
 
-fn Structure.index(self) -> CycleIndex {
+fn ShapeOrPair.index(self) -> CycleIndex {
   match self {
     :just(shape) => shape.index()
     :either(left, right) => left.index().plus(right.index())
@@ -28,8 +28,8 @@ fn Structure.index(self) -> CycleIndex {
 }
 
 test "counts add and multiply as their structures do" (
-  left: Structure,
-  right: Structure,
+  left: ShapeOrPair,
+  right: ShapeOrPair,
   colors: FewColors,
 ) {
   a = left.index()
@@ -39,8 +39,8 @@ test "counts add and multiply as their structures do" (
 }
 
 test "each inner arrangement acts as a color of the outer structure" (
-  outer: Structure,
-  inner: Structure,
+  outer: ShapeOrPair,
+  inner: ShapeOrPair,
   colors: FewColors,
 ) {
   arrangements = inner.index().count(colors)
@@ -66,7 +66,7 @@ type FewCopies = Size where it <= 6
 
 // The counts don't depend on the cycles' lengths, so this compares the whole polynomial.
 test "a row of copies is the same as placing them side by side, one at a time" (
-  inner: Structure,
+  inner: ShapeOrPair,
   copies: FewCopies,
 ) {
   var placed = symmetry.row(0)
@@ -114,13 +114,13 @@ fn expect_divisions_add_up(index: CycleIndex, colors: Int) {
 }
 
 test "the counts for all divisions add up to the unrestricted count" (
-  structure: Structure,
+  structure: ShapeOrPair,
   colors: FewColors,
 ) {
   expect_divisions_add_up(structure.index(), colors)
 }
 
-test "they add up for nested structures" (outer: Shape, inner: Structure) {
+test "they add up for nested structures" (outer: Shape, inner: ShapeOrPair) {
   expect_divisions_add_up(outer.index().of(inner.index()), 2)
 }
 
@@ -185,7 +185,7 @@ fn expect_divisions_add_up_in_families(index: CycleIndex, sizes: [Int]) {
 
 test "the counts for all divisions add up to the count for the families' sizes" (
   outer: Shape,
-  inner: Structure,
+  inner: ShapeOrPair,
 ) {
   index = outer.index().of(inner.index())
   expect_divisions_add_up_in_families(index, [2])

@@ -8,41 +8,41 @@ type Shape = row | ring | flippable_ring | unordered
 
 // One structure, built both by the package and by the model, which has a layout for each
 // alternative of a sum.
-data Structure { index: CycleIndex, layouts: List<Layout> }
+data Modeled { index: CycleIndex, layouts: List<Layout> }
 
-fn Shape.sized(self, size: Size) -> Structure {
+fn Shape.sized(self, size: Size) -> Modeled {
   match self {
-    :row => Structure { index: symmetry.row(size), layouts: [model.row(size)] }
-    :ring => Structure { index: symmetry.ring(size), layouts: [model.ring(size)] }
-    :flippable_ring => Structure {
+    :row => Modeled { index: symmetry.row(size), layouts: [model.row(size)] }
+    :ring => Modeled { index: symmetry.ring(size), layouts: [model.ring(size)] }
+    :flippable_ring => Modeled {
       index: symmetry.flippable_ring(size),
       layouts: [model.flippable_ring(size)],
     }
-    :unordered => Structure { index: symmetry.unordered(size), layouts: [model.unordered(size)] }
+    :unordered => Modeled { index: symmetry.unordered(size), layouts: [model.unordered(size)] }
   }
 }
 
-fn supplied(size: Size, generators: [List<Int>]) -> Structure {
+fn supplied(size: Size, generators: [List<Int>]) -> Modeled {
   layout = model.generated_by(size, generators)
-  Structure { index: symmetry.from_symmetries(layout.symmetries), layouts: [layout] }
+  Modeled { index: symmetry.from_symmetries(layout.symmetries), layouts: [layout] }
 }
 
-fn Structure.plus(self, other: Structure) -> Structure {
-  Structure { index: @index.plus(other.index), layouts: @layouts + other.layouts }
+fn Modeled.plus(self, other: Modeled) -> Modeled {
+  Modeled { index: @index.plus(other.index), layouts: @layouts + other.layouts }
 }
 
-fn Structure.beside(self, other: Structure) -> Structure {
+fn Modeled.beside(self, other: Modeled) -> Modeled {
   layouts = @layouts.flat_map(left => other.layouts.map(right => model.beside(left, right)))
-  Structure { index: @index.beside(other.index), layouts }
+  Modeled { index: @index.beside(other.index), layouts }
 }
 
-fn Structure.of(self, inner: Structure) -> Structure {
+fn Modeled.of(self, inner: Modeled) -> Modeled {
   layouts = @layouts.flat_map(outer => model.nested(outer, inner.layouts))
-  Structure { index: @index.of(inner.index), layouts }
+  Modeled { index: @index.of(inner.index), layouts }
 }
 
 // Asks for every list of amounts up to the number of positions, even those that nothing has.
-fn expect_same_counts(structure: Structure, most_colors: Int = 3) {
+fn expect_same_counts(structure: Modeled, most_colors: Int = 3) {
   index = structure.index
   expect structure.layouts.map(layout => layout.size).max() == index.positions
   for colors in 0..=most_colors {
@@ -58,7 +58,7 @@ fn expect_same_counts(structure: Structure, most_colors: Int = 3) {
   }
 }
 
-fn expect_same_polynomial(structure: Structure) {
+fn expect_same_polynomial(structure: Modeled) {
   var written_out = symmetry.from_symmetries(structure.layouts[0].symmetries)
   for layout in structure.layouts[1..] {
     written_out = written_out.plus(symmetry.from_symmetries(layout.symmetries))
@@ -67,7 +67,7 @@ fn expect_same_polynomial(structure: Structure) {
   expect structure.index == written_out
 }
 
-fn expect_same(structure: Structure, most_colors: Int = 3) {
+fn expect_same(structure: Modeled, most_colors: Int = 3) {
   expect_same_counts(structure, most_colors)
   expect_same_polynomial(structure)
 }
@@ -84,15 +84,15 @@ test "supplied symmetries count what listing finds" (picks: [u8; 2]) {
 }
 
 type SmallSize = Size where it <= 4
-data Part { shape: Shape, size: SmallSize }
+data SizedShape { shape: Shape, size: SmallSize }
 
-fn Part.built(self) -> Structure { @shape.sized(@size) }
+fn SizedShape.built(self) -> Modeled { @shape.sized(@size) }
 
-test "shapes side by side count what listing finds" (left: Part, right: Part) {
+test "shapes side by side count what listing finds" (left: SizedShape, right: SizedShape) {
   expect_same(left.built().beside(right.built()))
 }
 
-test "a sum counts the colorings of both shapes" (left: Part, right: Part) {
+test "a sum counts the colorings of both shapes" (left: SizedShape, right: SizedShape) {
   expect_same_counts(left.built().plus(right.built()), 4)
 }
 
@@ -134,7 +134,7 @@ test "shapes nested three deep count what listing finds" {
 }
 
 // Returns a structure whose largest alternative has this many positions.
-fn random_structure(edit rng: Rng, size: Size, depth: Size) -> Structure {
+fn random_structure(edit rng: Rng, size: Size, depth: Size) -> Modeled {
   decreases depth
 
   if depth == 0 { return random_leaf(edit rng, size) }
@@ -153,7 +153,7 @@ fn random_structure(edit rng: Rng, size: Size, depth: Size) -> Structure {
   }
 }
 
-fn random_leaf(edit rng: Rng, size: Size) -> Structure {
+fn random_leaf(edit rng: Rng, size: Size) -> Modeled {
   if Shape.all.get(rng.below(Shape.all.size + 2)) is some(shape) { return shape.sized(size) }
 
   var generator = List.filled_by(size, i => i)
@@ -169,7 +169,7 @@ test "any mix of sums, products, nesting and supplied symmetries counts what lis
   expect_same(random_structure(edit rng, size, 2))
 }
 
-fn expect_same_in_families(structure: Structure, sizes: [Int]) {
+fn expect_same_in_families(structure: Modeled, sizes: [Int]) {
   listed = structure.layouts.flat_map(layout => layout.distinct_in_families(sizes))
   index = structure.index
   expect index.count_families(sizes) == listed.size

@@ -5,7 +5,7 @@ import random { Rng }
 import symmetry { CountOverflow, CycleIndex, flippable_ring, ring, row, unordered }
 import ./helpers/overflow { expect_given_if_it_fits }
 import ./helpers/remainders { prime, remainder }
-import ./helpers/substitution { random_description }
+import ./helpers/substitution { random_recipe }
 
 // A structure that holds no sum, and how many symmetries it has.
 data Plain { index: CycleIndex, symmetries: Nat }
@@ -75,15 +75,14 @@ test "any sum is refused if the ways to split it, divided by its symmetries, are
 // With one position to spare, a split is a choice of the two that share a kind.
 test "any mix of hundreds of positions is counted in nearly as many kinds" (seed: u64) {
   var rng = random.new(seed)
-  description = random_description(edit rng, 200 + rng.below(300), 8)
-  index = description.built()
+  recipe = random_recipe(edit rng, 200 + rng.below(300), 8)
+  index = recipe.built()
   size = index.positions
   if size < 4 { return }
 
   expect remainder(index.big_count_families_using_all([size]))
-    == description.remainder_with([0, 0, size])
-  one_spare =
-    description.remainder_with([0, 0, size - 1]) + description.remainder_with([0, 2, size - 2])
+    == recipe.remainder_with([0, 0, size])
+  one_spare = recipe.remainder_with([0, 0, size - 1]) + recipe.remainder_with([0, 2, size - 2])
   expect remainder(index.big_count_families_using_all([size - 1])) == one_spare % prime
 
   expect_given_if_it_fits(
@@ -96,7 +95,7 @@ test "the splits into exactly so many kinds are those that don't make do with on
   seed: u64,
 ) {
   var rng = random.new(seed)
-  index = random_description(edit rng, 5 + rng.below(10), 6).built()
+  index = random_recipe(edit rng, 5 + rng.below(10), 6).built()
   for kinds in 1..=index.positions {
     expect index.big_count_families_using_all([kinds]).add(index.big_count_families([kinds - 1]))
       == index.big_count_families([kinds])

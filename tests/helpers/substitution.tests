@@ -7,13 +7,14 @@ import symmetry { CycleIndex }
 import ./model
 import ./remainders { prime, remainder }
 
-pub type Description =
+// How to build a structure, kept where the model can read it.
+pub type Recipe =
   | shape(CycleIndex)
-  | plus(Description, Description)
-  | beside(Description, Description)
-  | of(Description, Description)
+  | plus(Recipe, Recipe)
+  | beside(Recipe, Recipe)
+  | of(Recipe, Recipe)
 
-pub fn Description.built(self) -> CycleIndex {
+pub fn Recipe.built(self) -> CycleIndex {
   match self {
     :shape(index) => index
     :plus(left, right) => left.built().plus(right.built())
@@ -23,24 +24,21 @@ pub fn Description.built(self) -> CycleIndex {
 }
 
 // Returns a structure of at most this many positions, whose shapes have at most `largest`.
-pub fn random_description(edit rng: Rng, size: Size, largest: Size) -> Description {
+pub fn random_recipe(edit rng: Rng, size: Size, largest: Size) -> Recipe {
   if size <= largest and rng.below(4) > 0 { return :shape(random_shape(edit rng, size)) }
 
   part = rng.below(size + 1)
   match rng.below(5) {
-    0 => :plus(
-      random_description(edit rng, part, largest),
-      random_description(edit rng, size, largest),
-    )
+    0 => :plus(random_recipe(edit rng, part, largest), random_recipe(edit rng, size, largest))
     1 => :beside(
-      random_description(edit rng, part, largest),
-      random_description(edit rng, size - part, largest),
+      random_recipe(edit rng, part, largest),
+      random_recipe(edit rng, size - part, largest),
     )
     else => {
       copies = 2 + rng.below(largest - 1)
       :of(
-        random_description(edit rng, min(copies, size), largest),
-        random_description(edit rng, size / copies, largest),
+        random_recipe(edit rng, min(copies, size), largest),
+        random_recipe(edit rng, size / copies, largest),
       )
     }
   }
@@ -61,7 +59,7 @@ fn random_shape(edit rng: Rng, size: Size) -> CycleIndex {
 }
 
 // Returns the remainder of the count for these amounts.
-pub fn Description.remainder_with(self, amounts: [Int; 3]) -> Int {
+pub fn Recipe.remainder_with(self, amounts: [Int; 3]) -> Int {
   position = Map.of_pairs([([1, 0, 0], 1), ([0, 1, 0], 1), ([0, 0, 1], 1)])
   @substitute(position, amounts).get(amounts) else 0
 }
@@ -69,7 +67,7 @@ pub fn Description.remainder_with(self, amounts: [Int; 3]) -> Int {
 // The coefficient for each power of x, y and z. Those that go past the amounts are dropped.
 type Table = Map<[Int; 3], Int>
 
-fn Description.substitute(self, position: Table, amounts: [Int; 3]) -> Table {
+fn Recipe.substitute(self, position: Table, amounts: [Int; 3]) -> Table {
   match self {
     :shape(index) => substitute_in_terms(index, position, amounts)
     :plus(left, right) =>
