@@ -1,3 +1,6 @@
+// Known answers for shapes and joins, and checks that need to see inside a CycleIndex.
+// src/README.md says where the other tests go.
+
 import random { Rng }
 import ./src/by_parts/by_parts
 import ./src/by_parts/cells { cell }

@@ -57,3 +57,30 @@ the code that they check, however alike the two look.
 | substitution | Putting a series into a polynomial |
 | reorderings | The sum over an unordered group's symmetries |
 | exact_quotient, fractions, fraction_values | The colorings divided by the symmetries, with no rounding |
+
+## Where a test goes
+| File | What it checks |
+|-|-|
+| symmetry.tests | Known answers for shapes and joins, and one way of counting against another |
+| tests/listing.tests | Every question on small structures, against listing the arrangements |
+| tests/laws.tests | Laws that hold for any structure, such as that the divisions add up |
+| tests/supplied.tests | Supplied symmetries |
+| tests/any_number_of_colors.tests | `count` on large structures |
+| tests/amounts_by_parts.tests | `count_with` where the polynomial is too large to write out |
+| tests/small_polynomials.tests | Long structures that are quickest from the polynomial |
+| tests/early_refusals.tests | That `count_with` refuses an overflow at once |
+| tests/families.tests | Colors that may trade places |
+| tests/every_color.tests | Using every color, named or in families |
+| tests/one_family.tests | The shortcuts for one family that's all used, on random structures |
+| tests/many_small_teams.tests | Amounts on a group of many small teams |
+| tests/shared_parts.tests | Structures that are built from earlier ones |
+| tests/most_positions.tests | Structures of nearly 2^56 positions |
+| tests/series.tests, and .tests files in src/ | The arithmetic of one module or a few |
+| test/slow_counts.stet | Counts that are too slow for the other tests |
+| test/deep_nest.sh | That a built program has stack enough for a deep nest |
+| test/as_dependency.sh | The example in README.md, in a new project |
+| slow/proved_as_dependency.sh | The proofs, in a new project. Run it by hand after changing one |
+
+tests/helpers/ has what several files share, and no tests. That includes the two slow models.
+model.tests lists every arrangement, and shares no code with the package. substitution.tests takes
+only each shape's polynomial from it, and works the rest out modulo a prime.

@@ -3,6 +3,8 @@
 import big { Nat }
 import symmetry { CountOverflow, flippable_ring, ring, row, unordered }
 import ./helpers/overflow { expect_given_if_it_fits }
+import ./helpers/remainders { outline }
+import ./helpers/structures { teams }
 
 test "a ring is counted by the sizes of the families" {
   expect ring(6).count_families([2]) == 8 and ring(6).count_families([0, 2]) == 8
@@ -144,4 +146,43 @@ test "a count for amounts in families is refused exactly when it's too large" {
       )
     }
   }
+}
+
+test "teams of teams are counted in families of colors" {
+  league = teams(10, 10)
+  expect league.count_families([2]) == 92_504
+  expect league.count_families([4]) == 49_121_881_620_090_356
+  expect league.count_families([5]) fails CountOverflow {}
+  expect "{league.big_count_families([5])}" == "2425822044071187621086"
+}
+
+test "large structures are counted in families of ten colors in all" {
+  expect outline(teams(20, 11).big_count_families([10])) == "80 362010305643 477571234"
+  necklace = ring(60).of(flippable_ring(6))
+  expect outline(necklace.big_count_families([5, 5])) == "291 154663350908 204905301"
+}
+
+test "teams of teams are counted for two or three amounts in families" {
+  expect teams(10, 10).count_families_with([[50, 50]]) == 2850
+  expect teams(10, 10).count_families_with([[40, 40], [20]]) == 285_125_673
+  expect teams(20, 11).count_families_with([[110, 110]]) == 687_269
+  expect unordered(3 << 50).count_families_with([List.filled(3, 1 << 50)]) == 1
+}
+
+test "the counts for all divisions of a large structure add up to the count for its families" {
+  index = each(teams(6, 8), teams(4, 9).beside(ring(6).plus(unordered(3))), ring(6).of(teams(2, 4)))
+  var three = Nat.zero(), two_and_one = Nat.zero()
+  for total in index.positions - 3..=index.positions {
+    for red in 0..=total {
+      for green in red..=total - red {
+        blue = total - red - green
+        two_and_one = two_and_one.add(index.big_count_families_with([[red, green], [blue]]))
+        if blue >= green {
+          three = three.add(index.big_count_families_with([[red, green, blue]]))
+        }
+      }
+    }
+  }
+
+  expect three == index.big_count_families([3]) and two_and_one == index.big_count_families([2, 1])
 }

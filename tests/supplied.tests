@@ -1,3 +1,5 @@
+// Symmetries that the caller supplies.
+
 import random
 import symmetry { CycleIndex, Missing, from_symmetries, unordered }
 import ./helpers/model

@@ -1,5 +1,6 @@
-// Counts structures that are too large for the other tests. The answers were worked out separately,
-// from closed formulas, or modulo a prime by putting roots of unity for the colors.
+// Counts that are too slow for the other tests, so they're run as a program. The answers were
+// worked out separately, from closed formulas, or modulo a prime by putting roots of unity for the
+// colors.
 
 import symmetry { flippable_ring, from_symmetries, ring, row, unordered }
 import ../tests/helpers/remainders { remainder }

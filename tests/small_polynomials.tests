@@ -1,12 +1,12 @@
-// Questions that have to be answered quickly. A test fails at its time limit, so these catch work
-// that grows much faster than the polynomial and the answer do.
+// Long structures whose polynomials are small, so that they're quickest to count from those. A test
+// fails at its time limit, so these catch work that grows much faster than the polynomial and the
+// answer do.
 
 import big { Nat }
 import random { Rng }
 import symmetry { CycleIndex }
 import ./helpers/model
 import ./helpers/remainders { remainder }
-import ./helpers/structures { rings_from }
 
 // Gears that mesh, so that each moves on by one tooth when any does. Their teeth are the positions.
 fn gears(tooth_counts: [Int]) -> CycleIndex {
@@ -75,11 +75,6 @@ test "two amounts take no longer than multiplying out each term, and give the sa
     == multiplied_out(machine, min(red, blue))
 }
 
-test "a nested structure's count for three amounts is refused without being worked out" {
-  necklace = symmetry.ring(16).of(symmetry.flippable_ring(12))
-  expect necklace.count_with([64, 64, 64]) fails symmetry.CountOverflow {}
-}
-
 // The sum of the terms when every variable is the number of colors. It writes the polynomial out.
 fn value_written_out(index: CycleIndex, colors: u64) -> Nat {
   var total = Nat.zero()
@@ -123,60 +118,4 @@ test "a long structure with a small polynomial is still counted from that" {
     (symmetry.ring(3 * n).of(symmetry.row(1).beside(symmetry.row(0))), symmetry.ring(3 * n)),
   )
   expect index.big_count_with([n, n, n]) == same_shape.big_count_with([n, n, n])
-}
-
-test "three amounts on a long ring of pairs are refused without being worked out" {
-  pairs = symmetry.ring(10_000).of(symmetry.unordered(2))
-  expect pairs.count_with([7000, 7000, 6000]) fails symmetry.CountOverflow {}
-}
-
-test "a count that plainly overflows is refused at once, however it would be worked out" {
-  ring_of_rings = symmetry.ring(20).of(symmetry.ring(90))
-  (index, amount) = each(
-    (ring_of_rings, 600),
-    (symmetry.ring(1000).of(symmetry.flippable_ring(6)), 2000),
-    (ring_of_rings.plus(symmetry.unordered(1 << 40)).plus(symmetry.row(1)), 600),
-    (symmetry.ring(20).of(rings_from(1, 100)), 600),
-    (symmetry.ring(1000).of(rings_from(0, 10)), 2000),
-    (symmetry.unordered(30).of(rings_from(0, 90)), 600),
-    (symmetry.row(3_000_000).of(symmetry.unordered(3)), 3_000_000),
-    (symmetry.ring(3 << 26).of(symmetry.ring(1 << 28)), 1 << 54),
-  )
-  expect index.count_with([amount, amount, amount]) fails symmetry.CountOverflow {}
-  expect index.count_with([amount, amount, amount - 5, 5]) fails symmetry.CountOverflow {}
-}
-
-test "a count that fits doesn't wait for the number of symmetries, or of colorings" {
-  crowd = symmetry.unordered(1 << 50)
-  expect crowd.count_with([1 << 49, 1 << 48, 1 << 48]) == 1
-  expect crowd.beside(rings_from(3, 4)).count_with([1 << 49, (1 << 49) + 3]) == 4
-
-  slots = symmetry.row(1 << 40).of(symmetry.row(0).plus(symmetry.ring(3)))
-  expect slots.count_with([2, 1]) == 1 << 40
-
-  var nothing = symmetry.row(0)
-  for _ in 0..5 { nothing = symmetry.ring(1 << 56).of(nothing) }
-  expect nothing.count_with([]) == 1
-}
-
-// Thirds are never exact in binary, so no rounding would tell these quotients from 2^63.
-test "a quotient that's right at the limit is settled" {
-  thirds = symmetry.ring(3).plus(symmetry.ring(3)).plus(symmetry.ring(3))
-  var under = symmetry.row(3), doubled = symmetry.row(3)
-  for _ in 0..62 {
-    doubled = doubled.plus(doubled)
-    under = under.plus(doubled)
-  }
-
-  expect under.count_with([3]) == Int.max_value()
-  expect under.plus(thirds).count_with([3]) fails symmetry.CountOverflow {}
-  expect under.beside(thirds).count_with([6]) fails symmetry.CountOverflow {}
-}
-
-test "many copies of different sizes are counted, or refused, without bounding every size" {
-  seats = symmetry.unordered(3000).of(symmetry.row(0).plus(symmetry.row(1)))
-  expect seats.count_with([1500]) == 1 and seats.count_with([12, 1488]) == 1
-
-  tables = symmetry.row(20_000).of(symmetry.unordered(5).plus(symmetry.unordered(6)))
-  expect tables.count_with([110_000]) fails symmetry.CountOverflow {}
 }

@@ -1,10 +1,11 @@
-// Structures that have many small copies.
+// Amounts on a group of many small teams, which has several methods of its own.
 
 import big { Nat }
 import random { Rng }
 import symmetry { CycleIndex, flippable_ring, ring, row, unordered }
 import ./helpers/model
 import ./helpers/remainders { prime, remainder }
+import ./helpers/structures { teams }
 import ./helpers/substitution { random_recipe }
 
 // Some copies that are only ever added together, and their amounts in all.
@@ -134,4 +135,31 @@ test "colors that trade places are as quick as named ones, whatever holds copies
   holders = [unordered(copies), row(copies), ring(copies), flippable_ring(copies)]
   index = holders[rng.below(holders.size)].of(each_copy)
   expect index.big_count_families_with([[1, 1], [rest]]) == index.big_count_with([2, rest])
+}
+
+test "two amounts are counted on thousands of small teams" {
+  expect teams(2500, 2).count_with([2500, 2500]) == 1251
+  expect teams(1500, 3).count_with([2250, 2250]) == 282_001
+  expect teams(30_000, 3).count_with([89_996, 4]) == 4
+}
+
+test "two roles that may trade places are counted on teams of two sizes" {
+  pair_or_triple = unordered(2).plus(unordered(3))
+  league = unordered(1000).of(pair_or_triple)
+  expect league.count_families_with([[10, 10], [2480]]) == 97_814
+  expect league.count_with([10, 10, 2480]) == 193_758
+
+  larger = unordered(2000).of(pair_or_triple)
+  expect larger.count_families_with([[1, 1], [4998]]) == 5
+  expect larger.count_families_with([[1], [1], [4998]]) == 6
+}
+
+test "three sides that have no names are counted on teams of two sizes" {
+  league = unordered(300).of(unordered(1).plus(unordered(2)))
+  expect league.count_families_with([[150, 150, 150]]) == 72_115_315
+  expect league.count_with([150, 150, 150]) == 432_356_001
+}
+
+test "two sides that have no names are counted on thousands of pairs" {
+  expect teams(2500, 2).count_families_with([[2500, 2500]]) == 1251
 }

@@ -3,6 +3,7 @@
 import random
 import symmetry { CountOverflow, CycleIndex, flippable_ring, ring, row, unordered }
 import ./helpers/remainders { outline, prime, remainder }
+import ./helpers/structures { teams }
 
 fn sum_of(alternatives: [CycleIndex]) -> CycleIndex {
   var sum = alternatives[0]
@@ -104,4 +105,10 @@ test "structures that differ only in their deepest shape are told apart" {
 
   either = turned.plus(flipped)
   expect either.count(2) == 110_592 and either.count_with([9, 9]) == 18_832
+}
+
+test "a part that's used many times is worked out once" {
+  var earlier = teams(10, 10), later = teams(10, 10)
+  for _ in 0..60 { (earlier, later) = (later, earlier.plus(later)) }
+  expect later.count(2) == 184_756 * 4_052_739_537_881  // The 62nd Fibonacci number
 }
