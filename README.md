@@ -1,12 +1,23 @@
 # symmetry
 How many different bracelets, test layouts or teams of teams are there, once rotations and
-reorderings are ignored? This Stet package counts them exactly, and lists none. You describe a
-structure, and it keeps the structure's *cycle index*, a polynomial that records how each symmetry
-cycles the positions. The counts come from that (Pólya's method). The polynomial is held in the
-parts that you described, and is only written out when a question needs it, or that's the quicker
-way.
+reorderings are ignored? This Stet package counts them exactly, without listing any.
 
-Add it to a project with `stet add DIR local/symmetry`, where DIR is this folder.
+You describe a structure from rows, rings and unordered groups, placed side by side or inside one
+another. Then you ask how many distinct ways there are to color its positions. The answer comes from
+the structure's *cycle index*, a polynomial that records how each symmetry cycles the positions
+(Pólya's method).
+
+## An example
+These commands make a project that uses the package. DIR stands for this folder's full path.
+
+```sh
+stet new counting tool empty
+cd counting
+stet add DIR local/symmetry
+```
+
+Put this program in src/main.stet, and run it with `stet run src/main.stet`. The comments show what
+it prints.
 
 ```stet
 import local/symmetry { flippable_ring, from_symmetries, ring, row, unordered }
@@ -36,18 +47,20 @@ fn main() {
   Console.print("{triangle.count(2)}")
 }
 ```
-demo/main.stet is a longer example, which `stet run demo/main.stet` builds and runs.
 
+For a longer example, run `stet run demo/main.stet` in this folder.
+
+## Structures and questions
 | Structure | What counts as the same |
 |-|-|
-| `row(n)` | Nothing. The order is fixed. |
+| `row(n)` | Nothing. The order is fixed, so a row can't be reversed. For one that can, supply its symmetries. |
 | `ring(n)` | Rotations. |
 | `flippable_ring(n)` | Rotations and reflections. |
 | `unordered(n)` | Any reordering. |
 | `from_symmetries(lists)` | The permutations that you supply. It fails with `InvalidSymmetries` if there are none, one is malformed, or they aren't closed under composition. |
 | `a.beside(b)` | Multiplies: `a` and `b` side by side, each with its own symmetries. |
 | `a.of(b)` | Nests: a copy of `b` at each position of `a`. A copy moves as a whole, so flipping a ring of rows doesn't reverse the rows. |
-| `a.plus(b)` | Adds: an arrangement of `a`, or else one of `b`. |
+| `a.plus(b)` | Adds: an arrangement of `a`, or else one of `b`. These are the *alternatives* of the sum, and they may have different sizes. |
 
 | Question | Answer |
 |-|-|
@@ -55,13 +68,14 @@ demo/main.stet is a longer example, which `stet run demo/main.stet` builds and r
 | `count_with(amounts)` | The arrangements that use color `i` exactly `amounts[i]` times. It's 0 if the amounts don't add up to the positions. In a sum, it counts the alternatives of the size that they add up to. |
 | `count_families(sizes)` | The arrangements when the colors come in families of these sizes, and needn't all be used. `[2, 1]` is two colors that may trade places, and a third that stays itself. |
 | `count_families_with(families)` | The same, with a list of amounts for each family. `[[4, 2]]` uses one color four times and the other twice, whichever is which. |
-| `count_using_all(colors)` | The arrangements that use each of that many colors at least once. It's 0 if there are more colors than positions. |
-| `count_families_using_all(sizes)` | The arrangements that use every color of every family. `[3]` splits the positions into exactly three unnamed kinds. |
+| `count_using_all(colors)` | The arrangements that use each of that many colors at least once. It's 0 if there are more colors than positions, however many. |
+| `count_families_using_all(sizes)` | The arrangements that use every color of every family. `[3]` splits the positions into exactly three unnamed kinds. It too is 0 if there are more colors than positions. |
 | `big_count`, `big_count_with`, `big_count_families`, `big_count_families_with`, `big_count_using_all`, `big_count_families_using_all` | The same, as a `big.Nat` of any size. |
-| `positions` | The structure's size. |
+| `positions` | The structure's size. For a sum, it's that of the largest alternative. |
 | `terms()`, `denominator()` | Its polynomial, written out. You can also print a cycle index, or compare two with `==`. |
 
-With families, two arrangements are the same if a symmetry and a renaming together turn one into the
+Colors are *named*, and never trade places, except in the questions that take families. With
+families, two arrangements are the same if a symmetry and a renaming together turn one into the
 other (de Bruijn's method). A renaming keeps each color in its family, and applies to the whole
 structure at once. So `plus` still adds these counts, but `beside` doesn't multiply them: a ring of
 3 counts 2 for the sizes `[2]`, and two side by side count 8.
@@ -74,133 +88,35 @@ A count that isn't a big one fails with `CountOverflow` if the answer doesn't fi
 `beside` and `of` fail with `TooManyPositions` past 2^56 positions. A negative size, number of
 colors or amount is a mistake in the caller, and panics.
 
-## How large
-The package limits neither time nor memory, so limit sizes that come from outside. The times are for
-one core, building included, and the amounts are as near equal as they can be, which is the slowest.
+## What's within reach
+The package limits neither time nor memory, and a question that's out of reach **may take all of the
+memory**. So limit any sizes that come from outside. [TIMINGS.md](TIMINGS.md) has the measurements,
+and the rarer exceptions.
 
-A join takes about a microsecond, however large its sides are and however often they're used, so the
-binary trees with 400 leaves are built from the smaller ones in 0.1 s. Shapes take no time either,
-apart from checking supplied symmetries (1 s for 362,880), and a ring whose size has a huge prime
-factor. Each question goes through the distinct parts anew. Nesting to the left, as `x = x.of(y)`
-does, can run out of stack and panic: at about 25,000 levels for given amounts, and at over 100,000
-for the other counts.
-
-Counting in a number of colors costs only what the digits of the parts' counts do, and takes no time
-for any structure below. Two or three amounts cost more as they grow:
-
-| Structure | Two amounts | Three amounts |
+| Question | It takes seconds at most for | It's slow or out of reach for |
 |-|-|-|
-| 10 teams of 10, 20 teams of 11, or `unordered(100)` | No time | No time |
-| `ring(60).of(flippable_ring(6))` | No time | No time |
-| The sum of the rings of 1 to 2,000 | No time | No time |
-| `unordered(60).of(flippable_ring(6))` | No time | 0.1 s |
-| `flippable_ring(1_000_000)` | 1 s | 1 s |
-| `ring(360).of(flippable_ring(6))` | No time | 2 s and 80 MB |
-| 300 teams, each of one or two, for 450 people | No time | 0.2 s |
-| 30 teams of 30 | No time | 6 s |
-| `unordered(360).of(flippable_ring(6))` | No time | 30 s and 260 MB |
-| 2,500 pairs | 0.3 s | Too large |
-| 2,000 teams, each a pair or a triple, for 5,000 people | 0.7 s and 150 MB | Too large |
-| 100 teams of 100 | 2 s | Too large |
-| 10,000 pairs | 7 s | Too large |
+| A number of named colors | Almost any structure | A big count with a huge number of digits |
+| Two amounts | Several thousand positions | Large amounts on copies of three or more sizes |
+| Three amounts | Several hundred positions | The same, or a few very large copies. A ring of 3 rings of 300 takes 23 seconds for the big count of `[300, 300, 300]` |
+| Amounts that are all small but one | Tens of thousands of teams of one or two sizes | Millions of copies of a sum |
+| Four or more amounts, printing, `terms()`, `denominator()` and `==` | A polynomial of up to a million terms, such as that of 8 teams of 8 | 10 teams of 10. Four amounts are also too slow on a ring of 60 bracelets |
+| Families, by their sizes | Ten colors in all on thousands of positions, or one family of 40 on a few hundred | A family of more than about 60, unless there are fewer positions than that. Ten colors are slow on an unordered group of 100,000 |
+| Using every named color | Up to about 10,000 colors | 30,000 colors, even if the answer is small |
+| Using every color of every family | Ten colors in all, as above, or one family on several hundred positions with at most two to spare | Any other family of more than about 60 |
 
-It's much quicker if all of the amounts but one are small. Then a group of any number of teams takes
-no time, if a team holds no sum. With a few people in each of two roles, teams of two sizes take 1 s
-for 200,000. Teams of three sizes take 0.3 s for 1,000, and that grows with the square of the teams.
-
-These questions are still too large, and may take all of the memory:
-- **Two or three amounts, past those sizes.** Three reach several hundred positions, and two reach
-  several thousand. A row or a ring of small copies goes further, and a shape by itself much
-  further.
-- **Two or three large amounts, on copies of a sum of three or more sizes.** They get slow sooner.
-  500 teams of two to four take 14 s and 1.5 GB for two amounts of 750. A ring of 20, each a ring of
-  1 to 18, takes 6 s for 60 of each of three colors. A ring of 6, each a ring of 1 to 60, was
-  stopped after a minute for the same amounts. For those rings, two amounts take under a second.
-- **Any amounts, on millions of copies of a sum.** The work may take a step for each copy.
-- **Four or more amounts, on a structure whose polynomial is large.** Amounts of 0 aren't among the
-  four. The work grows with the terms, and with the ways to choose some of each term's cycles. Small
-  amounts don't help: `[999_997, 1, 1, 1]` passed 3 GB on a ring of 1,000 rings of 1,000.
-- **Printing, `terms()`, `denominator()` and `==`, on such a structure.** Each call writes the
-  polynomial out anew, so keep the result if you need it twice. An unordered group has many terms,
-  and nesting can make very many out of few.
-
-| Structure | `terms()` | Four amounts |
-|-|-|-|
-| `unordered(60)`, 966,467 terms | 2 s and 400 MB | 7 s |
-| 8 teams of 8, 468,441 terms | 2 s and 200 MB | 7 s |
-| `ring(60).of(flippable_ring(6))`, 137,108 terms | 0.2 s | Stopped after a minute |
-| 10 teams of 10 | Stopped after a minute and 3 GB | The same |
-
-`count` refuses an overflow at once, however large the count is. So does `count_with`, for any
-number of amounts, if the colorings divided by the symmetries are already too many for an Int. A
-ring of 20 rings of 90, with 600 of each of three colors, is refused in no time. An unordered group
-of copies that may be empty takes longer, at up to 4 s for 100,000 copies. Looking for such an
-overflow adds about 4 microseconds to a small question, and under 0.1 s to a sum of 2,000 shapes. It
-can take far longer than the count if the amounts fall in a gap between the sizes that many copies
-can have. A row of 10,000, each a row of 2 or 4, takes 3 s to count 0 for 30,001 positions, and a
-row of 60,000 takes minutes. Where the quotient fits, `count_with` may take as long as
-`big_count_with`, even if it then overflows.
-
-### With families
-Where no two colors can trade places, a question costs what it does without families. Otherwise,
-these are the times for one family:
-
-| Structure | 10 colors | 40 colors | Two equal amounts | Three amounts |
-|-|-|-|-|-|
-| 20 teams of 11 | No time | 0.7 s | No time | 0.1 s |
-| `ring(60).of(flippable_ring(6))` | No time | 0.3 s | No time | No time |
-| `unordered(60).of(flippable_ring(6))` | No time | 2 s | No time | 0.1 s |
-| `ring(360).of(flippable_ring(6))` | No time | 0.6 s | No time | 2 s and 80 MB |
-| `flippable_ring(999_996)` | 1 s | Too large: 20 take 16 s | 1 s | 1 s |
-| 100 teams of 100 | No time | 9 s | 2 s | Too large, as above |
-
-- **By sizes,** the work grows with the ways that a renaming can cycle the colors. A family of 10
-  has 42, one of 40 has 37,338, and one of 60 has about a million. That takes 5 s and 400 MB for
-  `ring(60)`, and 21 s for `unordered(60)`. Larger families are out of reach, but one with more
-  colors than there are positions costs only what one with as many does. A huge unordered group is
-  slower too: ten colors take 2 s on 30,000 bracelets of 6, and 18 s on 100,000.
-- **By amounts,** the limits are those for named colors, and the time is mostly that of counting
-  those. Two unnamed roles of ten, among 1,000 pairs and triples, take no time. Four or more amounts
-  need the whole polynomial: 8 teams of 8 take 8 s and 400 MB for four amounts of 16. Only equal
-  amounts in one family add any work, and it can double with each different amount that's repeated.
-- **An overflow** is refused at once if it's plain from the count in named colors, with up to 16
-  from each family, divided by the renamings. For amounts, that's the colorings divided by the
-  symmetries and the renamings. Otherwise it takes as long as the big count.
-
-### Using every color
-These counts come from the unrestricted ones, by inclusion and exclusion, so they never need the
-polynomial. More colors than positions count 0 at once.
-
-| Structure | 10 named colors | 10 colors in families | One family of 40 |
-|-|-|-|-|
-| 20 teams of 11 | No time | No time | 1 s |
-| `ring(60).of(flippable_ring(6))` | No time | No time | 0.3 s |
-| `ring(360).of(flippable_ring(6))` | No time | No time | 0.8 s |
-| 100 teams of 100 | No time | No time | 11 s |
-| `flippable_ring(999_996)` | 0.1 s | 2 s | Too large, as above |
-
-- **Named colors** take one unrestricted count for each color. A ring of 10,000 in 10,000 colors
-  takes 3 s. That's so even if the answer is small, so `unordered(n)` in n colors takes 6 s for
-  10,000, and minutes for 30,000.
-- **Families** have the limits of `count_families`, and each different size at least doubles the
-  work. So a family of more than about 60 is out of reach, and **may take all of the memory**,
-  unless the count is 0 for lack of positions, plainly overflows or is one of the next two. Those
-  two are for a structure that's nested at most 10,000 levels to the left.
-- **One family with at most two positions to spare** is counted however large it is, since that's a
-  question about small amounts. Ten teams of 10 count 10 for `[98]` in no time, but `[97]` is out of
-  reach. For a sum, it's the largest alternative that may have two to spare.
-- **One family that has too many splits** is refused without being counted. That's whenever the ways
-  to split the positions into that many kinds, divided by the symmetries, are too many for an Int.
-  For a sum, that's added up over its alternatives. It's only looked for on up to 1,000 positions,
-  with no unordered group of more than 1,000, and adds about 15 microseconds to a small question.
-- **Any other overflow** is refused at once if it's plain from the arrangements that have a position
-  for each color, counted in up to 16 colors. Otherwise it takes as long as the big count. Looking
-  for it may have to count a family's renamings, which is slow for a family of millions that has
-  fewer than 16 positions for each color.
-- **Alternatives with too few positions** are still counted on the way, unless it's one family of
-  two or more colors with at most two positions to spare. So a structure with so many of those that
-  their number doesn't fit in memory is out of reach, even if the answer is small.
-  `row(1 << 40).of(row(0).plus(row(0))).plus(ring(3))` is one.
+- **Building** never needs the polynomial. A join costs the same however large its sides are, even
+  if you keep them and use them again. A chain of a million joins takes about 900 MB to build and
+  count.
+- **Only four or more amounts,** printing, `terms()`, `denominator()` and `==` need the whole
+  polynomial.
+- **Colors that trade places** cost about what named ones do, for two or three amounts. So does any
+  question with families in which no two colors can trade places. A family with more colors than
+  there are positions costs what one with as many does, unless every color has to be used.
+- **Deep nesting** to the left, as `x = x.of(y)` makes, can run out of stack and panic. That takes
+  about 25,000 levels for given amounts, and over 100,000 for the other counts. Past 10,000 levels,
+  any large family that has to be all used may be out of reach.
+- **An overflow** is always refused at once by `count`. The other ordinary counts refuse at once if
+  a quick estimate shows it, and otherwise take as long as their big counts.
 
 ## What's proved, and what's tested
 The proofs start from each shape's polynomial, and show that counts are worked out rightly from
@@ -275,6 +191,11 @@ These are only tested:
   Random structures of nearly 2^56 positions are among those tried.
 - How long anything takes, even a refusal, and that the quicker way to count is the one that's
   chosen.
+
+## Working on the package
+[src/README.md](src/README.md) is a map of the code and the tests, and [NOTES.md](NOTES.md) has the
+rules that it has to keep. Check a change with `stet prove --thorough`, and then
+`stet test --thorough --scripts`.
 
 `sh slow/proved_as_dependency.sh` proves the claims again in a user's project. It takes over a
 minute, so `stet test --scripts` doesn't run it.
