@@ -52,6 +52,23 @@ proof fn fractions_are_equal(a: Int, a_bottom: Int, b: Int, b_bottom: Int, c: In
   claim a * c_bottom == c * a_bottom
 }
 
+// This is a lemma of its own, in small steps, since a search for all of it at once may not end.
+proof fn term_has_its_top(cycle_type: [Cycles], symmetries: Nat, held: Fraction, probe: Probe) {
+  spec fixed = fixed_in(cycle_type)
+  spec longer = cycles_in(cycle_type) - fixed
+
+  require 0 <= fixed <= cycles_in(cycle_type)
+
+  claim term_on(cycle_type, symmetries, held).top_at(probe)
+    == symmetries.value() * power(held.top_at(probe), fixed) * power(held.at(0).top, longer)
+
+  prove held.raised(fixed).top_at(probe) == power(held.top_at(probe), fixed)
+  prove held.empty().top_at(probe) == held.at(0).top
+  prove held.empty().raised(longer).top_at(probe) == power(held.at(0).top, longer)
+  prove Fraction.whole(symmetries.value()).times(held.raised(fixed)).top_at(probe)
+    == symmetries.value() * power(held.top_at(probe), fixed)
+}
+
 proof fn terms_have_their_value(
   terms: [MapEntry<CycleType, Nat>],
   held: Fraction,
@@ -77,8 +94,7 @@ proof fn terms_have_their_value(
   big.exponents_add(held.bottom, fixed, cycles - fixed)
   big.exponents_add(held.bottom, cycles, most - cycles)
   prove term.bottom == power(held.bottom, cycles)
-  prove term.top_at(probe)
-    == last.value.value() * power(values.first, fixed) * power(values.rest, cycles - fixed)
+  term_has_its_top(last.key, last.value, held, probe)
   values_add(
     terms_on(earlier, held),
     term,
