@@ -17,7 +17,7 @@ import ../structure/listing { Listing }
 import ../structure/structure { Structure, Visit }
 import ./rounded { Ratio, Rounded, Rounding, bound_is_looser, exactly, falling_product, whole }
 import ./shares { Plan, Shares }
-import ./tightening
+import ./tightening { Quotient }
 
 // The quotient is also divided by `renamings`.
 pub fn plainly_overflows(structure: Structure, amounts: [Int], renamings: Nat) -> Bool {
@@ -37,24 +37,24 @@ pub fn plainly_overflows(structure: Structure, amounts: [Int], renamings: Nat) -
   // others.
   weights: [Positive; 2] = [1, max(amounts.count(amount => amount > 0), 1)]
   tightening.plainly_overflows(
+    ColoringsOverSymmetries { structure, amounts, size },
     renamings,
     weights,
-    (rounding, coarse) => bound_for(structure, amounts, size, rounding, coarse),
   )
 }
 
-fn bound_for(
-  structure: Structure,
-  amounts: [Int],
-  size: Size,
-  rounding: Rounding,
-  coarse: Positive?,
-) -> Rounded {
-  proved require size == amounts.sum(), every amount in amounts { amount >= 0 }
-  claim result.bounds(quotient(structure.tree(), amounts), rounding)
+type ColoringsOverSymmetries { structure: read Structure, amounts: [Int], size: Size }
+  claim @size == @amounts.sum() and every amount in @amounts { amount >= 0 }
 
-  share = alternatives.add_up(structure, ShareOfSize { size, rounding, coarse })
-  all_colorings(amounts, rounding).times(share, rounding)
+ColoringsOverSymmetries is Quotient {
+  spec fn exact(self) -> Ratio { quotient(@structure.tree(), @amounts) }
+
+  fn bound(self, rounding: Rounding, coarse: Positive?) -> Rounded {
+    claim result.bounds(quotient(@structure.tree(), @amounts), rounding)
+
+    share = alternatives.add_up(@structure, ShareOfSize { size: @size, rounding, coarse })
+    all_colorings(@amounts, rounding).times(share, rounding)
+  }
 }
 
 // Each color chooses its positions from among those that it and the earlier colors have.

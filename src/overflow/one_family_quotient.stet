@@ -11,7 +11,7 @@ import ../structure/structure { Structure }
 import ./amounts_quotient { substitute }
 import ./rounded { Ratio, Rounded, Rounding, exactly, whole }
 import ./shares { Plan, Shares }
-import ./tightening
+import ./tightening { Quotient }
 
 pub fn plainly_overflows(structure: Structure, kinds: Positive) -> Bool {
   spec exact = quotient_for(structure.tree(), kinds)
@@ -21,11 +21,21 @@ pub fn plainly_overflows(structure: Structure, kinds: Positive) -> Bool {
   claim if not result { exact.top < (1 << 63) * exact.bottom }
 
   splits = ways_to_split(structure.positions(), kinds)
-  tightening.plainly_overflows(
-    nat(1),
-    [kinds],
-    (rounding, coarse) => bound_for(structure, splits, kinds, rounding, coarse),
-  )
+  tightening.plainly_overflows(SplitsOverSymmetries { structure, splits, kinds }, nat(1), [kinds])
+}
+
+// `splits` has the ways to split each number of positions, from `kinds` on.
+type SplitsOverSymmetries { structure: read Structure, splits: [Nat], kinds: Positive }
+  claim @splits.size == @structure.tree().positions() - @kinds + 1 and are_splits(@splits, @kinds)
+
+SplitsOverSymmetries is Quotient {
+  spec fn exact(self) -> Ratio { quotient_for(@structure.tree(), @kinds) }
+
+  fn bound(self, rounding: Rounding, coarse: Positive?) -> Rounded {
+    claim result.bounds(quotient_for(@structure.tree(), @kinds), rounding)
+
+    bound_for(@structure, @splits, @kinds, rounding, coarse)
+  }
 }
 
 fn bound_for(
