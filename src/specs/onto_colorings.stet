@@ -168,10 +168,7 @@ pub proof fn share_of_sum_uses_all(terms: [MapEntry<CycleType, Nat>], colors: In
 
   // Without these steps, the proof takes a long search.
   (earlier, cycles, weight) = (terms[..terms.size - 1], cycles_in(last.key), last.value.value())
-  prove sum_at(terms, colors) == sum_at(earlier, colors) + weight * power(colors, cycles)
   prove sum_at(terms, 1) == sum_at(earlier, 1) + weight
   prove sum_using_all(terms, colors)
     == sum_using_all(earlier, colors) + weight * ways_using(cycles, colors, 0)
-  prove weight * power(colors, cycles)
-    <= weight * (power(colors, colors - 1) * (ways_using(cycles, colors, 0) + 1))
 }

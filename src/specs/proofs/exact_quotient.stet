@@ -52,7 +52,7 @@ proof fn fractions_are_equal(a: Int, a_bottom: Int, b: Int, b_bottom: Int, c: In
   claim a * c_bottom == c * a_bottom
 }
 
-// This is a lemma of its own, in small steps, since a search for all of it at once may not end.
+// This is a lemma of its own because the search fails among the facts that its caller has.
 proof fn term_has_its_top(cycle_type: [Cycles], symmetries: Nat, held: Fraction, probe: Probe) {
   spec fixed = fixed_in(cycle_type)
   spec longer = cycles_in(cycle_type) - fixed
@@ -62,6 +62,7 @@ proof fn term_has_its_top(cycle_type: [Cycles], symmetries: Nat, held: Fraction,
   claim term_on(cycle_type, symmetries, held).top_at(probe)
     == symmetries.value() * power(held.top_at(probe), fixed) * power(held.at(0).top, longer)
 
+  // These give the value of each factor in turn.
   prove held.raised(fixed).top_at(probe) == power(held.top_at(probe), fixed)
   prove held.empty().top_at(probe) == held.at(0).top
   prove held.empty().raised(longer).top_at(probe) == power(held.at(0).top, longer)
